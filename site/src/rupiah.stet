@@ -1,0 +1,47 @@
+// Sums of money. They're whole rupiah everywhere, so no total is ever rounded by accident.
+
+pub const max_rupiah = 999_999_999
+
+// An amount that someone can enter. A total may be larger, and is a plain Int.
+pub type Rupiah = Int where 0 <= it <= max_rupiah
+pub type Price = Int where 1 <= it <= max_rupiah
+
+// Writes a number as Indonesians do, with dots between the thousands.
+pub fn digits(amount: Int) -> Text { amount.with_commas().replace(",", ".") }
+
+pub fn rp(amount: Int) -> Text { "Rp{digits(amount)}" }
+
+// The shorthand that's printed on vouchers, and how many zeros each one stands for.
+const shorthands: List<(Text, Int)> = [("ribu", 3), ("rb", 3), ("k", 3), ("juta", 6), ("jt", 6)]
+
+// Reads an amount such as "Rp150.000", "150000", "150rb" or "1,5jt". Anything that isn't plainly a
+// whole number of rupiah, such as "12.5", gives none.
+pub fn read(typed: Str) -> Rupiah? {
+  lower = typed.lower_ascii()
+  text = (lower.trim().strip_prefix("rp.") else lower.trim().strip_prefix("rp") else lower).trim()
+  for (suffix, zeros) in shorthands {
+    if text.strip_suffix(suffix) is some(number) { return read_scaled(number.trim(), zeros) }
+  }
+
+  read_grouped(text, '.') else read_grouped(text, ',')
+}
+
+// Reads digits that are either run together or in threes, with this mark between them.
+fn read_grouped(text: Str, mark: u8) -> Rupiah? {
+  groups = text.split(mark).list()
+  if groups.size > 1 and not (1 <= groups[0].size <= 3 and groups[1..].all(it => it.size == 3)) {
+    return none
+  }
+
+  Rupiah.of(try groups.join("").parse_digits(10))
+}
+
+// Reads the "1,5" of "1,5jt". Three decimals are refused, since "1.500rb" could be two amounts.
+fn read_scaled(text: Str, zeros: Int) -> Rupiah? {
+  number = text.replace(",", ".")
+  (whole, after_mark) = number.cut('.')
+  decimals = after_mark else ""
+  if whole.is_empty() or decimals.size > 2 { return none }
+
+  Rupiah.of(try "{whole}{decimals.pad_end(zeros, fill: '0')}".parse_digits(10))
+}

@@ -1,0 +1,30 @@
+expect rp(0) == "Rp0"
+expect rp(999) == "Rp999"
+expect rp(1_250_000) == "Rp1.250.000"
+
+test "an amount can be typed in any of the usual ways" {
+  for typed in ["150000", "150.000", "150,000", " Rp150.000 ", "rp. 150.000", "150rb", "150 K"] {
+    expect read(typed) == 150_000
+  }
+
+  expect read("1,5jt") == 1_500_000
+  expect read("1.25 juta") == 1_250_000
+  expect read("12,5 ribu") == 12_500
+  expect read("0") == 0
+  expect read("999.999.999") == max_rupiah
+}
+
+test "what isn't plainly whole rupiah is refused" {
+  for typed in ["", "Rp", "rb", "12.5", "12,50", "1.000,000", "1000.000", ".500", "1.500rb"] {
+    expect read(typed) is none
+  }
+
+  for typed in ["-5", "+5", "1e3", "1 000", "1,2,3jt", "1000jt", "1.000.000.000", "9".repeat(30)] {
+    expect read(typed) is none
+  }
+}
+
+test "an amount reads back as it's shown" (amount: Rupiah) {
+  expect read(rp(amount)) == amount
+  expect read(digits(amount)) == amount
+}
