@@ -1,0 +1,89 @@
+// A voucher's terms, and which vouchers may be used together.
+import json { Json }
+import ./rupiah { Price, Rupiah }
+
+// What a voucher is taken off. An order has room for one voucher of each kind, and each shop's
+// vouchers are a kind of their own.
+pub type Kind = shop(id: Int) | discount | shipping | cashback
+
+// The price that a minimum spend is tested against. Shipping never counts toward one.
+pub table Stage  | words: Str {
+  listed         | "at listed prices"
+  after_shop     | "after shop vouchers"
+  after_discount | "after all discounts"
+}
+
+pub type Percent = Int where 1 <= it <= 100
+pub type Reward = flat(amount: Price) | percent(rate: Percent, cap: Price?)
+
+// How far a voucher's exclusions go.
+pub type Reach = same_order | both_orders
+
+pub data Voucher is Json {
+  key id: Int,
+  name: Text,
+  kind: Kind,
+  reward: Reward,
+  minimum: Rupiah = 0,
+  stage: Stage = :listed,
+  excludes: List<Int> = [],
+  reach: Reach = :same_order,
+  is_on: Bool = true,
+} where can_test_at(kind, stage)
+
+// A minimum is tested before its own voucher comes off, so a later stage would mean nothing.
+pub table can_test_at(kind: Kind, stage: Stage) -> Bool {
+  :shop(_)  | :after_shop or :after_discount => false
+  :discount | :after_discount                => false
+  _         | _                              => true
+}
+
+// Whether the voucher applies to this shop's goods.
+pub fn Voucher.covers(self, shop: Int) -> Bool {
+  if @kind is :shop(own) { own == shop } else { true }
+}
+
+// What the reward is worth on this price. A percentage is rounded down to a whole rupiah.
+pub fn Reward.worth(self, price: Int) -> Int {
+  claim if price >= 0 { 0 <= result <= price }
+  claim if self is :flat(amount) { result <= amount }
+  claim if self is :percent(rate, _) and price >= 0 { result * 100 <= price * rate }
+  claim if self is :percent(_, some(cap)) { result <= cap }
+
+  match self {
+    :flat(amount) => min(amount, price)
+    :percent(rate, none) => price * rate / 100
+    :percent(rate, some(cap)) => min(price * rate / 100, cap)
+  }
+}
+
+// An exclusion holds whichever of the two vouchers it's printed on.
+pub fn are_exclusive(a: Voucher, b: Voucher) -> Bool {
+  a.excludes.has(b.id) or b.excludes.has(a.id)
+}
+
+pub fn fit_one_order(a: Voucher, b: Voucher) -> Bool {
+  a.id != b.id and a.kind != b.kind and not are_exclusive(a, b)
+}
+
+pub fn fit_two_orders(a: Voucher, b: Voucher) -> Bool {
+  a.id != b.id and not a.bars_everywhere(b) and not b.bars_everywhere(a)
+}
+
+fn Voucher.bars_everywhere(self, other: Voucher) -> Bool {
+  @reach == :both_orders and @excludes.has(other.id)
+}
+
+// Whether all of these may go on one order.
+pub fn can_stack(stack: [Voucher]) -> Bool {
+  for later in 0..stack.size {
+    if not stack[..later].all(earlier => fit_one_order(earlier, stack[later])) { return false }
+  }
+
+  true
+}
+
+// Whether one order may have the first stack while the other has the second.
+pub fn can_pair(first: [Voucher], second: [Voucher]) -> Bool {
+  first.all(a => second.all(b => fit_two_orders(a, b)))
+}
