@@ -1,0 +1,148 @@
+// What the shopper has entered: her shops, the items from each, and her vouchers.
+import json { Json }
+import ./rupiah { Price, Rupiah }
+import ./vouchers { Voucher }
+
+// Every combination is tried, so these limits keep the answer quick.
+pub const max_shops = 5
+pub const max_items = 12
+pub const max_vouchers = 8
+pub const max_quantity = 99
+pub const max_splits = 1024
+
+// A shop, an item or a voucher has this id until it's put in a basket.
+pub const new_id = 0
+
+pub type Quantity = Int where 0 <= it <= max_quantity
+
+// Shipping is charged once for each order that has something from the shop.
+pub data Shop { key id: Int, name: Text, shipping: Rupiah }
+
+// An item whose quantity is 0 isn't being bought, but may be suggested as a top-up.
+pub data Item { key id: Int, shop: Int, name: Text, price: Price, quantity: Quantity = 1 }
+
+pub type Refusal =
+  | too_many_shops
+  | too_many_items
+  | too_many_vouchers
+  | too_many_splits
+  | mismatched
+
+pub type Basket {
+  pub readonly shops: List<Shop>,
+  pub readonly items: List<Item>,
+  pub readonly vouchers: List<Voucher>,
+}
+  claim refusal_for(@shops, @items, @vouchers) is none
+
+pub Basket is Json
+
+pub fn Basket.empty() -> Basket { Basket { shops: [], items: [], vouchers: [] } }
+
+// Every change goes through here, so one that's refused leaves the basket as it was.
+pub fn Basket.new(
+  take shops: List<Shop>,
+  take items: List<Item>,
+  take held: List<Voucher>,
+) -> Basket {
+  if refusal_for(shops, items, held) is some(refusal) { fail refusal }
+  Basket { shops, items, vouchers: held }
+}
+
+fn refusal_for(shops: [Shop], items: [Item], held: [Voucher]) -> Refusal? {
+  if shops.size > max_shops { return :too_many_shops }
+  if items.size > max_items { return :too_many_items }
+  if held.size > max_vouchers { return :too_many_vouchers }
+  if has_too_many_splits(items) { return :too_many_splits }
+  if not ids_match(shops, items, held) { return :mismatched }
+  none
+}
+
+// An order can have none of an item or any number up to all of it.
+fn has_too_many_splits(items: [Item]) -> Bool {
+  var splits = 1
+  for item in items {
+    splits *= item.quantity + 1
+    if splits > max_splits { return true }
+  }
+
+  false
+}
+
+fn ids_match(shops: [Shop], items: [Item], held: [Voucher]) -> Bool {
+  shop_ids = shops.map(it => it.id)
+  are_ids(shop_ids)
+    and are_ids(items.map(it => it.id))
+    and are_ids(held.map(it => it.id))
+    and items.all(item => shop_ids.has(item.shop))
+    and held.all(voucher => if voucher.kind is :shop(id) { shop_ids.has(id) } else { true })
+}
+
+fn are_ids(ids: [Int]) -> Bool {
+  ids.all(id => id > new_id and ids.count(it => it == id) == 1)
+}
+
+pub fn Basket.shop(self, id: Int) -> read Shop {
+  @shops.first_where(it => it.id == id) else panic("no shop has this id")
+}
+
+// The vouchers that are switched on.
+pub fn Basket.wallet(self) -> List<Voucher> { @vouchers.filter(it => it.is_on) }
+
+pub fn Basket.quantities(self) -> List<Int> { @items.map(it => Int(it.quantity)) }
+
+pub fn Basket.piece_count(self) -> Int { @quantities().sum() }
+
+// Each `put` replaces the entry that has this id, or else adds one with a new id.
+pub fn Basket.put_shop(edit self, shop: Shop) {
+  shops = put(@shops, shop.id, it => it.id, id => Shop { ..shop, id })
+  self = Basket(shops, copy @items, copy @vouchers)
+}
+
+pub fn Basket.put_item(edit self, item: Item) {
+  items = put(@items, item.id, it => it.id, id => Item { ..item, id })
+  self = Basket(copy @shops, items, copy @vouchers)
+}
+
+pub fn Basket.put_voucher(edit self, voucher: Voucher) {
+  held = put(@vouchers, voucher.id, it => it.id, id => Voucher { ..voucher, id })
+  self = Basket(copy @shops, copy @items, held)
+}
+
+fn put<T: Copy + Owned>(
+  entries: [T],
+  id: Int,
+  id_of: fn(T) -> Int,
+  with_id: fn(Int) -> T,
+) -> List<T> {
+  if entries.any(it => id_of(it) == id) {
+    return entries.map(it => if id_of(it) == id { with_id(id) } else { it })
+  }
+
+  last_id = entries.map(it => id_of(it)).max() else new_id
+  entries + [with_id(last_id + 1)]
+}
+
+// The shop's items and vouchers go with it.
+pub fn Basket.remove_shop(edit self, id: Int) {
+  self = Basket(
+    @shops.filter(it => it.id != id),
+    @items.filter(it => it.shop != id),
+    without_stale_exclusions(@vouchers.filter(it => it.kind != :shop(id))),
+  )
+}
+
+pub fn Basket.remove_item(edit self, id: Int) {
+  self = Basket(copy @shops, @items.filter(it => it.id != id), copy @vouchers)
+}
+
+pub fn Basket.remove_voucher(edit self, id: Int) {
+  self =
+    Basket(copy @shops, copy @items, without_stale_exclusions(@vouchers.filter(it => it.id != id)))
+}
+
+// An id can be given out again, and the next voucher mustn't inherit an exclusion.
+fn without_stale_exclusions(held: [Voucher]) -> List<Voucher> {
+  ids = held.map(it => it.id)
+  held.map(voucher => Voucher { ..voucher, excludes: voucher.excludes.filter(id => ids.has(id)) })
+}
