@@ -1,0 +1,125 @@
+// A slow, plain version of the rules, which shares no code with the real ones, and random baskets
+// to compare the two on.
+import random
+import ./basket { Basket, Item, Quantity, Shop }
+import ./rupiah { Price, Rupiah }
+import ./vouchers { Kind, Percent, Reward, Stage, Voucher }
+
+pub data Outcome { paid: Int, credit: Int, is_split: Bool, vouchers_used: Int }
+
+// Every allowed way to check out: each piece goes on either order, and each voucher on either or
+// on neither.
+pub fn outcomes(basket: Basket) -> List<Outcome> {
+  pieces = basket.items.flat_map(item => List.filled(item.quantity, item))
+  held = basket.vouchers.filter(it => it.is_on)
+  var found = List<Outcome>()
+  for placing in 0..3.pow(held.size) {
+    (on_first, on_second) = (placed(held, placing, 3, 1), placed(held, placing, 3, 2))
+    if breaks_exclusions(on_first, on_second) or breaks_exclusions(on_second, on_first) { continue }
+    for split in 0..2.pow(pieces.size) {
+      (first, second) = (placed(pieces, split, 2, 0), placed(pieces, split, 2, 1))
+      (paid, credit) = price(basket, first, on_first) else continue
+      (more_paid, more_credit) = price(basket, second, on_second) else continue
+      found.push(Outcome {
+        paid: paid + more_paid,
+        credit: credit + more_credit,
+        is_split: first.size > 0 and second.size > 0,
+        vouchers_used: on_first.size + on_second.size,
+      })
+    }
+  }
+
+  found
+}
+
+pub fn least_paid(basket: Basket) -> Int {
+  outcomes(basket).map(it => it.paid).min() else panic("no way to pay")
+}
+
+// The entries whose digit of `code`, written in this base, is `place`.
+fn placed<T: Copy + Owned>(entries: [T], code: Int, base: Int, place: Int) -> List<T> {
+  var found = List<T>()
+  for i, entry in entries {
+    if code / base.pow(i) % base == place { found.push(entry) }
+  }
+
+  found
+}
+
+fn breaks_exclusions(here: [Voucher], elsewhere: [Voucher]) -> Bool {
+  here.any(a => {
+    here.any(b => a.id != b.id and (a.kind == b.kind or a.excludes.has(b.id)))
+      or elsewhere.any(b => a.reach == :both_orders and a.excludes.has(b.id))
+  })
+}
+
+// What's paid and what's earned, or none if a voucher can't be used.
+fn price(basket: Basket, pieces: [Item], stack: [Voucher]) -> (Int, Int)? {
+  if pieces.is_empty() and stack.size > 0 { return none }
+  listed = pieces.sum(it => Int(it.price))
+  var goods = listed, shipping = 0, credit = 0
+  for shop in basket.shops {
+    own = pieces.filter(it => it.shop == shop.id).sum(it => Int(it.price))
+    if own > 0 { shipping += shop.shipping }
+    for voucher in stack.filter(it => it.kind == :shop(shop.id)) {
+      if own == 0 or own < voucher.minimum { return none }
+      goods -= value(voucher, own)
+    }
+  }
+
+  after_shop = copy goods
+  for kind in [Kind.discount, :shipping, :cashback] {
+    voucher = stack.first_where(it => it.kind == kind) else continue
+    if [listed, after_shop, goods][Int(voucher.stage)] < voucher.minimum { return none }
+    match kind {
+      :discount => goods -= value(voucher, goods)
+      :shipping => shipping -= value(voucher, shipping)
+      else => credit = value(voucher, goods)
+    }
+  }
+
+  (goods + shipping, credit)
+}
+
+fn value(voucher: Voucher, base: Int) -> Int {
+  match voucher.reward {
+    :flat(amount) => if amount < base { amount } else { base }
+    :percent(rate, cap) => {
+      share = (base * rate).floor_div(100)
+      if cap is some(most) and share > most { most } else { share }
+    }
+  }
+}
+
+// The amounts are tiny, so that ties are common and a minimum is often met to the rupiah.
+pub fn random_basket(seed: u32, max_items: Int, max_vouchers: Int) -> Basket {
+  var rng = random.new(seed), shops = List<Shop>(), items = List<Item>(), held = List<Voucher>()
+  for id in 1..=1 + rng.below(2) {
+    shops.push(Shop { id, name: "Shop {id}", shipping: Rupiah(rng.below(9)) })
+  }
+
+  for id in 1..=1 + rng.below(max_items) {
+    (price, quantity) = (Price(1 + rng.below(30)), Quantity([1, 1, 1, 2, 0][rng.below(5)]))
+    items.push(Item { id, shop: 1 + rng.below(shops.size), name: "Item {id}", price, quantity })
+  }
+
+  for id in 1..=max_vouchers - rng.below(2) { held.push(random_voucher(edit rng, id, shops.size)) }
+  Basket(shops, items, held) catch _ { panic("a random basket is over the limits") }
+}
+
+fn random_voucher(edit rng: random.Rng, id: Int, shop_count: Int) -> Voucher {
+  kind = [Kind.shop(1 + rng.below(shop_count)), :discount, :shipping, :cashback][rng.below(4)]
+  stages = Stage.all.filter(stage => vouchers.can_test_at(kind, stage))
+  (amount, rate) = (Price(1 + rng.below(18)), Percent(1 + rng.below(100)))
+  Voucher {
+    id,
+    name: "Voucher {id}",
+    kind,
+    reward: [Reward.flat(amount), :percent(rate, amount), :percent(rate, none)][rng.below(3)],
+    minimum: Rupiah(max(0, rng.below(55) - 10)),
+    stage: stages[rng.below(stages.size)],
+    excludes: [1, 2, 3, 4, 5].filter(other => other != id and rng.below(6) == 0),
+    reach: if rng.below(2) == 0 { :both_orders } else { :same_order },
+    is_on: rng.below(10) > 0,
+  }
+}
