@@ -1,6 +1,6 @@
 import ./vouchers { Stage }
 
-const parcels = [
+const parcels: Parcels = [
   Parcel { shop: 1, goods: 150_000, shipping: 12_000 },
   Parcel { shop: 2, goods: 60_555, shipping: 9_000 },
   Parcel { shop: 3, goods: 0, shipping: 0 },

@@ -30,6 +30,11 @@ pub fn shares(quantities: [Int]) -> List<List<Int>> {
 
 // What's left of the quantities once a share has been taken.
 pub fn remainder(counts: [Int], quantities: [Int]) -> List<Int> {
+  require is_share(counts, quantities)
+  claim never panics except ["deep recursion"]
+  claim is_share(result, quantities)
+  claim every i in 0..quantities.size { counts[i] + result[i] == quantities[i] }
+
   List.filled_by(quantities.size, i => quantities[i] - counts[i])
 }
 

@@ -1,7 +1,8 @@
 // A plan is one way to check out. This file says which plans are allowed, and what each one costs.
-import ./basket { Basket }
-import ./bill { Bill, Parcel, bill_for, meets_minimums }
+import ./basket { Basket, Item, Shop, max_quantity }
+import ./bill { Bill, Parcel, Parcels, bill_for, meets_minimums }
 import ./choices { is_share, is_sublist, remainder }
+import ./rupiah { Total, max_rupiah }
 import ./vouchers { Voucher, can_pair, can_stack }
 
 // `counts` says how many of each of the basket's items the order has.
@@ -10,16 +11,38 @@ pub data Order { counts: List<Int>, stack: List<Voucher> }
 // A plan for a single order has nothing in its second.
 pub data Plan { first: Order, second: Order }
 
-pub fn Order.is_empty(self) -> Bool { @counts.all(count => count == 0) }
+pub fn has_pieces(counts: [Int]) -> Bool { counts.any(count => count > 0) }
 
-pub fn Plan.is_split(self) -> Bool { not @first.is_empty() and not @second.is_empty() }
+pub fn Plan.is_split(self) -> Bool { has_pieces(@first.counts) and has_pieces(@second.counts) }
 
 pub fn Plan.vouchers(self) -> List<Voucher> { @first.stack + @second.stack }
 
+// The price of what an order has from one shop, among the first `size` items.
+spec fn listed_price(items: [Item], counts: [Int], shop: Int, size: Int) -> Int {
+  range_list(0, size).sum(i => if items[i].shop == shop { items[i].price * counts[i] } else { 0 })
+}
+
 // Gathers these many of each item into a parcel for each shop.
-pub fn parcels_for(basket: Basket, counts: [Int]) -> List<Parcel> {
+pub fn parcels_for(basket: Basket, counts: [Int]) -> Parcels {
+  require is_share(counts, basket.quantities())
+  claim never panics except ["deep recursion"]
+  claim result.size == basket.shops.size
+  claim every k, shop in basket.shops {
+    price = listed_price(basket.items, counts, shop.id, counts.size)
+    result[k].shop == shop.id
+      and result[k].goods == price
+      and result[k].shipping == if price > 0 { shop.shipping } else { 0 }
+  }
+
   var goods = List.filled(basket.shops.size, 0)
   for i, item in basket.items {
+    invariant goods.size == basket.shops.size
+    invariant every k, shop in basket.shops {
+      goods[k] == listed_price(basket.items, counts, shop.id, i)
+    }
+
+    invariant every total in goods { 0 <= total <= i * max_quantity * max_rupiah }
+
     position = basket.shops.find_where(it => it.id == item.shop) else panic("an item has no shop")
     goods[position] += item.price * counts[i]
   }
@@ -27,7 +50,7 @@ pub fn parcels_for(basket: Basket, counts: [Int]) -> List<Parcel> {
   List.filled_by(goods.size, i => parcel_from(basket.shops[i], goods[i]))
 }
 
-pub fn parcel_from(shop: basket.Shop, goods: Int) -> Parcel {
+pub fn parcel_from(shop: Shop, goods: Total) -> Parcel {
   Parcel { shop: shop.id, goods, shipping: if goods > 0 { shop.shipping } else { 0 } }
 }
 
@@ -41,12 +64,26 @@ pub fn Plan.credit(self, basket: Basket) -> Int {
   @first.bill(basket).credit + @second.bill(basket).credit
 }
 
+// One order with no vouchers, which is always allowed.
+pub fn without_vouchers(basket: Basket) -> Plan {
+  claim never panics except ["deep recursion"]
+  claim result.is_allowed(basket) and result.paid(basket) == full_price(basket)
+
+  all = basket.quantities()
+  Plan {
+    first: Order { counts: all, stack: [] },
+    second: Order { counts: remainder(all, all), stack: [] },
+  }
+}
+
 // What the basket costs as one order with no vouchers. Savings are measured from this.
 pub fn full_price(basket: Basket) -> Int {
   bill_for(parcels_for(basket, basket.quantities()), []).full_price()
 }
 
 pub fn Order.is_allowed(self, basket: Basket) -> Bool {
+  claim never panics except ["deep recursion"]
+
   is_share(@counts, basket.quantities())
     and is_sublist(@stack, basket.wallet())
     and can_stack(@stack)
@@ -55,6 +92,8 @@ pub fn Order.is_allowed(self, basket: Basket) -> Bool {
 
 // Whether the plan buys exactly the basket, and keeps to the terms of every voucher that it uses.
 pub fn Plan.is_allowed(self, basket: Basket) -> Bool {
+  claim never panics except ["deep recursion"]
+
   @first.is_allowed(basket)
     and @second.is_allowed(basket)
     and @second.counts == remainder(@first.counts, basket.quantities())

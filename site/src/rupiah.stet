@@ -2,9 +2,14 @@
 
 pub const max_rupiah = 999_999_999
 
-// An amount that someone can enter. A total may be larger, and is a plain Int.
+// An amount that someone can enter.
 pub type Rupiah = Int where 0 <= it <= max_rupiah
 pub type Price = Int where 1 <= it <= max_rupiah
+
+// A sum of such amounts. Its limit is above the dearest basket that can be entered, and is there so
+// that the prover can see that nothing overflows.
+pub const max_total = 10_000_000_000_000
+pub type Total = Int where 0 <= it <= max_total
 
 // Writes a number as Indonesians do, with dots between the thousands.
 pub fn digits(amount: Int) -> Text { amount.with_commas().replace(",", ".") }

@@ -1,5 +1,6 @@
 import ./basket { Item, Shop }
 import ./model { Outcome, outcomes, random_basket }
+import ./vouchers { Voucher }
 
 fn best_outcome(basket: Basket, goal: Goal) -> Outcome? {
   plan = try best_plan(basket, goal)
@@ -25,6 +26,7 @@ const jars = Item { id: 1, shop: 1, name: "Nastar", price: 50_000, quantity: 4 }
 
 test "one item's pieces are split when that lets a second voucher in" {
   sale = Voucher { id: 1, name: "A", kind: :discount, reward: :flat(25_000), minimum: 150_000 }
+
   other = Voucher { ..sale, id: 2, reward: :flat(15_000), minimum: 50_000 }
   basket = Basket([shop], [jars], [sale, other])
   expect best_plan(basket, :least_now) == Plan {
@@ -36,6 +38,7 @@ test "one item's pieces are split when that lets a second voucher in" {
 test "a voucher is left out if it would take the order below a better one's minimum" {
   small = Voucher { id: 1, name: "Toko", kind: :shop(1), reward: :flat(5000) }
   large = Voucher { id: 2, name: "Sale", kind: :discount, reward: :flat(40_000), minimum: 200_000 }
+
   expect best_outcome(Basket([shop], [jars], [small, large]), :least_now)?.paid == 165_000
 
   later = Voucher { ..large, stage: :after_shop }
@@ -45,6 +48,7 @@ test "a voucher is left out if it would take the order below a better one's mini
 test "a rupiah saved now beats any amount of credit" {
   cash = Voucher { id: 1, name: "Now", kind: :discount, reward: :flat(1) }
   coins = Voucher { id: 2, name: "Later", kind: :cashback, reward: :flat(45_000), excludes: [1] }
+
   basket = Basket([shop], [jars], [cash, coins])
   expect best_plan(basket, :least_now)?.vouchers() == [cash]
   expect best_plan(basket, :with_credit)?.vouchers() == [coins]

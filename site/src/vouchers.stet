@@ -1,6 +1,6 @@
 // A voucher's terms, and which vouchers may be used together.
 import json { Json }
-import ./rupiah { Price, Rupiah }
+import ./rupiah { Price, Rupiah, Total }
 
 // What a voucher is taken off. An order has room for one voucher of each kind, and each shop's
 // vouchers are a kind of their own.
@@ -44,11 +44,17 @@ pub fn Voucher.covers(self, shop: Int) -> Bool {
 }
 
 // What the reward is worth on this price. A percentage is rounded down to a whole rupiah.
-pub fn Reward.worth(self, price: Int) -> Int {
-  claim if price >= 0 { 0 <= result <= price }
-  claim if self is :flat(amount) { result <= amount }
-  claim if self is :percent(rate, _) and price >= 0 { result * 100 <= price * rate }
-  claim if self is :percent(_, some(cap)) { result <= cap }
+pub fn Reward.worth(self, price: Total) -> Total {
+  claim never panics
+  claim result <= price
+  claim if self is :flat(amount) { result <= amount and (result == amount or result == price) }
+
+  // It's the most that's within both the percentage and the cap.
+  claim if self is :percent(rate, cap) {
+    result * 100 <= price * rate
+      and result <= (cap else result)
+      and (result == cap or (result + 1) * 100 > price * rate)
+  }
 
   match self {
     :flat(amount) => min(amount, price)
@@ -76,6 +82,10 @@ fn Voucher.bars_everywhere(self, other: Voucher) -> Bool {
 
 // Whether all of these may go on one order.
 pub fn can_stack(stack: [Voucher]) -> Bool {
+  claim result == every later in 0..stack.size {
+    every earlier in 0..later { fit_one_order(stack[earlier], stack[later]) }
+  }
+
   for later in 0..stack.size {
     if not stack[..later].all(earlier => fit_one_order(earlier, stack[later])) { return false }
   }
