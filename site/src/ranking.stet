@@ -32,3 +32,10 @@ pub fn rank_of(plan: Plan, basket: Basket, goal: Goal) -> Rank {
   used = plan.first.stack.size + plan.second.stack.size
   rank(goal, plan.first.bill(basket), plan.second.bill(basket), used)
 }
+
+// Whether an allowed plan was found, and it's at least as good as the other.
+pub spec fn is_no_worse(found: Plan?, other: Plan, basket: Basket, goal: Goal) -> Bool {
+  found is some(plan)
+    and plan.is_allowed(basket)
+    and rank_of(plan, basket, goal) <= rank_of(other, basket, goal)
+}

@@ -1,5 +1,6 @@
 import ./basket { Item, Shop }
 import ./model { Outcome, outcomes, random_basket }
+import ./plans { Order }
 import ./vouchers { Voucher }
 
 fn best_outcome(basket: Basket, goal: Goal) -> Outcome? {
