@@ -1,0 +1,57 @@
+import ./basket { Item, new_id }
+import ./model { least_paid, random_basket }
+import ./rupiah { Price }
+import ./search { cheapest }
+
+fn paid_with_extra(basket: Basket, shop: Int, price: Int) -> Int {
+  var larger = copy basket
+  larger.put_item(Item { id: new_id, shop, name: "Extra", price: Price(price) })
+  cheapest(larger).paid(larger)
+}
+
+// The search is compared with the slow model in search.tests, so it can stand in for it here.
+test "a shop's top-up is the best of all the prices, tried one by one" (seed: u32) {
+  set_time_limit(120s)
+  basket = random_basket(seed, max_items: 2, max_vouchers: 4)
+  now = least_paid(basket)
+  found = top_ups(basket, now)
+  for shop in basket.shops {
+    top_up = found.first_where(it => it.shop == shop.id)
+    dearest = max(100, top_up?.least else 0)
+    totals = List.filled_by(dearest, i => (paid_with_extra(basket, shop.id, i + 1), i + 1))
+    expect top_up.map(it => (it.paid, it.least)) == totals.filter(((paid, _)) => paid < now).min()
+
+    window = top_up else continue
+    expect totals.all(((paid, price)) => paid < now or not (window.least <= price <= window.most))
+    expect paid_with_extra(basket, shop.id, window.most) < now
+  }
+}
+
+const bakery = Shop { id: 1, name: "Kue", shipping: 20_000 }
+const cake = Item { id: 1, shop: 1, name: "Lapis", price: 100_000 }
+
+const ongkir = Voucher {
+  id: 1,
+  name: "Ongkir",
+  kind: :shipping,
+  reward: :flat(20_000),
+  minimum: 105_000,
+}
+
+test "a top-up starts at the minimum, and ends a rupiah before it stops paying" {
+  expect top_ups(Basket([bakery], [cake], [ongkir]), 120_000)
+    == [TopUp { shop: 1, least: 5000, most: 19_999, paid: 105_000, vouchers: [ongkir] }]
+}
+
+test "a top-up that only breaks even isn't suggested" {
+  expect top_ups(Basket([bakery], [cake], [Voucher { ..ongkir, minimum: 120_000 }]), 120_000) == []
+}
+
+test "a top-up allows for the discount that's taken off it before the minimum is tested" {
+  tenth = Voucher { id: 2, name: "Toko", kind: :shop(1), reward: :percent(10, none) }
+  late = Voucher { ..ongkir, minimum: 99_000, stage: :after_shop }
+
+  // A tenth of 109.999 is rounded down to 10.999, which leaves 99.000.
+  expect top_ups(Basket([bakery], [cake], [late, tenth]), 100_000).map(it => (it.least, it.paid))
+    == [(9999, 99_000)]
+}
