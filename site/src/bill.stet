@@ -59,7 +59,7 @@ pub fn bill_for(parcels: Parcels, stack: [Voucher]) -> Bill {
 }
 
 // What the stack's voucher of this kind is worth on a price, or 0 if it has none.
-fn worth_of(stack: [Voucher], kind: Kind, price: Total) -> Total {
+pub fn worth_of(stack: [Voucher], kind: Kind, price: Total) -> Total {
   voucher = stack.first_where(it => it.kind == kind) else return 0
   voucher.reward.worth(price)
 }
