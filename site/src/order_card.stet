@@ -1,0 +1,55 @@
+// One order of a plan: its staircase, its receipt, and any store credit that it earns.
+import icons { Icon }
+import ./receipt { Receipt, Use }
+import ./rupiah { rp }
+import ./staircase { Staircase }
+import ./wording
+
+pub view OrderCard(title: Str, receipt: Receipt) {
+  <article class="order sheet" aria-label={title}>
+    <div class="chart">
+      <h3>{title}</h3>
+      <Staircase receipt={receipt}/>
+    </div>
+    <ul class="receipt">
+      for line in receipt.lines key line.item.id {
+        <Row name="{line.count} × {line.item.name}" amount={rp(line.item.price * line.count)}/>
+      }
+      <Row name="Shipping" amount={rp(receipt.bill.shipping)} class="shipping"/>
+      for step in receipt.steps key step.voucher.id {
+        <Row
+          name={step.voucher.name}
+          amount="−{rp(step.worth)}"
+          note={minimum_met(step)}
+          class="step"
+          data-kind={wording.tone(step.voucher.kind)}
+        />
+      }
+      <Row name="Pay now" amount={rp(receipt.bill.paid())} class="total"/>
+    </ul>
+    if receipt.cashback is some(cashback) { <Credit cashback={cashback}/> }
+  </article>
+}
+
+view Row(name: Str, amount: Str, note: Str = "", ...li) {
+  <li ...>
+    <span class="name">{name}</span>
+    <span class="amount">{amount}</span>
+    if not note.is_empty() { <small>{note}</small> }
+  </li>
+}
+
+view Credit(cashback: Use) {
+  <p class="credit">
+    <Icon name={icons.coins}/>
+    <span>
+      <b>"{cashback.voucher.name} earns {rp(cashback.worth)} of store credit for later."</b>
+      <small>{minimum_met(cashback)}</small>
+    </span>
+  </p>
+}
+
+fn minimum_met(used: Use) -> Text {
+  minimum = wording.minimum_of(used.voucher)
+  if used.voucher.minimum == 0 { minimum } else { "{minimum}: met with {rp(used.spend)}" }
+}
