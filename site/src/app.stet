@@ -1,15 +1,33 @@
+// Tumpuk, which is Indonesian for "stack", finds the cheapest way to check out with some vouchers.
+import icons { Icon }
+import widgets/menus
+import ./answer { Answer }
 import ./examples { Example }
-import ./order_card { OrderCard }
-import ./receipt { receipts_for }
-import ./search { cheapest }
+import ./session
 
 view Page() {
-  basket = Example.harbolnas.basket()
+  <div class="page">
+    <header>
+      <img src="/icon.svg" alt="" width="40" height="40"/>
+      <hgroup>
+        <h1>"Tumpuk"</h1>
+        <p>"Stack your holiday vouchers, and pay the least."</p>
+      </hgroup>
+      <ExampleMenu/>
+    </header>
+    <main>
+      <div class="answer" id="answer"><Answer/></div>
+    </main>
+  </div>
+}
 
-  <main class="flow">
-    <h1>"Tumpuk"</h1>
-    for i, receipt in receipts_for(cheapest(basket), basket) key i {
-      <OrderCard title="Order {i + 1}" receipt={receipt}/>
+view ExampleMenu() {
+  <menus.Menu>
+    view label() { "Examples" <Icon name={icons.chevron_down}/> }
+    for example in Example.all {
+      <menus.MenuItem aria-label={example.title} on.click={session.start_from(example.basket())}>
+        <span>{example.title}<small>{example.lesson}</small></span>
+      </menus.MenuItem>
     }
-  </main>
+  </menus.Menu>
 }
