@@ -30,3 +30,17 @@ html, body { background: var(--paper) }
 }
 
 .sheet :is(ul, ol), .bare { list-style: none; margin: 0; padding: 0 }
+
+.panel { display: grid; grid-template-columns: minmax(0, 1fr); gap: 0.55rem }
+.panel > header { display: flex; align-items: center; justify-content: space-between }
+.panel h2 { margin: 0; font-size: 1.1rem }
+.panel h2 small { color: var(--muted-foreground); font-size: 0.85rem; font-weight: 400 }
+
+.hint {
+  max-width: none;
+  margin: 0;
+  padding: 1rem;
+  border: 1.5px dashed var(--rule);
+  border-radius: 14px;
+  color: var(--muted-foreground);
+}

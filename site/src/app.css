@@ -7,3 +7,10 @@ hgroup p { margin: 0; color: var(--muted-foreground); font-size: 0.9rem }
 small { display: block; color: var(--muted-foreground) }
 
 .answer { display: grid; grid-template-columns: minmax(0, 1fr); gap: 0.9rem; align-content: start }
+
+main { display: grid; grid-template-columns: minmax(0, 1fr); gap: 1.75rem; align-items: start }
+.inputs { display: grid; grid-template-columns: minmax(0, 1fr); gap: 1.4rem }
+
+@media (width >= 56rem) {
+  main { grid-template-columns: minmax(20rem, 24rem) minmax(0, 1fr) }
+}

@@ -1,22 +1,69 @@
 // The page's state: the basket, which is saved in the browser, and what's worked out from it.
 import storage
-import ./basket { Basket }
+import extra/undo
+import widgets/toasts
+import ./basket { Basket, Refusal }
 import ./examples { Example }
 import ./ranking { Goal }
 import ./ways { Ways }
 
-live saved = storage.slot("basket", Example.harbolnas.basket())
+live saved = storage.slot("basket", Example.harbolnas.basket(), on.outside_change: forget_history())
+var history = undo.History<Basket>.new()
 var goal = Goal.least_now
 
 pub live basket = @saved.value
 pub live ways = Ways.of(@basket)
+pub live can_undo = @history.can_undo()
 
 // The way whose orders are drawn.
 pub live shown = @ways.get(@goal)
 
 pub fn show(chosen: Goal) { @goal = chosen }
 
-pub fn start_from(fresh: Basket) {
-  @saved.set(fresh)
+// Saves a change to the basket, as one step that can be undone.
+pub fn change(make: pure fn(edit Basket) fails Refusal) fails Refusal {
+  before = @saved.change(it => {
+    was = copy it
+    make(edit it)
+    was
+  })
+
+  if before == @basket { return }
+  @history.record(before)
+  offer_undo.stop()
+}
+
+// The same for a change that takes something away, which the basket never refuses.
+pub fn discard(notice: Str, make: pure fn(edit Basket) fails Refusal) {
+  before = copy @basket
+  change(make) catch _ { panic("a removal was refused") }
+  if before != @basket { offer_undo(notice) }
+}
+
+pub fn start_from(fresh: Basket, notice: Str) {
+  discard(notice, it => it = copy fresh)
   @goal = :least_now
+}
+
+pub fn undo_last() {
+  step_back()
+  offer_undo.stop()
+}
+
+fn step_back() {
+  var earlier = copy @basket
+  if @history.undo(edit earlier) { @saved.set(earlier) }
+}
+
+// Any other change stops this, so the toast's button never undoes something that it doesn't name.
+action offer_undo(notice: Text) {
+  restart if running
+
+  if await toasts.show_with_button(notice, "Undo", duration: 6s) { step_back() }
+}
+
+// Undoing would erase what was done in the other tab.
+fn forget_history() {
+  @history.clear()
+  offer_undo.stop()
 }

@@ -1,4 +1,5 @@
-// The words for a voucher's terms.
+// Words that several views share.
+import ./basket { Refusal }
 import ./rupiah { rp }
 import ./vouchers { Kind, Voucher }
 
@@ -33,4 +34,15 @@ pub fn minimum_of(voucher: Voucher) -> Text {
 
 pub fn stage_of(voucher: Voucher) -> Str {
   if voucher.kind is :shop(_) { "in this shop" } else { voucher.stage.words }
+}
+
+pub fn refusal_of(refusal: Refusal) -> Text {
+  match refusal {
+    :too_many_shops => "There's room for {basket.max_shops} shops."
+    :too_many_items => "There's room for {basket.max_items} items."
+    :too_many_vouchers => "There's room for {basket.max_vouchers} vouchers."
+    :too_many_splits => "That's too many ways to split the basket to try them all. "
+      + "Enter things that should stay together as one item."
+    :mismatched => "That shop is no longer in the basket."
+  }
 }

@@ -1,0 +1,47 @@
+import test_tabs { css, open_tab }
+import ./helpers { open_example, paid }
+
+with test_tabs
+
+const undo_button = "Undo the last change"
+
+test "the basket is still there after a reload" {
+  tab = open_example("Payday skincare")
+  tab.reload()
+  expect paid(tab) == "Rp94.000"
+}
+
+test "changes are undone one at a time" {
+  tab = open_tab("/")
+  expect tab.is_disabled(undo_button)
+  tab.click("One more Keripik tempe")
+  tab.click("Start empty")
+  expect tab.is_visible("Nothing to pay yet") and tab.is_disabled("Start empty")
+  tab.click(css(".toast button", text: "Undo"))
+  expect paid(tab) == "Rp283.075"
+  tab.click(undo_button)
+  expect paid(tab) == "Rp295.000" and tab.is_disabled(undo_button)
+}
+
+test "a toast's Undo goes once there's a later change" {
+  tab = open_example("Payday skincare")
+  expect tab.has_text(css(".toast"), "Opened “Payday skincare”.")
+  tab.click("One more Sunscreen")
+  expect tab.count(css(".toast")) == 0
+}
+
+test "two tabs share the basket, and neither can undo the other's work" {
+  (first, second) = (open_tab("/"), open_tab("/"))
+  first.click("One more Batik shirt")
+  second.click("One more Gayo coffee")
+  expect first.texts(css(".stepper .amount")) == ["2", "1", "3", "0"]
+  expect paid(first) == paid(second)
+  expect first.is_disabled(undo_button) and not second.is_disabled(undo_button)
+}
+
+test "saved text that can't be read gives way to the example" {
+  tab = open_tab("/")
+  tab.store(:local, "basket", `{"shops": 3}`)
+  tab.reload()
+  expect paid(tab) == "Rp295.000"
+}
