@@ -44,3 +44,8 @@ html, body { background: var(--paper) }
   border-radius: 14px;
   color: var(--muted-foreground);
 }
+
+.pencil { width: 0.8em; height: 0.8em; margin-inline-start: 0.4em; opacity: 0.4; vertical-align: baseline }
+button:hover .pencil { opacity: 1 }
+
+.pair { display: grid; grid-template-columns: repeat(auto-fit, minmax(10rem, 1fr)); gap: 0.8rem; align-items: start }

@@ -6,6 +6,7 @@ import ./answer { Answer }
 import ./basket { Basket }
 import ./basket_panel { BasketPanel }
 import ./examples { Example }
+import ./forms { OpenForm }
 import ./session
 
 view Page() {
@@ -37,6 +38,7 @@ view Page() {
       <div class="inputs"><BasketPanel/></div>
       <div class="answer" id="answer"><Answer/></div>
     </main>
+    <OpenForm/>
     <toasts.ToastList/>
   </div>
 }

@@ -2,6 +2,8 @@
 import icons { Icon }
 import widgets/toasts
 import ./basket { Item, Quantity, Shop, max_quantity }
+import ./drafts { ItemDraft, ShopDraft }
+import ./editor
 import ./rupiah { rp }
 import ./session
 import ./wording
@@ -12,6 +14,9 @@ pub view BasketPanel() {
       <h2 id="basket-title">
         "Basket " <small>{session.basket.piece_count().with_noun("piece", "pieces")}</small>
       </h2>
+      <button class="small" on.click={editor.open(:shop(ShopDraft {}))}>
+        <Icon name={icons.plus}/>"Add shop"
+      </button>
     </header>
     if session.basket.shops.is_empty() {
       <p class="hint">"Start with a shop and what it charges for shipping. Then add its items."</p>
@@ -24,9 +29,21 @@ view ShopCard(shop: Shop) {
   <div class="shop sheet" role="group" aria-label={shop.name}>
     <div class="heading">
       <Icon name={icons.store}/>
-      <span class="about">
-        <b>{shop.name}</b><small>"Shipping {rp(shop.shipping)} an order"</small>
-      </span>
+      <button
+        class="plain about"
+        aria-label="Edit {shop.name}"
+        on.click={editor.open(:shop(ShopDraft.of(shop)))}
+      >
+        <b>{shop.name}<Icon name={icons.pencil} class="pencil"/></b>
+        <small>"Shipping {rp(shop.shipping)} an order"</small>
+      </button>
+      <button
+        class="small ghost"
+        aria-label="Add item from {shop.name}"
+        on.click={editor.open(:item(ItemDraft { shop: shop.id }))}
+      >
+        <Icon name={icons.plus}/>"Add item"
+      </button>
     </div>
     <ul>
       for item in session.basket.items.filter(it => it.shop == shop.id) { <ItemRow item={item}/> }
@@ -36,12 +53,16 @@ view ShopCard(shop: Shop) {
 
 view ItemRow(item: Item) {
   <li class="item" class.spare={item.quantity == 0}>
-    <span class="about">
-      <span>{item.name}</span>
+    <button
+      class="plain about"
+      aria-label="Edit {item.name}"
+      on.click={editor.open(:item(ItemDraft.of(item)))}
+    >
+      <span>{item.name}<Icon name={icons.pencil} class="pencil"/></span>
       <small>
         {rp(item.price)} if item.quantity == 0 { " · only as a top-up" }
       </small>
-    </span>
+    </button>
     <div class="stepper">
       <button
         class="icon small ghost"

@@ -1,0 +1,63 @@
+// What's typed in a form, and how it becomes a shop, an item or a voucher.
+import unicode
+import ./basket { Item, Quantity, Shop, max_quantity, new_id }
+import ./rupiah { Price, Rupiah, digits, max_rupiah, rp }
+
+pub type Field = name | shipping | price | quantity
+
+pub data Problem { field: Field, message: Text }
+
+pub data ShopDraft { id: Int = new_id, name: Text = "", shipping: Text = "" }
+
+pub fn ShopDraft.of(shop: Shop) -> ShopDraft {
+  ShopDraft { id: shop.id, name: shop.name, shipping: digits(shop.shipping) }
+}
+
+pub fn ShopDraft.finish(self) -> Shop fails Problem {
+  Shop { id: @id, name: read_name(@name), shipping: read_amount(@shipping, :shipping) }
+}
+
+pub data ItemDraft {
+  id: Int = new_id,
+  shop: Int,
+  name: Text = "",
+  price: Text = "",
+  quantity: Text = "1",
+}
+
+pub fn ItemDraft.of(item: Item) -> ItemDraft {
+  ItemDraft {
+    id: item.id,
+    shop: item.shop,
+    name: item.name,
+    price: digits(item.price),
+    quantity: "{item.quantity}",
+  }
+}
+
+pub fn ItemDraft.finish(self) -> Item fails Problem {
+  (name, price) = (read_name(@name), read_price(@price, :price))
+  quantity = Quantity.of(@quantity.trim().to_int() else -1) else fail Problem {
+    field: :quantity,
+    message: "Enter a whole number from 0 to {max_quantity}.",
+  }
+
+  Item { id: @id, shop: @shop, name, price, quantity }
+}
+
+fn read_name(typed: Str) -> Text fails Problem {
+  name = unicode.trim(typed)
+  if name.is_empty() { fail Problem { field: :name, message: "Give it a name." } }
+  name
+}
+
+// A field that's left blank counts as 0.
+fn read_amount(typed: Str, field: Field) -> Rupiah fails Problem {
+  if typed.is_blank() { return 0 }
+  message = "Enter whole rupiah up to {rp(max_rupiah)}, such as 25.000 or 25rb."
+  rupiah.read(typed) else fail Problem { field, message }
+}
+
+fn read_price(typed: Str, field: Field) -> Price fails Problem {
+  Price.of(read_amount(typed, field)) else fail Problem { field, message: "Enter at least Rp1." }
+}

@@ -1,0 +1,64 @@
+// The form that's open, if there is one, and what was wrong when it was last sent.
+import ./basket { Refusal }
+import ./drafts { ItemDraft, Problem, ShopDraft }
+import ./session
+
+pub type Form = shop(ShopDraft) | item(ItemDraft)
+
+pub var form: Form? = none
+pub var problem: Problem? = none
+pub var refusal: Refusal? = none
+
+pub fn open(take next: Form) {
+  @form = next
+  forget_mistakes()
+}
+
+pub fn close() { @form = none }
+
+pub fn forget_mistakes() { (@problem, @refusal) = (none, none) }
+
+// Puts what's been typed in the basket and closes the form, or else says what's wrong.
+pub fn save(typed: Form) {
+  forget_mistakes()
+  put(typed) catch error {
+    match error {
+      Problem(found) => {
+        Window.focus("field-{found.field.name}")
+        @problem = found
+      }
+      Refusal(reason) => @refusal = reason
+    }
+
+    return
+  }
+
+  close()
+}
+
+fn put(typed: Form) {
+  match typed {
+    :shop(draft) => {
+      shop = draft.finish()
+      session.change(it => it.put_shop(shop))
+    }
+    :item(draft) => {
+      item = draft.finish()
+      session.change(it => it.put_item(item))
+    }
+  }
+}
+
+// Removes what the form was opened on.
+pub fn remove() {
+  opened = copy (@form else return)
+  match opened {
+    :shop(draft) => session.discard(
+      "Removed {draft.name}, with its items and vouchers.",
+      it => it.remove_shop(draft.id),
+    )
+    :item(draft) => session.discard("Removed {draft.name}.", it => it.remove_item(draft.id))
+  }
+
+  close()
+}

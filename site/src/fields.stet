@@ -1,0 +1,76 @@
+// The parts that the forms share.
+import widgets/dialog
+import ./basket { new_id }
+import ./drafts { Field }
+import ./editor
+import ./rupiah { rp }
+import ./wording
+
+// A form in a dialog. A click outside doesn't close it, since that would lose what's been typed.
+pub view FormDialog(noun: Str, id: Int, children: view(), on.save) {
+  title = if id == new_id { "New {noun}" } else { "Edit {noun}" }
+
+  <dialog.AlertDialog role="dialog" aria-label={title} on.close={editor.close()}>
+    <form on.submit={on.save()} on.input={editor.forget_mistakes()}>
+      <h2>{title}</h2>
+      children()
+      if editor.refusal is some(reason) {
+        <p class="alert danger" role="alert">{wording.refusal_of(reason)}</p>
+      }
+      <footer>
+        if id != new_id {
+          <button type="button" class="ghost danger remove" on.click={editor.remove()}>
+            "Remove"
+          </button>
+        }
+        <button type="button" on.click={editor.close()}>"Cancel"</button>
+        <button class="primary">"Save"</button>
+      </footer>
+    </form>
+  </dialog.AlertDialog>
+}
+
+pub view TextField(
+  label: Str,
+  field: Field,
+  edit text: Text,
+  hint: Str = "",
+  unit: Str = "",
+  ...input,
+) {
+  message = if editor.problem is some(it) and it.field == field { some(it.message) } else { none }
+
+  <div class="field">
+    <label for="field-{field.name}">{label}</label>
+    <div class="input">
+      if not unit.is_empty() { <span aria-hidden="true">{unit}</span> }
+      <input
+        id="field-{field.name}"
+        value={edit @text}
+        autocomplete="off"
+        aria-invalid={message is not none}
+        aria-describedby="note-{field.name}"
+        ...
+      />
+    </div>
+    <small id="note-{field.name}" class.danger={message is not none}>{message else hint}</small>
+  </div>
+}
+
+// Shorthand such as "25rb" is spelled out as it's typed, in place of the hint.
+pub view AmountField(label: Str, field: Field, edit text: Text, hint: Str = "") {
+  spelled_out = if rupiah.read(@text) is some(amount) and rupiah.digits(amount) != @text {
+    rp(amount)
+  } else {
+    hint
+  }
+
+  <TextField
+    label={label}
+    field={field}
+    text={edit @text}
+    hint={spelled_out}
+    unit="Rp"
+    inputmode="decimal"
+  />
+}

@@ -1,0 +1,60 @@
+// The forms for a shop and an item.
+import ./drafts { ItemDraft, ShopDraft }
+import ./editor
+import ./fields { AmountField, FormDialog, TextField }
+import ./session
+
+pub view OpenForm() {
+  match editor.form {
+    some(:shop(draft)) => <ShopForm start={draft}/>
+    some(:item(draft)) => <ItemForm start={draft}/>
+    none => {}
+  }
+}
+
+view ShopForm(start: ShopDraft) {
+  var draft = start
+
+  <FormDialog noun="shop" id={start.id} on.save={editor.save(:shop(@draft))}>
+    <TextField label="Name" field={:name} text={edit @draft.name} maxlength="40"/>
+    <AmountField
+      label="Shipping"
+      field={:shipping}
+      text={edit @draft.shipping}
+      hint="It's paid on each order that has something from this shop."
+    />
+  </FormDialog>
+}
+
+view ItemForm(start: ItemDraft) {
+  var draft = start
+
+  <FormDialog noun="item" id={start.id} on.save={editor.save(:item(@draft))}>
+    <TextField label="Name" field={:name} text={edit @draft.name} maxlength="40"/>
+    <div class="pair">
+      <AmountField
+        label="Price of one"
+        field={:price}
+        text={edit @draft.price}
+        hint="Such as 25.000 or 25rb"
+      />
+      <TextField
+        label="Quantity"
+        field={:quantity}
+        text={edit @draft.quantity}
+        hint="0 keeps it as a possible top-up"
+        inputmode="numeric"
+      />
+    </div>
+    <ShopSelect shop={edit @draft.shop}/>
+  </FormDialog>
+}
+
+pub view ShopSelect(edit shop: Int) {
+  <label>
+    "Shop"
+    <select value={edit @shop}>
+      for choice in session.basket.shops { <option value="{choice.id}">{choice.name}</option> }
+    </select>
+  </label>
+}

@@ -1,0 +1,90 @@
+import test_tabs { BrowserTab, css, open_tab, role }
+import ./helpers { paid }
+
+with test_tabs
+
+fn add_item(tab: BrowserTab, shop: Str, name: Str, price: Str, quantity: Str = "1") {
+  tab.click("Add item from {shop}")
+  tab.type("Name", name)
+  tab.type("Price of one", price)
+  tab.type("Quantity", quantity)
+  tab.click("Save")
+}
+
+test "a basket is entered from nothing" {
+  tab = open_tab("/")
+  tab.click("Start empty")
+  tab.click("Add shop")
+  tab.type("Name", " Warung Ibu ")
+  tab.type("Shipping", "8,5rb")
+  expect tab.texts(css("#note-shipping")) == ["Rp8.500"]
+  tab.press_in("Shipping", "enter")
+  add_item(tab, "Warung Ibu", "Rendang", "Rp 45.000", quantity: "3")
+  expect paid(tab) == "Rp143.500" and not tab.is_visible(role(:dialog))
+}
+
+test "an item is repriced and moved to another shop" {
+  tab = open_tab("/")
+  tab.click("Edit Gayo coffee")
+  expect (tab.value("Price of one"), tab.value("Quantity")) == ("71.000", "2")
+  tab.type("Price of one", "10rb")
+  tab.type("Shop", "Batik Laras")
+  tab.click("Save")
+  expect tab.texts(css(`[aria-label="Batik Laras"] .item small`))
+    == ["Rp189.000", "Rp65.000", "Rp10.000"]
+  expect paid(tab) == "Rp184.000"
+}
+
+test "each mistake is pointed out at its field, and nothing is saved until they're mended" {
+  tab = open_tab("/")
+  add_item(tab, "Dapur Nusa", " ", "12.5", quantity: "100")
+  for (label, message, mended) in [
+    ("Name", "Give it a name.", "Teh"),
+    ("Price of one", "Enter whole rupiah up to Rp999.999.999, such as 25.000 or 25rb.", "0"),
+    ("Price of one", "Enter at least Rp1.", "12.500"),
+    ("Quantity", "Enter a whole number from 0 to 99.", "1"),
+  ] {
+    expect tab.texts(css("small.danger")) == [message] and tab.is_focused(label)
+    expect paid(tab) == "Rp295.000"
+    tab.type(label, mended)
+    expect tab.count(css("small.danger")) == 0
+    tab.click("Save")
+  }
+
+  expect paid(tab) == "Rp283.075"
+}
+
+test "a form that's left half filled changes nothing, and starts afresh" {
+  tab = open_tab("/")
+  tab.click("Edit Batik shirt")
+  tab.type("Price of one", "oops")
+  tab.click("Save")
+  tab.press("escape")
+  tab.click("Edit Batik shirt")
+  expect tab.value("Price of one") == "189.000" and tab.count(css("small.danger")) == 0
+  tab.click("Cancel")
+  expect tab.is_disabled("Undo the last change")
+}
+
+test "a removed shop takes its items with it, until that's undone" {
+  tab = open_tab("/")
+  tab.click("Edit Dapur Nusa")
+  tab.click("Remove")
+  expect paid(tab) == "Rp164.000" and tab.count(css(".item")) == 2
+  tab.click(css(".toast button", text: "Undo"))
+  tab.click("Edit Keripik tempe")
+  tab.click("Remove")
+  expect paid(tab) == "Rp295.000" and tab.count(css(".item")) == 3
+}
+
+test "a form stays open and says why when the basket refuses it" {
+  (tab, other) = (open_tab("/"), open_tab("/"))
+  add_item(tab, "Dapur Nusa", "Permen", "500", quantity: "99")
+  expect tab.has_text(role(:alert), "too many ways to split")
+
+  other.click("Edit Dapur Nusa")
+  other.click("Remove")
+  tab.type("Quantity", "1")
+  tab.click("Save")
+  expect tab.is_visible("That shop is no longer in the basket.")
+}
