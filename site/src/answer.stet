@@ -38,6 +38,7 @@ view Comparison() {
       <OrderCard
         title={if way.plan.is_split() { "Order {i + 1}" } else { "Your order" }}
         receipt={receipt}
+        basket={session.basket}
       />
     }
   </tabs.Panel>

@@ -8,6 +8,7 @@ import ./basket_panel { BasketPanel }
 import ./examples { Example }
 import ./forms { OpenForm }
 import ./session
+import ./voucher_panel { VoucherPanel }
 
 view Page() {
   <div class="page">
@@ -35,7 +36,7 @@ view Page() {
       <ExampleMenu/>
     </header>
     <main>
-      <div class="inputs"><BasketPanel/></div>
+      <div class="inputs"><BasketPanel/><VoucherPanel/></div>
       <div class="answer" id="answer"><Answer/></div>
     </main>
     <OpenForm/>

@@ -1,12 +1,10 @@
 // The basket, shop by shop.
 import icons { Icon }
-import widgets/toasts
 import ./basket { Item, Quantity, Shop, max_quantity }
 import ./drafts { ItemDraft, ShopDraft }
 import ./editor
 import ./rupiah { rp }
 import ./session
-import ./wording
 
 pub view BasketPanel() {
   <section class="panel" aria-labelledby="basket-title">
@@ -87,7 +85,5 @@ view ItemRow(item: Item) {
 
 fn step(item: Item, by: Int) {
   changed = Item { ..item, quantity: Quantity(item.quantity + by) }
-  session.change(it => it.put_item(changed)) catch refusal {
-    toasts.show(wording.refusal_of(refusal), kind: :warning)
-  }
+  session.try_change(it => it.put_item(changed))
 }

@@ -1,11 +1,12 @@
 // One order of a plan: its staircase, its receipt, and any store credit that it earns.
 import icons { Icon }
+import ./basket { Basket }
 import ./receipt { Receipt, Use }
 import ./rupiah { rp }
 import ./staircase { Staircase }
 import ./wording
 
-pub view OrderCard(title: Str, receipt: Receipt) {
+pub view OrderCard(title: Str, receipt: Receipt, basket: Basket) {
   <article class="order sheet" aria-label={title}>
     <div class="chart">
       <h3>{title}</h3>
@@ -20,14 +21,14 @@ pub view OrderCard(title: Str, receipt: Receipt) {
         <Row
           name={step.voucher.name}
           amount="−{rp(step.worth)}"
-          note={minimum_met(step)}
+          note={minimum_met(step, basket)}
           class="step"
           data-kind={wording.tone(step.voucher.kind)}
         />
       }
       <Row name="Pay now" amount={rp(receipt.bill.paid())} class="total"/>
     </ul>
-    if receipt.cashback is some(cashback) { <Credit cashback={cashback}/> }
+    if receipt.cashback is some(cashback) { <Credit cashback={cashback} basket={basket}/> }
   </article>
 }
 
@@ -39,17 +40,17 @@ view Row(name: Str, amount: Str, note: Str = "", ...li) {
   </li>
 }
 
-view Credit(cashback: Use) {
+view Credit(cashback: Use, basket: Basket) {
   <p class="credit">
     <Icon name={icons.coins}/>
     <span>
       <b>"{cashback.voucher.name} earns {rp(cashback.worth)} of store credit for later."</b>
-      <small>{minimum_met(cashback)}</small>
+      <small>{minimum_met(cashback, basket)}</small>
     </span>
   </p>
 }
 
-fn minimum_met(used: Use) -> Text {
-  minimum = wording.minimum_of(used.voucher)
+fn minimum_met(used: Use, basket: Basket) -> Text {
+  minimum = wording.minimum_of(used.voucher, basket)
   if used.voucher.minimum == 0 { minimum } else { "{minimum}: met with {rp(used.spend)}" }
 }

@@ -6,6 +6,7 @@ import ./basket { Basket, Refusal }
 import ./examples { Example }
 import ./ranking { Goal }
 import ./ways { Ways }
+import ./wording
 
 live saved = storage.slot("basket", Example.harbolnas.basket(), on.outside_change: forget_history())
 var history = undo.History<Basket>.new()
@@ -31,6 +32,11 @@ pub fn change(make: pure fn(edit Basket) fails Refusal) fails Refusal {
   if before == @basket { return }
   @history.record(before)
   offer_undo.stop()
+}
+
+// The same for a control that has nowhere of its own to say why it was refused.
+pub fn try_change(make: pure fn(edit Basket) fails Refusal) {
+  change(make) catch refusal { toasts.show(wording.refusal_of(refusal), kind: :warning) }
 }
 
 // The same for a change that takes something away, which the basket never refuses.

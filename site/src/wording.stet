@@ -1,5 +1,5 @@
 // Words that several views share.
-import ./basket { Refusal }
+import ./basket { Basket, Refusal, max_items, max_shops, max_vouchers }
 import ./rupiah { rp }
 import ./vouchers { Kind, Voucher }
 
@@ -27,20 +27,31 @@ pub fn reward_of(voucher: Voucher) -> Text {
 }
 
 // Such as "Min. Rp200.000 after shop vouchers".
-pub fn minimum_of(voucher: Voucher) -> Text {
-  if voucher.minimum == 0 { return "No minimum spend" }
-  "Min. {rp(voucher.minimum)} {stage_of(voucher)}"
+pub fn minimum_of(voucher: Voucher, basket: Basket) -> Text {
+  if voucher.minimum > 0 {
+    return "Min. {rp(voucher.minimum)} {stage_of(voucher, basket)}"
+  }
+
+  if voucher.kind is :shop(_) { "Any spend {stage_of(voucher, basket)}" } else { "Any spend" }
 }
 
-pub fn stage_of(voucher: Voucher) -> Str {
-  if voucher.kind is :shop(_) { "in this shop" } else { voucher.stage.words }
+pub fn stage_of(voucher: Voucher, basket: Basket) -> Text {
+  if voucher.kind is :shop(id) { "at {basket.shop(id).name}" } else { voucher.stage.words }
+}
+
+pub fn exclusions_of(voucher: Voucher, basket: Basket) -> Text {
+  names = basket.vouchers.filter(it => voucher.excludes.has(it.id)).map(it => it.name).join(" or ")
+  match voucher.reach {
+    :same_order => "Not in an order with {names}"
+    :both_orders => "Not with {names}, even in separate orders"
+  }
 }
 
 pub fn refusal_of(refusal: Refusal) -> Text {
   match refusal {
-    :too_many_shops => "There's room for {basket.max_shops} shops."
-    :too_many_items => "There's room for {basket.max_items} items."
-    :too_many_vouchers => "There's room for {basket.max_vouchers} vouchers."
+    :too_many_shops => "There's room for {max_shops} shops."
+    :too_many_items => "There's room for {max_items} items."
+    :too_many_vouchers => "There's room for {max_vouchers} vouchers."
     :too_many_splits => "That's too many ways to split the basket to try them all. "
       + "Enter things that should stay together as one item."
     :mismatched => "That shop is no longer in the basket."
