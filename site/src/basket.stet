@@ -106,7 +106,7 @@ pub fn Basket.put_item(edit self, item: Item) {
 
 pub fn Basket.put_voucher(edit self, voucher: Voucher) {
   held = put(@vouchers, voucher.id, it => it.id, id => Voucher { ..voucher, id })
-  self = Basket(copy @shops, copy @items, held)
+  self = Basket(copy @shops, copy @items, without_stale_exclusions(held))
 }
 
 fn put<T: Copy + Owned>(

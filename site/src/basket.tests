@@ -23,13 +23,13 @@ test "an entry is added with a new id, and then changed in its place" {
 test "removing a shop removes its items, its vouchers and the exclusions that name them" {
   var basket = two_shops()
   for shop in [1, 2] { basket.put_item(item(shop)) }
-  for each_one in [voucher(:discount, excludes: [2, 3]), voucher(:shop(2)), voucher(:shop(1))] {
-    basket.put_voucher(each_one)
-  }
+  for shop in [1, 2] { basket.put_voucher(voucher(:shop(shop))) }
+  basket.put_voucher(voucher(:discount, excludes: [1, 2, 9]))
+  expect basket.vouchers.map(it => it.excludes) == [[], [], [1, 2]]
 
   basket.remove_shop(1)
   expect basket.items.map(it => it.shop) == [2]
-  expect basket.vouchers.map(it => (it.id, it.excludes)) == [(1, [2]), (2, [])]
+  expect basket.vouchers.map(it => (it.id, it.excludes)) == [(2, []), (3, [2])]
   basket.remove_voucher(2)
   expect basket.vouchers.map(it => it.excludes) == [[]]
 }

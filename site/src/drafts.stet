@@ -1,9 +1,9 @@
-// What's typed in a form, and how it becomes a shop, an item or a voucher.
+// What's typed in a form, and how it becomes a shop or an item.
 import unicode
 import ./basket { Item, Quantity, Shop, max_quantity, new_id }
 import ./rupiah { Price, Rupiah, digits, max_rupiah, rp }
 
-pub type Field = name | shipping | price | quantity
+pub type Field = name | shipping | price | quantity | amount | rate | cap | minimum
 
 pub data Problem { field: Field, message: Text }
 
@@ -45,19 +45,19 @@ pub fn ItemDraft.finish(self) -> Item fails Problem {
   Item { id: @id, shop: @shop, name, price, quantity }
 }
 
-fn read_name(typed: Str) -> Text fails Problem {
+pub fn read_name(typed: Str) -> Text fails Problem {
   name = unicode.trim(typed)
   if name.is_empty() { fail Problem { field: :name, message: "Give it a name." } }
   name
 }
 
 // A field that's left blank counts as 0.
-fn read_amount(typed: Str, field: Field) -> Rupiah fails Problem {
+pub fn read_amount(typed: Str, field: Field) -> Rupiah fails Problem {
   if typed.is_blank() { return 0 }
   message = "Enter whole rupiah up to {rp(max_rupiah)}, such as 25.000 or 25rb."
   rupiah.read(typed) else fail Problem { field, message }
 }
 
-fn read_price(typed: Str, field: Field) -> Price fails Problem {
+pub fn read_price(typed: Str, field: Field) -> Price fails Problem {
   Price.of(read_amount(typed, field)) else fail Problem { field, message: "Enter at least Rp1." }
 }

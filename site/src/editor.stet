@@ -2,8 +2,9 @@
 import ./basket { Refusal }
 import ./drafts { ItemDraft, Problem, ShopDraft }
 import ./session
+import ./voucher_draft { VoucherDraft }
 
-pub type Form = shop(ShopDraft) | item(ItemDraft)
+pub type Form = shop(ShopDraft) | item(ItemDraft) | voucher(VoucherDraft)
 
 pub var form: Form? = none
 pub var problem: Problem? = none
@@ -46,6 +47,10 @@ fn put(typed: Form) {
       item = draft.finish()
       session.change(it => it.put_item(item))
     }
+    :voucher(draft) => {
+      voucher = draft.finish()
+      session.change(it => it.put_voucher(voucher))
+    }
   }
 }
 
@@ -58,6 +63,7 @@ pub fn remove() {
       it => it.remove_shop(draft.id),
     )
     :item(draft) => session.discard("Removed {draft.name}.", it => it.remove_item(draft.id))
+    :voucher(draft) => session.discard("Removed {draft.name}.", it => it.remove_voucher(draft.id))
   }
 
   close()

@@ -4,6 +4,7 @@ import ./basket { new_id }
 import ./drafts { Field }
 import ./editor
 import ./rupiah { rp }
+import ./session
 import ./wording
 
 // A form in a dialog. A click outside doesn't close it, since that would lose what's been typed.
@@ -73,4 +74,13 @@ pub view AmountField(label: Str, field: Field, edit text: Text, hint: Str = "") 
     unit="Rp"
     inputmode="decimal"
   />
+}
+
+pub view ShopSelect(label: Str, shop: Int, on.choose: Int) {
+  <label>
+    {label}
+    <select value={shop} on.change={on.choose(value)}>
+      for choice in session.basket.shops { <option value="{choice.id}">{choice.name}</option> }
+    </select>
+  </label>
 }

@@ -1,13 +1,14 @@
-// The forms for a shop and an item.
+// Draws the form that's open. The two short ones are here.
 import ./drafts { ItemDraft, ShopDraft }
 import ./editor
-import ./fields { AmountField, FormDialog, TextField }
-import ./session
+import ./fields { AmountField, FormDialog, ShopSelect, TextField }
+import ./voucher_form { VoucherForm }
 
 pub view OpenForm() {
   match editor.form {
     some(:shop(draft)) => <ShopForm start={draft}/>
     some(:item(draft)) => <ItemForm start={draft}/>
+    some(:voucher(draft)) => <VoucherForm start={draft}/>
     none => {}
   }
 }
@@ -46,15 +47,6 @@ view ItemForm(start: ItemDraft) {
         inputmode="numeric"
       />
     </div>
-    <ShopSelect shop={edit @draft.shop}/>
+    <ShopSelect label="Shop" shop={@draft.shop} on.choose={@draft.shop = value}/>
   </FormDialog>
-}
-
-pub view ShopSelect(edit shop: Int) {
-  <label>
-    "Shop"
-    <select value={edit @shop}>
-      for choice in session.basket.shops { <option value="{choice.id}">{choice.name}</option> }
-    </select>
-  </label>
 }

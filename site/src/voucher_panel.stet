@@ -1,6 +1,8 @@
 // The vouchers, drawn as tickets.
 import icons { Icon }
+import ./editor
 import ./session
+import ./voucher_draft { VoucherDraft }
 import ./vouchers { Kind, Voucher }
 import ./wording
 
@@ -8,6 +10,9 @@ pub view VoucherPanel() {
   <section class="panel" aria-labelledby="vouchers-title">
     <header>
       <h2 id="vouchers-title">"Vouchers"</h2>
+      <button class="small" on.click={editor.open(:voucher(VoucherDraft {}))}>
+        <Icon name={icons.plus}/>"Add voucher"
+      </button>
     </header>
     if session.basket.vouchers.is_empty() {
       <p class="hint">"Add each voucher that you hold, with its terms as they're printed."</p>
@@ -28,14 +33,18 @@ view Ticket(voucher: Voucher) {
     data-kind={wording.tone(voucher.kind)}
   >
     <span class="stub"><Icon name={icon_for(voucher.kind)}/>{wording.tone(voucher.kind)}</span>
-    <div class="terms">
-      <b>{voucher.name}</b>
+    <button
+      class="plain terms"
+      aria-label="Edit {voucher.name}"
+      on.click={editor.open(:voucher(VoucherDraft.of(voucher)))}
+    >
+      <b>{voucher.name}<Icon name={icons.pencil} class="pencil"/></b>
       <span class="reward">{wording.reward_of(voucher)}</span>
       <small>{wording.minimum_of(voucher, session.basket)}</small>
       if not voucher.excludes.is_empty() {
         <small>{wording.exclusions_of(voucher, session.basket)}</small>
       }
-    </div>
+    </button>
     <div class="state">
       <input
         type="checkbox"

@@ -1,0 +1,74 @@
+// What's typed in the voucher form, and how it becomes a voucher.
+import ./basket { new_id }
+import ./drafts { Problem, read_amount, read_name, read_price }
+import ./rupiah { digits }
+import ./vouchers { Kind, Percent, Reach, Reward, Stage, Voucher, can_test_at }
+
+// A fixed amount and a percentage have their own fields, so switching between them loses nothing.
+pub data VoucherDraft {
+  id: Int = new_id,
+  name: Text = "",
+  kind: Kind = :discount,
+  is_percent: Bool = true,
+  amount: Text = "",
+  rate: Text = "",
+  cap: Text = "",
+  minimum: Text = "",
+  stage: Stage = :listed,
+  excludes: List<Int> = [],
+  reach: Reach = :same_order,
+  is_on: Bool = true,
+}
+
+pub fn VoucherDraft.of(voucher: Voucher) -> VoucherDraft {
+  terms = VoucherDraft {
+    id: voucher.id,
+    name: voucher.name,
+    kind: voucher.kind,
+    minimum: if voucher.minimum > 0 { digits(voucher.minimum) } else { "" },
+    stage: voucher.stage,
+    excludes: voucher.excludes,
+    reach: voucher.reach,
+    is_on: voucher.is_on,
+  }
+
+  match voucher.reward {
+    :flat(amount) => VoucherDraft { ..terms, is_percent: false, amount: digits(amount) }
+    :percent(rate, cap) => VoucherDraft {
+      ..terms,
+      rate: "{rate}",
+      cap: cap.map(it => digits(it)) else "",
+    }
+  }
+}
+
+// The stages that this kind of voucher can be tested at, from the earliest.
+pub fn VoucherDraft.stages(self) -> List<Stage> { Stage.all.filter(it => can_test_at(@kind, it)) }
+
+// The stage that was chosen, or the nearest one if it's too late for this kind of voucher.
+pub fn VoucherDraft.usable_stage(self) -> Stage {
+  @stages().last_where(it => Int(it) <= Int(@stage)) else :listed
+}
+
+pub fn VoucherDraft.finish(self) -> Voucher fails Problem {
+  Voucher {
+    id: @id,
+    name: read_name(@name),
+    kind: @kind,
+    reward: @read_reward(),
+    minimum: read_amount(@minimum, :minimum),
+    stage: @usable_stage(),
+    excludes: @excludes,
+    reach: @reach,
+    is_on: @is_on,
+  }
+}
+
+fn VoucherDraft.read_reward(self) -> Reward fails Problem {
+  if not @is_percent { return :flat(read_price(@amount, :amount)) }
+  number = (@rate.trim().strip_suffix("%") else @rate).trim().to_int()
+  rate = Percent.of(number else 0)
+    else fail Problem { field: :rate, message: "Enter a whole number from 1 to 100." }
+
+  :percent(rate, if @cap.is_blank() { none } else { read_price(@cap, :cap) })
+}

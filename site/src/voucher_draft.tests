@@ -1,0 +1,14 @@
+test "opening a voucher and saving it changes none of its terms" (voucher: Voucher) {
+  named = Voucher { ..voucher, name: "Hemat" }
+  expect VoucherDraft.of(named).finish() == named
+}
+
+test "a percentage is a whole number from 1 to 100, and a cap of 0 isn't taken for no cap" {
+  draft = VoucherDraft { name: "Hemat", rate: " 15 % " }
+  expect draft.finish().reward == :percent(15, none)
+  for rate in ["", "0", "101", "12,5"] {
+    expect VoucherDraft { ..draft, rate }.finish() fails Problem { field: :rate, .. }
+  }
+
+  expect VoucherDraft { ..draft, cap: "0" }.finish() fails Problem { field: :cap, .. }
+}

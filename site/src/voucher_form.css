@@ -1,0 +1,5 @@
+.segmented { display: flex; width: 100% }
+.segmented button { flex: 1; min-width: 0; padding-inline: 0.25rem }
+.explains { margin-top: -0.45rem; color: var(--muted-foreground) }
+.exclusions { display: grid; gap: 0.35rem }
+.exclusions select { width: 100% }

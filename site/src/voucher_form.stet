@@ -1,0 +1,133 @@
+// The form for a voucher's terms.
+import text_search
+import widgets/combobox { MultiSelect, Option }
+import ./editor
+import ./fields { AmountField, FormDialog, ShopSelect, TextField }
+import ./session
+import ./voucher_draft { VoucherDraft }
+import ./vouchers { Kind, Reach, Voucher }
+
+pub view VoucherForm(start: VoucherDraft) {
+  var draft = start
+
+  <FormDialog noun="voucher" id={start.id} on.save={editor.save(:voucher(@draft))}>
+    <TextField label="Name" field={:name} text={edit @draft.name} maxlength="24"/>
+    <KindFields kind={edit @draft.kind}/>
+    <RewardFields draft={edit @draft}/>
+    <MinimumFields draft={edit @draft}/>
+    <ExclusionFields draft={edit @draft}/>
+  </FormDialog>
+}
+
+view KindFields(edit kind: Kind) {
+  <div class="segmented" role="group" aria-label="Kind of voucher">
+    if session.basket.shops.first() is some(shop) {
+      <Choice label="Shop" is_chosen={@kind is :shop(_)} on.choose={@kind = :shop(shop.id)}/>
+    }
+    <Choice label="Discount" is_chosen={@kind == :discount} on.choose={@kind = :discount}/>
+    <Choice label="Shipping" is_chosen={@kind == :shipping} on.choose={@kind = :shipping}/>
+    <Choice label="Cashback" is_chosen={@kind == :cashback} on.choose={@kind = :cashback}/>
+  </div>
+  <small class="explains">{explanation(@kind)}</small>
+  if @kind is :shop(id) {
+    <ShopSelect label="Only at" shop={id} on.choose={@kind = :shop(value)}/>
+  }
+}
+
+table explanation(kind: Kind) -> Str {
+  :shop(_)  => "It comes off one shop's goods, before any other voucher."
+  :discount => "It comes off all of an order's goods, after the shop vouchers."
+  :shipping => "It comes off an order's shipping, and never off its goods."
+  :cashback => "It earns store credit on the discounted goods, and saves nothing now."
+}
+
+view Choice(label: Str, is_chosen: Bool, on.choose) {
+  <button type="button" aria-pressed={is_chosen} on.click={if not is_chosen { on.choose() }}>
+    {label}
+  </button>
+}
+
+view RewardFields(edit draft: VoucherDraft) {
+  <div class="segmented" role="group" aria-label="What it gives">
+    <Choice
+      label="A percentage"
+      is_chosen={@draft.is_percent}
+      on.choose={@draft.is_percent = true}
+    />
+    <Choice
+      label="A fixed amount"
+      is_chosen={not @draft.is_percent}
+      on.choose={@draft.is_percent = false}
+    />
+  </div>
+  if @draft.is_percent {
+    <div class="pair">
+      <TextField
+        label="Percent"
+        field={:rate}
+        text={edit @draft.rate}
+        unit="%"
+        inputmode="numeric"
+      />
+      <AmountField
+        label="Up to"
+        field={:cap}
+        text={edit @draft.cap}
+        hint="Blank if there's no cap"
+      />
+    </div>
+  } else {
+    <AmountField label="Amount" field={:amount} text={edit @draft.amount}/>
+  }
+}
+
+view MinimumFields(edit draft: VoucherDraft) {
+  <div class="pair">
+    <AmountField
+      label="Minimum spend"
+      field={:minimum}
+      text={edit @draft.minimum}
+      hint="Shipping doesn't count"
+    />
+    <label>
+      "Tested"
+      <select
+        value={@draft.usable_stage()}
+        disabled={@draft.stages().size == 1}
+        on.change={@draft.stage = value}
+      >
+        for stage in @draft.stages() { <option value={stage.name}>{stage.words}</option> }
+      </select>
+    </label>
+  </div>
+}
+
+view ExclusionFields(edit draft: VoucherDraft) {
+  var typed = ""
+  live others = session.basket.vouchers.filter(it => it.id != @draft.id)
+  live chosen = @others.filter(it => @draft.excludes.has(it.id)).map(it => option_for(it))
+  live matches =
+    @others.filter(it => text_search.contains(it.name, @typed)).map(it => option_for(it))
+
+  if not @others.is_empty() {
+    <div class="exclusions">
+      <label for="excludes">"Can't be used with"</label>
+      <MultiSelect
+        id="excludes"
+        placeholder="Choose a voucher"
+        chosen={@chosen}
+        options={@matches}
+        on.search={@typed = value}
+        on.change={@draft.excludes = value.filter_map(it => it.value.to_int())}
+      />
+      if not @chosen.is_empty() {
+        <select aria-label="How far that goes" value={edit @draft.reach}>
+          <option value={Reach.same_order.name}>"in the same order"</option>
+          <option value={Reach.both_orders.name}>"even in separate orders"</option>
+        </select>
+      }
+    </div>
+  }
+}
+
+fn option_for(voucher: Voucher) -> Option { Option { value: "{voucher.id}", label: voucher.name } }

@@ -1,0 +1,75 @@
+import test_tabs { css, open_tab, role }
+import ./helpers { open_example, paid }
+
+with test_tabs
+
+test "a new shop voucher goes into the plan" {
+  tab = open_tab("/")
+  tab.click("Add voucher")
+  tab.type("Name", "Kopi Pagi")
+  tab.click(role(:button, "Shop"))
+  tab.type("Only at", "Dapur Nusa")
+  expect tab.is_disabled("Tested")
+  tab.type("Percent", "10")
+  tab.type("Up to", "6rb")
+  tab.click("Save")
+  expect tab.texts(css(".ticket:last-child :is(.reward, .terms small)"))
+    == ["10% off, up to Rp6.000", "Any spend at Dapur Nusa"]
+  expect paid(tab) == "Rp289.000"
+}
+
+test "the stage at which a minimum is tested changes the answer" {
+  tab = open_example("Lebaran hampers")
+  expect paid(tab) == "Rp415.000"
+  tab.click("Edit THR Besar")
+  expect tab.texts(css(".pair option")) == ["at listed prices", "after shop vouchers"]
+  tab.type("Tested", "at listed prices")
+  tab.click("Save")
+  expect paid(tab) == "Rp400.000"
+}
+
+test "a stage that's too late for the new kind gives way to the nearest, in sight" {
+  tab = open_tab("/")
+  tab.click("Edit Gratis Ongkir")
+  tab.click(role(:button, "Discount"))
+  expect tab.value("Tested") == "after_shop"
+  tab.click("Save")
+  expect tab.texts(css(`[aria-label="Edit Gratis Ongkir"] small`))
+    == ["Min. Rp150.000 after shop vouchers"]
+}
+
+test "an exclusion keeps two vouchers out of one order, or out of both" {
+  tab = open_tab("/")
+  tab.click("Edit Flash Sale")
+  tab.type("Can't be used with", "mega")
+  tab.click(role(:option, "Mega 12.12"))
+  tab.click("Save")
+  expect paid(tab) == "Rp295.000" and tab.is_visible("Not in an order with Mega 12.12")
+
+  tab.click("Edit Flash Sale")
+  tab.type("How far that goes", "even in separate orders")
+  tab.click("Save")
+  expect paid(tab) == "Rp307.000"
+}
+
+test "removing a voucher lifts the exclusions that named it" {
+  tab = open_tab("/")
+  expect tab.has_text(css(".tickets"), "Not in an order with Koin Kembali")
+  tab.click("Edit Koin Kembali")
+  tab.click("Remove")
+  expect not tab.has_text(css(".tickets"), "Not in an order")
+  expect tab.texts(css(".verdict dd.amount")) == ["Rp122.000", "Rp0"]
+}
+
+test "only the reward that's chosen has to be filled in" {
+  tab = open_example("Payday skincare")
+  tab.click("Add voucher")
+  tab.type("Name", "Ongkir Baru")
+  tab.click(role(:button, "Shipping"))
+  tab.click("Save")
+  expect tab.is_focused("Percent") and tab.is_visible("Enter a whole number from 1 to 100.")
+  tab.click("A fixed amount")
+  tab.type("Amount", "5k")
+  tab.click("Save")
+  expect paid(tab) == "Rp89.000"
+}
