@@ -3,6 +3,7 @@ import widgets/tabs
 import ./order_card { OrderCard }
 import ./rupiah { rp }
 import ./session
+import ./tip_cards { Tips }
 import ./verdict { Verdict }
 import ./ways { Way }
 
@@ -14,6 +15,7 @@ pub view Answer() {
     </div>
   } else {
     <Verdict ways={session.ways}/>
+    <Tips/>
     <Comparison/>
   }
 }

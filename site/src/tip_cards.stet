@@ -1,0 +1,100 @@
+// Points out where buying a little more would lower the total.
+import icons { Icon }
+import worker
+import ./basket { Basket }
+import ./drafts { ItemDraft }
+import ./editor
+import ./rupiah { digits, rp }
+import ./session
+import ./staircase { percent }
+import ./tips { Pick, Tip, tips_for }
+
+pub view Tips() {
+  var tips: List<Tip> = []
+  var worked_from: Basket? = none
+
+  // On the largest baskets this takes seconds, so it's kept off the page's thread.
+  task find_tips {
+    restart on session.basket
+
+    basket = copy session.basket
+    @tips = await worker.run(() => tips_for(basket)) else tips_for(basket)
+    @worked_from = basket
+  }
+
+  // The last tips keep their place until the new ones come, but can't be acted on.
+  is_stale = @worked_from != session.basket
+
+  if @tips.first() is some(best) {
+    <section class="tips sheet" aria-label="Top-ups" aria-busy={is_stale} inert={is_stale}>
+      <TipCard tip={best}/>
+      if @tips.size > 1 {
+        <details>
+          <summary>
+            "It also works at {(@tips.size - 1).with_noun("other shop", "other shops")}"
+          </summary>
+          for tip in @tips[1..] key tip.shop.id { <TipCard tip={tip}/> }
+        </details>
+      }
+    </section>
+  }
+}
+
+view TipCard(tip: Tip) {
+  (shop, least) = (tip.shop, tip.top_up.least)
+
+  <div class="tip">
+    <div class="words">
+      <h2>
+        <Icon name={icons.lightbulb}/>"Add {rp(least)} at {shop.name}, and pay {rp(tip.gain)} less"
+      </h2>
+      <p>{explanation(tip)}</p>
+      <div class="row">
+        if tip.pick is some(pick) {
+          <button class="small primary" on.click={add(pick)}>
+            "Add 1 {pick.item.name}, and pay {rp(pick.paid)}"
+          </button>
+        }
+        <button
+          class="small"
+          on.click={editor.open(:item(ItemDraft { shop: shop.id, price: digits(least) }))}
+        >
+          "Add a new item…"
+        </button>
+      </div>
+    </div>
+    <Scales tip={tip}/>
+  </div>
+}
+
+// Weighs what the top-up costs against what it unlocks.
+view Scales(tip: Tip) {
+  unlocked = tip.costs + tip.gain
+
+  <dl class="scales">
+    <dt>
+      if tip.costs > tip.top_up.least { "Costs, shipped" } else { "Costs" }
+    </dt>
+    <dd class="amount">{rp(tip.costs)}</dd>
+    <dd class="gauge costs" aria-hidden="true" style.width="{percent(tip.costs, unlocked)}%"></dd>
+    <dt>"Unlocks"</dt>
+    <dd class="amount">{rp(unlocked)}</dd>
+    <dd class="gauge unlocks" aria-hidden="true"></dd>
+    <dt class="then">"You'd pay"</dt>
+    <dd class="amount then">{rp(tip.top_up.paid)}</dd>
+  </dl>
+}
+
+fn explanation(tip: Tip) -> Text {
+  (least, most) = (tip.top_up.least, tip.top_up.most)
+  why = if tip.unlocks.is_empty() {
+    "That lets the same vouchers save more."
+  } else {
+    "That brings in {tip.unlocks.join(" and ")}."
+  }
+
+  if least == most { return why }
+  "{why} Any item from {rp(least)} to {rp(most)} lowers the total."
+}
+
+fn add(pick: Pick) { session.try_change(it => it.put_item(pick.item)) }

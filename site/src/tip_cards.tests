@@ -1,0 +1,54 @@
+import test_tabs { css, open_tab, wait }
+import ./basket { Item, Shop }
+import ./helpers { open_example, open_with, paid }
+import ./vouchers { Voucher }
+
+with test_tabs
+
+test "a tip weighs what a top-up costs against what it unlocks" {
+  tab = open_tab("/")
+  wait(1s)
+
+  // At 150.000, Dapur Hemat takes 25.000 off, and Flash Sale 15% of the 125.000 that's left.
+  expect tab.texts(css(".tip h2")) == ["Add Rp8.000 at Dapur Nusa, and pay Rp15.750 less"]
+  expect tab.texts(css(".tip p"))
+    == ["That brings in Dapur Hemat. Any item from Rp8.000 to Rp24.999 lowers the total."]
+  expect tab.texts(css(".scales .amount")) == ["Rp8.000", "Rp23.750", "Rp279.250"]
+  expect tab.attribute(css(".costs"), "style") == "width: 33.7%;"
+}
+
+test "a suggested item gives the total that was promised, and is added only once" {
+  tab = open_tab("/")
+  wait(1s)
+  tab.click("Add 1 Keripik tempe, and pay Rp283.075")
+  expect paid(tab) == "Rp283.075"
+  expect tab.attribute(css(".tips"), "inert") is not none
+  wait(1s)
+  expect tab.count(css(".tips")) == 0
+}
+
+test "a new item starts at the best price, which gives the total that was promised" {
+  tab = open_example("Payday skincare")
+  wait(1s)
+
+  // At 105.555, Glow leaves exactly the 95.000 that Gajian Sale needs. That takes off 19.000.
+  expect tab.texts(css(".scales .amount")) == ["Rp10.555", "Rp28.555", "Rp76.000"]
+  tab.click("Add a new item…")
+  tab.type("Name", "Cotton pads")
+  tab.click("Save")
+  expect paid(tab) == "Rp76.000"
+}
+
+test "a top-up from a shop that she isn't buying from has to cover that shop's shipping" {
+  shops = [Shop { id: 1, name: "Kue", shipping: 0 }, Shop { id: 2, name: "Teh", shipping: 4000 }]
+  cake = Item { id: 1, shop: 1, name: "Lapis", price: 95_000 }
+  sale = Voucher { id: 1, name: "Sale", kind: :discount, reward: :flat(20_000), minimum: 100_000 }
+  tab = open_with(Basket(shops, [cake], [sale]))
+  wait(1s)
+  tab.click("It also works at 1 other shop")
+  expect tab.texts(css(".tip h2"))
+    == ["Add Rp5.000 at Kue, and pay Rp15.000 less", "Add Rp5.000 at Teh, and pay Rp11.000 less"]
+  expect tab.texts(css("details .scales > :not(.gauge)"))
+    == ["Costs, shipped", "Rp9.000", "Unlocks", "Rp20.000", "You'd pay", "Rp84.000"]
+  expect tab.texts(css(".tip button")) == ["Add a new item…", "Add a new item…"]
+}
