@@ -1,5 +1,6 @@
 // The right-hand side of the page: the verdict, the ways to compare, and the orders to place.
 import widgets/tabs
+import ./leftover_list { LeftoverList }
 import ./order_card { OrderCard }
 import ./rupiah { rp }
 import ./session
@@ -43,6 +44,7 @@ view Comparison() {
         basket={session.basket}
       />
     }
+    <LeftoverList receipts={way.receipts} basket={session.basket}/>
   </tabs.Panel>
 }
 

@@ -11,7 +11,7 @@ pub data Line { item: Item, count: Int }
 pub data Use { voucher: Voucher, worth: Int, spend: Int }
 
 // `steps` are the vouchers that lower the price, in the order that they come off.
-pub data Receipt { lines: List<Line>, bill: Bill, steps: List<Use>, cashback: Use? }
+pub data Receipt { order: Order, lines: List<Line>, bill: Bill, steps: List<Use>, cashback: Use? }
 
 // There's a receipt for each order that has something in it, and the larger comes first.
 pub fn receipts_for(plan: Plan, basket: Basket) -> List<Receipt> {
@@ -29,6 +29,7 @@ fn receipt_for(order: Order, basket: Basket) -> Receipt {
   lines =
     List.filled_by(basket.items.size, i => Line { item: basket.items[i], count: order.counts[i] })
   Receipt {
+    order,
     lines: lines.filter(line => line.count > 0),
     bill,
     steps: steps_for(order.stack, parcels, bill),
@@ -65,8 +66,4 @@ fn use_of(stack: [Voucher], kind: Kind, price: Total, parcels: Parcels, bill: Bi
 // The price that's left once this many steps have been taken.
 pub fn Receipt.price_after(self, step_count: Size) -> Int {
   @bill.full_price() - @steps[..step_count].sum(it => it.worth)
-}
-
-pub fn Receipt.uses(self, voucher_id: Int) -> Bool {
-  @steps.any(it => it.voucher.id == voucher_id) or @cashback?.voucher.id == voucher_id
 }

@@ -13,7 +13,7 @@ test "a receipt steps down from the full price, and keeps the cashback apart" {
   expect List.filled_by(4, i => batik.price_after(i)) == [266_000, 226_000, 176_000, 164_000]
   expect coffee.steps.map(it => it.voucher.name) == ["Flash Sale"]
   expect (coffee.bill.paid(), coffee.cashback?.worth) == (131_000, 9760)
-  expect coffee.uses(4) and coffee.uses(6) and not coffee.uses(5)
+  expect coffee.order.stack.map(it => it.id) == [4, 6]
 }
 
 test "a single order has one receipt, and an empty basket has none" {

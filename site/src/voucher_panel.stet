@@ -24,7 +24,7 @@ pub view VoucherPanel() {
 }
 
 view Ticket(voucher: Voucher) {
-  order = session.shown.receipts.find_where(it => it.uses(voucher.id))
+  order = session.shown.receipts.find_where(it => it.order.stack.has(voucher))
 
   <li
     class="ticket"
