@@ -37,6 +37,11 @@ view Comparison() {
   <tabs.Panel id="ways" class="orders">
     way = session.shown
     if way.goal == :with_credit { <p class="trade">{trade(way, session.ways.best)}</p> }
+    if way.extra_shipping() > 0 {
+      <p class="second-shipping">
+        "Splitting adds {rp(way.extra_shipping())} of shipping. The totals and the saving allow for that."
+      </p>
+    }
     for i, receipt in way.receipts key i {
       <OrderCard
         title={if way.plan.is_split() { "Order {i + 1}" } else { "Your order" }}

@@ -69,3 +69,14 @@ test "a basket with nothing to buy says so" {
   tab = open_with(Basket(shops, [Item { ..jars, quantity: 0 }], []))
   expect tab.is_visible("Nothing to pay yet") and paid(tab) == ""
 }
+
+test "a shop's second parcel is paid for, and comes out of the saving" {
+  sale = Voucher { id: 1, name: "Sale", kind: :discount, reward: :flat(20_000) }
+  tab = open_with(
+    Basket([Shop { ..shops[0], shipping: 7000 }], [jars], [sale, Voucher { ..sale, id: 2 }])
+  )
+  expect paid(tab) == "Rp74.000" and tab.texts(css(".now dd")) == ["Rp33.000", "off Rp107.000"]
+  expect tab.has_text(css(".second-shipping"), "Splitting adds Rp7.000 of shipping.")
+  tab.click(css(".title", text: "One order"))
+  expect tab.count(css(".second-shipping")) == 0
+}

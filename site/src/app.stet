@@ -3,10 +3,12 @@ import icons { Icon }
 import widgets/menus
 import widgets/toasts
 import ./answer { Answer }
+import ./assumptions { Assumptions }
 import ./basket { Basket }
 import ./basket_panel { BasketPanel }
 import ./examples { Example }
 import ./forms { OpenForm }
+import ./rupiah { rp }
 import ./session
 import ./voucher_panel { VoucherPanel }
 
@@ -16,31 +18,38 @@ view Page() {
       <img src="/icon.svg" alt="" width="40" height="40"/>
       <hgroup>
         <h1>"Tumpuk"</h1>
-        <p>"Stack your holiday vouchers, and pay the least."</p>
+        <p>"Stack your holiday vouchers. Pay the least."</p>
       </hgroup>
-      <button
-        class="ghost"
-        aria-label="Undo the last change"
-        disabled={not session.can_undo}
-        on.click={session.undo_last()}
-      >
-        <Icon name={icons.undo_2}/>"Undo"
-      </button>
-      <button
-        class="ghost"
-        disabled={session.basket == Basket.empty()}
-        on.click={session.start_from(Basket.empty(), "Cleared the basket and the vouchers.")}
-      >
-        <Icon name={icons.eraser}/>"Start empty"
-      </button>
-      <ExampleMenu/>
+      <Actions/>
     </header>
     <main>
-      <div class="inputs"><BasketPanel/><VoucherPanel/></div>
+      <div class="inputs"><BasketPanel/><VoucherPanel/><TotalBar/></div>
       <div class="answer" id="answer"><Answer/></div>
     </main>
+    <Assumptions/>
     <OpenForm/>
     <toasts.ToastList/>
+  </div>
+}
+
+view Actions() {
+  <div class="actions">
+    <button
+      class="ghost"
+      aria-label="Undo the last change"
+      disabled={not session.can_undo}
+      on.click={session.undo_last()}
+    >
+      <Icon name={icons.undo_2}/>"Undo"
+    </button>
+    <button
+      class="ghost"
+      disabled={session.basket == Basket.empty()}
+      on.click={session.start_from(Basket.empty(), "Cleared the basket and the vouchers.")}
+    >
+      <Icon name={icons.eraser}/>"Start empty"
+    </button>
+    <ExampleMenu/>
   </div>
 }
 
@@ -52,8 +61,18 @@ view ExampleMenu() {
         aria-label={example.title}
         on.click={session.start_from(example.basket(), "Opened “{example.title}”.")}
       >
-        <span>{example.title}<small>{example.lesson}</small></span>
+        <span class="example">{example.title}<small>{example.lesson}</small></span>
       </menus.MenuItem>
     }
   </menus.Menu>
+}
+
+// On a phone the answer is below the vouchers, so this keeps the total in sight while she edits.
+view TotalBar() {
+  if session.basket.piece_count() > 0 {
+    <a class="total-bar" href="#answer">
+      <span>"Pay " <b class="amount">{rp(session.ways.best.paid)}</b></span>
+      <span>"See how" <Icon name={icons.arrow_down}/></span>
+    </a>
+  }
 }

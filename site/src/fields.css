@@ -5,6 +5,6 @@ footer { display: flex; gap: 0.5rem; justify-content: end }
 
 .field { display: grid; gap: 0.3rem; align-content: start }
 .field input { min-width: 0 }
-small { color: var(--muted-foreground) }
+small { margin: 0; color: var(--muted-foreground) }
 small.danger { color: var(--destructive); font-weight: 600 }
 small:empty { display: none }

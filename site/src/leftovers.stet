@@ -45,6 +45,9 @@ fn reason_against(voucher: Voucher, receipt: Receipt, used: [Voucher], basket: B
   }
 
   with_it = bill_for(parcels, stack + [voucher])
-  spoiled = stack.first_where(it => spend_toward(it, parcels, with_it) < it.minimum)
-  spoiled.map(it => Reason.would_spoil(it)) else :adds_nothing
+  if stack.first_where(it => spend_toward(it, parcels, with_it) < it.minimum) is some(spoiled) {
+    return :would_spoil(spoiled)
+  }
+
+  :adds_nothing
 }

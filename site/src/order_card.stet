@@ -8,7 +8,8 @@ import ./wording
 
 pub view OrderCard(title: Str, receipt: Receipt, basket: Basket) {
   <article class="order sheet" aria-label={title}>
-    <div class="chart">
+    // A staircase with many steps takes a row of its own.
+    <div class="chart" style.flex-basis="{max(20, 4 * (receipt.steps.size + 2) + 2)}rem">
       <h3>{title}</h3>
       <Staircase receipt={receipt}/>
     </div>
@@ -16,7 +17,12 @@ pub view OrderCard(title: Str, receipt: Receipt, basket: Basket) {
       for line in receipt.lines key line.item.id {
         <Row name="{line.count} × {line.item.name}" amount={rp(line.item.price * line.count)}/>
       }
-      <Row name="Shipping" amount={rp(receipt.bill.shipping)} class="shipping"/>
+      <Row
+        name="Shipping"
+        amount={rp(receipt.bill.shipping)}
+        note="From {senders(receipt, basket)}"
+        class="shipping"
+      />
       for step in receipt.steps key step.voucher.id {
         <Row
           name={step.voucher.name}
@@ -48,6 +54,11 @@ view Credit(cashback: Use, basket: Basket) {
       <small>{minimum_met(cashback, basket)}</small>
     </span>
   </p>
+}
+
+fn senders(receipt: Receipt, basket: Basket) -> Text {
+  shops = basket.shops.filter(shop => receipt.lines.any(it => it.item.shop == shop.id))
+  shops.map(it => it.name).join(", ")
 }
 
 fn minimum_met(used: Use, basket: Basket) -> Text {

@@ -19,6 +19,7 @@ test "each order's receipt has its items, its vouchers and the spend that met ea
   expect tab.texts(css("{first} .receipt .amount"))
     == ["Rp189.000", "Rp65.000", "Rp12.000", "−Rp40.000", "−Rp50.000", "−Rp12.000", "Rp164.000"]
   expect tab.texts(css("{first} .receipt small")) == [
+    "From Batik Laras",
     "Min. Rp250.000 at Batik Laras: met with Rp254.000",
     "Min. Rp200.000 after shop vouchers: met with Rp214.000",
     "Min. Rp150.000 after all discounts: met with Rp164.000",

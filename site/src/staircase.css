@@ -7,7 +7,9 @@
   text-align: center;
 }
 
-.staircase.crowded { font-size: 0.68rem }
+@media (width < 36rem) {
+  .staircase.crowded { font-size: 0.68rem }
+}
 
 .plot {
   display: flex;
@@ -20,10 +22,10 @@
 }
 
 .bar, .cut { flex: none; transition: height 0.35s ease }
-.bar { background: color-mix(in srgb, var(--primary) 15%, var(--sheet)) }
+.bar { background: color-mix(in srgb, var(--primary-text) 17%, var(--sheet)) }
 .start .bar, .finish .bar { border-radius: 5px 5px 0 0 }
-.start .bar { background: color-mix(in srgb, var(--primary) 38%, var(--sheet)) }
-.finish .bar { background: var(--primary) }
+.start .bar { background: color-mix(in srgb, var(--primary-text) 42%, var(--sheet)) }
+.finish .bar { background: light-dark(var(--primary), var(--primary-text)) }
 
 .cut {
   position: relative;

@@ -36,6 +36,8 @@
 .terms {
   display: grid;
   flex: 1;
+  gap: 1px;
+  place-content: center stretch;
   min-width: 0;
   padding: 0.5rem 0 0.5rem 0.7rem;
   line-height: 1.3;
@@ -46,5 +48,5 @@
 .reward { color: var(--tone); font-size: 0.87rem; font-weight: 600 }
 small { color: var(--muted-foreground); font-size: 0.75rem; font-weight: 400 }
 
-.state { display: grid; flex: 0 0 3.7rem; gap: 0.25rem; place-content: center; justify-items: center }
+.state { display: grid; flex: 0 0 4rem; gap: 0.25rem; place-content: center; justify-items: center }
 .used .where { color: var(--foreground); font-weight: 700 }

@@ -66,6 +66,11 @@ fn way_of(plan: Plan, basket: Basket, goal: Goal) -> Way {
   }
 }
 
+// What it costs to have a shop send two parcels, before any shipping voucher.
+pub fn Way.extra_shipping(self) -> Int {
+  @receipts.sum(it => it.bill.full_price()) - (@paid + @saved)
+}
+
 pub fn Ways.all(self) -> List<Way> { [some(@best), @rival, @for_credit].filter_map(it => it) }
 
 // The best way stands in for one that's no longer on offer.

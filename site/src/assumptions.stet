@@ -1,0 +1,26 @@
+// Marketplaces differ, so the page says which rules it works by.
+
+pub view Assumptions() {
+  <footer>
+    <h2>"How it's worked out"</h2>
+    <ul class="bare">
+      <li>
+        <b>"One of each kind. "</b>
+        "An order takes one voucher for each shop, then one discount, one shipping voucher and one "
+        "cashback. No voucher goes on both orders."
+      </li>
+      <li>
+        <b>"Every split is tried. "</b>
+        "Each piece can go in either order, and a shop's shipping is paid on each order that it's in."
+      </li>
+      <li>
+        <b>"Whole rupiah. "</b>
+        "Percentages are rounded down, and shipping never counts toward a minimum spend."
+      </li>
+      <li>
+        <b>"Check before you pay. "</b>
+        "Your marketplace's rules may differ. What you enter here stays in this browser."
+      </li>
+    </ul>
+  </footer>
+}
