@@ -1,8 +1,10 @@
 // The form that's open, if there is one, and what was wrong when it was last sent.
-import ./basket { Refusal }
+import widgets/toasts
+import ./basket { Basket, Refusal, max_items, max_shops, max_vouchers, new_id }
 import ./drafts { ItemDraft, Problem, ShopDraft }
 import ./session
 import ./voucher_draft { VoucherDraft }
+import ./wording
 
 pub type Form = shop(ShopDraft) | item(ItemDraft) | voucher(VoucherDraft)
 
@@ -11,8 +13,23 @@ pub var problem: Problem? = none
 pub var refusal: Refusal? = none
 
 pub fn open(take next: Form) {
+  if lack_of_room(next, session.basket) is some(reason) {
+    return toasts.show(wording.refusal_of(reason), kind: :warning)
+  }
+
   @form = next
   forget_mistakes()
+}
+
+// She's told that a list is full before she fills in a form, and not after.
+fn lack_of_room(next: Form, basket: Basket) -> Refusal? {
+  match next {
+    :shop(draft) if draft.id == new_id and basket.shops.size == max_shops => :too_many_shops
+    :item(draft) if draft.id == new_id and basket.items.size == max_items => :too_many_items
+    :voucher(draft) if draft.id == new_id and basket.vouchers.size == max_vouchers =>
+      :too_many_vouchers
+    else => none
+  }
 }
 
 pub fn close() { @form = none }

@@ -1,5 +1,7 @@
 import test_tabs { BrowserTab, css, open_tab, role }
-import ./helpers { paid }
+import ./basket { Basket, Item, Shop }
+import ./helpers { open_with, paid }
+import ./vouchers { Voucher }
 
 with test_tabs
 
@@ -87,4 +89,30 @@ test "a form stays open and says why when the basket refuses it" {
   tab.type("Quantity", "1")
   tab.click("Save")
   expect tab.is_visible("That shop is no longer in the basket.")
+}
+
+test "a full list says so at once, and can still be edited" {
+  tab = open_with(
+    Basket(
+      List.filled_by(5, i => Shop { id: i + 1, name: "Shop {i}", shipping: 0 }),
+      List.filled_by(12, i => Item { id: i + 1, shop: 1, name: "Item {i}", price: 1, quantity: 0 }),
+      List.filled_by(8, i => Voucher {
+        id: i + 1,
+        name: "Voucher {i}",
+        kind: :discount,
+        reward: :flat(1),
+      }),
+    )
+  )
+  for (add, room, existing) in [
+    ("Add shop", "5 shops", "Shop 0"),
+    ("Add item from Shop 1", "12 items", "Item 0"),
+    ("Add voucher", "8 vouchers", "Voucher 0"),
+  ] {
+    tab.click(add)
+    expect tab.is_visible("There's room for only {room}.") and not tab.is_visible(role(:dialog))
+    tab.click("Edit {existing}")
+    expect tab.is_visible(role(:dialog))
+    tab.click("Cancel")
+  }
 }

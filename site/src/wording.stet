@@ -49,9 +49,9 @@ pub fn exclusions_of(voucher: Voucher, basket: Basket) -> Text {
 
 pub fn refusal_of(refusal: Refusal) -> Text {
   match refusal {
-    :too_many_shops => "There's room for {max_shops} shops."
-    :too_many_items => "There's room for {max_items} items."
-    :too_many_vouchers => "There's room for {max_vouchers} vouchers."
+    :too_many_shops => "There's room for only {max_shops} shops."
+    :too_many_items => "There's room for only {max_items} items."
+    :too_many_vouchers => "There's room for only {max_vouchers} vouchers."
     :too_many_splits => "That's too many ways to split the basket to try them all. "
       + "Enter things that should stay together as one item."
     :mismatched => "That shop is no longer in the basket."
