@@ -60,6 +60,12 @@ pub fn bill_for(parcels: Parcels, stack: [Voucher]) -> Bill {
 
 // What the stack's voucher of this kind is worth on a price, or 0 if it has none.
 pub fn worth_of(stack: [Voucher], kind: Kind, price: Total) -> Total {
+  claim if stack.any(it => it.kind == kind) {
+    any held in stack { held.kind == kind and result == held.reward.worth(price) }
+  } else {
+    result == 0
+  }
+
   voucher = stack.first_where(it => it.kind == kind) else return 0
   voucher.reward.worth(price)
 }

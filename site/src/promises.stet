@@ -1,7 +1,10 @@
 // What a shopper can count on in any allowed plan, and so in every plan that the page shows. These
 // are worded from her side, without the helpers that decide whether a plan is allowed.
 import ./basket { Basket }
+import ./bill { Parcels, bill_for, worth_of }
 import ./plans { Order, Plan, parcels_for }
+import ./rupiah { Total }
+import ./vouchers { Kind, Voucher }
 
 pub proof fn buys_exactly_the_basket(plan: Plan, basket: Basket) {
   require plan.is_allowed(basket)
@@ -48,4 +51,26 @@ pub proof fn meets_each_minimum_at_its_stage(order: Order, basket: Basket) {
       (_, :after_discount) => bill.goods - bill.shop_off - bill.discount_off
     }
   }
+}
+
+// With or without a cashback voucher, the money that's paid is the same.
+pub proof fn credit_is_never_money(parcels: Parcels, stack: [Voucher], at: Size) {
+  require at < stack.size and stack[at].kind == :cashback
+  claim bill_for(parcels, stack).paid() == bill_for(parcels, stack.without(at)).paid()
+
+  rest = stack.without(at)
+  prove every kind: Kind {
+    every price: Total {
+      kind == :cashback or worth_of(stack, kind, price) == worth_of(rest, kind, price)
+    }
+  } by {
+    if kind != :cashback { other_kinds_are_unchanged(stack, at, kind, price) }
+  }
+
+  prove bill_for(parcels, stack).shop_off == bill_for(parcels, rest).shop_off
+}
+
+proof fn other_kinds_are_unchanged(stack: [Voucher], at: Size, kind: Kind, price: Total) {
+  require at < stack.size and stack[at].kind != kind
+  claim worth_of(stack, kind, price) == worth_of(stack.without(at), kind, price)
 }
