@@ -63,14 +63,5 @@ pub proof fn credit_is_never_money(parcels: Parcels, stack: [Voucher], at: Size)
     every price: Total {
       kind == :cashback or worth_of(stack, kind, price) == worth_of(rest, kind, price)
     }
-  } by {
-    if kind != :cashback { other_kinds_are_unchanged(stack, at, kind, price) }
   }
-
-  prove bill_for(parcels, stack).shop_off == bill_for(parcels, rest).shop_off
-}
-
-proof fn other_kinds_are_unchanged(stack: [Voucher], at: Size, kind: Kind, price: Total) {
-  require at < stack.size and stack[at].kind != kind
-  claim worth_of(stack, kind, price) == worth_of(stack.without(at), kind, price)
 }

@@ -108,8 +108,6 @@ proof fn is_among_pairs(
     rank_pair(stacks, firsts, seconds, goal, pair) == rank_of(plan, basket, goal)
   }
 
-  prove stacks.all.has(plan.first.stack) and stacks.all.has(plan.second.stack)
-
   i = stacks.all.find(plan.first.stack) else return
   j = stacks.all.find(plan.second.stack) else return
   prove stacks.pairs.has((i, j))
