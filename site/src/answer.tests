@@ -76,7 +76,26 @@ test "a shop's second parcel is paid for, and comes out of the saving" {
     Basket([Shop { ..shops[0], shipping: 7000 }], [jars], [sale, Voucher { ..sale, id: 2 }])
   )
   expect paid(tab) == "Rp74.000" and tab.texts(css(".now dd")) == ["Rp33.000", "off Rp107.000"]
+  expect tab.texts(css(".receipt li:first-child > *"))
+    == ["1 × Nastar", "Rp50.000", "1 × Nastar", "Rp50.000"]
   expect tab.has_text(css(".second-shipping"), "Splitting adds Rp7.000 of shipping.")
   tab.click(css(".title", text: "One order"))
   expect tab.count(css(".second-shipping")) == 0
+}
+
+test "the credit that's traded for is only what the cheapest way wouldn't earn" {
+  cash = Voucher { id: 1, name: "Now", kind: :discount, reward: :flat(2000) }
+  small = Voucher { id: 2, name: "Small", kind: :cashback, reward: :flat(1000) }
+  large = Voucher { ..small, id: 3, reward: :flat(9000), excludes: [1] }
+  tab = open_with(Basket(shops, [Item { ..jars, quantity: 1 }], [cash, small, large]))
+  tab.click(css(".title", text: "More credit"))
+  expect tab.has_text(css(".trade"), "You'd pay Rp2.000 more now, for Rp8.000 more store credit.")
+}
+
+test "an example opens on its cheapest way, whichever was on show before" {
+  tab = open_example("Lebaran hampers")
+  tab.click(css(".title", text: "Two orders"))
+  tab.click("Examples")
+  tab.click("Payday skincare")
+  expect tab.texts(css(".total .amount")) == ["Rp94.000"]
 }

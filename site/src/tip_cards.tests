@@ -1,6 +1,7 @@
 import test_tabs { css, open_tab, wait }
 import ./basket { Item, Shop }
 import ./helpers { open_example, open_with, paid }
+import ./rupiah { Price }
 import ./vouchers { Voucher }
 
 with test_tabs
@@ -51,4 +52,21 @@ test "a top-up from a shop that she isn't buying from has to cover that shop's s
   expect tab.texts(css("details .scales > :not(.gauge)"))
     == ["Costs, shipped", "Rp9.000", "Unlocks", "Rp20.000", "You'd pay", "Rp84.000"]
   expect tab.texts(css(".tip button")) == ["Add a new item…", "Add a new item…"]
+}
+
+test "of the items that she might add, the one with the lowest total is suggested" {
+  shops = [Shop { id: 1, name: "Kue", shipping: 0 }, Shop { id: 2, name: "Teh", shipping: 4000 }]
+  cake = Item { id: 1, shop: 1, name: "Lapis", price: 95_000 }
+  spares = [(2, 9000), (3, 6000), (4, 4999)].map(((id, price)) => {
+    Item { id, shop: 2, name: "Teh {id}", price: Price(price), quantity: 0 }
+  })
+
+  sale = Voucher { id: 1, name: "Sale", kind: :discount, reward: :flat(20_000), minimum: 100_000 }
+  tab = open_with(Basket(shops, [cake] + spares, [sale]))
+  wait(1s)
+  tab.click("It also works at 1 other shop")
+  expect tab.texts(css(".tip .primary")) == ["Add 1 Teh 3, and pay Rp85.000"]
+
+  // An item that's only listed doesn't mean that the shop's shipping is being paid already.
+  expect tab.texts(css("details .scales .amount")) == ["Rp9.000", "Rp20.000", "Rp84.000"]
 }
