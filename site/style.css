@@ -48,4 +48,4 @@ html, body { background: var(--paper) }
 .pencil { width: 0.8em; height: 0.8em; margin-inline-start: 0.4em; opacity: 0.4; vertical-align: baseline }
 button:hover .pencil { opacity: 1 }
 
-.pair { display: grid; grid-template-columns: repeat(auto-fit, minmax(10rem, 1fr)); gap: 0.8rem; align-items: start }
+.pair { display: grid; grid-template-columns: repeat(auto-fit, minmax(9rem, 1fr)); gap: 0.8rem; align-items: start }

@@ -9,7 +9,7 @@ import ./wording
 pub view OrderCard(title: Str, receipt: Receipt, basket: Basket) {
   <article class="order sheet" aria-label={title}>
     // A staircase with many steps takes a row of its own.
-    <div class="chart" style.flex-basis="{max(20, 4 * (receipt.steps.size + 2) + 2)}rem">
+    <div class="chart" style.flex-basis="{max(22, 4 * (receipt.steps.size + 2) + 2)}rem">
       <h3>{title}</h3>
       <Staircase receipt={receipt}/>
     </div>

@@ -90,7 +90,7 @@ view MinimumFields(edit draft: VoucherDraft) {
       hint="Shipping doesn't count"
     />
     <label>
-      "Tested"
+      "Minimum is tested"
       <select
         value={@draft.usable_stage()}
         disabled={@draft.stages().size == 1}

@@ -9,7 +9,7 @@ test "a new shop voucher goes into the plan" {
   tab.type("Name", "Kopi Pagi")
   tab.click(role(:button, "Shop"))
   tab.type("Only at", "Dapur Nusa")
-  expect tab.is_disabled("Tested")
+  expect tab.is_disabled("Minimum is tested")
   tab.type("Percent", "10")
   tab.type("Up to", "6rb")
   tab.click("Save")
@@ -23,7 +23,7 @@ test "the stage at which a minimum is tested changes the answer" {
   expect paid(tab) == "Rp415.000"
   tab.click("Edit THR Besar")
   expect tab.texts(css(".pair option")) == ["at listed prices", "after shop vouchers"]
-  tab.type("Tested", "at listed prices")
+  tab.type("Minimum is tested", "at listed prices")
   tab.click("Save")
   expect paid(tab) == "Rp400.000"
 }
@@ -32,7 +32,7 @@ test "a stage that's too late for the new kind gives way to the nearest, in sigh
   tab = open_tab("/")
   tab.click("Edit Gratis Ongkir")
   tab.click(role(:button, "Discount"))
-  expect tab.value("Tested") == "after_shop"
+  expect tab.value("Minimum is tested") == "after_shop"
   tab.click("Save")
   expect tab.texts(css(`[aria-label="Edit Gratis Ongkir"] small`))
     == ["Min. Rp150.000 after shop vouchers"]
