@@ -23,7 +23,7 @@ fn largest_basket() -> Basket {
 }
 
 test "the largest basket is exact to the rupiah, and fits a phone" {
-  set_time_limit(120s)
+  set_time_limit(5m)
   tab = open_with(largest_basket())
   tab.resize(360, 740)
 

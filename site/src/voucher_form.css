@@ -3,3 +3,6 @@
 .explains { margin-top: -0.45rem; color: var(--muted-foreground) }
 .exclusions { display: grid; gap: 0.35rem }
 .exclusions select { width: 100% }
+
+/* On a phone, the stage needs a whole row to be read. */
+.pair.minimum { grid-template-columns: repeat(auto-fit, minmax(11rem, 1fr)) }

@@ -82,7 +82,7 @@ view RewardFields(edit draft: VoucherDraft) {
 }
 
 view MinimumFields(edit draft: VoucherDraft) {
-  <div class="pair">
+  <div class="pair minimum">
     <AmountField
       label="Minimum spend"
       field={:minimum}
