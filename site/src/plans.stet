@@ -22,6 +22,11 @@ spec fn listed_price(items: [Item], counts: [Int], shop: Int, size: Int) -> Int 
   range_list(0, size).sum(i => if items[i].shop == shop { items[i].price * counts[i] } else { 0 })
 }
 
+// The price of all that an order has, among the first `size` items.
+pub spec fn goods_price(items: [Item], counts: [Int], size: Int) -> Int {
+  range_list(0, size).sum(i => items[i].price * counts[i])
+}
+
 // Gathers these many of each item into a parcel for each shop.
 pub fn parcels_for(basket: Basket, counts: [Int]) -> Parcels {
   require is_share(counts, basket.quantities())
@@ -34,6 +39,10 @@ pub fn parcels_for(basket: Basket, counts: [Int]) -> Parcels {
       and result[k].shipping == if price > 0 { shop.shipping } else { 0 }
   }
 
+  // Each piece is in just one parcel.
+  claim result.sum(it => Int(it.goods)) == goods_price(basket.items, counts, counts.size)
+  claim (result.sum(it => Int(it.goods)) > 0) == has_pieces(counts)
+
   var goods = List.filled(basket.shops.size, 0)
   for i, item in basket.items {
     invariant goods.size == basket.shops.size
@@ -42,6 +51,8 @@ pub fn parcels_for(basket: Basket, counts: [Int]) -> Parcels {
     }
 
     invariant every total in goods { 0 <= total <= i * max_quantity * max_rupiah }
+    invariant goods.sum() == goods_price(basket.items, counts, i)
+    invariant goods.sum() >= 0 and (goods.sum() > 0) == has_pieces(counts[..i])
 
     position = basket.shops.find_where(it => it.id == item.shop) else panic("an item has no shop")
     goods[position] += item.price * counts[i]

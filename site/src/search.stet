@@ -2,13 +2,14 @@
 import ./basket { Basket }
 import ./choices { remainder, shares }
 import ./plans { Plan, full_price, has_pieces, without_vouchers }
-import ./ranking { Goal, is_no_worse, rank_of }
+import ./ranking { Goal, is_as_good, is_best, is_no_worse, rank_follows_the_rules, rank_of }
 import ./stacking { best_for_split }
 import ./stacks { Stacks }
 
 // The plan that pays the least now.
 pub fn cheapest(basket: Basket) -> Plan {
   claim result.is_allowed(basket)
+  claim is_best(result, basket, :least_now)
   claim every other: Plan {
     if other.is_allowed(basket) { result.paid(basket) <= other.paid(basket) }
   }
@@ -27,6 +28,7 @@ pub fn cheapest(basket: Basket) -> Plan {
 // There's no plan only if the goal is two orders and there's just one thing to buy, or nothing.
 pub fn best_plan(basket: Basket, goal: Goal) -> Plan? {
   claim if result is some(plan) { plan.is_allowed(basket) and goal.accepts(plan.is_split()) }
+  claim if result is some(plan) { is_best(plan, basket, goal) }
   claim every other: Plan {
     if other.is_allowed(basket) and goal.accepts(other.is_split()) {
       is_no_worse(result, other, basket, goal)
@@ -47,6 +49,14 @@ pub fn best_plan(basket: Basket, goal: Goal) -> Plan? {
         is_no_worse(best, swapped(other), basket, goal)
       }
     }
+  }
+
+  prove every other: Plan {
+    if best is some(plan) and other.is_allowed(basket) and goal.accepts(other.is_split()) {
+      is_as_good(plan, other, basket, goal)
+    }
+  } by {
+    if best is some(found) { rank_follows_the_rules(found, other, basket, goal) }
   }
 
   best
