@@ -82,6 +82,15 @@ fn are_ids(ids: [Int]) -> Bool {
   ids.all(id => id > new_id and ids.count(it => it == id) == 1)
 }
 
+pub proof fn ids_are_sound(basket: Basket) {
+  claim basket.shops.all_distinct(it => it.id)
+  claim basket.items.all_distinct(it => it.id)
+  claim basket.vouchers.all_distinct(it => it.id)
+  claim every item in basket.items {
+    any shop in basket.shops { shop.id == item.shop }
+  }
+}
+
 pub fn Basket.shop(self, id: Int) -> read Shop {
   @shops.first_where(it => it.id == id) else panic("no shop has this id")
 }

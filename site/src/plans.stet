@@ -18,7 +18,7 @@ pub fn Plan.is_split(self) -> Bool { has_pieces(@first.counts) and has_pieces(@s
 pub fn Plan.vouchers(self) -> List<Voucher> { @first.stack + @second.stack }
 
 // The price of what an order has from one shop, among the first `size` items.
-spec fn listed_price(items: [Item], counts: [Int], shop: Int, size: Int) -> Int {
+pub spec fn listed_price(items: [Item], counts: [Int], shop: Int, size: Int) -> Int {
   range_list(0, size).sum(i => if items[i].shop == shop { items[i].price * counts[i] } else { 0 })
 }
 

@@ -1,0 +1,206 @@
+// promises.stet shows that an allowed plan keeps the vouchers' terms. This file shows the converse:
+// "allowed" rules out no checkout that keeps them, so none is cheaper than the one that's offered.
+// The terms are worded from the shopper's side, without the helpers that decide what's allowed.
+import ./basket { Basket, Item, ids_are_sound }
+import ./bill { Parcel, Parcels, bill_for, goods_under, meets_minimums, spend_toward, worth_of }
+import ./choices { is_share, is_sublist }
+import ./plans { Order, Plan, listed_price, parcels_for }
+import ./ranking { Goal, is_as_good, is_best }
+import ./rupiah { Total }
+import ./vouchers { Kind, Voucher, can_stack, fit_one_order }
+
+// No checkout that keeps the terms is better than the best plan of its kind.
+pub proof fn nothing_beats_the_best(best: Plan, other: Plan, basket: Basket, goal: Goal) {
+  require is_best(best, basket, goal)
+  require keeps_the_terms(other, basket) and goal.accepts(other.is_split())
+  claim is_as_good(best, other, basket, goal)
+
+  same = Plan {
+    first: in_wallet_order(other.first, basket),
+    second: in_wallet_order(other.second, basket),
+  }
+
+  order_is_allowed(other.first, same.first, basket)
+  order_is_allowed(other.second, same.second, basket)
+  prove same.is_allowed(basket)
+  prove is_as_good(best, same, basket, goal)
+}
+
+// Nor do the terms, as they're worded here, rule out anything that's allowed.
+pub proof fn allowed_keeps_the_terms(plan: Plan, basket: Basket) {
+  require plan.is_allowed(basket)
+  claim keeps_the_terms(plan, basket)
+
+  allowed_order_keeps_the_terms(plan.first, basket)
+  allowed_order_keeps_the_terms(plan.second, basket)
+}
+
+// An order's vouchers may be listed in any order.
+pub spec fn keeps_the_terms(plan: Plan, basket: Basket) -> Bool {
+  order_keeps_the_terms(plan.first, basket)
+    and order_keeps_the_terms(plan.second, basket)
+    and (every i, item in basket.items {
+      plan.first.counts[i] + plan.second.counts[i] == item.quantity
+    })
+    and every a in plan.first.stack {
+      every b in plan.second.stack {
+        a.id != b.id
+          and (a.reach == :same_order or not a.excludes.has(b.id))
+          and (b.reach == :same_order or not b.excludes.has(a.id))
+      }
+    }
+}
+
+pub spec fn order_keeps_the_terms(order: Order, basket: Basket) -> Bool {
+  order.counts.size == basket.items.size
+    and (every i, item in basket.items { 0 <= order.counts[i] <= item.quantity })
+    and (every voucher in order.stack {
+      basket.vouchers.has(voucher)
+        and voucher.is_on
+        and has_goods_for(voucher, order.counts, basket)
+        and voucher.minimum <= spend_at_its_stage(voucher, order, basket)
+    })
+    and every i, a in order.stack {
+      every j, b in order.stack {
+        i == j or (a.id != b.id and a.kind != b.kind and not a.excludes.has(b.id))
+      }
+    }
+}
+
+// Whether the order has something that the voucher applies to.
+pub spec fn has_goods_for(voucher: Voucher, counts: [Int], basket: Basket) -> Bool {
+  any i, item in basket.items {
+    counts[i] > 0 and if voucher.kind is :shop(id) { item.shop == id } else { true }
+  }
+}
+
+pub spec fn spend_at_its_stage(voucher: Voucher, order: Order, basket: Basket) -> Int {
+  bill = order.bill(basket)
+  match (voucher.kind, voucher.stage) {
+    (:shop(id), _) => listed_price(basket.items, order.counts, id, basket.items.size)
+    (_, :listed) => bill.goods
+    (_, :after_shop) => bill.goods - bill.shop_off
+    (_, :after_discount) => bill.goods - bill.shop_off - bill.discount_off
+  }
+}
+
+proof fn allowed_order_keeps_the_terms(order: Order, basket: Basket) {
+  require order.is_allowed(basket)
+  claim order_keeps_the_terms(order, basket)
+
+  prove every voucher in order.stack {
+    has_goods_for(voucher, order.counts, basket)
+      and voucher.minimum <= spend_at_its_stage(voucher, order, basket)
+  } by {
+    spend_follows_the_terms(voucher, order, basket)
+  }
+}
+
+// The search tries each set of vouchers just once, in the order that she entered them.
+spec fn in_wallet_order(order: Order, basket: Basket) -> Order {
+  Order { counts: order.counts, stack: basket.wallet().filter(it => order.stack.has(it)) }
+}
+
+proof fn order_is_allowed(order: Order, same: Order, basket: Basket) {
+  require order_keeps_the_terms(order, basket) and same == in_wallet_order(order, basket)
+  claim same.is_allowed(basket)
+  claim same.bill(basket) == order.bill(basket)
+  claim same.stack.size <= order.stack.size
+  claim every voucher in same.stack { order.stack.has(voucher) }
+
+  prove is_share(order.counts, basket.quantities())
+
+  parcels = parcels_for(basket, order.counts)
+  picking_gives_a_sublist(basket.wallet(), order.stack)
+  prove every voucher in same.stack { order.stack.has(voucher) }
+  prove every voucher in order.stack { same.stack.has(voucher) }
+  ids_are_sound(basket)
+  prove basket.wallet().all_distinct(it => it.id)
+  prove same.stack.all_distinct(it => it.id)
+  prove every a in order.stack {
+    every b in order.stack { a.id == b.id or fit_one_order(a, b) }
+  }
+
+  prove can_stack(same.stack)
+  pigeonhole(same.stack, it => it.id, order.stack.map(it => it.id))
+  same_vouchers_same_bill(parcels, order.stack, same.stack)
+  prove every voucher in order.stack {
+    goods_under(voucher, parcels) > 0
+      and spend_toward(voucher, parcels, order.bill(basket)) >= voucher.minimum
+  } by {
+    spend_follows_the_terms(voucher, order, basket)
+  }
+
+  prove meets_minimums(parcels, same.stack, order.bill(basket))
+}
+
+// What the code works out from the parcels is what the terms say of the items.
+pub proof fn spend_follows_the_terms(voucher: Voucher, order: Order, basket: Basket) {
+  require is_share(order.counts, basket.quantities())
+
+  spec parcels = parcels_for(basket, order.counts)
+  claim (goods_under(voucher, parcels) > 0) == has_goods_for(voucher, order.counts, basket)
+  claim spend_toward(voucher, parcels, order.bill(basket))
+    == spend_at_its_stage(voucher, order, basket)
+
+  ids_are_sound(basket)
+  if voucher.kind is :shop(id) {
+    price = listed_price(basket.items, order.counts, id, basket.items.size)
+    only_goods_have_a_price(basket.items, order.counts, id, basket.items.size)
+    prove parcels.all_distinct(it => it.shop)
+    one_parcel_counts(parcels, id)
+    prove goods_under(voucher, parcels)
+      == parcels.sum(it => if it.shop == id { Int(it.goods) } else { 0 })
+    if basket.shops.find_where(it => it.id == id) is some(at) {
+      prove parcels[at].shop == id and parcels[at].goods == price
+    } else {
+      prove price == 0
+    }
+
+    prove goods_under(voucher, parcels) == price
+  } else {
+    prove goods_under(voucher, parcels) == order.bill(basket).goods
+  }
+}
+
+proof fn only_goods_have_a_price(items: [Item], counts: [Int], shop: Int, size: Int) {
+  require 0 <= size <= items.size and items.size == counts.size and counts.all(it => it >= 0)
+  claim listed_price(items, counts, shop, size) >= 0
+  claim (listed_price(items, counts, shop, size) > 0)
+    == any i in 0..size { counts[i] > 0 and items[i].shop == shop }
+
+  if size > 0 { only_goods_have_a_price(items, counts, shop, size - 1) }
+}
+
+proof fn one_parcel_counts(parcels: [Parcel], shop: Int) {
+  require parcels.all_distinct(it => it.shop)
+
+  spec total = parcels.sum(it => if it.shop == shop { Int(it.goods) } else { 0 })
+  claim every parcel in parcels {
+    if parcel.shop == shop { total == parcel.goods }
+  }
+
+  claim if parcels.all(it => it.shop != shop) { total == 0 }
+
+  if parcels.size > 0 { one_parcel_counts(parcels[..parcels.size - 1], shop) }
+}
+
+proof fn picking_gives_a_sublist(wallet: [Voucher], picked: [Voucher]) {
+  claim is_sublist(wallet.filter(it => picked.has(it)), wallet)
+
+  if wallet.size > 0 { picking_gives_a_sublist(wallet[1..], picked) }
+}
+
+proof fn same_vouchers_same_bill(parcels: Parcels, stack: List<Voucher>, same: List<Voucher>) {
+  require (every voucher in stack { same.has(voucher) })
+    and every voucher in same { stack.has(voucher) }
+  require every a in stack {
+    every b in stack { a == b or a.kind != b.kind }
+  }
+
+  claim bill_for(parcels, stack) == bill_for(parcels, same)
+
+  prove every kind: Kind {
+    every price: Total { worth_of(stack, kind, price) == worth_of(same, kind, price) }
+  }
+}
