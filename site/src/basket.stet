@@ -89,6 +89,12 @@ pub proof fn ids_are_sound(basket: Basket) {
   claim every item in basket.items {
     any shop in basket.shops { shop.id == item.shop }
   }
+
+  claim every voucher in basket.vouchers {
+    if voucher.kind is :shop(id) {
+      any shop in basket.shops { shop.id == id }
+    }
+  }
 }
 
 pub fn Basket.shop(self, id: Int) -> read Shop {

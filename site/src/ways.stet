@@ -2,7 +2,7 @@
 import ./basket { Basket }
 import ./plans { Plan, full_price }
 import ./ranking { Goal, is_as_good, is_best }
-import ./receipt { Receipt, receipts_for }
+import ./receipt { Receipt, are_receipts_of, receipts_for }
 import ./search { best_plan, cheapest }
 
 // `saved` is money that stays in her pocket now, and never includes `credit`.
@@ -95,12 +95,14 @@ spec fn Way.is_best_for(self, goal: Goal, basket: Basket) -> Bool {
   @goal == goal and is_best(@plan, basket, goal)
 }
 
-// The plan is allowed, and what's saved is just the full price less the money that's handed over.
+// The plan is allowed, the receipts are the plan's, and what's saved is just the full price less
+// the money that's handed over.
 spec fn Way.is_true_of(self, basket: Basket) -> Bool {
   @plan.is_allowed(basket)
     and @paid == @plan.paid(basket)
     and @saved == full_price(basket) - @paid
     and @credit == @plan.credit(basket)
+    and are_receipts_of(@receipts, @plan, basket)
 }
 
 fn way_for(basket: Basket, goal: Goal) -> Way? {
