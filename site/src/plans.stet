@@ -1,9 +1,12 @@
 // A plan is one way to check out. This file says which plans are allowed, and what each one costs.
-import ./basket { Basket, Item, Shop, max_quantity }
+import ./basket { Basket, Item, Shop, max_items, max_quantity }
 import ./bill { Bill, Parcel, Parcels, bill_for, meets_minimums }
 import ./choices { is_share, is_sublist, remainder }
 import ./rupiah { Total, max_rupiah }
 import ./vouchers { Voucher, can_pair, can_stack }
+
+// The price of the dearest basket that can be entered.
+pub const max_goods = max_items * max_quantity * max_rupiah
 
 // `counts` says how many of each of the basket's items the order has.
 pub data Order { counts: List<Int>, stack: List<Voucher> }
@@ -38,6 +41,8 @@ pub fn parcels_for(basket: Basket, counts: [Int]) -> Parcels {
       and result[k].goods == price
       and result[k].shipping == if price > 0 { shop.shipping } else { 0 }
   }
+
+  claim every parcel in result { parcel.goods <= max_goods }
 
   // Each piece is in just one parcel.
   claim result.sum(it => Int(it.goods)) == goods_price(basket.items, counts, counts.size)

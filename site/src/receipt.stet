@@ -136,7 +136,8 @@ pub spec fn are_receipts_of(receipts: [Receipt], plan: Plan, basket: Basket) -> 
 // The steps lead from the full price to the very rupiah that's paid.
 pub spec fn Receipt.is_true_of(self, basket: Basket) -> Bool {
   opaque
-  @bill == @order.bill(basket)
+  @order.is_allowed(basket)
+    and @bill == @order.bill(basket)
     and are_lines_of(@lines, @order.counts, basket.items)
     and @lines.sum(it => it.item.price * it.count) == @bill.goods
     and are_steps_of(@steps, @order, basket)
