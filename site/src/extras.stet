@@ -5,7 +5,7 @@ import ./plans { Plan, max_goods, parcel_from, parcels_for }
 import ./rupiah { Price, Total }
 import ./vouchers { Kind, Reward, Voucher, can_pair, can_stack }
 
-pub spec fn has_parcel_for(parcels: Parcels, position: Size, shop: Shop) -> Bool {
+pub fn has_parcel_for(parcels: Parcels, position: Size, shop: Shop) -> Bool {
   position < parcels.size
     and parcels[position].shop == shop.id
     and parcels[position].goods <= max_goods

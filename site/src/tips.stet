@@ -29,7 +29,7 @@ pub fn tips_for(basket: Basket) -> List<Tip> {
       top_up,
       costs: top_up.least + if is_buying { 0 } else { shop.shipping },
       gain: paid_now - top_up.paid,
-      unlocks: top_up.vouchers.filter(it => not in_use.has(it)).map(it => it.name),
+      unlocks: top_up.plan.vouchers().filter(it => not in_use.has(it)).map(it => it.name),
       pick: best_pick(basket, shop.id, paid_now),
     }
   })

@@ -3,53 +3,201 @@
 // Suppose that the split and the vouchers are fixed, and one more item joins the first order. The
 // dearer it is, the more is paid, and the nearer each minimum comes. So for that plan, the best
 // price is the least that meets the minimums.
-import ./basket { Basket, Shop }
+import ./basket { Basket, Shop, ids_are_sound }
 import ./bill { Parcels, bill_for, meets_minimums, spend_toward }
-import ./choices { remainder, shares }
-import ./plans { parcel_from, parcels_for }
-import ./rupiah { max_rupiah }
-import ./stacks { Stacks }
-import ./vouchers { Voucher }
+import ./choices { is_share, remainder, shares }
+import ./extras { dearer_is_never_cheaper, has_parcel_for, with_extra }
+import ./one_more { lacks_only_spend, paid_with }
+import ./plans { Order, Plan, parcels_for }
+import ./rupiah { Price, max_rupiah }
+import ./stacks { Stacks, bill_if_met, are_pairs_of }
+import ./vouchers { Voucher, can_pair }
+import ./opening { Opening }
 
-// Any one item from this shop that's priced from `least` to `most` lowers the total. At `least` the
-// total is `paid`, with these vouchers, and no other price does better.
-pub data TopUp { shop: Int, least: Int, most: Int, paid: Int, vouchers: List<Voucher> }
+// With one more item from this shop in its first order, the plan lowers the total just when that
+// item is priced from `least` to `most`. At `least` the total is `paid`, and no other price or plan
+// does better. A price outside the range may still lower the total, by another plan.
+pub data TopUp { shop: Int, least: Price, most: Price, paid: Int, plan: Plan }
 
-// An order that an extra item from a shop could join, and the other order's vouchers and total.
-type Opening {
-  shop: read Shop,
-  position: Size,
-  parcels: read Parcels,
-  stack: [Voucher],
-  other_stack: [Voucher],
-  other_paid: Int,
+// `position` is the shop's, among the basket's shops.
+pub spec fn TopUp.is_true_of(self, basket: Basket, position: Size, paid_now: Int) -> Bool {
+  opaque
+  position < basket.shops.size
+    and @shop == basket.shops[position].id
+    and paid_with(@plan, basket, position, @least) == @paid
+    and @paid < paid_now
+    and @least <= @most
+    and every price: Price {
+      (@least <= price <= @most)
+        == (paid_with(@plan, basket, position, price) is some(paid) and paid < paid_now)
+    }
 }
 
 // The best top-up from each shop that has one, with the lowest total first.
 pub fn top_ups(basket: Basket, paid_now: Int) -> List<TopUp> {
-  (stacks, quantities) = (Stacks.of(basket), basket.quantities())
+  claim are_top_ups_of(result, basket, paid_now)
+
+  (stacks, splits) = (Stacks.of(basket), shares(basket.quantities()))
   var best: List<TopUp?> = List.filled(basket.shops.size, none)
-  for counts in shares(quantities) {
-    parcels = parcels_for(basket, counts)
-    partners = cheapest_partners(stacks, parcels_for(basket, remainder(counts, quantities)))
-    for i, stack in stacks.all {
-      (j, other_paid) = partners[i] else continue
-      for position, shop in basket.shops {
-        opening = Opening { shop, position, parcels, stack, other_stack: stacks.all[j], other_paid }
-        if opening.top_up(paid_now, best[position]) is some(better) { best[position] = better }
+  for at, counts in splits {
+    invariant are_true(best, basket, paid_now)
+    invariant every plan: Plan {
+      if splits[..at].has(plan.first.counts) { cannot_beat(plan, best, basket, paid_now) }
+    }
+
+    spec before = best
+    try_split(edit best, basket, stacks, counts, paid_now)
+    proof still_unbeaten(before, best, basket, paid_now)
+  }
+
+  prove every plan: Plan { cannot_beat(plan, best, basket, paid_now) }
+  lowest_first(best, basket, paid_now)
+}
+
+pub spec fn are_top_ups_of(found: [TopUp], basket: Basket, paid_now: Int) -> Bool {
+  (every top_up in found {
+    any position in 0..basket.shops.size { top_up.is_true_of(basket, position, paid_now) }
+  })
+    and found.all_distinct(it => it.shop)
+    and (every i in 1..found.size { found[i - 1].paid <= found[i].paid })
+    // None is missed: whatever lowers the total, its shop has a top-up that's at least as good.
+    and every plan: Plan {
+      every position in 0..basket.shops.size {
+        every price: Price {
+          if paid_with(plan, basket, position, price) is some(paid) and paid < paid_now {
+            has_as_good(found, basket.shops[position].id, paid, price)
+          }
+        }
       }
+    }
+}
+
+// Whether the shop has a top-up with a lower total, or with this total at no higher a price.
+pub spec fn has_as_good(found: [TopUp], shop: Int, paid: Int, price: Int) -> Bool {
+  opaque
+  any top_up in found {
+    top_up.shop == shop and (top_up.paid, Int(top_up.least)) <= (paid, price)
+  }
+}
+
+fn lowest_first(best: [TopUp?], basket: Basket, paid_now: Int) -> List<TopUp> {
+  proved require are_true(best, basket, paid_now)
+  proved require every plan: Plan { cannot_beat(plan, best, basket, paid_now) }
+  claim are_top_ups_of(result, basket, paid_now)
+
+  proof ids_are_sound(basket)
+  prove every position, entry in best {
+    if entry is some(top_up) { top_up.shop == basket.shops[position].id }
+  }
+
+  found = best.filter_map(it => it)
+  prove found.all_distinct(it => it.shop)
+  sorted = found.sorted_by(it => (it.paid, it.least))
+  prove every entry in best {
+    if entry is some(top_up) { sorted.has(top_up) }
+  }
+
+  prove every plan: Plan {
+    every position in 0..basket.shops.size {
+      every price: Price {
+        if paid_with(plan, basket, position, price) is some(paid) and paid < paid_now {
+          has_as_good(sorted, basket.shops[position].id, paid, price)
+        }
+      }
+    }
+  } by {
+    prove cannot_beat(plan, best, basket, paid_now)
+    prove never_beats(plan, basket, position, to_beat(best[position], paid_now))
+    if best[position] is some(top_up) {
+      prove sorted.has(top_up) and top_up.shop == basket.shops[position].id
     }
   }
 
-  best.filter_map(it => it).sorted_by(it => (it.paid, it.least))
+  sorted
+}
+
+// Tries every plan whose first order has these counts, and keeps the best top-up for each shop.
+fn try_split(
+  edit best: List<TopUp?>,
+  basket: Basket,
+  stacks: Stacks,
+  counts: [Int],
+  paid_now: Int,
+) {
+  proved require stacks.are_for(basket) and is_share(counts, basket.quantities())
+  proved require are_true(best, basket, paid_now)
+  claim are_true(best, basket, paid_now) and are_no_worse(best, old best, paid_now)
+  claim every plan: Plan {
+    if plan.first.counts == counts { cannot_beat(plan, best, basket, paid_now) }
+  }
+
+  rest = remainder(counts, basket.quantities())
+  parcels = parcels_for(basket, counts)
+  partners = cheapest_partners(stacks, parcels_for(basket, rest))
+  for i, stack in stacks.all {
+    invariant are_true(best, basket, paid_now) and are_no_worse(best, old best, paid_now)
+    invariant every plan: Plan {
+      if plan.first.counts == counts and stacks.all[..i].has(plan.first.stack) {
+        cannot_beat(plan, best, basket, paid_now)
+      }
+    }
+
+    prove every plan: Plan {
+      if plan.first.counts == counts
+          and plan.first.stack == stack
+          and lacks_only_spend(plan, basket) {
+        partners[i] is some((_, least)) and least <= plan.second.bill(basket).paid()
+      }
+    } by {
+      if stacks.all.find(plan.second.stack) is some(k) {
+        prove stacks.pairs.has((i, k))
+        prove bill_if_met(parcels_for(basket, rest), stacks.all[k]) == plan.second.bill(basket)
+      }
+    }
+
+    (j, other_paid) = partners[i] else continue
+    trial = Trial { counts, parcels, stack, rest, other_stack: stacks.all[j], other_paid }
+    spec before = best
+    trial.try_shops(edit best, basket, paid_now)
+    proof still_unbeaten(before, best, basket, paid_now)
+  }
 }
 
 // For each stack that the first order might have, the position of the best one that's left for
 // these parcels, and what they then cost.
 fn cheapest_partners(stacks: Stacks, parcels: Parcels) -> List<(Size, Int)?> {
+  proved require are_pairs_of(stacks.pairs, stacks.all)
+  claim result.size == stacks.all.size
+  claim every i in 0..result.size {
+    if result[i] is some((j, paid)) {
+      stacks.pairs.has((i, j))
+        and bill_if_met(parcels, stacks.all[j]) is some(bill)
+        and bill.paid() == paid
+    }
+  }
+
+  claim every (i, j) in stacks.pairs {
+    if bill_if_met(parcels, stacks.all[j]) is some(bill) {
+      result[i] is some((_, least)) and least <= bill.paid()
+    }
+  }
+
   bills = stacks.bills(parcels)
   var partners: List<(Size, Int)?> = List.filled(stacks.all.size, none)
-  for (i, j) in stacks.pairs {
+  for at, (i, j) in stacks.pairs {
+    invariant partners.size == stacks.all.size
+    invariant every first in 0..partners.size {
+      if partners[first] is some((second, least)) {
+        stacks.pairs.has((first, second)) and bills[second] is some(bill) and bill.paid() == least
+      }
+    }
+
+    invariant every (first, second) in stacks.pairs[..at] {
+      if bills[second] is some(bill) {
+        partners[first] is some((_, least)) and least <= bill.paid()
+      }
+    }
+
     paid = (bills[j] else continue).paid()
     if partners[i] is some((_, least)) and least <= paid { continue }
     partners[i] = (j, paid)
@@ -58,54 +206,140 @@ fn cheapest_partners(stacks: Stacks, parcels: Parcels) -> List<(Size, Int)?> {
   partners
 }
 
-fn Opening.with_extra(self, extra: Int) -> Parcels {
-  var parcels: Parcels = copy @parcels
-  parcels[@position] = parcel_from(@shop, parcels[@position].goods + extra)
-  parcels
+// A plan that's being tried. It borrows its parts, since few of the plans are kept.
+type Trial {
+  counts: [Int],
+  parcels: read Parcels,
+  stack: [Voucher],
+  rest: [Int],
+  other_stack: [Voucher],
+  other_paid: Int,
 }
 
-fn Opening.paid(self, extra: Int) -> Int {
-  bill_for(@with_extra(extra), @stack).paid() + @other_paid
+fn Trial.plan(self) -> Plan {
+  Plan {
+    first: Order { counts: @counts, stack: @stack },
+    second: Order { counts: @rest, stack: @other_stack },
+  }
 }
 
-fn Opening.is_unlocked(self, extra: Int) -> Bool {
-  parcels = @with_extra(extra)
-  meets_minimums(parcels, @stack, bill_for(parcels, @stack))
+spec fn Trial.is_for(self, basket: Basket) -> Bool {
+  lacks_only_spend(@plan(), basket)
+    and @parcels == parcels_for(basket, @counts)
+    and @other_paid == @plan().second.bill(basket).paid()
 }
 
-// This opening's top-up, if it has one that beats both today's total and the leader.
-fn Opening.top_up(self, paid_now: Int, leader: TopUp?) -> TopUp? {
-  least = try @least_extra(leader.map(it => (it.paid, it.least)) else (paid_now, 0))
+fn Trial.try_shops(self, edit best: List<TopUp?>, basket: Basket, paid_now: Int) {
+  proved require @is_for(basket) and are_true(best, basket, paid_now)
+  claim are_true(best, basket, paid_now) and are_no_worse(best, old best, paid_now)
+  claim every plan: Plan {
+    if @stands_for(plan, basket) { cannot_beat(plan, best, basket, paid_now) }
+  }
+
+  for position in 0..basket.shops.size {
+    invariant are_true(best, basket, paid_now) and are_no_worse(best, old best, paid_now)
+    invariant every plan: Plan {
+      every done in 0..position {
+        if @stands_for(plan, basket) {
+          never_beats(plan, basket, done, to_beat(best[done], paid_now))
+        }
+      }
+    }
+
+    bar = to_beat(best[position], paid_now)
+    if @top_up(basket, position, paid_now, bar) is some(better) { best[position] = better }
+  }
+}
+
+// A plan with the same first order, and a second that costs no less, needn't be tried.
+spec fn Trial.stands_for(self, plan: Plan, basket: Basket) -> Bool {
+  plan.first.counts == @counts
+    and plan.first.stack == @stack
+    and (not lacks_only_spend(plan, basket) or @other_paid <= plan.second.bill(basket).paid())
+}
+
+// This plan's top-up from a shop, if it has one that beats the bar.
+fn Trial.top_up(self, basket: Basket, position: Size, paid_now: Int, bar: (Int, Int)) -> TopUp? {
+  proved require @is_for(basket) and position < basket.shops.size and bar <= (paid_now, 0)
+  claim if result is some(found) {
+    found.is_true_of(basket, position, paid_now) and to_beat(result, paid_now) < bar
+  }
+
+  claim every plan: Plan {
+    if @stands_for(plan, basket) {
+      never_beats(
+        plan,
+        basket,
+        position,
+        if result is none { bar } else { to_beat(result, paid_now) },
+      )
+    }
+  }
+
+  opening = Opening {
+    shop: basket.shops[position],
+    position,
+    parcels: @parcels,
+    stack: @stack,
+    other_paid: @other_paid,
+  }
+
+  prove every price: Price {
+    paid_with(@plan(), basket, position, price)
+      == if opening.is_unlocked(price) { some(opening.paid(price)) } else { none }
+  }
+
+  prove every plan: Plan {
+    every price: Price {
+      if @stands_for(plan, basket) and paid_with(plan, basket, position, price) is some(paid) {
+        opening.is_unlocked(price) and opening.paid(price) <= paid
+      }
+    }
+  }
+
+  least = try opening.least_extra(bar)
   TopUp {
-    shop: @shop.id,
+    shop: opening.shop.id,
     least,
-    most: first_where(least, extra => @paid(extra) >= paid_now) - 1,
-    paid: @paid(least),
-    vouchers: @stack + @other_stack,
+    most: opening.most_extra(least, paid_now),
+    paid: opening.paid(least),
+    plan: @plan(),
   }
 }
 
-// The least price that meets the minimums, if the total and that price then beat those given.
-fn Opening.least_extra(self, to_beat: (Int, Int)) -> Int? {
-  parcels = @with_extra(1)
-  bill = bill_for(parcels, @stack)
-  if bill.paid() + @other_paid > to_beat.0 { return none }
-
-  // A rupiah brings a minimum at most one nearer, so the search can start at the largest shortfall.
-  shortfall = @stack.map(it => it.minimum - spend_toward(it, parcels, bill)).max() else 0
-  extra = first_where(1 + max(shortfall, 0), it => (@paid(it), it) >= to_beat or @is_unlocked(it))
-  if extra <= max_rupiah and (@paid(extra), extra) < to_beat { extra } else { none }
+// The total and the price that a top-up has to beat. The first just has to be below today's total.
+fn to_beat(leader: TopUp?, paid_now: Int) -> (Int, Int) {
+  if leader is some(top_up) { (top_up.paid, Int(top_up.least)) } else { (paid_now, 0) }
 }
 
-// The first price from `start` that passes a test which every higher price passes too. It's past
-// `max_rupiah` if there's none.
-fn first_where(start: Int, passes: fn(Int) -> Bool) -> Int {
-  if passes(start) { return start }
-  var low = start + 1, high = max_rupiah + 1
-  while low < high {
-    middle = (low + high) / 2
-    if passes(middle) { high = middle } else { low = middle + 1 }
+spec fn are_true(best: [TopUp?], basket: Basket, paid_now: Int) -> Bool {
+  best.size == basket.shops.size and every position in 0..best.size {
+    if best[position] is some(top_up) { top_up.is_true_of(basket, position, paid_now) }
   }
+}
 
-  low
+spec fn are_no_worse(best: [TopUp?], before: [TopUp?], paid_now: Int) -> Bool {
+  best.size == before.size and every position in 0..best.size {
+    to_beat(best[position], paid_now) <= to_beat(before[position], paid_now)
+  }
+}
+
+spec fn never_beats(plan: Plan, basket: Basket, position: Size, bar: (Int, Int)) -> Bool {
+  opaque
+  every price: Price {
+    if paid_with(plan, basket, position, price) is some(paid) { bar <= (paid, Int(price)) }
+  }
+}
+
+spec fn cannot_beat(plan: Plan, best: [TopUp?], basket: Basket, paid_now: Int) -> Bool {
+  every position in 0..best.size {
+    never_beats(plan, basket, position, to_beat(best[position], paid_now))
+  }
+}
+
+proof fn still_unbeaten(before: [TopUp?], best: [TopUp?], basket: Basket, paid_now: Int) {
+  require are_no_worse(best, before, paid_now)
+  claim every plan: Plan {
+    if cannot_beat(plan, before, basket, paid_now) { cannot_beat(plan, best, basket, paid_now) }
+  }
 }

@@ -39,8 +39,13 @@ const ongkir = Voucher {
 }
 
 test "a top-up starts at the minimum, and ends a rupiah before it stops paying" {
+  plan = Plan {
+    first: Order { counts: [1], stack: [ongkir] },
+    second: Order { counts: [0], stack: [] },
+  }
+
   expect top_ups(Basket([bakery], [cake], [ongkir]), 120_000)
-    == [TopUp { shop: 1, least: 5000, most: 19_999, paid: 105_000, vouchers: [ongkir] }]
+    == [TopUp { shop: 1, least: 5000, most: 19_999, paid: 105_000, plan }]
 }
 
 test "a top-up that only breaks even isn't suggested" {

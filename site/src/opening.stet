@@ -1,0 +1,111 @@
+// An order that an extra item could join, and the prices of that item which pay.
+import ./basket { Shop }
+import ./bill { Parcels, bill_for, meets_minimums, spend_toward }
+import ./extras { dearer_is_never_cheaper, has_parcel_for, with_extra }
+import ./rupiah { Price, max_rupiah, max_total }
+import ./vouchers { Voucher }
+
+// The item is from the shop whose parcel is at `position`. `other_paid` is the other order's total.
+pub data Opening {
+  shop: read Shop,
+  position: Size,
+  parcels: read Parcels,
+  stack: [Voucher],
+  other_paid: Int,
+} where has_parcel_for(parcels, position, shop) and 0 <= other_paid <= 2 * max_total
+
+// The total of both orders.
+pub fn Opening.paid(self, extra: Price) -> Int {
+  claim never panics
+
+  bill_for(@with_extra(extra), @stack).paid() + @other_paid
+}
+
+pub fn Opening.is_unlocked(self, extra: Price) -> Bool {
+  claim never panics
+
+  parcels = @with_extra(extra)
+  meets_minimums(parcels, @stack, bill_for(parcels, @stack))
+}
+
+fn Opening.with_extra(self, extra: Price) -> Parcels {
+  with_extra(@parcels, @position, @shop, extra)
+}
+
+// The least price that meets the minimums, if the total and that price then beat those given.
+pub fn Opening.least_extra(self, to_beat: (Int, Int)) -> Price? {
+  claim if result is some(least) { @is_unlocked(least) and (@paid(least), Int(least)) < to_beat }
+  claim every price: Price {
+    if @is_unlocked(price) {
+      if result is some(least) {
+        least <= price and @paid(least) <= @paid(price)
+      } else {
+        to_beat <= (@paid(price), Int(price))
+      }
+    }
+  }
+
+  proof only_rises(self)
+  parcels = @with_extra(1)
+  bill = bill_for(parcels, @stack)
+  prove @paid(1) == bill.paid() + @other_paid
+  if bill.paid() + @other_paid > to_beat.0 { return none }
+
+  // A rupiah brings a minimum at most one nearer, so the search can start at the largest shortfall.
+  shortfall = @stack.map(it => it.minimum - spend_toward(it, parcels, bill)).max() else 0
+  prove every price: Price {
+    if @is_unlocked(price) { price > shortfall }
+  } by {
+    dearer_is_never_cheaper(@parcels, @position, @shop, @stack, 1, price)
+  }
+
+  start = try Price.of(1 + max(shortfall, 0))
+  extra = try first_where(start, it => (@paid(it), Int(it)) >= to_beat or @is_unlocked(it))
+  if (@paid(extra), Int(extra)) < to_beat { extra } else { none }
+}
+
+// The highest price whose total is below today's, given one that is.
+pub fn Opening.most_extra(self, least: Price, paid_now: Int) -> Price {
+  proved require @paid(least) < paid_now
+  claim every price: Price { (price <= result) == (@paid(price) < paid_now) }
+
+  proof only_rises(self)
+  too_dear = first_where(least, extra => @paid(extra) >= paid_now) else return max_rupiah
+  too_dear - 1
+}
+
+proof fn only_rises(opening: Opening) {
+  claim every low: Price {
+    every high: Price {
+      if low <= high {
+        opening.paid(low) <= opening.paid(high)
+          and (opening.is_unlocked(high) or not opening.is_unlocked(low))
+      }
+    }
+  } by {
+    dearer_is_never_cheaper(
+      opening.parcels, opening.position, opening.shop, opening.stack, low, high,
+    )
+  }
+}
+
+// The first price from `start` that passes a test which every higher price passes too.
+fn first_where(start: Price, passes: fn(Price) -> Bool) -> Price? {
+  claim if result is some(first) {
+    first >= start and passes(first) and (first == start or not passes(first - 1))
+  } else {
+    not passes(max_rupiah)
+  }
+
+  if passes(start) { return start }
+  var low: Int = start + 1, high = max_rupiah + 1
+  while low < high {
+    invariant start < low <= high <= max_rupiah + 1
+    invariant not passes(low - 1) and (high > max_rupiah or passes(high))
+
+    middle = (low + high) / 2
+    if passes(middle) { high = middle } else { low = middle + 1 }
+  }
+
+  Price.of(low)
+}
