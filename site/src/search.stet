@@ -62,9 +62,9 @@ pub fn best_plan(basket: Basket, goal: Goal) -> Plan? {
   best
 }
 
-spec fn swapped(plan: Plan) -> Plan { Plan { first: plan.second, second: plan.first } }
+pub spec fn swapped(plan: Plan) -> Plan { Plan { first: plan.second, second: plan.first } }
 
-proof fn swapping_changes_nothing(plan: Plan, basket: Basket, goal: Goal) {
+pub proof fn swapping_changes_nothing(plan: Plan, basket: Basket, goal: Goal) {
   require plan.is_allowed(basket)
   claim swapped(plan).is_allowed(basket)
   claim rank_of(swapped(plan), basket, goal) == rank_of(plan, basket, goal)

@@ -1,7 +1,8 @@
 // Turns the top-ups into advice: what each one costs, what it unlocks, and what she might add.
 import ./basket { Basket, Item, Quantity, Shop }
+import ./vouchers { Voucher }
 import ./search { cheapest }
-import ./top_up { TopUp, top_ups }
+import ./top_up { TopUp, are_top_ups_of, top_ups }
 
 // One more of an item that she has listed, and the total with it.
 pub data Pick { item: Item, paid: Int }
@@ -18,32 +19,81 @@ pub data Tip {
   pick: Pick?,
 }
 
+// tip_promises.stet says what these claims come to for the shopper.
 pub fn tips_for(basket: Basket) -> List<Tip> {
+  claim are_tips_for(result, basket, cheapest(basket).paid(basket))
+
   plan = cheapest(basket)
   (paid_now, in_use) = (plan.paid(basket), plan.vouchers())
-  top_ups(basket, paid_now).map(top_up => {
-    shop = basket.shop(top_up.shop)
-    is_buying = basket.items.any(it => it.shop == shop.id and it.quantity > 0)
-    Tip {
-      shop,
-      top_up,
-      costs: top_up.least + if is_buying { 0 } else { shop.shipping },
-      gain: paid_now - top_up.paid,
-      unlocks: top_up.plan.vouchers().filter(it => not in_use.has(it)).map(it => it.name),
-      pick: best_pick(basket, shop.id, paid_now),
+  found = top_ups(basket, paid_now)
+  tips = found.map(it => tip_for(it, basket, paid_now, in_use))
+  prove tips.map(it => it.top_up) == found
+  tips
+}
+
+pub spec fn are_tips_for(tips: [Tip], basket: Basket, paid_now: Int) -> Bool {
+  are_top_ups_of(tips.map(it => it.top_up), basket, paid_now)
+    and every tip in tips { tip.is_true_of(basket, paid_now) }
+}
+
+pub spec fn Tip.is_true_of(self, basket: Basket, paid_now: Int) -> Bool {
+  basket.shops.has(@shop)
+    and @shop.id == @top_up.shop
+    and @gain == paid_now - @top_up.paid
+    and if @pick is some(pick) {
+      pick.item.shop == @shop.id and pick.paid < paid_now and pick.is_true_of(basket)
+    } else {
+      true
     }
+}
+
+// It's one more of a listed item, and putting it in the basket gives the total that's promised.
+pub spec fn Pick.is_true_of(self, basket: Basket) -> Bool {
+  opaque
+  (any item in basket.items {
+    @item.quantity == item.quantity + 1 and item == Item { ..@item, quantity: item.quantity }
   })
+    and with_item(basket, @item) is some(larger)
+    and @paid == cheapest(larger).paid(larger)
+}
+
+fn tip_for(top_up: TopUp, basket: Basket, paid_now: Int, in_use: [Voucher]) -> Tip {
+  claim result.top_up == top_up and result.is_true_of(basket, paid_now)
+
+  shop = basket.shop(top_up.shop)
+  is_buying = basket.items.any(it => it.shop == shop.id and it.quantity > 0)
+  Tip {
+    shop,
+    top_up,
+    costs: top_up.least + if is_buying { 0 } else { shop.shipping },
+    gain: paid_now - top_up.paid,
+    unlocks: top_up.plan.vouchers().filter(it => not in_use.has(it)).map(it => it.name),
+    pick: best_pick(basket, shop.id, paid_now),
+  }
 }
 
 fn best_pick(basket: Basket, shop: Int, paid_now: Int) -> Pick? {
+  claim if result is some(pick) {
+    pick.item.shop == shop and pick.paid < paid_now and pick.is_true_of(basket)
+  }
+
   picks = basket.items.filter(it => it.shop == shop).filter_map(it => one_more(basket, it))
   picks.filter(it => it.paid < paid_now).min_by(it => it.paid)
 }
 
 // There's no pick if the basket has no room for it.
 fn one_more(basket: Basket, item: Item) -> Pick? {
+  claim if result is some(pick) and basket.items.has(item) {
+    pick.item.shop == item.shop and pick.is_true_of(basket)
+  }
+
   more = Item { ..item, quantity: try Quantity.of(item.quantity + 1) }
-  var larger = copy basket
-  larger.put_item(more) catch _ { return none }
+  larger = try with_item(basket, more)
   Pick { item: more, paid: cheapest(larger).paid(larger) }
+}
+
+pub fn with_item(basket: Basket, item: Item) -> Basket? {
+  var larger = copy basket
+  larger.put_item(item) catch _ { return none }
+  larger
 }
