@@ -44,6 +44,8 @@ pub fn is_sublist<T: Equal>(part: [T], whole: [T]) -> Bool {
     every entry in part { whole.has(entry) }
   }
 
+  claim if result { part.size <= whole.size }
+
   if part.is_empty() { return true }
   if whole.is_empty() { return false }
   is_sublist(part, whole[1..]) or (part[0] == whole[0] and is_sublist(part[1..], whole[1..]))

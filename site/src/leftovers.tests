@@ -1,4 +1,5 @@
-import ./model { random_basket }
+import ./model { can_use, random_basket }
+import ./rupiah { Rupiah }
 import ./ways { Ways }
 
 test "a voucher that's said to add nothing really doesn't" (seed: u32) {
@@ -13,4 +14,68 @@ test "a voucher that's said to add nothing really doesn't" (seed: u32) {
       }
     }
   }
+}
+
+test "the slow model agrees with every kind of reason" {
+  var seen = Set<Text>()
+  for seed in 0..400 {
+    basket = random_basket(u32(seed), max_items: 3, max_vouchers: 5)
+    for way in Ways.of(basket).all() {
+      for leftover in leftovers(way.receipts, basket) {
+        for i, receipt in way.receipts {
+          seen.add(check_reason(leftover.reasons[i], leftover.voucher, receipt, way.plan, basket))
+        }
+      }
+    }
+  }
+
+  expect seen.size == 6
+}
+
+// Returns the kind of reason that was checked.
+fn check_reason(
+  reason: Reason,
+  voucher: Voucher,
+  receipt: Receipt,
+  plan: Plan,
+  basket: Basket,
+) -> Text {
+  pieces = receipt.lines.flat_map(it => List.filled(it.count, it.item))
+  here = receipt.order.stack
+  elsewhere = plan.vouchers().filter(it => not here.has(it))
+  expect can_use(basket, pieces, here + [voucher], elsewhere) == (reason == :adds_nothing)
+
+  match reason {
+    :nothing_from_shop => {
+      expect voucher.kind is :shop(id) and pieces.all(it => it.shop != id)
+      "shop"
+    }
+    :short_by(amount) => {
+      others = here.filter(it => it.kind != voucher.kind).map(it => with_only_minimum(it, 0))
+      spend = voucher.minimum - amount
+      expect can_use(basket, pieces, others + [with_only_minimum(voucher, spend)], [])
+      expect not can_use(basket, pieces, others + [with_only_minimum(voucher, spend + 1)], [])
+      "short"
+    }
+    :place_taken_by(rival) => {
+      expect here.has(rival) and rival.kind == voucher.kind
+      "taken"
+    }
+    :excluded_with(other) => {
+      expect plan.vouchers().has(other)
+      expect voucher.excludes.has(other.id) or other.excludes.has(voucher.id)
+      "excluded"
+    }
+    :would_spoil(other) => {
+      eased = here.map(it => if it == other { it } else { with_only_minimum(it, 0) })
+      expect not can_use(basket, pieces, eased + [with_only_minimum(voucher, 0)], [])
+      "spoils"
+    }
+    :adds_nothing => "nothing"
+  }
+}
+
+// The voucher with no exclusions, and this minimum.
+fn with_only_minimum(voucher: Voucher, minimum: Int) -> Voucher {
+  Voucher { ..voucher, excludes: [], minimum: Rupiah(minimum) }
 }

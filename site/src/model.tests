@@ -36,6 +36,11 @@ pub fn least_paid(basket: Basket) -> Int {
   outcomes(basket).map(it => it.paid).min() else panic("no way to pay")
 }
 
+// Whether an order of these pieces can take these vouchers, while the other order has its own.
+pub fn can_use(basket: Basket, pieces: [Item], here: [Voucher], elsewhere: [Voucher]) -> Bool {
+  not breaks_exclusions(here, elsewhere) and not breaks_exclusions(elsewhere, here) and price(basket, pieces, here) is not none
+}
+
 // The entries whose digit of `code`, written in this base, is `place`.
 fn placed<T: Copy + Owned>(entries: [T], code: Int, base: Int, place: Int) -> List<T> {
   var found = List<T>()

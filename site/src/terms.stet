@@ -84,7 +84,7 @@ pub spec fn spend_at_its_stage(voucher: Voucher, order: Order, basket: Basket) -
   }
 }
 
-proof fn allowed_order_keeps_the_terms(order: Order, basket: Basket) {
+pub proof fn allowed_order_keeps_the_terms(order: Order, basket: Basket) {
   require order.is_allowed(basket)
   claim order_keeps_the_terms(order, basket)
 
