@@ -96,32 +96,33 @@ fn value(voucher: Voucher, base: Int) -> Int {
   }
 }
 
-// The amounts are tiny, so that ties are common and a minimum is often met to the rupiah.
-pub fn random_basket(seed: u32, max_items: Int, max_vouchers: Int) -> Basket {
+// At a scale of 1 the amounts are tiny, so that ties are common and a minimum is often met to the
+// rupiah. At 10_000 they're like those of a real sale.
+pub fn random_basket(seed: u32, max_items: Int, max_vouchers: Int, max_shops: Int = 2, scale: Int = 1) -> Basket {
   var rng = random.new(seed), shops = List<Shop>(), items = List<Item>(), held = List<Voucher>()
-  for id in 1..=1 + rng.below(2) {
-    shops.push(Shop { id, name: "Shop {id}", shipping: Rupiah(rng.below(9)) })
+  for id in 1..=1 + rng.below(max_shops) {
+    shops.push(Shop { id, name: "Shop {id}", shipping: Rupiah(rng.below(9 * scale)) })
   }
 
   for id in 1..=1 + rng.below(max_items) {
-    (price, quantity) = (Price(1 + rng.below(30)), Quantity([1, 1, 1, 2, 0][rng.below(5)]))
+    (price, quantity) = (Price(1 + rng.below(30 * scale)), Quantity([1, 1, 1, 2, 0][rng.below(5)]))
     items.push(Item { id, shop: 1 + rng.below(shops.size), name: "Item {id}", price, quantity })
   }
 
-  for id in 1..=max_vouchers - rng.below(2) { held.push(random_voucher(edit rng, id, shops.size)) }
+  for id in 1..=max_vouchers - rng.below(2) { held.push(random_voucher(edit rng, id, shops.size, scale)) }
   Basket(shops, items, held) catch _ { panic("a random basket is over the limits") }
 }
 
-fn random_voucher(edit rng: random.Rng, id: Int, shop_count: Int) -> Voucher {
+fn random_voucher(edit rng: random.Rng, id: Int, shop_count: Int, scale: Int) -> Voucher {
   kind = [Kind.shop(1 + rng.below(shop_count)), :discount, :shipping, :cashback][rng.below(4)]
   stages = Stage.all.filter(stage => vouchers.can_test_at(kind, stage))
-  (amount, rate) = (Price(1 + rng.below(18)), Percent(1 + rng.below(100)))
+  (amount, rate) = (Price(1 + rng.below(18 * scale)), Percent(1 + rng.below(100)))
   Voucher {
     id,
     name: "Voucher {id}",
     kind,
     reward: [Reward.flat(amount), :percent(rate, amount), :percent(rate, none)][rng.below(3)],
-    minimum: Rupiah(max(0, rng.below(55) - 10)),
+    minimum: Rupiah(max(0, rng.below(55 * scale) - 10 * scale)),
     stage: stages[rng.below(stages.size)],
     excludes: [1, 2, 3, 4, 5].filter(other => other != id and rng.below(6) == 0),
     reach: if rng.below(2) == 0 { :both_orders } else { :same_order },

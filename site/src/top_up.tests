@@ -60,3 +60,36 @@ test "a top-up allows for the discount that's taken off it before the minimum is
   expect top_ups(Basket([bakery], [cake], [late, tenth]), 100_000).map(it => (it.least, it.paid))
     == [(9999, 99_000)]
 }
+
+test "a range is just its own plan's, so a dearer item may lower the total by another" {
+  sale = Voucher { id: 2, name: "Sale", kind: :discount, reward: :flat(10_000), minimum: 118_000 }
+  basket = Basket([bakery], [cake], [ongkir, sale])
+  expect top_ups(basket, 120_000).map(it => (it.least, it.most, it.plan.vouchers()))
+    == [(5000, 19_999, [ongkir])]
+  expect paid_with_extra(basket, 1, 29_999) == 119_999
+  expect paid_with_extra(basket, 1, 30_000) == 120_000
+}
+
+test "a cheaper item may lower the total too, but by less" {
+  sale = Voucher { id: 2, name: "Sale", kind: :discount, reward: :flat(2000), minimum: 101_000 }
+  basket = Basket([bakery], [cake], [ongkir, sale])
+  expect top_ups(basket, 120_000).map(it => (it.least, it.most, it.paid))
+    == [(5000, 21_999, 103_000)]
+  expect paid_with_extra(basket, 1, 1000) == 119_000
+  expect paid_with_extra(basket, 1, 4999) == 122_999
+}
+
+test "a top-up can be one rupiah, and its range can reach the highest price" {
+  free = Voucher { ..ongkir, kind: :discount, reward: :percent(100, none), minimum: 100_001 }
+  expect top_ups(Basket([bakery], [cake], [free]), 120_000).map(it => (it.least, it.most, it.paid))
+    == [(1, max_rupiah, 20_000)]
+
+  far = Voucher { ..free, minimum: max_rupiah }
+  expect top_ups(Basket([bakery], [cake], [far]), 120_000).map(it => (it.least, it.most, it.paid))
+    == [(999_899_999, max_rupiah, 20_000)]
+}
+
+test "there's no top-up when there's nothing to pay" {
+  expect top_ups(Basket.empty(), 0) == []
+  expect top_ups(Basket([bakery], [], [ongkir]), 0) == []
+}

@@ -1,0 +1,97 @@
+import random
+import ./basket { new_id }
+import ./model { random_basket }
+import ./plans { full_price }
+import ./rupiah { Price }
+
+fn total(basket: Basket) -> Int { cheapest(basket).paid(basket) }
+
+fn with_new_item(basket: Basket, shop: Int, price: Int) -> Basket {
+  with_item(basket, Item { id: new_id, shop, name: "Extra", price: Price(price) })
+    else panic("the basket is full")
+}
+
+// Few random baskets have a tip, so this draws until one does.
+fn basket_with_a_tip(seed: u32) -> Basket {
+  var rng = random.new(seed)
+  for _ in 0..300 {
+    basket = sale_basket(u32(rng.below(1_000_000_000)))
+    if not tips_for(basket).is_empty() { return basket }
+  }
+
+  panic("no basket has a tip")
+}
+
+fn sale_basket(seed: u32) -> Basket {
+  random_basket(seed, max_items: 4, max_vouchers: 8, max_shops: 4, scale: 10_000)
+}
+
+test "at a real sale's amounts, a tip comes true when its item is added" (seed: u32) {
+  set_time_limit(120s)
+  basket = basket_with_a_tip(seed)
+  now = total(basket)
+  for tip in tips_for(basket) {
+    (least, most) = (tip.top_up.least, tip.top_up.most)
+    larger = with_new_item(basket, tip.shop.id, least)
+    expect total(larger) == tip.top_up.paid and tip.gain == now - total(larger)
+    expect tip.costs == full_price(larger) - full_price(basket)
+    for price in [Int(least), (least + most) / 2, most] {
+      expect total(with_new_item(basket, tip.shop.id, price)) < now
+    }
+  }
+}
+
+test "at a real sale's amounts, no price does better than its shop's tip" (seed: u32) {
+  set_time_limit(120s)
+  basket = sale_basket(seed)
+  (now, tips) = (total(basket), tips_for(basket))
+  var rng = random.new(seed)
+  for shop in basket.shops {
+    tip = tips.first_where(it => it.shop == shop)
+    (paid, least) = tip.map(it => (it.top_up.paid, Int(it.top_up.least))) else (now, 0)
+    for price in [1, max(1, least - 1), 1 + rng.below(30_000), 1 + rng.below(300_000)] {
+      expect (total(with_new_item(basket, shop.id, price)), price) >= (paid, least)
+    }
+  }
+}
+
+test "a tip names just the new vouchers that its total needs" (seed: u32) {
+  set_time_limit(120s)
+  basket = basket_with_a_tip(seed)
+  in_use = cheapest(basket).vouchers()
+  for tip in tips_for(basket) {
+    larger = with_new_item(basket, tip.shop.id, tip.top_up.least)
+    needed = basket.vouchers.filter(voucher => {
+      var plan = copy tip.top_up.plan
+      plan.first.counts.push(1)
+      plan.second.counts.push(0)
+      plan.first.stack.retain(it => it != voucher)
+      plan.second.stack.retain(it => it != voucher)
+      plan.paid(larger) > tip.top_up.paid
+    })
+
+    expect tip.unlocks.sorted() == needed.filter(it => not in_use.has(it)).map(it => it.name)
+  }
+}
+
+test "if one more of a listed item lowers the total, the best such item is suggested" (seed: u32) {
+  set_time_limit(120s)
+  for basket in [sale_basket(seed), basket_with_a_tip(seed)] {
+    (now, tips) = (total(basket), tips_for(basket))
+    for shop in basket.shops {
+      totals = basket.items.filter(it => it.shop == shop.id).map(item => {
+        more = Item { ..item, quantity: Quantity(item.quantity + 1) }
+        total(
+          Basket(
+            basket.shops,
+            basket.items.map(it => if it == item { more } else { it }),
+            basket.vouchers,
+          )
+        )
+      })
+
+      expect tips.first_where(it => it.shop == shop)?.pick?.paid
+        == totals.filter(it => it < now).min()
+    }
+  }
+}
