@@ -110,16 +110,28 @@ pub fn Basket.piece_count(self) -> Int { @quantities().sum() }
 
 // Each `put` replaces the entry that has this id, or else adds one with a new id.
 pub fn Basket.put_shop(edit self, shop: Shop) {
+  claim if fails { identical(self, old self) }
+  claim @items == old @items and @vouchers == old @vouchers
+  claim every other in old @shops { other.id == shop.id or @shops.has(other) }
+
   shops = put(@shops, shop.id, it => it.id, id => Shop { ..shop, id })
   self = Basket(shops, copy @items, copy @vouchers)
 }
 
 pub fn Basket.put_item(edit self, item: Item) {
+  claim if fails { identical(self, old self) }
+  claim @shops == old @shops and @vouchers == old @vouchers
+  claim every other in old @items { other.id == item.id or @items.has(other) }
+
   items = put(@items, item.id, it => it.id, id => Item { ..item, id })
   self = Basket(copy @shops, items, copy @vouchers)
 }
 
 pub fn Basket.put_voucher(edit self, voucher: Voucher) {
+  claim if fails { identical(self, old self) }
+  claim @shops == old @shops and @items == old @items
+  claim every other in old @vouchers { other.id == voucher.id or is_kept(other, @vouchers) }
+
   held = put(@vouchers, voucher.id, it => it.id, id => Voucher { ..voucher, id })
   self = Basket(copy @shops, copy @items, without_stale_exclusions(held))
 }
@@ -140,6 +152,10 @@ fn put<T: Copy + Owned>(
 
 // The shop's items and vouchers go with it.
 pub fn Basket.remove_shop(edit self, id: Int) {
+  claim every other in old @shops { other.id == id or @shops.has(other) }
+  claim every item in old @items { item.shop == id or @items.has(item) }
+  claim every voucher in old @vouchers { voucher.kind == :shop(id) or is_kept(voucher, @vouchers) }
+
   self = Basket(
     @shops.filter(it => it.id != id),
     @items.filter(it => it.shop != id),
@@ -148,16 +164,34 @@ pub fn Basket.remove_shop(edit self, id: Int) {
 }
 
 pub fn Basket.remove_item(edit self, id: Int) {
+  claim @shops == old @shops and @vouchers == old @vouchers
+  claim every other in old @items { other.id == id or @items.has(other) }
+
   self = Basket(copy @shops, @items.filter(it => it.id != id), copy @vouchers)
 }
 
 pub fn Basket.remove_voucher(edit self, id: Int) {
+  claim @shops == old @shops and @items == old @items
+  claim every other in old @vouchers { other.id == id or is_kept(other, @vouchers) }
+
   self =
     Basket(copy @shops, copy @items, without_stale_exclusions(@vouchers.filter(it => it.id != id)))
 }
 
+// The voucher is still held on the same terms, and excludes the same ones among those that are
+// left.
+pub spec fn is_kept(voucher: Voucher, held: [Voucher]) -> Bool {
+  any kept in held {
+    Voucher { ..kept, excludes: voucher.excludes } == voucher and every other in held {
+      kept.excludes.has(other.id) == voucher.excludes.has(other.id)
+    }
+  }
+}
+
 // An id can be given out again, and the next voucher mustn't inherit an exclusion.
 fn without_stale_exclusions(held: [Voucher]) -> List<Voucher> {
+  claim every voucher in held { is_kept(voucher, result) }
+
   ids = held.map(it => it.id)
   held.map(voucher => Voucher { ..voucher, excludes: voucher.excludes.filter(id => ids.has(id)) })
 }

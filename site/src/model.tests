@@ -38,7 +38,9 @@ pub fn least_paid(basket: Basket) -> Int {
 
 // Whether an order of these pieces can take these vouchers, while the other order has its own.
 pub fn can_use(basket: Basket, pieces: [Item], here: [Voucher], elsewhere: [Voucher]) -> Bool {
-  not breaks_exclusions(here, elsewhere) and not breaks_exclusions(elsewhere, here) and price(basket, pieces, here) is not none
+  not breaks_exclusions(here, elsewhere)
+    and not breaks_exclusions(elsewhere, here)
+    and price(basket, pieces, here) is not none
 }
 
 // The entries whose digit of `code`, written in this base, is `place`.
@@ -98,7 +100,13 @@ fn value(voucher: Voucher, base: Int) -> Int {
 
 // At a scale of 1 the amounts are tiny, so that ties are common and a minimum is often met to the
 // rupiah. At 10_000 they're like those of a real sale.
-pub fn random_basket(seed: u32, max_items: Int, max_vouchers: Int, max_shops: Int = 2, scale: Int = 1) -> Basket {
+pub fn random_basket(
+  seed: u32,
+  max_items: Int,
+  max_vouchers: Int,
+  max_shops: Int = 2,
+  scale: Int = 1,
+) -> Basket {
   var rng = random.new(seed), shops = List<Shop>(), items = List<Item>(), held = List<Voucher>()
   for id in 1..=1 + rng.below(max_shops) {
     shops.push(Shop { id, name: "Shop {id}", shipping: Rupiah(rng.below(9 * scale)) })
@@ -109,7 +117,10 @@ pub fn random_basket(seed: u32, max_items: Int, max_vouchers: Int, max_shops: In
     items.push(Item { id, shop: 1 + rng.below(shops.size), name: "Item {id}", price, quantity })
   }
 
-  for id in 1..=max_vouchers - rng.below(2) { held.push(random_voucher(edit rng, id, shops.size, scale)) }
+  for id in 1..=max_vouchers - rng.below(2) {
+    held.push(random_voucher(edit rng, id, shops.size, scale))
+  }
+
   Basket(shops, items, held) catch _ { panic("a random basket is over the limits") }
 }
 

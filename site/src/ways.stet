@@ -134,7 +134,19 @@ pub fn Way.extra_shipping(self) -> Int {
   @receipts.sum(it => it.bill.full_price()) - (@paid + @saved)
 }
 
-pub fn Ways.all(self) -> List<Way> { [some(@best), @rival, @for_credit].filter_map(it => it) }
+pub fn Ways.all(self) -> List<Way> {
+  claim result.first() == @best
+  claim every way: Way {
+    result.has(way) == (way == @best or @rival == way or @for_credit == way)
+  }
+
+  [some(@best), @rival, @for_credit].filter_map(it => it)
+}
 
 // The best way stands in for one that's no longer on offer.
-pub fn Ways.get(self, goal: Goal) -> Way { @all().first_where(it => it.goal == goal) else @best }
+pub fn Ways.get(self, goal: Goal) -> Way {
+  claim @all().has(result)
+  claim if @all().any(it => it.goal == goal) { result.goal == goal } else { result == @best }
+
+  @all().first_where(it => it.goal == goal) else @best
+}
