@@ -19,10 +19,13 @@ pub fn receipts_for(plan: Plan, basket: Basket) -> List<Receipt> {
   proved require plan.is_allowed(basket)
   claim are_receipts_of(result, plan, basket)
 
-  orders = [plan.first, plan.second].filter(it => has_pieces(it.counts))
   proof nothing_costs_nothing(plan.first, basket)
   proof nothing_costs_nothing(plan.second, basket)
-  receipts = orders.map(it => receipt_for(it, basket))
+  var receipts = List<Receipt>()
+  if has_pieces(plan.first.counts) { receipts.push(receipt_for(plan.first, basket)) }
+  if has_pieces(plan.second.counts) { receipts.push(receipt_for(plan.second, basket)) }
+
+  // They're true as they stand, and sorting changes no sum.
   prove are_receipts_of(receipts, plan, basket)
   receipts.sorted_by(it => -it.bill.goods)
 }
