@@ -51,8 +51,9 @@ pub proof fn dearer_is_never_cheaper(
   claim if meets_minimums(cheap, stack, cheap_bill) { meets_minimums(dear, stack, dear_bill) }
 
   prove dear_bill.goods - cheap_bill.goods == high - low
-  prove dear_bill.shipping == cheap_bill.shipping
   worth_grows_slower(stack, :shop(shop.id), cheap[position].goods, dear[position].goods)
+
+  // The shop's voucher takes at most the whole of the rise, and so does the discount after it.
   prove 0 <= dear_bill.shop_off - cheap_bill.shop_off <= high - low
   worth_grows_slower(stack, :discount, cheap_bill.after_shop(), dear_bill.after_shop())
   prove every voucher in stack {
@@ -63,12 +64,4 @@ pub proof fn dearer_is_never_cheaper(
 pub proof fn worth_grows_slower(stack: [Voucher], kind: Kind, low: Total, high: Total) {
   require low <= high
   claim 0 <= worth_of(stack, kind, high) - worth_of(stack, kind, low) <= high - low
-
-  voucher = stack.first_where(it => it.kind == kind) else return
-  reward_grows_slower(voucher.reward, low, high)
-}
-
-proof fn reward_grows_slower(reward: Reward, low: Total, high: Total) {
-  require low <= high
-  claim 0 <= reward.worth(high) - reward.worth(low) <= high - low
 }

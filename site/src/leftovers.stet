@@ -37,11 +37,6 @@ pub fn leftovers(receipts: [Receipt], basket: Basket) -> List<Leftover> {
 
   prove if are_true { used.all(it => basket.vouchers.has(it)) }
   prove every receipt in receipts { receipt.order.stack.all(it => used.has(it)) }
-  prove every voucher in unused {
-    every receipt in receipts {
-      if are_true { is_left_out(voucher, receipt.order, used, basket) }
-    }
-  }
 
   unused.map(it => leftover_for(it, receipts, used, basket))
 }
@@ -266,8 +261,6 @@ proof fn another_voucher_never_hurts(
     }
   }
 
-  prove after.shop_off >= before.shop_off
   worth_grows_slower(stack, :discount, after.after_shop(), before.after_shop())
-  prove after.after_discount() <= before.after_discount()
   worth_grows_slower(stack, :cashback, after.after_discount(), before.after_discount())
 }

@@ -71,7 +71,6 @@ pub proof fn extra_is_an_item(
   parcels_of_larger(plan.first.counts, big.first.counts, basket, larger, position, price)
   parcels_of_larger(plan.second.counts, big.second.counts, basket, larger, position, price)
   prove larger.wallet() == basket.wallet()
-  prove big.second.is_allowed(larger) == plan.second.is_allowed(basket)
   prove (big.second.counts == remainder(big.first.counts, larger.quantities()))
     == (plan.second.counts == remainder(plan.first.counts, basket.quantities()))
 }
@@ -96,7 +95,6 @@ proof fn parcels_of_larger(
   }
 
   ids_are_sound(basket)
-  prove is_share(more, larger.quantities())
   prove every shop in basket.shops {
     listed_price(larger.items, more, shop.id, more.size)
       == listed_price(basket.items, counts, shop.id, counts.size)

@@ -100,7 +100,6 @@ fn first_where(start: Price, passes: fn(Price) -> Bool) -> Price? {
   if passes(start) { return start }
   var low: Int = start + 1, high = max_rupiah + 1
   while low < high {
-    invariant start < low <= high <= max_rupiah + 1
     invariant not passes(low - 1) and (high > max_rupiah or passes(high))
 
     middle = (low + high) / 2

@@ -32,6 +32,8 @@ pub proof fn allowed_keeps_the_terms(plan: Plan, basket: Basket) {
   claim keeps_the_terms(plan, basket)
 
   allowed_order_keeps_the_terms(plan.first, basket)
+
+  // The same goes for the second order, which leaves just the terms that span both.
   allowed_order_keeps_the_terms(plan.second, basket)
 }
 
@@ -108,18 +110,12 @@ proof fn order_is_allowed(order: Order, same: Order, basket: Basket) {
   claim same.stack.size <= order.stack.size
   claim every voucher in same.stack { order.stack.has(voucher) }
 
-  prove is_share(order.counts, basket.quantities())
-
   parcels = parcels_for(basket, order.counts)
   picking_gives_a_sublist(basket.wallet(), order.stack)
-  prove every voucher in same.stack { order.stack.has(voucher) }
   prove every voucher in order.stack { same.stack.has(voucher) }
   ids_are_sound(basket)
   prove basket.wallet().all_distinct(it => it.id)
   prove same.stack.all_distinct(it => it.id)
-  prove every a in order.stack {
-    every b in order.stack { a.id == b.id or fit_one_order(a, b) }
-  }
 
   prove can_stack(same.stack)
   pigeonhole(same.stack, it => it.id, order.stack.map(it => it.id))

@@ -1,7 +1,6 @@
 // What a shopper can count on in the tips, worded from her side. She enters one more item, which
 // gives the basket `larger`, and the page then shows her its cheapest plan, `best`.
 import ./basket { Basket, Item, ids_are_sound, new_id }
-import ./choices { is_share }
 import ./one_more { extra_is_an_item, grown, has_one_more, paid_with }
 import ./plans { Order, Plan }
 import ./ranking { is_as_good, is_best }
@@ -119,8 +118,6 @@ proof fn is_tried_without_the_item(
   claim paid_with(shrunk(whole, basket.items.size), basket, position, price) == whole.paid(larger)
 
   plan = shrunk(whole, basket.items.size)
-  prove is_share(plan.first.counts, basket.quantities())
-    and is_share(plan.second.counts, basket.quantities())
   prove grown(plan) == whole
   extra_is_an_item(plan, basket, larger, position, price)
 }

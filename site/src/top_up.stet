@@ -184,20 +184,7 @@ fn cheapest_partners(stacks: Stacks, parcels: Parcels) -> List<(Size, Int)?> {
 
   bills = stacks.bills(parcels)
   var partners: List<(Size, Int)?> = List.filled(stacks.all.size, none)
-  for at, (i, j) in stacks.pairs {
-    invariant partners.size == stacks.all.size
-    invariant every first in 0..partners.size {
-      if partners[first] is some((second, least)) {
-        stacks.pairs.has((first, second)) and bills[second] is some(bill) and bill.paid() == least
-      }
-    }
-
-    invariant every (first, second) in stacks.pairs[..at] {
-      if bills[second] is some(bill) {
-        partners[first] is some((_, least)) and least <= bill.paid()
-      }
-    }
-
+  for (i, j) in stacks.pairs {
     paid = (bills[j] else continue).paid()
     if partners[i] is some((_, least)) and least <= paid { continue }
     partners[i] = (j, paid)
