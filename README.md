@@ -31,43 +31,76 @@ The brief leaves a marketplace's details open, so these are the page's own choic
 - An order takes one voucher for each shop, one discount, one shipping voucher and one cashback, which
   apply in that order. A percentage is whole, and its result is rounded down to a rupiah.
 - A minimum is tested at listed prices, after shop vouchers, or after all discounts, but never after its
-  own voucher. A shop voucher counts only that shop's goods. Shipping never counts.
+  own voucher. A shop voucher counts only that shop's goods. Shipping never counts. Even with no
+  minimum, a voucher needs something in its order that it applies to.
 - An exclusion names other vouchers, and holds whichever of the two it's printed on. It covers one
   order, or both if its terms say so. Vouchers can't exclude particular items.
 - A shop's shipping is a fixed fee, paid on each order that has something from it.
 - The best plan pays the least now. Ties go to more store credit, then to one order, then to fewer
   vouchers. The saving is measured from one order with no vouchers.
-- A top-up is one more item, and is suggested only if it lowers the money that's paid now.
+- A top-up is one more item, and is suggested only if it lowers the money that's paid now. A shop's tip
+  names the least price that gives the lowest total.
+- **A tip's range promises that every price in it lowers the total, and not that no other price does.**
+  It has just the prices that pay with the tip's own split and vouchers. A cheaper or a dearer item may
+  bring in other vouchers and lower the total too, but never below the tip's. Take Rp100.000 of goods
+  with Rp20.000 of shipping, free shipping from Rp105.000, and Rp10.000 off from Rp118.000. The range is
+  Rp5.000 to Rp19.999, though an item of Rp29.999 still saves Rp1.
+- A basket that's full still gets its tips, though the extra item can't be entered.
 - There's room for 5 shops, 12 items and 8 vouchers, and for 1,024 ways to split the basket. That's ten
   different things, or more pieces of fewer things. At those limits an answer took about half a second
   on a desktop machine, and the top-ups about a second more.
 
 ## What's proved
 
-These hold for every basket, for calls that return.
+These hold for every basket, for calls that return. They're about the figures and lists that the views
+are given, and stop there.
 
 - **Every plan that's offered keeps the terms** (`promises.stet`, `ways.stet`). It buys exactly the
   basket, and uses only vouchers that are switched on. No voucher is used twice, or with one that it
   excludes, and each minimum is met at its own stage.
-- **No allowed plan pays less than the one that's called cheapest** (`search.stet`), and that one never
-  costs more than using no vouchers. The best single order and the best split are each the best of
-  their kind. That the code's idea of "allowed" doesn't rule out too much is only tested.
+- **No checkout of one or two orders that keeps the terms pays less than the one that's called
+  cheapest** (`terms.stet`, `ways.stet`), and that one never costs more than using no vouchers.
+- **Each way on offer is the best of its kind,** with ties settled as above (`ways.stet`,
+  `ranking.stet`). A single order and a split are both offered whenever both are possible. The third way
+  is offered just when paying more would earn more than the difference in credit.
 - **An order's total is exact** (`plans.stet`, `bill.stet`, `vouchers.stet`). Each voucher is taken off
   the right price, and gives the most whole rupiah that its terms allow. No price goes below zero, a
   shipping voucher never pays for goods, and the sums don't overflow.
 - **Store credit is never money.** An order costs the same with or without its cashback voucher, and
   the saving is the full price less what's paid.
-- **A receipt's steps add up** from its full price to the amount paid (`receipt.stet`).
+- **A way's receipts are its plan** (`receipt.stet`, `ways.stet`). There's one for each order that has
+  something in it, and they add up to the way's total and credit. Each lists just its order's items and
+  vouchers, once each, with the right counts, worths and spends. Its steps come in the order that they
+  apply, and lead from the full price to the amount paid.
+- **A tip comes true** (`tip_promises.stet`, `tips.stet`, `top_up.stet`). Add an item at its price, and
+  the cheapest allowed plan pays exactly the tip's total, which is below today's by the amount it says.
+  Every price in its range lowers the total. A listed item that it suggests gives the total on its
+  button, which is below today's too.
+- **No top-up is missed.** If one new item at any price would lower the total, its shop has a tip that
+  does at least as well. A full basket has no room for that item, so there this and the tip's figures
+  are proved of the same sums, with the item put straight in its parcel (`one_more.stet`).
+- **Each reason for leaving a voucher out is true** (`leftovers.stet`), and every unused voucher that's
+  switched on has one for each order. "Would gain nothing" means that it could be used, and would change
+  neither the total nor the credit. A reason is about the order as it stands, and if several are true,
+  only one is given.
+- **An edit loses nothing else** (`basket.stet`). The other shops, items and vouchers are kept, except
+  that a shop takes its items and vouchers with it, and a voucher the exclusions that name it. An entry
+  that's refused changes nothing.
 
 ## What's only tested
 
-- The whole search is compared on random baskets with a slow model that shares no logic with it
-  (`model.tests`).
-- The top-ups are compared with trying prices one by one. They aren't proved.
-- Reading typed amounts, editing the basket, and the reasons for leaving a voucher out.
-- All that the page draws, including that credit is shown apart from the saving. Page tests read back
-  the totals, receipts, bars and tips against answers worked out by hand, and try the forms, Undo, two
-  tabs, a phone's width and the largest basket.
+- That the searches end without a panic, on random baskets and on the largest one.
+- That the claims mean what the rules say. The search and the reasons are compared on random baskets
+  with a slow model that shares no logic with them (`model.tests`). The top-ups are compared with trying
+  prices one by one at tiny amounts, and with chosen prices at a real sale's amounts.
+- The rest of a tip: what it costs with shipping, the vouchers that it names, and that the listed item
+  it suggests is the best one. Also the shipping that a split adds, and which receipt comes first.
+- Reading typed amounts and forms, that an edit makes the change that was asked for, and saving.
+- All that the page draws, including that credit is shown apart from the saving, and that the answer on
+  show is for today's basket. Page tests read back the totals, receipts, bars and tips against answers
+  worked out by hand, and try the forms, Undo, two tabs, a phone's width and the largest basket.
+
+A basket's limits and ids are checked at run time, on every change and when it's read from storage.
 
 ## The code
 
@@ -76,9 +109,10 @@ Everything is in site/src. These files have the rules, and no vars or views.
 | Files | What they hold |
 |-|-|
 | rupiah, vouchers, basket | What the shopper enters |
-| bill, plans, promises | What an order costs, and which plans are allowed |
+| bill, plans, promises, terms | What an order costs, and which plans are allowed |
 | choices, stacks, stacking, ranking, search | The search for the best plan |
-| top_up, tips | The search for a top-up |
+| extras, opening, top_up, tips | The search for a top-up |
+| one_more, tip_promises | What a tip promises |
 | ways, receipt, leftovers | The answer, ready to draw |
 | drafts, voucher_draft | Reading the forms |
 
