@@ -1,6 +1,6 @@
 import test_tabs { BrowserTab, css, open_tab, role }
 import ./basket { Basket, Item, Shop }
-import ./helpers { open_with, paid }
+import ./helpers { open_example, open_with, paid }
 import ./vouchers { Voucher }
 
 with test_tabs
@@ -115,4 +115,54 @@ test "a full list says so at once, and can still be edited" {
     expect tab.is_visible(role(:dialog))
     tab.click("Cancel")
   }
+}
+
+const changed_meanwhile =
+  "That was changed or replaced while this form was open. Cancel, and open it again."
+
+test "a form doesn't save over, or remove, an item that another tab has put in its item's place" {
+  (tab, other) = (open_tab("/"), open_tab("/"))
+  tab.click("Edit Keripik tempe")
+  other.click("Edit Keripik tempe")
+  other.click("Remove")
+  add_item(other, "Batik Laras", "Sarong", "90rb")
+  for button in ["Save", "Remove"] {
+    tab.click(button)
+    expect tab.texts(css(".item .about span"))
+      == ["Batik shirt", "Selendang scarf", "Sarong", "Gayo coffee"]
+    expect tab.texts(css("dialog .alert")) == [changed_meanwhile]
+  }
+}
+
+test "a form doesn't save over the basket that a toast's Undo has brought back" {
+  tab = open_example("Payday skincare")
+  tab.click("Edit Sunscreen")
+  tab.click(css(".toast button", text: "Undo"))
+  tab.click("Save")
+  expect paid(tab) == "Rp295.000" and tab.is_visible(changed_meanwhile)
+}
+
+test "a form doesn't switch a voucher back on, or undo a shop's new fee" {
+  (tab, other) = (open_tab("/"), open_tab("/"))
+  tab.click("Edit Flash Sale")
+  other.click("Flash Sale is available")
+  tab.click("Save")
+  expect paid(tab) == "Rp307.000" and tab.is_visible(changed_meanwhile)
+
+  tab.click("Cancel")
+  tab.click("Edit Dapur Nusa")
+  other.click("Edit Dapur Nusa")
+  other.type("Shipping", "10rb")
+  other.click("Save")
+  tab.click("Save")
+  expect paid(tab) == "Rp308.000" and tab.is_visible(changed_meanwhile)
+}
+
+test "a form is still saved if it's something else that has changed" {
+  (tab, other) = (open_tab("/"), open_tab("/"))
+  tab.click("Edit Batik shirt")
+  tab.type("Quantity", "2")
+  other.click("One more Gayo coffee")
+  tab.click("Save")
+  expect other.texts(css(".stepper .amount")) == ["2", "1", "3", "0"]
 }

@@ -73,3 +73,16 @@ test "only the reward that's chosen has to be filled in" {
   tab.click("Save")
   expect paid(tab) == "Rp89.000"
 }
+
+test "a new voucher doesn't exclude itself when the one that it named has gone" {
+  (tab, other) = (open_tab("/"), open_tab("/"))
+  tab.click("Add voucher")
+  tab.type("Name", "Baru")
+  tab.type("Percent", "5")
+  tab.type("Can't be used with", "koin")
+  tab.click(role(:option, "Koin Kembali"))
+  other.click("Edit Koin Kembali")
+  other.click("Remove")
+  tab.click("Save")
+  expect tab.texts(css(`[aria-label="Edit Baru"] small`)) == ["Any spend"]
+}
