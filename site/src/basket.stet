@@ -108,29 +108,38 @@ pub fn Basket.quantities(self) -> List<Int> { @items.map(it => Int(it.quantity))
 
 pub fn Basket.piece_count(self) -> Int { @quantities().sum() }
 
-// Each `put` replaces the entry that has this id, or else adds one with a new id.
-pub fn Basket.put_shop(edit self, shop: Shop) {
+// Each `put` replaces the entry that has this id, or else adds one with a new id. `seen` is that
+// entry as the shopper last saw it. The basket may have changed since, and an id can be given out
+// again, so no edit may lose any entry but that one.
+pub fn Basket.put_shop(edit self, shop: Shop, seen: read Shop? = none) {
   claim if fails { identical(self, old self) }
   claim @items == old @items and @vouchers == old @vouchers
-  claim every other in old @shops { other.id == shop.id or @shops.has(other) }
+  claim every other in old @shops { (other.id == shop.id and seen == other) or @shops.has(other) }
 
   shops = put(@shops, shop.id, it => it.id, id => Shop { ..shop, id })
   self = Basket(shops, copy @items, copy @vouchers)
 }
 
-pub fn Basket.put_item(edit self, item: Item) {
+pub fn Basket.put_item(edit self, item: Item, seen: read Item? = none) {
   claim if fails { identical(self, old self) }
   claim @shops == old @shops and @vouchers == old @vouchers
-  claim every other in old @items { other.id == item.id or @items.has(other) }
+  claim every other in old @items { (other.id == item.id and seen == other) or @items.has(other) }
 
   items = put(@items, item.id, it => it.id, id => Item { ..item, id })
   self = Basket(copy @shops, items, copy @vouchers)
 }
 
-pub fn Basket.put_voucher(edit self, voucher: Voucher) {
+pub fn Basket.put_voucher(edit self, voucher: Voucher, seen: read Voucher? = none) {
   claim if fails { identical(self, old self) }
   claim @shops == old @shops and @items == old @items
-  claim every other in old @vouchers { other.id == voucher.id or is_kept(other, @vouchers) }
+  claim every other in old @vouchers {
+    (other.id == voucher.id and seen == other) or is_kept(other, @vouchers)
+  }
+
+  // No voucher comes to exclude itself.
+  claim if (old @vouchers).all(it => not it.excludes.has(it.id)) {
+    @vouchers.all(it => not it.excludes.has(it.id))
+  }
 
   held = put(@vouchers, voucher.id, it => it.id, id => Voucher { ..voucher, id })
   self = Basket(copy @shops, copy @items, without_stale_exclusions(held))
@@ -151,31 +160,39 @@ fn put<T: Copy + Owned>(
 }
 
 // The shop's items and vouchers go with it.
-pub fn Basket.remove_shop(edit self, id: Int) {
-  claim every other in old @shops { other.id == id or @shops.has(other) }
-  claim every item in old @items { item.shop == id or @items.has(item) }
-  claim every voucher in old @vouchers { voucher.kind == :shop(id) or is_kept(voucher, @vouchers) }
+pub fn Basket.remove_shop(edit self, seen: Shop) {
+  claim if fails { identical(self, old self) }
+  claim every other in old @shops { other == seen or @shops.has(other) }
+  claim every item in old @items { item.shop == seen.id or @items.has(item) }
+  claim every voucher in old @vouchers {
+    voucher.kind == :shop(seen.id) or is_kept(voucher, @vouchers)
+  }
 
   self = Basket(
-    @shops.filter(it => it.id != id),
-    @items.filter(it => it.shop != id),
-    without_stale_exclusions(@vouchers.filter(it => it.kind != :shop(id))),
+    @shops.filter(it => it.id != seen.id),
+    @items.filter(it => it.shop != seen.id),
+    without_stale_exclusions(@vouchers.filter(it => it.kind != :shop(seen.id))),
   )
 }
 
-pub fn Basket.remove_item(edit self, id: Int) {
+pub fn Basket.remove_item(edit self, seen: Item) {
+  claim if fails { identical(self, old self) }
   claim @shops == old @shops and @vouchers == old @vouchers
-  claim every other in old @items { other.id == id or @items.has(other) }
+  claim every other in old @items { other == seen or @items.has(other) }
 
-  self = Basket(copy @shops, @items.filter(it => it.id != id), copy @vouchers)
+  self = Basket(copy @shops, @items.filter(it => it.id != seen.id), copy @vouchers)
 }
 
-pub fn Basket.remove_voucher(edit self, id: Int) {
+pub fn Basket.remove_voucher(edit self, seen: Voucher) {
+  claim if fails { identical(self, old self) }
   claim @shops == old @shops and @items == old @items
-  claim every other in old @vouchers { other.id == id or is_kept(other, @vouchers) }
+  claim every other in old @vouchers { other == seen or is_kept(other, @vouchers) }
 
-  self =
-    Basket(copy @shops, copy @items, without_stale_exclusions(@vouchers.filter(it => it.id != id)))
+  self = Basket(
+    copy @shops,
+    copy @items,
+    without_stale_exclusions(@vouchers.filter(it => it.id != seen.id)),
+  )
 }
 
 // The voucher is still held on the same terms, and excludes the same ones among those that are

@@ -16,7 +16,7 @@ fn voucher(kind: vouchers.Kind, excludes: List<Int> = []) -> Voucher {
 
 test "an entry is added with a new id, and then changed in its place" {
   var basket = two_shops()
-  basket.put_shop(Shop { id: 1, name: "Tenun", shipping: 0 })
+  basket.put_shop(Shop { id: 1, name: "Tenun", shipping: 0 }, seen: copy basket.shops[0])
   expect basket.shops.map(it => (it.id, it.name)) == [(1, "Tenun"), (2, "Kopi")]
 }
 
@@ -27,10 +27,10 @@ test "removing a shop removes its items, its vouchers and the exclusions that na
   basket.put_voucher(voucher(:discount, excludes: [1, 2, 9]))
   expect basket.vouchers.map(it => it.excludes) == [[], [], [1, 2]]
 
-  basket.remove_shop(1)
+  basket.remove_shop(copy basket.shops[0])
   expect basket.items.map(it => it.shop) == [2]
   expect basket.vouchers.map(it => (it.id, it.excludes)) == [(2, []), (3, [2])]
-  basket.remove_voucher(2)
+  basket.remove_voucher(copy basket.vouchers[0])
   expect basket.vouchers.map(it => it.excludes) == [[]]
 }
 

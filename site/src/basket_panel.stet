@@ -85,5 +85,5 @@ view ItemRow(item: Item) {
 
 fn step(item: Item, by: Int) {
   changed = Item { ..item, quantity: Quantity(item.quantity + by) }
-  session.try_change(it => it.put_item(changed))
+  session.try_change(it => it.put_item(changed, seen: item))
 }

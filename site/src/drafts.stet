@@ -7,18 +7,23 @@ pub type Field = name | shipping | price | quantity | amount | rate | cap | mini
 
 pub data Problem { field: Field, message: Text }
 
-pub data ShopDraft { id: Int = new_id, name: Text = "", shipping: Text = "" }
+// A draft's `seen` is the entry that its form was opened on, or none for a new one.
+pub data ShopDraft { seen: Shop? = none, name: Text = "", shipping: Text = "" }
 
 pub fn ShopDraft.of(shop: Shop) -> ShopDraft {
-  ShopDraft { id: shop.id, name: shop.name, shipping: digits(shop.shipping) }
+  ShopDraft { seen: shop, name: shop.name, shipping: digits(shop.shipping) }
 }
 
 pub fn ShopDraft.finish(self) -> Shop fails Problem {
-  Shop { id: @id, name: read_name(@name), shipping: read_amount(@shipping, :shipping) }
+  Shop {
+    id: @seen?.id else new_id,
+    name: read_name(@name),
+    shipping: read_amount(@shipping, :shipping),
+  }
 }
 
 pub data ItemDraft {
-  id: Int = new_id,
+  seen: Item? = none,
   shop: Int,
   name: Text = "",
   price: Text = "",
@@ -27,7 +32,7 @@ pub data ItemDraft {
 
 pub fn ItemDraft.of(item: Item) -> ItemDraft {
   ItemDraft {
-    id: item.id,
+    seen: item,
     shop: item.shop,
     name: item.name,
     price: digits(item.price),
@@ -42,7 +47,7 @@ pub fn ItemDraft.finish(self) -> Item fails Problem {
     message: "Enter a whole number from 0 to {max_quantity}.",
   }
 
-  Item { id: @id, shop: @shop, name, price, quantity }
+  Item { id: @seen?.id else new_id, shop: @shop, name, price, quantity }
 }
 
 pub fn read_name(typed: Str) -> Text fails Problem {

@@ -1,6 +1,6 @@
 // The form that's open, if there is one, and what was wrong when it was last sent.
 import widgets/toasts
-import ./basket { Basket, Refusal, max_items, max_shops, max_vouchers, new_id }
+import ./basket { Basket, Refusal, max_items, max_shops, max_vouchers }
 import ./drafts { ItemDraft, Problem, ShopDraft }
 import ./session
 import ./voucher_draft { VoucherDraft }
@@ -24,9 +24,9 @@ pub fn open(take next: Form) {
 // She's told that a list is full before she fills in a form, and not after.
 fn lack_of_room(next: Form, basket: Basket) -> Refusal? {
   match next {
-    :shop(draft) if draft.id == new_id and basket.shops.size == max_shops => :too_many_shops
-    :item(draft) if draft.id == new_id and basket.items.size == max_items => :too_many_items
-    :voucher(draft) if draft.id == new_id and basket.vouchers.size == max_vouchers =>
+    :shop(draft) if draft.seen is none and basket.shops.size == max_shops => :too_many_shops
+    :item(draft) if draft.seen is none and basket.items.size == max_items => :too_many_items
+    :voucher(draft) if draft.seen is none and basket.vouchers.size == max_vouchers =>
       :too_many_vouchers
     else => none
   }
@@ -58,15 +58,15 @@ fn put(typed: Form) {
   match typed {
     :shop(draft) => {
       shop = draft.finish()
-      session.change(it => it.put_shop(shop))
+      session.change(it => it.put_shop(shop, seen: draft.seen))
     }
     :item(draft) => {
       item = draft.finish()
-      session.change(it => it.put_item(item))
+      session.change(it => it.put_item(item, seen: draft.seen))
     }
     :voucher(draft) => {
       voucher = draft.finish()
-      session.change(it => it.put_voucher(voucher))
+      session.change(it => it.put_voucher(voucher, seen: draft.seen))
     }
   }
 }
@@ -75,12 +75,15 @@ fn put(typed: Form) {
 pub fn remove() {
   opened = copy (@form else return)
   match opened {
-    :shop(draft) => session.discard(
-      "Removed {draft.name}, with its items and vouchers.",
-      it => it.remove_shop(draft.id),
+    :shop(ShopDraft { seen: some(shop), .. }) => session.discard(
+      "Removed {shop.name}, with its items and vouchers.",
+      it => it.remove_shop(shop),
     )
-    :item(draft) => session.discard("Removed {draft.name}.", it => it.remove_item(draft.id))
-    :voucher(draft) => session.discard("Removed {draft.name}.", it => it.remove_voucher(draft.id))
+    :item(ItemDraft { seen: some(item), .. }) =>
+      session.discard("Removed {item.name}.", it => it.remove_item(item))
+    :voucher(VoucherDraft { seen: some(voucher), .. }) =>
+      session.discard("Removed {voucher.name}.", it => it.remove_voucher(voucher))
+    else => panic("a new entry's form has nothing to remove")
   }
 
   close()

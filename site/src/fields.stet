@@ -1,6 +1,5 @@
 // The parts that the forms share.
 import widgets/dialog
-import ./basket { new_id }
 import ./drafts { Field }
 import ./editor
 import ./rupiah { rp }
@@ -8,8 +7,8 @@ import ./session
 import ./wording
 
 // A form in a dialog. A click outside doesn't close it, since that would lose what's been typed.
-pub view FormDialog(noun: Str, id: Int, children: view(), on.save) {
-  title = if id == new_id { "New {noun}" } else { "Edit {noun}" }
+pub view FormDialog(noun: Str, is_new: Bool, children: view(), on.save) {
+  title = if is_new { "New {noun}" } else { "Edit {noun}" }
 
   <dialog.AlertDialog role="dialog" aria-label={title} on.close={editor.close()}>
     <form on.submit={on.save()} on.input={editor.forget_mistakes()}>
@@ -19,7 +18,7 @@ pub view FormDialog(noun: Str, id: Int, children: view(), on.save) {
         <p class="alert danger" role="alert">{wording.refusal_of(reason)}</p>
       }
       <footer>
-        if id != new_id {
+        if not is_new {
           <button type="button" class="ghost danger remove" on.click={editor.remove()}>
             "Remove"
           </button>

@@ -16,7 +16,7 @@ pub view OpenForm() {
 view ShopForm(start: ShopDraft) {
   var draft = start
 
-  <FormDialog noun="shop" id={start.id} on.save={editor.save(:shop(@draft))}>
+  <FormDialog noun="shop" is_new={start.seen is none} on.save={editor.save(:shop(@draft))}>
     <TextField label="Name" field={:name} text={edit @draft.name} maxlength="40"/>
     <AmountField
       label="Shipping"
@@ -30,7 +30,7 @@ view ShopForm(start: ShopDraft) {
 view ItemForm(start: ItemDraft) {
   var draft = start
 
-  <FormDialog noun="item" id={start.id} on.save={editor.save(:item(@draft))}>
+  <FormDialog noun="item" is_new={start.seen is none} on.save={editor.save(:item(@draft))}>
     <TextField label="Name" field={:name} text={edit @draft.name} maxlength="40"/>
     <div class="pair">
       <AmountField

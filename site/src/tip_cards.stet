@@ -97,4 +97,6 @@ fn explanation(tip: Tip) -> Text {
   "{why} Any item from {rp(least)} to {rp(most)} lowers the total."
 }
 
-fn add(pick: Pick) { session.try_change(it => it.put_item(pick.item)) }
+fn add(pick: Pick) {
+  session.try_change(it => it.put_item(pick.item, seen: pick.listed))
+}

@@ -4,8 +4,8 @@ import ./vouchers { Voucher }
 import ./search { cheapest }
 import ./top_up { TopUp, are_top_ups_of, top_ups }
 
-// One more of an item that she has listed, and the total with it.
-pub data Pick { item: Item, paid: Int }
+// An item that she has listed, the same with one more piece, and the total with that.
+pub data Pick { listed: Item, item: Item, paid: Int }
 
 pub data Tip {
   shop: Shop,
@@ -50,10 +50,10 @@ pub spec fn Tip.is_true_of(self, basket: Basket, paid_now: Int) -> Bool {
 // It's one more of a listed item, and putting it in the basket gives the total that's promised.
 pub spec fn Pick.is_true_of(self, basket: Basket) -> Bool {
   opaque
-  (any item in basket.items {
-    @item.quantity == item.quantity + 1 and item == Item { ..@item, quantity: item.quantity }
-  })
-    and with_item(basket, @item) is some(larger)
+  basket.items.has(@listed)
+    and @item.quantity == @listed.quantity + 1
+    and @listed == Item { ..@item, quantity: @listed.quantity }
+    and with_item(basket, @item, seen: @listed) is some(larger)
     and @paid == cheapest(larger).paid(larger)
 }
 
@@ -88,12 +88,12 @@ fn one_more(basket: Basket, item: Item) -> Pick? {
   }
 
   more = Item { ..item, quantity: try Quantity.of(item.quantity + 1) }
-  larger = try with_item(basket, more)
-  Pick { item: more, paid: cheapest(larger).paid(larger) }
+  larger = try with_item(basket, more, seen: item)
+  Pick { listed: item, item: more, paid: cheapest(larger).paid(larger) }
 }
 
-pub fn with_item(basket: Basket, item: Item) -> Basket? {
+pub fn with_item(basket: Basket, item: Item, seen: Item? = none) -> Basket? {
   var larger = copy basket
-  larger.put_item(item) catch _ { return none }
+  larger.put_item(item, seen: seen) catch _ { return none }
   larger
 }

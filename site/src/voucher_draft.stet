@@ -6,7 +6,7 @@ import ./vouchers { Kind, Percent, Reach, Reward, Stage, Voucher, can_test_at }
 
 // A fixed amount and a percentage have their own fields, so switching between them loses nothing.
 pub data VoucherDraft {
-  id: Int = new_id,
+  seen: Voucher? = none,
   name: Text = "",
   kind: Kind = :discount,
   is_percent: Bool = true,
@@ -22,7 +22,7 @@ pub data VoucherDraft {
 
 pub fn VoucherDraft.of(voucher: Voucher) -> VoucherDraft {
   terms = VoucherDraft {
-    id: voucher.id,
+    seen: voucher,
     name: voucher.name,
     kind: voucher.kind,
     minimum: if voucher.minimum > 0 { digits(voucher.minimum) } else { "" },
@@ -52,7 +52,7 @@ pub fn VoucherDraft.usable_stage(self) -> Stage {
 
 pub fn VoucherDraft.finish(self) -> Voucher fails Problem {
   Voucher {
-    id: @id,
+    id: @seen?.id else new_id,
     name: read_name(@name),
     kind: @kind,
     reward: @read_reward(),

@@ -10,7 +10,7 @@ import ./vouchers { Kind, Reach, Voucher }
 pub view VoucherForm(start: VoucherDraft) {
   var draft = start
 
-  <FormDialog noun="voucher" id={start.id} on.save={editor.save(:voucher(@draft))}>
+  <FormDialog noun="voucher" is_new={start.seen is none} on.save={editor.save(:voucher(@draft))}>
     <TextField label="Name" field={:name} text={edit @draft.name} maxlength="24"/>
     <KindFields kind={edit @draft.kind}/>
     <RewardFields draft={edit @draft}/>
@@ -104,7 +104,7 @@ view MinimumFields(edit draft: VoucherDraft) {
 
 view ExclusionFields(edit draft: VoucherDraft) {
   var typed = ""
-  live others = session.basket.vouchers.filter(it => it.id != @draft.id)
+  live others = session.basket.vouchers.filter(it => it.id != @draft.seen?.id)
   live chosen = @others.filter(it => @draft.excludes.has(it.id)).map(it => option_for(it))
   live matches =
     @others.filter(it => text_search.contains(it.name, @typed)).map(it => option_for(it))

@@ -75,5 +75,5 @@ table icon_for(kind: Kind) -> icons.Drawing {
 
 fn switch(voucher: Voucher, is_on: Bool) {
   changed = Voucher { ..voucher, is_on }
-  session.try_change(it => it.put_voucher(changed))
+  session.try_change(it => it.put_voucher(changed, seen: voucher))
 }
