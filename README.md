@@ -23,6 +23,7 @@ tried only in Chromium.
   earn more than the difference in store credit.
 - Everything is kept in your browser. **Undo** takes back changes, until you reload or change the
   basket in another tab.
+- If an entry is changed or replaced while its form is open, the form won't save over it or remove it.
 
 ## The rules
 
@@ -83,9 +84,10 @@ are given, and stop there.
   switched on has one for each order. "Would gain nothing" means that it could be used, and would change
   neither the total nor the credit. A reason is about the order as it stands, and if several are true,
   only one is given.
-- **An edit loses nothing else** (`basket.stet`). The other shops, items and vouchers are kept, except
-  that a shop takes its items and vouchers with it, and a voucher the exclusions that name it. An entry
-  that's refused changes nothing.
+- **An edit loses nothing but the entry that it was made on** (`basket.stet`), and that only if it's
+  still as it was seen. The other shops, items and vouchers are kept, except that a shop takes its items
+  and vouchers with it, and a voucher the exclusions that name it. An edit that's refused changes
+  nothing.
 
 ## What's only tested
 

@@ -27,6 +27,7 @@ pub type Refusal =
   | too_many_vouchers
   | too_many_splits
   | mismatched
+  | changed_meanwhile
 
 pub type Basket {
   pub readonly shops: List<Shop>,
@@ -116,6 +117,7 @@ pub fn Basket.put_shop(edit self, shop: Shop, seen: read Shop? = none) {
   claim @items == old @items and @vouchers == old @vouchers
   claim every other in old @shops { (other.id == shop.id and seen == other) or @shops.has(other) }
 
+  refuse_if_changed(@shops.first_where(it => it.id == shop.id), seen)
   shops = put(@shops, shop.id, it => it.id, id => Shop { ..shop, id })
   self = Basket(shops, copy @items, copy @vouchers)
 }
@@ -125,6 +127,7 @@ pub fn Basket.put_item(edit self, item: Item, seen: read Item? = none) {
   claim @shops == old @shops and @vouchers == old @vouchers
   claim every other in old @items { (other.id == item.id and seen == other) or @items.has(other) }
 
+  refuse_if_changed(@items.first_where(it => it.id == item.id), seen)
   items = put(@items, item.id, it => it.id, id => Item { ..item, id })
   self = Basket(copy @shops, items, copy @vouchers)
 }
@@ -141,8 +144,19 @@ pub fn Basket.put_voucher(edit self, voucher: Voucher, seen: read Voucher? = non
     @vouchers.all(it => not it.excludes.has(it.id))
   }
 
-  held = put(@vouchers, voucher.id, it => it.id, id => Voucher { ..voucher, id })
+  refuse_if_changed(@vouchers.first_where(it => it.id == voucher.id), seen)
+  held = put(
+    @vouchers,
+    voucher.id,
+    it => it.id,
+    id => Voucher { ..voucher, id, excludes: voucher.excludes.filter(it => it != id) },
+  )
   self = Basket(copy @shops, copy @items, without_stale_exclusions(held))
+}
+
+// If nothing has the id any more, there's nothing to lose.
+fn refuse_if_changed<T: Equal>(current: read T?, seen: read T?) {
+  if current is not none and current != seen { fail Refusal.changed_meanwhile }
 }
 
 fn put<T: Copy + Owned>(
@@ -168,6 +182,7 @@ pub fn Basket.remove_shop(edit self, seen: Shop) {
     voucher.kind == :shop(seen.id) or is_kept(voucher, @vouchers)
   }
 
+  refuse_if_changed(@shops.first_where(it => it.id == seen.id), seen)
   self = Basket(
     @shops.filter(it => it.id != seen.id),
     @items.filter(it => it.shop != seen.id),
@@ -180,6 +195,7 @@ pub fn Basket.remove_item(edit self, seen: Item) {
   claim @shops == old @shops and @vouchers == old @vouchers
   claim every other in old @items { other == seen or @items.has(other) }
 
+  refuse_if_changed(@items.first_where(it => it.id == seen.id), seen)
   self = Basket(copy @shops, @items.filter(it => it.id != seen.id), copy @vouchers)
 }
 
@@ -188,6 +204,7 @@ pub fn Basket.remove_voucher(edit self, seen: Voucher) {
   claim @shops == old @shops and @items == old @items
   claim every other in old @vouchers { other == seen or is_kept(other, @vouchers) }
 
+  refuse_if_changed(@vouchers.first_where(it => it.id == seen.id), seen)
   self = Basket(
     copy @shops,
     copy @items,

@@ -38,3 +38,10 @@ test "a quantity that would make too many splits is refused, and the page says w
   expect tab.has_text(css(".toast"), "too many ways to split")
   expect paid(tab) == "Rp62.000" and tab.is_disabled("Undo the last change")
 }
+
+test "two quick presses both count, and neither is taken for an edit that's out of date" {
+  tab = open_tab("/")
+  tab.double_click("One more Gayo coffee")
+  expect tab.texts(css(".stepper .amount")) == ["1", "1", "4", "0"]
+  expect tab.count(css(".toast")) == 0
+}

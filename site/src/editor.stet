@@ -71,9 +71,18 @@ fn put(typed: Form) {
   }
 }
 
-// Removes what the form was opened on.
+// Removes what the form was opened on and closes it, or else says why not.
 pub fn remove() {
-  opened = copy (@form else return)
+  forget_mistakes()
+  discard(copy (@form else return)) catch reason {
+    @refusal = reason
+    return
+  }
+
+  close()
+}
+
+fn discard(opened: Form) {
   match opened {
     :shop(ShopDraft { seen: some(shop), .. }) => session.discard(
       "Removed {shop.name}, with its items and vouchers.",
@@ -85,6 +94,4 @@ pub fn remove() {
       session.discard("Removed {voucher.name}.", it => it.remove_voucher(voucher))
     else => panic("a new entry's form has nothing to remove")
   }
-
-  close()
 }

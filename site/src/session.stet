@@ -39,15 +39,15 @@ pub fn try_change(make: pure fn(edit Basket) fails Refusal) {
   change(make) catch refusal { toasts.show(wording.refusal_of(refusal), kind: :warning) }
 }
 
-// The same for a change that takes something away, which the basket never refuses.
-pub fn discard(notice: Str, make: pure fn(edit Basket) fails Refusal) {
+// The same as `change` for one that takes something away, so a toast offers to undo it.
+pub fn discard(notice: Str, make: pure fn(edit Basket) fails Refusal) fails Refusal {
   before = copy @basket
-  change(make) catch _ { panic("a removal was refused") }
+  change(make)
   if before != @basket { offer_undo(notice) }
 }
 
 pub fn start_from(fresh: Basket, notice: Str) {
-  discard(notice, it => it = copy fresh)
+  discard(notice, it => it = copy fresh) catch _ { panic("a whole basket was refused") }
   @goal = :least_now
 }
 

@@ -55,5 +55,7 @@ pub fn refusal_of(refusal: Refusal) -> Text {
     :too_many_splits => "That's too many ways to split the basket to try them all. "
       + "Enter things that should stay together as one item."
     :mismatched => "That shop is no longer in the basket."
+    :changed_meanwhile =>
+      "That was changed or replaced while this form was open. Cancel, and open it again."
   }
 }
