@@ -86,3 +86,18 @@ test "a new voucher doesn't exclude itself when the one that it named has gone" 
   tab.click("Save")
   expect tab.texts(css(`[aria-label="Edit Baru"] small`)) == ["Any spend"]
 }
+
+test "an exclusion that's typed but not chosen isn't dropped without a word" {
+  tab = open_tab("/")
+  tab.click("Edit Gratis Ongkir")
+  tab.type("Can't be used with", "Mega 12.12")
+  tab.click("Save")
+  expect tab.is_visible("Choose it from the list, or clear this.")
+  expect tab.is_focused("Can't be used with")
+
+  tab.type("Can't be used with", "Mega")
+  tab.click(role(:option, "Mega 12.12"))
+  expect tab.count(css("small.danger")) == 0
+  tab.click("Save")
+  expect tab.is_visible("Not in an order with Mega 12.12")
+}
