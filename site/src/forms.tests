@@ -166,3 +166,26 @@ test "a form is still saved if it's something else that has changed" {
   tab.click("Save")
   expect other.texts(css(".stepper .amount")) == ["2", "1", "3", "0"]
 }
+
+// The fields are found on the page, so one that's added later is tried too.
+test "whatever is typed in a field is either saved or pointed out" {
+  opener = each("Edit Dapur Nusa", "Edit Gayo coffee", "Edit Flash Sale", "Edit Gratis Ongkir")
+  typed = each("7", "Koin Kembali")
+  tab = open_tab("/")
+  tab.click(opener)
+  labels = tab.texts(css("dialog label[for]"))
+  expect labels.size == tab.count(css("dialog input"))
+  for label in labels {
+    tab.type(label, typed)
+    tab.click("Save")
+    if tab.is_visible(role(:dialog)) {
+      expect tab.is_focused(label) and tab.count(css("small.danger")) == 1
+      tab.click("Cancel")
+    } else {
+      expect not tab.is_disabled("Undo the last change")
+      tab.click("Undo the last change")
+    }
+
+    tab.click(opener)
+  }
+}
