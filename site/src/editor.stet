@@ -1,7 +1,7 @@
 // The form that's open, if there is one, and what was wrong when it was last sent.
 import widgets/toasts
 import ./basket { Basket, Refusal, max_items, max_shops, max_vouchers }
-import ./drafts { ItemDraft, Problem, ShopDraft }
+import ./drafts { Field, ItemDraft, Problem, ShopDraft }
 import ./session
 import ./voucher_draft { VoucherDraft }
 import ./wording
@@ -9,7 +9,7 @@ import ./wording
 pub type Form = shop(ShopDraft) | item(ItemDraft) | voucher(VoucherDraft)
 
 pub var form: Form? = none
-pub var problem: Problem? = none
+var problem: Problem? = none
 pub var refusal: Refusal? = none
 
 pub fn open(take next: Form) {
@@ -33,6 +33,11 @@ fn lack_of_room(next: Form, basket: Basket) -> Refusal? {
 }
 
 pub fn close() { @form = none }
+
+// What was wrong with this field, if anything.
+pub fn mistake_in(field: Field) -> Text? {
+  if @problem is some(found) and found.field == field { found.message } else { none }
+}
 
 pub fn forget_mistakes() { (@problem, @refusal) = (none, none) }
 

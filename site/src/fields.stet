@@ -38,8 +38,6 @@ pub view TextField(
   unit: Str = "",
   ...input,
 ) {
-  message = if editor.problem is some(it) and it.field == field { some(it.message) } else { none }
-
   <div class="field">
     <label for="field-{field.name}">{label}</label>
     <div class="input">
@@ -48,13 +46,20 @@ pub view TextField(
         id="field-{field.name}"
         value={edit @text}
         autocomplete="off"
-        aria-invalid={message is not none}
+        aria-invalid={editor.mistake_in(field) is not none}
         aria-describedby="note-{field.name}"
         ...
       />
     </div>
-    <small id="note-{field.name}" class.danger={message is not none}>{message else hint}</small>
+    <FieldNote field={field} hint={hint}/>
   </div>
+}
+
+// The line under a field, where a mistake takes the place of its hint.
+pub view FieldNote(field: Field, hint: Str = "") {
+  message = editor.mistake_in(field)
+
+  <small id="note-{field.name}" class.danger={message is not none}>{message else hint}</small>
 }
 
 // Shorthand such as "25rb" is spelled out as it's typed, in place of the hint.

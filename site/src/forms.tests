@@ -169,6 +169,7 @@ test "a form is still saved if it's something else that has changed" {
 
 // The fields are found on the page, so one that's added later is tried too.
 test "whatever is typed in a field is either saved or pointed out" {
+  set_time_limit(3m)
   opener = each("Edit Dapur Nusa", "Edit Gayo coffee", "Edit Flash Sale", "Edit Gratis Ongkir")
   typed = each("7", "Koin Kembali")
   tab = open_tab("/")

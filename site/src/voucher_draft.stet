@@ -16,6 +16,8 @@ pub data VoucherDraft {
   minimum: Text = "",
   stage: Stage = :listed,
   excludes: List<Int> = [],
+  // What's been typed to find another voucher to exclude, until one is chosen.
+  search: Text = "",
   reach: Reach = :same_order,
   is_on: Bool = true,
 }
@@ -58,7 +60,7 @@ pub fn VoucherDraft.finish(self) -> Voucher fails Problem {
     reward: @read_reward(),
     minimum: read_amount(@minimum, :minimum),
     stage: @usable_stage(),
-    excludes: @excludes,
+    excludes: @read_exclusions(),
     reach: @reach,
     is_on: @is_on,
   }
@@ -71,4 +73,12 @@ fn VoucherDraft.read_reward(self) -> Reward fails Problem {
     else fail Problem { field: :rate, message: "Enter a whole number from 1 to 100." }
 
   :percent(rate, if @cap.is_blank() { none } else { read_price(@cap, :cap) })
+}
+
+fn VoucherDraft.read_exclusions(self) -> List<Int> fails Problem {
+  if not @search.is_blank() {
+    fail Problem { field: :excludes, message: "Choose it from the list, or clear this." }
+  }
+
+  @excludes
 }

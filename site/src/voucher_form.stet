@@ -2,7 +2,7 @@
 import text_search
 import widgets/combobox { MultiSelect, Option }
 import ./editor
-import ./fields { AmountField, FormDialog, ShopSelect, TextField }
+import ./fields { AmountField, FieldNote, FormDialog, ShopSelect, TextField }
 import ./session
 import ./voucher_draft { VoucherDraft }
 import ./vouchers { Kind, Reach, Voucher }
@@ -103,23 +103,28 @@ view MinimumFields(edit draft: VoucherDraft) {
 }
 
 view ExclusionFields(edit draft: VoucherDraft) {
-  var typed = ""
   live others = session.basket.vouchers.filter(it => it.id != @draft.seen?.id)
   live chosen = @others.filter(it => @draft.excludes.has(it.id)).map(it => option_for(it))
   live matches =
-    @others.filter(it => text_search.contains(it.name, @typed)).map(it => option_for(it))
+    @others.filter(it => text_search.contains(it.name, @draft.search)).map(it => option_for(it))
 
-  if not @others.is_empty() {
+  if not @others.is_empty() or not @draft.search.is_blank() {
     <div class="exclusions">
-      <label for="excludes">"Can't be used with"</label>
+      <label for="field-excludes">"Can't be used with"</label>
       <MultiSelect
-        id="excludes"
+        id="field-excludes"
+        aria-invalid={editor.mistake_in(:excludes) is not none}
+        aria-describedby="note-excludes"
         placeholder="Choose a voucher"
         chosen={@chosen}
         options={@matches}
-        on.search={@typed = value}
-        on.change={@draft.excludes = value.filter_map(it => it.value.to_int())}
+        on.search={@draft.search = value}
+        on.change={
+          @draft.excludes = value.filter_map(it => it.value.to_int())
+          editor.forget_mistakes()
+        }
       />
+      <FieldNote field={:excludes}/>
       if not @chosen.is_empty() {
         <select aria-label="How far that goes" value={edit @draft.reach}>
           <option value={Reach.same_order.name}>"in the same order"</option>
