@@ -84,3 +84,44 @@ test "a full basket still gets its tip, and says why the item can't be entered" 
   expect tab.has_text(css("dialog"), "That's too many ways to split the basket")
   expect paid(tab) == "Rp95.000"
 }
+
+test "a tip doesn't name a voucher that the page then leaves out" {
+  cake = Item { id: 1, shop: 1, name: "Lapis", price: 95_000 }
+  ongkir = Voucher { id: 1, name: "Ongkir A", kind: :shipping, reward: :flat(20_000) }
+  held = [
+    ongkir,
+    Voucher { ..ongkir, id: 2, name: "Ongkir B", excludes: [3] },
+    Voucher { id: 3, name: "Koin", kind: :cashback, reward: :flat(9000) },
+    Voucher { id: 4, name: "Sale", kind: :discount, reward: :flat(20_000), minimum: 100_000 },
+  ]
+  tab = open_with(Basket([Shop { id: 1, name: "Kue", shipping: 10_000 }], [cake], held))
+  wait(1s)
+
+  // Ongkir B would give the same total as Ongkir A, but it would cost her the cashback.
+  expect tab.texts(css(".where")) == ["Used", "Unused", "Used", "Unused"]
+  expect tab.texts(css(".tip p"))
+    == ["That brings in Sale. Any item from Rp5.000 to Rp19.999 lowers the total."]
+  tab.click("Add a new item…")
+  tab.type("Name", "Lilin")
+  tab.click("Save")
+  expect tab.texts(css(".where")) == ["Used", "Unused", "Used", "Used"]
+}
+
+test "a tip that only spares a second parcel doesn't say that the vouchers save more" {
+  kue = Shop { id: 1, name: "Kue", shipping: 10_000 }
+  items = [
+    Item { id: 1, shop: 1, name: "Lapis", price: 95_000 },
+    Item { id: 2, shop: 2, name: "Teapot", price: 100_000 },
+    Item { id: 3, shop: 2, name: "Cup", price: 10_000 },
+  ]
+  sale = Voucher { id: 1, name: "Sale", kind: :discount, reward: :flat(20_000), minimum: 100_000 }
+  tab = open_with(Basket([kue, Shop { ..kue, id: 2, name: "Teh" }], items, [
+    sale,
+    Voucher { ..sale, id: 2 },
+  ]))
+  wait(1s)
+
+  // Today the cup has to go with the cake, so Teh sends two parcels.
+  expect tab.texts(css(".tip h2")) == ["Add Rp5.000 at Kue, and pay Rp5.000 less"]
+  expect tab.has_text(css(".tip p"), "That allows a cheaper checkout with no other voucher.")
+}
