@@ -90,7 +90,7 @@ fn explanation(tip: Tip) -> Text {
   why = if tip.unlocks.is_empty() {
     "That lets the same vouchers save more."
   } else {
-    "That brings in {tip.unlocks.join(" and ")}."
+    "That brings in {tip.unlocks.map(it => it.name).join(" and ")}."
   }
 
   if least == most { return why }

@@ -1,5 +1,5 @@
 // Turns the top-ups into advice: what each one costs, what it unlocks, and what she might add.
-import ./basket { Basket, Item, Quantity, Shop }
+import ./basket { Basket, Item, Quantity, Shop, new_id }
 import ./vouchers { Voucher }
 import ./search { cheapest }
 import ./top_up { TopUp, are_top_ups_of, top_ups }
@@ -14,14 +14,15 @@ pub data Tip {
   costs: Int,
   // How much lower the total is.
   gain: Int,
-  // The names of the vouchers that today's plan doesn't use.
-  unlocks: List<Text>,
+  // The vouchers that then lower the total, and that today's plan doesn't use.
+  unlocks: List<Voucher>,
   pick: Pick?,
 }
 
 // tip_promises.stet says what these claims come to for the shopper.
 pub fn tips_for(basket: Basket) -> List<Tip> {
   claim are_tips_for(result, basket, cheapest(basket).paid(basket))
+  claim every tip in result { tip.names_what_comes_in(basket, cheapest(basket).vouchers()) }
 
   plan = cheapest(basket)
   (paid_now, in_use) = (plan.paid(basket), plan.vouchers())
@@ -47,6 +48,19 @@ pub spec fn Tip.is_true_of(self, basket: Basket, paid_now: Int) -> Bool {
     }
 }
 
+// Once she adds its item, the page shows a plan. The tip names just the vouchers that are new in
+// that plan, apart from cashback, which is no part of the saving.
+spec fn Tip.names_what_comes_in(self, basket: Basket, in_use: [Voucher]) -> Bool {
+  opaque
+  item = Item { id: new_id, shop: @shop.id, name: "", price: @top_up.least }
+  larger = with_item(basket, item) else return true
+  shown = cheapest(larger).vouchers()
+  every voucher: Voucher {
+    @unlocks.has(voucher)
+      == (shown.has(voucher) and not in_use.has(voucher) and voucher.kind != :cashback)
+  }
+}
+
 // It's one more of a listed item, and putting it in the basket gives the total that's promised.
 pub spec fn Pick.is_true_of(self, basket: Basket) -> Bool {
   opaque
@@ -67,7 +81,7 @@ fn tip_for(top_up: TopUp, basket: Basket, paid_now: Int, in_use: [Voucher]) -> T
     top_up,
     costs: top_up.least + if is_buying { 0 } else { shop.shipping },
     gain: paid_now - top_up.paid,
-    unlocks: top_up.plan.vouchers().filter(it => not in_use.has(it)).map(it => it.name),
+    unlocks: top_up.plan.vouchers().filter(it => not in_use.has(it)),
     pick: best_pick(basket, shop.id, paid_now),
   }
 }

@@ -70,7 +70,7 @@ test "a tip names just the new vouchers that its total needs" (seed: u32) {
       plan.paid(larger) > tip.top_up.paid
     })
 
-    expect tip.unlocks.sorted() == needed.filter(it => not in_use.has(it)).map(it => it.name)
+    expect tip.unlocks.sorted_by(it => it.id) == needed.filter(it => not in_use.has(it))
   }
 }
 
