@@ -76,7 +76,8 @@ are given, and stop there.
 - **A tip comes true** (`tip_promises.stet`, `tips.stet`, `top_up.stet`). Add an item at its price, and
   the cheapest allowed plan pays exactly the tip's total, which is below today's by the amount it says.
   Every price in its range lowers the total. A listed item that it suggests gives the total on its
-  button, which is below today's too.
+  button, which is below today's too. The vouchers that it names are just those that the cheapest plan
+  newly uses once an item at its price is added, apart from cashback.
 - **No top-up is missed.** If one new item at any price would lower the total, its shop has a tip that
   does at least as well. A full basket has no room for that item, so there this and the tip's figures
   are proved of the same sums, with the item put straight in its parcel (`one_more.stet`).
@@ -95,8 +96,8 @@ are given, and stop there.
 - That the claims mean what the rules say. The search and the reasons are compared on random baskets
   with a slow model that shares no logic with them (`model.tests`). The top-ups are compared with trying
   prices one by one at tiny amounts, and with chosen prices at a real sale's amounts.
-- The rest of a tip: what it costs with shipping, the vouchers that it names, and that the listed item
-  it suggests is the best one. Also the shipping that a split adds, and which receipt comes first.
+- The rest of a tip: what it costs with shipping, and that the listed item it suggests is the best
+  one. Also the shipping that a split adds, and which receipt comes first.
 - Reading typed amounts and forms, that an edit makes the change that was asked for, and saving.
 - All that the page draws, including that credit is shown apart from the saving, and that the answer on
   show is for today's basket. Page tests read back the totals, receipts, bars and tips against answers

@@ -88,7 +88,7 @@ view Scales(tip: Tip) {
 fn explanation(tip: Tip) -> Text {
   (least, most) = (tip.top_up.least, tip.top_up.most)
   why = if tip.unlocks.is_empty() {
-    "That lets the same vouchers save more."
+    "That allows a cheaper checkout with no other voucher."
   } else {
     "That brings in {tip.unlocks.map(it => it.name).join(" and ")}."
   }

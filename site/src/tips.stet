@@ -73,15 +73,21 @@ pub spec fn Pick.is_true_of(self, basket: Basket) -> Bool {
 
 fn tip_for(top_up: TopUp, basket: Basket, paid_now: Int, in_use: [Voucher]) -> Tip {
   claim result.top_up == top_up and result.is_true_of(basket, paid_now)
+  claim result.names_what_comes_in(basket, in_use)
 
   shop = basket.shop(top_up.shop)
   is_buying = basket.items.any(it => it.shop == shop.id and it.quantity > 0)
+
+  // Several plans may tie on the total, and the page prefers the one with the most credit. A full
+  // basket can't show any of them, so there the search's own will do.
+  larger = with_item(basket, Item { id: new_id, shop: shop.id, name: "", price: top_up.least })
+  then_used = if larger is some(it) { cheapest(it).vouchers() } else { top_up.plan.vouchers() }
   Tip {
     shop,
     top_up,
     costs: top_up.least + if is_buying { 0 } else { shop.shipping },
     gain: paid_now - top_up.paid,
-    unlocks: top_up.plan.vouchers().filter(it => not in_use.has(it)),
+    unlocks: then_used.filter(it => it.kind != :cashback and not in_use.has(it)),
     pick: best_pick(basket, shop.id, paid_now),
   }
 }

@@ -61,10 +61,9 @@ test "a tip names just the new vouchers that its total needs" (seed: u32) {
   in_use = cheapest(basket).vouchers()
   for tip in tips_for(basket) {
     larger = with_new_item(basket, tip.shop.id, tip.top_up.least)
+    shown = cheapest(larger)
     needed = basket.vouchers.filter(voucher => {
-      var plan = copy tip.top_up.plan
-      plan.first.counts.push(1)
-      plan.second.counts.push(0)
+      var plan = copy shown
       plan.first.stack.retain(it => it != voucher)
       plan.second.stack.retain(it => it != voucher)
       plan.paid(larger) > tip.top_up.paid
