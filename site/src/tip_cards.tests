@@ -71,18 +71,14 @@ test "of the items that she might add, the one with the lowest total is suggeste
   expect tab.texts(css("details .scales .amount")) == ["Rp9.000", "Rp20.000", "Rp84.000"]
 }
 
-test "a full basket still gets its tip, and says why the item can't be entered" {
+test "a full basket still gets its tip, and says at once that the item can't be entered" {
   items = List.filled_by(10, i => Item { id: i + 1, shop: 1, name: "Kue {i}", price: 9500 })
   sale = Voucher { id: 1, name: "Sale", kind: :discount, reward: :flat(20_000), minimum: 100_000 }
   tab = open_with(Basket([Shop { id: 1, name: "Kue", shipping: 0 }], items, [sale]))
   wait(1s)
   expect tab.texts(css(".tip h2")) == ["Add Rp5.000 at Kue, and pay Rp15.000 less"]
-  expect tab.texts(css(".tip button")) == ["Add a new item…"]
-  tab.click("Add a new item…")
-  tab.type("Name", "Lilin")
-  tab.click("Save")
-  expect tab.has_text(css("dialog"), "That's too many ways to split the basket")
-  expect paid(tab) == "Rp95.000"
+  expect tab.count(css(".tip button")) == 0
+  expect tab.has_text(css(".tip"), "There's no room here for a new item.")
 }
 
 test "a tip doesn't name a voucher that the page then leaves out" {
