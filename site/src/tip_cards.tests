@@ -1,7 +1,7 @@
 import test_tabs { css, open_tab, wait }
-import ./basket { Item, Shop }
+import ./basket { Item, Quantity, Shop }
 import ./helpers { open_example, open_with, paid }
-import ./rupiah { Price }
+import ./rupiah { Price, Rupiah, rp }
 import ./vouchers { Voucher }
 
 with test_tabs
@@ -120,4 +120,43 @@ test "a tip that only spares a second parcel doesn't say that the vouchers save 
   // Today the cup has to go with the cake, so Teh sends two parcels.
   expect tab.texts(css(".tip h2")) == ["Add Rp5.000 at Kue, and pay Rp5.000 less"]
   expect tab.has_text(css(".tip p"), "That allows a cheaper checkout with no other voucher.")
+}
+
+test "on either side of each limit, a tip offers a new item just when it can be saved" {
+  set_time_limit(120s)
+  (things, quantity, spares, has_room) = each(
+    (9, 1, 0, true),
+    (10, 1, 0, false),
+    (5, 2, 0, true),
+    (6, 2, 0, false),
+    (1, 1, 10, true),
+    (1, 1, 11, false),
+  )
+  items = List.filled_by(things + spares, i => Item {
+    id: i + 1,
+    shop: 1,
+    name: "Kue {i}",
+    price: 50_000,
+    quantity: if i < things { Quantity(quantity) } else { 0 },
+  })
+
+  goods = things * quantity * 50_000
+  sale = Voucher {
+    id: 1,
+    name: "Sale",
+    kind: :discount,
+    reward: :flat(20_000),
+    minimum: Rupiah(goods + 5000),
+  }
+
+  tab = open_with(Basket([Shop { id: 1, name: "Kue", shipping: 0 }], items, [sale]))
+  wait(1s)
+  expect tab.texts(css(".tip h2")) == ["Add Rp5.000 at Kue, and pay Rp15.000 less"]
+  expect tab.is_visible("Add a new item…") == has_room
+  if not has_room { return }
+
+  tab.click("Add a new item…")
+  tab.type("Name", "Lilin")
+  tab.click("Save")
+  expect paid(tab) == rp(goods - 15_000)
 }
