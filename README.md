@@ -46,7 +46,7 @@ The brief leaves a marketplace's details open, so these are the page's own choic
   bring in other vouchers and lower the total too, but never below the tip's. Take Rp100.000 of goods
   with Rp20.000 of shipping, free shipping from Rp105.000, and Rp10.000 off from Rp118.000. The range is
   Rp5.000 to Rp19.999, though an item of Rp29.999 still saves Rp1.
-- A basket that's full still gets its tips, though the extra item can't be entered.
+- A basket that's full still gets its tips, which say that there's no room to enter a new item.
 - There's room for 5 shops, 12 items and 8 vouchers, and for 1,024 ways to split the basket. That's ten
   different things, or more pieces of fewer things. At those limits an answer took about half a second
   on a desktop machine, and the top-ups about a second more.

@@ -55,13 +55,21 @@ view TipCard(tip: Tip) {
             "Add 1 {pick.item.name}, and pay {rp(pick.paid)}"
           </button>
         }
-        <button
-          class="small"
-          on.click={editor.open(:item(ItemDraft { shop: shop.id, price: digits(least) }))}
-        >
-          "Add a new item…"
-        </button>
+        if tip.has_room {
+          <button
+            class="small"
+            on.click={editor.open(:item(ItemDraft { shop: shop.id, price: digits(least) }))}
+          >
+            "Add a new item…"
+          </button>
+        }
       </div>
+      if not tip.has_room {
+        <small>
+          "There's no room here for a new item. "
+          "To make some, enter things that should stay together as one item."
+        </small>
+      }
     </div>
     <Scales tip={tip}/>
   </div>

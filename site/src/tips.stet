@@ -17,6 +17,8 @@ pub data Tip {
   // The vouchers that then lower the total, and that today's plan doesn't use.
   unlocks: List<Voucher>,
   pick: Pick?,
+  // Whether the basket can take a new item.
+  has_room: Bool,
 }
 
 // tip_promises.stet says what these claims come to for the shopper.
@@ -89,6 +91,7 @@ fn tip_for(top_up: TopUp, basket: Basket, paid_now: Int, in_use: [Voucher]) -> T
     gain: paid_now - top_up.paid,
     unlocks: then_used.filter(it => it.kind != :cashback and not in_use.has(it)),
     pick: best_pick(basket, shop.id, paid_now),
+    has_room: larger is not none,
   }
 }
 
