@@ -45,3 +45,12 @@ test "saved text that can't be read gives way to the example" {
   tab.reload()
   expect paid(tab) == "Rp295.000"
 }
+
+test "a look at an example doesn't lose her own basket unless she agrees" {
+  tab = open_tab("/")
+  tab.click("One more Keripik tempe")
+  tab.click("Examples")
+  tab.click("Payday skincare")
+  tab.reload()
+  expect paid(tab) == "Rp283.075"
+}
