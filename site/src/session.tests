@@ -1,5 +1,7 @@
-import test_tabs { css, open_tab }
-import ./helpers { open_example, paid }
+import json
+import test_tabs { BrowserTab, css, open_tab }
+import ./helpers { open_example, open_with, paid }
+import ./model { random_basket }
 
 with test_tabs
 
@@ -54,3 +56,32 @@ test "a look at an example doesn't lose her own basket unless she agrees" {
   tab.reload()
   expect paid(tab) == "Rp283.075"
 }
+
+test "an example replaces anything that she has entered only once she agrees" (seed: u32) {
+  set_time_limit(120s)
+  drawn = random_basket(seed, max_items: 2, max_vouchers: 2)
+  own = [
+    drawn,
+    Basket(drawn.shops, [], []),
+    Basket([], [], Example.payday.basket().vouchers[1..]),
+  ][seed % 3]
+  example = Example.all[seed / 3 % Example.all.size]
+  tab = open_with(own)
+  for (answer, kept) in [("Keep mine", own), ("Replace", example.basket())] {
+    tab.click("Examples")
+    tab.click(example.title)
+    expect stored(tab) == own
+    tab.click(answer)
+    expect stored(tab) == kept
+  }
+}
+
+test "an example opens at once over another, or over nothing" {
+  before = each(Basket.empty(), Example.lebaran.basket(), Example.harbolnas.basket())
+  tab = open_with(before)
+  tab.click("Examples")
+  tab.click("Payday skincare")
+  expect stored(tab) == Example.payday.basket()
+}
+
+fn stored(tab: BrowserTab) -> Basket? { json.try_decode<Basket>(try tab.stored(:local, "basket")) }
