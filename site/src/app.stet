@@ -1,5 +1,6 @@
 // Tumpuk, which is Indonesian for "stack", finds the cheapest way to check out with some vouchers.
 import icons { Icon }
+import widgets/dialog
 import widgets/menus
 import widgets/toasts
 import ./answer { Answer }
@@ -28,6 +29,7 @@ view Page() {
     </main>
     <Assumptions/>
     <OpenForm/>
+    <dialog.ConfirmDialog/>
     <toasts.ToastList/>
   </div>
 }
@@ -45,7 +47,7 @@ view Actions() {
     <button
       class="ghost"
       disabled={session.basket == Basket.empty()}
-      on.click={session.start_from(Basket.empty(), "Cleared the basket and the vouchers.")}
+      on.click={session.start_empty()}
     >
       <Icon name={icons.eraser}/>"Start empty"
     </button>
@@ -57,10 +59,7 @@ view ExampleMenu() {
   <menus.Menu>
     view label() { "Examples" <Icon name={icons.chevron_down}/> }
     for example in Example.all {
-      <menus.MenuItem
-        aria-label={example.title}
-        on.click={session.start_from(example.basket(), "Opened “{example.title}”.")}
-      >
+      <menus.MenuItem aria-label={example.title} on.click={session.open_example(example)}>
         <span class="example">{example.title}<small>{example.lesson}</small></span>
       </menus.MenuItem>
     }

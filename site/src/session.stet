@@ -1,6 +1,7 @@
 // The page's state: the basket, which is saved in the browser, and what's worked out from it.
 import storage
 import extra/undo
+import widgets/dialog
 import widgets/toasts
 import ./basket { Basket, Refusal }
 import ./examples { Example }
@@ -46,7 +47,30 @@ pub fn discard(notice: Str, make: pure fn(edit Basket) fails Refusal) fails Refu
   if before != @basket { offer_undo(notice) }
 }
 
-pub fn start_from(fresh: Basket, notice: Str) {
+pub fn start_empty() {
+  start_from(Basket.empty(), "Cleared the basket and the vouchers.")
+}
+
+// Undo doesn't outlast a reload, so she's asked before an example takes the place of her own work.
+pub action open_example(example: Example) {
+  skip if running
+
+  is_her_own = @basket != Basket.empty() and Example.all.all(it => it.basket() != @basket)
+  if is_her_own {
+    agrees = await dialog.confirm(
+      "Replace your basket and vouchers?",
+      detail: "“{example.title}” will take their place.",
+      accept: "Replace",
+      decline: "Keep mine",
+      is_destructive: true,
+    )
+    if not agrees { return }
+  }
+
+  start_from(example.basket(), "Opened “{example.title}”.")
+}
+
+fn start_from(fresh: Basket, notice: Str) {
   discard(notice, it => it = copy fresh) catch _ { panic("a whole basket was refused") }
   @goal = :least_now
 }

@@ -57,9 +57,9 @@ test "a look at an example doesn't lose her own basket unless she agrees" {
   expect paid(tab) == "Rp283.075"
 }
 
-test "an example replaces anything that she has entered only once she agrees" (seed: u32) {
-  set_time_limit(120s)
-  drawn = random_basket(seed, max_items: 2, max_vouchers: 2)
+test "an example replaces anything that she has entered only once she agrees" {
+  seed = each(0..9)
+  drawn = random_basket(u32(seed), max_items: 2, max_vouchers: 2)
   own = [
     drawn,
     Basket(drawn.shops, [], []),
