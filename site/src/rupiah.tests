@@ -28,3 +28,10 @@ test "an amount reads back as it's shown" (amount: Rupiah) {
   expect read(rp(amount)) == amount
   expect read(digits(amount)) == amount
 }
+
+// Browsers write rupiah with one after the "Rp", so it comes along when a price is copied.
+test "a no-break space counts as a space" {
+  for typed in ["Rp\u{a0}150.000", "150.000\u{a0}", "\u{a0}Rp150.000", "150\u{202f}rb"] {
+    expect read(typed) == 150_000
+  }
+}

@@ -12,3 +12,22 @@ test "a percentage is a whole number from 1 to 100, and a cap of 0 isn't taken f
 
   expect VoucherDraft { ..draft, cap: "0" }.finish() fails Problem { field: :cap, .. }
 }
+
+test "a no-break space counts as a space in every field" {
+  space = "\u{a0}"
+  draft = VoucherDraft {
+    name: "Hemat",
+    rate: "15{space}%{space}",
+    cap: space,
+    minimum: space,
+    search: space,
+  }
+
+  expect (draft.finish().reward, draft.finish().minimum) == (:percent(15, none), 0)
+  expect drafts.ItemDraft {
+    shop: 1,
+    name: "Teh",
+    price: "1",
+    quantity: "2{space}",
+  }.finish().quantity == 2
+}
