@@ -42,7 +42,7 @@ pub fn ItemDraft.of(item: Item) -> ItemDraft {
 
 pub fn ItemDraft.finish(self) -> Item fails Problem {
   (name, price) = (read_name(@name), read_price(@price, :price))
-  quantity = Quantity.of(@quantity.trim().to_int() else -1) else fail Problem {
+  quantity = Quantity.of(unicode.trim(@quantity).to_int() else -1) else fail Problem {
     field: :quantity,
     message: "Enter a whole number from 0 to {max_quantity}.",
   }
@@ -56,9 +56,12 @@ pub fn read_name(typed: Str) -> Text fails Problem {
   name
 }
 
+// A pasted value may bring a no-break space, which `Str.is_blank` doesn't know.
+pub fn is_blank(typed: Str) -> Bool { unicode.trim(typed).is_empty() }
+
 // A field that's left blank counts as 0.
 pub fn read_amount(typed: Str, field: Field) -> Rupiah fails Problem {
-  if typed.is_blank() { return 0 }
+  if is_blank(typed) { return 0 }
   message = "Enter whole rupiah up to {rp(max_rupiah)}, such as 25.000 or 25rb."
   rupiah.read(typed) else fail Problem { field, message }
 }

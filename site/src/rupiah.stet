@@ -1,4 +1,5 @@
 // Sums of money. They're whole rupiah everywhere, so no total is ever rounded by accident.
+import unicode
 
 pub const max_rupiah = 999_999_999
 
@@ -22,10 +23,10 @@ const shorthands: List<(Text, Int)> = [("ribu", 3), ("rb", 3), ("k", 3), ("juta"
 // Reads an amount such as "Rp150.000", "150000", "150rb" or "1,5jt". Anything that isn't plainly a
 // whole number of rupiah, such as "12.5", gives none.
 pub fn read(typed: Str) -> Rupiah? {
-  lower = typed.lower_ascii()
-  text = (lower.trim().strip_prefix("rp.") else lower.trim().strip_prefix("rp") else lower).trim()
+  lower = unicode.trim(typed).lower_ascii()
+  text = unicode.trim(lower.strip_prefix("rp.") else lower.strip_prefix("rp") else lower)
   for (suffix, zeros) in shorthands {
-    if text.strip_suffix(suffix) is some(number) { return read_scaled(number.trim(), zeros) }
+    if text.strip_suffix(suffix) is some(number) { return read_scaled(unicode.trim(number), zeros) }
   }
 
   read_grouped(text, '.') else read_grouped(text, ',')

@@ -1,6 +1,7 @@
 // What's typed in the voucher form, and how it becomes a voucher.
+import unicode
 import ./basket { new_id }
-import ./drafts { Problem, read_amount, read_name, read_price }
+import ./drafts { Problem, is_blank, read_amount, read_name, read_price }
 import ./rupiah { digits }
 import ./vouchers { Kind, Percent, Reach, Reward, Stage, Voucher, can_test_at }
 
@@ -68,15 +69,15 @@ pub fn VoucherDraft.finish(self) -> Voucher fails Problem {
 
 fn VoucherDraft.read_reward(self) -> Reward fails Problem {
   if not @is_percent { return :flat(read_price(@amount, :amount)) }
-  number = (@rate.trim().strip_suffix("%") else @rate).trim().to_int()
+  number = unicode.trim(unicode.trim(@rate).strip_suffix("%") else @rate).to_int()
   rate = Percent.of(number else 0)
     else fail Problem { field: :rate, message: "Enter a whole number from 1 to 100." }
 
-  :percent(rate, if @cap.is_blank() { none } else { read_price(@cap, :cap) })
+  :percent(rate, if is_blank(@cap) { none } else { read_price(@cap, :cap) })
 }
 
 fn VoucherDraft.read_exclusions(self) -> List<Int> fails Problem {
-  if not @search.is_blank() {
+  if not is_blank(@search) {
     fail Problem { field: :excludes, message: "Choose it from the list, or clear this." }
   }
 

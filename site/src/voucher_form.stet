@@ -108,7 +108,7 @@ view ExclusionFields(edit draft: VoucherDraft) {
   live matches =
     @others.filter(it => text_search.contains(it.name, @draft.search)).map(it => option_for(it))
 
-  if not @others.is_empty() or not @draft.search.is_blank() {
+  if not @others.is_empty() or not @draft.search.is_empty() {
     <div class="exclusions">
       <label for="field-excludes">"Can't be used with"</label>
       <MultiSelect
