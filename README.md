@@ -65,9 +65,10 @@ are given, and stop there.
 - **Each way on offer is the best of its kind,** with ties settled as above (`ways.stet`,
   `ranking.stet`). A single order and a split are both offered whenever both are possible. The third way
   is offered just when paying more would earn more than the difference in credit.
-- **An order's total is exact** (`plans.stet`, `bill.stet`, `vouchers.stet`). Each voucher is taken off
-  the right price, and gives the most whole rupiah that its terms allow. No price goes below zero, a
-  shipping voucher never pays for goods, and the sums don't overflow.
+- **An order's total is exact** (`plans.stet`, `bill.stet`, `vouchers.stet`). It's the goods and the
+  shipping, less the vouchers. Each voucher is taken off the right price, and gives the most whole rupiah
+  that its terms allow. No price goes below zero, a shipping voucher never pays for goods, and the sums
+  don't overflow.
 - **Store credit is never money.** An order costs the same with or without its cashback voucher, and
   the saving is the full price less what's paid.
 - **A way's receipts are its plan** (`receipt.stet`, `ways.stet`). There's one for each order that has
@@ -89,7 +90,7 @@ are given, and stop there.
 - **An edit loses nothing but the entry that it was made on** (`basket.stet`), and that only if it's
   still as it was seen. The other shops, items and vouchers are kept, except that a shop takes its items
   and vouchers with it, and a voucher the exclusions that name it. An edit that's refused changes
-  nothing.
+  nothing. After one that's accepted, a saved entry is there as it was given, and a removed one is gone.
 
 ## What's only tested
 
@@ -99,7 +100,8 @@ are given, and stop there.
   prices one by one at tiny amounts, and with chosen prices at a real sale's amounts.
 - The rest of a tip: what it costs with shipping, and that the listed item it suggests is the best
   one. Also the shipping that a split adds, and which receipt comes first.
-- Reading typed amounts and forms, that an edit makes the change that was asked for, and saving.
+- Reading typed amounts and forms, and saving. Also which edits are accepted, that a changed entry takes
+  the old one's place, and that each form and button passes on the entry that the shopper saw.
 - All that the page draws, including that credit is shown apart from the saving, and that the answer on
   show is for today's basket. Page tests read back the totals, receipts, bars and tips against answers
   worked out by hand, and try the forms, Undo, two tabs, a phone's width and the largest basket.

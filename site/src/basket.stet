@@ -114,6 +114,7 @@ pub fn Basket.piece_count(self) -> Int { @quantities().sum() }
 // again, so no edit may lose any entry but that one.
 pub fn Basket.put_shop(edit self, shop: Shop, seen: read Shop? = none) {
   claim if fails { identical(self, old self) }
+  claim fails or any saved in @shops { Shop { ..saved, id: shop.id } == shop }
   claim @items == old @items and @vouchers == old @vouchers
   claim every other in old @shops { (other.id == shop.id and seen == other) or @shops.has(other) }
 
@@ -124,6 +125,7 @@ pub fn Basket.put_shop(edit self, shop: Shop, seen: read Shop? = none) {
 
 pub fn Basket.put_item(edit self, item: Item, seen: read Item? = none) {
   claim if fails { identical(self, old self) }
+  claim fails or any saved in @items { Item { ..saved, id: item.id } == item }
   claim @shops == old @shops and @vouchers == old @vouchers
   claim every other in old @items { (other.id == item.id and seen == other) or @items.has(other) }
 
@@ -134,6 +136,13 @@ pub fn Basket.put_item(edit self, item: Item, seen: read Item? = none) {
 
 pub fn Basket.put_voucher(edit self, voucher: Voucher, seen: read Voucher? = none) {
   claim if fails { identical(self, old self) }
+  claim fails or any saved in @vouchers {
+    Voucher { ..saved, id: voucher.id, excludes: voucher.excludes } == voucher
+      and every other in @vouchers {
+        other.id == saved.id or saved.excludes.has(other.id) == voucher.excludes.has(other.id)
+      }
+  }
+
   claim @shops == old @shops and @items == old @items
   claim every other in old @vouchers {
     (other.id == voucher.id and seen == other) or is_kept(other, @vouchers)
@@ -175,7 +184,7 @@ fn put<T: Copy + Owned>(
 
 // The shop's items and vouchers go with it.
 pub fn Basket.remove_shop(edit self, seen: Shop) {
-  claim if fails { identical(self, old self) }
+  claim if fails { identical(self, old self) } else { @shops.all(it => it.id != seen.id) }
   claim every other in old @shops { other == seen or @shops.has(other) }
   claim every item in old @items { item.shop == seen.id or @items.has(item) }
   claim every voucher in old @vouchers {
@@ -191,7 +200,7 @@ pub fn Basket.remove_shop(edit self, seen: Shop) {
 }
 
 pub fn Basket.remove_item(edit self, seen: Item) {
-  claim if fails { identical(self, old self) }
+  claim if fails { identical(self, old self) } else { @items.all(it => it.id != seen.id) }
   claim @shops == old @shops and @vouchers == old @vouchers
   claim every other in old @items { other == seen or @items.has(other) }
 
@@ -200,7 +209,7 @@ pub fn Basket.remove_item(edit self, seen: Item) {
 }
 
 pub fn Basket.remove_voucher(edit self, seen: Voucher) {
-  claim if fails { identical(self, old self) }
+  claim if fails { identical(self, old self) } else { @vouchers.all(it => it.id != seen.id) }
   claim @shops == old @shops and @items == old @items
   claim every other in old @vouchers { other == seen or is_kept(other, @vouchers) }
 

@@ -35,6 +35,10 @@ pub fn bill_for(parcels: Parcels, stack: [Voucher]) -> Bill {
   claim result.shipping_off == worth_of(stack, :shipping, result.shipping)
   claim result.credit == worth_of(stack, :cashback, result.after_discount())
 
+  // She pays for each parcel's goods and shipping once, less what the vouchers take off.
+  claim result.paid() + result.shop_off + result.discount_off + result.shipping_off
+    == parcels.sum(it => Int(it.goods)) + parcels.sum(it => Int(it.shipping))
+
   // No price goes below zero, and a shipping voucher never pays for goods.
   claim 0 <= result.after_discount() <= result.after_shop() <= result.goods
   claim 0 <= result.shipping_off <= result.shipping
