@@ -13,6 +13,21 @@ tried only in Chromium.
     stet prove
     stet release        # writes the site to site/dist
 
+## Open questions
+
+The brief doesn't settle these. Each says what the page does today.
+
+- **Should a tip say what it costs in store credit?** It only counts money paid now. So it can say "pay
+  Rp15.000 less" where the new voucher excludes Rp40.000 of cashback, and she only sees that afterwards.
+- **Should a top-up be more than one item?** Take two cakes at Rp95.000, and two vouchers for Rp20.000 off
+  from Rp100.000. Adding Rp5.000 to each order would save Rp10.000, but one item saves nothing, so there's
+  no tip.
+- **Should an exclusion cover both orders unless she says otherwise?** It starts as "in the same order",
+  so a plan may use the excluded voucher in the other order, as the first example does. The choice is
+  also one for all of a voucher's exclusions.
+- **Should a voucher be able to exclude items?** "Exclusions" is taken to mean other vouchers only.
+- **Should a tip list every price that pays?** It gives one range, which may leave some out (see below).
+
 ## Using it
 
 - It opens on an example. Change that, pick another from **Examples**, or **Start empty**. An example
