@@ -13,21 +13,6 @@ tried only in Chromium.
     stet prove
     stet release        # writes the site to site/dist
 
-## Open questions
-
-The brief doesn't settle these. Each says what the page does today.
-
-- **Should a tip say what it costs in store credit?** It only counts money paid now. So it can say "pay
-  Rp15.000 less" where the new voucher excludes Rp40.000 of cashback, and she only sees that afterwards.
-- **Should a top-up be more than one item?** Take two cakes at Rp95.000, and two vouchers for Rp20.000 off
-  from Rp100.000. Adding Rp5.000 to each order would save Rp10.000, but one item saves nothing, so there's
-  no tip.
-- **Should an exclusion cover both orders unless she says otherwise?** It starts as "in the same order",
-  so a plan may use the excluded voucher in the other order, as the first example does. The choice is
-  also one for all of a voucher's exclusions.
-- **Should a voucher be able to exclude items?** "Exclusions" is taken to mean other vouchers only.
-- **Should a tip list every price that pays?** It gives one range, which may leave some out (see below).
-
 ## Using it
 
 - It opens on an example. Change that, pick another from **Examples**, or **Start empty**. An example
@@ -51,18 +36,25 @@ The brief leaves a marketplace's details open, so these are the page's own choic
   own voucher. A shop voucher counts only that shop's goods. Shipping never counts. Even with no
   minimum, a voucher needs something in its order that it applies to.
 - An exclusion names other vouchers, and holds whichever of the two it's printed on. It covers one
-  order, or both if its terms say so. Vouchers can't exclude particular items.
+  order, or both if its terms say so, and that choice is one for all of a voucher's exclusions.
+  Vouchers can't exclude particular items.
+- If the way on show uses two vouchers in separate orders and either excludes the other, a note by the
+  orders names the pair, once. It says which voucher to edit if the terms forbid using both at all.
 - A shop's shipping is a fixed fee, paid on each order that has something from it.
 - The best plan pays the least now. Ties go to more store credit, then to one order, then to fewer
   vouchers. The saving is measured from one order with no vouchers.
 - A top-up is one more item, and is suggested only if it lowers the money that's paid now. A shop's tip
   names the least price that gives the lowest total.
+- A tip says if store credit falls or rises, from today's cheapest plan to the cheapest with an item at
+  the tip's price. It warns if the fall is more than the tip saves. A listed item that it suggests has
+  its own such line, under its button. Credit has no say in which tips and items are offered.
 - **A tip's range promises that every price in it lowers the total, and not that no other price does.**
   It has just the prices that pay with the tip's own split and vouchers. A cheaper or a dearer item may
   bring in other vouchers and lower the total too, but never below the tip's. Take Rp100.000 of goods
   with Rp20.000 of shipping, free shipping from Rp105.000, and Rp10.000 off from Rp118.000. The range is
   Rp5.000 to Rp19.999, though an item of Rp29.999 still saves Rp1.
-- A basket that's full still gets its tips, which say that there's no room to enter a new item.
+- A basket that's full still gets its tips, which say that there's no room to enter a new item. They
+  give no credit figure for that item, but say that credit may change if any cashback voucher is on.
 - There's room for 5 shops, 12 items and 8 vouchers, and for 1,024 ways to split the basket. That's ten
   different things, or more pieces of fewer things. At those limits an answer took about half a second
   on a desktop machine, and the top-ups about a second more.
