@@ -13,6 +13,28 @@ h2 :global(svg) { flex: none; margin-top: 0.1em }
 p { margin: 0; font-size: 0.9rem }
 button { height: auto; max-width: 100%; white-space: normal }
 
+.credit {
+  display: flex;
+  gap: 0.6rem;
+  align-items: center;
+  justify-self: start;
+  padding: 0.35rem 0.7rem;
+  border: 1px dashed var(--credit);
+  border-radius: var(--radius);
+  background: color-mix(in srgb, gold 11%, var(--sheet));
+  color: var(--credit);
+  font-size: 0.85rem;
+}
+
+.credit :global(svg) { flex: none }
+.credit small { display: block; color: var(--muted-foreground); font-size: 0.76rem }
+
+/* A frame ties a suggested item's credit to its button, as it ties an order's to its receipt. */
+.suggestion { min-width: 0 }
+.suggestion:has(.credit) { overflow: hidden; border: 1px solid var(--rule); border-radius: var(--radius); background: var(--sheet) }
+.suggestion:has(.credit) button { max-width: calc(100% - 1.4rem); margin: 0.5rem 0.7rem }
+.suggestion .credit { justify-self: stretch; border-width: 1px 0 0; border-radius: 0 }
+
 .scales { display: grid; flex: 1 1 12rem; grid-template-columns: 1fr auto; gap: 0.1rem 0.5rem; margin: 0; font-size: 0.85rem }
 dt { color: inherit }
 dd { margin: 0; font-weight: 600; text-align: end }

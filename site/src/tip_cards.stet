@@ -2,6 +2,7 @@
 import icons { Icon }
 import worker
 import ./basket { Basket }
+import ./credit_news { CreditNews }
 import ./drafts { ItemDraft }
 import ./editor
 import ./rupiah { digits, rp }
@@ -49,12 +50,9 @@ view TipCard(tip: Tip) {
         <Icon name={icons.lightbulb}/>"Add {rp(least)} at {shop.name}, and pay {rp(tip.gain)} less"
       </h2>
       <p>{explanation(tip)}</p>
+      <CreditLine news={tip.credit} added="a new item of {rp(least)}"/>
       <div class="row">
-        if tip.pick is some(pick) {
-          <button class="small primary" on.click={add(pick)}>
-            "Add 1 {pick.item.name}, and pay {rp(pick.paid)}"
-          </button>
-        }
+        if tip.pick is some(pick) { <Suggestion pick={pick}/> }
         if tip.has_room {
           <button
             class="small"
@@ -73,6 +71,37 @@ view TipCard(tip: Tip) {
     </div>
     <Scales tip={tip}/>
   </div>
+}
+
+// A listed item has a price of its own, and so its own line on credit.
+view Suggestion(pick: Pick) {
+  <div class="suggestion" role="group" aria-label="Suggested item">
+    <button class="small primary" on.click={add(pick)}>
+      "Add 1 {pick.item.name}, and pay {rp(pick.paid)}"
+    </button>
+    <CreditLine news={pick.credit} added="1 {pick.item.name}"/>
+  </div>
+}
+
+view CreditLine(news: CreditNews, added: Str) {
+  sentence = credit_sentence(news) else return
+
+  <div class="credit">
+    <Icon name={icons.coins}/>
+    <span><small>"If you add {added}:"</small><b>{sentence}</b></span>
+  </div>
+}
+
+fn credit_sentence(news: CreditNews) -> Text? {
+  match news {
+    :same => none
+    :rises(from, to) => "Store credit for later rises from {rp(from)} to {rp(to)}."
+    :falls(from, to, is_more_than_saved) => {
+      warning = if is_more_than_saved { " That's more than you save now." } else { "" }
+      "Store credit for later falls from {rp(from)} to {rp(to)}.{warning}"
+    }
+    :may_change => "Your store credit for later may change."
+  }
 }
 
 // Weighs what the top-up costs against what it unlocks.

@@ -1,11 +1,13 @@
 // Turns the top-ups into advice: what each one costs, what it unlocks, and what she might add.
 import ./basket { Basket, Item, Quantity, Shop, new_id }
+import ./credit_news { CreditNews }
 import ./vouchers { Voucher }
 import ./search { cheapest }
 import ./top_up { TopUp, are_top_ups_of, top_ups }
 
-// An item that she has listed, the same with one more piece, and the total with that.
-pub data Pick { listed: Item, item: Item, paid: Int }
+// An item that she has listed, the same with one more piece, and the total and the credit with
+// that.
+pub data Pick { listed: Item, item: Item, paid: Int, credit: CreditNews }
 
 pub data Tip {
   shop: Shop,
@@ -14,6 +16,8 @@ pub data Tip {
   costs: Int,
   // How much lower the total is.
   gain: Int,
+  // What an item at the least price does to her store credit.
+  credit: CreditNews,
   // The vouchers that then lower the total, and that today's plan doesn't use.
   unlocks: List<Voucher>,
   pick: Pick?,
@@ -27,9 +31,9 @@ pub fn tips_for(basket: Basket) -> List<Tip> {
   claim every tip in result { tip.names_what_comes_in(basket, cheapest(basket).vouchers()) }
 
   plan = cheapest(basket)
-  (paid_now, in_use) = (plan.paid(basket), plan.vouchers())
+  (paid_now, credit_now, in_use) = (plan.paid(basket), plan.credit(basket), plan.vouchers())
   found = top_ups(basket, paid_now)
-  tips = found.map(it => tip_for(it, basket, paid_now, in_use))
+  tips = found.map(it => tip_for(it, basket, paid_now, credit_now, in_use))
   prove tips.map(it => it.top_up) == found
   tips
 }
@@ -73,46 +77,65 @@ pub spec fn Pick.is_true_of(self, basket: Basket) -> Bool {
     and @paid == cheapest(larger).paid(larger)
 }
 
-fn tip_for(top_up: TopUp, basket: Basket, paid_now: Int, in_use: [Voucher]) -> Tip {
+fn tip_for(
+  top_up: TopUp,
+  basket: Basket,
+  paid_now: Int,
+  credit_now: Int,
+  in_use: [Voucher],
+) -> Tip {
   claim result.top_up == top_up and result.is_true_of(basket, paid_now)
   claim result.names_what_comes_in(basket, in_use)
 
   shop = basket.shop(top_up.shop)
   is_buying = basket.items.any(it => it.shop == shop.id and it.quantity > 0)
+  gain = paid_now - top_up.paid
 
   // Several plans may tie on the total, and the page prefers the one with the most credit. A full
   // basket can't show any of them, so there the search's own will do.
   larger = with_item(basket, Item { id: new_id, shop: shop.id, name: "", price: top_up.least })
-  then_used = if larger is some(it) { cheapest(it).vouchers() } else { top_up.plan.vouchers() }
+  (then_used, credit) = if larger is some(it) {
+    shown = cheapest(it)
+    (shown.vouchers(), CreditNews.between(credit_now, shown.credit(it), gain))
+  } else {
+    has_cashback = basket.wallet().any(it => it.kind == :cashback)
+    (top_up.plan.vouchers(), if has_cashback { CreditNews.may_change } else { CreditNews.same })
+  }
+
   Tip {
     shop,
     top_up,
     costs: top_up.least + if is_buying { 0 } else { shop.shipping },
-    gain: paid_now - top_up.paid,
+    gain,
+    credit,
     unlocks: then_used.filter(it => it.kind != :cashback and not in_use.has(it)),
-    pick: best_pick(basket, shop.id, paid_now),
+    pick: best_pick(basket, shop.id, paid_now, credit_now),
     has_room: larger is not none,
   }
 }
 
-fn best_pick(basket: Basket, shop: Int, paid_now: Int) -> Pick? {
+fn best_pick(basket: Basket, shop: Int, paid_now: Int, credit_now: Int) -> Pick? {
   claim if result is some(pick) {
     pick.item.shop == shop and pick.paid < paid_now and pick.is_true_of(basket)
   }
 
-  picks = basket.items.filter(it => it.shop == shop).filter_map(it => one_more(basket, it))
+  listed = basket.items.filter(it => it.shop == shop)
+  picks = listed.filter_map(it => one_more(basket, it, paid_now, credit_now))
   picks.filter(it => it.paid < paid_now).min_by(it => it.paid)
 }
 
 // There's no pick if the basket has no room for it.
-fn one_more(basket: Basket, item: Item) -> Pick? {
+fn one_more(basket: Basket, item: Item, paid_now: Int, credit_now: Int) -> Pick? {
   claim if result is some(pick) and basket.items.has(item) {
     pick.item.shop == item.shop and pick.is_true_of(basket)
   }
 
   more = Item { ..item, quantity: try Quantity.of(item.quantity + 1) }
   larger = try with_item(basket, more, seen: item)
-  Pick { listed: item, item: more, paid: cheapest(larger).paid(larger) }
+  shown = cheapest(larger)
+  paid = shown.paid(larger)
+  credit = CreditNews.between(credit_now, shown.credit(larger), paid_now - paid)
+  Pick { listed: item, item: more, paid, credit }
 }
 
 pub fn with_item(basket: Basket, item: Item, seen: Item? = none) -> Basket? {
