@@ -31,9 +31,10 @@
 .credit { color: var(--credit) }
 
 .orders { display: grid; grid-template-columns: minmax(0, 1fr); gap: 0.9rem; margin: 0; padding: 0 }
-.trade, .second-shipping { max-width: none; margin: 0; font-size: 0.9rem }
+.trade, .second-shipping, .kept-apart { max-width: none; margin: 0; font-size: 0.9rem }
 .trade { color: var(--credit) }
 .second-shipping { color: var(--muted-foreground) }
+.kept-apart { padding-inline-start: 0.7rem; border-inline-start: 3px solid var(--primary-text); overflow-wrap: anywhere }
 
 @media (width < 36rem) {
   .ways :global([role="tab"]) { flex-flow: column nowrap; justify-content: start; padding: 0.5rem 0.6rem }

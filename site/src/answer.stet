@@ -1,5 +1,6 @@
 // The right-hand side of the page: the verdict, the ways to compare, and the orders to place.
 import widgets/tabs
+import ./kept_apart { Exclusion, kept_apart }
 import ./leftover_list { LeftoverList }
 import ./order_card { OrderCard }
 import ./rupiah { rp }
@@ -42,6 +43,9 @@ view Comparison() {
         "Splitting adds {rp(way.extra_shipping())} of shipping. The totals and the saving allow for that."
       </p>
     }
+    for i, exclusion in kept_apart(way.plan) key i {
+      <p class="kept-apart">{caution(exclusion)}</p>
+    }
     for i, receipt in way.receipts key i {
       <OrderCard
         title={if way.plan.is_split() { "Order {i + 1}" } else { "Your order" }}
@@ -80,4 +84,10 @@ fn trade(way: Way, best: Way) -> Text {
   (dearer, richer) = (way.paid - best.paid, way.credit - best.credit)
   "You'd pay {rp(dearer)} more now, for {rp(richer)} more store credit. "
     + "That's only worth it if you're sure to spend the credit."
+}
+
+fn caution(exclusion: Exclusion) -> Text {
+  name = exclusion.voucher.name
+  "{name} and {exclusion.excluded.name} can't share an order. If the terms forbid using both at all, "
+    + "edit the voucher {name} and choose “even in separate orders”."
 }
