@@ -14,6 +14,10 @@ pub view Assumptions() {
         "Each piece can go in either order, and a shop's shipping is paid on each order that it's in."
       </li>
       <li>
+        <b>"A top-up is one item. "</b>
+        "A tip never adds two or more, even where that would lower the total."
+      </li>
+      <li>
         <b>"Whole rupiah. "</b>
         "Percentages are rounded down, and shipping never counts toward a minimum spend."
       </li>

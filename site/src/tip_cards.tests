@@ -1,6 +1,6 @@
 import test_tabs { css, open_tab, wait }
 import ./basket { Item, Quantity, Shop }
-import ./helpers { open_example, open_with, paid }
+import ./helpers { diskon, open_example, open_with, paid, toko }
 import ./rupiah { Price, Rupiah, rp }
 import ./vouchers { Voucher }
 
@@ -69,6 +69,15 @@ test "of the items that she might add, the one with the lowest total is suggeste
 
   // An item that's only listed doesn't mean that the shop's shipping is being paid already.
   expect tab.texts(css("details .scales .amount")) == ["Rp9.000", "Rp20.000", "Rp84.000"]
+}
+
+test "a top-up is one item, and the page says so" {
+  // Another 5.000 in each of two orders would save 10.000.
+  cakes = Item { ..helpers.cake, quantity: 2 }
+  tab = open_with(Basket([toko], [cakes], [diskon, Voucher { ..diskon, id: 2 }]))
+  wait(1s)
+  expect paid(tab) == "Rp170.000" and tab.count(css(".tip")) == 0
+  expect tab.has_text(css("footer"), "A top-up is one item.")
 }
 
 test "a full basket still gets its tip, and says at once that the item can't be entered" {
