@@ -1,7 +1,8 @@
 import json
 import test_tabs { BrowserTab, css, open_tab }
-import ./helpers { open_example, open_with, paid }
+import ./helpers { cake, diskon, open_example, open_with, paid, toko }
 import ./model { random_basket }
+import ./vouchers { Voucher }
 
 with test_tabs
 
@@ -55,6 +56,27 @@ test "a look at an example doesn't lose her own basket unless she agrees" {
   tab.click("Payday skincare")
   tab.reload()
   expect paid(tab) == "Rp283.075"
+}
+
+test "Start empty doesn't lose her own basket unless she agrees" {
+  koin = Voucher { id: 2, name: "Koin", kind: :cashback, reward: :flat(40_000), minimum: 50_000 }
+  own = Basket([toko], [cake], [Voucher { ..diskon, excludes: [2], reach: :both_orders }, koin])
+  tab = open_with(own)
+  tab.click("Start empty")
+  tab.reload()
+  expect paid(tab) == "Rp95.000"
+
+  tab.click("Start empty")
+  tab.click("Keep mine")
+  expect tab.is_disabled(undo_button) and tab.count(css(".toast")) == 0
+  tab.reload()
+  expect stored(tab) == own
+
+  tab.click("Start empty")
+  tab.click("Replace")
+  expect stored(tab) == Basket.empty()
+  tab.click(undo_button)
+  expect stored(tab) == own
 }
 
 test "an example replaces anything that she has entered only once she agrees" {
