@@ -13,6 +13,11 @@ import ./rupiah { rp }
 import ./session
 import ./voucher_panel { VoucherPanel }
 
+// No control, today's or a later one, starts afresh over her own basket unless she has agreed.
+claim before session.start_from(_, _) {
+  session.is_her_own returned false or dialog.confirm returned true
+}
+
 view Page() {
   <div class="page">
     <header>

@@ -7,8 +7,14 @@ import ./vouchers { Voucher }
 // A cake that's Rp5.000 short of a discount, so there's a tip to add that and pay Rp15.000 less.
 pub const toko = Shop { id: 1, name: "Toko", shipping: 0 }
 pub const cake = Item { id: 1, shop: 1, name: "Cake", price: 95_000 }
-pub const diskon =
-  Voucher { id: 1, name: "Diskon", kind: :discount, reward: :flat(20_000), minimum: 100_000 }
+
+pub const diskon = Voucher {
+  id: 1,
+  name: "Diskon",
+  kind: :discount,
+  reward: :flat(20_000),
+  minimum: 100_000,
+}
 
 pub fn open_with(basket: Basket) -> BrowserTab {
   tab = open_tab("/")

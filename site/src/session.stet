@@ -55,8 +55,7 @@ pub fn start_empty() {
 pub action open_example(example: Example) {
   skip if running
 
-  is_her_own = @basket != Basket.empty() and Example.all.all(it => it.basket() != @basket)
-  if is_her_own {
+  if is_her_own() {
     agrees = await dialog.confirm(
       "Replace your basket and vouchers?",
       detail: "“{example.title}” will take their place.",
@@ -68,6 +67,10 @@ pub action open_example(example: Example) {
   }
 
   start_from(example.basket(), "Opened “{example.title}”.")
+}
+
+fn is_her_own() -> Bool {
+  @basket != Basket.empty() and Example.all.all(it => it.basket() != @basket)
 }
 
 fn start_from(fresh: Basket, notice: Str) {

@@ -79,14 +79,30 @@ test "Start empty doesn't lose her own basket unless she agrees" {
   expect stored(tab) == own
 }
 
+// Some of these have only shops, or only vouchers.
+fn own_basket(seed: Int) -> Basket {
+  drawn = random_basket(u32(seed), max_items: 2, max_vouchers: 2)
+  [drawn, Basket(drawn.shops, [], []), Basket([], [], Example.payday.basket().vouchers[1..])][seed
+    % 3]
+}
+
+// The buttons are found on the page, so one that's added later is tried too.
+test "no one press at the top of the page changes what she has entered" {
+  own = own_basket(each(0..9))
+  tab = open_with(own)
+  buttons = ".actions button:enabled"
+  labels = tab.texts(css(buttons))
+  expect labels.has("Start empty")
+  for label in labels {
+    tab.click(css(buttons, text: label))
+    tab.reload()
+    expect stored(tab) == own
+  }
+}
+
 test "an example replaces anything that she has entered only once she agrees" {
   seed = each(0..9)
-  drawn = random_basket(u32(seed), max_items: 2, max_vouchers: 2)
-  own = [
-    drawn,
-    Basket(drawn.shops, [], []),
-    Basket([], [], Example.payday.basket().vouchers[1..]),
-  ][seed % 3]
+  own = own_basket(seed)
   example = Example.all[seed / 3 % Example.all.size]
   tab = open_with(own)
   for (answer, kept) in [("Keep mine", own), ("Replace", example.basket())] {
