@@ -15,8 +15,8 @@ tried only in Chromium.
 
 ## Using it
 
-- It opens on an example. Change that, pick another from **Examples**, or **Start empty**. An example
-  asks before it replaces anything that you've entered.
+- It opens on an example. Change that, pick another from **Examples**, or **Start empty**. Both ask
+  before they replace anything that you've entered.
 - Add a shop with its shipping fee, then its items, then your vouchers. Click a name to edit or remove
   it. An amount can be typed as `150000`, `150.000`, `150rb` or `1,5jt`.
 - Set an item's quantity to 0 if you'd only buy it as a top-up. Switch off a voucher that has run out.

@@ -48,17 +48,21 @@ pub fn discard(notice: Str, make: pure fn(edit Basket) fails Refusal) fails Refu
 }
 
 pub fn start_empty() {
-  start_from(Basket.empty(), "Cleared the basket and the vouchers.")
+  ask_to_start_from(Basket.empty(), "An empty basket", "Cleared the basket and the vouchers.")
 }
 
-// Undo doesn't outlast a reload, so she's asked before an example takes the place of her own work.
-pub action open_example(example: Example) {
+pub fn open_example(example: Example) {
+  ask_to_start_from(example.basket(), "“{example.title}”", "Opened “{example.title}”.")
+}
+
+// Undo doesn't outlast a reload, so she's asked before anything takes the place of her own work.
+action ask_to_start_from(fresh: Basket, name: Text, notice: Text) {
   skip if running
 
   if is_her_own() {
     agrees = await dialog.confirm(
       "Replace your basket and vouchers?",
-      detail: "“{example.title}” will take their place.",
+      detail: "{name} will take their place.",
       accept: "Replace",
       decline: "Keep mine",
       is_destructive: true,
@@ -66,7 +70,7 @@ pub action open_example(example: Example) {
     if not agrees { return }
   }
 
-  start_from(example.basket(), "Opened “{example.title}”.")
+  start_from(fresh, notice)
 }
 
 fn is_her_own() -> Bool {

@@ -1,6 +1,6 @@
 import json
 import test_tabs { BrowserTab, css, open_tab }
-import ./helpers { cake, diskon, open_example, open_with, paid, toko }
+import ./helpers { cake, diskon, open_with, paid, toko }
 import ./model { random_basket }
 import ./vouchers { Voucher }
 
@@ -9,7 +9,7 @@ with test_tabs
 const undo_button = "Undo the last change"
 
 test "the basket is still there after a reload" {
-  tab = open_example("Payday skincare")
+  tab = helpers.open_example("Payday skincare")
   tab.reload()
   expect paid(tab) == "Rp94.000"
 }
@@ -19,6 +19,7 @@ test "changes are undone one at a time" {
   expect tab.is_disabled(undo_button)
   tab.click("One more Keripik tempe")
   tab.click("Start empty")
+  tab.click("Replace")
   expect tab.is_visible("Nothing to pay yet") and tab.is_disabled("Start empty")
   tab.click(css(".toast button", text: "Undo"))
   expect paid(tab) == "Rp283.075"
@@ -27,7 +28,7 @@ test "changes are undone one at a time" {
 }
 
 test "a toast's Undo goes once there's a later change" {
-  tab = open_example("Payday skincare")
+  tab = helpers.open_example("Payday skincare")
   expect tab.has_text(css(".toast"), "Opened “Payday skincare”.")
   tab.click("One more Sunscreen")
   expect tab.count(css(".toast")) == 0
@@ -120,6 +121,12 @@ test "an example opens at once over another, or over nothing" {
   tab.click("Examples")
   tab.click("Payday skincare")
   expect stored(tab) == Example.payday.basket()
+}
+
+test "Start empty doesn't ask over an unchanged example" {
+  tab = open_with(Example.all[each(0..Example.all.size)].basket())
+  tab.click("Start empty")
+  expect stored(tab) == Basket.empty()
 }
 
 fn stored(tab: BrowserTab) -> Basket? { json.try_decode<Basket>(try tab.stored(:local, "basket")) }
