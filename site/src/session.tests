@@ -43,11 +43,30 @@ test "two tabs share the basket, and neither can undo the other's work" {
   expect first.is_disabled(undo_button) and not second.is_disabled(undo_button)
 }
 
-test "saved text that can't be read gives way to the example" {
+const unreadable = "Your saved basket couldn't be read, so this is an example."
+
+fn open_with_text(text: Str) -> BrowserTab {
   tab = open_tab("/")
-  tab.store(:local, "basket", `{"shops": 3}`)
+  tab.store(:local, "basket", text)
   tab.reload()
-  expect paid(tab) == "Rp295.000"
+  tab
+}
+
+test "saved text that can't be read gives way to the example" {
+  expect paid(open_with_text(`{"shops": 3}`)) == "Rp295.000"
+}
+
+test "she's told that her basket couldn't be read, until she changes the example" {
+  tab = open_with_text(`{broken`)
+  expect paid(tab) == "Rp295.000" and tab.is_visible(unreadable)
+  tab.reload()
+  expect paid(tab) == "Rp295.000" and tab.is_visible(unreadable)
+
+  tab.click("One more Keripik tempe")
+  expect not tab.is_visible(unreadable)
+  tab.reload()
+  expect paid(tab) == "Rp283.075" and not tab.is_visible(unreadable)
+  expect tab.stored(:local, "basket.unread") == `{broken`
 }
 
 test "a look at an example doesn't lose her own basket unless she agrees" {
