@@ -69,6 +69,63 @@ test "she's told that her basket couldn't be read, until she changes the example
   expect tab.stored(:local, "basket.unread") == `{broken`
 }
 
+test "there's a notice just when something was saved and the page isn't showing it" {
+  own = own_basket(0)
+  whole = json.encode(own)
+  text = each(
+    whole,
+    json.encode(Example.harbolnas.basket()),
+    json.encode(Basket.empty()),
+    "",
+    "null",
+    whole.first_bytes(whole.size / 2),
+    whole.first_bytes(whole.size - 1),
+    whole.replace(`"items"`, `"things"`),
+    whole.replace(`"price":`, `"price":-`),
+    whole.replace(`"id":1`, `"id":0`),
+  )
+  tab = open_tab("/")
+  expect not tab.is_visible(unreadable)
+
+  // It may be damaged while the page is open, or between visits.
+  is_damaged = json.try_decode<Basket>(text) is none
+  tab.store(:local, "basket", text)
+  expect tab.is_visible(unreadable) == is_damaged
+  tab.reload()
+  expect tab.is_visible(unreadable) == is_damaged and tab.stored(:local, "basket") == text
+}
+
+test "the notice outlasts whatever changes nothing" {
+  tab = open_with_text(`{broken`)
+  tab.click(css(".title", text: "One order"))
+  tab.click("Edit Batik shirt")
+  tab.click("Save")
+  tab.click("Add item from Batik Laras")
+  tab.type("Name", "Button")
+  tab.type("Price of one", "500")
+  tab.type("Quantity", "99")
+  tab.click("Save")
+  expect tab.has_text(css("dialog"), "too many ways to split")
+  tab.click("Cancel")
+  expect tab.is_visible(unreadable) and tab.stored(:local, "basket") == `{broken`
+}
+
+test "any change or replacement ends the notice in every tab, and keeps the unread text" {
+  edits: List<List<Text>> = [
+    ["Flash Sale is available"],
+    ["Edit Gayo coffee", "Remove"],
+    ["Start empty"],
+  ]
+  routes = edits + Example.all.map(it => ["Examples", it.title])
+  route = routes[each(0..routes.size)]
+  (tab, other) = (open_with_text(`{broken`), open_tab("/"))
+  expect tab.is_visible(unreadable) and other.is_visible(unreadable)
+  for label in route { tab.click(label) }
+  expect not tab.is_visible(unreadable) and not other.is_visible(unreadable)
+  tab.reload()
+  expect not tab.is_visible(unreadable) and tab.stored(:local, "basket.unread") == `{broken`
+}
+
 test "a look at an example doesn't lose her own basket unless she agrees" {
   tab = open_tab("/")
   tab.click("One more Keripik tempe")
