@@ -24,6 +24,8 @@ tried only in Chromium.
   earn more than the difference in store credit.
 - Everything is kept in your browser. **Undo** takes back changes, until you reload or change the
   basket in another tab.
+- If the saved basket can't be read, the page says so and shows an example, until you change or replace
+  that. The unread text is then kept in the browser's storage, under `basket.unread`.
 - If an entry is changed or replaced while its form is open, the form won't save over it or remove it.
 
 ## The rules

@@ -8,6 +8,8 @@ hgroup p { margin: 0; color: var(--muted-foreground); font-size: 0.9rem }
 .example { padding-block: 0.3rem; line-height: 1.3 }
 .example small { display: block; color: var(--muted-foreground) }
 
+.alert { max-width: none; margin: 0 0 1rem }
+
 .answer { display: grid; grid-template-columns: minmax(0, 1fr); gap: 0.9rem; align-content: start; scroll-margin-top: 0.75rem }
 
 main { display: grid; grid-template-columns: minmax(0, 1fr); gap: 1.75rem; align-items: start }

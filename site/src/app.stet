@@ -28,6 +28,11 @@ view Page() {
       </hgroup>
       <Actions/>
     </header>
+    if session.is_unreadable {
+      <p class="alert warning" role="alert">
+        "Your saved basket couldn't be read, so this is an example."
+      </p>
+    }
     <main>
       <div class="inputs"><BasketPanel/><VoucherPanel/><TotalBar/></div>
       <div class="answer" id="answer"><Answer/></div>

@@ -9,13 +9,20 @@ import ./ranking { Goal }
 import ./ways { Ways }
 import ./wording
 
-live saved = storage.slot("basket", Example.harbolnas.basket(), on.outside_change: forget_history())
+// What's shown while there's no saved basket to show.
+const stand_in = Example.harbolnas.basket()
+
+live saved = storage.slot("basket", stand_in, on.outside_change: forget_history())
 var history = undo.History<Basket>.new()
 var goal = Goal.least_now
 
 pub live basket = @saved.value
 pub live ways = Ways.of(@basket)
 pub live can_undo = @history.can_undo()
+
+// Whether an example is standing in for saved text that can't be read. A change ends that, even if
+// there's no room to save it.
+pub live is_unreadable = @saved.is_unreadable and @basket == stand_in
 
 // The way whose orders are drawn.
 pub live shown = @ways.get(@goal)
@@ -79,6 +86,14 @@ fn is_her_own() -> Bool {
 
 fn start_from(fresh: Basket, notice: Str) {
   discard(notice, it => it = copy fresh) catch _ { panic("a whole basket was refused") }
+
+  // She may have chosen the very example that's standing in. A slot won't save the value that it's
+  // already showing, so it's given another first.
+  if @is_unreadable {
+    @saved.set(Basket.empty())
+    @saved.set(fresh)
+  }
+
   @goal = :least_now
 }
 

@@ -126,6 +126,22 @@ test "any change or replacement ends the notice in every tab, and keeps the unre
   expect not tab.is_visible(unreadable) and tab.stored(:local, "basket.unread") == `{broken`
 }
 
+test "choosing the example that's standing in saves it as it is" {
+  tab = open_with_text(`{broken`)
+  tab.click("Examples")
+  tab.click("Harbolnas 12.12")
+  expect stored(tab) == Example.harbolnas.basket() and tab.is_disabled(undo_button)
+}
+
+test "a change ends the notice even if it can't be saved" {
+  tab = open_with_text(`{broken`)
+  tab.set_storage_full(true)
+  tab.click("One more Keripik tempe")
+  expect paid(tab) == "Rp283.075" and not tab.is_visible(unreadable)
+  tab.reload()
+  expect tab.is_visible(unreadable) and tab.stored(:local, "basket") == `{broken`
+}
+
 test "a look at an example doesn't lose her own basket unless she agrees" {
   tab = open_tab("/")
   tab.click("One more Keripik tempe")
