@@ -35,3 +35,15 @@ test "a no-break space counts as a space" {
     expect read(typed) == 150_000
   }
 }
+
+test "an amount can end as an invoice prints it" {
+  for typed in ["Rp 150.000,-", "150000,-", "150.000,00", "150000,00", "150,000"] {
+    expect read(typed) == 150_000
+  }
+
+  expect read("500,-") == 500
+  expect read("1.000,00") == 1000
+  for typed in ["150,00", "150.000,50", "150.000,0", "150,000,00", "150rb,-", ",-"] {
+    expect read(typed) is none
+  }
+}
