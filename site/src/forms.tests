@@ -190,3 +190,23 @@ test "whatever is typed in a field is either saved or pointed out" {
     tab.click(opener)
   }
 }
+
+test "every field for money takes an amount as an invoice prints it" {
+  (opener, label) = each(
+    ("Edit Dapur Nusa", "Shipping"),
+    ("Edit Gayo coffee", "Price of one"),
+    ("Edit Flash Sale", "Up to"),
+    ("Edit Flash Sale", "Minimum spend"),
+    ("Edit Gratis Ongkir", "Amount"),
+  )
+  tab = open_tab("/")
+  for (typed, saved) in [("Rp 17.000,-", "17.000"), ("18000,00", "18.000")] {
+    tab.click(opener)
+    tab.type(label, typed)
+    tab.click("Save")
+    expect not tab.is_visible(role(:dialog))
+    tab.click(opener)
+    expect tab.value(label) == saved
+    tab.click("Cancel")
+  }
+}

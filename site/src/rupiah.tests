@@ -47,3 +47,32 @@ test "an amount can end as an invoice prints it" {
     expect read(typed) is none
   }
 }
+
+test "each way to write an amount gives just that amount, or is refused" (drawn: Rupiah) {
+  for amount in [Int(drawn), 0, 999, 1000, max_rupiah] {
+    for prefix in ["", "Rp", "Rp. "] {
+      for number in ["{amount}", digits(amount), amount.with_commas()] {
+        (typed, has_no_comma) = ("{prefix}{number}", not number.has(','))
+        expect read(typed) == amount
+        expect read("{typed},-") == if has_no_comma { some(amount) } else { none }
+        expect read("{typed},00")
+          == if has_no_comma and amount >= 1000 { some(amount) } else { none }
+        for ending in [
+          ",", ",0", ",01", ",50", ",--", ".-", ".00", "-", " ,-", ",00,-", ",-,00", "rb,-",
+          "jt,00", ",-rb",
+        ] {
+          expect read("{typed}{ending}") is none
+        }
+      }
+    }
+  }
+}
+
+test "an invoice's ending doesn't stretch the limits, or change what shorthand means" {
+  for typed in ["1.000.000.000,-", "1000000000,00", "0150,00", "0.999,00", "15.00,-", "Rp,00"] {
+    expect read(typed) is none
+  }
+
+  expect read("1,00jt") == 1_000_000
+  expect read("1000,00rb") == 1_000_000
+}
