@@ -18,7 +18,8 @@ tried only in Chromium.
 - It opens on an example. Change that, pick another from **Examples**, or **Start empty**. Both ask
   before they replace anything that you've entered.
 - Add a shop with its shipping fee, then its items, then your vouchers. Click a name to edit or remove
-  it. An amount can be typed as `150000`, `150.000`, `150rb` or `1,5jt`.
+  it. An amount can be typed as `150000`, `150.000`, `150rb` or `1,5jt`. The first two may end in
+  `,-`, or from 1.000 up in `,00`. `150,00` is refused, since it may be a slip for `150,000`.
 - Set an item's quantity to 0 if you'd only buy it as a top-up. Switch off a voucher that has run out.
 - The tabs compare the best single order with the best split. A third appears if paying more now would
   earn more than the difference in store credit.

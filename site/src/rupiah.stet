@@ -20,13 +20,20 @@ pub fn rp(amount: Int) -> Text { "Rp{digits(amount)}" }
 // The shorthand that's printed on vouchers, and how many zeros each one stands for.
 const shorthands: List<(Text, Int)> = [("ribu", 3), ("rb", 3), ("k", 3), ("juta", 6), ("jt", 6)]
 
-// Reads an amount such as "Rp150.000", "150000", "150rb" or "1,5jt". Anything that isn't plainly a
-// whole number of rupiah, such as "12.5", gives none.
+// Reads an amount such as "Rp150.000", "150000", "150.000,-", "150rb" or "1,5jt". Anything that
+// isn't plainly a whole number of rupiah, such as "12.5", gives none.
 pub fn read(typed: Str) -> Rupiah? {
   lower = unicode.trim(typed).lower_ascii()
   text = unicode.trim(lower.strip_prefix("rp.") else lower.strip_prefix("rp") else lower)
   for (suffix, zeros) in shorthands {
     if text.strip_suffix(suffix) is some(number) { return read_scaled(unicode.trim(number), zeros) }
+  }
+
+  if text.strip_suffix(",-") is some(number) { return read_grouped(number, '.') }
+  if text.strip_suffix(",00") is some(number) {
+    // "150,00" may be a slip for "150,000".
+    amount = try read_grouped(number, '.')
+    return if amount >= 1000 { amount } else { none }
   }
 
   read_grouped(text, '.') else read_grouped(text, ',')
