@@ -90,6 +90,11 @@ are given, and stop there.
   Every price in its range lowers the total. A listed item that it suggests gives the total on its
   button, which is below today's too. The vouchers that it names are just those that the cheapest plan
   newly uses once an item at its price is added, apart from cashback.
+- **What a tip says of credit comes true** (`credit_news.stet`, `tips.stet`, `tip_promises.stet`). Its
+  figures are the credit of today's cheapest plan, and of the cheapest with any item of its shop and
+  price, or with its suggested item. It's silent just when they're equal, and warns just when the fall
+  is more than that item saves. With no room for a new item it gives no figure for one, and says that
+  credit may change just when a cashback voucher is on.
 - **No top-up is missed.** If one new item at any price would lower the total, its shop has a tip that
   does at least as well. A full basket has no room for that item, so there this and the tip's figures
   are proved of the same sums, with the item put straight in its parcel (`one_more.stet`).
@@ -107,7 +112,8 @@ are given, and stop there.
 - That the searches end without a panic, on random baskets and on the largest one.
 - That the claims mean what the rules say. The search and the reasons are compared on random baskets
   with a slow model that shares no logic with them (`model.tests`). The top-ups are compared with trying
-  prices one by one at tiny amounts, and with chosen prices at a real sale's amounts.
+  prices one by one at tiny amounts, and with chosen prices at a real sale's amounts. A tip's credit is
+  compared with the slow model too.
 - The rest of a tip: what it costs with shipping, and that the listed item it suggests is the best
   one. Also the shipping that a split adds, and which receipt comes first.
 - Reading typed amounts and forms, and saving. Also which edits are accepted, that a changed entry takes

@@ -36,6 +36,12 @@ pub fn least_paid(basket: Basket) -> Int {
   outcomes(basket).map(it => it.paid).min() else panic("no way to pay")
 }
 
+// What the cheapest way pays and earns. A tie goes to more credit.
+pub fn paid_and_earned(basket: Basket) -> (Int, Int) {
+  best = outcomes(basket).min_by(it => (it.paid, -it.credit)) else panic("no way to pay")
+  (best.paid, best.credit)
+}
+
 // Whether an order of these pieces can take these vouchers, while the other order has its own.
 pub fn can_use(basket: Basket, pieces: [Item], here: [Voucher], elsewhere: [Voucher]) -> Bool {
   not breaks_exclusions(here, elsewhere)

@@ -75,6 +75,30 @@ pub proof fn extra_is_an_item(
     == (plan.second.counts == remainder(plan.first.counts, basket.quantities()))
 }
 
+// Only the new item's shop and price matter to a plan.
+pub proof fn name_changes_nothing(
+  plan: Plan,
+  basket: Basket,
+  larger: Basket,
+  renamed: Basket,
+  position: Size,
+  price: Price,
+) {
+  require position < basket.shops.size
+    and has_one_more(larger, basket, basket.shops[position].id, price)
+    and has_one_more(renamed, basket, basket.shops[position].id, price)
+  require plan.is_allowed(larger)
+  claim plan.is_allowed(renamed)
+  claim plan.paid(renamed) == plan.paid(larger) and plan.credit(renamed) == plan.credit(larger)
+
+  (first, second, size) = (plan.first.counts, plan.second.counts, basket.items.size)
+  prove renamed.quantities() == larger.quantities() and renamed.wallet() == larger.wallet()
+  parcels_of_larger(first[..size], first, basket, larger, position, price)
+  parcels_of_larger(first[..size], first, basket, renamed, position, price)
+  parcels_of_larger(second[..size], second, basket, larger, position, price)
+  parcels_of_larger(second[..size], second, basket, renamed, position, price)
+}
+
 proof fn parcels_of_larger(
   counts: [Int],
   more: [Int],

@@ -96,6 +96,25 @@ pub proof fn the_promised_total_is_the_new_total(
   prove tips.all_distinct(it => it.top_up.shop)
 }
 
+// What a tip says of credit is exact too, whatever she calls the item.
+pub proof fn the_promised_credit_is_the_new_credit(
+  tips: [Tip],
+  tip: Tip,
+  basket: Basket,
+  paid_now: Int,
+  credit_now: Int,
+  larger: Basket,
+  best: Plan,
+) {
+  require is_best(best, larger, :least_now)
+  require are_tips_for(tips, basket, paid_now) and tips.has(tip)
+  require tip.tells_of_credit(basket, paid_now, credit_now) and tip.has_room
+  require has_one_more(larger, basket, tip.shop.id, tip.top_up.least)
+  claim tip.credit.is_true_of(credit_now, best.credit(larger), paid_now - best.paid(larger))
+
+  the_promised_total_is_the_new_total(tips, tip, basket, paid_now, larger, best)
+}
+
 spec fn shrunk(plan: Plan, size: Size) -> Plan {
   require size <= plan.first.counts.size and size <= plan.second.counts.size
 

@@ -1,6 +1,6 @@
 // Turns the top-ups into advice: what each one costs, what it unlocks, and what she might add.
 import ./basket { Basket, Item, Quantity, Shop, new_id }
-import ./credit_news { CreditNews }
+import ./credit_news { CreditNews, one_item_stands_for_all }
 import ./vouchers { Voucher }
 import ./search { cheapest }
 import ./top_up { TopUp, are_top_ups_of, top_ups }
@@ -29,6 +29,9 @@ pub data Tip {
 pub fn tips_for(basket: Basket) -> List<Tip> {
   claim are_tips_for(result, basket, cheapest(basket).paid(basket))
   claim every tip in result { tip.names_what_comes_in(basket, cheapest(basket).vouchers()) }
+  claim every tip in result {
+    tip.tells_of_credit(basket, cheapest(basket).paid(basket), cheapest(basket).credit(basket))
+  }
 
   plan = cheapest(basket)
   (paid_now, credit_now, in_use) = (plan.paid(basket), plan.credit(basket), plan.vouchers())
@@ -67,6 +70,34 @@ spec fn Tip.names_what_comes_in(self, basket: Basket, in_use: [Voucher]) -> Bool
   }
 }
 
+// The tip, and any item that it suggests, each tell of the plan that the page shows once that's
+// added. With no room for a new item there's no such plan, so the tip gives no figure.
+pub spec fn Tip.tells_of_credit(self, basket: Basket, paid_now: Int, credit_now: Int) -> Bool {
+  opaque
+  item = Item { id: new_id, shop: @shop.id, name: "", price: @top_up.least }
+  if @has_room != (with_item(basket, item) is not none) { return false }
+  is_told = if @has_room {
+    @credit.is_true_of_new_item(basket, @shop.id, @top_up.least, credit_now, @gain)
+  } else if basket.vouchers.any(it => it.is_on and it.kind == :cashback) {
+    @credit == :may_change
+  } else {
+    @credit == :same
+  }
+
+  is_told
+    and if @pick is some(pick) { pick.tells_of_credit(basket, paid_now, credit_now) } else { true }
+}
+
+pub spec fn Pick.tells_of_credit(self, basket: Basket, paid_now: Int, credit_now: Int) -> Bool {
+  opaque
+  with_item(basket, @item, seen: @listed) is some(larger)
+    and @credit.is_true_of(
+      credit_now,
+      cheapest(larger).credit(larger),
+      paid_now - cheapest(larger).paid(larger),
+    )
+}
+
 // It's one more of a listed item, and putting it in the basket gives the total that's promised.
 pub spec fn Pick.is_true_of(self, basket: Basket) -> Bool {
   opaque
@@ -86,6 +117,7 @@ fn tip_for(
 ) -> Tip {
   claim result.top_up == top_up and result.is_true_of(basket, paid_now)
   claim result.names_what_comes_in(basket, in_use)
+  claim result.tells_of_credit(basket, paid_now, credit_now)
 
   shop = basket.shop(top_up.shop)
   is_buying = basket.items.any(it => it.shop == shop.id and it.quantity > 0)
@@ -96,7 +128,9 @@ fn tip_for(
   larger = with_item(basket, Item { id: new_id, shop: shop.id, name: "", price: top_up.least })
   (then_used, credit) = if larger is some(it) {
     shown = cheapest(it)
-    (shown.vouchers(), CreditNews.between(credit_now, shown.credit(it), gain))
+    news = CreditNews.between(credit_now, shown.credit(it), gain)
+    proof one_item_stands_for_all(news, basket, shop, top_up.least, credit_now, gain, it, shown)
+    (shown.vouchers(), news)
   } else {
     has_cashback = basket.wallet().any(it => it.kind == :cashback)
     (top_up.plan.vouchers(), if has_cashback { CreditNews.may_change } else { CreditNews.same })
@@ -119,6 +153,8 @@ fn best_pick(basket: Basket, shop: Int, paid_now: Int, credit_now: Int) -> Pick?
     pick.item.shop == shop and pick.paid < paid_now and pick.is_true_of(basket)
   }
 
+  claim if result is some(pick) { pick.tells_of_credit(basket, paid_now, credit_now) }
+
   listed = basket.items.filter(it => it.shop == shop)
   picks = listed.filter_map(it => one_more(basket, it, paid_now, credit_now))
   picks.filter(it => it.paid < paid_now).min_by(it => it.paid)
@@ -129,6 +165,8 @@ fn one_more(basket: Basket, item: Item, paid_now: Int, credit_now: Int) -> Pick?
   claim if result is some(pick) and basket.items.has(item) {
     pick.item.shop == item.shop and pick.is_true_of(basket)
   }
+
+  claim if result is some(pick) { pick.tells_of_credit(basket, paid_now, credit_now) }
 
   more = Item { ..item, quantity: try Quantity.of(item.quantity + 1) }
   larger = try with_item(basket, more, seen: item)

@@ -1,6 +1,6 @@
 import random
 import ./basket { new_id }
-import ./model { random_basket }
+import ./model { paid_and_earned, random_basket }
 import ./plans { full_price }
 import ./rupiah { Price }
 
@@ -92,5 +92,36 @@ test "if one more of a listed item lowers the total, the best such item is sugge
       expect tips.first_where(it => it.shop == shop)?.pick?.paid
         == totals.filter(it => it < now).min()
     }
+  }
+}
+
+// The tiny amounts make for ties on the total, which the credit then settles.
+fn small_basket_with_a_tip_and_cashback(seed: u32) -> Basket {
+  var rng = random.new(seed)
+  for _ in 0..1000 {
+    basket = random_basket(u32(rng.below(1_000_000_000)), max_items: 2, max_vouchers: 4)
+    if basket.wallet().any(it => it.kind == :cashback) and not tips_for(basket).is_empty() {
+      return basket
+    }
+  }
+
+  panic("no basket has a tip and a cashback")
+}
+
+fn news_by_the_model(basket: Basket, larger: Basket) -> CreditNews {
+  ((paid, had), (then_paid, has)) = (paid_and_earned(basket), paid_and_earned(larger))
+  if has < had { return :falls(had, has, then_paid - has > paid - had) }
+  if has > had { :rises(had, has) } else { :same }
+}
+
+test "what a tip and its suggested item say of credit agrees with the slow model" (seed: u32) {
+  set_time_limit(120s)
+  basket = small_basket_with_a_tip_and_cashback(seed)
+  for tip in tips_for(basket) {
+    expect tip.credit
+      == news_by_the_model(basket, with_new_item(basket, tip.shop.id, tip.top_up.least))
+    pick = tip.pick else continue
+    items = basket.items.map(it => if it == pick.listed { pick.item } else { it })
+    expect pick.credit == news_by_the_model(basket, Basket(basket.shops, items, basket.vouchers))
   }
 }
