@@ -85,6 +85,9 @@ are given, and stop there.
   something in it, and they add up to the way's total and credit. Each lists just its order's items and
   vouchers, once each, with the right counts, worths and spends. Its steps come in the order that they
   apply, and lead from the full price to the amount paid.
+- **A way's notes name just the pairs that it keeps apart** (`kept_apart.stet`): two vouchers in separate
+  orders, where either excludes the other. Each pair is named once, starting with a voucher that has the
+  exclusion.
 - **A tip comes true** (`tip_promises.stet`, `tips.stet`, `top_up.stet`). Add an item at its price, and
   the cheapest allowed plan pays exactly the tip's total, which is below today's by the amount it says.
   Every price in its range lowers the total. A listed item that it suggests gives the total on its
@@ -106,6 +109,9 @@ are given, and stop there.
   still as it was seen. The other shops, items and vouchers are kept, except that a shop takes its items
   and vouchers with it, and a voucher the exclusions that name it. An edit that's refused changes
   nothing. After one that's accepted, a saved entry is there as it was given, and a removed one is gone.
+- **Start empty and the examples wait for a yes** (`app.stet`) whenever the basket is found to be her
+  own. Telling her own from an example is only tested. This claim rests on Stet's experimental model of
+  a page.
 
 ## What's only tested
 
@@ -116,11 +122,12 @@ are given, and stop there.
   compared with the slow model too.
 - The rest of a tip: what it costs with shipping, and that the listed item it suggests is the best
   one. Also the shipping that a split adds, and which receipt comes first.
-- Reading typed amounts and forms, and saving. Also which edits are accepted, that a changed entry takes
-  the old one's place, and that each form and button passes on the entry that the shopper saw.
+- Reading typed amounts and forms, saving, and the notice about a basket that can't be read. Also which
+  edits are accepted, that a changed entry takes the old one's place, and that each form and button
+  passes on the entry that the shopper saw.
 - All that the page draws, including that credit is shown apart from the saving, and that the answer on
-  show is for today's basket. Page tests read back the totals, receipts, bars and tips against answers
-  worked out by hand, and try the forms, Undo, two tabs, a phone's width and the largest basket.
+  show is for today's basket. Page tests read back the totals, receipts, bars, notes and tips against
+  answers worked out by hand, and try the forms, Undo, two tabs, a phone's width and the largest basket.
 
 A basket's limits and ids are checked at run time, on every change and when it's read from storage.
 
@@ -134,8 +141,8 @@ Everything is in site/src. These files have the rules, and no vars or views.
 | bill, plans, promises, terms | What an order costs, and which plans are allowed |
 | choices, stacks, stacking, ranking, search | The search for the best plan |
 | extras, opening, top_up, tips | The search for a top-up |
-| one_more, tip_promises | What a tip promises |
-| ways, receipt, leftovers | The answer, ready to draw |
+| one_more, credit_news, tip_promises | What a tip promises |
+| ways, receipt, leftovers, kept_apart | The answer, ready to draw |
 | drafts, voucher_draft | Reading the forms |
 
 `session` and `editor` hold the state, and the views start at `app`.
