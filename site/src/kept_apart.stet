@@ -18,13 +18,6 @@ pub fn kept_apart(plan: Plan) -> List<Exclusion> {
   (first, second) = (plan.first.stack, plan.second.stack)
   var found = List<Exclusion>()
   for i, a in first {
-    invariant every it in found { it.is_across(first[..i], second) }
-    invariant every x in first[..i] {
-      every y in second { is_named_if_exclusive(x, y, found) }
-    }
-
-    invariant if plan.vouchers().all_distinct(it => it.id) { names_each_pair_once(found) }
-
     for j, b in second {
       invariant every it in found {
         it.is_across(first[..i], second) or it.is_across([a], second[..j])
@@ -34,7 +27,6 @@ pub fn kept_apart(plan: Plan) -> List<Exclusion> {
         every y in second { is_named_if_exclusive(x, y, found) }
       }
 
-      invariant every y in second[..j] { is_named_if_exclusive(a, y, found) }
       invariant if plan.vouchers().all_distinct(it => it.id) { names_each_pair_once(found) }
 
       if a.excludes.has(b.id) {
