@@ -64,8 +64,8 @@ The brief leaves a marketplace's details open, so these are the page's own choic
 
 ## What's proved
 
-These hold for every basket, for calls that return. They're about the figures and lists that the views
-are given, and stop there.
+These hold for every basket, for calls that return. All but the last are about the figures and lists
+that the views are given, and stop there.
 
 - **Every plan that's offered keeps the terms** (`promises.stet`, `ways.stet`). It buys exactly the
   basket, and uses only vouchers that are switched on. No voucher is used twice, or with one that it
