@@ -1,7 +1,7 @@
 import test_tabs { css, open_tab, wait }
 import ./basket { Item, Shop }
-import ./helpers { open_with, paid }
-import ./rupiah { max_rupiah }
+import ./helpers { open_with, paid, toko }
+import ./rupiah { Price, max_rupiah }
 import ./vouchers { Kind, Voucher }
 
 with test_tabs
@@ -32,6 +32,25 @@ test "the largest basket is exact to the rupiah, and fits a phone" {
   expect paid(tab) == "Rp8.100.224.996"
   expect tab.texts(css(".later .amount")) == ["Rp809.999.999"]
   expect not tab.overflows_horizontally(css("html"))
+}
+
+test "all three ways fit a phone, however long their totals are" {
+  set_time_limit(120s)
+  price = Price(each(50_000, 5_000_000, 50_000_000, max_rupiah))
+  cash = Voucher { id: 1, name: "Now", kind: :discount, reward: :flat(2000) }
+  coins = Voucher {
+    id: 2,
+    name: "Later",
+    kind: :cashback,
+    reward: :percent(50, none),
+    excludes: [1],
+    reach: :both_orders,
+  }
+
+  jars = Item { id: 1, shop: 1, name: "Nastar", price, quantity: 2 }
+  tab = open_with(Basket([toko], [jars], [cash, coins]))
+  tab.resize(360, 740)
+  expect tab.count(css("[role=tab]")) == 3 and not tab.overflows_horizontally(css("html"))
 }
 
 test "a phone keeps the total in sight while the basket is edited" {
