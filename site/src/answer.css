@@ -1,4 +1,4 @@
-.ways { display: flex; gap: 0.6rem; overflow: visible; border: 0; box-shadow: none }
+.ways { display: flex; flex-wrap: wrap; gap: 0.6rem; overflow: visible; border: 0; box-shadow: none }
 
 .ways :global([role="tab"]) {
   display: flex;
