@@ -20,6 +20,8 @@ tried only in Chromium.
 - Add a shop with its shipping fee, then its items, then your vouchers. Click a name to edit or remove
   it. An amount can be typed as `150000`, `150.000`, `150rb` or `1,5jt`. The first two may end in
   `,-`, or from 1.000 up in `,00`. `150,00` is refused, since it may be a slip for `150,000`.
+- A voucher applies to **All items**, **Only these** or **All but these**. A list is picked from your
+  items, or from its own shop's for a shop voucher, and can't be saved with nothing picked.
 - Set an item's quantity to 0 if you'd only buy it as a top-up. Switch off a voucher that has run out.
 - The tabs compare the best single order with the best split. A third appears if paying more now would
   earn more than the difference in store credit.
@@ -36,11 +38,26 @@ The brief leaves a marketplace's details open, so these are the page's own choic
 - An order takes one voucher for each shop, one discount, one shipping voucher and one cashback, which
   apply in that order. A percentage is whole, and its result is rounded down to a rupiah.
 - A minimum is tested at listed prices, after shop vouchers, or after all discounts, but never after its
-  own voucher. A shop voucher counts only that shop's goods. Shipping never counts. Even with no
-  minimum, a voucher needs something in its order that it applies to.
+  own voucher. Only the items that the voucher covers count, which for a shop voucher are that shop's
+  at most. Shipping never counts. Even with no minimum, a voucher needs a covered item in its order.
+- A voucher is worked out on what's left of its covered items' price, and never comes to more. A
+  shipping voucher pays only the fees of shops that have a covered item in the order.
+- To find what's left, each shop voucher, and then the discount, is shared among the items that it
+  covers in its order, in proportion to their prices just before it came off.
+- **A share is rounded up to a rupiah, but never to more than the voucher would take off those items
+  alone.** So one that comes out whole is exact. It's rounded once for a group of items, and not piece by
+  piece:
+  - A list divides a shop voucher's items into two groups. The group with the item that was entered last
+    gets what the other leaves. Rp100 off three items at one price gives the first Rp34, or the last Rp33.
+  - After the discount, a list's items that the discount covers are one group, and its others another.
+    Neither keeps more than all the items on its side of the discount do.
+- A list follows an item through a change of name, price or quantity. An item leaves every list when
+  it's removed, and its old shop's vouchers' lists when it moves. An emptied "All but these" becomes "All
+  items", and an emptied "Only these" covers nothing. A new item is on no list.
+- On a receipt, a voucher with a list gives the spend that counted, even with no minimum. It names all
+  the order's items that it doesn't cover, including other shops' for a shop voucher.
 - An exclusion names other vouchers, and holds whichever of the two it's printed on. It covers one
   order, or both if its terms say so, and that choice is one for all of a voucher's exclusions.
-  Vouchers can't exclude particular items.
 - If the way on show uses two vouchers in separate orders and either excludes the other, a note by the
   orders names the pair, once. It says which voucher to edit if the terms forbid using both at all.
 - A shop's shipping is a fixed fee, paid on each order that has something from it.
@@ -48,6 +65,10 @@ The brief leaves a marketplace's details open, so these are the page's own choic
   vouchers. The saving is measured from one order with no vouchers.
 - A top-up is one more item, and is suggested only if it lowers the money that's paid now. A shop's tip
   names the least price that gives the lowest total.
+- A tip's new item is on no list, so "All but these" covers it and "Only these" doesn't. The tip names
+  each "All but these" voucher that's on and would cover it, since the real item has to suit that too.
+- Where no new item helps but one more of a listed item does, the shop's tip has just that item, if the
+  basket has room for it. Tips are ordered by the lowest total that each offers.
 - A tip says if store credit falls or rises, from today's cheapest plan to the cheapest with an item at
   the tip's price. It warns if the fall is more than the tip saves. A listed item that it suggests has
   its own such line, under its button. Credit has no say in which tips and items are offered.
