@@ -1,7 +1,7 @@
 // What the shopper has entered: her shops, the items from each, and her vouchers.
 import json { Json }
 import ./rupiah { Price, Rupiah }
-import ./vouchers { Voucher }
+import ./vouchers { Kind, Scope, Voucher }
 
 // Every combination is tried, so these limits keep the answer quick.
 pub const max_shops = 5
@@ -77,6 +77,19 @@ fn ids_match(shops: [Shop], items: [Item], held: [Voucher]) -> Bool {
     and are_ids(held.map(it => it.id))
     and items.all(item => shop_ids.has(item.shop))
     and held.all(voucher => if voucher.kind is :shop(id) { shop_ids.has(id) } else { true })
+    and held.all(voucher => has_sound_list(voucher, items))
+}
+
+// An id can be given out again, so a list names only items that are there. That keeps a new item
+// off every list.
+fn has_sound_list(voucher: Voucher, items: [Item]) -> Bool {
+  voucher.scope != :all_but([])
+    and voucher.scope.named().all(id => can_list(voucher.kind, id, items))
+}
+
+// Whether a voucher of this kind may have this item on its list.
+pub fn can_list(kind: Kind, id: Int, items: [Item]) -> Bool {
+  items.any(it => it.id == id and kind.reaches(it.shop))
 }
 
 fn are_ids(ids: [Int]) -> Bool {
@@ -126,12 +139,24 @@ pub fn Basket.put_shop(edit self, shop: Shop, seen: read Shop? = none) {
 pub fn Basket.put_item(edit self, item: Item, seen: read Item? = none) {
   claim if fails { identical(self, old self) }
   claim fails or any saved in @items { Item { ..saved, id: item.id } == item }
-  claim @shops == old @shops and @vouchers == old @vouchers
+  claim @shops == old @shops and follow_the_items(@vouchers, old @vouchers, @items)
   claim every other in old @items { (other.id == item.id and seen == other) or @items.has(other) }
+
+  // Only a move to another shop changes a list.
+  claim if (old @items).all(it => it.id != item.id or it.shop == item.shop) {
+    @vouchers == old @vouchers
+  }
+
+  // A new item is on no list, whatever was removed before.
+  claim every saved in @items {
+    (old @items).any(it => it.id == saved.id)
+      or @vouchers.all(it => not it.scope.named().has(saved.id))
+  }
 
   refuse_if_changed(@items.first_where(it => it.id == item.id), seen)
   items = put(@items, item.id, it => it.id, id => Item { ..item, id })
-  self = Basket(copy @shops, items, copy @vouchers)
+  held = without_stale_items(@vouchers, items)
+  self = Basket(copy @shops, items, held)
 }
 
 pub fn Basket.put_voucher(edit self, voucher: Voucher, seen: read Voucher? = none) {
@@ -188,24 +213,24 @@ pub fn Basket.remove_shop(edit self, seen: Shop) {
   claim every other in old @shops { other == seen or @shops.has(other) }
   claim every item in old @items { item.shop == seen.id or @items.has(item) }
   claim every voucher in old @vouchers {
-    voucher.kind == :shop(seen.id) or is_kept(voucher, @vouchers)
+    voucher.kind == :shop(seen.id) or is_kept(among(voucher, @items), @vouchers)
   }
 
   refuse_if_changed(@shops.first_where(it => it.id == seen.id), seen)
-  self = Basket(
-    @shops.filter(it => it.id != seen.id),
-    @items.filter(it => it.shop != seen.id),
-    without_stale_exclusions(@vouchers.filter(it => it.kind != :shop(seen.id))),
-  )
+  items = @items.filter(it => it.shop != seen.id)
+  held = without_stale_items(@vouchers.filter(it => it.kind != :shop(seen.id)), items)
+  self = Basket(@shops.filter(it => it.id != seen.id), items, without_stale_exclusions(held))
 }
 
 pub fn Basket.remove_item(edit self, seen: Item) {
   claim if fails { identical(self, old self) } else { @items.all(it => it.id != seen.id) }
-  claim @shops == old @shops and @vouchers == old @vouchers
+  claim @shops == old @shops and follow_the_items(@vouchers, old @vouchers, @items)
   claim every other in old @items { other == seen or @items.has(other) }
 
   refuse_if_changed(@items.first_where(it => it.id == seen.id), seen)
-  self = Basket(copy @shops, @items.filter(it => it.id != seen.id), copy @vouchers)
+  items = @items.filter(it => it.id != seen.id)
+  held = without_stale_items(@vouchers, items)
+  self = Basket(copy @shops, items, held)
 }
 
 pub fn Basket.remove_voucher(edit self, seen: Voucher) {
@@ -237,4 +262,37 @@ fn without_stale_exclusions(held: [Voucher]) -> List<Voucher> {
 
   ids = held.map(it => it.id)
   held.map(voucher => Voucher { ..voucher, excludes: voucher.excludes.filter(id => ids.has(id)) })
+}
+
+// They're the same vouchers, but for the items that their lists can no longer name.
+pub spec fn follow_the_items(held: [Voucher], before: [Voucher], items: [Item]) -> Bool {
+  held.size == before.size and every i, voucher in before { held[i] == among(voucher, items) }
+}
+
+fn without_stale_items(held: [Voucher], items: [Item]) -> List<Voucher> {
+  held.map(it => among(it, items))
+}
+
+// The voucher, with only those of its list that it can still name among these items.
+pub fn among(voucher: Voucher, items: [Item]) -> Voucher {
+  claim Voucher { ..result, scope: voucher.scope } == voucher
+  claim every id: Int {
+    result.scope.named().has(id)
+      == (voucher.scope.named().has(id) and can_list(voucher.kind, id, items))
+  }
+
+  // It goes on covering just what it did, so an emptied "Only these" covers nothing.
+  claim (result.scope is :only(_)) == (voucher.scope is :only(_))
+  claim every item in items {
+    if voucher.kind.reaches(item.shop) { result.scope.has(item.id) == voucher.scope.has(item.id) }
+  }
+
+  kept = voucher.scope.named().filter(id => can_list(voucher.kind, id, items))
+  scope: Scope = match voucher.scope {
+    :only(_) => :only(kept)
+    :all_but(_) if not kept.is_empty() => :all_but(kept)
+    else => :all_items
+  }
+
+  Voucher { ..voucher, scope }
 }

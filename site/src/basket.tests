@@ -66,3 +66,70 @@ test "nothing can belong to a shop that isn't there, even in saved text" {
   expect json.try_decode<Basket>(saved) == basket
   expect json.try_decode<Basket>(saved.replace(`"shop":2`, `"shop":3`)) is none
 }
+
+// Items 1 and 2 are from the first shop, and 3 is from the second.
+fn with_lists() -> Basket {
+  var basket = two_shops()
+  for shop in [1, 1, 2] { basket.put_item(item(shop)) }
+  basket.put_voucher(Voucher { ..voucher(:shop(1)), scope: :only([1, 2]) })
+  basket.put_voucher(Voucher { ..voucher(:shop(1)), scope: :all_but([2]) })
+  basket.put_voucher(Voucher { ..voucher(:discount), scope: :only([3]) })
+  basket.put_voucher(Voucher { ..voucher(:cashback), scope: :all_but([2, 3]) })
+  basket
+}
+
+fn scopes(basket: Basket) -> List<Scope> { basket.vouchers.map(it => it.scope) }
+
+test "lists follow an item through a change of name, price and quantity" {
+  var basket = with_lists()
+  seen = copy basket.items[1]
+  basket.put_item(Item { ..seen, name: "Lain", price: 1, quantity: 0 }, seen: seen)
+  expect basket.vouchers == with_lists().vouchers
+}
+
+test "an item that moves leaves just its old shop's vouchers' lists" {
+  var basket = with_lists()
+  seen = copy basket.items[1]
+  basket.put_item(Item { ..seen, shop: 2 }, seen: seen)
+  expect scopes(basket) == [:only([1]), :all_items, :only([3]), :all_but([2, 3])]
+}
+
+test "a removed item leaves every list, and the next to get its id is on none" {
+  var basket = with_lists()
+  basket.remove_item(copy basket.items[2])
+  basket.put_item(item(2))
+  expect basket.items[2].id == 3
+  expect scopes(basket) == [:only([1, 2]), :all_but([2]), :only([]), :all_but([2])]
+}
+
+test "a removed shop's items leave every list" {
+  var basket = with_lists()
+  basket.remove_shop(copy basket.shops[0])
+  expect scopes(basket) == [:only([3]), :all_but([3])]
+  basket.remove_shop(copy basket.shops[0])
+  expect scopes(basket) == [:only([]), :all_items]
+}
+
+test "a list can't name a missing item or another shop's, even in saved text" {
+  var basket = with_lists()
+  for (kind, id) in [(Kind.discount, 4), (:shop(1), 3)] {
+    expect basket.put_voucher(Voucher {
+      ..voucher(kind),
+      scope: :only([id]),
+    }) fails Refusal.mismatched
+  }
+
+  saved = json.encode(basket)
+  expect json.try_decode<Basket>(saved) == basket
+  expect json.try_decode<Basket>(saved.replace("[1,2]", "[1,3]")) is none
+}
+
+test "a basket that was saved before there were lists applies its vouchers to all items" {
+  saved = """
+    \{"shops":[\{"id":1,"name":"Toko","shipping":0}],
+    "items":[\{"id":1,"shop":1,"name":"Kue","price":5000,"quantity":1}],
+    "vouchers":[\{"id":1,"name":"Hemat","kind":\{"shop":1},"reward":\{"flat":1000},"minimum":0,
+    "stage":"listed","excludes":[],"reach":"same_order","is_on":true}]}
+    """
+  expect json.try_decode<Basket>(saved).map(it => scopes(it)) == some([Scope.all_items])
+}

@@ -78,7 +78,7 @@ pub fn worth_of(stack: [Voucher], kind: Kind, price: Total) -> Total {
 pub fn goods_under(voucher: Voucher, parcels: Parcels) -> Int {
   claim never panics
 
-  parcels.sum(parcel => if voucher.covers(parcel.shop) { parcel.goods } else { 0 })
+  parcels.sum(parcel => if voucher.kind.reaches(parcel.shop) { parcel.goods } else { 0 })
 }
 
 // The spend that counts toward a voucher's minimum, at the stage that its terms name.

@@ -3,7 +3,7 @@ import unicode
 import ./basket { new_id }
 import ./drafts { Problem, is_blank, read_amount, read_name, read_price }
 import ./rupiah { digits }
-import ./vouchers { Kind, Percent, Reach, Reward, Stage, Voucher, can_test_at }
+import ./vouchers { Kind, Percent, Reach, Reward, Scope, Stage, Voucher, can_test_at }
 
 // A fixed amount and a percentage have their own fields, so switching between them loses nothing.
 pub data VoucherDraft {
@@ -21,6 +21,7 @@ pub data VoucherDraft {
   search: Text = "",
   reach: Reach = :same_order,
   is_on: Bool = true,
+  scope: Scope = :all_items,
 }
 
 pub fn VoucherDraft.of(voucher: Voucher) -> VoucherDraft {
@@ -33,6 +34,7 @@ pub fn VoucherDraft.of(voucher: Voucher) -> VoucherDraft {
     excludes: voucher.excludes,
     reach: voucher.reach,
     is_on: voucher.is_on,
+    scope: voucher.scope,
   }
 
   match voucher.reward {
@@ -64,6 +66,7 @@ pub fn VoucherDraft.finish(self) -> Voucher fails Problem {
     excludes: @read_exclusions(),
     reach: @reach,
     is_on: @is_on,
+    scope: @scope,
   }
 }
 

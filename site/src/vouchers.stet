@@ -19,6 +19,25 @@ pub type Reward = flat(amount: Price) | percent(rate: Percent, cap: Price?)
 // How far a voucher's exclusions go.
 pub type Reach = same_order | both_orders
 
+// The items that a voucher applies to. A list has their ids.
+pub type Scope = all_items | only(items: List<Int>) | all_but(items: List<Int>)
+
+pub fn Scope.has(self, item: Int) -> Bool {
+  match self {
+    :all_items => true
+    :only(items) => items.has(item)
+    :all_but(items) => not items.has(item)
+  }
+}
+
+// The ids on its list, whichever kind of list that is.
+pub fn Scope.named(self) -> [Int] {
+  match self {
+    :all_items => []
+    :only(items) | :all_but(items) => items
+  }
+}
+
 pub data Voucher is Json {
   key id: Int,
   name: Text,
@@ -29,6 +48,7 @@ pub data Voucher is Json {
   excludes: List<Int> = [],
   reach: Reach = :same_order,
   is_on: Bool = true,
+  scope: Scope = :all_items,
 } where can_test_at(kind, stage)
 
 // A minimum is tested before its own voucher comes off, so a later stage would mean nothing.
@@ -38,10 +58,12 @@ pub table can_test_at(kind: Kind, stage: Stage) -> Bool {
   _         | _                              => true
 }
 
-// Whether the voucher applies to this shop's goods.
-pub fn Voucher.covers(self, shop: Int) -> Bool {
-  if @kind is :shop(own) { own == shop } else { true }
+// Whether a voucher of this kind can apply to this shop's goods.
+pub fn Kind.reaches(self, shop: Int) -> Bool {
+  if self is :shop(own) { own == shop } else { true }
 }
+
+pub fn Voucher.has_list(self) -> Bool { @scope is not :all_items }
 
 // What the reward is worth on this price. A percentage is rounded down to a whole rupiah.
 pub fn Reward.worth(self, price: Total) -> Total {
