@@ -122,6 +122,11 @@ pub fn Basket.quantities(self) -> List<Int> { @items.map(it => Int(it.quantity))
 
 pub fn Basket.piece_count(self) -> Int { @quantities().sum() }
 
+// The id that a new item would get.
+pub fn Basket.next_item_id(self) -> Int { next_id(@items.map(it => it.id)) }
+
+fn next_id(ids: [Int]) -> Int { (ids.max() else new_id) + 1 }
+
 // Each `put` replaces the entry that has this id, or else adds one with a new id. `seen` is that
 // entry as the shopper last saw it. The basket may have changed since, and an id can be given out
 // again, so no edit may lose any entry but that one.
@@ -203,8 +208,7 @@ fn put<T: Copy + Owned>(
     return entries.map(it => if id_of(it) == id { with_id(id) } else { it })
   }
 
-  last_id = entries.map(it => id_of(it)).max() else new_id
-  entries + [with_id(last_id + 1)]
+  entries + [with_id(next_id(entries.map(it => id_of(it))))]
 }
 
 // The shop's items and vouchers go with it.

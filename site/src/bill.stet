@@ -1,11 +1,8 @@
 // The price of one order, from its listed prices down to the amount paid.
-import ./basket { max_shops }
-import ./rupiah { Rupiah, Total, max_total }
-import ./vouchers { Kind, Voucher }
-
-// What an order has from one shop. The shipping is 0 if it has nothing.
-pub data Parcel { shop: Int, goods: Total, shipping: Rupiah } where goods <= max_total / max_shops
-pub type Parcels = List<Parcel> where it.size <= max_shops
+import ./parcels { Group, Parcels, left_of }
+import ./rupiah { Total }
+import ./shares { share_of }
+import ./vouchers { Kind, Scope, Voucher, voucher_of }
 
 // The vouchers come off in the order of these fields.
 pub data Bill {
@@ -30,10 +27,10 @@ pub fn bill_for(parcels: Parcels, stack: [Voucher]) -> Bill {
 
   claim result.goods == parcels.sum(it => Int(it.goods))
   claim result.shipping == parcels.sum(it => Int(it.shipping))
-  claim result.shop_off == parcels.sum(it => Int(worth_of(stack, :shop(it.shop), it.goods)))
-  claim result.discount_off == worth_of(stack, :discount, result.after_shop())
-  claim result.shipping_off == worth_of(stack, :shipping, result.shipping)
-  claim result.credit == worth_of(stack, :cashback, result.after_discount())
+  claim result.shop_off == parcels.sum(it => Int(it.shop_off(stack)))
+  claim result.discount_off == worth_of(:discount, parcels, stack, result)
+  claim result.shipping_off == worth_of(:shipping, parcels, stack, result)
+  claim result.credit == worth_of(:cashback, parcels, stack, result)
 
   // She pays for each parcel's goods and shipping once, less what the vouchers take off.
   claim result.paid() + result.shop_off + result.discount_off + result.shipping_off
@@ -50,49 +47,97 @@ pub fn bill_for(parcels: Parcels, stack: [Voucher]) -> Bill {
 
   goods = parcels.sum(parcel => parcel.goods)
   shipping = parcels.sum(parcel => parcel.shipping)
-  shop_off = parcels.sum(parcel => worth_of(stack, :shop(parcel.shop), parcel.goods))
-  discount_off = worth_of(stack, :discount, goods - shop_off)
-  Bill {
-    goods,
-    shipping,
-    shop_off,
-    discount_off,
-    shipping_off: worth_of(stack, :shipping, shipping),
-    credit: worth_of(stack, :cashback, goods - shop_off - discount_off),
+  shop_off = parcels.sum(parcel => parcel.shop_off(stack))
+  var discount_off: Total = 0, shipping_off: Total = 0, credit: Total = 0
+  if voucher_of(stack, :discount) is some(it) {
+    discount_off = it.reward.worth(after_shop_in(it.scope, parcels, stack, goods - shop_off))
+  }
+
+  if voucher_of(stack, :shipping) is some(it) {
+    shipping_off = it.reward.worth(shipping_in(it.scope, parcels, shipping))
+  }
+
+  if voucher_of(stack, :cashback) is some(it) {
+    credit =
+      it.reward.worth(after_discount_in(it.scope, parcels, stack, goods - shop_off, discount_off))
+  }
+
+  Bill { goods, shipping, shop_off, discount_off, shipping_off, credit }
+}
+
+// These three are given the whole order's figures, which are the answer unless there's a list.
+
+// The fees of the shops that have an item of this scope in the order.
+pub fn shipping_in(scope: Scope, parcels: Parcels, shipping: Total) -> Total {
+  if scope is :all_items { return shipping }
+  parcels.sum(it => if it.goods_in(scope) > 0 { Total(it.shipping) } else { 0 })
+}
+
+// What the shop vouchers leave of the price of this scope's items.
+pub fn after_shop_in(scope: Scope, parcels: Parcels, stack: [Voucher], after_shop: Total) -> Total {
+  if scope is :all_items { after_shop } else { left_of(Group { scope }, parcels, stack) }
+}
+
+// What the discount then leaves of that.
+pub fn after_discount_in(
+  scope: Scope,
+  parcels: Parcels,
+  stack: [Voucher],
+  after_shop: Total,
+  discount_off: Total,
+) -> Total {
+  if scope is :all_items { return after_shop - discount_off }
+  discount = voucher_of(stack, :discount) else return left_of(Group { scope }, parcels, stack)
+  whole = after_shop_in(discount.scope, parcels, stack, after_shop)
+
+  // Groups are rounded apart, so one could come out a rupiah above a larger one that it's part of.
+  inside = min(left_of(Group { scope, side: :inside(discount.scope) }, parcels, stack), whole)
+  outside = min(
+    left_of(Group { scope, side: :outside(discount.scope) }, parcels, stack),
+    after_shop - whole,
+  )
+  outside + inside - share_of(discount.reward, inside, whole)
+}
+
+// The price that a voucher's reward is worked out on.
+pub fn price_under(voucher: Voucher, parcels: Parcels, stack: [Voucher], bill: Bill) -> Total {
+  match voucher.kind {
+    :shop(_) => goods_under(voucher, parcels)
+    :discount => after_shop_in(voucher.scope, parcels, stack, bill.after_shop())
+    :shipping => shipping_in(voucher.scope, parcels, bill.shipping)
+    :cashback =>
+      after_discount_in(voucher.scope, parcels, stack, bill.after_shop(), bill.discount_off)
   }
 }
 
-// What the stack's voucher of this kind is worth on a price, or 0 if it has none.
-pub fn worth_of(stack: [Voucher], kind: Kind, price: Total) -> Total {
-  claim if stack.any(it => it.kind == kind) {
-    any held in stack { held.kind == kind and result == held.reward.worth(price) }
-  } else {
-    result == 0
-  }
-
-  voucher = stack.first_where(it => it.kind == kind) else return 0
-  voucher.reward.worth(price)
+// What the stack's voucher of this kind is worth, or 0 if it has none.
+pub spec fn worth_of(kind: Kind, parcels: Parcels, stack: [Voucher], bill: Bill) -> Int {
+  voucher = voucher_of(stack, kind) else return 0
+  voucher.reward.worth(price_under(voucher, parcels, stack, bill))
 }
 
-// The listed price of the goods that a voucher applies to.
-pub fn goods_under(voucher: Voucher, parcels: Parcels) -> Int {
+// The listed price of the goods that a voucher covers.
+pub fn goods_under(voucher: Voucher, parcels: Parcels) -> Total {
   claim never panics
 
-  parcels.sum(parcel => if voucher.kind.reaches(parcel.shop) { parcel.goods } else { 0 })
+  parcels.sum(it => if voucher.kind.reaches(it.shop) { it.goods_in(voucher.scope) } else { 0 })
 }
 
 // The spend that counts toward a voucher's minimum, at the stage that its terms name.
-pub fn spend_toward(voucher: Voucher, parcels: Parcels, bill: Bill) -> Int {
+pub fn spend_toward(voucher: Voucher, parcels: Parcels, stack: [Voucher], bill: Bill) -> Int {
   match voucher.stage {
     :listed => goods_under(voucher, parcels)
-    :after_shop => bill.after_shop()
-    :after_discount => bill.after_discount()
+    :after_shop => after_shop_in(voucher.scope, parcels, stack, bill.after_shop())
+    :after_discount =>
+      after_discount_in(voucher.scope, parcels, stack, bill.after_shop(), bill.discount_off)
   }
 }
 
-// Whether each voucher has something to apply to, and has its minimum spend.
+// Whether each voucher has something that it covers, and has its minimum spend.
 pub fn meets_minimums(parcels: Parcels, stack: [Voucher], bill: Bill) -> Bool {
   claim never panics
 
-  stack.all(it => spend_toward(it, parcels, bill) >= it.minimum and goods_under(it, parcels) > 0)
+  stack.all(it => {
+    spend_toward(it, parcels, stack, bill) >= it.minimum and goods_under(it, parcels) > 0
+  })
 }

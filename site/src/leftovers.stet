@@ -1,16 +1,15 @@
 // Works out why a plan leaves a voucher unused, by trying it on each order as that order stands.
 import ./basket { Basket, ids_are_sound, max_vouchers }
-import ./bill { Parcels, bill_for, goods_under, spend_toward, worth_of }
-import ./extras { worth_grows_slower }
+import ./bill { bill_for, goods_under, spend_toward }
+import ./parcels { Parcels }
 import ./plans { Order, Plan, has_pieces, parcels_for }
 import ./ranking { Goal, is_best }
 import ./receipt { Receipt, are_receipts_of }
-import ./rupiah { Total }
 import ./terms {
   allowed_keeps_the_terms, allowed_order_keeps_the_terms, has_goods_for, keeps_the_terms,
   nothing_beats_the_best, order_keeps_the_terms, spend_at_its_stage, spend_follows_the_terms,
 }
-import ./vouchers { Kind, Voucher, are_exclusive, fit_one_order, fit_two_orders }
+import ./vouchers { Voucher, are_exclusive, fit_one_order, fit_two_orders }
 
 pub type Reason =
   | nothing_from_shop
@@ -71,7 +70,7 @@ fn reason_against(voucher: Voucher, receipt: Receipt, used: [Voucher], basket: B
   if goods_under(voucher, parcels) == 0 { return :nothing_from_shop }
 
   // What comes before a voucher's stage doesn't depend on the voucher, so today's bill will do.
-  shortfall = voucher.minimum - spend_toward(voucher, parcels, receipt.bill)
+  shortfall = voucher.minimum - spend_toward(voucher, parcels, stack, receipt.bill)
   if shortfall > 0 { return :short_by(shortfall) }
 
   if stack.first_where(it => it.kind == voucher.kind) is some(rival) {
@@ -86,17 +85,19 @@ fn reason_against(voucher: Voucher, receipt: Receipt, used: [Voucher], basket: B
     return :excluded_with(other)
   }
 
-  with_it = bill_for(parcels, stack + [voucher])
+  more = stack + [voucher]
+  with_it = bill_for(parcels, more)
   prove every other in stack {
     if is_sound {
-      spend_toward(other, parcels, with_it)
+      spend_toward(other, parcels, more, with_it)
         == spend_at_its_stage(other, with_voucher(receipt.order, voucher), basket)
     }
   } by {
     spend_follows_the_terms(other, with_voucher(receipt.order, voucher), basket)
   }
 
-  if stack.first_where(it => spend_toward(it, parcels, with_it) < it.minimum) is some(spoiled) {
+  if stack.first_where(it => spend_toward(it, parcels, more, with_it) < it.minimum)
+      is some(spoiled) {
     return :would_spoil(spoiled)
   }
 
@@ -250,17 +251,4 @@ proof fn another_voucher_never_hurts(
   claim after.goods == before.goods
   claim voucher.kind is :shop(_) or after.shop_off == before.shop_off
   claim voucher.kind is :shop(_) | :discount or after.discount_off == before.discount_off
-
-  prove every kind: Kind {
-    every price: Total {
-      if kind == voucher.kind {
-        worth_of(stack, kind, price) == 0
-      } else {
-        worth_of(stack, kind, price) == worth_of(more, kind, price)
-      }
-    }
-  }
-
-  worth_grows_slower(stack, :discount, after.after_shop(), before.after_shop())
-  worth_grows_slower(stack, :cashback, after.after_discount(), before.after_discount())
 }

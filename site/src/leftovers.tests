@@ -1,4 +1,4 @@
-import ./model { can_use, random_basket }
+import ./model { can_use, covers, random_basket }
 import ./rupiah { Rupiah }
 import ./ways { Ways }
 
@@ -47,7 +47,7 @@ fn check_reason(
 
   match reason {
     :nothing_from_shop => {
-      expect voucher.kind is :shop(id) and pieces.all(it => it.shop != id)
+      expect not pieces.any(it => covers(voucher, it))
       "shop"
     }
     :short_by(amount) => {

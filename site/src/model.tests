@@ -3,7 +3,7 @@
 import random
 import ./basket { Basket, Item, Quantity, Shop }
 import ./rupiah { Price, Rupiah }
-import ./vouchers { Kind, Percent, Reward, Stage, Voucher }
+import ./vouchers { Kind, Percent, Reward, Scope, Stage, Voucher }
 
 pub data Outcome { paid: Int, credit: Int, is_split: Bool, vouchers_used: Int }
 
@@ -68,30 +68,62 @@ fn breaks_exclusions(here: [Voucher], elsewhere: [Voucher]) -> Bool {
 
 // What's paid and what's earned, or none if a voucher can't be used.
 fn price(basket: Basket, pieces: [Item], stack: [Voucher]) -> (Int, Int)? {
-  if pieces.is_empty() and stack.size > 0 { return none }
-  listed = pieces.sum(it => Int(it.price))
-  var goods = listed, shipping = 0, credit = 0
-  for shop in basket.shops {
-    own = pieces.filter(it => it.shop == shop.id).sum(it => Int(it.price))
-    if own > 0 { shipping += shop.shipping }
-    for voucher in stack.filter(it => it.kind == :shop(shop.id)) {
-      if own == 0 or own < voucher.minimum { return none }
-      goods -= value(voucher, own)
+  var shipping = fees(basket, pieces), credit = 0
+  for voucher in stack {
+    covered = pieces.filter(it => covers(voucher, it))
+    if covered.is_empty() or left(covered, pieces, stack, voucher.stage) < voucher.minimum {
+      return none
+    }
+
+    if voucher.kind == :shipping { shipping -= value(voucher, fees(basket, covered)) }
+    if voucher.kind == :cashback {
+      credit = value(voucher, left(covered, pieces, stack, :after_discount))
     }
   }
 
-  after_shop = copy goods
-  for kind in [Kind.discount, :shipping, :cashback] {
-    voucher = stack.first_where(it => it.kind == kind) else continue
-    if [listed, after_shop, goods][Int(voucher.stage)] < voucher.minimum { return none }
-    match kind {
-      :discount => goods -= value(voucher, goods)
-      :shipping => shipping -= value(voucher, shipping)
-      else => credit = value(voucher, goods)
-    }
+  (left(pieces, pieces, stack, :after_discount) + shipping, credit)
+}
+
+pub fn covers(voucher: Voucher, piece: Item) -> Bool {
+  if voucher.kind is :shop(id) and piece.shop != id { return false }
+  if voucher.scope is :only(ids) { return ids.has(piece.id) }
+  not (voucher.scope is :all_but(ids) and ids.has(piece.id))
+}
+
+fn fees(basket: Basket, pieces: [Item]) -> Int {
+  basket.shops.filter(shop => pieces.any(it => it.shop == shop.id)).sum(it => Int(it.shipping))
+}
+
+fn listed(pieces: [Item]) -> Int { pieces.sum(it => Int(it.price)) }
+
+// What's left of the price of a group of the order's pieces, by the rounding that README.md gives.
+fn left(group: [Item], pieces: [Item], stack: [Voucher], stage: Stage) -> Int {
+  if stage == :listed { return listed(group) }
+  if stage == :after_discount and stack.first_where(it => it.kind == :discount) is some(discount) {
+    sides = [true, false].map(is_covered => {
+      side = pieces.filter(it => covers(discount, it) == is_covered)
+      most = left(side, pieces, stack, :after_shop)
+      (min(most, left(side.filter(it => group.has(it)), pieces, stack, :after_shop)), most)
+    })
+
+    ((inside, whole), (outside, _)) = (sides[0], sides[1])
+    return outside + inside - share(discount, inside, whole)
   }
 
-  (goods + shipping, credit)
+  listed(group) - stack.filter(it => it.kind is :shop(_)).sum(voucher => {
+    covered = pieces.filter(it => covers(voucher, it))
+    (ours, others) = (covered.filter(it => group.has(it)), covered.filter(it => not group.has(it)))
+    if ours.last() == covered.last() {
+      value(voucher, listed(covered)) - share(voucher, listed(others), listed(covered))
+    } else {
+      share(voucher, listed(ours), listed(covered))
+    }
+  })
+}
+
+fn share(voucher: Voucher, part: Int, whole: Int) -> Int {
+  if whole == 0 { return 0 }
+  min((value(voucher, whole) * part).ceil_div(whole), value(voucher, part))
 }
 
 fn value(voucher: Voucher, base: Int) -> Int {
@@ -105,7 +137,7 @@ fn value(voucher: Voucher, base: Int) -> Int {
 }
 
 // At a scale of 1 the amounts are tiny, so that ties are common and a minimum is often met to the
-// rupiah. At 10_000 they're like those of a real sale.
+// rupiah. At 10_000 they're like those of a real sale. An odd seed's vouchers may have lists.
 pub fn random_basket(
   seed: u32,
   max_items: Int,
@@ -127,6 +159,10 @@ pub fn random_basket(
     held.push(random_voucher(edit rng, id, shops.size, scale))
   }
 
+  if seed % 2 == 1 {
+    for edit voucher in held { voucher.scope = random_scope(edit rng, voucher.kind, items) }
+  }
+
   Basket(shops, items, held) catch _ { panic("a random basket is over the limits") }
 }
 
@@ -144,5 +180,15 @@ fn random_voucher(edit rng: random.Rng, id: Int, shop_count: Int, scale: Int) ->
     excludes: [1, 2, 3, 4, 5].filter(other => other != id and rng.below(6) == 0),
     reach: if rng.below(2) == 0 { :both_orders } else { :same_order },
     is_on: rng.below(10) > 0,
+  }
+}
+
+fn random_scope(edit rng: random.Rng, kind: Kind, items: [Item]) -> Scope {
+  own = items.filter(it => if kind is :shop(id) { it.shop == id } else { true })
+  picked = own.filter(_ => rng.below(2) == 0).map(it => it.id)
+  match rng.below(3) {
+    0 => :only(picked)
+    1 if not picked.is_empty() => :all_but(picked)
+    else => :all_items
   }
 }

@@ -1,9 +1,10 @@
 // The search for a top-up puts an extra item straight into an order's parcels. This file shows that
 // it comes to the same thing as entering that item in the basket.
 import ./basket { Basket, Item, ids_are_sound, max_items }
-import ./bill { Parcels, bill_for, meets_minimums }
+import ./bill { bill_for, meets_minimums }
 import ./choices { is_share, is_sublist, remainder }
 import ./extras { with_extra }
+import ./parcels { Parcels }
 import ./plans { Order, Plan, listed_price, parcels_for }
 import ./rupiah { Price }
 import ./vouchers { can_pair, can_stack }
@@ -22,11 +23,15 @@ pub spec fn lacks_only_spend(plan: Plan, basket: Basket) -> Bool {
 // that isn't allowed.
 pub spec fn paid_with(plan: Plan, basket: Basket, position: Size, price: Price) -> Int? {
   if position >= basket.shops.size or not lacks_only_spend(plan, basket) { return none }
-  parcels =
-    with_extra(parcels_for(basket, plan.first.counts), position, basket.shops[position], price)
+  parcels = parcels_with(plan.first.counts, basket, position, price)
   bill = bill_for(parcels, plan.first.stack)
   if not meets_minimums(parcels, plan.first.stack, bill) { return none }
   bill.paid() + plan.second.bill(basket).paid()
+}
+
+pub spec fn parcels_with(counts: [Int], basket: Basket, position: Size, price: Price) -> Parcels {
+  shop = basket.shops[position]
+  with_extra(parcels_for(basket, counts), position, shop, basket.next_item_id(), price)
 }
 
 // Whether `larger` is the basket with one more item, of this price and from this shop.
@@ -36,6 +41,7 @@ pub spec fn has_one_more(larger: Basket, basket: Basket, shop: Int, price: Int) 
     and larger.vouchers == basket.vouchers
     and larger.items.size == size + 1
     and larger.items[..size] == basket.items
+    and larger.items[size].id == basket.next_item_id()
     and larger.items[size].shop == shop
     and larger.items[size].price == price
     and larger.items[size].quantity == 1
@@ -114,8 +120,7 @@ proof fn parcels_of_larger(
   claim is_share(more, larger.quantities())
   claim if more[counts.size] == 0 { parcels_for(larger, more) == parcels_for(basket, counts) }
   claim if more[counts.size] == 1 {
-    parcels_for(larger, more)
-      == with_extra(parcels_for(basket, counts), position, basket.shops[position], price)
+    parcels_for(larger, more) == parcels_with(counts, basket, position, price)
   }
 
   ids_are_sound(basket)

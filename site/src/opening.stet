@@ -1,14 +1,17 @@
 // An order that an extra item could join, and the prices of that item which pay.
 import ./basket { Shop }
-import ./bill { Parcels, bill_for, meets_minimums, spend_toward }
+import ./bill { bill_for, meets_minimums, spend_toward }
 import ./extras { dearer_is_never_cheaper, has_parcel_for, with_extra }
+import ./parcels { Parcels }
 import ./rupiah { Price, max_rupiah, max_total }
 import ./vouchers { Voucher }
 
-// The item is from the shop whose parcel is at `position`. `other_paid` is the other order's total.
+// The item has the id `item`, and is from the shop whose parcel is at `position`. `other_paid` is
+// the other order's total.
 pub data Opening {
   shop: read Shop,
   position: Size,
+  item: Int,
   parcels: read Parcels,
   stack: [Voucher],
   other_paid: Int,
@@ -21,15 +24,21 @@ pub fn Opening.paid(self, extra: Price) -> Int {
   bill_for(@with_extra(extra), @stack).paid() + @other_paid
 }
 
-pub fn Opening.is_unlocked(self, extra: Price) -> Bool {
-  claim never panics
-
+pub spec fn Opening.is_unlocked(self, extra: Price) -> Bool {
   parcels = @with_extra(extra)
   meets_minimums(parcels, @stack, bill_for(parcels, @stack))
 }
 
+fn Opening.outcome(self, extra: Price) -> (Int, Bool) {
+  claim result == (@paid(extra), @is_unlocked(extra))
+
+  parcels = @with_extra(extra)
+  bill = bill_for(parcels, @stack)
+  (bill.paid() + @other_paid, meets_minimums(parcels, @stack, bill))
+}
+
 fn Opening.with_extra(self, extra: Price) -> Parcels {
-  with_extra(@parcels, @position, @shop, extra)
+  with_extra(@parcels, @position, @shop, @item, extra)
 }
 
 // The least price that meets the minimums, if the total and that price then beat those given.
@@ -51,16 +60,23 @@ pub fn Opening.least_extra(self, to_beat: (Int, Int)) -> Price? {
   prove @paid(1) == bill.paid() + @other_paid
   if bill.paid() + @other_paid > to_beat.0 { return none }
 
-  // A rupiah brings a minimum at most one nearer, so the search can start at the largest shortfall.
-  shortfall = @stack.map(it => it.minimum - spend_toward(it, parcels, bill)).max() else 0
-  prove every price: Price {
-    if @is_unlocked(price) { price > shortfall }
-  } by {
-    dearer_is_never_cheaper(@parcels, @position, @shop, @stack, 1, price)
+  // The price is often just the largest shortfall, or ties with the one to beat.
+  shortfall = @stack.map(it => it.minimum - spend_toward(it, parcels, @stack, bill)).max() else 0
+  guesses = [max(shortfall, 1), shortfall + 1, to_beat.1 - 1, to_beat.1]
+  var locked = 0, least = max_rupiah + 1
+  while locked + 1 < least {
+    price = guesses.first_where(it => locked < it < least) else (locked + least) / 2
+    (paid, is_unlocked) = @outcome(price)
+    if is_unlocked {
+      least = price
+    } else if (paid, price + 1) < to_beat {
+      locked = price
+    } else {
+      return none
+    }
   }
 
-  start = try Price.of(1 + max(shortfall, 0))
-  extra = try first_where(start, it => (@paid(it), Int(it)) >= to_beat or @is_unlocked(it))
+  extra = try Price.of(least)
   if (@paid(extra), Int(extra)) < to_beat { extra } else { none }
 }
 
@@ -84,7 +100,7 @@ proof fn only_rises(opening: Opening) {
     }
   } by {
     dearer_is_never_cheaper(
-      opening.parcels, opening.position, opening.shop, opening.stack, low, high,
+      opening.parcels, opening.position, opening.shop, opening.item, opening.stack, low, high,
     )
   }
 }

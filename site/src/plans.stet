@@ -1,8 +1,9 @@
 // A plan is one way to check out. This file says which plans are allowed, and what each one costs.
-import ./basket { Basket, Item, Shop, max_items, max_quantity }
-import ./bill { Bill, Parcel, Parcels, bill_for, meets_minimums }
+import ./basket { Basket, Item, max_items, max_quantity }
+import ./bill { Bill, bill_for, meets_minimums }
 import ./choices { is_share, is_sublist, remainder }
-import ./rupiah { Total, max_rupiah }
+import ./parcels { Lot, Parcel, Parcels }
+import ./rupiah { max_rupiah }
 import ./vouchers { Voucher, can_pair, can_stack }
 
 // The price of the dearest basket that can be entered.
@@ -23,6 +24,13 @@ pub fn Plan.vouchers(self) -> List<Voucher> { @first.stack + @second.stack }
 // The price of what an order has from one shop, among the first `size` items.
 pub spec fn listed_price(items: [Item], counts: [Int], shop: Int, size: Int) -> Int {
   range_list(0, size).sum(i => if items[i].shop == shop { items[i].price * counts[i] } else { 0 })
+}
+
+// The same for the items that a voucher covers.
+pub spec fn covered_price(items: [Item], counts: [Int], voucher: Voucher, size: Int) -> Int {
+  range_list(0, size).sum(i => {
+    if voucher.covers(items[i].id, items[i].shop) { items[i].price * counts[i] } else { 0 }
+  })
 }
 
 // The price of all that an order has, among the first `size` items.
@@ -48,26 +56,15 @@ pub fn parcels_for(basket: Basket, counts: [Int]) -> Parcels {
   claim result.sum(it => Int(it.goods)) == goods_price(basket.items, counts, counts.size)
   claim (result.sum(it => Int(it.goods)) > 0) == has_pieces(counts)
 
-  var goods = List.filled(basket.shops.size, 0)
+  var parcels: Parcels = basket.shops.map(it => Parcel.empty(it))
   for i, item in basket.items {
-    invariant goods.size == basket.shops.size
-    invariant every k, shop in basket.shops {
-      goods[k] == listed_price(basket.items, counts, shop.id, i)
-    }
-
-    invariant every total in goods { 0 <= total <= i * max_quantity * max_rupiah }
-    invariant goods.sum() == goods_price(basket.items, counts, i)
-    invariant goods.sum() >= 0 and (goods.sum() > 0) == has_pieces(counts[..i])
-
+    if counts[i] == 0 { continue }
     position = basket.shops.find_where(it => it.id == item.shop) else panic("an item has no shop")
-    goods[position] += item.price * counts[i]
+    lot = Lot { item: item.id, price: item.price * counts[i] }
+    parcels[position] = parcels[position].with_lot(lot, basket.shops[position])
   }
 
-  List.filled_by(goods.size, i => parcel_from(basket.shops[i], goods[i]))
-}
-
-pub fn parcel_from(shop: Shop, goods: Total) -> Parcel {
-  Parcel { shop: shop.id, goods, shipping: if goods > 0 { shop.shipping } else { 0 } }
+  parcels
 }
 
 pub fn Order.bill(self, basket: Basket) -> Bill { bill_for(parcels_for(basket, @counts), @stack) }

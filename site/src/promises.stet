@@ -1,10 +1,11 @@
 // What a shopper can count on in any allowed plan, and so in every plan that the page shows. These
 // are worded from her side, without the helpers that decide whether a plan is allowed.
 import ./basket { Basket }
-import ./bill { Parcels, bill_for, worth_of }
-import ./plans { Order, Plan, parcels_for }
-import ./rupiah { Total }
-import ./vouchers { Kind, Voucher }
+import ./bill { bill_for }
+import ./parcels { Parcels }
+import ./plans { Order, Plan }
+import ./terms { has_goods_for, spend_at_its_stage }
+import ./vouchers { Voucher }
 
 pub proof fn buys_exactly_the_basket(plan: Plan, basket: Basket) {
   require plan.is_allowed(basket)
@@ -43,13 +44,8 @@ pub proof fn keeps_exclusions_across_orders(plan: Plan, basket: Basket) {
 pub proof fn meets_each_minimum_at_its_stage(order: Order, basket: Basket) {
   require order.is_allowed(basket)
   claim every voucher in order.stack {
-    (parcels, bill) = (parcels_for(basket, order.counts), order.bill(basket))
-    voucher.minimum <= match (voucher.kind, voucher.stage) {
-      (:shop(id), _) => parcels.sum(it => if it.shop == id { Int(it.goods) } else { 0 })
-      (_, :listed) => bill.goods
-      (_, :after_shop) => bill.goods - bill.shop_off
-      (_, :after_discount) => bill.goods - bill.shop_off - bill.discount_off
-    }
+    has_goods_for(voucher, order.counts, basket)
+      and voucher.minimum <= spend_at_its_stage(voucher, order, basket)
   }
 }
 
@@ -57,11 +53,4 @@ pub proof fn meets_each_minimum_at_its_stage(order: Order, basket: Basket) {
 pub proof fn credit_is_never_money(parcels: Parcels, stack: [Voucher], at: Size) {
   require at < stack.size and stack[at].kind == :cashback
   claim bill_for(parcels, stack).paid() == bill_for(parcels, stack.without(at)).paid()
-
-  rest = stack.without(at)
-  prove every kind: Kind {
-    every price: Total {
-      kind == :cashback or worth_of(stack, kind, price) == worth_of(rest, kind, price)
-    }
-  }
 }

@@ -1,10 +1,9 @@
 // A plan written out for the shopper: what goes in each order, and each step down in its price.
 import ./basket { Basket, Item, ids_are_sound }
-import ./bill { Bill, Parcels, bill_for, spend_toward, worth_of }
-import ./plans { Order, Plan, goods_price, has_pieces, listed_price, parcels_for }
-import ./rupiah { Total, max_total }
+import ./bill { Bill, price_under, spend_toward, worth_of }
+import ./plans { Order, Plan, goods_price, has_pieces, parcels_for }
 import ./terms { spend_at_its_stage, spend_follows_the_terms }
-import ./vouchers { Kind, Voucher }
+import ./vouchers { Kind, Voucher, voucher_of }
 
 pub data Line { item: Item, count: Int }
 
@@ -47,7 +46,7 @@ fn receipt_for(order: Order, basket: Basket) -> Receipt {
     lines: lines_for(order.counts, basket),
     bill,
     steps: steps_for(order, basket),
-    cashback: use_of(order, basket, :cashback, bill.after_discount()),
+    cashback: use_of(order, basket, :cashback),
   }
 }
 
@@ -67,11 +66,10 @@ fn steps_for(order: Order, basket: Basket) -> List<Use> {
   claim result.sum(it => it.worth) == order.bill(basket).saved()
 
   proof ids_are_sound(basket)
-  (parcels, bill) = (parcels_for(basket, order.counts), order.bill(basket))
+  parcels = parcels_for(basket, order.counts)
   var steps = List<Use>()
   for at, parcel in parcels {
-    invariant steps.sum(it => it.worth)
-      == parcels[..at].sum(it => Int(worth_of(order.stack, :shop(it.shop), it.goods)))
+    invariant steps.sum(it => it.worth) == parcels[..at].sum(it => Int(it.shop_off(order.stack)))
     invariant steps.all_distinct(it => it.voucher.kind)
     invariant every step in steps {
       step.is_true_of(order, basket)
@@ -86,26 +84,31 @@ fn steps_for(order: Order, basket: Basket) -> List<Use> {
       }
     }
 
-    if use_of(order, basket, :shop(parcel.shop), parcel.goods) is some(step) { steps.push(step) }
+    if use_of(order, basket, :shop(parcel.shop)) is some(step) { steps.push(step) }
   }
 
-  if use_of(order, basket, :discount, bill.after_shop()) is some(step) { steps.push(step) }
-  if use_of(order, basket, :shipping, bill.shipping) is some(step) { steps.push(step) }
+  if use_of(order, basket, :discount) is some(step) { steps.push(step) }
+  if use_of(order, basket, :shipping) is some(step) { steps.push(step) }
   steps
 }
 
-fn use_of(order: Order, basket: Basket, kind: Kind, price: Total) -> Use? {
-  proved require order.is_allowed(basket) and price == price_under(kind, order, basket)
-  claim (result?.worth else 0) == worth_of(order.stack, kind, price)
+fn use_of(order: Order, basket: Basket, kind: Kind) -> Use? {
+  proved require order.is_allowed(basket)
+  claim (result?.worth else 0)
+    == worth_of(kind, parcels_for(basket, order.counts), order.stack, order.bill(basket))
   claim if result is some(used) { used.voucher.kind == kind and used.is_true_of(order, basket) }
   claim every held in order.stack {
     if held.kind == kind { result is some(used) and used.voucher == held }
   }
 
-  voucher = try order.stack.first_where(it => it.kind == kind)
+  voucher = try voucher_of(order.stack, kind)
   proof spend_follows_the_terms(voucher, order, basket)
-  spend = spend_toward(voucher, parcels_for(basket, order.counts), order.bill(basket))
-  Use { voucher, worth: voucher.reward.worth(price), spend }
+  (parcels, bill) = (parcels_for(basket, order.counts), order.bill(basket))
+  Use {
+    voucher,
+    worth: voucher.reward.worth(price_under(voucher, parcels, order.stack, bill)),
+    spend: spend_toward(voucher, parcels, order.stack, bill),
+  }
 }
 
 // The price that's left once this many steps have been taken.
@@ -198,20 +201,9 @@ pub spec fn is_cashback_of(cashback: Use?, order: Order, basket: Basket) -> Bool
 // the one at its stage, which meets its minimum.
 pub spec fn Use.is_true_of(self, order: Order, basket: Basket) -> Bool {
   opaque
-  price = price_under(@voucher.kind, order, basket)
+  price = price_under(@voucher, parcels_for(basket, order.counts), order.stack, order.bill(basket))
   order.stack.has(@voucher)
-    and 0 <= price <= max_total
     and @worth == @voucher.reward.worth(price)
     and @spend == spend_at_its_stage(@voucher, order, basket)
     and @spend >= @voucher.minimum
-}
-
-pub spec fn price_under(kind: Kind, order: Order, basket: Basket) -> Int {
-  bill = order.bill(basket)
-  match kind {
-    :shop(id) => listed_price(basket.items, order.counts, id, basket.items.size)
-    :discount => bill.goods - bill.shop_off
-    :shipping => bill.shipping
-    :cashback => bill.goods - bill.shop_off - bill.discount_off
-  }
 }

@@ -1,8 +1,9 @@
 // The ways to stack a basket's vouchers. They don't depend on what's in an order, so a search works
 // them out once.
 import ./basket { Basket }
-import ./bill { Bill, Parcels, bill_for, meets_minimums }
+import ./bill { Bill, bill_for, meets_minimums }
 import ./choices { is_sublist, sublists }
+import ./parcels { Parcels }
 import ./vouchers { Voucher, can_pair, can_stack }
 
 // The stacks that one order may have, and the positions of those that two orders may have at once.

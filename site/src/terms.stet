@@ -2,11 +2,13 @@
 // "allowed" rules out no checkout that keeps them, so none is cheaper than the one that's offered.
 // The terms are worded from the shopper's side, without the helpers that decide what's allowed.
 import ./basket { Basket, Item, ids_are_sound }
-import ./bill { Parcel, Parcels, bill_for, goods_under, meets_minimums, spend_toward, worth_of }
+import ./bill {
+  after_discount_in, after_shop_in, bill_for, goods_under, meets_minimums, spend_toward,
+}
 import ./choices { is_share, is_sublist }
-import ./plans { Order, Plan, listed_price, parcels_for }
+import ./parcels { Parcels }
+import ./plans { Order, Plan, covered_price, parcels_for }
 import ./ranking { Goal, is_as_good, is_best }
-import ./rupiah { Total }
 import ./vouchers { Kind, Voucher, can_stack, fit_one_order }
 
 // No checkout that keeps the terms is better than the best plan of its kind.
@@ -69,20 +71,27 @@ pub spec fn order_keeps_the_terms(order: Order, basket: Basket) -> Bool {
     }
 }
 
-// Whether the order has something that the voucher applies to.
+// Whether the order has something that the voucher covers.
 pub spec fn has_goods_for(voucher: Voucher, counts: [Int], basket: Basket) -> Bool {
-  any i, item in basket.items {
-    counts[i] > 0 and if voucher.kind is :shop(id) { item.shop == id } else { true }
+  any i, item in basket.items { counts[i] > 0 and is_covered(item, voucher) }
+}
+
+pub spec fn is_covered(item: Item, voucher: Voucher) -> Bool {
+  (if voucher.kind is :shop(id) { item.shop == id } else { true }) and match voucher.scope {
+    :all_items => true
+    :only(ids) => ids.has(item.id)
+    :all_but(ids) => not ids.has(item.id)
   }
 }
 
 pub spec fn spend_at_its_stage(voucher: Voucher, order: Order, basket: Basket) -> Int {
-  bill = order.bill(basket)
-  match (voucher.kind, voucher.stage) {
-    (:shop(id), _) => listed_price(basket.items, order.counts, id, basket.items.size)
-    (_, :listed) => bill.goods
-    (_, :after_shop) => bill.goods - bill.shop_off
-    (_, :after_discount) => bill.goods - bill.shop_off - bill.discount_off
+  (parcels, bill) = (parcels_for(basket, order.counts), order.bill(basket))
+  after_shop = bill.goods - bill.shop_off
+  match voucher.stage {
+    :listed => covered_price(basket.items, order.counts, voucher, basket.items.size)
+    :after_shop => after_shop_in(voucher.scope, parcels, order.stack, after_shop)
+    :after_discount =>
+      after_discount_in(voucher.scope, parcels, order.stack, after_shop, bill.discount_off)
   }
 }
 
@@ -122,7 +131,7 @@ proof fn order_is_allowed(order: Order, same: Order, basket: Basket) {
   same_vouchers_same_bill(parcels, order.stack, same.stack)
   prove every voucher in order.stack {
     goods_under(voucher, parcels) > 0
-      and spend_toward(voucher, parcels, order.bill(basket)) >= voucher.minimum
+      and spend_toward(voucher, parcels, order.stack, order.bill(basket)) >= voucher.minimum
   } by {
     spend_follows_the_terms(voucher, order, basket)
   }
@@ -136,49 +145,8 @@ pub proof fn spend_follows_the_terms(voucher: Voucher, order: Order, basket: Bas
 
   spec parcels = parcels_for(basket, order.counts)
   claim (goods_under(voucher, parcels) > 0) == has_goods_for(voucher, order.counts, basket)
-  claim spend_toward(voucher, parcels, order.bill(basket))
+  claim spend_toward(voucher, parcels, order.stack, order.bill(basket))
     == spend_at_its_stage(voucher, order, basket)
-
-  ids_are_sound(basket)
-  if voucher.kind is :shop(id) {
-    price = listed_price(basket.items, order.counts, id, basket.items.size)
-    only_goods_have_a_price(basket.items, order.counts, id, basket.items.size)
-    prove parcels.all_distinct(it => it.shop)
-    one_parcel_counts(parcels, id)
-    prove goods_under(voucher, parcels)
-      == parcels.sum(it => if it.shop == id { Int(it.goods) } else { 0 })
-    if basket.shops.find_where(it => it.id == id) is some(at) {
-      prove parcels[at].shop == id and parcels[at].goods == price
-    } else {
-      prove price == 0
-    }
-
-    prove goods_under(voucher, parcels) == price
-  } else {
-    prove goods_under(voucher, parcels) == order.bill(basket).goods
-  }
-}
-
-proof fn only_goods_have_a_price(items: [Item], counts: [Int], shop: Int, size: Int) {
-  require 0 <= size <= items.size and items.size == counts.size and counts.all(it => it >= 0)
-  claim listed_price(items, counts, shop, size) >= 0
-  claim (listed_price(items, counts, shop, size) > 0)
-    == any i in 0..size { counts[i] > 0 and items[i].shop == shop }
-
-  if size > 0 { only_goods_have_a_price(items, counts, shop, size - 1) }
-}
-
-proof fn one_parcel_counts(parcels: [Parcel], shop: Int) {
-  require parcels.all_distinct(it => it.shop)
-
-  spec total = parcels.sum(it => if it.shop == shop { Int(it.goods) } else { 0 })
-  claim every parcel in parcels {
-    if parcel.shop == shop { total == parcel.goods }
-  }
-
-  claim if parcels.all(it => it.shop != shop) { total == 0 }
-
-  if parcels.size > 0 { one_parcel_counts(parcels[..parcels.size - 1], shop) }
 }
 
 proof fn picking_gives_a_sublist(wallet: [Voucher], picked: [Voucher]) {
@@ -195,8 +163,4 @@ proof fn same_vouchers_same_bill(parcels: Parcels, stack: List<Voucher>, same: L
   }
 
   claim bill_for(parcels, stack) == bill_for(parcels, same)
-
-  prove every kind: Kind {
-    every price: Total { worth_of(stack, kind, price) == worth_of(same, kind, price) }
-  }
 }

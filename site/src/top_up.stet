@@ -4,10 +4,9 @@
 // dearer it is, the more is paid, and the nearer each minimum comes. So for that plan, the best
 // price is the least that meets the minimums.
 import ./basket { Basket, Shop, ids_are_sound }
-import ./bill { Parcels, bill_for, meets_minimums, spend_toward }
 import ./choices { is_share, remainder, shares }
-import ./extras { dearer_is_never_cheaper, has_parcel_for, with_extra }
 import ./one_more { lacks_only_spend, paid_with }
+import ./parcels { Parcels }
 import ./plans { Order, Plan, parcels_for }
 import ./rupiah { Price, max_rupiah }
 import ./stacks { Stacks, bill_if_met, are_pairs_of }
@@ -132,7 +131,7 @@ fn try_split(
   }
 
   rest = remainder(counts, basket.quantities())
-  parcels = parcels_for(basket, counts)
+  (parcels, item) = (parcels_for(basket, counts), basket.next_item_id())
   partners = cheapest_partners(stacks, parcels_for(basket, rest))
   for i, stack in stacks.all {
     invariant are_true(best, basket, paid_now) and are_no_worse(best, old best, paid_now)
@@ -156,7 +155,7 @@ fn try_split(
     }
 
     (j, other_paid) = partners[i] else continue
-    trial = Trial { counts, parcels, stack, rest, other_stack: stacks.all[j], other_paid }
+    trial = Trial { counts, parcels, stack, rest, other_stack: stacks.all[j], other_paid, item }
     spec before = best
     trial.try_shops(edit best, basket, paid_now)
     proof still_unbeaten(before, best, basket, paid_now)
@@ -201,6 +200,8 @@ type Trial {
   rest: [Int],
   other_stack: [Voucher],
   other_paid: Int,
+  // The id that the new item would get, which is on no list.
+  item: Int,
 }
 
 fn Trial.plan(self) -> Plan {
@@ -213,6 +214,7 @@ fn Trial.plan(self) -> Plan {
 spec fn Trial.is_for(self, basket: Basket) -> Bool {
   lacks_only_spend(@plan(), basket)
     and @parcels == parcels_for(basket, @counts)
+    and @item == basket.next_item_id()
     and @other_paid == @plan().second.bill(basket).paid()
 }
 
@@ -266,6 +268,7 @@ fn Trial.top_up(self, basket: Basket, position: Size, paid_now: Int, bar: (Int, 
   opening = Opening {
     shop: basket.shops[position],
     position,
+    item: @item,
     parcels: @parcels,
     stack: @stack,
     other_paid: @other_paid,

@@ -63,6 +63,10 @@ pub fn Kind.reaches(self, shop: Int) -> Bool {
   if self is :shop(own) { own == shop } else { true }
 }
 
+pub fn Voucher.covers(self, item: Int, shop: Int) -> Bool {
+  @kind.reaches(shop) and @scope.has(item)
+}
+
 pub fn Voucher.has_list(self) -> Bool { @scope is not :all_items }
 
 // What the reward is worth on this price. A percentage is rounded down to a whole rupiah.
@@ -100,6 +104,10 @@ pub fn fit_two_orders(a: Voucher, b: Voucher) -> Bool {
 
 fn Voucher.bars_everywhere(self, other: Voucher) -> Bool {
   @reach == :both_orders and @excludes.has(other.id)
+}
+
+pub fn voucher_of(stack: [Voucher], kind: Kind) -> read Voucher? {
+  stack.first_where(it => it.kind == kind)
 }
 
 // Whether all of these may go on one order.
