@@ -1,6 +1,6 @@
 import test_tabs { css, open_tab }
 import ./basket { Basket, Item, Shop }
-import ./helpers { open_example, open_with }
+import ./helpers { open_example, open_with, toko }
 import ./vouchers { Voucher }
 
 with test_tabs
@@ -39,4 +39,21 @@ test "a voucher with nothing to come off is explained, and one that's switched o
   tab = open_with(Basket(shops, [Item { id: 1, shop: 1, name: "Lapis", price: 95_000 }], held))
   expect tab.texts(css(".leftovers li span"))
     == ["The order would gain nothing from it.", "You aren't buying anything from its shop."]
+}
+
+test "a voucher that would only lose a rupiah of credit to rounding says so" {
+  items = [
+    Item { id: 1, shop: 1, name: "A", price: 3 },
+    Item { id: 2, shop: 1, name: "B", price: 18 },
+  ]
+  held = [
+    Voucher { id: 1, name: "Toko", kind: :shop(1), reward: :percent(22, none) },
+    Voucher { id: 2, name: "Sale", kind: :discount, reward: :percent(88, none) },
+    Voucher { id: 3, name: "Koin", kind: :cashback, reward: :flat(10), scope: :only([2]) },
+  ]
+
+  // She pays 3 with or without Toko, but it would leave B at 2 in place of 3.
+  tab = open_with(Basket([toko], items, held))
+  expect tab.texts(css(".leftovers li > *"))
+    == ["Toko", "The order would earn less store credit with it."]
 }

@@ -12,12 +12,14 @@ import ./terms {
 import ./vouchers { Voucher, are_exclusive, fit_one_order, fit_two_orders }
 
 pub type Reason =
-  | nothing_from_shop
+  | nothing_covered
   | short_by(Int)
   | place_taken_by(Voucher)
   | excluded_with(Voucher)
   // Using it would take the order below this other voucher's minimum.
   | would_spoil(Voucher)
+  // It could be used, but would earn less credit. Only the rounding of shares brings that about.
+  | lowers_credit
   | adds_nothing
 
 // There's a reason for each receipt.
@@ -67,7 +69,7 @@ fn reason_against(voucher: Voucher, receipt: Receipt, used: [Voucher], basket: B
     stack.size <= max_vouchers and used.all(it => it.id != voucher.id)
   }
 
-  if goods_under(voucher, parcels) == 0 { return :nothing_from_shop }
+  if goods_under(voucher, parcels) == 0 { return :nothing_covered }
 
   // What comes before a voucher's stage doesn't depend on the voucher, so today's bill will do.
   shortfall = voucher.minimum - spend_toward(voucher, parcels, stack, receipt.bill)
@@ -107,7 +109,7 @@ fn reason_against(voucher: Voucher, receipt: Receipt, used: [Voucher], basket: B
     nothing_is_in_its_way(voucher, receipt.order, basket)
   }
 
-  :adds_nothing
+  if with_it.credit < receipt.bill.credit { :lowers_credit } else { :adds_nothing }
 }
 
 // The rest of this file says what it means for a reason to be true, and has the lemmas for that.
@@ -141,7 +143,7 @@ pub spec fn Reason.is_true_of(
 ) -> Bool {
   opaque
   order.stack.size <= max_vouchers and match self {
-    :nothing_from_shop => not has_goods_for(voucher, order.counts, basket)
+    :nothing_covered => not has_goods_for(voucher, order.counts, basket)
     :short_by(amount) =>
       amount > 0 and spend_at_its_stage(voucher, order, basket) + amount == voucher.minimum
     :place_taken_by(rival) => order.stack.has(rival) and rival.kind == voucher.kind
@@ -152,9 +154,11 @@ pub spec fn Reason.is_true_of(
     }
     :would_spoil(other) => order.stack.has(other)
       and spend_at_its_stage(other, with_voucher(order, voucher), basket) < other.minimum
+    :lowers_credit => with_voucher(order, voucher).bill(basket).credit < order.bill(basket).credit
     // Nothing stands in its way. `adding_it_gains_nothing` shows the rest.
     :adds_nothing => order_keeps_the_terms(with_voucher(order, voucher), basket)
       and used.all(it => fit_two_orders(it, voucher))
+      and with_voucher(order, voucher).bill(basket).credit >= order.bill(basket).credit
   }
 }
 
@@ -235,7 +239,7 @@ pub proof fn adding_it_gains_nothing(
   another_voucher_never_hurts(parcels_for(basket, order.counts), order.stack, voucher, more.stack)
 }
 
-// It never raises what's paid, or loses more credit than it saves, or changes an earlier stage.
+// It never raises what's paid, or changes an earlier stage.
 proof fn another_voucher_never_hurts(
   parcels: Parcels,
   stack: List<Voucher>,
@@ -247,7 +251,6 @@ proof fn another_voucher_never_hurts(
   spec before = bill_for(parcels, stack)
   spec after = bill_for(parcels, more)
   claim after.paid() <= before.paid()
-  claim after.paid() - after.credit <= before.paid() - before.credit
   claim after.goods == before.goods
   claim voucher.kind is :shop(_) or after.shop_off == before.shop_off
   claim voucher.kind is :shop(_) | :discount or after.discount_off == before.discount_off

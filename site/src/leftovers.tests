@@ -29,7 +29,8 @@ test "the slow model agrees with every kind of reason" {
     }
   }
 
-  expect seen.size == 6
+  // `:lowers_credit` is too rare to draw, so leftover_list.tests has a case of it.
+  expect ["uncovered", "short", "taken", "excluded", "spoils", "nothing"].all(it => seen.has(it))
 }
 
 // Returns the kind of reason that was checked.
@@ -43,12 +44,13 @@ fn check_reason(
   pieces = receipt.lines.flat_map(it => List.filled(it.count, it.item))
   here = receipt.order.stack
   elsewhere = plan.vouchers().filter(it => not here.has(it))
-  expect can_use(basket, pieces, here + [voucher], elsewhere) == (reason == :adds_nothing)
+  expect can_use(basket, pieces, here + [voucher], elsewhere)
+    == (reason is :adds_nothing | :lowers_credit)
 
   match reason {
-    :nothing_from_shop => {
+    :nothing_covered => {
       expect not pieces.any(it => covers(voucher, it))
-      "shop"
+      "uncovered"
     }
     :short_by(amount) => {
       others = here.filter(it => it.kind != voucher.kind).map(it => with_only_minimum(it, 0))
@@ -71,6 +73,7 @@ fn check_reason(
       expect not can_use(basket, pieces, eased + [with_only_minimum(voucher, 0)], [])
       "spoils"
     }
+    :lowers_credit => "credit"
     :adds_nothing => "nothing"
   }
 }

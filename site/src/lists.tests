@@ -40,6 +40,21 @@ test "a fixed amount never exceeds the covered items' price" {
   expect steps(tab) == ["−Rp30.000"] and paid(tab) == "Rp100.000"
 }
 
+test "a voucher's reason says when she's buying nothing that it covers" {
+  held = [Voucher { ..on_socks, kind: each(Kind.discount, :shop(1)) }]
+  tab = open_toko([Item { ..socks, quantity: 0 }, pulsa], held)
+  expect paid(tab) == "Rp100.000" and reasons(tab) == ["You aren't buying anything that it covers."]
+}
+
+test "a voucher's line gives the spend that counted, and its own order's items that it leaves out" {
+  items = [socks, pulsa, Item { ..shirt, id: 3 }, Item { ..shirt, id: 4, name: "Hat", quantity: 0 }]
+  tab = open_toko(items, [on_socks, Voucher { ..koin, minimum: 50_000, scope: :all_but([2, 4]) }])
+  expect tab.texts(css(".receipt .step small"))
+    == ["Any spend: met with Rp30.000. Doesn't cover Pulsa, Shirt"]
+  expect tab.texts(css(".order .credit small"))
+    == ["Min. Rp50.000 at listed prices: met with Rp150.000. Doesn't cover Pulsa"]
+}
+
 const shared_items = [Item { ..shirt, price: 150_000 }, Item { ..pulsa, price: 50_000 }]
 
 const toko_40rb = Voucher {
@@ -112,6 +127,7 @@ test "a basket is split so that each discount has its own items" {
   expect paid(tab) == "Rp160.000"
   expect tab.texts(css(".receipt li:is(:first-child, .step) .name"))
     == ["1 × Rice", "Diskon", "1 × Shirt", "Mode"]
+  expect tab.texts(css(".receipt .step small")) == ["Any spend", "Any spend: met with Rp100.000"]
 
   tab.click(css(".title", text: "One order"))
   expect tab.texts(css(".receipt :is(.step .name, .total .amount)")) == ["Diskon", "Rp165.000"]

@@ -27,14 +27,16 @@ pub view OrderCard(title: Str, receipt: Receipt, basket: Basket) {
         <Row
           name={step.voucher.name}
           amount="−{rp(step.worth)}"
-          note={minimum_met(step, basket)}
+          note={terms_met(step, receipt, basket)}
           class="step"
           data-kind={wording.tone(step.voucher.kind)}
         />
       }
       <Row name="Pay now" amount={rp(receipt.bill.paid())} class="total"/>
     </ul>
-    if receipt.cashback is some(cashback) { <Credit cashback={cashback} basket={basket}/> }
+    if receipt.cashback is some(cashback) {
+      <Credit cashback={cashback} note={terms_met(cashback, receipt, basket)}/>
+    }
   </article>
 }
 
@@ -46,12 +48,12 @@ view Row(name: Str, amount: Str, note: Str = "", ...li) {
   </li>
 }
 
-view Credit(cashback: Use, basket: Basket) {
+view Credit(cashback: Use, note: Str) {
   <p class="credit">
     <Icon name={icons.coins}/>
     <span>
       <b>"{cashback.voucher.name} earns {rp(cashback.worth)} of store credit for later."</b>
-      <small>{minimum_met(cashback, basket)}</small>
+      <small>{note}</small>
     </span>
   </p>
 }
@@ -61,7 +63,13 @@ fn senders(receipt: Receipt, basket: Basket) -> Text {
   shops.map(it => it.name).join(", ")
 }
 
-fn minimum_met(used: Use, basket: Basket) -> Text {
+fn terms_met(used: Use, receipt: Receipt, basket: Basket) -> Text {
   minimum = wording.minimum_of(used.voucher, basket)
-  if used.voucher.minimum == 0 { minimum } else { "{minimum}: met with {rp(used.spend)}" }
+  met = "{minimum}: met with {rp(used.spend)}"
+  if not used.voucher.has_list() {
+    return if used.voucher.minimum == 0 { minimum } else { met }
+  }
+
+  left_out = receipt.not_covered_by(used.voucher)
+  if left_out.is_empty() { met } else { "{met}. Doesn't cover {wording.names_of(left_out)}" }
 }

@@ -2,7 +2,7 @@
 import ./basket { Basket, Item, ids_are_sound }
 import ./bill { Bill, price_under, spend_toward, worth_of }
 import ./plans { Order, Plan, goods_price, has_pieces, parcels_for }
-import ./terms { spend_at_its_stage, spend_follows_the_terms }
+import ./terms { is_covered, spend_at_its_stage, spend_follows_the_terms }
 import ./vouchers { Kind, Voucher, voucher_of }
 
 pub data Line { item: Item, count: Int }
@@ -119,6 +119,15 @@ pub fn Receipt.price_after(self, step_count: Size) -> Int {
   }
 
   @bill.full_price() - @steps[..step_count].sum(it => it.worth)
+}
+
+// The order's items that a voucher doesn't cover.
+pub fn Receipt.not_covered_by(self, voucher: Voucher) -> List<Item> {
+  claim every item: Item {
+    result.has(item) == (@lines.any(it => it.item == item) and not is_covered(item, voucher))
+  }
+
+  @lines.map(it => it.item).filter(it => not voucher.covers(it.id, it.shop))
 }
 
 // The rest of this file says what it means for receipts to be true.

@@ -1,5 +1,5 @@
 // Words that several views share.
-import ./basket { Basket, Refusal, max_items, max_shops, max_vouchers }
+import ./basket { Basket, Item, Refusal, max_items, max_shops, max_vouchers }
 import ./rupiah { rp }
 import ./vouchers { Kind, Voucher }
 
@@ -38,6 +38,8 @@ pub fn minimum_of(voucher: Voucher, basket: Basket) -> Text {
 pub fn stage_of(voucher: Voucher, basket: Basket) -> Text {
   if voucher.kind is :shop(id) { "at {basket.shop(id).name}" } else { voucher.stage.words }
 }
+
+pub fn names_of(items: [Item]) -> Text { items.map(it => it.name).join(", ") }
 
 pub fn exclusions_of(voucher: Voucher, basket: Basket) -> Text {
   names = basket.vouchers.filter(it => voucher.excludes.has(it.id)).map(it => it.name).join(" or ")
