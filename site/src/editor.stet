@@ -70,7 +70,7 @@ fn put(typed: Form) {
       session.change(it => it.put_item(item, seen: draft.seen))
     }
     :voucher(draft) => {
-      voucher = draft.finish()
+      voucher = draft.finish(session.basket.items)
       session.change(it => it.put_voucher(voucher, seen: draft.seen))
     }
   }

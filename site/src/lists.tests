@@ -132,3 +132,39 @@ test "a basket is split so that each discount has its own items" {
   tab.click(css(".title", text: "One order"))
   expect tab.texts(css(".receipt :is(.step .name, .total .amount)")) == ["Diskon", "Rp165.000"]
 }
+
+fn lists(tab: BrowserTab) -> List<Text> { tab.texts(css(".ticket .list")) }
+
+fn remove(tab: BrowserTab, name: Str) {
+  tab.click("Edit {name}")
+  tab.click("Remove")
+}
+
+test "an emptied “Only these” covers nothing, not even a new item, until that's undone" {
+  tab = open_toko([pulsa, Item { ..socks, id: 3 }], [Voucher { ..on_socks, scope: :only([3]) }])
+  remove(tab, "Socks")
+  expect lists(tab) == ["Covers nothing, since its items are gone"] and paid(tab) == "Rp100.000"
+
+  tab.click("Add item from Toko")
+  tab.type("Name", "Socks")
+  tab.type("Price of one", "30rb")
+  tab.click("Save")
+  expect paid(tab) == "Rp130.000"
+
+  for _ in 0..2 { tab.click("Undo the last change") }
+  expect lists(tab) == ["Only on Socks"] and paid(tab) == "Rp100.000"
+}
+
+test "a voucher that covers nothing can still be switched off" {
+  tab = open_toko([pulsa], [Voucher { ..on_socks, scope: :only([]) }])
+  tab.click("Diskon is available")
+  expect tab.texts(css(".where")) == ["Off"]
+}
+
+test "an emptied “All but these” is on all items" {
+  tab = open_shirt_and_pulsa(:all_but([2]))
+  expect lists(tab) == ["On all but Pulsa"]
+  remove(tab, "Pulsa")
+  tab.click("Edit Diskon")
+  expect lists(tab) == [] and tab.attribute("All items", "aria-pressed") == "true"
+}

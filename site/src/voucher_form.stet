@@ -1,20 +1,30 @@
 // The form for a voucher's terms.
 import text_search
 import widgets/combobox { MultiSelect, Option }
+import ./basket { Item }
 import ./editor
 import ./fields { AmountField, FieldNote, FormDialog, ShopSelect, TextField }
 import ./session
-import ./voucher_draft { VoucherDraft }
+import ./voucher_draft { AppliesTo, VoucherDraft }
 import ./vouchers { Kind, Reach, Voucher }
+import ./wording
 
 pub view VoucherForm(start: VoucherDraft) {
   var draft = start
+
+  // Another tab may remove an item, and the next one to get its id mustn't inherit the pick.
+  task forget_removed_items {
+    restart on session.basket.items
+
+    @draft.picked.retain(id => session.basket.items.any(it => it.id == id))
+  }
 
   <FormDialog noun="voucher" is_new={start.seen is none} on.save={editor.save(:voucher(@draft))}>
     <TextField label="Name" field={:name} text={edit @draft.name} maxlength="24"/>
     <KindFields kind={edit @draft.kind}/>
     <RewardFields draft={edit @draft}/>
     <MinimumFields draft={edit @draft}/>
+    <ScopeFields draft={edit @draft}/>
     <ExclusionFields draft={edit @draft}/>
   </FormDialog>
 }
@@ -36,7 +46,7 @@ view KindFields(edit kind: Kind) {
 
 table explanation(kind: Kind) -> Str {
   :shop(_)  => "It comes off one shop's goods, before any other voucher."
-  :discount => "It comes off all of an order's goods, after the shop vouchers."
+  :discount => "It comes off an order's goods, after the shop vouchers."
   :shipping => "It comes off an order's shipping, and never off its goods."
   :cashback => "It earns store credit on the discounted goods, and saves nothing now."
 }
@@ -102,6 +112,57 @@ view MinimumFields(edit draft: VoucherDraft) {
   </div>
 }
 
+view ScopeFields(edit draft: VoucherDraft) {
+  <div class="picker">
+    <span id="applies-to" class="caption">"Applies to"</span>
+    <div class="segmented" role="group" aria-labelledby="applies-to">
+      for choice in AppliesTo.all {
+        <Choice
+          label={choice.label}
+          is_chosen={@draft.applies_to == choice}
+          on.choose={
+            @draft.applies_to = choice
+            if choice == :all_items { @draft.item_search = "" }
+            editor.forget_mistakes()
+          }
+        />
+      }
+    </div>
+    if @draft.applies_to != :all_items { <ItemPicker draft={edit @draft}/> }
+  </div>
+}
+
+view ItemPicker(edit draft: VoucherDraft) {
+  live offered = session.basket.items.filter(it => @draft.kind.reaches(it.shop))
+  live chosen = @offered.filter(it => @draft.picked.has(it.id)).map(it => item_option(it))
+  live matches = @offered
+    .map(it => item_option(it))
+    .filter(it => text_search.contains(it.label, @draft.item_search))
+
+  <MultiSelect
+    id="field-items"
+    aria-label="Items on its list"
+    aria-invalid={editor.mistake_in(:items) is not none}
+    aria-describedby="note-items"
+    placeholder="Choose an item"
+    chosen={@chosen}
+    options={@matches}
+    on.search={@draft.item_search = value}
+    on.change={
+      @draft.picked = value.filter_map(it => it.value.to_int())
+      editor.forget_mistakes()
+    }
+  />
+  <FieldNote
+    field={:items}
+    hint={if @offered.is_empty() { "There are no items to pick yet." } else { "" }}
+  />
+}
+
+fn item_option(item: Item) -> Option {
+  Option { value: "{item.id}", label: wording.name_of(item, session.basket) }
+}
+
 view ExclusionFields(edit draft: VoucherDraft) {
   live others = session.basket.vouchers.filter(it => it.id != @draft.seen?.id)
   live chosen = @others.filter(it => @draft.excludes.has(it.id)).map(it => option_for(it))
@@ -109,7 +170,7 @@ view ExclusionFields(edit draft: VoucherDraft) {
     @others.filter(it => text_search.contains(it.name, @draft.search)).map(it => option_for(it))
 
   if not @others.is_empty() or not @draft.search.is_empty() {
-    <div class="exclusions">
+    <div class="picker">
       <label for="field-excludes">"Can't be used with"</label>
       <MultiSelect
         id="field-excludes"

@@ -1,4 +1,4 @@
-import test_tabs { css, open_tab, role }
+import test_tabs { BrowserTab, css, open_tab, role }
 import ./helpers { open_example, paid }
 
 with test_tabs
@@ -100,4 +100,99 @@ test "an exclusion that's typed but not chosen isn't dropped without a word" {
   expect tab.count(css("small.danger")) == 0
   tab.click("Save")
   expect tab.is_visible("Not in an order with Mega 12.12")
+}
+
+fn pick(tab: BrowserTab, name: Str) {
+  tab.type("Items on its list", name)
+  tab.click(role(:option, name))
+}
+
+fn offered(tab: BrowserTab) -> List<Text> {
+  tab.press_in("Items on its list", "arrowdown")
+  tab.texts(css("[role=option]"))
+}
+
+test "a list is picked from her items, spare ones too, and shows on the card" {
+  tab = open_tab("/")
+  tab.click("Edit Mega 12.12")
+  tab.click("Only these")
+  expect offered(tab) == ["Batik shirt", "Selendang scarf", "Gayo coffee", "Keripik tempe"]
+  pick(tab, "Keripik tempe")
+  pick(tab, "Batik shirt")
+  tab.click("Save")
+  expect tab.texts(css(".ticket .list")) == ["Only on Batik shirt, Keripik tempe"]
+
+  tab.click("Edit Mega 12.12")
+  tab.click("All but these")
+  tab.click("Save")
+  tab.reload()
+  expect tab.texts(css(".ticket .list")) == ["On all but Batik shirt, Keripik tempe"]
+
+  tab.click("Edit Mega 12.12")
+  tab.click("All items")
+  tab.click("Save")
+  expect tab.count(css(".ticket .list")) == 0 and paid(tab) == "Rp295.000"
+}
+
+test "a shop voucher's list holds only that shop's items, whatever was picked before" {
+  tab = open_tab("/")
+  tab.click("Edit Flash Sale")
+  tab.click("Only these")
+  pick(tab, "Gayo coffee")
+  tab.click(role(:button, "Shop"))
+  tab.click("Save")
+  expect tab.is_visible(nothing_picked)
+  expect offered(tab) == ["Batik shirt", "Selendang scarf"]
+  pick(tab, "Batik shirt")
+  tab.click("Save")
+  expect tab.texts(css(".ticket .list")) == ["Only on Batik shirt"]
+}
+
+const nothing_picked = "Pick at least one item, or choose “All items”."
+
+test "a list with nothing picked is refused, and changes nothing" {
+  tab = open_tab("/")
+  tab.click("Edit Flash Sale")
+  tab.type("Percent", "50")
+  tab.click(each("Only these", "All but these"))
+  tab.click("Save")
+  expect tab.is_visible(nothing_picked) and tab.is_focused("Items on its list")
+  expect paid(tab) == "Rp295.000" and tab.is_disabled("Undo the last change")
+}
+
+test "an item that's typed but not chosen isn't dropped without a word" {
+  tab = open_tab("/")
+  tab.click("Edit Flash Sale")
+  tab.click("Only these")
+  pick(tab, "Gayo coffee")
+  tab.type("Items on its list", "Batik")
+  tab.click("Save")
+  expect tab.is_visible("Choose it from the list, or clear this.")
+}
+
+test "a pick doesn't pass to a new item when another tab removes the one that was picked" {
+  (tab, other) = (open_tab("/"), open_tab("/"))
+  tab.click("Edit Flash Sale")
+  tab.click("Only these")
+  pick(tab, "Keripik tempe")
+  other.click("Edit Keripik tempe")
+  other.click("Remove")
+  other.click("Add item from Dapur Nusa")
+  other.type("Name", "Sambal")
+  other.type("Price of one", "9rb")
+  other.click("Save")
+  tab.click("Save")
+  expect tab.is_visible(nothing_picked)
+}
+
+test "items of one name are told apart by their shops" {
+  tab = open_tab("/")
+  tab.click("Edit Gayo coffee")
+  tab.type("Name", "Batik shirt")
+  tab.click("Save")
+  tab.click("Edit Flash Sale")
+  tab.click("All but these")
+  pick(tab, "Batik shirt (Dapur Nusa)")
+  tab.click("Save")
+  expect tab.texts(css(".ticket .list")) == ["On all but Batik shirt (Dapur Nusa)"]
 }

@@ -41,6 +41,9 @@ view Ticket(voucher: Voucher) {
       <b>{voucher.name}<Icon name={icons.pencil} class="pencil"/></b>
       <span class="reward">{wording.reward_of(voucher)}</span>
       <small>{wording.minimum_of(voucher, session.basket)}</small>
+      if wording.list_of(voucher, session.basket) is some(list) {
+        <small class="list">{list}</small>
+      }
       if not voucher.excludes.is_empty() {
         <small>{wording.exclusions_of(voucher, session.basket)}</small>
       }

@@ -39,7 +39,26 @@ pub fn stage_of(voucher: Voucher, basket: Basket) -> Text {
   if voucher.kind is :shop(id) { "at {basket.shop(id).name}" } else { voucher.stage.words }
 }
 
-pub fn names_of(items: [Item]) -> Text { items.map(it => it.name).join(", ") }
+// An item's name, with its shop's if another shop has an item of that name.
+pub fn name_of(item: Item, basket: Basket) -> Text {
+  is_shared = basket.items.any(it => it.name == item.name and it.shop != item.shop)
+  if is_shared { "{item.name} ({basket.shop(item.shop).name})" } else { item.name }
+}
+
+pub fn names_of(items: [Item], basket: Basket) -> Text {
+  items.map(it => name_of(it, basket)).join(", ")
+}
+
+// Such as "On all but Pulsa". There's nothing to say of a voucher that has no list.
+pub fn list_of(voucher: Voucher, basket: Basket) -> Text? {
+  names = names_of(basket.items.filter(it => voucher.scope.named().has(it.id)), basket)
+  match voucher.scope {
+    :all_items => none
+    :only([]) => "Covers nothing, since its items are gone"
+    :only(_) => "Only on {names}"
+    :all_but(_) => "On all but {names}"
+  }
+}
 
 pub fn exclusions_of(voucher: Voucher, basket: Basket) -> Text {
   names = basket.vouchers.filter(it => voucher.excludes.has(it.id)).map(it => it.name).join(" or ")
