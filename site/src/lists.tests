@@ -168,3 +168,81 @@ test "an emptied “All but these” is on all items" {
   tab.click("Edit Diskon")
   expect lists(tab) == [] and tab.attribute("All items", "aria-pressed") == "true"
 }
+
+test "a tip's new item is covered by “All but these”, and the tip says what that takes" {
+  tab = open_shirt_and_pulsa(:all_but([2]))
+  expect tab.texts(css(".tip h2")) == ["Add Rp30.000 at Toko, and pay Rp15.000 less"]
+  expect tab.texts(css(".tip p")) == [
+    "That brings in Diskon. Any item from Rp30.000 to Rp51.427 lowers the total.",
+    "The item must be one that Diskon accepts.",
+  ]
+
+  add_new_item(tab)
+  expect paid(tab) == "Rp205.000" and steps(tab) == ["−Rp45.000"]
+  expect tab.texts(css(".receipt .step small"))
+    == ["Min. Rp150.000 at listed prices: met with Rp150.000. Doesn't cover Pulsa"]
+}
+
+test "“Only these” doesn't cover a new item" {
+  expect open_shirt_and_pulsa(:only([1])).count(css(".tip")) == 0
+}
+
+test "a tip names each “All but these” that's on and would cover its item, used or not" {
+  shops = [toko, Shop { id: 2, name: "Warung", shipping: 0 }]
+  rice = Item { id: 3, shop: 2, name: "Rice", price: 80_000, quantity: 0 }
+  far = Voucher { ..koin, minimum: 900_000, scope: :all_but([2]) }
+  tab = open_with(
+    Basket(
+      shops,
+      [shirt, pulsa, rice],
+      [
+        Voucher { ..diskon, minimum: 150_000, scope: :all_but([2]) },
+        Voucher { ..far, id: 2, name: "Off", is_on: false },
+        Voucher { ..far, id: 3, name: "Only", scope: :only([1]) },
+        Voucher { ..far, id: 4, name: "Beras", kind: :shop(2), scope: :all_but([3]) },
+        Voucher { ..far, id: 5 },
+      ],
+    )
+  )
+  wait(1s)
+  tab.click("It also works at 1 other shop")
+  expect tab.texts(css(".condition")) == [
+    "The item must be one that Diskon and Koin accept.",
+    "The item must be one that Diskon, Beras and Koin accept.",
+  ]
+}
+
+const spare_socks = Item { ..socks, id: 2, price: 15_000, quantity: 0 }
+
+const on_clothes = Voucher {
+  ..diskon,
+  reward: :flat(30_000),
+  minimum: 100_000,
+  scope: :only([1, 2]),
+}
+
+test "where only a listed item helps, the tip has just that item" {
+  candle = Item { ..spare_socks, id: 3, name: "Candle", price: 10_000 }
+  tab = open_toko([Item { ..shirt, price: 90_000 }, spare_socks, candle], [on_clothes, koin])
+  expect paid(tab) == "Rp90.000"
+  expect tab.texts(css(".tip :is(h2, p, button, b, dl)")) == [
+    "Add 1 Socks at Toko, and pay Rp15.000 less",
+    "Add 1 Socks, and pay Rp75.000",
+    "Store credit for later falls from Rp9.000 to Rp7.500.",
+  ]
+
+  tab.click("Add 1 Socks, and pay Rp75.000")
+  expect paid(tab) == "Rp75.000" and tab.texts(css(".later .amount")) == ["Rp7.500"]
+}
+
+test "tips are ordered by the lowest total that each offers, its listed item included" {
+  shops = [Shop { ..toko, shipping: 1000 }, Shop { id: 2, name: "Warung", shipping: 500 }]
+  items = [Item { ..shirt, price: 90_000 }, Item { ..spare_socks, shop: 2 }]
+  small = Voucher { ..diskon, id: 2, name: "Kecil", reward: :flat(5000), minimum: 92_000 }
+  tab = open_with(Basket(shops, items, [on_clothes, small]))
+  wait(1s)
+  tab.click("It also works at 1 other shop")
+  expect tab.texts(css(".tip h2"))
+    == ["Add Rp2.000 at Warung, and pay Rp2.500 less", "Add Rp2.000 at Toko, and pay Rp3.000 less"]
+  expect tab.texts(css(".tip .primary")) == ["Add 1 Socks, and pay Rp76.500"]
+}

@@ -11,6 +11,7 @@
 h2 { display: flex; gap: 0.4rem; margin: 0; color: var(--gain); font-size: 1.05rem }
 h2 :global(svg) { flex: none; margin-top: 0.1em }
 p { margin: 0; font-size: 0.9rem }
+.condition { font-weight: 600 }
 button { height: auto; max-width: 100%; white-space: normal }
 
 .credit {

@@ -1,14 +1,15 @@
 // Points out where buying a little more would lower the total.
 import icons { Icon }
 import worker
-import ./basket { Basket }
+import ./basket { Basket, Shop }
 import ./credit_news { CreditNews }
 import ./drafts { ItemDraft }
 import ./editor
 import ./rupiah { digits, rp }
 import ./session
 import ./staircase { percent }
-import ./tips { Pick, Tip, tips_for }
+import ./tips { NewItem, Pick, Tip, tips_for }
+import ./vouchers { Voucher }
 
 pub view Tips() {
   var tips: List<Tip> = []
@@ -42,18 +43,34 @@ pub view Tips() {
 }
 
 view TipCard(tip: Tip) {
-  (shop, least) = (tip.shop, tip.top_up.least)
+  if tip.new_item is some(offer) {
+    <NewItemCard shop={tip.shop} offer={offer} pick={tip.pick}/>
+  } else if tip.pick is some(pick) {
+    <div class="tip">
+      <div class="words">
+        <Headline added="1 {pick.item.name}" shop={tip.shop} gain={pick.gain}/>
+        <div class="row"><Suggestion pick={pick}/></div>
+      </div>
+    </div>
+  }
+}
+
+view Headline(added: Str, shop: Shop, gain: Int) {
+  <h2><Icon name={icons.lightbulb}/>"Add {added} at {shop.name}, and pay {rp(gain)} less"</h2>
+}
+
+view NewItemCard(shop: Shop, offer: NewItem, pick: Pick?) {
+  least = offer.top_up.least
 
   <div class="tip">
     <div class="words">
-      <h2>
-        <Icon name={icons.lightbulb}/>"Add {rp(least)} at {shop.name}, and pay {rp(tip.gain)} less"
-      </h2>
-      <p>{explanation(tip)}</p>
-      <CreditLine news={tip.credit} added="a new item of {rp(least)}"/>
+      <Headline added={rp(least)} shop={shop} gain={offer.gain}/>
+      <p>{explanation(offer)}</p>
+      if not offer.must_suit.is_empty() { <p class="condition">{condition(offer.must_suit)}</p> }
+      <CreditLine news={offer.credit} added="a new item of {rp(least)}"/>
       <div class="row">
-        if tip.pick is some(pick) { <Suggestion pick={pick}/> }
-        if tip.has_room {
+        if pick is some(listed) { <Suggestion pick={listed}/> }
+        if offer.has_room {
           <button
             class="small"
             on.click={editor.open(:item(ItemDraft { shop: shop.id, price: digits(least) }))}
@@ -62,14 +79,14 @@ view TipCard(tip: Tip) {
           </button>
         }
       </div>
-      if not tip.has_room {
+      if not offer.has_room {
         <small>
           "There's no room here for a new item. "
           "To make some, enter things that should stay together as one item."
         </small>
       }
     </div>
-    <Scales tip={tip}/>
+    <Scales offer={offer}/>
   </div>
 }
 
@@ -105,33 +122,39 @@ fn credit_sentence(news: CreditNews) -> Text? {
 }
 
 // Weighs what the top-up costs against what it unlocks.
-view Scales(tip: Tip) {
-  unlocked = tip.costs + tip.gain
+view Scales(offer: NewItem) {
+  unlocked = offer.costs + offer.gain
 
   <dl class="scales">
     <dt>
-      if tip.costs > tip.top_up.least { "Costs, shipped" } else { "Costs" }
+      if offer.costs > offer.top_up.least { "Costs, shipped" } else { "Costs" }
     </dt>
-    <dd class="amount">{rp(tip.costs)}</dd>
-    <dd class="gauge costs" aria-hidden="true" style.width="{percent(tip.costs, unlocked)}%"></dd>
+    <dd class="amount">{rp(offer.costs)}</dd>
+    <dd class="gauge costs" aria-hidden="true" style.width="{percent(offer.costs, unlocked)}%"></dd>
     <dt>"Unlocks"</dt>
     <dd class="amount">{rp(unlocked)}</dd>
     <dd class="gauge unlocks" aria-hidden="true"></dd>
     <dt class="then">"You'd pay"</dt>
-    <dd class="amount then">{rp(tip.top_up.paid)}</dd>
+    <dd class="amount then">{rp(offer.top_up.paid)}</dd>
   </dl>
 }
 
-fn explanation(tip: Tip) -> Text {
-  (least, most) = (tip.top_up.least, tip.top_up.most)
-  why = if tip.unlocks.is_empty() {
+fn explanation(offer: NewItem) -> Text {
+  (least, most) = (offer.top_up.least, offer.top_up.most)
+  why = if offer.unlocks.is_empty() {
     "That allows a cheaper checkout with no other voucher."
   } else {
-    "That brings in {tip.unlocks.map(it => it.name).join(" and ")}."
+    "That brings in {offer.unlocks.map(it => it.name).join(" and ")}."
   }
 
   if least == most { return why }
   "{why} Any item from {rp(least)} to {rp(most)} lowers the total."
+}
+
+fn condition(must_suit: [Voucher]) -> Text {
+  (names, last) = (must_suit.map(it => it.name), must_suit.size - 1)
+  if last == 0 { return "The item must be one that {names[0]} accepts." }
+  "The item must be one that {names[..last].join(", ")} and {names[last]} accept."
 }
 
 fn add(pick: Pick) {

@@ -6,8 +6,8 @@ import ./plans { Order, Plan }
 import ./ranking { is_as_good, is_best }
 import ./rupiah { Price }
 import ./search { swapped, swapping_changes_nothing }
-import ./tips { Tip, are_tips_for, with_item }
-import ./top_up { has_as_good }
+import ./tips { NewItem, Tip, are_tips_for, with_item }
+import ./top_up { is_best_top_up }
 
 // The promises below are about the very basket that she gets by adding an item on the page.
 pub proof fn a_new_item_is_one_more(basket: Basket, item: Item) {
@@ -18,8 +18,8 @@ pub proof fn a_new_item_is_one_more(basket: Basket, item: Item) {
 }
 
 pub proof fn every_price_in_range_lowers_the_total(
-  tips: [Tip],
   tip: Tip,
+  offer: NewItem,
   basket: Basket,
   paid_now: Int,
   larger: Basket,
@@ -27,22 +27,22 @@ pub proof fn every_price_in_range_lowers_the_total(
   price: Price,
 ) {
   require is_best(best, larger, :least_now)
-  require are_tips_for(tips, basket, paid_now) and tips.has(tip)
+  require tip.is_true_of(basket, paid_now) and tip.new_item == offer
   require has_one_more(larger, basket, tip.shop.id, price)
-  require tip.top_up.least <= price <= tip.top_up.most
+  require offer.top_up.least <= price <= offer.top_up.most
   claim best.paid(larger) < paid_now
-  claim if price == tip.top_up.least { best.paid(larger) <= tip.top_up.paid }
+  claim if price == offer.top_up.least { best.paid(larger) <= offer.top_up.paid }
 
   ids_are_sound(basket)
-  prove tips.map(it => it.top_up).has(tip.top_up)
   position = basket.shops.find(tip.shop) else return
-  prove tip.top_up.is_true_of(basket, position, paid_now)
-  prove paid_with(tip.top_up.plan, basket, position, price) is some(paid) and paid < paid_now
-  extra_is_an_item(tip.top_up.plan, basket, larger, position, price)
-  prove is_as_good(best, grown(tip.top_up.plan), larger, :least_now)
+  prove is_best_top_up(offer.top_up, basket, position, paid_now)
+  prove offer.top_up.is_true_of(basket, position, paid_now)
+  prove paid_with(offer.top_up.plan, basket, position, price) is some(paid) and paid < paid_now
+  extra_is_an_item(offer.top_up.plan, basket, larger, position, price)
+  prove is_as_good(best, grown(offer.top_up.plan), larger, :least_now)
 }
 
-// If any item would lower the total, its shop has a tip that does at least as well.
+// If any new item would lower the total, its shop has a tip whose new item does at least as well.
 pub proof fn no_top_up_is_missed(
   tips: [Tip],
   basket: Basket,
@@ -57,7 +57,8 @@ pub proof fn no_top_up_is_missed(
   require best.paid(larger) < paid_now
   claim any tip in tips {
     tip.shop.id == shop
-      and (tip.top_up.paid, Int(tip.top_up.least)) <= (best.paid(larger), Int(price))
+      and tip.new_item is some(offer)
+      and (offer.top_up.paid, Int(offer.top_up.least)) <= (best.paid(larger), Int(price))
   }
 
   ids_are_sound(larger)
@@ -70,36 +71,37 @@ pub proof fn no_top_up_is_missed(
   prove whole.is_allowed(larger) and whole.paid(larger) == best.paid(larger)
   is_tried_without_the_item(whole, basket, larger, position, price)
   prove paid_with(shrunk(whole, size), basket, position, price) == best.paid(larger)
-  prove has_as_good(tips.map(it => it.top_up), shop, best.paid(larger), price)
-  prove every tip in tips { tip.shop.id == tip.top_up.shop }
+  prove not is_best_top_up(none, basket, position, paid_now)
+  tip = tips.first_where(it => it.shop == basket.shops[position]) else return
+  prove is_best_top_up(tip.new_item?.top_up, basket, position, paid_now)
 }
 
 // "Add this much, and pay that much less" is exact.
 pub proof fn the_promised_total_is_the_new_total(
   tips: [Tip],
   tip: Tip,
+  offer: NewItem,
   basket: Basket,
   paid_now: Int,
   larger: Basket,
   best: Plan,
 ) {
   require is_best(best, larger, :least_now)
-  require are_tips_for(tips, basket, paid_now) and tips.has(tip)
-  require has_one_more(larger, basket, tip.shop.id, tip.top_up.least)
-  claim best.paid(larger) == tip.top_up.paid
-  claim tip.gain > 0 and tip.gain == paid_now - best.paid(larger)
+  require are_tips_for(tips, basket, paid_now) and tips.has(tip) and tip.new_item == offer
+  require has_one_more(larger, basket, tip.shop.id, offer.top_up.least)
+  claim best.paid(larger) == offer.top_up.paid
+  claim offer.gain > 0 and offer.gain == paid_now - best.paid(larger)
 
-  prove tips.map(it => it.top_up).has(tip.top_up)
-
-  every_price_in_range_lowers_the_total(tips, tip, basket, paid_now, larger, best, tip.top_up.least)
-  no_top_up_is_missed(tips, basket, paid_now, larger, best, tip.shop.id, tip.top_up.least)
-  prove tips.all_distinct(it => it.top_up.shop)
+  least = offer.top_up.least
+  every_price_in_range_lowers_the_total(tip, offer, basket, paid_now, larger, best, least)
+  no_top_up_is_missed(tips, basket, paid_now, larger, best, tip.shop.id, least)
 }
 
 // What a tip says of credit is exact too, whatever she calls the item.
 pub proof fn the_promised_credit_is_the_new_credit(
   tips: [Tip],
   tip: Tip,
+  offer: NewItem,
   basket: Basket,
   paid_now: Int,
   credit_now: Int,
@@ -107,12 +109,12 @@ pub proof fn the_promised_credit_is_the_new_credit(
   best: Plan,
 ) {
   require is_best(best, larger, :least_now)
-  require are_tips_for(tips, basket, paid_now) and tips.has(tip)
-  require tip.tells_of_credit(basket, paid_now, credit_now) and tip.has_room
-  require has_one_more(larger, basket, tip.shop.id, tip.top_up.least)
-  claim tip.credit.is_true_of(credit_now, best.credit(larger), paid_now - best.paid(larger))
+  require are_tips_for(tips, basket, paid_now) and tips.has(tip) and tip.new_item == offer
+  require offer.tells_of_credit(basket, credit_now) and offer.has_room
+  require has_one_more(larger, basket, tip.shop.id, offer.top_up.least)
+  claim offer.credit.is_true_of(credit_now, best.credit(larger), paid_now - best.paid(larger))
 
-  the_promised_total_is_the_new_total(tips, tip, basket, paid_now, larger, best)
+  the_promised_total_is_the_new_total(tips, tip, offer, basket, paid_now, larger, best)
 }
 
 spec fn shrunk(plan: Plan, size: Size) -> Plan {

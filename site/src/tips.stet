@@ -3,14 +3,14 @@ import ./basket { Basket, Item, Quantity, Shop, new_id }
 import ./credit_news { CreditNews, one_item_stands_for_all }
 import ./vouchers { Voucher }
 import ./search { cheapest }
-import ./top_up { TopUp, are_top_ups_of, top_ups }
+import ./top_up { TopUp, is_best_top_up, top_ups }
 
-// An item that she has listed, the same with one more piece, and the total and the credit with
-// that.
-pub data Pick { listed: Item, item: Item, paid: Int, credit: CreditNews }
+// An item that she has listed, the same with one more piece, and the total, the saving and the
+// credit with that.
+pub data Pick { listed: Item, item: Item, paid: Int, gain: Int, credit: CreditNews }
 
-pub data Tip {
-  shop: Shop,
+// The advice to buy an item that she hasn't listed.
+pub data NewItem {
   top_up: TopUp,
   // The least price, and the shop's shipping too if she isn't buying there yet.
   costs: Int,
@@ -20,48 +20,106 @@ pub data Tip {
   credit: CreditNews,
   // The vouchers that then lower the total, and that today's plan doesn't use.
   unlocks: List<Voucher>,
-  pick: Pick?,
+  // The "All but these" vouchers that are taken to cover it, though their real terms may not.
+  must_suit: List<Voucher>,
   // Whether the basket can take a new item.
   has_room: Bool,
 }
 
+// A listed item may be on a voucher's list, and so may help where no new item would.
+pub data Tip { shop: Shop, new_item: NewItem?, pick: Pick? }
+  where new_item is not none or pick is not none
+
+// The lowest total that the tip offers, and the least price of an item that gives it.
+pub fn Tip.best_offer(self) -> (Int, Int) {
+  claim any offer in @offers() { offer == result }
+  claim every offer in @offers() { result <= offer }
+
+  @offers().min() else never
+}
+
+fn Tip.offers(self) -> List<(Int, Int)> {
+  by_new_item = @new_item.map(it => (it.top_up.paid, Int(it.top_up.least)))
+  [by_new_item, @pick.map(it => (it.paid, Int(it.item.price)))].filter_map(it => it)
+}
+
 // tip_promises.stet says what these claims come to for the shopper.
 pub fn tips_for(basket: Basket) -> List<Tip> {
-  claim are_tips_for(result, basket, cheapest(basket).paid(basket))
-  claim every tip in result { tip.names_what_comes_in(basket, cheapest(basket).vouchers()) }
+  spec now = cheapest(basket)
+  claim are_tips_for(result, basket, now.paid(basket))
   claim every tip in result {
-    tip.tells_of_credit(basket, cheapest(basket).paid(basket), cheapest(basket).credit(basket))
+    tip.tells_the_rest(basket, now.paid(basket), now.credit(basket), now.vouchers())
   }
+
+  claim every i in 1..result.size { result[i - 1].best_offer() <= result[i].best_offer() }
 
   plan = cheapest(basket)
   (paid_now, credit_now, in_use) = (plan.paid(basket), plan.credit(basket), plan.vouchers())
-  found = top_ups(basket, paid_now)
-  tips = found.map(it => tip_for(it, basket, paid_now, credit_now, in_use))
-  prove tips.map(it => it.top_up) == found
-  tips
+  var tips = List<Tip>()
+  for position, top_up in top_ups(basket, paid_now) {
+    if tip_for(basket.shops[position], top_up, basket, paid_now, credit_now, in_use) is some(tip) {
+      tips.push(tip)
+    }
+  }
+
+  tips.sorted_by(it => it.best_offer())
 }
 
+// Each tip has its shop's best top-up, and a shop has no tip only if it has no top-up.
 pub spec fn are_tips_for(tips: [Tip], basket: Basket, paid_now: Int) -> Bool {
-  are_top_ups_of(tips.map(it => it.top_up), basket, paid_now)
-    and every tip in tips { tip.is_true_of(basket, paid_now) }
+  tips.all_distinct(it => it.shop.id)
+    and (every tip in tips { tip.is_true_of(basket, paid_now) })
+    and every position, shop in basket.shops {
+      tips.any(it => it.shop == shop) or is_best_top_up(none, basket, position, paid_now)
+    }
 }
 
 pub spec fn Tip.is_true_of(self, basket: Basket, paid_now: Int) -> Bool {
-  basket.shops.has(@shop)
-    and @shop.id == @top_up.shop
-    and @gain == paid_now - @top_up.paid
-    and if @pick is some(pick) {
-      pick.item.shop == @shop.id and pick.paid < paid_now and pick.is_true_of(basket)
+  opaque
+  (any position, shop in basket.shops {
+    shop == @shop and is_best_top_up(@new_item?.top_up, basket, position, paid_now)
+  })
+    and (if @new_item is some(it) { it.gain == paid_now - it.top_up.paid } else { true })
+    and if @pick is some(it) {
+      it.item.shop == @shop.id and it.is_true_of(basket, paid_now)
     } else {
       true
     }
 }
 
+spec fn Tip.tells_the_rest(
+  self,
+  basket: Basket,
+  paid_now: Int,
+  credit_now: Int,
+  in_use: [Voucher],
+) -> Bool {
+  opaque
+  (if @new_item is some(it) {
+    it.names_what_comes_in(basket, in_use)
+      and it.names_what_must_accept_it(basket)
+      and it.tells_of_credit(basket, credit_now)
+  } else {
+    true
+  }) and if @pick is some(it) { it.tells_of_credit(basket, paid_now, credit_now) } else { true }
+}
+
+spec fn NewItem.names_what_must_accept_it(self, basket: Basket) -> Bool {
+  opaque
+  every voucher: Voucher {
+    @must_suit.has(voucher)
+      == (basket.vouchers.has(voucher)
+        and voucher.is_on
+        and voucher.scope is :all_but(_)
+        and if voucher.kind is :shop(id) { id == @top_up.shop } else { true })
+  }
+}
+
 // Once she adds its item, the page shows a plan. The tip names just the vouchers that are new in
 // that plan, apart from cashback, which is no part of the saving.
-spec fn Tip.names_what_comes_in(self, basket: Basket, in_use: [Voucher]) -> Bool {
+spec fn NewItem.names_what_comes_in(self, basket: Basket, in_use: [Voucher]) -> Bool {
   opaque
-  item = Item { id: new_id, shop: @shop.id, name: "", price: @top_up.least }
+  item = Item { id: new_id, shop: @top_up.shop, name: "", price: @top_up.least }
   larger = with_item(basket, item) else return true
   shown = cheapest(larger).vouchers()
   every voucher: Voucher {
@@ -70,22 +128,19 @@ spec fn Tip.names_what_comes_in(self, basket: Basket, in_use: [Voucher]) -> Bool
   }
 }
 
-// The tip, and any item that it suggests, each tell of the plan that the page shows once that's
-// added. With no room for a new item there's no such plan, so the tip gives no figure.
-pub spec fn Tip.tells_of_credit(self, basket: Basket, paid_now: Int, credit_now: Int) -> Bool {
+// A new item and a listed one each tell of the plan that the page shows once that's added. With no
+// room for a new item there's no such plan, so the tip gives no figure.
+pub spec fn NewItem.tells_of_credit(self, basket: Basket, credit_now: Int) -> Bool {
   opaque
-  item = Item { id: new_id, shop: @shop.id, name: "", price: @top_up.least }
+  item = Item { id: new_id, shop: @top_up.shop, name: "", price: @top_up.least }
   if @has_room != (with_item(basket, item) is not none) { return false }
-  is_told = if @has_room {
-    @credit.is_true_of_new_item(basket, @shop.id, @top_up.least, credit_now, @gain)
+  if @has_room {
+    @credit.is_true_of_new_item(basket, @top_up.shop, @top_up.least, credit_now, @gain)
   } else if basket.vouchers.any(it => it.is_on and it.kind == :cashback) {
     @credit == :may_change
   } else {
     @credit == :same
   }
-
-  is_told
-    and if @pick is some(pick) { pick.tells_of_credit(basket, paid_now, credit_now) } else { true }
 }
 
 pub spec fn Pick.tells_of_credit(self, basket: Basket, paid_now: Int, credit_now: Int) -> Bool {
@@ -99,25 +154,47 @@ pub spec fn Pick.tells_of_credit(self, basket: Basket, paid_now: Int, credit_now
 }
 
 // It's one more of a listed item, and putting it in the basket gives the total that's promised.
-pub spec fn Pick.is_true_of(self, basket: Basket) -> Bool {
+pub spec fn Pick.is_true_of(self, basket: Basket, paid_now: Int) -> Bool {
   opaque
   basket.items.has(@listed)
     and @item.quantity == @listed.quantity + 1
     and @listed == Item { ..@item, quantity: @listed.quantity }
     and with_item(basket, @item, seen: @listed) is some(larger)
     and @paid == cheapest(larger).paid(larger)
+    and @gain == paid_now - @paid
+    and @gain > 0
 }
 
 fn tip_for(
+  shop: Shop,
+  top_up: TopUp?,
+  basket: Basket,
+  paid_now: Int,
+  credit_now: Int,
+  in_use: [Voucher],
+) -> Tip? {
+  // Without lists, one more of a listed item does just what a new item at its price would.
+  if top_up is none and not basket.wallet().any(it => it.has_list()) { return none }
+
+  pick = best_pick(basket, shop.id, paid_now, credit_now)
+  if top_up is none and pick is none { return none }
+  Tip {
+    shop,
+    new_item: top_up.map(it => new_item_for(it, basket, paid_now, credit_now, in_use)),
+    pick,
+  }
+}
+
+fn new_item_for(
   top_up: TopUp,
   basket: Basket,
   paid_now: Int,
   credit_now: Int,
   in_use: [Voucher],
-) -> Tip {
-  claim result.top_up == top_up and result.is_true_of(basket, paid_now)
-  claim result.names_what_comes_in(basket, in_use)
-  claim result.tells_of_credit(basket, paid_now, credit_now)
+) -> NewItem {
+  claim result.top_up == top_up and result.gain == paid_now - top_up.paid
+  claim result.names_what_comes_in(basket, in_use) and result.names_what_must_accept_it(basket)
+  claim result.tells_of_credit(basket, credit_now)
 
   shop = basket.shop(top_up.shop)
   is_buying = basket.items.any(it => it.shop == shop.id and it.quantity > 0)
@@ -136,34 +213,30 @@ fn tip_for(
     (top_up.plan.vouchers(), if has_cashback { CreditNews.may_change } else { CreditNews.same })
   }
 
-  Tip {
-    shop,
+  NewItem {
     top_up,
     costs: top_up.least + if is_buying { 0 } else { shop.shipping },
     gain,
     credit,
     unlocks: then_used.filter(it => it.kind != :cashback and not in_use.has(it)),
-    pick: best_pick(basket, shop.id, paid_now, credit_now),
+    must_suit: basket.wallet().filter(it => it.scope is :all_but(_) and it.kind.reaches(shop.id)),
     has_room: larger is not none,
   }
 }
 
 fn best_pick(basket: Basket, shop: Int, paid_now: Int, credit_now: Int) -> Pick? {
-  claim if result is some(pick) {
-    pick.item.shop == shop and pick.paid < paid_now and pick.is_true_of(basket)
-  }
+  claim if result is some(pick) { pick.item.shop == shop and pick.is_true_of(basket, paid_now) }
 
   claim if result is some(pick) { pick.tells_of_credit(basket, paid_now, credit_now) }
 
   listed = basket.items.filter(it => it.shop == shop)
-  picks = listed.filter_map(it => one_more(basket, it, paid_now, credit_now))
-  picks.filter(it => it.paid < paid_now).min_by(it => it.paid)
+  listed.filter_map(it => one_more(basket, it, paid_now, credit_now)).min_by(it => it.paid)
 }
 
-// There's no pick if the basket has no room for it.
+// There's no pick if the basket has no room for it, or if it doesn't lower the total.
 fn one_more(basket: Basket, item: Item, paid_now: Int, credit_now: Int) -> Pick? {
   claim if result is some(pick) and basket.items.has(item) {
-    pick.item.shop == item.shop and pick.is_true_of(basket)
+    pick.item.shop == item.shop and pick.is_true_of(basket, paid_now)
   }
 
   claim if result is some(pick) { pick.tells_of_credit(basket, paid_now, credit_now) }
@@ -172,8 +245,10 @@ fn one_more(basket: Basket, item: Item, paid_now: Int, credit_now: Int) -> Pick?
   larger = try with_item(basket, more, seen: item)
   shown = cheapest(larger)
   paid = shown.paid(larger)
-  credit = CreditNews.between(credit_now, shown.credit(larger), paid_now - paid)
-  Pick { listed: item, item: more, paid, credit }
+  gain = paid_now - paid
+  if gain <= 0 { return none }
+  credit = CreditNews.between(credit_now, shown.credit(larger), gain)
+  Pick { listed: item, item: more, paid, gain, credit }
 }
 
 pub fn with_item(basket: Basket, item: Item, seen: Item? = none) -> Basket? {

@@ -31,10 +31,11 @@ test "at a real sale's amounts, a tip comes true when its item is added" (seed: 
   basket = basket_with_a_tip(seed)
   now = total(basket)
   for tip in tips_for(basket) {
-    (least, most) = (tip.top_up.least, tip.top_up.most)
+    offer = tip.new_item else continue
+    (least, most) = (offer.top_up.least, offer.top_up.most)
     larger = with_new_item(basket, tip.shop.id, least)
-    expect total(larger) == tip.top_up.paid and tip.gain == now - total(larger)
-    expect tip.costs == full_price(larger) - full_price(basket)
+    expect total(larger) == offer.top_up.paid and offer.gain == now - total(larger)
+    expect offer.costs == full_price(larger) - full_price(basket)
     for price in [Int(least), (least + most) / 2, most] {
       expect total(with_new_item(basket, tip.shop.id, price)) < now
     }
@@ -47,8 +48,8 @@ test "at a real sale's amounts, no price does better than its shop's tip" (seed:
   (now, tips) = (total(basket), tips_for(basket))
   var rng = random.new(seed)
   for shop in basket.shops {
-    tip = tips.first_where(it => it.shop == shop)
-    (paid, least) = tip.map(it => (it.top_up.paid, Int(it.top_up.least))) else (now, 0)
+    offer = tips.first_where(it => it.shop == shop)?.new_item
+    (paid, least) = offer.map(it => (it.top_up.paid, Int(it.top_up.least))) else (now, 0)
     for price in [1, max(1, least - 1), 1 + rng.below(30_000), 1 + rng.below(300_000)] {
       expect (total(with_new_item(basket, shop.id, price)), price) >= (paid, least)
     }
@@ -60,16 +61,17 @@ test "a tip names just the new vouchers that its total needs" (seed: u32) {
   basket = basket_with_a_tip(seed)
   in_use = cheapest(basket).vouchers()
   for tip in tips_for(basket) {
-    larger = with_new_item(basket, tip.shop.id, tip.top_up.least)
+    offer = tip.new_item else continue
+    larger = with_new_item(basket, tip.shop.id, offer.top_up.least)
     shown = cheapest(larger)
     needed = basket.vouchers.filter(voucher => {
       var plan = copy shown
       plan.first.stack.retain(it => it != voucher)
       plan.second.stack.retain(it => it != voucher)
-      plan.paid(larger) > tip.top_up.paid
+      plan.paid(larger) > offer.top_up.paid
     })
 
-    expect tip.unlocks.sorted_by(it => it.id) == needed.filter(it => not in_use.has(it))
+    expect offer.unlocks.sorted_by(it => it.id) == needed.filter(it => not in_use.has(it))
   }
 }
 
@@ -118,8 +120,11 @@ test "what a tip and its suggested item say of credit agrees with the slow model
   set_time_limit(120s)
   basket = small_basket_with_a_tip_and_cashback(seed)
   for tip in tips_for(basket) {
-    expect tip.credit
-      == news_by_the_model(basket, with_new_item(basket, tip.shop.id, tip.top_up.least))
+    if tip.new_item is some(offer) {
+      expect offer.credit
+        == news_by_the_model(basket, with_new_item(basket, tip.shop.id, offer.top_up.least))
+    }
+
     pick = tip.pick else continue
     items = basket.items.map(it => if it == pick.listed { pick.item } else { it })
     expect pick.credit == news_by_the_model(basket, Basket(basket.shops, items, basket.vouchers))

@@ -3,7 +3,7 @@
 // Suppose that the split and the vouchers are fixed, and one more item joins the first order. The
 // dearer it is, the more is paid, and the nearer each minimum comes. So for that plan, the best
 // price is the least that meets the minimums.
-import ./basket { Basket, Shop, ids_are_sound }
+import ./basket { Basket, Shop }
 import ./choices { is_share, remainder, shares }
 import ./one_more { lacks_only_spend, paid_with }
 import ./parcels { Parcels }
@@ -32,9 +32,10 @@ pub spec fn TopUp.is_true_of(self, basket: Basket, position: Size, paid_now: Int
     }
 }
 
-// The best top-up from each shop that has one, with the lowest total first.
-pub fn top_ups(basket: Basket, paid_now: Int) -> List<TopUp> {
-  claim are_top_ups_of(result, basket, paid_now)
+// Each shop's best top-up, if it has one.
+pub fn top_ups(basket: Basket, paid_now: Int) -> List<TopUp?> {
+  claim result.size == basket.shops.size
+  claim every position, found in result { is_best_top_up(found, basket, position, paid_now) }
 
   (stacks, splits) = (Stacks.of(basket), shares(basket.quantities()))
   var best: List<TopUp?> = List.filled(basket.shops.size, none)
@@ -50,69 +51,21 @@ pub fn top_ups(basket: Basket, paid_now: Int) -> List<TopUp> {
   }
 
   prove every plan: Plan { cannot_beat(plan, best, basket, paid_now) }
-  lowest_first(best, basket, paid_now)
+  best
 }
 
-pub spec fn are_top_ups_of(found: [TopUp], basket: Basket, paid_now: Int) -> Bool {
-  (every top_up in found {
-    any position in 0..basket.shops.size { top_up.is_true_of(basket, position, paid_now) }
-  })
-    and found.all_distinct(it => it.shop)
-    and (every i in 1..found.size { found[i - 1].paid <= found[i].paid })
-    // None is missed: whatever lowers the total, its shop has a top-up that's at least as good.
-    and every plan: Plan {
-      every position in 0..basket.shops.size {
-        every price: Price {
-          if paid_with(plan, basket, position, price) is some(paid) and paid < paid_now {
-            has_as_good(found, basket.shops[position].id, paid, price)
-          }
-        }
-      }
-    }
-}
-
-// Whether the shop has a top-up with a lower total, or with this total at no higher a price.
-pub spec fn has_as_good(found: [TopUp], shop: Int, paid: Int, price: Int) -> Bool {
+// It's true, and none is missed: whatever lowers the total, this has a lower total, or the same at
+// no higher a price.
+pub spec fn is_best_top_up(found: TopUp?, basket: Basket, position: Size, paid_now: Int) -> Bool {
   opaque
-  any top_up in found {
-    top_up.shop == shop and (top_up.paid, Int(top_up.least)) <= (paid, price)
-  }
-}
-
-fn lowest_first(best: [TopUp?], basket: Basket, paid_now: Int) -> List<TopUp> {
-  proved require are_true(best, basket, paid_now)
-  proved require every plan: Plan { cannot_beat(plan, best, basket, paid_now) }
-  claim are_top_ups_of(result, basket, paid_now)
-
-  proof ids_are_sound(basket)
-  prove every position, entry in best {
-    if entry is some(top_up) { top_up.shop == basket.shops[position].id }
-  }
-
-  found = best.filter_map(it => it)
-  prove found.all_distinct(it => it.shop)
-  sorted = found.sorted_by(it => (it.paid, it.least))
-  prove every entry in best {
-    if entry is some(top_up) { sorted.has(top_up) }
-  }
-
-  prove every plan: Plan {
-    every position in 0..basket.shops.size {
+  (if found is some(top_up) { top_up.is_true_of(basket, position, paid_now) } else { true })
+    and every plan: Plan {
       every price: Price {
         if paid_with(plan, basket, position, price) is some(paid) and paid < paid_now {
-          has_as_good(sorted, basket.shops[position].id, paid, price)
+          found is some(top_up) and (top_up.paid, Int(top_up.least)) <= (paid, Int(price))
         }
       }
     }
-  } by {
-    prove cannot_beat(plan, best, basket, paid_now)
-    prove never_beats(plan, basket, position, to_beat(best[position], paid_now))
-    if best[position] is some(top_up) {
-      prove sorted.has(top_up) and top_up.shop == basket.shops[position].id
-    }
-  }
-
-  sorted
 }
 
 // Tries every plan whose first order has these counts, and keeps the best top-up for each shop.

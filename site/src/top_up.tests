@@ -9,12 +9,16 @@ fn paid_with_extra(basket: Basket, shop: Int, price: Int) -> Int {
   cheapest(larger).paid(larger)
 }
 
+fn top_ups_found(basket: Basket, paid_now: Int) -> List<TopUp> {
+  top_ups(basket, paid_now).filter_map(it => it)
+}
+
 // The search is compared with the slow model in search.tests, so it can stand in for it here.
 test "a shop's top-up is the best of all the prices, tried one by one" (seed: u32) {
   set_time_limit(120s)
   basket = random_basket(seed, max_items: 2, max_vouchers: 4)
   now = least_paid(basket)
-  found = top_ups(basket, now)
+  found = top_ups_found(basket, now)
   for shop in basket.shops {
     top_up = found.first_where(it => it.shop == shop.id)
     dearest = max(100, top_up?.least else 0)
@@ -44,12 +48,13 @@ test "a top-up starts at the minimum, and ends a rupiah before it stops paying" 
     second: Order { counts: [0], stack: [] },
   }
 
-  expect top_ups(Basket([bakery], [cake], [ongkir]), 120_000)
+  expect top_ups_found(Basket([bakery], [cake], [ongkir]), 120_000)
     == [TopUp { shop: 1, least: 5000, most: 19_999, paid: 105_000, plan }]
 }
 
 test "a top-up that only breaks even isn't suggested" {
-  expect top_ups(Basket([bakery], [cake], [Voucher { ..ongkir, minimum: 120_000 }]), 120_000) == []
+  expect top_ups_found(Basket([bakery], [cake], [Voucher { ..ongkir, minimum: 120_000 }]), 120_000)
+    == []
 }
 
 test "a top-up allows for the discount that's taken off it before the minimum is tested" {
@@ -57,14 +62,15 @@ test "a top-up allows for the discount that's taken off it before the minimum is
   late = Voucher { ..ongkir, minimum: 99_000, stage: :after_shop }
 
   // A tenth of 109.999 is rounded down to 10.999, which leaves 99.000.
-  expect top_ups(Basket([bakery], [cake], [late, tenth]), 100_000).map(it => (it.least, it.paid))
+  expect top_ups_found(Basket([bakery], [cake], [late, tenth]), 100_000)
+      .map(it => (it.least, it.paid))
     == [(9999, 99_000)]
 }
 
 test "a range is just its own plan's, so a dearer item may lower the total by another" {
   sale = Voucher { id: 2, name: "Sale", kind: :discount, reward: :flat(10_000), minimum: 118_000 }
   basket = Basket([bakery], [cake], [ongkir, sale])
-  expect top_ups(basket, 120_000).map(it => (it.least, it.most, it.plan.vouchers()))
+  expect top_ups_found(basket, 120_000).map(it => (it.least, it.most, it.plan.vouchers()))
     == [(5000, 19_999, [ongkir])]
   expect paid_with_extra(basket, 1, 29_999) == 119_999
   expect paid_with_extra(basket, 1, 30_000) == 120_000
@@ -73,7 +79,7 @@ test "a range is just its own plan's, so a dearer item may lower the total by an
 test "a cheaper item may lower the total too, but by less" {
   sale = Voucher { id: 2, name: "Sale", kind: :discount, reward: :flat(2000), minimum: 101_000 }
   basket = Basket([bakery], [cake], [ongkir, sale])
-  expect top_ups(basket, 120_000).map(it => (it.least, it.most, it.paid))
+  expect top_ups_found(basket, 120_000).map(it => (it.least, it.most, it.paid))
     == [(5000, 21_999, 103_000)]
   expect paid_with_extra(basket, 1, 1000) == 119_000
   expect paid_with_extra(basket, 1, 4999) == 122_999
@@ -81,15 +87,17 @@ test "a cheaper item may lower the total too, but by less" {
 
 test "a top-up can be one rupiah, and its range can reach the highest price" {
   free = Voucher { ..ongkir, kind: :discount, reward: :percent(100, none), minimum: 100_001 }
-  expect top_ups(Basket([bakery], [cake], [free]), 120_000).map(it => (it.least, it.most, it.paid))
+  expect top_ups_found(Basket([bakery], [cake], [free]), 120_000)
+      .map(it => (it.least, it.most, it.paid))
     == [(1, max_rupiah, 20_000)]
 
   far = Voucher { ..free, minimum: max_rupiah }
-  expect top_ups(Basket([bakery], [cake], [far]), 120_000).map(it => (it.least, it.most, it.paid))
+  expect top_ups_found(Basket([bakery], [cake], [far]), 120_000)
+      .map(it => (it.least, it.most, it.paid))
     == [(999_899_999, max_rupiah, 20_000)]
 }
 
 test "there's no top-up when there's nothing to pay" {
-  expect top_ups(Basket.empty(), 0) == []
-  expect top_ups(Basket([bakery], [], [ongkir]), 0) == []
+  expect top_ups_found(Basket.empty(), 0) == []
+  expect top_ups_found(Basket([bakery], [], [ongkir]), 0) == []
 }
