@@ -18,6 +18,12 @@ pub view Assumptions() {
         "A tip never adds two or more, even where that would lower the total."
       </li>
       <li>
+        <b>"Savings are shared. "</b>
+        "Each shop voucher, and then the discount, is shared among the items that it covers, in "
+        "proportion to their prices. A later voucher counts what's left of its own items. A share is "
+        "rounded to a rupiah, and your marketplace may round it differently."
+      </li>
+      <li>
         <b>"Whole rupiah. "</b>
         "Percentages are rounded down, and shipping never counts toward a minimum spend."
       </li>

@@ -6,6 +6,7 @@ pub table Example | title: Str        | lesson: Str {
   harbolnas       | "Harbolnas 12.12" | "Two orders beat one"
   lebaran         | "Lebaran hampers" | "One voucher is best left out"
   payday          | "Payday skincare" | "Buying more costs less"
+  fashion | "Fashion and pulsa" | "Not every item counts"
 }
 
 pub fn Example.basket(self) -> Basket {
@@ -13,6 +14,7 @@ pub fn Example.basket(self) -> Basket {
     :harbolnas => harbolnas
     :lebaran => lebaran
     :payday => payday
+    :fashion => fashion
   }
 }
 
@@ -129,6 +131,46 @@ const payday = known_basket(
       kind: :shipping,
       reward: :flat(20_000),
       minimum: 100_000,
+    },
+  ],
+)
+
+const fashion = known_basket(
+  [
+    Shop { id: 1, name: "Butik Ayu", shipping: 18_000 },
+    Shop { id: 2, name: "Konter Jaya", shipping: 0 },
+  ],
+  [
+    Item { id: 1, shop: 1, name: "Linen shirt", price: 120_000 },
+    Item { id: 2, shop: 1, name: "Scented candle", price: 80_000 },
+    Item { id: 3, shop: 1, name: "Socks", price: 15_000, quantity: 0 },
+    Item { id: 4, shop: 2, name: "Pulsa", price: 100_000 },
+  ],
+  [
+    Voucher { id: 1, name: "Ayu 20rb", kind: :shop(1), reward: :flat(20_000), minimum: 150_000 },
+    Voucher {
+      id: 2,
+      name: "Fashion Week",
+      kind: :discount,
+      reward: :percent(30, 50_000),
+      minimum: 100_000,
+      stage: :after_shop,
+      scope: :only([1, 3]),
+    },
+    Voucher {
+      id: 3,
+      name: "Gratis Ongkir",
+      kind: :shipping,
+      reward: :flat(20_000),
+      minimum: 205_000,
+      scope: :all_but([4]),
+    },
+    Voucher {
+      id: 4,
+      name: "Koin Belanja",
+      kind: :cashback,
+      reward: :percent(5, 10_000),
+      scope: :all_but([4]),
     },
   ],
 )

@@ -1,7 +1,7 @@
 // The ticket's cases for vouchers that cover only some items, read back from the page.
 import test_tabs { BrowserTab, css, wait }
 import ./basket { Basket, Item, Shop }
-import ./helpers { open_with, paid, toko }
+import ./helpers { open_example, open_with, paid, toko }
 import ./vouchers { Kind, Scope, Voucher }
 
 with test_tabs
@@ -245,4 +245,14 @@ test "tips are ordered by the lowest total that each offers, its listed item inc
   expect tab.texts(css(".tip h2"))
     == ["Add Rp2.000 at Warung, and pay Rp2.500 less", "Add Rp2.000 at Toko, and pay Rp3.000 less"]
   expect tab.texts(css(".tip .primary")) == ["Add 1 Socks, and pay Rp76.500"]
+}
+
+test "an example has both kinds of list, and the page explains sharing" {
+  tab = open_example("Fashion and pulsa")
+  expect lists(tab) == ["Only on Linen shirt, Socks", "On all but Pulsa", "On all but Pulsa"]
+
+  // The shirt has 12.000 of Ayu 20rb, and Fashion Week takes 30% of the 108.000 that's left.
+  expect steps(tab) == ["−Rp20.000", "−Rp32.400"] and paid(tab) == "Rp265.600"
+  expect tab.texts(css(".later .amount")) == ["Rp7.380"]
+  expect tab.has_text(css("footer"), "in proportion to their prices")
 }
