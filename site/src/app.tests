@@ -1,26 +1,10 @@
 import test_tabs { css, open_tab, wait }
-import ./basket { Item, Shop }
-import ./helpers { open_with, paid, toko }
+import ./basket { Item }
+import ./helpers { largest_basket, open_with, paid, toko }
 import ./rupiah { Price, max_rupiah }
-import ./vouchers { Kind, Voucher }
+import ./vouchers { Voucher }
 
 with test_tabs
-
-// As many shops, splits and stacks as there can be, with the highest prices and long names.
-fn largest_basket() -> Basket {
-  long = "Sangat".repeat(4)
-  kinds = [Kind.shop(1), :shop(2), :shop(3), :shop(4), :shop(5), :discount, :shipping, :cashback]
-  Basket(
-    List.filled_by(5, i => Shop { id: i + 1, name: long, shipping: 50_000 }),
-    List.filled_by(10, i => Item { id: i + 1, shop: i % 5 + 1, name: long, price: max_rupiah }),
-    List.filled_by(8, i => Voucher {
-      id: i + 1,
-      name: long,
-      kind: kinds[i],
-      reward: :percent(10, none),
-    }),
-  )
-}
 
 test "the largest basket is exact to the rupiah, and fits a phone" {
   set_time_limit(5m)
@@ -32,6 +16,34 @@ test "the largest basket is exact to the rupiah, and fits a phone" {
   expect paid(tab) == "Rp8.100.224.996"
   expect tab.texts(css(".later .amount")) == ["Rp809.999.999"]
   expect not tab.overflows_horizontally(css("html"))
+}
+
+test "the longest lists fit a phone" {
+  long = "Sangat".repeat(6)
+  items = List.filled_by(12, i => Item {
+    id: i + 1,
+    shop: 1,
+    name: "{long}{i}",
+    price: 50_000,
+    quantity: if i < 3 { 1 } else { 0 },
+  })
+
+  most = List.filled_by(11, i => i + 2)
+  sale = Voucher {
+    id: 1,
+    name: "Sale",
+    kind: :discount,
+    reward: :flat(9000),
+    scope: :all_but(most),
+  }
+
+  more = Voucher { ..sale, id: 2, reward: :flat(90_000), minimum: 150_000, scope: :only(most) }
+  tab = open_with(Basket([toko], items, [sale, more]))
+  tab.resize(360, 740)
+  wait(1s)
+  expect tab.count(css(".tip")) == 1 and not tab.overflows_horizontally(css("html"))
+  tab.click(css(".ticket:first-child .terms"))
+  expect not tab.overflows_horizontally(css("dialog[open]"))
 }
 
 test "all three ways fit a phone, however long their totals are" {

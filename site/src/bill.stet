@@ -137,7 +137,17 @@ pub fn spend_toward(voucher: Voucher, parcels: Parcels, stack: [Voucher], bill: 
 pub fn meets_minimums(parcels: Parcels, stack: [Voucher], bill: Bill) -> Bool {
   claim never panics
 
-  stack.all(it => {
-    spend_toward(it, parcels, stack, bill) >= it.minimum and goods_under(it, parcels) > 0
+  has_the_goods(parcels, stack) and meets_later_minimums(parcels, stack, bill)
+}
+
+// The part of that which needs no bill.
+pub fn has_the_goods(parcels: Parcels, stack: [Voucher]) -> Bool {
+  stack.all(voucher => {
+    goods = goods_under(voucher, parcels)
+    goods > 0 and (voucher.stage != :listed or goods >= voucher.minimum)
   })
+}
+
+pub fn meets_later_minimums(parcels: Parcels, stack: [Voucher], bill: Bill) -> Bool {
+  stack.all(it => it.stage == :listed or spend_toward(it, parcels, stack, bill) >= it.minimum)
 }

@@ -3,7 +3,17 @@ import unicode
 import ./basket { Item, Quantity, Shop, max_quantity, new_id }
 import ./rupiah { Price, Rupiah, digits, max_rupiah, rp }
 
-pub type Field = name | shipping | price | quantity | amount | rate | cap | minimum | items | excludes
+pub type Field =
+  | name
+  | shipping
+  | price
+  | quantity
+  | amount
+  | rate
+  | cap
+  | minimum
+  | items
+  | excludes
 
 pub data Problem { field: Field, message: Text }
 

@@ -2,11 +2,11 @@
 import ./basket { Basket, Item, Shop }
 import ./vouchers { Voucher }
 
-pub table Example | title: Str        | lesson: Str {
-  harbolnas       | "Harbolnas 12.12" | "Two orders beat one"
-  lebaran         | "Lebaran hampers" | "One voucher is best left out"
-  payday          | "Payday skincare" | "Buying more costs less"
-  fashion | "Fashion and pulsa" | "Not every item counts"
+pub table Example | title: Str          | lesson: Str {
+  harbolnas       | "Harbolnas 12.12"   | "Two orders beat one"
+  lebaran         | "Lebaran hampers"   | "One voucher is best left out"
+  payday          | "Payday skincare"   | "Buying more costs less"
+  fashion         | "Fashion and pulsa" | "Not every item counts"
 }
 
 pub fn Example.basket(self) -> Basket {

@@ -71,5 +71,9 @@ fn terms_met(used: Use, receipt: Receipt, basket: Basket) -> Text {
   }
 
   left_out = receipt.not_covered_by(used.voucher)
-  if left_out.is_empty() { met } else { "{met}. Doesn't cover {wording.names_of(left_out, basket)}" }
+  if left_out.is_empty() {
+    met
+  } else {
+    "{met}. Doesn't cover {wording.names_of(left_out, basket)}"
+  }
 }

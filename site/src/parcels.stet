@@ -7,10 +7,11 @@ import ./vouchers { Scope, Voucher, voucher_of }
 // An item's id, and the listed price of all its pieces in the order.
 pub data Lot { item: Int, price: Total } where price > 0
 
-// The lots are in the order that their items were entered. The shipping is 0 if there are none.
+// The lots are in the order that their items were entered. They're frozen since the search for a
+// top-up copies parcels often. The shipping is 0 if there are none.
 pub type Parcel {
   pub readonly shop: Int,
-  pub readonly lots: List<Lot>,
+  pub readonly lots: Frozen<List<Lot>>,
   pub readonly goods: Total,
   pub readonly shipping: Rupiah,
 } where goods <= max_total / max_shops
@@ -19,11 +20,16 @@ pub type Parcel {
 pub type Parcels = List<Parcel> where it.size <= max_shops
 
 pub fn Parcel.empty(shop: Shop) -> Parcel {
-  Parcel { shop: shop.id, lots: [], goods: 0, shipping: 0 }
+  Parcel { shop: shop.id, lots: Frozen.of([]), goods: 0, shipping: 0 }
 }
 
 pub fn Parcel.with_lot(self, lot: Lot, shop: Shop) -> Parcel {
-  Parcel { shop: @shop, lots: @lots + [lot], goods: @goods + lot.price, shipping: shop.shipping }
+  Parcel {
+    shop: @shop,
+    lots: Frozen.of(@lots.value + [lot]),
+    goods: @goods + lot.price,
+    shipping: shop.shipping,
+  }
 }
 
 // The items of one scope, or just those of them that are inside or outside another.

@@ -1,7 +1,7 @@
 // The ways to stack a basket's vouchers. They don't depend on what's in an order, so a search works
 // them out once.
 import ./basket { Basket }
-import ./bill { Bill, bill_for, meets_minimums }
+import ./bill { Bill, bill_for, has_the_goods, meets_later_minimums }
 import ./choices { is_sublist, sublists }
 import ./parcels { Parcels }
 import ./vouchers { Voucher, can_pair, can_stack }
@@ -54,6 +54,7 @@ pub fn Stacks.bills(self, parcels: Parcels) -> List<Bill?> {
 
 // There's no bill if a minimum spend isn't met.
 pub fn bill_if_met(parcels: Parcels, stack: [Voucher]) -> Bill? {
+  if not has_the_goods(parcels, stack) { return none }
   bill = bill_for(parcels, stack)
-  if meets_minimums(parcels, stack, bill) { bill } else { none }
+  if meets_later_minimums(parcels, stack, bill) { bill } else { none }
 }

@@ -1,8 +1,10 @@
 import random
 import ./basket { new_id }
+import ./helpers { largest_basket }
 import ./model { paid_and_earned, random_basket }
 import ./plans { full_price }
 import ./rupiah { Price }
+import ./ways { Ways }
 
 fn total(basket: Basket) -> Int { cheapest(basket).paid(basket) }
 
@@ -129,4 +131,21 @@ test "what a tip and its suggested item say of credit agrees with the slow model
     items = basket.items.map(it => if it == pick.listed { pick.item } else { it })
     expect pick.credit == news_by_the_model(basket, Basket(basket.shops, items, basket.vouchers))
   }
+}
+
+test "the largest basket with lists is exact to the rupiah" {
+  set_time_limit(5m)
+  plain = largest_basket()
+  held = plain.vouchers.map(it => match it.kind {
+    :shop(id) => Voucher { ..it, reward: :flat(100_000_000), scope: :only([id, id + 5]) }
+    :discount => Voucher { ..it, scope: :all_but([1, 2]) }
+    else => Voucher { ..it, stage: :after_discount, minimum: 1, scope: :only([2, 3]) }
+  })
+
+  // The first two items go in an order of their own, and take all of their shops' vouchers off the
+  // discount's items. That leaves it 7.699.999.992 to take a tenth of. The shipping is 345.000.
+  basket = Basket(plain.shops, plain.items, held)
+  best = Ways.of(basket).best
+  expect (best.paid, best.credit) == (8_730_344_991, 89_999_999)
+  expect tips_for(basket) == []
 }
