@@ -4,7 +4,7 @@ import ./model { covers, random_basket }
 import ./parcels { Lot, Parcel }
 import ./plans { parcels_for }
 import ./rupiah { Rupiah }
-import ./vouchers { Scope, Stage }
+import ./vouchers { Stage }
 
 fn parcel(id: Int, fee: Rupiah, lots: [(Int, Total)]) -> Parcel {
   sender = Shop { id, name: "Toko", shipping: fee }

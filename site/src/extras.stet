@@ -1,9 +1,11 @@
 // What one more item does to an order. Its shop is given by its position among the basket's shops.
 import ./basket { Shop }
 import ./bill { bill_for, meets_minimums }
+import ./dearer { is_dearer, spend_rises, total_rises }
 import ./parcels { Lot, Parcels }
 import ./plans { max_goods }
 import ./rupiah { Price }
+import ./stages { listed_under, spend_for }
 import ./vouchers { Voucher }
 
 pub fn has_parcel_for(parcels: Parcels, position: Size, shop: Shop) -> Bool {
@@ -48,4 +50,13 @@ pub proof fn dearer_is_never_cheaper(
   spec dear_bill = bill_for(dear, stack)
   claim cheap_bill.paid() <= dear_bill.paid()
   claim if meets_minimums(cheap, stack, cheap_bill) { meets_minimums(dear, stack, dear_bill) }
+
+  prove is_dearer(dear, cheap)
+  total_rises(cheap, dear, stack)
+  prove every voucher in stack {
+    listed_under(voucher, cheap) <= listed_under(voucher, dear)
+      and spend_for(voucher, cheap, stack) <= spend_for(voucher, dear, stack)
+  } by {
+    spend_rises(voucher, cheap, dear, stack)
+  }
 }

@@ -1,10 +1,10 @@
 // Works out why a plan leaves a voucher unused, by trying it on each order as that order stands.
 import ./basket { Basket, ids_are_sound, max_vouchers }
 import ./bill { bill_for, goods_under, spend_toward }
-import ./parcels { Parcels }
 import ./plans { Order, Plan, has_pieces, parcels_for }
 import ./ranking { Goal, is_best }
 import ./receipt { Receipt, are_receipts_of }
+import ./restacking { another_voucher_never_hurts }
 import ./terms {
   allowed_keeps_the_terms, allowed_order_keeps_the_terms, has_goods_for, keeps_the_terms,
   nothing_beats_the_best, order_keeps_the_terms, spend_at_its_stage, spend_follows_the_terms,
@@ -237,21 +237,4 @@ pub proof fn adding_it_gains_nothing(
   prove keeps_the_terms(other, basket)
   nothing_beats_the_best(plan, other, basket, goal)
   another_voucher_never_hurts(parcels_for(basket, order.counts), order.stack, voucher, more.stack)
-}
-
-// It never raises what's paid, or changes an earlier stage.
-proof fn another_voucher_never_hurts(
-  parcels: Parcels,
-  stack: List<Voucher>,
-  voucher: Voucher,
-  more: List<Voucher>,
-) {
-  require more == stack + [voucher] and stack.all(it => it.kind != voucher.kind)
-
-  spec before = bill_for(parcels, stack)
-  spec after = bill_for(parcels, more)
-  claim after.paid() <= before.paid()
-  claim after.goods == before.goods
-  claim voucher.kind is :shop(_) or after.shop_off == before.shop_off
-  claim voucher.kind is :shop(_) | :discount or after.discount_off == before.discount_off
 }

@@ -100,14 +100,12 @@ fn listed(pieces: [Item]) -> Int { pieces.sum(it => Int(it.price)) }
 fn left(group: [Item], pieces: [Item], stack: [Voucher], stage: Stage) -> Int {
   if stage == :listed { return listed(group) }
   if stage == :after_discount and stack.first_where(it => it.kind == :discount) is some(discount) {
-    sides = [true, false].map(is_covered => {
-      side = pieces.filter(it => covers(discount, it) == is_covered)
-      most = left(side, pieces, stack, :after_shop)
-      (min(most, left(side.filter(it => group.has(it)), pieces, stack, :after_shop)), most)
-    })
-
-    ((inside, whole), (outside, _)) = (sides[0], sides[1])
-    return outside + inside - share(discount, inside, whole)
+    covered = pieces.filter(it => covers(discount, it))
+    whole = left(covered, pieces, stack, :after_shop)
+    inside = min(left(group.filter(it => covered.has(it)), pieces, stack, :after_shop), whole)
+    outside = left(group.filter(it => not covered.has(it)), pieces, stack, :after_shop)
+    all = left(pieces, pieces, stack, :after_shop) - value(discount, whole)
+    return min(outside + inside - share(discount, inside, whole), all)
   }
 
   listed(group) - stack.filter(it => it.kind is :shop(_)).sum(voucher => {

@@ -5,7 +5,7 @@ import ./bill { bill_for, meets_minimums }
 import ./choices { is_share, is_sublist, remainder }
 import ./extras { with_extra }
 import ./parcels { Parcels }
-import ./plans { Order, Plan, listed_price, parcels_for }
+import ./plans { Order, Plan, listed_price, lots_from, parcels_for }
 import ./rupiah { Price }
 import ./vouchers { can_pair, can_stack }
 
@@ -135,6 +135,13 @@ proof fn parcels_of_larger(
   } by {
     same_start_same_price(basket.items, counts, larger.items, more, shop.id, counts.size)
   }
+
+  prove every shop in basket.shops {
+    lots_from(larger.items, more, shop.id, counts.size)
+      == lots_from(basket.items, counts, shop.id, counts.size)
+  } by {
+    same_start_same_price(basket.items, counts, larger.items, more, shop.id, counts.size)
+  }
 }
 
 proof fn same_start_same_price(
@@ -149,6 +156,7 @@ proof fn same_start_same_price(
   require counts.size == items.size and more.size == more_items.size
   require more_items[..items.size] == items and more[..counts.size] == counts
   claim listed_price(more_items, more, shop, size) == listed_price(items, counts, shop, size)
+  claim lots_from(more_items, more, shop, size) == lots_from(items, counts, shop, size)
 
   if size > 0 {
     same_start_same_price(items, counts, more_items, more, shop, size - 1)

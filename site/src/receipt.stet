@@ -1,7 +1,8 @@
 // A plan written out for the shopper: what goes in each order, and each step down in its price.
 import ./basket { Basket, Item, ids_are_sound }
-import ./bill { Bill, price_under, spend_toward, worth_of }
+import ./bill { Bill, price_under, spend_toward }
 import ./plans { Order, Plan, goods_price, has_pieces, parcels_for }
+import ./stages { base_for, shop_voucher_has_one_parcel, worth_in }
 import ./terms { is_covered, spend_at_its_stage, spend_follows_the_terms }
 import ./vouchers { Kind, Voucher, voucher_of }
 
@@ -67,9 +68,10 @@ fn steps_for(order: Order, basket: Basket) -> List<Use> {
 
   proof ids_are_sound(basket)
   parcels = parcels_for(basket, order.counts)
+  prove parcels.all_distinct(it => it.shop)
   var steps = List<Use>()
   for at, parcel in parcels {
-    invariant steps.sum(it => it.worth) == parcels[..at].sum(it => Int(it.shop_off(order.stack)))
+    invariant steps.sum(it => it.worth) == parcels[..at].sum(it => it.taken_off(order.stack))
     invariant steps.all_distinct(it => it.voucher.kind)
     invariant every step in steps {
       step.is_true_of(order, basket)
@@ -84,6 +86,7 @@ fn steps_for(order: Order, basket: Basket) -> List<Use> {
       }
     }
 
+    proof shop_voucher_has_one_parcel(parcels, at, order.stack)
     if use_of(order, basket, :shop(parcel.shop)) is some(step) { steps.push(step) }
   }
 
@@ -94,8 +97,7 @@ fn steps_for(order: Order, basket: Basket) -> List<Use> {
 
 fn use_of(order: Order, basket: Basket, kind: Kind) -> Use? {
   proved require order.is_allowed(basket)
-  claim (result?.worth else 0)
-    == worth_of(kind, parcels_for(basket, order.counts), order.stack, order.bill(basket))
+  claim (result?.worth else 0) == worth_in(kind, parcels_for(basket, order.counts), order.stack)
   claim if result is some(used) { used.voucher.kind == kind and used.is_true_of(order, basket) }
   claim every held in order.stack {
     if held.kind == kind { result is some(used) and used.voucher == held }
@@ -210,7 +212,7 @@ pub spec fn is_cashback_of(cashback: Use?, order: Order, basket: Basket) -> Bool
 // the one at its stage, which meets its minimum.
 pub spec fn Use.is_true_of(self, order: Order, basket: Basket) -> Bool {
   opaque
-  price = price_under(@voucher, parcels_for(basket, order.counts), order.stack, order.bill(basket))
+  price = base_for(@voucher, parcels_for(basket, order.counts), order.stack)
   order.stack.has(@voucher)
     and @worth == @voucher.reward.worth(price)
     and @spend == spend_at_its_stage(@voucher, order, basket)

@@ -2,13 +2,11 @@
 // "allowed" rules out no checkout that keeps them, so none is cheaper than the one that's offered.
 // The terms are worded from the shopper's side, without the helpers that decide what's allowed.
 import ./basket { Basket, Item, ids_are_sound }
-import ./bill {
-  after_discount_in, after_shop_in, bill_for, goods_under, meets_minimums, spend_toward,
-}
 import ./choices { is_share, is_sublist }
-import ./parcels { Parcels }
 import ./plans { Order, Plan, covered_price, parcels_for }
 import ./ranking { Goal, is_as_good, is_best }
+import ./restacking { agree_on, same_vouchers_same_bill, same_vouchers_same_spend }
+import ./stages { after_discount_in, after_shop_in, listed_under, qualifies_for, spend_for }
 import ./vouchers { Kind, Voucher, can_stack, fit_one_order }
 
 // No checkout that keeps the terms is better than the best plan of its kind.
@@ -85,13 +83,11 @@ pub spec fn is_covered(item: Item, voucher: Voucher) -> Bool {
 }
 
 pub spec fn spend_at_its_stage(voucher: Voucher, order: Order, basket: Basket) -> Int {
-  (parcels, bill) = (parcels_for(basket, order.counts), order.bill(basket))
-  after_shop = bill.goods - bill.shop_off
+  parcels = parcels_for(basket, order.counts)
   match voucher.stage {
     :listed => covered_price(basket.items, order.counts, voucher, basket.items.size)
-    :after_shop => after_shop_in(voucher.scope, parcels, order.stack, after_shop)
-    :after_discount =>
-      after_discount_in(voucher.scope, parcels, order.stack, after_shop, bill.discount_off)
+    :after_shop => after_shop_in(voucher.scope, parcels, order.stack)
+    :after_discount => after_discount_in(voucher.scope, parcels, order.stack)
   }
 }
 
@@ -128,15 +124,17 @@ proof fn order_is_allowed(order: Order, same: Order, basket: Basket) {
 
   prove can_stack(same.stack)
   pigeonhole(same.stack, it => it.id, order.stack.map(it => it.id))
+  prove every kind: Kind { agree_on(kind, order.stack, same.stack) }
   same_vouchers_same_bill(parcels, order.stack, same.stack)
   prove every voucher in order.stack {
-    goods_under(voucher, parcels) > 0
-      and spend_toward(voucher, parcels, order.stack, order.bill(basket)) >= voucher.minimum
+    listed_under(voucher, parcels) > 0
+      and spend_for(voucher, parcels, same.stack) >= voucher.minimum
   } by {
+    same_vouchers_same_spend(voucher, parcels, order.stack, same.stack)
     spend_follows_the_terms(voucher, order, basket)
   }
 
-  prove meets_minimums(parcels, same.stack, order.bill(basket))
+  prove qualifies_for(same.stack, parcels)
 }
 
 // What the code works out from the parcels is what the terms say of the items.
@@ -144,23 +142,23 @@ pub proof fn spend_follows_the_terms(voucher: Voucher, order: Order, basket: Bas
   require is_share(order.counts, basket.quantities())
 
   spec parcels = parcels_for(basket, order.counts)
-  claim (goods_under(voucher, parcels) > 0) == has_goods_for(voucher, order.counts, basket)
-  claim spend_toward(voucher, parcels, order.stack, order.bill(basket))
-    == spend_at_its_stage(voucher, order, basket)
+  claim (listed_under(voucher, parcels) > 0) == has_goods_for(voucher, order.counts, basket)
+  claim spend_for(voucher, parcels, order.stack) == spend_at_its_stage(voucher, order, basket)
+
+  only_goods_have_a_price(basket.items, order.counts, voucher, basket.items.size)
+}
+
+proof fn only_goods_have_a_price(items: [Item], counts: [Int], voucher: Voucher, size: Int) {
+  require 0 <= size <= items.size and items.size == counts.size and counts.all(it => it >= 0)
+  claim covered_price(items, counts, voucher, size) >= 0
+  claim (covered_price(items, counts, voucher, size) > 0)
+    == any i in 0..size { counts[i] > 0 and is_covered(items[i], voucher) }
+
+  if size > 0 { only_goods_have_a_price(items, counts, voucher, size - 1) }
 }
 
 proof fn picking_gives_a_sublist(wallet: [Voucher], picked: [Voucher]) {
   claim is_sublist(wallet.filter(it => picked.has(it)), wallet)
 
   if wallet.size > 0 { picking_gives_a_sublist(wallet[1..], picked) }
-}
-
-proof fn same_vouchers_same_bill(parcels: Parcels, stack: List<Voucher>, same: List<Voucher>) {
-  require (every voucher in stack { same.has(voucher) })
-    and every voucher in same { stack.has(voucher) }
-  require every a in stack {
-    every b in stack { a == b or a.kind != b.kind }
-  }
-
-  claim bill_for(parcels, stack) == bill_for(parcels, same)
 }

@@ -73,7 +73,17 @@ pub proof fn no_top_up_is_missed(
   prove paid_with(shrunk(whole, size), basket, position, price) == best.paid(larger)
   prove not is_best_top_up(none, basket, position, paid_now)
   tip = tips.first_where(it => it.shop == basket.shops[position]) else return
-  prove is_best_top_up(tip.new_item?.top_up, basket, position, paid_now)
+  has_its_shops_top_up(tip, basket, position, paid_now)
+}
+
+proof fn has_its_shops_top_up(tip: Tip, basket: Basket, position: Size, paid_now: Int) {
+  require tip.is_true_of(basket, paid_now)
+  require position < basket.shops.size and basket.shops[position] == tip.shop
+  claim is_best_top_up(tip.new_item?.top_up, basket, position, paid_now)
+  claim if tip.new_item is some(offer) { offer.top_up.shop == tip.shop.id }
+
+  ids_are_sound(basket)
+  prove every k, shop in basket.shops { k == position or shop != tip.shop }
 }
 
 // "Add this much, and pay that much less" is exact.
@@ -115,6 +125,11 @@ pub proof fn the_promised_credit_is_the_new_credit(
   claim offer.credit.is_true_of(credit_now, best.credit(larger), paid_now - best.paid(larger))
 
   the_promised_total_is_the_new_total(tips, tip, offer, basket, paid_now, larger, best)
+  position = basket.shops.find(tip.shop) else return
+  has_its_shops_top_up(tip, basket, position, paid_now)
+  prove offer.credit.is_true_of_new_item(
+    basket, tip.shop.id, offer.top_up.least, credit_now, offer.gain,
+  )
 }
 
 spec fn shrunk(plan: Plan, size: Size) -> Plan {

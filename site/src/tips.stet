@@ -1,5 +1,5 @@
 // Turns the top-ups into advice: what each one costs, what it unlocks, and what she might add.
-import ./basket { Basket, Item, Quantity, Shop, new_id }
+import ./basket { Basket, Item, Quantity, Shop, ids_are_sound, new_id }
 import ./credit_news { CreditNews, one_item_stands_for_all }
 import ./vouchers { Voucher }
 import ./search { cheapest }
@@ -51,12 +51,43 @@ pub fn tips_for(basket: Basket) -> List<Tip> {
     tip.tells_the_rest(basket, now.paid(basket), now.credit(basket), now.vouchers())
   }
 
+  // With lists, a shop where one more of a listed item would help has a tip, for the best such
+  // item.
+  claim every tip in result {
+    is_best_pick(tip.pick, basket, tip.shop.id, now.paid(basket))
+  }
+
+  claim every shop in basket.shops {
+    result.any(it => it.shop == shop)
+      or has_no_lists(basket)
+      or is_best_pick(none, basket, shop.id, now.paid(basket))
+  }
+
   claim every i in 1..result.size { result[i - 1].best_offer() <= result[i].best_offer() }
 
   plan = cheapest(basket)
   (paid_now, credit_now, in_use) = (plan.paid(basket), plan.credit(basket), plan.vouchers())
+  proof ids_are_sound(basket)
   var tips = List<Tip>()
   for position, top_up in top_ups(basket, paid_now) {
+    invariant tips.all_distinct(it => it.shop.id)
+    invariant every tip in tips {
+      basket.shops[..position].has(tip.shop)
+        and tip.is_true_of(basket, paid_now)
+        and tip.tells_the_rest(basket, paid_now, credit_now, in_use)
+        and is_best_pick(tip.pick, basket, tip.shop.id, paid_now)
+    }
+
+    invariant every shop in basket.shops[..position] {
+      tips.any(it => it.shop == shop)
+        or has_no_lists(basket)
+        or is_best_pick(none, basket, shop.id, paid_now)
+    }
+
+    invariant every k in 0..position {
+      tips.any(it => it.shop == basket.shops[k]) or is_best_top_up(none, basket, k, paid_now)
+    }
+
     if tip_for(basket.shops[position], top_up, basket, paid_now, credit_now, in_use) is some(tip) {
       tips.push(tip)
     }
@@ -165,6 +196,23 @@ pub spec fn Pick.is_true_of(self, basket: Basket, paid_now: Int) -> Bool {
     and @gain > 0
 }
 
+// No other piece that the basket has room for lowers the total more, or at all if there's no pick.
+spec fn is_best_pick(pick: Pick?, basket: Basket, shop: Int, paid_now: Int) -> Bool {
+  opaque
+  every item in basket.items {
+    if item.shop == shop and total_with_one_more(basket, item) is some(paid) and paid < paid_now {
+      pick is some(best) and best.paid <= paid
+    }
+  }
+}
+
+spec fn total_with_one_more(basket: Basket, item: Item) -> Int? {
+  opaque
+  more = Item { ..item, quantity: try Quantity.of(item.quantity + 1) }
+  larger = try with_item(basket, more, seen: item)
+  cheapest(larger).paid(larger)
+}
+
 fn tip_for(
   shop: Shop,
   top_up: TopUp?,
@@ -173,8 +221,23 @@ fn tip_for(
   credit_now: Int,
   in_use: [Voucher],
 ) -> Tip? {
+  proved require any position, it in basket.shops {
+    it == shop and is_best_top_up(top_up, basket, position, paid_now)
+  }
+
+  claim if result is some(tip) {
+    tip.shop == shop
+      and tip.is_true_of(basket, paid_now)
+      and tip.tells_the_rest(basket, paid_now, credit_now, in_use)
+  } else {
+    top_up is none
+  }
+
+  claim is_best_pick(result?.pick, basket, shop.id, paid_now)
+    or (result is none and has_no_lists(basket))
+
   // Without lists, one more of a listed item does just what a new item at its price would.
-  if top_up is none and not basket.wallet().any(it => it.has_list()) { return none }
+  if top_up is none and has_no_lists(basket) { return none }
 
   pick = best_pick(basket, shop.id, paid_now, credit_now)
   if top_up is none and pick is none { return none }
@@ -184,6 +247,8 @@ fn tip_for(
     pick,
   }
 }
+
+fn has_no_lists(basket: Basket) -> Bool { not basket.wallet().any(it => it.has_list()) }
 
 fn new_item_for(
   top_up: TopUp,
@@ -228,6 +293,7 @@ fn best_pick(basket: Basket, shop: Int, paid_now: Int, credit_now: Int) -> Pick?
   claim if result is some(pick) { pick.item.shop == shop and pick.is_true_of(basket, paid_now) }
 
   claim if result is some(pick) { pick.tells_of_credit(basket, paid_now, credit_now) }
+  claim is_best_pick(result, basket, shop, paid_now)
 
   listed = basket.items.filter(it => it.shop == shop)
   listed.filter_map(it => one_more(basket, it, paid_now, credit_now)).min_by(it => it.paid)
@@ -240,6 +306,11 @@ fn one_more(basket: Basket, item: Item, paid_now: Int, credit_now: Int) -> Pick?
   }
 
   claim if result is some(pick) { pick.tells_of_credit(basket, paid_now, credit_now) }
+  claim if result is some(pick) {
+    total_with_one_more(basket, item) == pick.paid
+  } else {
+    (total_with_one_more(basket, item) else paid_now) >= paid_now
+  }
 
   more = Item { ..item, quantity: try Quantity.of(item.quantity + 1) }
   larger = try with_item(basket, more, seen: item)
