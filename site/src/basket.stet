@@ -161,6 +161,12 @@ pub fn Basket.put_item(edit self, item: Item, seen: read Item? = none) {
   refuse_if_changed(@items.first_where(it => it.id == item.id), seen)
   items = put(@items, item.id, it => it.id, id => Item { ..item, id })
   held = without_stale_items(@vouchers, items)
+  prove if @items.all(it => it.id != item.id or it.shop == item.shop) {
+    every voucher in @vouchers { among(voucher, items) == voucher }
+  } by {
+    prove every voucher in @vouchers { has_sound_list(voucher, items) }
+  }
+
   self = Basket(copy @shops, items, held)
 }
 

@@ -123,3 +123,15 @@ test "only which items a list covers matters, and not how it's worded" (seed: u3
       == spend(:all_but(ids.filter(it => not picked.has(it))), stage, parcels, stack)
   }
 }
+
+test "rounding never leaves a list more than the whole order" {
+  // The 90% leaves Rp1 in all, and would leave each of the first two items its own Rp1.
+  three: Parcels = [parcel(1, 0, [(1, 1), (2, 1), (3, 1)])]
+  stack = [
+    Voucher { ..shop, reward: :percent(90, none) },
+    Voucher { ..discount, reward: :flat(1), scope: :only([1]) },
+  ]
+
+  expect bill_for(three, stack).paid() == 0
+    and spend(:only([2]), :after_discount, three, stack) == 0
+}

@@ -79,7 +79,8 @@ test "a tip names just the new vouchers that its total needs" (seed: u32) {
 
 test "if one more of a listed item lowers the total, the best such item is suggested" (seed: u32) {
   set_time_limit(120s)
-  for basket in [sale_basket(seed), basket_with_a_tip(seed)] {
+  tiny = random_basket(seed | 1, max_items: 4, max_vouchers: 6)
+  for basket in [sale_basket(seed), basket_with_a_tip(seed), tiny] {
     (now, tips) = (total(basket), tips_for(basket))
     for shop in basket.shops {
       totals = basket.items.filter(it => it.shop == shop.id).map(item => {
