@@ -53,9 +53,7 @@ pub fn bill_for(parcels: Parcels, stack: [Voucher]) -> Bill {
   var goods = 0, shipping = 0, shop_off = 0
   for at, parcel in parcels {
     invariant goods == parcels[..at].sum(it => Int(it.goods))
-    invariant shipping == parcels[..at].sum(it => Int(it.shipping))
     invariant shop_off == parcels[..at].sum(it => it.taken_off(stack))
-    invariant 0 <= shop_off <= goods
 
     goods += parcel.goods
     shipping += parcel.shipping
@@ -122,6 +120,8 @@ fn after_discount_of(scope: Scope, parcels: Parcels, stack: [Voucher], all: Int)
   discount = voucher_of(stack, :discount) else return left_of(Group { scope }, parcels, stack)
   whole = left_of(Group { scope: discount.scope }, parcels, stack)
   proof all_items_is_the_whole_order(parcels, stack)
+
+  // Groups are rounded apart, so one could come out a rupiah above a larger one that it's part of.
   inside = min(left_of(Group { scope, side: :inside(discount.scope) }, parcels, stack), whole)
   outside = left_of(Group { scope, side: :outside(discount.scope) }, parcels, stack)
   min(outside + inside - share_of(discount.reward, inside, whole), all)

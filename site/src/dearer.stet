@@ -51,8 +51,6 @@ pub proof fn spend_rises(voucher: Voucher, cheap: Parcels, dear: Parcels, stack:
   prove every k in 0..dear.size {
     dear[k].shop == cheap[k].shop
       and cheap[k].listed_in(voucher.scope) <= dear[k].listed_in(voucher.scope)
-  } by {
-    if dear[k] != cheap[k] { goods_rise(voucher.scope, cheap[k], dear[k]) }
   }
 
   after_shop_rises(voucher.scope, cheap, dear, stack)
@@ -69,8 +67,6 @@ proof fn same_shipping(scope: Scope, cheap: Parcels, dear: Parcels) {
   prove every k in 0..dear.size {
     dear[k].shipping == cheap[k].shipping
       and (cheap[k].listed_in(scope) > 0) == (dear[k].listed_in(scope) > 0)
-  } by {
-    if dear[k] != cheap[k] { goods_rise(scope, cheap[k], dear[k]) }
   }
 }
 
@@ -79,10 +75,10 @@ proof fn after_discount_rises(scope: Scope, cheap: Parcels, dear: Parcels, stack
   claim after_discount_in(scope, cheap, stack) <= after_discount_in(scope, dear, stack)
 
   total_rises(cheap, dear, stack)
-  left_rises(Group { scope }, cheap, dear, stack)
   discount = voucher_of(stack, :discount) else return
   inside = Group { scope, side: :inside(discount.scope) }
-  after_shop_rises(discount.scope, cheap, dear, stack)
+
+  // Neither group has less left than it had, and the one inside keeps no less after its share.
   left_rises(inside, cheap, dear, stack)
   left_rises(Group { scope, side: :outside(discount.scope) }, cheap, dear, stack)
 
@@ -113,18 +109,7 @@ proof fn left_rises(group: Group, cheap: Parcels, dear: Parcels, stack: [Voucher
   if dear.size == 0 { return }
   last = dear.size - 1
   left_rises(group, cheap[..last], dear[..last], stack)
-  last_parcel_adds(group, cheap, stack)
-  last_parcel_adds(group, dear, stack)
   if dear[last] != cheap[last] { parcel_rises(group, cheap[last], dear[last], stack) }
-}
-
-proof fn last_parcel_adds(group: Group, parcels: Parcels, stack: [Voucher]) {
-  require parcels.size > 0
-
-  spec rest = parcels[..parcels.size - 1]
-  spec last = parcels[parcels.size - 1]
-  claim left_in(group, parcels, stack) == left_in(group, rest, stack) + last.left_in(group, stack)
-  claim left_of_all(parcels, stack) == left_of_all(rest, stack) + last.goods - last.taken_off(stack)
 }
 
 proof fn parcel_rises(group: Group, cheap: Parcel, dear: Parcel, stack: [Voucher]) {

@@ -51,7 +51,6 @@ pub proof fn dearer_is_never_cheaper(
   claim cheap_bill.paid() <= dear_bill.paid()
   claim if meets_minimums(cheap, stack, cheap_bill) { meets_minimums(dear, stack, dear_bill) }
 
-  prove is_dearer(dear, cheap)
   total_rises(cheap, dear, stack)
   prove every voucher in stack {
     listed_under(voucher, cheap) <= listed_under(voucher, dear)

@@ -94,8 +94,6 @@ fn reason_against(voucher: Voucher, receipt: Receipt, used: [Voucher], basket: B
       spend_toward(other, parcels, more, with_it)
         == spend_at_its_stage(other, with_voucher(receipt.order, voucher), basket)
     }
-  } by {
-    spend_follows_the_terms(other, with_voucher(receipt.order, voucher), basket)
   }
 
   if stack.first_where(it => spend_toward(it, parcels, more, with_it) < it.minimum)
@@ -195,7 +193,6 @@ proof fn nothing_is_in_its_way(voucher: Voucher, order: Order, basket: Basket) {
   more = with_voucher(order, voucher)
   allowed_order_keeps_the_terms(order, basket)
   another_voucher_never_hurts(parcels_for(basket, order.counts), order.stack, voucher, more.stack)
-  prove spend_at_its_stage(voucher, more, basket) == spend_at_its_stage(voucher, order, basket)
 }
 
 // In a plan that's the best of its kind, "would gain nothing" is exact.

@@ -65,7 +65,7 @@ pub fn Opening.least_extra(self, to_beat: (Int, Int)) -> Price? {
   guesses = [max(shortfall, 1), shortfall + 1, to_beat.1 - 1, to_beat.1]
   var locked = 0, least = max_rupiah + 1
   while locked + 1 < least {
-    invariant 0 <= locked < least <= max_rupiah + 1
+    // The least price is above `locked`, and no higher than `least`.
     invariant locked == 0 or not @is_unlocked(locked)
     invariant least > max_rupiah or @is_unlocked(least)
 

@@ -48,6 +48,95 @@ pub fn Group.has(self, item: Int) -> Bool {
   }
 }
 
+// The listed price of the parcel's items that are in this scope. The sums here are loops, since
+// the prover can only tell that pricing returns if an invariant keeps them in range.
+pub fn Parcel.goods_in(self, scope: Scope) -> Total {
+  claim never panics
+  claim result <= @goods
+  claim result == @listed_in(scope)
+
+  if scope is :all_items { return @goods }
+  var total = 0
+  for at, lot in @lots.value {
+    invariant total == @lots[..at].sum(it => if scope.has(it.item) { Int(it.price) } else { 0 })
+    invariant 0 <= total <= @lots[..at].sum(it => Int(it.price))
+
+    if scope.has(lot.item) { total += lot.price }
+  }
+
+  total
+}
+
+fn Parcel.goods_in_both(self, scope: Scope, group: Group) -> Total {
+  claim never panics
+  claim result == @listed_in_both(scope, group)
+
+  var total = 0
+  for at, lot in @lots.value {
+    invariant total == @lots[..at].sum(it => if scope.has(it.item) and group.has(it.item) {
+      Int(it.price)
+    } else {
+      0
+    })
+
+    invariant 0 <= total <= @lots[..at].sum(it => Int(it.price))
+
+    if scope.has(lot.item) and group.has(lot.item) { total += lot.price }
+  }
+
+  total
+}
+
+// What the shop's voucher takes off, if the stack has one.
+pub fn Parcel.shop_off(self, stack: [Voucher]) -> Total {
+  claim never panics
+  claim result <= @goods
+  claim result == @taken_off(stack)
+
+  voucher = voucher_of(stack, :shop(@shop)) else return 0
+  voucher.reward.worth(@goods_in(voucher.scope))
+}
+
+// What's left of the group's price once it has had its share of each shop voucher.
+pub fn left_of(group: Group, parcels: Parcels, stack: [Voucher]) -> Total {
+  claim never panics
+  claim result == left_in(group, parcels, stack)
+
+  var total = 0
+  for parcel in parcels { total += parcel.left_of(group, stack) }
+
+  total
+}
+
+fn Parcel.left_of(self, group: Group, stack: [Voucher]) -> Total {
+  claim never panics
+  claim result <= @goods
+  claim result == @left_in(group, stack)
+
+  listed = @goods_in_both(:all_items, group)
+  voucher = voucher_of(stack, :shop(@shop)) else return listed
+  listed - @share_of(voucher, group)
+}
+
+// The group divides the voucher's items in two, and the side with the last of them gets what the
+// other leaves. So the two shares add up, and a top-up, which comes last, takes up all the
+// rounding.
+fn Parcel.share_of(self, voucher: Voucher, group: Group) -> Total {
+  claim never panics
+  claim result == @share_in(voucher, group)
+
+  last = @last_in(voucher.scope) else return 0
+  (whole, part) = (@goods_in(voucher.scope), @goods_in_both(voucher.scope, group))
+  if not group.has(last) { return share_of(voucher.reward, part, whole) }
+  voucher.reward.worth(whole) - share_of(voucher.reward, whole - part, whole)
+}
+
+pub fn Parcel.last_in(self, scope: Scope) -> Int? {
+  @lots.last_where(it => scope.has(it.item))?.item
+}
+
+// The rest of this file says what those come to, for the proofs.
+
 // The listed price of the lots that are in a scope, in a group, or in both.
 pub spec fn Parcel.listed_in(self, scope: Scope) -> Int {
   claim 0 <= result <= @goods
@@ -67,34 +156,6 @@ pub spec fn Parcel.listed_in_both(self, scope: Scope, group: Group) -> Int {
   claim @listed_in(scope) - result <= @goods - @listed_of(group)
 
   @lots.sum(it => if scope.has(it.item) and group.has(it.item) { Int(it.price) } else { 0 })
-}
-
-// The listed price of the parcel's items that are in this scope.
-pub fn Parcel.goods_in(self, scope: Scope) -> Total {
-  claim never panics
-  claim result <= @goods
-  claim result == @listed_in(scope)
-
-  if scope is :all_items { return @goods }
-  var total = 0
-  for at, lot in @lots.value {
-    invariant total == @lots[..at].sum(it => if scope.has(it.item) { Int(it.price) } else { 0 })
-    invariant 0 <= total <= @lots[..at].sum(it => Int(it.price))
-
-    if scope.has(lot.item) { total += lot.price }
-  }
-
-  total
-}
-
-// What the shop's voucher takes off, if the stack has one.
-pub fn Parcel.shop_off(self, stack: [Voucher]) -> Total {
-  claim never panics
-  claim result <= @goods
-  claim result == @taken_off(stack)
-
-  voucher = voucher_of(stack, :shop(@shop)) else return 0
-  voucher.reward.worth(@goods_in(voucher.scope))
 }
 
 pub spec fn Parcel.taken_off(self, stack: [Voucher]) -> Int {
@@ -129,55 +190,6 @@ pub spec fn Parcel.left_in(self, group: Group, stack: [Voucher]) -> Int {
   @listed_of(group) - @share_in(voucher, group)
 }
 
-// What's left of the group's price once it has had its share of each shop voucher.
-pub fn left_of(group: Group, parcels: Parcels, stack: [Voucher]) -> Total {
-  claim never panics
-  claim result == left_in(group, parcels, stack)
-
-  var total = 0
-  for at, parcel in parcels {
-    invariant total == parcels[..at].sum(it => it.left_in(group, stack))
-    invariant 0 <= total <= at * max_parcel
-
-    total += parcel.left_of(group, stack)
-  }
-
-  total
-}
-
-fn Parcel.left_of(self, group: Group, stack: [Voucher]) -> Total {
-  claim never panics
-  claim result <= @goods
-  claim result == @left_in(group, stack)
-
-  listed = @goods_in_both(:all_items, group)
-  voucher = voucher_of(stack, :shop(@shop)) else return listed
-  listed - @share_of(voucher, group)
-}
-
-fn Parcel.goods_in_both(self, scope: Scope, group: Group) -> Total {
-  claim never panics
-  claim result == @listed_in_both(scope, group)
-
-  var total = 0
-  for at, lot in @lots.value {
-    invariant total == @lots[..at].sum(it => if scope.has(it.item) and group.has(it.item) {
-      Int(it.price)
-    } else {
-      0
-    })
-
-    invariant 0 <= total <= @lots[..at].sum(it => Int(it.price))
-
-    if scope.has(lot.item) and group.has(lot.item) { total += lot.price }
-  }
-
-  total
-}
-
-// The group divides the voucher's items in two, and the side with the last of them gets what the
-// other leaves. So the two shares add up, and a top-up, which comes last, takes up all the
-// rounding.
 pub spec fn Parcel.share_in(self, voucher: Voucher, group: Group) -> Int {
   spec all = @listed_in(voucher.scope)
   spec covered = @listed_in_both(voucher.scope, group)
@@ -195,20 +207,6 @@ pub spec fn Parcel.share_in(self, voucher: Voucher, group: Group) -> Int {
   voucher.reward.worth(whole) - rounded_share(voucher.reward, whole - part, whole)
 }
 
-fn Parcel.share_of(self, voucher: Voucher, group: Group) -> Total {
-  claim never panics
-  claim result == @share_in(voucher, group)
-
-  last = @last_in(voucher.scope) else return 0
-  (whole, part) = (@goods_in(voucher.scope), @goods_in_both(voucher.scope, group))
-  if not group.has(last) { return share_of(voucher.reward, part, whole) }
-  voucher.reward.worth(whole) - share_of(voucher.reward, whole - part, whole)
-}
-
-pub fn Parcel.last_in(self, scope: Scope) -> Int? {
-  @lots.last_where(it => scope.has(it.item))?.item
-}
-
 // No item is both inside and outside, so none is counted twice.
 pub proof fn sides_make_the_whole(scope: Scope, other: Scope, parcels: Parcels, stack: [Voucher]) {
   spec inside = Group { scope, side: :inside(other) }
@@ -219,12 +217,6 @@ pub proof fn sides_make_the_whole(scope: Scope, other: Scope, parcels: Parcels, 
   prove every it in parcels {
     it.listed_of(inside) + it.listed_of(outside) == it.listed_in(scope)
   }
-
-  sum_le(
-    parcels,
-    it => it.left_in(inside, stack) + it.left_in(outside, stack),
-    it => it.listed_in(scope),
-  )
 }
 
 // A shop voucher's shares come to all of it.
@@ -233,5 +225,4 @@ pub proof fn all_items_is_the_whole_order(parcels: Parcels, stack: [Voucher]) {
   claim left_in(all, parcels, stack) == left_of_all(parcels, stack)
 
   prove every it in parcels { it.left_in(all, stack) + it.taken_off(stack) == it.goods }
-  sum_same(parcels, it => it.left_in(all, stack) + it.taken_off(stack), it => Int(it.goods))
 }

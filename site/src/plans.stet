@@ -113,16 +113,6 @@ proof fn one_more_lot(voucher: Voucher, before: Parcels, after: Parcels, positio
   claim listed_under(voucher, after)
     == listed_under(voucher, before)
       + if voucher.covers(lot.item, before[position].shop) { Int(lot.price) } else { 0 }
-
-  prove after[position].listed_in(voucher.scope)
-    == before[position].listed_in(voucher.scope)
-      + if voucher.scope.has(lot.item) { Int(lot.price) } else { 0 }
-
-  sum_with(before, position, after[position], it => if voucher.kind.reaches(it.shop) {
-    it.listed_in(voucher.scope)
-  } else {
-    0
-  })
 }
 
 pub fn Order.bill(self, basket: Basket) -> Bill {
@@ -148,9 +138,7 @@ pub fn without_vouchers(basket: Basket) -> Plan {
   all = basket.quantities()
   first = Order { counts: all, stack: [] }
   second = Order { counts: remainder(all, all), stack: [] }
-  proof no_vouchers_no_terms(first, basket)
   proof no_vouchers_no_terms(second, basket)
-  prove not has_pieces(second.counts)
   Plan { first, second }
 }
 

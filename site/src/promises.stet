@@ -64,8 +64,6 @@ pub proof fn uncovered_items_bring_nothing(used: Use, order: Order, basket: Bask
   spec covered = covered_price(basket.items, order.counts, used.voucher, basket.items.size)
   claim used.voucher.minimum <= used.spend <= covered
   claim used.voucher.kind == :shipping or used.worth <= covered
-
-  spend_follows_the_terms(used.voucher, order, basket)
 }
 
 // A voucher with no list is worked out on the whole of its stage, so no share comes into it.
@@ -92,10 +90,6 @@ pub proof fn without_lists_all_items_count(voucher: Voucher, parcels: Parcels, s
 pub proof fn credit_is_never_money(parcels: Parcels, stack: [Voucher], at: Size) {
   require at < stack.size and stack[at].kind == :cashback
   claim bill_for(parcels, stack).paid() == bill_for(parcels, stack.without(at)).paid()
-
-  prove every kind: Kind {
-    kind == :cashback or agree_on(kind, stack, stack.without(at))
-  }
 
   same_vouchers_same_bill(parcels, stack, stack.without(at))
 }

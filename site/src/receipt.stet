@@ -104,7 +104,6 @@ fn use_of(order: Order, basket: Basket, kind: Kind) -> Use? {
   }
 
   voucher = try voucher_of(order.stack, kind)
-  proof spend_follows_the_terms(voucher, order, basket)
   (parcels, bill) = (parcels_for(basket, order.counts), order.bill(basket))
   Use {
     voucher,

@@ -46,8 +46,6 @@ proof fn same_left(group: Group, parcels: Parcels, a: [Voucher], b: [Voucher]) {
   require agree_on_shops(a, b)
   claim left_in(group, parcels, a) == left_in(group, parcels, b)
 
-  prove every it in parcels { agree_on(:shop(it.shop), a, b) }
-
   sum_same(parcels, it => it.left_in(group, a), it => it.left_in(group, b))
 }
 
@@ -56,9 +54,6 @@ proof fn same_after_shop(scope: Scope, parcels: Parcels, a: [Voucher], b: [Vouch
   claim parcels.sum(it => it.taken_off(a)) == parcels.sum(it => it.taken_off(b))
   claim after_shop_in(scope, parcels, a) == after_shop_in(scope, parcels, b)
 
-  prove every it in parcels { agree_on(:shop(it.shop), a, b) }
-
-  sum_same(parcels, it => it.taken_off(a), it => it.taken_off(b))
   same_left(Group { scope }, parcels, a, b)
 }
 
@@ -68,7 +63,6 @@ proof fn same_discount(parcels: Parcels, a: [Voucher], b: [Voucher]) {
   claim discount_in(parcels, a) == discount_in(parcels, b)
 
   same_after_shop(:all_items, parcels, a, b)
-  if voucher_of(a, :discount) is some(discount) { same_after_shop(discount.scope, parcels, a, b) }
 }
 
 proof fn same_after_discount(scope: Scope, parcels: Parcels, a: [Voucher], b: [Voucher]) {
@@ -77,11 +71,7 @@ proof fn same_after_discount(scope: Scope, parcels: Parcels, a: [Voucher], b: [V
 
   same_discount(parcels, a, b)
   same_left(Group { scope }, parcels, a, b)
-  if voucher_of(a, :discount) is some(discount) {
-    same_after_shop(discount.scope, parcels, a, b)
-    same_left(Group { scope, side: :inside(discount.scope) }, parcels, a, b)
-    same_left(Group { scope, side: :outside(discount.scope) }, parcels, a, b)
-  }
+  if voucher_of(a, :discount) is some(discount) { same_after_shop(discount.scope, parcels, a, b) }
 }
 
 // One more voucher never raises what's paid, or changes the spend that its own minimum is tested
@@ -123,10 +113,6 @@ proof fn shop_voucher_never_hurts(parcels: Parcels, stack: [Voucher], more: [Vou
   spec after = bill_for(parcels, more)
   claim after.after_discount() <= before.after_discount()
 
-  prove every it in parcels {
-    voucher_of(stack, :shop(it.shop)) is none or agree_on(:shop(it.shop), stack, more)
-  }
-
   sum_le(parcels, it => it.taken_off(stack), it => it.taken_off(more))
   discount = voucher_of(stack, :discount) else return
   group = Group { scope: discount.scope }
@@ -136,7 +122,6 @@ proof fn shop_voucher_never_hurts(parcels: Parcels, stack: [Voucher], more: [Vou
       <= it.taken_off(more) - it.taken_off(stack)
   }
 
-  sum_le(parcels, it => it.left_in(group, more), it => it.left_in(group, stack))
   sum_le(
     parcels,
     it => it.left_in(group, stack) + it.taken_off(stack),
@@ -145,6 +130,5 @@ proof fn shop_voucher_never_hurts(parcels: Parcels, stack: [Voucher], more: [Vou
 
   low = after_shop_in(discount.scope, parcels, more)
   high = after_shop_in(discount.scope, parcels, stack)
-  prove 0 <= high - low <= after.shop_off - before.shop_off
   worth_grows_slower(discount.reward, low, high)
 }

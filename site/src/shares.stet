@@ -37,8 +37,6 @@ pub proof fn worth_grows_slower(reward: Reward, low: Total, high: Total) {
 pub proof fn share_grows_slower(reward: Reward, low: Total, high: Total, whole: Total) {
   require low <= high <= whole
   claim rounded_share(reward, high, whole) - rounded_share(reward, low, whole) <= high - low
-
-  worth_grows_slower(reward, low, high)
 }
 
 // When other items get dearer, a part's share can only fall, and by no more than the rise in what's
@@ -52,12 +50,8 @@ pub proof fn others_draw_off_a_share(reward: Reward, part: Total, low: Total, hi
 
   worth_grows_slower(reward, low, high)
   if part == 0 { return }
-  (before, after) = (rounded_share(reward, part, low), rounded_share(reward, part, high))
-  if reward.worth(low) == reward.worth(high) {
-    prove (after - 1) * low < reward.worth(low) * part
-  } else {
+  if reward.worth(low) < reward.worth(high) {
     // It's below its cap, so the part had all that it would get alone.
     prove (reward.worth(part) - 1) * low < reward.worth(low) * part
-    prove before == reward.worth(part)
   }
 }

@@ -56,8 +56,6 @@ pub spec fn after_discount_in(scope: Scope, parcels: Parcels, stack: [Voucher]) 
   discount = voucher_of(stack, :discount) else return after_shop_in(scope, parcels, stack)
   whole = after_shop_in(discount.scope, parcels, stack)
   proof sides_make_the_whole(scope, discount.scope, parcels, stack)
-
-  // Groups are rounded apart, so one could come out a rupiah above a larger one that it's part of.
   inside = min(left_in(Group { scope, side: :inside(discount.scope) }, parcels, stack), whole)
   outside = left_in(Group { scope, side: :outside(discount.scope) }, parcels, stack)
   min(outside + inside - rounded_share(discount.reward, inside, whole), all)

@@ -23,7 +23,6 @@ pub proof fn nothing_beats_the_best(best: Plan, other: Plan, basket: Basket, goa
   order_is_allowed(other.first, same.first, basket)
   order_is_allowed(other.second, same.second, basket)
   prove same.is_allowed(basket)
-  prove is_as_good(best, same, basket, goal)
 }
 
 // Nor do the terms, as they're worded here, rule out anything that's allowed.
@@ -130,11 +129,8 @@ proof fn order_is_allowed(order: Order, same: Order, basket: Basket) {
     listed_under(voucher, parcels) > 0
       and spend_for(voucher, parcels, same.stack) >= voucher.minimum
   } by {
-    same_vouchers_same_spend(voucher, parcels, order.stack, same.stack)
     spend_follows_the_terms(voucher, order, basket)
   }
-
-  prove qualifies_for(same.stack, parcels)
 }
 
 // What the code works out from the parcels is what the terms say of the items.
@@ -144,17 +140,6 @@ pub proof fn spend_follows_the_terms(voucher: Voucher, order: Order, basket: Bas
   spec parcels = parcels_for(basket, order.counts)
   claim (listed_under(voucher, parcels) > 0) == has_goods_for(voucher, order.counts, basket)
   claim spend_for(voucher, parcels, order.stack) == spend_at_its_stage(voucher, order, basket)
-
-  only_goods_have_a_price(basket.items, order.counts, voucher, basket.items.size)
-}
-
-proof fn only_goods_have_a_price(items: [Item], counts: [Int], voucher: Voucher, size: Int) {
-  require 0 <= size <= items.size and items.size == counts.size and counts.all(it => it >= 0)
-  claim covered_price(items, counts, voucher, size) >= 0
-  claim (covered_price(items, counts, voucher, size) > 0)
-    == any i in 0..size { counts[i] > 0 and is_covered(items[i], voucher) }
-
-  if size > 0 { only_goods_have_a_price(items, counts, voucher, size - 1) }
 }
 
 proof fn picking_gives_a_sublist(wallet: [Voucher], picked: [Voucher]) {

@@ -33,9 +33,7 @@ pub proof fn every_price_in_range_lowers_the_total(
   claim best.paid(larger) < paid_now
   claim if price == offer.top_up.least { best.paid(larger) <= offer.top_up.paid }
 
-  ids_are_sound(basket)
   position = basket.shops.find(tip.shop) else return
-  prove is_best_top_up(offer.top_up, basket, position, paid_now)
   prove offer.top_up.is_true_of(basket, position, paid_now)
   prove paid_with(offer.top_up.plan, basket, position, price) is some(paid) and paid < paid_now
   extra_is_an_item(offer.top_up.plan, basket, larger, position, price)
@@ -68,7 +66,6 @@ pub proof fn no_top_up_is_missed(
   // The orders can be swapped, so the new item is taken to be in the first.
   swapping_changes_nothing(best, larger, :least_now)
   whole = if best.first.counts[size] == 1 { best } else { swapped(best) }
-  prove whole.is_allowed(larger) and whole.paid(larger) == best.paid(larger)
   is_tried_without_the_item(whole, basket, larger, position, price)
   prove paid_with(shrunk(whole, size), basket, position, price) == best.paid(larger)
   prove not is_best_top_up(none, basket, position, paid_now)
@@ -83,7 +80,6 @@ proof fn has_its_shops_top_up(tip: Tip, basket: Basket, position: Size, paid_now
   claim if tip.new_item is some(offer) { offer.top_up.shop == tip.shop.id }
 
   ids_are_sound(basket)
-  prove every k, shop in basket.shops { k == position or shop != tip.shop }
 }
 
 // "Add this much, and pay that much less" is exact.

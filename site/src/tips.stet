@@ -258,7 +258,8 @@ fn new_item_for(
   in_use: [Voucher],
 ) -> NewItem {
   claim result.top_up == top_up and result.gain == paid_now - top_up.paid
-  claim result.names_what_comes_in(basket, in_use) and result.names_what_must_accept_it(basket)
+  claim result.names_what_comes_in(basket, in_use)
+  claim result.names_what_must_accept_it(basket)
   claim result.tells_of_credit(basket, credit_now)
 
   shop = basket.shop(top_up.shop)
@@ -267,7 +268,7 @@ fn new_item_for(
 
   // Several plans may tie on the total, and the page prefers the one with the most credit. A full
   // basket can't show any of them, so there the search's own will do.
-  larger = with_item(basket, Item { id: new_id, shop: shop.id, name: "", price: top_up.least })
+  larger = with_item(basket, Item { id: new_id, shop: top_up.shop, name: "", price: top_up.least })
   (then_used, credit) = if larger is some(it) {
     shown = cheapest(it)
     news = CreditNews.between(credit_now, shown.credit(it), gain)
@@ -284,9 +285,20 @@ fn new_item_for(
     gain,
     credit,
     unlocks: then_used.filter(it => it.kind != :cashback and not in_use.has(it)),
-    must_suit: basket.wallet().filter(it => it.scope is :all_but(_) and it.kind.reaches(shop.id)),
+    must_suit: all_but_vouchers_at(top_up.shop, basket),
     has_room: larger is not none,
   }
+}
+
+fn all_but_vouchers_at(shop: Int, basket: Basket) -> List<Voucher> {
+  claim every voucher: Voucher {
+    result.has(voucher)
+      == (basket.wallet().has(voucher)
+        and voucher.scope is :all_but(_)
+        and voucher.kind.reaches(shop))
+  }
+
+  basket.wallet().filter(it => it.scope is :all_but(_) and it.kind.reaches(shop))
 }
 
 fn best_pick(basket: Basket, shop: Int, paid_now: Int, credit_now: Int) -> Pick? {
