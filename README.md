@@ -47,10 +47,15 @@ The brief leaves a marketplace's details open, so these are the page's own choic
 - **A share is rounded up to a rupiah, but never to more than the voucher would take off those items
   alone.** So one that comes out whole is exact. It's rounded once for a group of items, and not piece by
   piece:
-  - A list divides a shop voucher's items into two groups. The group with the item that was entered last
-    gets what the other leaves. Rp100 off three items at one price gives the first Rp34, or the last Rp33.
-  - After the discount, a list's items that the discount covers are one group, and its others another.
-    Neither keeps more than all the items on its side of the discount do.
+  - A later voucher's list divides a shop voucher's items into two groups, and the group with the item
+    that was entered last gets what the other leaves. So with Rp100 off three items of one price, a list
+    of just the first has Rp34 of it, and a list of just the last has Rp33.
+  - For the discount, a list's items that it covers are one group, and the list's others are another.
+    Rounding never leaves the first more than all the discount's items have, or the list more than the
+    whole order has.
+- That rounding costs the tips nothing. A dearer top-up never lowers a total or a spend by even a rupiah,
+  so no tip is missed and no range stops short. It can make an unused voucher cost a rupiah or so of
+  credit, and its reason then says that the order would earn less with it.
 - A list follows an item through a change of name, price or quantity. An item leaves every list when
   it's removed, and its old shop's vouchers' lists when it moves. An emptied "All but these" becomes "All
   items", and an emptied "Only these" covers nothing. A new item is on no list.
@@ -80,8 +85,9 @@ The brief leaves a marketplace's details open, so these are the page's own choic
 - A basket that's full still gets its tips, which say that there's no room to enter a new item. They
   give no credit figure for that item, but say that credit may change if any cashback voucher is on.
 - There's room for 5 shops, 12 items and 8 vouchers, and for 1,024 ways to split the basket. That's ten
-  different things, or more pieces of fewer things. At those limits an answer took about half a second
-  on a desktop machine, and the top-ups about a second more.
+  different things, or more pieces of fewer things. At those limits an answer took under half a second
+  on a desktop machine, and the top-ups up to a second more. With a list on every voucher, that was up
+  to a second, and three or four more.
 
 ## What's proved
 
@@ -90,13 +96,20 @@ that the views are given, and stop there.
 
 - **Every plan that's offered keeps the terms** (`promises.stet`, `ways.stet`). It buys exactly the
   basket, and uses only vouchers that are switched on. No voucher is used twice, or with one that it
-  excludes, and each minimum is met at its own stage.
+  excludes. Each has a covered item in its order, and its minimum is met at its own stage.
+- **Items that a voucher doesn't cover bring it nothing** (`promises.stet`, `stages.stet`). The spend that
+  counts, the money off goods and the credit are each within the listed price of the order's covered
+  items. A shipping voucher is worked out on just the fees of shops that have one. A voucher with no list
+  is worked out on the whole of its stage, as it was before there were lists.
+- **A group's share of a voucher is less than a rupiah from its exact proportion** (`shares.stet`,
+  `parcels.stet`), and is nothing if the voucher covers none of the group. That's for each voucher, on the
+  rounded prices that it came off. How near they all come to sharing in fractions is only tested.
 - **No checkout of one or two orders that keeps the terms pays less than the one that's called
   cheapest** (`terms.stet`, `ways.stet`), and that one never costs more than using no vouchers.
 - **Each way on offer is the best of its kind,** with ties settled as above (`ways.stet`,
   `ranking.stet`). A single order and a split are both offered whenever both are possible. The third way
   is offered just when paying more would earn more than the difference in credit.
-- **An order's total is exact** (`plans.stet`, `bill.stet`, `vouchers.stet`). It's the goods and the
+- **An order's total is exact** (`plans.stet`, `bill.stet`, `stages.stet`, `vouchers.stet`). It's the goods and the
   shipping, less the vouchers. Each voucher is taken off the right price, and gives the most whole rupiah
   that its terms allow. No price goes below zero, a shipping voucher never pays for goods, and the sums
   don't overflow.
@@ -105,7 +118,8 @@ that the views are given, and stop there.
 - **A way's receipts are its plan** (`receipt.stet`, `ways.stet`). There's one for each order that has
   something in it, and they add up to the way's total and credit. Each lists just its order's items and
   vouchers, once each, with the right counts, worths and spends. Its steps come in the order that they
-  apply, and lead from the full price to the amount paid.
+  apply, and lead from the full price to the amount paid. The items that a voucher is said not to cover
+  are just those of its order that it doesn't.
 - **A way's notes name just the pairs that it keeps apart** (`kept_apart.stet`): two vouchers in separate
   orders, where either excludes the other. Each pair is named once, starting with a voucher that has the
   exclusion.
@@ -113,7 +127,8 @@ that the views are given, and stop there.
   the cheapest allowed plan pays exactly the tip's total, which is below today's by the amount it says.
   Every price in its range lowers the total. A listed item that it suggests gives the total on its
   button, which is below today's too. The vouchers that it names are just those that the cheapest plan
-  newly uses once an item at its price is added, apart from cashback.
+  newly uses once an item at its price is added, apart from cashback. Those that it says must accept the
+  item are just the "All but these" vouchers that are on and reach its shop.
 - **What a tip says of credit comes true** (`credit_news.stet`, `tips.stet`, `tip_promises.stet`). Its
   figures are the credit of today's cheapest plan, and of the cheapest with any item of its shop and
   price, or with its suggested item. It's silent just when they're equal, and warns just when the fall
@@ -122,14 +137,19 @@ that the views are given, and stop there.
 - **No top-up is missed.** If one new item at any price would lower the total, its shop has a tip that
   does at least as well. A full basket has no room for that item, so there this and the tip's figures
   are proved of the same sums, with the item put straight in its parcel (`one_more.stet`).
+- **A tip suggests its shop's best listed item** (`tips.stet`), of those that the basket has room for one
+  more of. If a voucher with a list is on, every shop where such an item lowers the total has a tip. The
+  tips are in order of the lowest total that each offers.
 - **Each reason for leaving a voucher out is true** (`leftovers.stet`), and every unused voucher that's
   switched on has one for each order. "Would gain nothing" means that it could be used, and would change
   neither the total nor the credit. A reason is about the order as it stands, and if several are true,
   only one is given.
 - **An edit loses nothing but the entry that it was made on** (`basket.stet`), and that only if it's
   still as it was seen. The other shops, items and vouchers are kept, except that a shop takes its items
-  and vouchers with it, and a voucher the exclusions that name it. An edit that's refused changes
-  nothing. After one that's accepted, a saved entry is there as it was given, and a removed one is gone.
+  and vouchers with it, and a voucher the exclusions that name it. A list loses just the items that are
+  gone, or have left its voucher's shop, and its voucher goes on covering the same ones among the rest. A
+  new item is on no list. An edit that's refused changes nothing. After one that's accepted, a saved
+  entry is there as it was given, and a removed one is gone.
 - **Start empty and the examples wait for a yes** (`app.stet`) whenever the basket is found to be her
   own. Telling her own from an example is only tested. This claim rests on Stet's experimental model of
   a page.
@@ -140,9 +160,9 @@ that the views are given, and stop there.
 - That the claims mean what the rules say. The search and the reasons are compared on random baskets
   with a slow model that shares no logic with them (`model.tests`). The top-ups are compared with trying
   prices one by one at tiny amounts, and with chosen prices at a real sale's amounts. A tip's credit is
-  compared with the slow model too.
-- The rest of a tip: what it costs with shipping, and that the listed item it suggests is the best
-  one. Also the shipping that a split adds, and which receipt comes first.
+  compared with the slow model too. Half of the random baskets have lists.
+- The rest of a tip: what it costs with shipping, and that without lists no listed item helps at a shop
+  that has no tip. Also the shipping that a split adds, and which receipt comes first.
 - Reading typed amounts and forms, saving, and the notice about a basket that can't be read. Also which
   edits are accepted, that a changed entry takes the old one's place, and that each form and button
   passes on the entry that the shopper saw.
@@ -150,7 +170,7 @@ that the views are given, and stop there.
   show is for today's basket. Page tests read back the totals, receipts, bars, notes and tips against
   answers worked out by hand, and try the forms, Undo, two tabs, a phone's width and the largest basket.
 
-A basket's limits and ids are checked at run time, on every change and when it's read from storage.
+A basket's limits, ids and lists are checked at run time, on every change and when it's read from storage.
 
 ## The code
 
@@ -159,9 +179,10 @@ Everything is in site/src. These files have the rules, and no vars or views.
 | Files | What they hold |
 |-|-|
 | rupiah, vouchers, basket | What the shopper enters |
-| bill, plans, promises, terms | What an order costs, and which plans are allowed |
+| shares, parcels, bill, stages, restacking | What an order costs, and how its vouchers are shared |
+| plans, promises, terms | Which plans are allowed |
 | choices, stacks, stacking, ranking, search | The search for the best plan |
-| extras, opening, top_up, tips | The search for a top-up |
+| extras, dearer, opening, top_up, tips | The search for a top-up |
 | one_more, credit_news, tip_promises | What a tip promises |
 | ways, receipt, leftovers, kept_apart | The answer, ready to draw |
 | drafts, voucher_draft | Reading the forms |
