@@ -27,6 +27,8 @@ pub fn Parcel.empty(shop: Shop) -> Parcel {
 pub fn Parcel.with_lot(self, lot: Lot, shop: Shop) -> Parcel {
   require @goods + lot.price <= max_parcel
   claim never panics
+  claim result.shop == @shop and result.lots.value == @lots.value + [lot]
+  claim result.goods == @goods + lot.price and result.shipping == shop.shipping
 
   Parcel {
     shop: @shop,

@@ -107,6 +107,12 @@ fn Voucher.bars_everywhere(self, other: Voucher) -> Bool {
 }
 
 pub fn voucher_of(stack: [Voucher], kind: Kind) -> read Voucher? {
+  claim if result is some(held) {
+    stack.has(held) and held.kind == kind
+  } else {
+    stack.all(it => it.kind != kind)
+  }
+
   stack.first_where(it => it.kind == kind)
 }
 
