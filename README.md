@@ -22,6 +22,8 @@ tried only in Chromium.
   `,-`, or from 1.000 up in `,00`. `150,00` is refused, since it may be a slip for `150,000`.
 - A voucher applies to **All items**, **Only these** or **All but these**. A list is picked from your
   items, or from its own shop's for a shop voucher, and can't be saved with nothing picked.
+- If you hold two of a voucher, press **I have another** on its card. The new one goes at the end,
+  switched on, and from then on is edited, switched off and removed by itself.
 - Set an item's quantity to 0 if you'd only buy it as a top-up. Switch off a voucher that has run out.
 - The tabs compare the best single order with the best split. A third appears if paying more now would
   earn more than the difference in store credit.
@@ -63,6 +65,15 @@ The brief leaves a marketplace's details open, so these are the page's own choic
   the order's items that it doesn't cover, including other shops' for a shop voucher.
 - An exclusion names other vouchers, and holds whichever of the two it's printed on. It covers one
   order, or both if its terms say so, and that choice is one for all of a voucher's exclusions.
+- **Another of a voucher has all the first's terms,** with its list and its exclusions. Any voucher that
+  excludes the first comes to exclude the new one too, or the new one would get around that exclusion.
+  The two don't exclude each other, so each can go on an order of its own.
+- Adding another never raises the least that you can pay. Removing it straight away, or Undo, leaves the
+  basket just as it was. With 8 vouchers nothing is added, and the page says why.
+- The new one's name ends in " (2)", or in the lowest higher number that gives a name which no voucher
+  has, letter for letter. That replaces an ending of a space and digits in round brackets. The part
+  before it is shortened to fit the form's 24 characters, which are counted as the form counts them, so
+  most emoji are two. The cut never splits a letter or an emoji, or leaves a space at its end.
 - If the way on show uses two vouchers in separate orders and either excludes the other, a note by the
   orders names the pair, once. It says which voucher to edit if the terms forbid using both at all.
 - A shop's shipping is a fixed fee, paid on each order that has something from it.
