@@ -4,6 +4,7 @@ import widgets/combobox { MultiSelect, Option }
 import ./basket { Item }
 import ./editor
 import ./fields { AmountField, FieldNote, FormDialog, ShopSelect, TextField }
+import ./numbering { max_name_length }
 import ./session
 import ./voucher_draft { AppliesTo, VoucherDraft }
 import ./vouchers { Kind, Reach, Voucher }
@@ -20,7 +21,7 @@ pub view VoucherForm(start: VoucherDraft) {
   }
 
   <FormDialog noun="voucher" is_new={start.seen is none} on.save={editor.save(:voucher(@draft))}>
-    <TextField label="Name" field={:name} text={edit @draft.name} maxlength="24"/>
+    <TextField label="Name" field={:name} text={edit @draft.name} maxlength={max_name_length}/>
     <KindFields kind={edit @draft.kind}/>
     <RewardFields draft={edit @draft}/>
     <MinimumFields draft={edit @draft}/>
