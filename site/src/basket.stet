@@ -1,5 +1,6 @@
 // What the shopper has entered: her shops, the items from each, and her vouchers.
 import json { Json }
+import ./numbering { numbered }
 import ./rupiah { Price, Rupiah }
 import ./vouchers { Kind, Scope, Voucher }
 
@@ -197,6 +198,29 @@ pub fn Basket.put_voucher(edit self, voucher: Voucher, seen: read Voucher? = non
     id => Voucher { ..voucher, id, excludes: voucher.excludes.filter(it => it != id) },
   )
   self = Basket(copy @shops, copy @items, without_stale_exclusions(held))
+}
+
+// Adds one more of a voucher, at the end. An exclusion holds whichever voucher it's printed on, so
+// those that name the first come to name the new one too.
+pub fn Basket.add_another(edit self, seen: Voucher) {
+  position = @vouchers.find(seen) else fail Refusal.changed_meanwhile
+  held = without_stale_exclusions(@vouchers)
+  another = Voucher {
+    ..seen,
+    id: next_id(held.map(it => it.id)),
+    name: numbered(seen.name, held.map(it => it.name)),
+    // An old saved voucher may name itself, which mustn't set the two against each other.
+    excludes: held[position].excludes.filter(it => it != seen.id),
+    is_on: true,
+  }
+
+  others = held.map(it => if it.id != seen.id and it.excludes.has(seen.id) {
+    Voucher { ..it, excludes: it.excludes + [another.id] }
+  } else {
+    it
+  })
+
+  self = Basket(copy @shops, copy @items, others + [another])
 }
 
 // If nothing has the id any more, there's nothing to lose.
