@@ -6,6 +6,7 @@ import widgets/toasts
 import ./basket { Basket, Refusal }
 import ./examples { Example }
 import ./ranking { Goal }
+import ./vouchers { Voucher }
 import ./ways { Ways }
 import ./wording
 
@@ -44,7 +45,16 @@ pub fn change(make: pure fn(edit Basket) fails Refusal) fails Refusal {
 
 // The same for a control that has nowhere of its own to say why it was refused.
 pub fn try_change(make: pure fn(edit Basket) fails Refusal) {
-  change(make) catch refusal { toasts.show(wording.refusal_of(refusal), kind: :warning) }
+  change(make) catch refusal { warn_of(refusal) }
+}
+
+fn warn_of(refusal: Refusal) { toasts.show(wording.refusal_of(refusal), kind: :warning) }
+
+// The new card may be out of sight, so a toast names it.
+pub fn add_another(voucher: Voucher) {
+  change(it => it.add_another(voucher)) catch refusal { return warn_of(refusal) }
+  added = @basket.vouchers.last() else panic("no voucher was added")
+  offer_undo("Added {added.name}.")
 }
 
 // The same as `change` for one that takes something away, so a toast offers to undo it.

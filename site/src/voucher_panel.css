@@ -33,13 +33,14 @@
 .used .stub { background: var(--tone); color: var(--sheet) }
 .off { --tone: var(--muted-foreground); color: var(--muted-foreground) }
 
+.face { display: grid; flex: 1; grid-template-columns: minmax(0, 1fr); min-width: 0 }
+
 .terms {
   display: grid;
-  flex: 1;
   gap: 1px;
   place-content: center stretch;
   min-width: 0;
-  padding: 0.5rem 0 0.5rem 0.7rem;
+  padding: 0.5rem 0 0.35rem 0.7rem;
   line-height: 1.3;
   overflow-wrap: anywhere;
   text-align: start;
@@ -47,6 +48,8 @@
 
 .reward { color: var(--tone); font-size: 0.87rem; font-weight: 600 }
 small { color: var(--muted-foreground); font-size: 0.75rem; font-weight: 400 }
+
+.another { justify-self: start; margin: 0 0 0.5rem 0.7rem; font-size: 0.75rem }
 
 .state { display: grid; flex: 0 0 4rem; gap: 0.25rem; place-content: center; justify-items: center }
 .used .where { color: var(--foreground); font-weight: 700 }

@@ -33,21 +33,30 @@ view Ticket(voucher: Voucher) {
     data-kind={wording.tone(voucher.kind)}
   >
     <span class="stub"><Icon name={icon_for(voucher.kind)}/>{wording.tone(voucher.kind)}</span>
-    <button
-      class="plain terms"
-      aria-label="Edit {voucher.name}"
-      on.click={editor.open(:voucher(VoucherDraft.of(voucher)))}
-    >
-      <b>{voucher.name}<Icon name={icons.pencil} class="pencil"/></b>
-      <span class="reward">{wording.reward_of(voucher)}</span>
-      <small>{wording.minimum_of(voucher, session.basket)}</small>
-      if wording.list_of(voucher, session.basket) is some(list) {
-        <small class="list">{list}</small>
-      }
-      if not voucher.excludes.is_empty() {
-        <small>{wording.exclusions_of(voucher, session.basket)}</small>
-      }
-    </button>
+    <div class="face">
+      <button
+        class="plain terms"
+        aria-label="Edit {voucher.name}"
+        on.click={editor.open(:voucher(VoucherDraft.of(voucher)))}
+      >
+        <b>{voucher.name}<Icon name={icons.pencil} class="pencil"/></b>
+        <span class="reward">{wording.reward_of(voucher)}</span>
+        <small>{wording.minimum_of(voucher, session.basket)}</small>
+        if wording.list_of(voucher, session.basket) is some(list) {
+          <small class="list">{list}</small>
+        }
+        if not voucher.excludes.is_empty() {
+          <small>{wording.exclusions_of(voucher, session.basket)}</small>
+        }
+      </button>
+      <button
+        class="small another"
+        aria-label="I have another {voucher.name}"
+        on.click={session.add_another(voucher)}
+      >
+        <Icon name={icons.copy_plus}/>"I have another"
+      </button>
+    </div>
     <div class="state">
       <input
         type="checkbox"

@@ -1,0 +1,182 @@
+// The ticket's cases for a second of the same voucher, read back from the page.
+import json
+import test_tabs { BrowserTab, css, open_tab, wait }
+import ./basket { Basket, Item, Shop }
+import ./helpers { open_with, paid }
+import ./vouchers { Voucher }
+
+with test_tabs
+
+const undo_button = "Undo the last change"
+const toko = Shop { id: 1, name: "Toko", shipping: 10_000 }
+const shirt = Item { id: 1, shop: 1, name: "Shirt", price: 100_000 }
+const shoes = Item { id: 2, shop: 1, name: "Shoes", price: 150_000 }
+
+const diskon = Voucher {
+  id: 1,
+  name: "Diskon",
+  kind: :discount,
+  reward: :percent(20, 25_000),
+  minimum: 100_000,
+}
+
+const ongkir = Voucher { id: 2, name: "Ongkir", kind: :shipping, reward: :flat(5000) }
+
+fn open_toko(held: [Voucher]) -> BrowserTab { open_with(Basket([toko], [shirt, shoes], held)) }
+
+fn names(tab: BrowserTab) -> List<Text> { tab.texts(css(".ticket b")) }
+
+fn places(tab: BrowserTab) -> List<Text> { tab.texts(css(".ticket .where")) }
+
+fn remove(tab: BrowserTab, name: Str) {
+  tab.click("Edit {name}")
+  tab.click("Remove")
+}
+
+test "a second voucher goes on a second order, and one Undo takes it back" {
+  tab = open_toko([diskon])
+  expect paid(tab) == "Rp235.000" and places(tab) == ["Used"]
+  expect tab.texts(css(".ticket .another")) == ["I have another"]
+
+  tab.click("I have another Diskon")
+  expect names(tab) == ["Diskon", "Diskon (2)"] and tab.count(css("dialog[open]")) == 0
+  expect tab.has_text(css(".toast"), "Added Diskon (2).")
+  expect paid(tab) == "Rp225.000" and places(tab).sorted() == ["Order 1", "Order 2"]
+  expect tab.texts(css("[role=tab] .title")) == ["Two orders", "One order"]
+  expect tab.texts(css("[role=tab] .amount")) == ["Rp225.000", "Rp235.000"]
+
+  tab.click(undo_button)
+  expect names(tab) == ["Diskon"] and paid(tab) == "Rp235.000"
+  expect tab.is_disabled(undo_button) and tab.count(css(".toast")) == 0
+}
+
+test "the new voucher is edited by itself, and is saved" {
+  tab = open_toko([diskon])
+  tab.click("I have another Diskon")
+  tab.click("Edit Diskon (2)")
+  expect tab.attribute("Name", "maxlength") == "24"
+  tab.type("Up to", "30.000")
+  tab.click("Save")
+  for _ in 0..2 {
+    expect tab.texts(css(".ticket .reward"))
+      == ["20% off, up to Rp25.000", "20% off, up to Rp30.000"]
+    expect paid(tab) == "Rp220.000"
+    tab.reload()
+  }
+}
+
+test "the new voucher is on, though the first is off" {
+  tab = open_toko([diskon])
+  tab.click("Diskon is available")
+  expect paid(tab) == "Rp260.000"
+  tab.click("I have another Diskon")
+  expect not tab.is_checked("Diskon is available") and tab.is_checked("Diskon (2) is available")
+  expect paid(tab) == "Rp235.000"
+}
+
+test "the new voucher has the first's list" {
+  pulsa = Item { id: 3, shop: 1, name: "Pulsa", price: 100_000 }
+  mode = Voucher { ..diskon, name: "Mode", reward: :flat(30_000), scope: :all_but([3]) }
+  tab = open_with(Basket([toko], [shirt, shoes, pulsa], [mode]))
+  expect paid(tab) == "Rp330.000"
+  tab.click("I have another Mode")
+  expect paid(tab) == "Rp310.000"
+  expect tab.texts(css(".ticket .list")) == ["On all but Pulsa", "On all but Pulsa"]
+  tab.click("One less Shoes")
+  expect paid(tab) == "Rp180.000" and places(tab).sorted() == ["Unused", "Used"]
+}
+
+test "another of a voucher whose list is emptied covers nothing too" {
+  tab = open_toko([Voucher { ..diskon, scope: :only([]) }])
+  tab.click("I have another Diskon")
+  expect tab.texts(css(".ticket .list"))
+    == ["Covers nothing, since its items are gone", "Covers nothing, since its items are gone"]
+  expect paid(tab) == "Rp260.000"
+}
+
+test "a second voucher can bring a tip" {
+  own = Voucher { ..diskon, name: "Toko 30rb", kind: :shop(1), reward: :flat(30_000) }
+  tab = open_with(Basket([toko], [shirt, Item { ..shoes, price: 95_000 }], [own]))
+  wait(1s)
+  expect paid(tab) == "Rp175.000" and tab.count(css(".tip")) == 0
+  tab.click("I have another Toko 30rb")
+  wait(1s)
+  expect paid(tab) == "Rp175.000"
+  expect tab.texts(css(".tip h2")) == ["Add Rp5.000 at Toko, and pay Rp15.000 less"]
+}
+
+test "either of two gives the third, and a number that's free again is reused" {
+  tab = open_toko([diskon])
+  tab.click("I have another Diskon")
+  tab.click("I have another {each("Diskon", "Diskon (2)")}")
+  expect names(tab) == ["Diskon", "Diskon (2)", "Diskon (3)"]
+  remove(tab, "Diskon (2)")
+  tab.click("I have another Diskon (3)")
+  expect names(tab) == ["Diskon", "Diskon (3)", "Diskon (2)"]
+}
+
+test "a long name is shortened, and its card fits a phone" {
+  tab = open_toko([Voucher { ..ongkir, name: "Gratis Ongkir Harbolnas" }])
+  tab.resize(320, 740)
+  tab.click("I have another Gratis Ongkir Harbolnas")
+  expect names(tab) == ["Gratis Ongkir Harbolnas", "Gratis Ongkir Harbol (2)"]
+  expect not tab.overflows_horizontally(css("html"))
+
+  button = tab.bounding_box("I have another Gratis Ongkir Harbol (2)")
+  state = tab.bounding_box(css(".ticket:last-child .state"))
+  expect button.x + button.width <= state.x and button.height >= 24.0
+}
+
+test "with 8 vouchers nothing changes, and she's told why" {
+  tab = open_toko(List.filled_by(8, i => Voucher { ..diskon, id: i + 1, name: "Diskon {i + 1}" }))
+  before = tab.stored(:local, "basket")
+  tab.click("I have another Diskon 1")
+  expect tab.count(css(".toast")) == 1
+  expect tab.has_text(css(".toast"), "There's room for only 8 vouchers.")
+  expect names(tab).size == 8 and tab.stored(:local, "basket") == before
+  expect tab.is_disabled(undo_button)
+}
+
+test "the new voucher gets around no exclusion, whichever voucher that's printed on" {
+  reach = each(vouchers.Reach.same_order, :both_orders)
+  held = each(
+    [Voucher { ..diskon, excludes: [2], reach }, ongkir],
+    [diskon, Voucher { ..ongkir, excludes: [1], reach }],
+  )
+  tab = open_toko(held)
+  tab.click("I have another Diskon")
+
+  // Ongkir would take Rp5.000 more off, if either order could have it.
+  expect paid(tab) == "Rp225.000" and places(tab)[1] == "Unused"
+}
+
+test "a card that excludes the first names the new one too, even once the first is gone" {
+  tab = open_toko([diskon, Voucher { ..ongkir, excludes: [1] }])
+  tab.click("I have another Diskon")
+  expect tab.is_visible("Not in an order with Diskon or Diskon (2)")
+  remove(tab, "Diskon")
+  expect tab.is_visible("Not in an order with Diskon (2)") and paid(tab) == "Rp235.000"
+}
+
+test "removing the new voucher, or either Undo, leaves the basket just as it was" {
+  koin = Voucher { ..ongkir, id: 5, name: "Koin", kind: :cashback, excludes: [1, 2] }
+  held = [Voucher { ..diskon, excludes: [2], is_on: false }, ongkir, koin]
+  tab = open_toko(held)
+  name = held[each(0..3)].name
+  tab.click("I have another {name}")
+  match each(0..3) {
+    0 => remove(tab, "{name} (2)")
+    1 => tab.click(undo_button)
+    else => tab.click(css(".toast button", text: "Undo"))
+  }
+
+  expect tab.stored(:local, "basket") == json.encode(Basket([toko], [shirt, shoes], held))
+}
+
+test "presses in two tabs each add one, with a name of its own" {
+  (first, second) = (open_toko([diskon]), open_tab("/"))
+  first.click("I have another Diskon")
+  second.click("I have another Diskon")
+  expect names(first) == ["Diskon", "Diskon (2)", "Diskon (3)"] and names(second) == names(first)
+  expect second.has_text(css(".toast"), "Added Diskon (3).")
+}
