@@ -203,24 +203,62 @@ pub fn Basket.put_voucher(edit self, voucher: Voucher, seen: read Voucher? = non
 // Adds one more of a voucher, at the end. An exclusion holds whichever voucher it's printed on, so
 // those that name the first come to name the new one too.
 pub fn Basket.add_another(edit self, seen: Voucher) {
+  claim succeeds == ((old @vouchers).has(seen) and (old @vouchers).size < max_vouchers)
+  claim if fails { identical(self, old self) } else { has_another(self, old self, seen) }
+
   position = @vouchers.find(seen) else fail Refusal.changed_meanwhile
   held = without_stale_exclusions(@vouchers)
+  id = next_id(@vouchers.map(it => it.id))
   another = Voucher {
     ..seen,
-    id: next_id(held.map(it => it.id)),
-    name: numbered(seen.name, held.map(it => it.name)),
+    id,
+    name: numbered(seen.name, @vouchers.map(it => it.name)),
     // An old saved voucher may name itself, which mustn't set the two against each other.
     excludes: held[position].excludes.filter(it => it != seen.id),
     is_on: true,
   }
 
-  others = held.map(it => if it.id != seen.id and it.excludes.has(seen.id) {
-    Voucher { ..it, excludes: it.excludes + [another.id] }
+  prove every it in @vouchers { it.id < id and it.name != another.name }
+  all = held.map(it => if it.id != seen.id and it.excludes.has(seen.id) {
+    Voucher { ..it, excludes: it.excludes + [id] }
   } else {
     it
-  })
+  }) + [another]
 
-  self = Basket(copy @shops, copy @items, others + [another])
+  spec ids = @vouchers.map(it => it.id)
+  prove all.map(it => it.id) == ids + [id]
+  prove are_ids(ids + [id])
+  prove every i, was in @vouchers { is_still(held[i], was, @vouchers) }
+  prove every it in held { not it.excludes.has(id) }
+  prove every i, was in @vouchers { is_still(all[i], was, @vouchers) }
+  prove every it in all { has_sound_list(it, @items) }
+  prove ids_match(@shops, @items, all)
+  self = Basket(copy @shops, copy @items, all)
+}
+
+// Whether `larger` is the basket with one more of `first`.
+pub spec fn has_another(larger: Basket, basket: Basket, first: Voucher) -> Bool {
+  size = basket.vouchers.size
+  if not basket.vouchers.has(first) or larger.vouchers.size != size + 1 { return false }
+  another = larger.vouchers[size]
+  larger.shops == basket.shops
+    and larger.items == basket.items
+    and Voucher { ..another, id: first.id, name: first.name, excludes: first.excludes }
+      == Voucher { ..first, is_on: true }
+    and every i, was in basket.vouchers {
+      now = larger.vouchers[i]
+      is_still(now, was, basket.vouchers)
+        and was.name != another.name
+        and now.excludes.has(another.id) == (was.id != first.id and was.excludes.has(first.id))
+        and another.excludes.has(was.id) == (was.id != first.id and first.excludes.has(was.id))
+    }
+}
+
+// It has the same terms as it had, and excludes the same ones among these vouchers.
+pub spec fn is_still(now: Voucher, was: Voucher, held: [Voucher]) -> Bool {
+  Voucher { ..now, excludes: was.excludes } == was and every other in held {
+    now.excludes.has(other.id) == was.excludes.has(other.id)
+  }
 }
 
 // If nothing has the id any more, there's nothing to lose.
