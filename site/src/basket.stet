@@ -256,9 +256,8 @@ pub spec fn has_another(larger: Basket, basket: Basket, first: Voucher) -> Bool 
 
 // It has the same terms as it had, and excludes the same ones among these vouchers.
 pub spec fn is_still(now: Voucher, was: Voucher, held: [Voucher]) -> Bool {
-  Voucher { ..now, excludes: was.excludes } == was and every other in held {
-    now.excludes.has(other.id) == was.excludes.has(other.id)
-  }
+  Voucher { ..now, excludes: was.excludes } == was
+    and every other in held { now.excludes.has(other.id) == was.excludes.has(other.id) }
 }
 
 // If nothing has the id any more, there's nothing to lose.

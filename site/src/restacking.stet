@@ -6,8 +6,10 @@ import ./shares { worth_grows_slower }
 import ./stages { after_discount_in, after_shop_in, discount_in, spend_for }
 import ./vouchers { Kind, Scope, Voucher, voucher_of }
 
+// Neither has a voucher of this kind, or theirs give the same reward on the same items.
 pub spec fn agree_on(kind: Kind, a: [Voucher], b: [Voucher]) -> Bool {
-  voucher_of(a, kind) == voucher_of(b, kind)
+  one = voucher_of(a, kind) else return voucher_of(b, kind) is none
+  voucher_of(b, kind) is some(other) and one.reward == other.reward and one.scope == other.scope
 }
 
 pub spec fn agree_on_shops(a: [Voucher], b: [Voucher]) -> Bool {

@@ -1,0 +1,88 @@
+// What a shopper can count on when she says that she has another of a voucher, which gives the
+// basket `larger`.
+import ./basket { Basket, has_another, ids_are_sound, is_still }
+import ./plans { Order, Plan, parcels_for }
+import ./ranking { is_best }
+import ./restacking { agree_on, same_vouchers_same_bill, same_vouchers_same_spend }
+import ./terms {
+  allowed_keeps_the_terms, keeps_the_terms, nothing_beats_the_best, order_keeps_the_terms,
+  spend_at_its_stage, spend_follows_the_terms,
+}
+import ./vouchers { Kind, Voucher, fit_one_order, fit_two_orders }
+
+// The cheapest plan then pays no more than any that she had before.
+pub proof fn another_never_costs_more(
+  basket: Basket,
+  first: Voucher,
+  larger: Basket,
+  plan: Plan,
+  best: Plan,
+) {
+  require has_another(larger, basket, first)
+  require plan.is_allowed(basket) and is_best(best, larger, :least_now)
+  claim best.paid(larger) <= plan.paid(basket)
+
+  allowed_keeps_the_terms(plan, basket)
+  same = Plan { first: carried_over(plan.first, larger), second: carried_over(plan.second, larger) }
+  order_carries_over(plan.first, same.first, basket, first, larger)
+  order_carries_over(plan.second, same.second, basket, first, larger)
+  prove keeps_the_terms(same, larger)
+  nothing_beats_the_best(best, same, larger, :least_now)
+}
+
+// The new one goes with just the vouchers that the first does, and the two may go on two orders.
+pub proof fn another_gets_around_no_exclusion(basket: Basket, first: Voucher, larger: Basket) {
+  require has_another(larger, basket, first)
+
+  spec another = larger.vouchers[basket.vouchers.size]
+  claim every i, was in basket.vouchers {
+    now = larger.vouchers[i]
+    fit_one_order(another, now) == fit_one_order(first, was)
+      and fit_two_orders(another, now) == (was == first or fit_two_orders(first, was))
+  }
+
+  ids_are_sound(basket)
+  ids_are_sound(larger)
+}
+
+// The same order, with its vouchers as the larger basket holds them.
+spec fn carried_over(order: Order, larger: Basket) -> Order {
+  Order { counts: order.counts, stack: order.stack.map(it => as_held(it, larger)) }
+}
+
+spec fn as_held(voucher: Voucher, larger: Basket) -> Voucher {
+  larger.vouchers.first_where(it => it.id == voucher.id) else voucher
+}
+
+proof fn order_carries_over(
+  order: Order,
+  same: Order,
+  basket: Basket,
+  first: Voucher,
+  larger: Basket,
+) {
+  require has_another(larger, basket, first)
+  require order_keeps_the_terms(order, basket) and same == carried_over(order, larger)
+  claim order_keeps_the_terms(same, larger) and same.bill(larger) == order.bill(basket)
+  claim same.stack.size == order.stack.size
+  claim every i, was in order.stack { is_still(same.stack[i], was, basket.vouchers) }
+
+  ids_are_sound(larger)
+  prove every was in basket.vouchers {
+    larger.vouchers.has(as_held(was, larger))
+      and is_still(as_held(was, larger), was, basket.vouchers)
+  }
+
+  prove every i, was in order.stack { is_still(same.stack[i], was, basket.vouchers) }
+  parcels = parcels_for(basket, order.counts)
+  prove parcels_for(larger, order.counts) == parcels
+  prove every kind: Kind { agree_on(kind, order.stack, same.stack) }
+  same_vouchers_same_bill(parcels, order.stack, same.stack)
+  prove every i, was in order.stack {
+    spend_at_its_stage(same.stack[i], same, larger) == spend_at_its_stage(was, order, basket)
+  } by {
+    same_vouchers_same_spend(was, parcels, order.stack, same.stack)
+    spend_follows_the_terms(was, order, basket)
+    spend_follows_the_terms(same.stack[i], same, larger)
+  }
+}
