@@ -1,6 +1,6 @@
 // What a shopper can count on when she says that she has another of a voucher, which gives the
 // basket `larger`.
-import ./basket { Basket, has_another, ids_are_sound, is_still }
+import ./basket { Basket, has_another, ids_are_sound, is_still, still_held }
 import ./plans { Order, Plan, parcels_for }
 import ./ranking { is_best }
 import ./restacking { agree_on, same_vouchers_same_bill, same_vouchers_same_spend }
@@ -43,6 +43,43 @@ pub proof fn another_gets_around_no_exclusion(basket: Basket, first: Voucher, la
 
   ids_are_sound(basket)
   ids_are_sound(larger)
+}
+
+// Any edit of the vouchers drops an exclusion of one that's gone, so the basket is taken to have
+// none.
+pub proof fn removing_it_leaves_the_basket_as_it_was(basket: Basket, first: Voucher) {
+  require every voucher in basket.vouchers {
+    every id in voucher.excludes { basket.vouchers.any(it => it.id == id) }
+  }
+
+  claim if with_another(basket, first) is some(added) { without_last(added) == basket }
+
+  larger = with_another(basket, first) else return
+  ids_are_sound(larger)
+  size = basket.vouchers.size
+  id = larger.vouchers[size].id
+  rest = larger.vouchers[..size]
+  prove larger.vouchers == rest + [larger.vouchers[size]]
+  prove every it in rest { it.id != id }
+  prove larger.vouchers.filter(it => it.id != id) == rest
+  prove every i, was in basket.vouchers { rest[i].id == was.id }
+  prove every i, was in basket.vouchers { still_held(rest[i].excludes, rest) == was.excludes } by {
+    prove still_held(was.excludes, basket.vouchers) == was.excludes
+    prove still_held(was.excludes, rest) == was.excludes
+    prove still_held(was.excludes + [id], rest) == was.excludes
+  }
+}
+
+spec fn with_another(basket: Basket, first: Voucher) -> Basket? {
+  var edited = basket
+  edited.add_another(first) catch _ { return none }
+  edited
+}
+
+spec fn without_last(basket: Basket) -> Basket? {
+  var edited = basket
+  edited.remove_voucher(try basket.vouchers.last()) catch _ { return none }
+  edited
 }
 
 // The same order, with its vouchers as the larger basket holds them.

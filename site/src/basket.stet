@@ -206,6 +206,13 @@ pub fn Basket.add_another(edit self, seen: Voucher) {
   claim succeeds == ((old @vouchers).has(seen) and (old @vouchers).size < max_vouchers)
   claim if fails { identical(self, old self) } else { has_another(self, old self, seen) }
 
+  // An exclusion of the new one comes after those that were there.
+  claim fails or every i, was in old @vouchers {
+    kept = still_held(was.excludes, old @vouchers)
+    @vouchers[i].excludes == kept
+      or @vouchers[i].excludes == kept + [@vouchers[@vouchers.size - 1].id]
+  }
+
   position = @vouchers.find(seen) else fail Refusal.changed_meanwhile
   held = without_stale_exclusions(@vouchers)
   id = next_id(@vouchers.map(it => it.id))
@@ -308,13 +315,21 @@ pub fn Basket.remove_voucher(edit self, seen: Voucher) {
   claim if fails { identical(self, old self) } else { @vouchers.all(it => it.id != seen.id) }
   claim @shops == old @shops and @items == old @items
   claim every other in old @vouchers { other == seen or is_kept(other, @vouchers) }
+  claim if (old @vouchers).has(seen) {
+    succeeds
+      and @vouchers == without_stale_exclusions((old @vouchers).filter(it => it.id != seen.id))
+  }
 
   refuse_if_changed(@vouchers.first_where(it => it.id == seen.id), seen)
-  self = Basket(
-    copy @shops,
-    copy @items,
-    without_stale_exclusions(@vouchers.filter(it => it.id != seen.id)),
-  )
+  rest = @vouchers.filter(it => it.id != seen.id)
+  held = without_stale_exclusions(rest)
+  proof ids_are_sound(self)
+  prove rest.all_distinct(it => it.id)
+  prove held.map(it => it.id) == rest.map(it => it.id)
+  prove are_ids(rest.map(it => it.id))
+  prove every it in held { has_sound_list(it, @items) }
+  prove ids_match(@shops, @items, held)
+  self = Basket(copy @shops, copy @items, held)
 }
 
 // The voucher is still held on the same terms, and excludes the same ones among those that are
@@ -330,9 +345,15 @@ pub spec fn is_kept(voucher: Voucher, held: [Voucher]) -> Bool {
 // An id can be given out again, and the next voucher mustn't inherit an exclusion.
 fn without_stale_exclusions(held: [Voucher]) -> List<Voucher> {
   claim every voucher in held { is_kept(voucher, result) }
+  claim result.size == held.size and every i, was in held {
+    result[i] == Voucher { ..was, excludes: still_held(was.excludes, held) }
+  }
 
-  ids = held.map(it => it.id)
-  held.map(voucher => Voucher { ..voucher, excludes: voucher.excludes.filter(id => ids.has(id)) })
+  held.map(voucher => Voucher { ..voucher, excludes: still_held(voucher.excludes, held) })
+}
+
+pub fn still_held(ids: [Int], held: [Voucher]) -> List<Int> {
+  ids.filter(id => held.any(it => it.id == id))
 }
 
 // They're the same vouchers, but for the items that their lists can no longer name.
