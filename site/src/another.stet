@@ -6,7 +6,7 @@ import ./ranking { is_best }
 import ./restacking { agree_on, same_vouchers_same_bill, same_vouchers_same_spend }
 import ./terms {
   allowed_keeps_the_terms, keeps_the_terms, nothing_beats_the_best, order_keeps_the_terms,
-  spend_at_its_stage, spend_follows_the_terms,
+  spend_at_its_stage,
 }
 import ./vouchers { Kind, Voucher, fit_one_order, fit_two_orders }
 
@@ -40,9 +40,6 @@ pub proof fn another_gets_around_no_exclusion(basket: Basket, first: Voucher, la
     fit_one_order(another, now) == fit_one_order(first, was)
       and fit_two_orders(another, now) == (was == first or fit_two_orders(first, was))
   }
-
-  ids_are_sound(basket)
-  ids_are_sound(larger)
 }
 
 // Any edit of the vouchers drops an exclusion of one that's gone, so the basket is taken to have
@@ -119,7 +116,5 @@ proof fn order_carries_over(
     spend_at_its_stage(same.stack[i], same, larger) == spend_at_its_stage(was, order, basket)
   } by {
     same_vouchers_same_spend(was, parcels, order.stack, same.stack)
-    spend_follows_the_terms(was, order, basket)
-    spend_follows_the_terms(same.stack[i], same, larger)
   }
 }
