@@ -67,7 +67,8 @@ The brief leaves a marketplace's details open, so these are the page's own choic
   order, or both if its terms say so, and that choice is one for all of a voucher's exclusions.
 - **Another of a voucher has all the first's terms,** with its list and its exclusions. Any voucher that
   excludes the first comes to exclude the new one too, or the new one would get around that exclusion.
-  The two don't exclude each other, so each can go on an order of its own.
+  The two don't exclude each other, so each can go on an order of its own. If only one of them is
+  needed, the plan may use either.
 - Adding another never raises the least that you can pay. Removing it straight away, or Undo, leaves the
   basket just as it was. With 8 vouchers nothing is added, and the page says why.
 - The new one's name ends in " (2)", or in the lowest higher number that gives a name which no voucher
@@ -161,6 +162,14 @@ that the views are given, and stop there.
   gone, or have left its voucher's shop, and its voucher goes on covering the same ones among the rest. A
   new item is on no list. An edit that's refused changes nothing. After one that's accepted, a saved
   entry is there as it was given, and a removed one is gone.
+- **Another of a voucher is treated like the first** (`basket.stet`, `another.stet`). It's added at the
+  end, switched on, with the same terms and a name that no other voucher has. It's refused just when
+  there are 8 already, or the first is no longer as it was seen. It excludes, and is excluded by, the
+  same vouchers as the first, and the two don't bar each other from separate orders. The other vouchers
+  keep their terms. Its name's number and length are only tested.
+- **Adding another never raises the least that you can pay, and removing it straight away gives back the
+  very same basket** (`another.stet`). The second leaves out a saved basket with an exclusion of a voucher
+  that's gone, which every edit of the vouchers drops. That Undo gives it back is only tested.
 - **Start empty and the examples wait for a yes** (`app.stet`) whenever the basket is found to be her
   own. Telling her own from an example is only tested. This claim rests on Stet's experimental model of
   a page.
@@ -190,6 +199,7 @@ Everything is in site/src. These files have the rules, and no vars or views.
 | Files | What they hold |
 |-|-|
 | rupiah, vouchers, basket | What the shopper enters |
+| numbering, another | The name for a second of a voucher, and what adding one promises |
 | shares, parcels, bill, stages, restacking | What an order costs, and how its vouchers are shared |
 | plans, promises, terms | Which plans are allowed |
 | choices, stacks, stacking, ranking, search | The search for the best plan |
