@@ -103,75 +103,92 @@ The brief leaves a marketplace's details open, so these are the page's own choic
 
 ## What's proved
 
-These hold for every basket, for calls that return. All but the last are about the figures and lists
-that the views are given, and stop there.
+The rules below are proved for every basket, with four gaps that they share.
+
+- The proofs are about the answers that are worked out. Reading the forms, saving and drawing are only
+  tested, and so is that the search always finishes.
+- When a voucher with a list comes after a discount, finding which of its items share that discount is
+  only tested. A cashback's credit can depend on that, and so can a minimum "after all discounts". The
+  rules take those two figures as they're found.
+- Whether the basket has room for a top-up is only tested.
+- Which edits are accepted is only tested, except where a rule says when one is refused.
+
+### Plans and prices
 
 - **Every plan that's offered keeps the terms** (`promises.stet`, `ways.stet`). It buys exactly the
   basket, and uses only vouchers that are switched on. No voucher is used twice, or with one that it
   excludes. Each has a covered item in its order, and its minimum is met at its own stage.
-- **Items that a voucher doesn't cover bring it nothing** (`promises.stet`, `stages.stet`). The spend that
-  counts, the money off goods and the credit are each within the listed price of the order's covered
-  items. A shipping voucher is worked out on just the fees of shops that have one. A voucher with no list
-  is worked out on the whole of its stage, as it was before there were lists.
-- **A group's share of a voucher is less than a rupiah from its exact proportion** (`shares.stet`,
-  `parcels.stet`), and is nothing if the voucher covers none of the group. That's for each voucher, on the
-  rounded prices that it came off. How near they all come to sharing in fractions is only tested.
 - **No checkout of one or two orders that keeps the terms pays less than the one that's called
   cheapest** (`terms.stet`, `ways.stet`), and that one never costs more than using no vouchers.
-- **Each way on offer is the best of its kind,** with ties settled as above (`ways.stet`,
-  `ranking.stet`). A single order and a split are both offered whenever both are possible. The third way
-  is offered just when paying more would earn more than the difference in credit.
-- **An order's total is exact** (`plans.stet`, `bill.stet`, `stages.stet`, `vouchers.stet`). It's the goods and the
-  shipping, less the vouchers. Each voucher is taken off the right price, and gives the most whole rupiah
-  that its terms allow. No price goes below zero, a shipping voucher never pays for goods, and the sums
-  don't overflow.
-- **Store credit is never money.** An order costs the same with or without its cashback voucher, and
-  the saving is the full price less what's paid.
-- **A way's receipts are its plan** (`receipt.stet`, `ways.stet`). There's one for each order that has
-  something in it, and they add up to the way's total and credit. Each lists just its order's items and
-  vouchers, once each, with the right counts, worths and spends. Its steps come in the order that they
-  apply, and lead from the full price to the amount paid. The items that a voucher is said not to cover
-  are just those of its order that it doesn't.
-- **A way's notes name just the pairs that it keeps apart** (`kept_apart.stet`): two vouchers in separate
+- **Each tab has the best plan of its kind,** with ties settled as above (`ways.stet`, `ranking.stet`). A
+  single order and a split are both offered whenever both are possible. A third plan is offered just when
+  paying more would earn more than the difference in credit.
+- **An order's total is exact** (`plans.stet`, `bill.stet`, `stages.stet`, `vouchers.stet`). It's the goods
+  and the shipping, less the vouchers. Each voucher comes off the price at its stage, and gives the most
+  whole rupiah that its terms allow. No price goes below zero, a shipping voucher never pays for goods,
+  and the sums don't overflow.
+- **A voucher never counts, takes off or earns more than the listed price of the items that it covers**
+  (`promises.stet`, `stages.stet`). A shipping voucher instead comes off the fees of just those shops that
+  have a covered item. A voucher with no list is worked out on the whole price at its stage.
+- **A group of items' share of a voucher is less than a rupiah from its exact proportion** (`shares.stet`,
+  `parcels.stet`). Items that a shop voucher doesn't cover get none of it. How far the rounding adds up
+  over several vouchers is only tested.
+- **Store credit is never money** (`promises.stet`, `ways.stet`). An order costs the same with or without
+  its cashback voucher, and the saving is the full price less what's paid.
+
+### Receipts and reasons
+
+- **The receipts match the plan** (`receipt.stet`, `ways.stet`). There's one for each order, and they add
+  up to the plan's total and credit. Each lists its order's items and vouchers once, with the right counts
+  and amounts, and names just the items that a voucher doesn't cover. The vouchers come in the order that
+  they apply, and take the full price down to the amount paid. The prices in between are only tested.
+- **The notes name just the pairs that a plan keeps apart** (`kept_apart.stet`): two vouchers in separate
   orders, where either excludes the other. Each pair is named once, starting with a voucher that has the
   exclusion.
-- **A tip comes true** (`tip_promises.stet`, `tips.stet`, `top_up.stet`). Add an item at its price, and
-  the cheapest allowed plan pays exactly the tip's total, which is below today's by the amount it says.
-  Every price in its range lowers the total. A listed item that it suggests gives the total on its
-  button, which is below today's too. The vouchers that it names are just those that the cheapest plan
-  newly uses once an item at its price is added, apart from cashback. Those that it says must accept the
-  item are just the "All but these" vouchers that are on and reach its shop.
-- **What a tip says of credit comes true** (`credit_news.stet`, `tips.stet`, `tip_promises.stet`). Its
-  figures are the credit of today's cheapest plan, and of the cheapest with any item of its shop and
-  price, or with its suggested item. It's silent just when they're equal, and warns just when the fall
-  is more than that item saves. With no room for a new item it gives no figure for one, and says that
-  credit may change just when a cashback voucher is on.
-- **No top-up is missed.** If one new item at any price would lower the total, its shop has a tip that
-  does at least as well. A full basket has no room for that item, so there this and the tip's figures
-  are proved of the same sums, with the item put straight in its parcel (`one_more.stet`).
-- **A tip suggests its shop's best listed item** (`tips.stet`), of those that the basket has room for one
-  more of. If a voucher with a list is on, every shop where such an item lowers the total has a tip. The
-  tips are in order of the lowest total that each offers.
 - **Each reason for leaving a voucher out is true** (`leftovers.stet`), and every unused voucher that's
   switched on has one for each order. "Would gain nothing" means that it could be used, and would change
   neither the total nor the credit. A reason is about the order as it stands, and if several are true,
   only one is given.
-- **An edit loses nothing but the entry that it was made on** (`basket.stet`), and that only if it's
-  still as it was seen. The other shops, items and vouchers are kept, except that a shop takes its items
-  and vouchers with it, and a voucher the exclusions that name it. A list loses just the items that are
-  gone, or have left its voucher's shop, and its voucher goes on covering the same ones among the rest. A
-  new item is on no list. An edit that's refused changes nothing. After one that's accepted, a saved
-  entry is there as it was given, and a removed one is gone.
+
+### Tips
+
+- **A tip comes true** (`tip_promises.stet`, `tips.stet`, `top_up.stet`). Add one new item at its price, or
+  the listed item that it suggests, and you pay exactly the total that it gives, which is below today's by
+  the amount that it says. Every price in its range lowers the total.
+- **A tip names the right vouchers** (`tips.stet`). Those that it "brings in" are just the ones that the
+  cheapest plan newly uses, apart from cashback. Those that must accept the item are just the "All but
+  these" vouchers that are on and apply at its shop.
+- **What a tip says of credit comes true** (`credit_news.stet`, `tips.stet`, `tip_promises.stet`). Its
+  figures are the cheapest plan's credit before and after you add the item. It's silent just when they're
+  equal, and warns just when the fall is more than the item saves.
+- **If one new item at any price would lower the total, its shop has a tip that does at least as well**
+  (`tip_promises.stet`). Top-ups of two or more items aren't looked for.
+- **A tip suggests its shop's best listed item** (`tips.stet`), of those that there's room for one more of.
+  If a voucher with a list is on, every shop where such an item lowers the total has a tip. The tips are
+  in order of the lowest total that each offers.
+- **In a full basket, a tip's prices are what they'd be if there were room for a new item** (`top_up.stet`,
+  `one_more.stet`). It gives no credit figure for that item, and says that credit may change just when a
+  cashback voucher is on. Which vouchers it "brings in" is then neither proved nor tested.
+
+### Changing the basket
+
+- **An edit loses nothing but the entry that it was made on** (`basket.stet`), and that only if it hasn't
+  changed since you saw it. A shop does take its items and vouchers with it, and a voucher the exclusions
+  that name it. An edit that's refused changes nothing. After one that's accepted, a saved entry is there
+  as its form sent it, and a removed one is gone.
+- **A saved list follows its items** (`basket.stet`). It loses just those that are gone, or have left its
+  voucher's shop, and the voucher goes on covering the same ones among the rest. A new item is on no saved
+  list. Neither this rule nor the last covers what's picked in a form that's still open (see REVIEWS.md).
 - **Another of a voucher is treated like the first** (`basket.stet`, `another.stet`). It's added at the
-  end, switched on, with the same terms and a name that no other voucher has. It's refused just when
-  there are 8 already, or the first is no longer as it was seen. It excludes, and is excluded by, the
-  same vouchers as the first, and the two don't bar each other from separate orders. The other vouchers
-  keep their terms. Its name's number and length are only tested.
+  end, switched on, with the same terms and a name that no other voucher has. It excludes, and is excluded
+  by, the same vouchers as the first, but the two can always go on separate orders. The other vouchers
+  keep their terms. It's refused just when there are 8 already, or the first has changed since you saw it.
+  Its name's number and length are only tested.
 - **Adding another never raises the least that you can pay, and removing it straight away gives back the
-  very same basket** (`another.stet`). The second leaves out a saved basket with an exclusion of a voucher
-  that's gone, which every edit of the vouchers drops. That Undo gives it back is only tested.
-- **Start empty and the examples wait for a yes** (`app.stet`) whenever the basket is found to be her
-  own. Telling her own from an example is only tested. This claim rests on Stet's experimental model of
+  same basket** (`another.stet`), unless the saved text had an exclusion of a voucher that's gone. That
+  Undo gives it back is only tested.
+- **Start empty and the examples ask before they replace your own basket** (`app.stet`), and wait for a
+  yes. Telling your own from an example is only tested. This proof rests on Stet's experimental model of
   a page.
 
 ## What's only tested
