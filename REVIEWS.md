@@ -60,3 +60,64 @@ The page does each of these as README.md describes, but they could cost a shoppe
 - **Should a tip show the shipping that a split adds?** In the ticket's case 5, it says "Costs Rp5.000"
   and "Unlocks Rp20.000" of a Rp30.000 voucher. The total is right, but the tip doesn't mention the
   second order, or its Rp10.000 of shipping.
+
+## 2027-01-09, a second look, at b54253c
+
+I found two more bugs, and no wrong sum. One is a tip that promises too much, and the other is like the
+two above. The code hasn't changed since that review, so its bugs and questions are still open.
+
+### What I tried
+
+All of it was on a release build in Chromium, and on what the first review doesn't mention.
+
+- 1,000 random baskets, on each of the answer's tabs, against a model written from README.md. I compared
+  the receipts' lines and spends, the bars' figures and heights, the number of notes, the cards' "Order 1"
+  labels and about 2,500 reasons. They all agreed. None had the reason "would earn less store credit".
+- About 500 random edits through the forms and buttons, in eight runs, each undone step by step to its start.
+- A toast's Undo while a form is open, and a shop that's replaced while a form names it.
+- Coming back by Back, or to a frozen tab, after another tab's change. Also storage that's denied or
+  cleared, and a tips worker that won't load.
+- Double taps on Edit, Save and a tip's button, Enter held down, and Escape, Tab and Enter in the pickers.
+- Thirty presses in a row on a large basket, which left no backlog of tips. With the processor slowed six
+  times, its answer took under a second.
+- Long unbroken names from 320 pixels wide, a phone on its side, dark mode and high contrast. At 320, a
+  shop's name of 39 unbroken characters is clipped on a receipt, which I don't count.
+
+### Bugs
+
+**3. A tip says that "any item" in its range lowers the total, but her own top-up in that range raises it.**
+
+- Input: Toko has shipping of Rp20.000, one Shirt at Rp100.000, and Socks at Rp10.000 with quantity 0. The
+  discount Fashion is 20%, on only Shirt and Socks. The shipping voucher Ongkir is 100%, from Rp90.000
+  after all discounts. She pays Rp100.000. Read the tip, and press the Socks' **+**.
+- Right answer: the tip says that it's only for an item that Fashion doesn't cover, or in some other way
+  leaves the Socks out. README.md takes a tip's new item to be on no list, but the page never says so
+  here. It does give such a condition for an "All but these" voucher.
+- What it did: the tip was "Add Rp10.000 at Toko, and pay Rp10.000 less. That brings in Fashion. Any item
+  from Rp10.000 to Rp19.999 lowers the total", with no condition. The Socks are from Toko, at just that
+  price, and with them she pays Rp108.000, which is Rp8.000 more. A new item at Rp10.000 does give the
+  promised Rp90.000, so the figures are right and the words aren't.
+
+**4. The shop that's chosen in an open form passes to a shop that she never chose.**
+
+- Input: there are two shops, Toko and then Warung. In one tab, press Warung's **Add item**, and type Tea
+  at Rp30.000. In a second tab, remove Warung, and add the shop Apotek with shipping of Rp40.000. Save in
+  the first tab.
+- Right answer: the form refuses with "That shop is no longer in the basket", as it does if she saves
+  before Apotek is added.
+- What it did: the form's shop turned into Apotek, and it saved with no warning. The total then has
+  Apotek's shipping. A shop voucher's form does the same: one that was started for Batik Laras is saved
+  for Melati Glow, if the second tab opens Payday skincare.
+
+**Bugs 2 and 4 don't need a second tab.** A toast's Undo can be pressed while a form is open. From the
+Harbolnas example, open Payday skincare, and start a voucher with "Only these" and Sunscreen. Press the
+toast's Undo before it goes, and then Save. The card says "Only on Batik shirt". In the same way, an item
+that was started for Melati Glow is saved at Batik Laras.
+
+### For the owner to decide
+
+- **Should two items of one name in one shop be told apart?** With a Shirt at Rp100.000 and another at
+  Rp70.000, a voucher's picker offers "Shirt" and "Shirt", with no price. She could list the wrong one,
+  and the card would read the same.
+- **Should the bars show in high contrast mode?** With forced colors, the bars of each order and of the
+  tip are blank. Their figures can still be read.
