@@ -1,8 +1,12 @@
 // What a tip says that its total depends on, read back from the page.
+import random
 import test_tabs { BrowserTab, css, wait }
 import ./basket { Basket, Item, Shop }
 import ./helpers { open_with, paid, toko }
-import ./vouchers { Voucher }
+import ./model { least_paid, random_basket }
+import ./rupiah { Price, rp }
+import ./tips { Tip, tips_for }
+import ./vouchers { Scope, Voucher }
 
 with test_tabs
 
@@ -100,4 +104,64 @@ test "it does so even if the list is empty, and the tip has just one price" {
     "That brings in Ongkir.",
     "These figures are for an item that Fashion doesn't cover.",
   ]
+}
+
+// Few random baskets have a tip of a given kind, so this draws until one does.
+fn basket_with(seed: u32, is_wanted: fn(Basket, Tip) -> Bool) -> Basket {
+  var rng = random.new(seed)
+  for _ in 0..20_000 {
+    basket = random_basket(u32(rng.below(1_000_000_000)), max_items: 3, max_vouchers: 4)
+    if tips_for(basket).any(tip => is_wanted(basket, tip)) { return basket }
+  }
+
+  panic("no basket has such a tip")
+}
+
+// The texts of these parts of the shop's tip.
+fn said_at(tab: BrowserTab, shop: Shop, parts: Str) -> List<Text> {
+  var said = List<Text>(), is_here = false
+  for text in tab.texts(css(".tip :is(h2, {parts})")) {
+    if text.ends_with(" less") {
+      is_here = text.contains(" at {shop.name},")
+    } else if is_here {
+      said.push(text)
+    }
+  }
+
+  said
+}
+
+// Her real item may be on any list, so it's put on each one that the conditions allow.
+fn with_item_that_fits(conditions: [Text], basket: Basket, shop: Shop, price: Price) -> Basket {
+  item = Item { id: basket.items.size + 1, shop: shop.id, name: "Extra", price }
+  held = basket.vouchers.map(voucher => {
+    said = conditions.filter(it => it.contains(voucher.name))
+    scope: Scope = match voucher.scope {
+      _ if voucher.kind is :shop(id) and id != shop.id => voucher.scope
+      :only(ids) if not said.any(it => it.contains("n't cover")) => :only(ids + [item.id])
+      :all_but(ids) if not said.any(it => it.contains("accept")) => :all_but(ids + [item.id])
+      else => voucher.scope
+    }
+
+    Voucher { ..voucher, scope }
+  })
+
+  Basket(basket.shops, basket.items + [item], held)
+}
+
+test "any item that meets a tip's stated conditions gives the total that it states" (seed: u32) {
+  set_time_limit(120s)
+  basket = basket_with(
+    seed,
+    (drawn, tip) => tip.new_item is not none and drawn.vouchers.any(it => it.has_list()),
+  )
+  tab = open_tips(basket)
+  for tip in tips_for(basket) {
+    top_up = tip.new_item?.top_up else continue
+    conditions = said_at(tab, tip.shop, ".condition")
+    at_least = with_item_that_fits(conditions, basket, tip.shop, top_up.least)
+    at_most = with_item_that_fits(conditions, basket, tip.shop, top_up.most)
+    expect said_at(tab, tip.shop, "dd.then") == [rp(least_paid(at_least))]
+    expect least_paid(at_most) < least_paid(basket)
+  }
 }
