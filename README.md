@@ -83,7 +83,9 @@ The brief leaves a marketplace's details open, so these are the page's own choic
 - A top-up is one more item, and is suggested only if it lowers the money that's paid now. A shop's tip
   names the least price that gives the lowest total.
 - A tip's new item is on no list, so "All but these" covers it and "Only these" doesn't. The tip names
-  each "All but these" voucher that's on and would cover it, since the real item has to suit that too.
+  each such voucher that's on, apart from another shop's own, since its figures hold only if the real
+  item is treated the same way. It does so even if a list is empty. A tip that has only a listed item
+  names none.
 - Where no new item helps but one more of a listed item does, the shop's tip has just that item, if the
   basket has room for it. Tips are ordered by the lowest total that each offers.
 - A tip says if store credit falls or rises, from today's cheapest plan to the cheapest with an item at
@@ -157,7 +159,8 @@ The rules below are proved for every basket, with four gaps that they share.
   the amount that it says. Every price in its range lowers the total.
 - **A tip names the right vouchers** (`tips.stet`). Those that it "brings in" are just the ones that the
   cheapest plan newly uses, apart from cashback. Those that must accept the item are just the "All but
-  these" vouchers that are on and apply at its shop.
+  these" vouchers that are on and apply at its shop, and those that mustn't cover it are just the "Only
+  these" ones.
 - **What a tip says of credit comes true** (`credit_news.stet`, `tips.stet`, `tip_promises.stet`). Its
   figures are the cheapest plan's credit before and after you add the item. It's silent just when they're
   equal, and warns just when the fall is more than the item saves.

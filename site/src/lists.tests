@@ -208,7 +208,9 @@ test "a tip names each “All but these” that's on and would cover its item, u
   tab.click("It also works at 1 other shop")
   expect tab.texts(css(".condition")) == [
     "The item must be one that Diskon and Koin accept.",
+    "These figures are for an item that Only doesn't cover.",
     "The item must be one that Diskon, Beras and Koin accept.",
+    "These figures are for an item that Only doesn't cover.",
   ]
 }
 

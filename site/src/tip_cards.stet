@@ -66,7 +66,7 @@ view NewItemCard(shop: Shop, offer: NewItem, pick: Pick?) {
     <div class="words">
       <Headline added={rp(least)} shop={shop} gain={offer.gain}/>
       <p>{explanation(offer)}</p>
-      if not offer.must_suit.is_empty() { <p class="condition">{condition(offer.must_suit)}</p> }
+      for condition in conditions(offer) { <p class="condition">{condition}</p> }
       <CreditLine news={offer.credit} added="a new item of {rp(least)}"/>
       <div class="row">
         if pick is some(listed) { <Suggestion pick={listed}/> }
@@ -151,10 +151,19 @@ fn explanation(offer: NewItem) -> Text {
   "{why} Any item from {rp(least)} to {rp(most)} lowers the total."
 }
 
-fn condition(must_suit: [Voucher]) -> Text {
-  (names, last) = (must_suit.map(it => it.name), must_suit.size - 1)
-  if last == 0 { return "The item must be one that {names[0]} accepts." }
-  "The item must be one that {names[..last].join(", ")} and {names[last]} accept."
+fn conditions(offer: NewItem) -> List<Text> {
+  [
+    clause(offer.must_suit, "accepts", "accept").map(it => "The item must be one that {it}."),
+    clause(offer.must_miss, "doesn't cover", "don't cover")
+      .map(it => "These figures are for an item that {it}."),
+  ].filter_map(it => it)
+}
+
+// Such as "Diskon and Koin accept". There's nothing to say of no vouchers.
+fn clause(held: [Voucher], of_one: Str, of_many: Str) -> Text? {
+  last = (try held.last()).name
+  others = held[..held.size - 1].map(it => it.name)
+  if others.is_empty() { "{last} {of_one}" } else { "{others.join(", ")} and {last} {of_many}" }
 }
 
 fn add(pick: Pick) {

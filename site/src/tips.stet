@@ -22,6 +22,8 @@ pub data NewItem {
   unlocks: List<Voucher>,
   // The "All but these" vouchers that are taken to cover it, though their real terms may not.
   must_suit: List<Voucher>,
+  // The "Only these" vouchers that are taken not to cover it, though they may cover the real item.
+  must_miss: List<Voucher>,
   // Whether the basket can take a new item.
   has_room: Bool,
 }
@@ -128,21 +130,24 @@ spec fn Tip.tells_the_rest(
   opaque
   (if @new_item is some(it) {
     it.names_what_comes_in(basket, in_use)
-      and it.names_what_must_accept_it(basket)
+      and it.names_its_conditions(basket)
       and it.tells_of_credit(basket, credit_now)
   } else {
     true
   }) and if @pick is some(it) { it.tells_of_credit(basket, paid_now, credit_now) } else { true }
 }
 
-spec fn NewItem.names_what_must_accept_it(self, basket: Basket) -> Bool {
+// Wherever a list could decide whether a voucher covers the item, the tip says which way it's
+// taken.
+spec fn NewItem.names_its_conditions(self, basket: Basket) -> Bool {
   opaque
   every voucher: Voucher {
-    @must_suit.has(voucher)
-      == (basket.vouchers.has(voucher)
-        and voucher.is_on
-        and voucher.scope is :all_but(_)
-        and if voucher.kind is :shop(id) { id == @top_up.shop } else { true })
+    applies = basket.vouchers.has(voucher)
+      and voucher.is_on
+      and if voucher.kind is :shop(id) { id == @top_up.shop } else { true }
+
+    @must_suit.has(voucher) == (applies and voucher.scope is :all_but(_))
+      and @must_miss.has(voucher) == (applies and voucher.scope is :only(_))
   }
 }
 
@@ -259,7 +264,7 @@ fn new_item_for(
 ) -> NewItem {
   claim result.top_up == top_up and result.gain == paid_now - top_up.paid
   claim result.names_what_comes_in(basket, in_use)
-  claim result.names_what_must_accept_it(basket)
+  claim result.names_its_conditions(basket)
   claim result.tells_of_credit(basket, credit_now)
 
   shop = basket.shop(top_up.shop)
@@ -279,26 +284,25 @@ fn new_item_for(
     (top_up.plan.vouchers(), if has_cashback { CreditNews.may_change } else { CreditNews.same })
   }
 
+  held_here = vouchers_at(top_up.shop, basket)
   NewItem {
     top_up,
     costs: top_up.least + if is_buying { 0 } else { shop.shipping },
     gain,
     credit,
     unlocks: then_used.filter(it => it.kind != :cashback and not in_use.has(it)),
-    must_suit: all_but_vouchers_at(top_up.shop, basket),
+    must_suit: held_here.filter(it => it.scope is :all_but(_)),
+    must_miss: held_here.filter(it => it.scope is :only(_)),
     has_room: larger is not none,
   }
 }
 
-fn all_but_vouchers_at(shop: Int, basket: Basket) -> List<Voucher> {
+fn vouchers_at(shop: Int, basket: Basket) -> List<Voucher> {
   claim every voucher: Voucher {
-    result.has(voucher)
-      == (basket.wallet().has(voucher)
-        and voucher.scope is :all_but(_)
-        and voucher.kind.reaches(shop))
+    result.has(voucher) == (basket.wallet().has(voucher) and voucher.kind.reaches(shop))
   }
 
-  basket.wallet().filter(it => it.scope is :all_but(_) and it.kind.reaches(shop))
+  basket.wallet().filter(it => it.kind.reaches(shop))
 }
 
 fn best_pick(basket: Basket, shop: Int, paid_now: Int, credit_now: Int) -> Pick? {
