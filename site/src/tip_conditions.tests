@@ -7,6 +7,7 @@ import ./model { least_paid, random_basket }
 import ./rupiah { Price, rp }
 import ./tips { Tip, tips_for }
 import ./vouchers { Scope, Voucher }
+import ./examples { Example }
 
 with test_tabs
 
@@ -103,6 +104,96 @@ test "it does so even if the list is empty, and the tip has just one price" {
     "Add Rp19.999 at Toko, and pay Rp1 less",
     "That brings in Ongkir.",
     "These figures are for an item that Fashion doesn't cover.",
+  ]
+}
+
+const dear_toko = Shop { ..toko, shipping: 10_000 }
+const outfit: List<Item> = [shirt, Item { id: 3, shop: 1, name: "Shoes", price: 95_000 }]
+const dear_socks = Item { ..socks, price: 12_000 }
+
+const hemat = Voucher {
+  id: 1,
+  name: "Hemat",
+  kind: :shop(1),
+  reward: :flat(30_000),
+  minimum: 100_000,
+}
+
+const two_hemats: List<Voucher> = [hemat, Voucher { ..hemat, id: 2, name: "Hemat (2)" }]
+const besar = Voucher { ..hemat, id: 3, name: "Besar", reward: :flat(53_000), minimum: 205_000 }
+const new_item_splits = "With a new item of Rp5.000, paying Rp160.000 takes two orders."
+const socks_split = "With 1 Socks, paying Rp167.000 takes two orders."
+
+fn splits(tab: BrowserTab) -> List<Text> { tab.texts(css(".tip .split")) }
+
+fn ways(tab: BrowserTab) -> List<Text> { tab.texts(css("[role=tab] :is(.title, .amount)")) }
+
+test "a tip says of its new item, and of its suggested one, that the total takes two orders" {
+  tab = open_tips(Basket([dear_toko], outfit + [dear_socks], two_hemats))
+  expect paid(tab) == "Rp175.000" and tab.has_text(css(".advice"), "Check out as one order.")
+  expect splits(tab) == [new_item_splits, socks_split]
+  expect tab.texts(css(".suggestion .split")) == [socks_split]
+  add_new_item(tab)
+  expect ways(tab) == ["Two orders", "Rp160.000", "One order", "Rp180.000"]
+}
+
+test "it says so of the new item alone, if the suggested one needs just one order" {
+  tab = open_tips(Basket([dear_toko], outfit + [dear_socks], two_hemats + [besar]))
+  expect splits(tab) == [new_item_splits]
+  tab.click("Add 1 Socks, and pay Rp164.000")
+  expect ways(tab)[..2] == ["One order", "Rp164.000"]
+}
+
+test "a tip that has only a listed item says so too, and names no “Only these”" {
+  held = two_hemats.map(it => Voucher { ..it, scope: :only([1, 2, 3]) })
+  tab = open_tips(Basket([dear_toko], outfit + [dear_socks], held))
+  expect tab.texts(css(".tip :is(h2, p)"))
+    == ["Add 1 Socks at Toko, and pay Rp8.000 less", socks_split]
+}
+
+test "a full basket's tip says that it takes two orders, just when it does" {
+  set_time_limit(120s)
+  sweets = List.filled_by(8, i => Item { id: i + 4, shop: 2, name: "Permen {i}", price: 1000 })
+  tie = Voucher { ..besar, reward: :flat(50_000), minimum: 200_000 }
+  (held, said) = each<(List<Voucher>, List<Text>)>(
+    (two_hemats, ["With a new item of Rp5.000, paying Rp168.000 takes two orders."]),
+    (two_hemats + [tie], []),
+  )
+  tab = open_tips(Basket([dear_toko, warung], outfit + sweets, held))
+  expect paid(tab) == "Rp183.000" and tab.texts(css("dd.then")) == ["Rp168.000"]
+  expect splits(tab) == said
+  expect tab.has_text(css(".tip"), "There's no room here for a new item.")
+}
+
+test "a tip says nothing of it if one order gives the total too, though two earn more credit" {
+  koin = Voucher { id: 4, name: "Koin", kind: :cashback, reward: :flat(1000) }
+  tie = Voucher { ..besar, reward: :flat(50_000), minimum: 200_000 }
+  held = two_hemats + [tie, koin, Voucher { ..koin, id: 5 }]
+  tab = open_tips(Basket([dear_toko], outfit + [Item { ..socks, price: 5000 }], held))
+  expect tab.texts(css("dd.then")) == ["Rp160.000"] and splits(tab) == []
+  tab.click("Add 1 Socks, and pay Rp160.000")
+  expect ways(tab) == ["Two orders", "Rp160.000", "One order", "Rp160.000"]
+}
+
+test "a tip says so even if today's plan is split already" {
+  tab = open_tips(Example.harbolnas.basket())
+  expect ways(tab)[..2] == ["Two orders", "Rp295.000"]
+  expect splits(tab) == [
+    "With a new item of Rp8.000, paying Rp279.250 takes two orders.",
+    "With 1 Keripik tempe, paying Rp283.075 takes two orders.",
+  ]
+
+  add_new_item(tab)
+  expect ways(tab)[..4] == ["Two orders", "Rp279.250", "One order", "Rp290.000"]
+}
+
+test "a tip with no lists that takes one order has no conditions" {
+  tab = open_tips(Example.payday.basket())
+  expect tab.texts(css(".tip :is(h2, p, small, button)")) == [
+    "Add Rp10.555 at Melati Glow, and pay Rp18.000 less",
+    "That brings in Glow 10% and Gratis Ongkir. Any item from Rp10.555 to Rp35.553 lowers the total.",
+    "Add 1 Sheet mask, and pay Rp78.480",
+    "Add a new item…",
   ]
 }
 
