@@ -1,11 +1,12 @@
 // What a tip says that its total depends on, read back from the page.
 import random
 import test_tabs { BrowserTab, css, wait }
-import ./basket { Basket, Item, Shop }
+import ./basket { Basket, Item, Shop, max_items, new_id }
 import ./helpers { open_with, paid, toko }
-import ./model { least_paid, random_basket }
-import ./rupiah { Price, rp }
-import ./tips { Tip, tips_for }
+import ./model { least_paid, outcomes, random_basket }
+import ./rupiah { Price, max_rupiah, rp }
+import ./search { cheapest }
+import ./tips { Tip, tips_for, with_item }
 import ./vouchers { Scope, Voucher }
 import ./examples { Example }
 
@@ -254,5 +255,46 @@ test "any item that meets a tip's stated conditions gives the total that it stat
     at_most = with_item_that_fits(conditions, basket, tip.shop, top_up.most)
     expect said_at(tab, tip.shop, "dd.then") == [rp(least_paid(at_least))]
     expect least_paid(at_most) < least_paid(basket)
+  }
+}
+
+// Each total that the tip offers, with what's added for it and the basket that she then has.
+fn offers_of(tip: Tip, basket: Basket) -> List<(Int, Text, Basket)> {
+  by_new_item = tip.new_item.map(it => {
+    item = Item { id: new_id, shop: tip.shop.id, name: "Extra", price: it.top_up.least }
+    larger = with_item(basket, item) else panic("the basket is full")
+    (it.top_up.paid, "a new item of {rp(item.price)}", larger)
+  })
+
+  by_pick = tip.pick.map(it => {
+    larger = with_item(basket, it.item, seen: it.listed) else panic("the basket is full")
+    (it.paid, "1 {it.item.name}", larger)
+  })
+
+  [by_new_item, by_pick].filter_map(it => it)
+}
+
+// The spare items leave no room for a new one, and are too dear to suggest.
+fn filled_up(basket: Basket) -> Basket {
+  spares = List.filled_by(max_items - basket.items.size, i => {
+    Item { id: basket.items.size + i + 1, shop: 1, name: "Spare", price: max_rupiah, quantity: 0 }
+  })
+
+  Basket(basket.shops, basket.items + spares, basket.vouchers)
+}
+
+test "one order gives each total that a tip offers, unless it says two" (seed: u32, is_full: Bool) {
+  set_time_limit(180s)
+  basket = basket_with(
+    seed,
+    (drawn, tip) => offers_of(tip, drawn).any(it => seed % 4 == 0 or cheapest(it.2).is_split()),
+  )
+  tab = open_tips(if is_full { filled_up(basket) } else { basket })
+  for tip in tips_for(basket) {
+    said = said_at(tab, tip.shop, ".split")
+    for (total, added, larger) in offers_of(tip, basket) {
+      in_one = outcomes(larger).any(it => it.paid == total and not it.is_split)
+      expect said.has("With {added}, paying {rp(total)} takes two orders.") == not in_one
+    }
   }
 }
