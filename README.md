@@ -88,6 +88,10 @@ The brief leaves a marketplace's details open, so these are the page's own choic
   names none.
 - Where no new item helps but one more of a listed item does, the shop's tip has just that item, if the
   basket has room for it. Tips are ordered by the lowest total that each offers.
+- A tip says that a total takes two orders just when no single order gives it, even in a full basket. It
+  says so of a new item at the tip's price and of a suggested item, each by itself. Another price in its
+  range may need more or fewer orders. If one order ties with two, the tip's credit is still that of the
+  cheapest plan, which may be the split.
 - A tip says if store credit falls or rises, from today's cheapest plan to the cheapest with an item at
   the tip's price. It warns if the fall is more than the tip saves. A listed item that it suggests has
   its own such line, under its button. Credit has no say in which tips and items are offered.

@@ -11,7 +11,7 @@
 h2 { display: flex; gap: 0.4rem; margin: 0; color: var(--gain); font-size: 1.05rem }
 h2 :global(svg) { flex: none; margin-top: 0.1em }
 p { margin: 0; font-size: 0.9rem }
-.condition { font-weight: 600 }
+.condition, .split { font-weight: 600 }
 button { height: auto; max-width: 100%; white-space: normal }
 
 .credit {
@@ -30,10 +30,11 @@ button { height: auto; max-width: 100%; white-space: normal }
 .credit :global(svg) { flex: none }
 .credit small { display: block; color: var(--muted-foreground); font-size: 0.76rem }
 
-/* A frame ties a suggested item's credit to its button, as it ties an order's to its receipt. */
+/* A frame ties a suggested item's lines to its button, as it ties an order's credit to its receipt. */
 .suggestion { min-width: 0 }
-.suggestion:has(.credit) { overflow: hidden; border: 1px solid var(--rule); border-radius: var(--radius); background: var(--sheet) }
-.suggestion:has(.credit) button { max-width: calc(100% - 1.4rem); margin: 0.5rem 0.7rem }
+.suggestion:has(.credit, .split) { overflow: hidden; border: 1px solid var(--rule); border-radius: var(--radius); background: var(--sheet) }
+.suggestion:has(.credit, .split) button { max-width: calc(100% - 1.4rem); margin: 0.5rem 0.7rem }
+.suggestion .split { margin: 0 0.7rem 0.5rem; font-size: 0.85rem }
 .suggestion .credit { justify-self: stretch; border-width: 1px 0 0; border-radius: 0 }
 
 .scales { display: grid; flex: 1 1 12rem; grid-template-columns: 1fr auto; gap: 0.1rem 0.5rem; margin: 0; font-size: 0.85rem }

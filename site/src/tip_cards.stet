@@ -61,13 +61,15 @@ view Headline(added: Str, shop: Shop, gain: Int) {
 
 view NewItemCard(shop: Shop, offer: NewItem, pick: Pick?) {
   least = offer.top_up.least
+  added = "a new item of {rp(least)}"
 
   <div class="tip">
     <div class="words">
       <Headline added={rp(least)} shop={shop} gain={offer.gain}/>
       <p>{explanation(offer)}</p>
       for condition in conditions(offer) { <p class="condition">{condition}</p> }
-      <CreditLine news={offer.credit} added="a new item of {rp(least)}"/>
+      if offer.takes_two_orders { <SplitLine added={added} paid={offer.top_up.paid}/> }
+      <CreditLine news={offer.credit} added={added}/>
       <div class="row">
         if pick is some(listed) { <Suggestion pick={listed}/> }
         if offer.has_room {
@@ -90,14 +92,21 @@ view NewItemCard(shop: Shop, offer: NewItem, pick: Pick?) {
   </div>
 }
 
-// A listed item has a price of its own, and so its own line on credit.
+// A listed item has a price of its own, and so its own lines on orders and on credit.
 view Suggestion(pick: Pick) {
+  added = "1 {pick.item.name}"
+
   <div class="suggestion" role="group" aria-label="Suggested item">
     <button class="small primary" on.click={add(pick)}>
-      "Add 1 {pick.item.name}, and pay {rp(pick.paid)}"
+      "Add {added}, and pay {rp(pick.paid)}"
     </button>
-    <CreditLine news={pick.credit} added="1 {pick.item.name}"/>
+    if pick.takes_two_orders { <SplitLine added={added} paid={pick.paid}/> }
+    <CreditLine news={pick.credit} added={added}/>
   </div>
+}
+
+view SplitLine(added: Str, paid: Int) {
+  <p class="split">"With {added}, paying {rp(paid)} takes two orders."</p>
 }
 
 view CreditLine(news: CreditNews, added: Str) {

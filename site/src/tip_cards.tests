@@ -12,8 +12,12 @@ test "a tip weighs what a top-up costs against what it unlocks" {
 
   // At 150.000, Dapur Hemat takes 25.000 off, and Flash Sale 15% of the 125.000 that's left.
   expect tab.texts(css(".tip h2")) == ["Add Rp8.000 at Dapur Nusa, and pay Rp15.750 less"]
-  expect tab.texts(css(".tip p"))
-    == ["That brings in Dapur Hemat. Any item from Rp8.000 to Rp24.999 lowers the total."]
+  expect tab.texts(css(".tip p")) == [
+    "That brings in Dapur Hemat. Any item from Rp8.000 to Rp24.999 lowers the total.",
+    "With a new item of Rp8.000, paying Rp279.250 takes two orders.",
+    "With 1 Keripik tempe, paying Rp283.075 takes two orders.",
+  ]
+
   expect tab.texts(css(".scales .amount")) == ["Rp8.000", "Rp23.750", "Rp279.250"]
   expect tab.attribute(css(".costs"), "style") == "width: 33.7%;"
 }

@@ -198,6 +198,23 @@ test "a tip with no lists that takes one order has no conditions" {
   ]
 }
 
+test "the longest conditions fit a phone" {
+  set_time_limit(120s)
+  unused = List.filled_by(6, i => Voucher {
+    ..fashion,
+    id: i + 3,
+    name: "W".repeat(24),
+    minimum: max_rupiah,
+    scope: if i < 2 { :all_but([2]) } else { :only([2]) },
+  })
+
+  items = outfit + [Item { ..dear_socks, name: "W".repeat(40) }]
+  tab = open_tips(Basket([dear_toko], items, two_hemats + unused))
+  tab.resize(320, 740)
+  expect tab.count(css(".tip :is(.condition, .split)")) == 4
+  for part in ["html", ".tips", ".suggestion"] { expect not tab.overflows_horizontally(css(part)) }
+}
+
 // Few random baskets have a tip of a given kind, so this draws until one does.
 fn basket_with(seed: u32, is_wanted: fn(Basket, Tip) -> Bool) -> Basket {
   var rng = random.new(seed)

@@ -2,12 +2,21 @@
 import ./basket { Basket, Item, Quantity, Shop, ids_are_sound, new_id }
 import ./credit_news { CreditNews, one_item_stands_for_all }
 import ./vouchers { Voucher }
-import ./search { cheapest }
+import ./one_order { one_order_gives }
+import ./search { best_plan, cheapest }
 import ./top_up { TopUp, is_best_top_up, top_ups }
 
 // An item that she has listed, the same with one more piece, and the total, the saving and the
 // credit with that.
-pub data Pick { listed: Item, item: Item, paid: Int, gain: Int, credit: CreditNews }
+pub data Pick {
+  listed: Item,
+  item: Item,
+  paid: Int,
+  gain: Int,
+  credit: CreditNews,
+  // Whether no single order gives that total.
+  takes_two_orders: Bool,
+}
 
 // The advice to buy an item that she hasn't listed.
 pub data NewItem {
@@ -18,6 +27,8 @@ pub data NewItem {
   gain: Int,
   // What an item at the least price does to her store credit.
   credit: CreditNews,
+  // Whether no single order gives the total, with an item at the least price.
+  takes_two_orders: Bool,
   // The vouchers that then lower the total, and that today's plan doesn't use.
   unlocks: List<Voucher>,
   // The "All but these" vouchers that are taken to cover it, though their real terms may not.
@@ -290,6 +301,7 @@ fn new_item_for(
     costs: top_up.least + if is_buying { 0 } else { shop.shipping },
     gain,
     credit,
+    takes_two_orders: not one_order_gives(top_up.paid, basket, top_up.shop, top_up.least),
     unlocks: then_used.filter(it => it.kind != :cashback and not in_use.has(it)),
     must_suit: held_here.filter(it => it.scope is :all_but(_)),
     must_miss: held_here.filter(it => it.scope is :only(_)),
@@ -335,7 +347,10 @@ fn one_more(basket: Basket, item: Item, paid_now: Int, credit_now: Int) -> Pick?
   gain = paid_now - paid
   if gain <= 0 { return none }
   credit = CreditNews.between(credit_now, shown.credit(larger), gain)
-  Pick { listed: item, item: more, paid, gain, credit }
+
+  // A split may only have won on credit.
+  takes_two_orders = shown.is_split() and best_plan(larger, :one_order)?.paid(larger) != paid
+  Pick { listed: item, item: more, paid, gain, credit, takes_two_orders }
 }
 
 pub fn with_item(basket: Basket, item: Item, seen: Item? = none) -> Basket? {
