@@ -1,6 +1,6 @@
 // Steps and entries that several page tests share.
 import json
-import test_tabs { BrowserTab, css, open_tab }
+import test_tabs { BrowserTab, css, open_tab, role }
 import ./basket { Basket, Item, Shop }
 import ./rupiah { max_rupiah }
 import ./vouchers { Kind, Voucher }
@@ -45,6 +45,11 @@ pub fn open_example(title: Str) -> BrowserTab {
   tab.click("Examples")
   tab.click(title)
   tab
+}
+
+pub fn pick(tab: BrowserTab, picker: Str, name: Str) {
+  tab.type(picker, name)
+  tab.click(role(:option, name))
 }
 
 // The amount in the headline.

@@ -1,7 +1,7 @@
 // What becomes of a form's picks when the basket changes while it's open.
 import test_tabs { BrowserTab, css, open_tab, role }
 import ./basket { Basket, Item, Shop }
-import ./helpers { open_example, open_with, paid }
+import ./helpers { open_example, open_with, paid, pick }
 import ./vouchers { Voucher }
 
 with test_tabs
@@ -26,11 +26,6 @@ fn start_tea(tab: BrowserTab) {
   tab.click("Add item from Warung")
   tab.type("Name", "Tea")
   tab.type("Price of one", "30.000")
-}
-
-fn pick(tab: BrowserTab, picker: Str, name: Str) {
-  tab.type(picker, name)
-  tab.click(role(:option, name))
 }
 
 fn remove(tab: BrowserTab, name: Str) {
