@@ -149,9 +149,8 @@ fn saved_picks(basket: Basket, form: Form) -> List<Int>? {
   if voucher.kind is :shop(id) { [id] } else { voucher.scope.named() + voucher.excludes }
 }
 
-test "a form saves nothing that she didn't pick, and drops nothing that stayed" (steps: Steps) {
-  set_time_limit(5m)
-  form = each(Form.item, :shop_voucher, :list, :exclusions)
+test "a form saves only what she picked, and drops none that stayed" (form: Form, steps: Steps) {
+  set_time_limit(120s)
   tab = open_with(first_world().basket)
   (part, picked) = fill_in(tab, form)
   worlds = worlds_after(steps)

@@ -258,10 +258,10 @@ fn with_item_that_fits(conditions: [Text], basket: Basket, shop: Shop, price: Pr
   Basket(basket.shops, basket.items + [item], held)
 }
 
-test "any item that meets a tip's stated conditions gives the total that it states" (seed: u32) {
-  set_time_limit(120s)
+test "any item that meets a tip's stated conditions gives the total that it states" {
+  set_time_limit(5m)
   basket = basket_with(
-    seed,
+    u32(each(0..40)),
     (drawn, tip) => tip.new_item is not none and drawn.vouchers.any(it => it.has_list()),
   )
   tab = open_tips(basket)
@@ -300,8 +300,9 @@ fn filled_up(basket: Basket) -> Basket {
   Basket(basket.shops, basket.items + spares, basket.vouchers)
 }
 
-test "one order gives each total that a tip offers, unless it says two" (seed: u32, is_full: Bool) {
-  set_time_limit(180s)
+test "one order gives each total that a tip offers, unless it says two" {
+  set_time_limit(5m)
+  (seed, is_full) = (u32(each(0..24)), each(false, true))
   basket = basket_with(
     seed,
     (drawn, tip) => offers_of(tip, drawn).any(it => seed % 4 == 0 or cheapest(it.2).is_split()),
