@@ -32,6 +32,15 @@ tried only in Chromium.
 - If the saved basket can't be read, the page says so and shows an example, until you change or replace
   that. The unread text is then kept in the browser's storage, under `basket.unread`.
 - If an entry is changed or replaced while its form is open, the form won't save over it or remove it.
+- The shop, items and vouchers that are picked in an open form never pass to other entries, whether
+  another tab, an example or Undo changes the basket. What you've typed is kept.
+  - A pick whose entry is removed is dropped. A list with nothing left isn't saved, and a shop that's
+    gone is refused.
+  - A pick stays through a change of quantity, of a voucher's switch, or of its list or exclusions.
+  - **After any other change, the page can't tell an edit from a replacement.** That's a change of name,
+    price, fee, shop or terms, or of its shop's name. The form drops the pick and names it, and won't save
+    until you've picked again there, or pressed **Leave out** under a list. It does the same if a removed
+    entry comes back. An entry that's replaced in one step by its exact double counts as the same one.
 
 ## The rules
 

@@ -268,7 +268,7 @@ pub spec fn is_still(now: Voucher, was: Voucher, held: [Voucher]) -> Bool {
 }
 
 // If nothing has the id any more, there's nothing to lose.
-fn refuse_if_changed<T: Equal>(current: read T?, seen: read T?) {
+pub fn refuse_if_changed<T: Equal>(current: read T?, seen: read T?) {
   if current is not none and current != seen { fail Refusal.changed_meanwhile }
 }
 

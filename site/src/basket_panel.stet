@@ -3,6 +3,7 @@ import icons { Icon }
 import ./basket { Item, Quantity, Shop, max_quantity }
 import ./drafts { ItemDraft, ShopDraft }
 import ./editor
+import ./picks { Picks }
 import ./rupiah { rp }
 import ./session
 
@@ -38,7 +39,7 @@ view ShopCard(shop: Shop) {
       <button
         class="small ghost"
         aria-label="Add item from {shop.name}"
-        on.click={editor.open(:item(ItemDraft { shop: shop.id }))}
+        on.click={editor.open(:item(ItemDraft { shop: Picks.of_shop(shop) }))}
       >
         <Icon name={icons.plus}/>"Add item"
       </button>
@@ -54,7 +55,7 @@ view ItemRow(item: Item) {
     <button
       class="plain about"
       aria-label="Edit {item.name}"
-      on.click={editor.open(:item(ItemDraft.of(item)))}
+      on.click={editor.open(:item(ItemDraft.of(item, session.basket)))}
     >
       <span>{item.name}<Icon name={icons.pencil} class="pencil"/></span>
       <small>

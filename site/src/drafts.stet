@@ -1,10 +1,12 @@
 // What's typed in a form, and how it becomes a shop or an item.
 import unicode
-import ./basket { Item, Quantity, Shop, max_quantity, new_id }
+import ./basket { Basket, Item, Quantity, Refusal, Shop, max_quantity, new_id, refuse_if_changed }
+import ./picks { Picks }
 import ./rupiah { Price, Rupiah, digits, max_rupiah, rp }
 
 pub type Field =
   | name
+  | shop
   | shipping
   | price
   | quantity
@@ -34,30 +36,42 @@ pub fn ShopDraft.finish(self) -> Shop fails Problem {
 
 pub data ItemDraft {
   seen: Item? = none,
-  shop: Int,
+  shop: Picks,
   name: Text = "",
   price: Text = "",
   quantity: Text = "1",
 }
 
-pub fn ItemDraft.of(item: Item) -> ItemDraft {
+pub fn ItemDraft.of(item: Item, basket: Basket) -> ItemDraft {
   ItemDraft {
     seen: item,
-    shop: item.shop,
+    shop: Picks.of_shop(basket.shop(item.shop)),
     name: item.name,
     price: digits(item.price),
     quantity: "{item.quantity}",
   }
 }
 
-pub fn ItemDraft.finish(self) -> Item fails Problem {
+pub fn ItemDraft.finish(self, basket: Basket) -> Item fails Problem | Refusal {
   (name, price) = (read_name(@name), read_price(@price, :price))
   quantity = Quantity.of(unicode.trim(@quantity).to_int() else -1) else fail Problem {
     field: :quantity,
     message: "Enter a whole number from 0 to {max_quantity}.",
   }
 
-  Item { id: @seen?.id else new_id, shop: @shop, name, price, quantity }
+  // It's no use choosing a shop again if the item itself has changed.
+  id = @seen?.id else new_id
+  refuse_if_changed(basket.items.first_where(it => it.id == id), @seen)
+  Item { id, shop: read_shop(@shop, basket), name, price, quantity }
+}
+
+pub fn read_shop(chosen: Picks, basket: Basket) -> Int fails Problem | Refusal {
+  // She isn't told that a shop is gone while she can see its name.
+  if basket.shops.any(it => chosen.names_in_doubt(basket).has(it.name)) {
+    fail Problem { field: :shop, message: "Choose the shop again." }
+  }
+
+  chosen.ids(basket).first() else fail Refusal.mismatched
 }
 
 pub fn read_name(typed: Str) -> Text fails Problem {

@@ -59,20 +59,15 @@ pub fn save(typed: Form) {
   close()
 }
 
+// Picks are read against the basket that's being changed, which may be newer than the one on show.
 fn put(typed: Form) {
   match typed {
     :shop(draft) => {
       shop = draft.finish()
       session.change(it => it.put_shop(shop, seen: draft.seen))
     }
-    :item(draft) => {
-      item = draft.finish()
-      session.change(it => it.put_item(item, seen: draft.seen))
-    }
-    :voucher(draft) => {
-      voucher = draft.finish(session.basket.items)
-      session.change(it => it.put_voucher(voucher, seen: draft.seen))
-    }
+    :item(draft) => session.change(it => it.put_item(draft.finish(it), seen: draft.seen))
+    :voucher(draft) => session.change(it => it.put_voucher(draft.finish(it), seen: draft.seen))
   }
 }
 

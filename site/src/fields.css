@@ -7,4 +7,5 @@ footer { display: flex; gap: 0.5rem; justify-content: end }
 .field input { min-width: 0 }
 small { margin: 0; color: var(--muted-foreground) }
 small.danger { color: var(--destructive); font-weight: 600 }
+small.doubt { color: inherit; font-weight: 600; overflow-wrap: anywhere }
 small:empty { display: none }

@@ -1,7 +1,9 @@
 // The parts that the forms share.
 import widgets/dialog
+import ./basket { new_id }
 import ./drafts { Field }
 import ./editor
+import ./picks { Picks }
 import ./rupiah { rp }
 import ./session
 import ./wording
@@ -80,11 +82,42 @@ pub view AmountField(label: Str, field: Field, edit text: Text, hint: Str = "") 
   />
 }
 
-pub view ShopSelect(label: Str, shop: Int, on.choose: Int) {
-  <label>
-    {label}
-    <select value={shop} on.change={on.choose(value)}>
-      for choice in session.basket.shops { <option value="{choice.id}">{choice.name}</option> }
-    </select>
-  </label>
+pub view ShopSelect(label: Str, edit shop: Picks) {
+  live chosen = @shop.ids(session.basket).first() else new_id
+
+  task note_removal {
+    restart on session.basket
+
+    @shop.note_removals(session.basket)
+  }
+
+  <div class="field">
+    <label>
+      {label}
+      <select
+        id="field-shop"
+        value={@chosen}
+        aria-invalid={editor.mistake_in(:shop) is not none}
+        aria-describedby="note-shop"
+        on.change={@shop = Picks.of_shop(session.basket.shop(value))}
+      >
+        if @chosen == new_id { <option value="{new_id}" disabled>"Choose a shop"</option> }
+        for choice in session.basket.shops { <option value="{choice.id}">{choice.name}</option> }
+      </select>
+    </label>
+    <DoubtNote picked={@shop}/>
+    <FieldNote field={:shop}/>
+  </div>
+}
+
+// Names the picks that are in doubt, so that none is dropped without a word.
+pub view DoubtNote(picked: Picks) {
+  names = picked.names_in_doubt(session.basket)
+  verb = if names.size == 1 { "was" } else { "were" }
+
+  if not names.is_empty() {
+    <small class="doubt" role="status">
+      "{names.join(" and ")} {verb} changed or replaced while this form was open."
+    </small>
+  }
 }

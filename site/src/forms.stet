@@ -47,6 +47,6 @@ view ItemForm(start: ItemDraft) {
         inputmode="numeric"
       />
     </div>
-    <ShopSelect label="Shop" shop={@draft.shop} on.choose={@draft.shop = value}/>
+    <ShopSelect label="Shop" shop={edit @draft.shop}/>
   </FormDialog>
 }

@@ -1,4 +1,5 @@
 // What becomes of a form's picks when the basket changes while it's open.
+import json
 import test_tabs { BrowserTab, css, open_tab, role }
 import ./basket { Basket, Item, Shop }
 import ./helpers { open_example, open_with, paid, pick }
@@ -110,4 +111,127 @@ test "nor is a shop voucher" {
   tab.type("Only at", "Melati Glow")
   tab.click("Save")
   expect terms(tab, "Baru") == ["Any spend at Melati Glow"]
+}
+
+fn doubts(tab: BrowserTab) -> List<Text> { tab.texts(css(".doubt")) }
+
+fn doubt_of(name: Str) -> List<Text> {
+  ["{name} was changed or replaced while this form was open."]
+}
+
+fn retype(tab: BrowserTab, name: Str, label: Str, text: Str) {
+  tab.click("Edit {name}")
+  tab.type(label, text)
+  tab.click("Save")
+}
+
+test "a form isn't saved until a pick that was edited is picked again, or left out" {
+  (tab, other) = (open_with(Basket([toko], [shirt], [koin])), open_tab("/"))
+  start_voucher(tab, "Diskon")
+  pick(tab, voucher_picker, "Koin")
+  retype(other, "Koin", "Amount", "6rb")
+  expect doubts(tab) == doubt_of("Koin")
+  for _ in 0..2 {
+    tab.click("Save")
+    expect tab.is_visible("Pick again, or press “Leave out”.") and tab.is_focused(voucher_picker)
+  }
+
+  wants_it = each(true, false)
+  if wants_it { pick(tab, voucher_picker, "Koin") } else { tab.click("Leave out") }
+  expect doubts(tab) == [] and tab.count(css("small.danger")) == 0
+  expect tab.is_focused(voucher_picker)
+  tab.click("Save")
+  expect terms(tab, "Diskon").has("Not in an order with Koin") == wants_it
+  expect paid(tab) == "Rp90.000"
+}
+
+test "leaving out an item that was edited keeps the rest of the list" {
+  (tab, other) = (open_tab("/"), open_tab("/"))
+  start_voucher(tab, "Baru")
+  tab.click("All but these")
+  for name in ["Batik shirt", "Gayo coffee"] { pick(tab, item_picker, name) }
+  retype(other, "Batik shirt", "Name", "Sarong")
+  other.click("One more Gayo coffee")
+  tab.click("Save")
+  expect doubts(tab) == doubt_of("Batik shirt") and tab.is_focused(item_picker)
+  tab.click("Leave out")
+  tab.click("Save")
+  expect terms(tab, "Baru") == ["Any spend", "On all but Gayo coffee"]
+}
+
+test "a shop whose fee has changed has to be chosen again, and isn't said to be gone" {
+  (tab, other) = (open_with(Basket([toko, warung], [], [])), open_tab("/"))
+  start_tea(tab)
+  retype(other, "Warung", "Shipping", "4rb")
+  tab.click("Save")
+  expect doubts(tab) == doubt_of("Warung") and not tab.is_visible(shop_is_gone)
+  expect tab.is_visible("Choose the shop again.") and tab.is_focused("Shop")
+  tab.type("Shop", "Warung")
+  tab.click("Save")
+  expect paid(tab) == "Rp34.000"
+}
+
+test "an exclusion doesn't pass to another example's voucher of the same name" {
+  tab = open_example("Payday skincare")
+  start_voucher(tab, "Baru")
+  pick(tab, voucher_picker, "Gratis Ongkir")
+  _ = open_example("Fashion and pulsa")
+  tab.click("Save")
+  expect terms(tab, "Baru") == [] and doubts(tab) == doubt_of("Gratis Ongkir")
+}
+
+test "a listed item doesn't pass to another shop's item of the same name and price" {
+  tab = open_with(Basket([toko], [shirt], []))
+  start_voucher(tab, "Baru")
+  tab.click("Only these")
+  pick(tab, item_picker, "Shirt")
+  tab.store(:local, "basket", json.encode(Basket([Shop { ..toko, name: "Apotek" }], [shirt], [])))
+  tab.click("Save")
+  expect tab.is_visible(nothing_picked)
+}
+
+test "a picked voucher stays when it only loses an exclusion of one that's removed" {
+  (tab, other) = (open_tab("/"), open_tab("/"))
+  start_voucher(tab, "Baru")
+  for name in ["Mega 12.12", "Koin Kembali"] { pick(tab, voucher_picker, name) }
+  remove(other, "Koin Kembali")
+  tab.click("Save")
+  expect terms(tab, "Baru") == ["Any spend", "Not in an order with Mega 12.12"]
+}
+
+test "a saved exclusion isn't lost when another tab removes its voucher and undoes that" {
+  (tab, other) = (open_tab("/"), open_tab("/"))
+  tab.click("Edit Mega 12.12")
+  remove(other, "Koin Kembali")
+  other.click("Undo the last change")
+  tab.click("Save")
+  expect doubts(tab) == doubt_of("Koin Kembali")
+  expect terms(other, "Mega 12.12").has("Not in an order with Koin Kembali")
+}
+
+test "an item whose shop was replaced isn't put back at the new one" {
+  tea = Item { ..shirt, shop: 2, name: "Tea" }
+  tab = open_with(Basket([toko, warung], [tea], []))
+  tab.click("Edit Tea")
+  tab.store(
+    :local,
+    "basket",
+    json.encode(Basket([toko, Shop { ..warung, name: "Apotek" }], [], [])),
+  )
+  tab.click("Save")
+  expect tab.count(css(".item")) == 0 and tab.is_visible(shop_is_gone)
+}
+
+test "the longest notes about changed picks fit a phone" {
+  set_time_limit(120s)
+  long = "W".repeat(40)
+  (shop, item) = (Shop { ..toko, name: long }, Item { ..shirt, name: long })
+  picked = Voucher { ..koin, name: long.first_bytes(24), kind: :shop(1) }
+  edited = Voucher { ..picked, id: 2, name: "Baru", scope: :only([1]), excludes: [1] }
+  tab = open_with(Basket([shop], [item], [picked, edited]))
+  tab.resize(320, 740)
+  tab.click("Edit Baru")
+  tab.store(:local, "basket", json.encode(Basket([toko], [item], [picked, edited])))
+  tab.click("Save")
+  expect doubts(tab).size == 3 and not tab.overflows_horizontally(css("dialog[open]"))
 }

@@ -31,7 +31,7 @@ pub live shown = @ways.get(@goal)
 pub fn show(chosen: Goal) { @goal = chosen }
 
 // Saves a change to the basket, as one step that can be undone.
-pub fn change(make: pure fn(edit Basket) fails Refusal) fails Refusal {
+pub fn change<E>(make: pure fn(edit Basket) fails E) fails E {
   before = @saved.change(it => {
     was = copy it
     make(edit it)

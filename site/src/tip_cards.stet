@@ -5,6 +5,7 @@ import ./basket { Basket, Shop }
 import ./credit_news { CreditNews }
 import ./drafts { ItemDraft }
 import ./editor
+import ./picks { Picks }
 import ./rupiah { digits, rp }
 import ./session
 import ./staircase { percent }
@@ -75,7 +76,10 @@ view NewItemCard(shop: Shop, offer: NewItem, pick: Pick?) {
         if offer.has_room {
           <button
             class="small"
-            on.click={editor.open(:item(ItemDraft { shop: shop.id, price: digits(least) }))}
+            on.click={editor.open(:item(ItemDraft {
+              shop: Picks.of_shop(shop),
+              price: digits(least),
+            }))}
           >
             "Add a new item…"
           </button>

@@ -1,7 +1,8 @@
 // What's typed in the voucher form, and how it becomes a voucher.
 import unicode
-import ./basket { Item, can_list, new_id }
-import ./drafts { Field, Problem, is_blank, read_amount, read_name, read_price }
+import ./basket { Basket, Refusal, can_list, new_id, refuse_if_changed }
+import ./drafts { Field, Problem, is_blank, read_amount, read_name, read_price, read_shop }
+import ./picks { Picks }
 import ./rupiah { digits }
 import ./vouchers { Kind, Percent, Reach, Reward, Scope, Stage, Voucher, can_test_at }
 
@@ -11,11 +12,31 @@ pub table AppliesTo | label: Str {
   all_but           | "All but these"
 }
 
+// A voucher's kind, without the shop that a shop voucher is for.
+pub type KindName = shop | discount | shipping | cashback
+
+fn KindName.at(self, shop: Int) -> Kind {
+  match self {
+    :shop => :shop(shop)
+    :discount => :discount
+    :shipping => :shipping
+    :cashback => :cashback
+  }
+}
+
+table name_of(kind: Kind) -> KindName {
+  :shop(_)  => :shop
+  :discount => :discount
+  :shipping => :shipping
+  :cashback => :cashback
+}
+
 // A fixed amount and a percentage have their own fields, so switching between them loses nothing.
 pub data VoucherDraft {
   seen: Voucher? = none,
   name: Text = "",
-  kind: Kind = :discount,
+  kind: KindName = :discount,
+  shop: Picks = Picks.empty(),
   is_percent: Bool = true,
   amount: Text = "",
   rate: Text = "",
@@ -24,21 +45,22 @@ pub data VoucherDraft {
   stage: Stage = :listed,
   applies_to: AppliesTo = :all_items,
   // A change of kind may leave other shops' items here, which are neither shown nor saved.
-  picked: List<Int> = [],
+  picked: Picks = Picks.empty(),
   // What's been typed to find an item, until one is chosen.
   item_search: Text = "",
-  excludes: List<Int> = [],
+  excludes: Picks = Picks.empty(),
   // What's been typed to find another voucher to exclude, until one is chosen.
   search: Text = "",
   reach: Reach = :same_order,
   is_on: Bool = true,
 }
 
-pub fn VoucherDraft.of(voucher: Voucher) -> VoucherDraft {
+pub fn VoucherDraft.of(voucher: Voucher, basket: Basket) -> VoucherDraft {
   terms = VoucherDraft {
     seen: voucher,
     name: voucher.name,
-    kind: voucher.kind,
+    kind: name_of(voucher.kind),
+    shop: if voucher.kind is :shop(id) { Picks.of_shop(basket.shop(id)) } else { Picks.empty() },
     minimum: if voucher.minimum > 0 { digits(voucher.minimum) } else { "" },
     stage: voucher.stage,
     applies_to: match voucher.scope {
@@ -46,8 +68,8 @@ pub fn VoucherDraft.of(voucher: Voucher) -> VoucherDraft {
       :only(_) => :only
       :all_but(_) => :all_but
     },
-    picked: voucher.scope.named(),
-    excludes: voucher.excludes,
+    picked: Picks.of_items(voucher.scope.named(), basket),
+    excludes: Picks.of_vouchers(voucher.excludes, basket),
     reach: voucher.reach,
     is_on: voucher.is_on,
   }
@@ -63,23 +85,36 @@ pub fn VoucherDraft.of(voucher: Voucher) -> VoucherDraft {
 }
 
 // The stages that this kind of voucher can be tested at, from the earliest.
-pub fn VoucherDraft.stages(self) -> List<Stage> { Stage.all.filter(it => can_test_at(@kind, it)) }
+pub fn VoucherDraft.stages(self) -> List<Stage> {
+  Stage.all.filter(it => can_test_at(@kind.at(new_id), it))
+}
 
 // The stage that was chosen, or the nearest one if it's too late for this kind of voucher.
 pub fn VoucherDraft.usable_stage(self) -> Stage {
   @stages().last_where(it => Int(it) <= Int(@stage)) else :listed
 }
 
-pub fn VoucherDraft.finish(self, items: [Item]) -> Voucher fails Problem {
+// Whether its list may have this shop's items.
+pub fn VoucherDraft.reaches(self, shop: Int, basket: Basket) -> Bool {
+  @kind != :shop or @shop.ids(basket).has(shop)
+}
+
+pub fn VoucherDraft.finish(self, basket: Basket) -> Voucher fails Problem | Refusal {
+  (name, reward, minimum) = (read_name(@name), @read_reward(), read_amount(@minimum, :minimum))
+
+  // It's no use picking again if the voucher itself has changed.
+  id = @seen?.id else new_id
+  refuse_if_changed(basket.vouchers.first_where(it => it.id == id), @seen)
+  kind = @kind.at(if @kind == :shop { read_shop(@shop, basket) } else { new_id })
   Voucher {
-    id: @seen?.id else new_id,
-    name: read_name(@name),
-    kind: @kind,
-    reward: @read_reward(),
-    minimum: read_amount(@minimum, :minimum),
+    id,
+    name,
+    kind,
+    reward,
+    minimum,
     stage: @usable_stage(),
-    scope: @read_scope(items),
-    excludes: @read_exclusions(),
+    scope: @read_scope(kind, basket),
+    excludes: @read_exclusions(basket),
     reach: @reach,
     is_on: @is_on,
   }
@@ -94,20 +129,28 @@ fn VoucherDraft.read_reward(self) -> Reward fails Problem {
   :percent(rate, if is_blank(@cap) { none } else { read_price(@cap, :cap) })
 }
 
-fn VoucherDraft.read_scope(self, items: [Item]) -> Scope fails Problem {
+fn VoucherDraft.read_scope(self, kind: Kind, basket: Basket) -> Scope fails Problem {
   if @applies_to == :all_items { return :all_items }
   refuse_if_unchosen(@item_search, :items)
-  picked = @picked.filter(id => can_list(@kind, id, items))
+  picked = @picked.ids(basket).filter(id => can_list(kind, id, basket.items))
   if picked.is_empty() {
     fail Problem { field: :items, message: "Pick at least one item, or choose “All items”." }
   }
 
+  refuse_if_in_doubt(@picked, basket, :items)
   if @applies_to == :only { :only(picked) } else { :all_but(picked) }
 }
 
-fn VoucherDraft.read_exclusions(self) -> List<Int> fails Problem {
+fn VoucherDraft.read_exclusions(self, basket: Basket) -> List<Int> fails Problem {
   refuse_if_unchosen(@search, :excludes)
-  @excludes
+  refuse_if_in_doubt(@excludes, basket, :excludes)
+  @excludes.ids(basket)
+}
+
+fn refuse_if_in_doubt(picked: Picks, basket: Basket, field: Field) fails Problem {
+  if not picked.names_in_doubt(basket).is_empty() {
+    fail Problem { field, message: "Pick again, or press “Leave out”." }
+  }
 }
 
 fn refuse_if_unchosen(typed: Str, field: Field) fails Problem {

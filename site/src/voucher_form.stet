@@ -2,27 +2,29 @@
 import text_search
 import widgets/combobox { MultiSelect, Option }
 import ./basket { Item }
+import ./drafts { Field }
 import ./editor
-import ./fields { AmountField, FieldNote, FormDialog, ShopSelect, TextField }
+import ./fields { AmountField, DoubtNote, FieldNote, FormDialog, ShopSelect, TextField }
 import ./numbering { max_name_length }
+import ./picks { Picks }
 import ./session
-import ./voucher_draft { AppliesTo, VoucherDraft }
-import ./vouchers { Kind, Reach, Voucher }
+import ./voucher_draft { AppliesTo, KindName, VoucherDraft }
+import ./vouchers { Reach, Voucher }
 import ./wording
 
 pub view VoucherForm(start: VoucherDraft) {
   var draft = start
 
-  // Another tab may remove an item, and the next one to get its id mustn't inherit the pick.
-  task forget_removed_items {
-    restart on session.basket.items
+  task note_removals {
+    restart on session.basket
 
-    @draft.picked.retain(id => session.basket.items.any(it => it.id == id))
+    @draft.picked.note_removals(session.basket)
+    @draft.excludes.note_removals(session.basket)
   }
 
   <FormDialog noun="voucher" is_new={start.seen is none} on.save={editor.save(:voucher(@draft))}>
     <TextField label="Name" field={:name} text={edit @draft.name} maxlength={max_name_length}/>
-    <KindFields kind={edit @draft.kind}/>
+    <KindFields kind={edit @draft.kind} shop={edit @draft.shop}/>
     <RewardFields draft={edit @draft}/>
     <MinimumFields draft={edit @draft}/>
     <ScopeFields draft={edit @draft}/>
@@ -30,23 +32,25 @@ pub view VoucherForm(start: VoucherDraft) {
   </FormDialog>
 }
 
-view KindFields(edit kind: Kind) {
+view KindFields(edit kind: KindName, edit shop: Picks) {
   <div class="segmented" role="group" aria-label="Kind of voucher">
-    if session.basket.shops.first() is some(shop) {
-      <Choice label="Shop" is_chosen={@kind is :shop(_)} on.choose={@kind = :shop(shop.id)}/>
+    if session.basket.shops.first() is some(first) {
+      <Choice
+        label="Shop"
+        is_chosen={@kind == :shop}
+        on.choose={(@kind, @shop) = (:shop, Picks.of_shop(first))}
+      />
     }
     <Choice label="Discount" is_chosen={@kind == :discount} on.choose={@kind = :discount}/>
     <Choice label="Shipping" is_chosen={@kind == :shipping} on.choose={@kind = :shipping}/>
     <Choice label="Cashback" is_chosen={@kind == :cashback} on.choose={@kind = :cashback}/>
   </div>
   <small class="explains">{explanation(@kind)}</small>
-  if @kind is :shop(id) {
-    <ShopSelect label="Only at" shop={id} on.choose={@kind = :shop(value)}/>
-  }
+  if @kind == :shop { <ShopSelect label="Only at" shop={edit @shop}/> }
 }
 
-table explanation(kind: Kind) -> Str {
-  :shop(_)  => "It comes off one shop's goods, before any other voucher."
+table explanation(kind: KindName) -> Str {
+  :shop     => "It comes off one shop's goods, before any other voucher."
   :discount => "It comes off an order's goods, after the shop vouchers."
   :shipping => "It comes off an order's shipping, and never off its goods."
   :cashback => "It earns store credit on the discounted goods, and saves nothing now."
@@ -134,8 +138,9 @@ view ScopeFields(edit draft: VoucherDraft) {
 }
 
 view ItemPicker(edit draft: VoucherDraft) {
-  live offered = session.basket.items.filter(it => @draft.kind.reaches(it.shop))
-  live chosen = @offered.filter(it => @draft.picked.has(it.id)).map(it => item_option(it))
+  live offered = session.basket.items.filter(it => @draft.reaches(it.shop, session.basket))
+  live picked = @draft.picked.ids(session.basket)
+  live chosen = @offered.filter(it => @picked.has(it.id)).map(it => item_option(it))
   live matches = @offered
     .map(it => item_option(it))
     .filter(it => text_search.contains(it.label, @draft.item_search))
@@ -150,15 +155,36 @@ view ItemPicker(edit draft: VoucherDraft) {
     options={@matches}
     on.search={@draft.item_search = value}
     on.change={
-      @draft.picked = value.filter_map(it => it.value.to_int())
+      @draft.picked = Picks.of_items(ids_of(value), session.basket)
       editor.forget_mistakes()
     }
   />
+  <Doubts field={:items} picked={edit @draft.picked}/>
   <FieldNote
     field={:items}
     hint={if @offered.is_empty() { "There are no items to pick yet." } else { "" }}
   />
 }
+
+// Picking again settles a doubt, and so does this button if there's nothing that she wants instead.
+view Doubts(field: Field, edit picked: Picks) {
+  if not @picked.names_in_doubt(session.basket).is_empty() {
+    <DoubtNote picked={@picked}/>
+    <button
+      type="button"
+      class="small leave-out"
+      on.click={
+        @picked.drop_doubts(session.basket)
+        editor.forget_mistakes()
+        Window.focus("field-{field.name}")
+      }
+    >
+      "Leave out"
+    </button>
+  }
+}
+
+fn ids_of(options: [Option]) -> List<Int> { options.filter_map(it => it.value.to_int()) }
 
 fn item_option(item: Item) -> Option {
   Option { value: "{item.id}", label: wording.name_of(item, session.basket) }
@@ -166,7 +192,8 @@ fn item_option(item: Item) -> Option {
 
 view ExclusionFields(edit draft: VoucherDraft) {
   live others = session.basket.vouchers.filter(it => it.id != @draft.seen?.id)
-  live chosen = @others.filter(it => @draft.excludes.has(it.id)).map(it => option_for(it))
+  live picked = @draft.excludes.ids(session.basket)
+  live chosen = @others.filter(it => @picked.has(it.id)).map(it => option_for(it))
   live matches =
     @others.filter(it => text_search.contains(it.name, @draft.search)).map(it => option_for(it))
 
@@ -182,10 +209,11 @@ view ExclusionFields(edit draft: VoucherDraft) {
         options={@matches}
         on.search={@draft.search = value}
         on.change={
-          @draft.excludes = value.filter_map(it => it.value.to_int())
+          @draft.excludes = Picks.of_vouchers(ids_of(value), session.basket)
           editor.forget_mistakes()
         }
       />
+      <Doubts field={:excludes} picked={edit @draft.excludes}/>
       <FieldNote field={:excludes}/>
       if not @chosen.is_empty() {
         <select aria-label="How far that goes" value={edit @draft.reach}>

@@ -37,7 +37,7 @@ view Ticket(voucher: Voucher) {
       <button
         class="plain terms"
         aria-label="Edit {voucher.name}"
-        on.click={editor.open(:voucher(VoucherDraft.of(voucher)))}
+        on.click={editor.open(:voucher(VoucherDraft.of(voucher, session.basket)))}
       >
         <b>{voucher.name}<Icon name={icons.pencil} class="pencil"/></b>
         <span class="reward">{wording.reward_of(voucher)}</span>
