@@ -174,6 +174,8 @@ The rules below are proved for every basket, with four gaps that they share.
   cheapest plan newly uses, apart from cashback. Those that must accept the item are just the "All but
   these" vouchers that are on and apply at its shop, and those that mustn't cover it are just the "Only
   these" ones.
+- **A tip says "two orders" just when no single order gives its total** (`one_order.stet`, `tips.stet`,
+  `tip_promises.stet`), for a new item at its price and for the listed item that it suggests.
 - **What a tip says of credit comes true** (`credit_news.stet`, `tips.stet`, `tip_promises.stet`). Its
   figures are the cheapest plan's credit before and after you add the item. It's silent just when they're
   equal, and warns just when the fall is more than the item saves.
@@ -183,7 +185,7 @@ The rules below are proved for every basket, with four gaps that they share.
   If a voucher with a list is on, every shop where such an item lowers the total has a tip. The tips are
   in order of the lowest total that each offers.
 - **In a full basket, a tip's prices are what they'd be if there were room for a new item** (`top_up.stet`,
-  `one_more.stet`). It gives no credit figure for that item, and says that credit may change just when a
+  `one_more.stet`), and so is whether it takes two orders. It gives no credit figure for that item, and says that credit may change just when a
   cashback voucher is on. Which vouchers it "brings in" is then neither proved nor tested.
 
 ### Changing the basket
@@ -237,7 +239,7 @@ Everything is in site/src. These files have the rules, and no vars or views.
 | plans, promises, terms | Which plans are allowed |
 | choices, stacks, stacking, ranking, search | The search for the best plan |
 | extras, dearer, opening, top_up, tips | The search for a top-up |
-| one_more, credit_news, tip_promises | What a tip promises |
+| one_more, one_order, credit_news, tip_promises | What a tip promises |
 | ways, receipt, leftovers, kept_apart | The answer, ready to draw |
 | drafts, voucher_draft | Reading the forms |
 

@@ -2,7 +2,8 @@
 // gives the basket `larger`, and the page then shows her its cheapest plan, `best`.
 import ./basket { Basket, Item, ids_are_sound, new_id }
 import ./one_more { extra_is_an_item, grown, has_one_more, paid_with }
-import ./plans { Order, Plan }
+import ./one_order { is_one_order_total }
+import ./plans { Order, Plan, has_pieces }
 import ./ranking { is_as_good, is_best }
 import ./rupiah { Price }
 import ./search { swapped, swapping_changes_nothing }
@@ -126,6 +127,44 @@ pub proof fn the_promised_credit_is_the_new_credit(
   prove offer.credit.is_true_of_new_item(
     basket, tip.shop.id, offer.top_up.least, credit_now, offer.gain,
   )
+}
+
+// She can pay a tip's total in one order, just when it doesn't say that it takes two.
+pub proof fn one_order_will_do_unless_it_says_two(offer: NewItem, basket: Basket, larger: Basket) {
+  require offer.tells_of_orders(basket)
+  require has_one_more(larger, basket, offer.top_up.shop, offer.top_up.least)
+  claim offer.takes_two_orders == every plan: Plan {
+    if plan.is_allowed(larger) and plan.paid(larger) == offer.top_up.paid { plan.is_split() }
+  }
+
+  ids_are_sound(larger)
+  (total, price, size) = (offer.top_up.paid, offer.top_up.least, basket.items.size)
+  position = basket.shops.find_where(it => it.id == offer.top_up.shop) else return
+  prove every plan: Plan {
+    if not has_pieces(plan.second.counts) and paid_with(plan, basket, position, price) == total {
+      grown(plan).is_allowed(larger)
+        and grown(plan).paid(larger) == total
+        and not grown(plan).is_split()
+    }
+  } by {
+    if paid_with(plan, basket, position, price) == total {
+      extra_is_an_item(plan, basket, larger, position, price)
+    }
+  }
+
+  prove every plan: Plan {
+    if plan.is_allowed(larger) and plan.paid(larger) == total and not plan.is_split() {
+      is_one_order_total(total, basket, offer.top_up.shop, price)
+    }
+  } by {
+    if plan.is_allowed(larger) and plan.paid(larger) == total and not plan.is_split() {
+      swapping_changes_nothing(plan, larger, :least_now)
+      whole = if plan.first.counts[size] == 1 { plan } else { swapped(plan) }
+      is_tried_without_the_item(whole, basket, larger, position, price)
+      prove not has_pieces(shrunk(whole, size).second.counts)
+      prove paid_with(shrunk(whole, size), basket, position, price) == total
+    }
+  }
 }
 
 spec fn shrunk(plan: Plan, size: Size) -> Plan {

@@ -2,7 +2,8 @@
 import ./basket { Basket, Item, Quantity, Shop, ids_are_sound, new_id }
 import ./credit_news { CreditNews, one_item_stands_for_all }
 import ./vouchers { Voucher }
-import ./one_order { one_order_gives }
+import ./one_order { is_one_order_total, one_order_gives }
+import ./plans { Plan }
 import ./search { best_plan, cheapest }
 import ./top_up { TopUp, is_best_top_up, top_ups }
 
@@ -143,9 +144,15 @@ spec fn Tip.tells_the_rest(
     it.names_what_comes_in(basket, in_use)
       and it.names_its_conditions(basket)
       and it.tells_of_credit(basket, credit_now)
+      and it.tells_of_orders(basket)
   } else {
     true
-  }) and if @pick is some(it) { it.tells_of_credit(basket, paid_now, credit_now) } else { true }
+  })
+    and if @pick is some(it) {
+      it.tells_of_credit(basket, paid_now, credit_now) and it.tells_of_orders(basket)
+    } else {
+      true
+    }
 }
 
 // Wherever a list could decide whether a voucher covers the item, the tip says which way it's
@@ -198,6 +205,19 @@ pub spec fn Pick.tells_of_credit(self, basket: Basket, paid_now: Int, credit_now
       cheapest(larger).credit(larger),
       paid_now - cheapest(larger).paid(larger),
     )
+}
+
+// A new item and a listed one each say "two orders" just when no single order gives their total.
+pub spec fn NewItem.tells_of_orders(self, basket: Basket) -> Bool {
+  @takes_two_orders == not is_one_order_total(@top_up.paid, basket, @top_up.shop, @top_up.least)
+}
+
+spec fn Pick.tells_of_orders(self, basket: Basket) -> Bool {
+  opaque
+  with_item(basket, @item, seen: @listed) is some(larger)
+    and @takes_two_orders == every plan: Plan {
+      if plan.is_allowed(larger) and plan.paid(larger) == @paid { plan.is_split() }
+    }
 }
 
 // It's one more of a listed item, and putting it in the basket gives the total that's promised.
@@ -277,6 +297,7 @@ fn new_item_for(
   claim result.names_what_comes_in(basket, in_use)
   claim result.names_its_conditions(basket)
   claim result.tells_of_credit(basket, credit_now)
+  claim result.tells_of_orders(basket)
 
   shop = basket.shop(top_up.shop)
   is_buying = basket.items.any(it => it.shop == shop.id and it.quantity > 0)
@@ -321,6 +342,7 @@ fn best_pick(basket: Basket, shop: Int, paid_now: Int, credit_now: Int) -> Pick?
   claim if result is some(pick) { pick.item.shop == shop and pick.is_true_of(basket, paid_now) }
 
   claim if result is some(pick) { pick.tells_of_credit(basket, paid_now, credit_now) }
+  claim if result is some(pick) { pick.tells_of_orders(basket) }
   claim is_best_pick(result, basket, shop, paid_now)
 
   listed = basket.items.filter(it => it.shop == shop)
@@ -334,6 +356,7 @@ fn one_more(basket: Basket, item: Item, paid_now: Int, credit_now: Int) -> Pick?
   }
 
   claim if result is some(pick) { pick.tells_of_credit(basket, paid_now, credit_now) }
+  claim if result is some(pick) { pick.tells_of_orders(basket) }
   claim if result is some(pick) {
     total_with_one_more(basket, item) == pick.paid
   } else {
