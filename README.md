@@ -120,7 +120,7 @@ The brief leaves a marketplace's details open, so these are the page's own choic
 
 The rules below are proved for every basket, with four gaps that they share.
 
-- The proofs are about the answers that are worked out. Reading the forms, saving and drawing are only
+- The proofs are about the answers that are worked out. Reading what's typed, saving and drawing are only
   tested, and so is that the search always finishes.
 - When a voucher with a list comes after a discount, finding which of its items share that discount is
   only tested. A cashback's credit can depend on that, and so can a minimum "after all discounts". The
@@ -196,7 +196,12 @@ The rules below are proved for every basket, with four gaps that they share.
   as its form sent it, and a removed one is gone.
 - **A saved list follows its items** (`basket.stet`). It loses just those that are gone, or have left its
   voucher's shop, and the voucher goes on covering the same ones among the rest. A new item is on no saved
-  list. Neither this rule nor the last covers what's picked in a form that's still open (see REVIEWS.md).
+  list.
+- **A form sends only what you picked** (`picks.stet`, `drafts.stet`, `voucher_draft.stet`). Each shop, item
+  or voucher that it names is in the basket with the name and the figures that it had when you picked it.
+  A voucher is never sent while a pick that it needs is in doubt, and leaves out only those that were
+  removed, that you left out, or that its shop doesn't sell. That the pickers record what you chose, and
+  that a form is read against the basket that it's saved to, are only tested.
 - **Another of a voucher is treated like the first** (`basket.stet`, `another.stet`). It's added at the
   end, switched on, with the same terms and a name that no other voucher has. It excludes, and is excluded
   by, the same vouchers as the first, but the two can always go on separate orders. The other vouchers
@@ -216,6 +221,10 @@ The rules below are proved for every basket, with four gaps that they share.
   with a slow model that shares no logic with them (`model.tests`). The top-ups are compared with trying
   prices one by one at tiny amounts, and with chosen prices at a real sale's amounts. A tip's credit is
   compared with the slow model too. Half of the random baskets have lists.
+- That a tip's sentences say all that its total depends on. They're read from the page on random baskets,
+  and the slow model prices an item that's on every list they allow, in one order and in two.
+- That no run of edits, replacements, examples and Undo behind an open form passes a pick to another entry,
+  even if the tab hears of only some of them (`picks.tests`).
 - The rest of a tip: what it costs with shipping, and that without lists no listed item helps at a shop
   that has no tip. Also the shipping that a split adds, and which receipt comes first.
 - Reading typed amounts and forms, saving, and the notice about a basket that can't be read. Also which
@@ -241,7 +250,7 @@ Everything is in site/src. These files have the rules, and no vars or views.
 | extras, dearer, opening, top_up, tips | The search for a top-up |
 | one_more, one_order, credit_news, tip_promises | What a tip promises |
 | ways, receipt, leftovers, kept_apart | The answer, ready to draw |
-| drafts, voucher_draft | Reading the forms |
+| picks, drafts, voucher_draft | Reading the forms |
 
 `session` and `editor` hold the state, and the views start at `app`.
 

@@ -53,6 +53,8 @@ pub fn ItemDraft.of(item: Item, basket: Basket) -> ItemDraft {
 }
 
 pub fn ItemDraft.finish(self, basket: Basket) -> Item fails Problem | Refusal {
+  claim fails or @shop.ids(basket).has(result.shop)
+
   (name, price) = (read_name(@name), read_price(@price, :price))
   quantity = Quantity.of(unicode.trim(@quantity).to_int() else -1) else fail Problem {
     field: :quantity,

@@ -100,6 +100,19 @@ pub fn VoucherDraft.reaches(self, shop: Int, basket: Basket) -> Bool {
 }
 
 pub fn VoucherDraft.finish(self, basket: Basket) -> Voucher fails Problem | Refusal {
+  claim fails or if result.kind is :shop(id) { @shop.ids(basket).has(id) }
+  claim fails or result.excludes == @excludes.ids(basket)
+  claim fails or every id: Int {
+    result.scope.named().has(id)
+      == (@applies_to != :all_items
+        and @picked.ids(basket).has(id)
+        and can_list(result.kind, id, basket.items))
+  }
+
+  // Nothing is saved while a pick that it would have used is in doubt.
+  claim fails or @excludes.names_in_doubt(basket).is_empty()
+  claim fails or @applies_to == :all_items or @picked.names_in_doubt(basket).is_empty()
+
   (name, reward, minimum) = (read_name(@name), @read_reward(), read_amount(@minimum, :minimum))
 
   // It's no use picking again if the voucher itself has changed.
