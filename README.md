@@ -78,6 +78,8 @@ The brief leaves a marketplace's details open, so these are the page's own choic
   excludes the first comes to exclude the new one too, or the new one would get around that exclusion.
   The two don't exclude each other, so each can go on an order of its own. If only one of them is
   needed, the plan may use either.
+- **A third copy isn't kept apart from the one that it was copied from,** even if the first two exclude
+  each other. For "one per customer", add that exclusion yourself, with "even in separate orders".
 - Adding another never raises the least that you can pay. Removing it straight away, or Undo, leaves the
   basket just as it was. With 8 vouchers nothing is added, and the page says why.
 - The new one's name ends in " (2)", or in the lowest higher number that gives a name which no voucher
