@@ -187,8 +187,9 @@ The rules below are proved for every basket, with four gaps that they share.
   If a voucher with a list is on, every shop where such an item lowers the total has a tip. The tips are
   in order of the lowest total that each offers.
 - **In a full basket, a tip's prices are what they'd be if there were room for a new item** (`top_up.stet`,
-  `one_more.stet`), and so is whether it takes two orders. It gives no credit figure for that item, and says that credit may change just when a
-  cashback voucher is on. Which vouchers it "brings in" is then neither proved nor tested.
+  `one_more.stet`), and so is whether it takes two orders. It gives no credit figure for that item, and
+  says that credit may change just when a cashback voucher is on. Which vouchers it "brings in" is then
+  neither proved nor tested.
 
 ### Changing the basket
 
@@ -201,9 +202,10 @@ The rules below are proved for every basket, with four gaps that they share.
   list.
 - **A form sends only what you picked** (`picks.stet`, `drafts.stet`, `voucher_draft.stet`). Each shop, item
   or voucher that it names is in the basket with the name and the figures that it had when you picked it.
-  A voucher is never sent while a pick that it needs is in doubt, and leaves out only those that were
-  removed, that you left out, or that its shop doesn't sell. That the pickers record what you chose, and
-  that a form is read against the basket that it's saved to, are only tested.
+  A voucher isn't sent while a pick that it uses has changed, and leaves out only picks that were removed
+  or that its shop doesn't sell. That the pickers record what you chose or left out is only tested. That a
+  form is read against the newest saved basket, even before its tab has heard of it, is neither proved nor
+  tested.
 - **Another of a voucher is treated like the first** (`basket.stet`, `another.stet`). It's added at the
   end, switched on, with the same terms and a name that no other voucher has. It excludes, and is excluded
   by, the same vouchers as the first, but the two can always go on separate orders. The other vouchers

@@ -6,7 +6,7 @@ import ./one_more { lacks_only_spend, paid_with, parcels_with }
 import ./plans { Order, Plan, has_pieces, parcels_for, without_vouchers }
 import ./rupiah { Price }
 import ./stacks { Stacks, bill_if_met }
-import ./vouchers { Voucher, can_stack }
+import ./vouchers { Voucher }
 
 // Whether some plan pays this total with the item in its first order, and nothing in its second.
 pub spec fn is_one_order_total(total: Int, basket: Basket, shop: Int, price: Price) -> Bool {
