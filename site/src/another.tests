@@ -2,12 +2,11 @@
 import json
 import test_tabs { BrowserTab, css, open_tab, wait }
 import ./basket { Basket, Item, Shop }
-import ./helpers { open_with, paid }
+import ./helpers { lists, open_with, paid, remove, undo_button, undo_from_toast }
 import ./vouchers { Voucher }
 
 with test_tabs
 
-const undo_button = "Undo the last change"
 const toko = Shop { id: 1, name: "Toko", shipping: 10_000 }
 const shirt = Item { id: 1, shop: 1, name: "Shirt", price: 100_000 }
 const shoes = Item { id: 2, shop: 1, name: "Shoes", price: 150_000 }
@@ -27,11 +26,6 @@ fn open_toko(held: [Voucher]) -> BrowserTab { open_with(Basket([toko], [shirt, s
 fn names(tab: BrowserTab) -> List<Text> { tab.texts(css(".ticket b")) }
 
 fn places(tab: BrowserTab) -> List<Text> { tab.texts(css(".ticket .where")) }
-
-fn remove(tab: BrowserTab, name: Str) {
-  tab.click("Edit {name}")
-  tab.click("Remove")
-}
 
 test "a second voucher goes on a second order, and one Undo takes it back" {
   tab = open_toko([diskon])
@@ -81,7 +75,7 @@ test "the new voucher has the first's list" {
   expect paid(tab) == "Rp330.000"
   tab.click("I have another Mode")
   expect paid(tab) == "Rp310.000"
-  expect tab.texts(css(".ticket .list")) == ["On all but Pulsa", "On all but Pulsa"]
+  expect lists(tab) == ["On all but Pulsa", "On all but Pulsa"]
   tab.click("One less Shoes")
   expect paid(tab) == "Rp180.000" and places(tab).sorted() == ["Unused", "Used"]
 }
@@ -89,7 +83,7 @@ test "the new voucher has the first's list" {
 test "another of a voucher whose list is emptied covers nothing too" {
   tab = open_toko([Voucher { ..diskon, scope: :only([]) }])
   tab.click("I have another Diskon")
-  expect tab.texts(css(".ticket .list"))
+  expect lists(tab)
     == ["Covers nothing, since its items are gone", "Covers nothing, since its items are gone"]
   expect paid(tab) == "Rp260.000"
 }
@@ -167,7 +161,7 @@ test "removing the new voucher, or either Undo, leaves the basket just as it was
   match each(0..3) {
     0 => remove(tab, "{name} (2)")
     1 => tab.click(undo_button)
-    else => tab.click(css(".toast button", text: "Undo"))
+    else => undo_from_toast(tab)
   }
 
   expect tab.stored(:local, "basket") == json.encode(Basket([toko], [shirt, shoes], held))

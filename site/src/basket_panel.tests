@@ -1,6 +1,6 @@
 import test_tabs { css, open_tab }
 import ./basket { Basket }
-import ./helpers { open_with, paid }
+import ./helpers { open_with, paid, undo_button }
 
 with test_tabs
 
@@ -36,7 +36,7 @@ test "a quantity that would make too many splits is refused, and the page says w
   )
   tab.click("One more Nuts")
   expect tab.has_text(css(".toast"), "too many ways to split")
-  expect paid(tab) == "Rp62.000" and tab.is_disabled("Undo the last change")
+  expect paid(tab) == "Rp62.000" and tab.is_disabled(undo_button)
 }
 
 test "two quick presses both count, and neither is taken for an edit that's out of date" {

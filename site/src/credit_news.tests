@@ -1,6 +1,6 @@
 import test_tabs { BrowserTab, css, open_tab, wait }
 import ./basket { Basket, Item }
-import ./helpers { cake, diskon, open_with, paid, toko }
+import ./helpers { add_new_item, cake, diskon, open_with, paid, toko, undo_button }
 import ./rupiah { Price }
 import ./vouchers { Voucher }
 
@@ -33,12 +33,6 @@ fn item_line(tab: BrowserTab) -> List<Text> { tab.texts(css(".suggestion .credit
 
 fn paid_and_credit(tab: BrowserTab) -> List<Text> { [paid(tab)] + tab.texts(css(".later .amount")) }
 
-fn add_new_item(tab: BrowserTab) {
-  tab.click("Add a new item…")
-  tab.type("Name", "Lilin")
-  tab.click("Save")
-}
-
 test "a tip warns when it loses more credit than it saves" {
   tab = open_tip([cake], cashback_or_diskon(40_000))
   expect tip_line(tab) == ["Store credit for later falls from Rp40.000 to Rp0. {warning}"]
@@ -62,7 +56,7 @@ test "a tip and its suggested item each have their own credit, and both come tru
 
   tab.click(css(".suggestion button", text: "Add 1 Candle, and pay Rp83.000"))
   expect paid_and_credit(tab) == ["Rp83.000", "Rp8.300"]
-  tab.click("Undo the last change")
+  tab.click(undo_button)
   wait(1s)
   add_new_item(tab)
   expect paid_and_credit(tab) == ["Rp80.000", "Rp8.000"]

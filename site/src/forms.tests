@@ -1,17 +1,9 @@
-import test_tabs { BrowserTab, css, open_tab, role }
+import test_tabs { css, open_tab, role }
 import ./basket { Basket, Item, Shop }
-import ./helpers { open_example, open_with, paid }
+import ./helpers { add_item, open_example, open_with, paid, remove, undo_button, undo_from_toast }
 import ./vouchers { Voucher }
 
 with test_tabs
-
-fn add_item(tab: BrowserTab, shop: Str, name: Str, price: Str, quantity: Str = "1") {
-  tab.click("Add item from {shop}")
-  tab.type("Name", name)
-  tab.type("Price of one", price)
-  tab.type("Quantity", quantity)
-  tab.click("Save")
-}
 
 test "a basket is entered from nothing" {
   tab = open_tab("/")
@@ -65,17 +57,15 @@ test "a form that's left half filled changes nothing, and starts afresh" {
   tab.click("Edit Batik shirt")
   expect tab.value("Price of one") == "189.000" and tab.count(css("small.danger")) == 0
   tab.click("Cancel")
-  expect tab.is_disabled("Undo the last change")
+  expect tab.is_disabled(undo_button)
 }
 
 test "a removed shop takes its items with it, until that's undone" {
   tab = open_tab("/")
-  tab.click("Edit Dapur Nusa")
-  tab.click("Remove")
+  remove(tab, "Dapur Nusa")
   expect paid(tab) == "Rp164.000" and tab.count(css(".item")) == 2
-  tab.click(css(".toast button", text: "Undo"))
-  tab.click("Edit Keripik tempe")
-  tab.click("Remove")
+  undo_from_toast(tab)
+  remove(tab, "Keripik tempe")
   expect paid(tab) == "Rp295.000" and tab.count(css(".item")) == 3
 }
 
@@ -84,8 +74,7 @@ test "a form stays open and says why when the basket refuses it" {
   add_item(tab, "Dapur Nusa", "Permen", "500", quantity: "99")
   expect tab.has_text(role(:alert), "too many ways to split")
 
-  other.click("Edit Dapur Nusa")
-  other.click("Remove")
+  remove(other, "Dapur Nusa")
   tab.type("Quantity", "1")
   tab.click("Save")
   expect tab.is_visible("That shop is no longer in the basket.")
@@ -123,8 +112,7 @@ const changed_meanwhile =
 test "a form doesn't save over, or remove, an item that another tab has put in its item's place" {
   (tab, other) = (open_tab("/"), open_tab("/"))
   tab.click("Edit Keripik tempe")
-  other.click("Edit Keripik tempe")
-  other.click("Remove")
+  remove(other, "Keripik tempe")
   add_item(other, "Batik Laras", "Sarong", "90rb")
   for button in ["Save", "Remove"] {
     tab.click(button)
@@ -137,7 +125,7 @@ test "a form doesn't save over, or remove, an item that another tab has put in i
 test "a form doesn't save over the basket that a toast's Undo has brought back" {
   tab = open_example("Payday skincare")
   tab.click("Edit Sunscreen")
-  tab.click(css(".toast button", text: "Undo"))
+  undo_from_toast(tab)
   tab.click("Save")
   expect paid(tab) == "Rp295.000" and tab.is_visible(changed_meanwhile)
 }
@@ -183,8 +171,8 @@ test "whatever is typed in a field is either saved or pointed out" {
       expect tab.is_focused(label) and tab.count(css("small.danger")) == 1
       tab.click("Cancel")
     } else {
-      expect not tab.is_disabled("Undo the last change")
-      tab.click("Undo the last change")
+      expect not tab.is_disabled(undo_button)
+      tab.click(undo_button)
     }
 
     tab.click(opener)

@@ -1,6 +1,6 @@
 import test_tabs { css, open_tab }
 import ./basket { Basket, Item, Shop }
-import ./helpers { open_example, open_with, toko }
+import ./helpers { open_example, open_with, reasons, toko }
 import ./vouchers { Voucher }
 
 with test_tabs
@@ -10,7 +10,7 @@ test "each unused voucher has its reason, for the way that's on show" {
   expect tab.texts(css(".leftovers li > *"))
     == ["Dapur Hemat", "Order 2 is Rp8.000 short of its minimum at Dapur Nusa."]
   tab.click(css(".title", text: "One order"))
-  expect tab.texts(css(".leftovers li span")) == [
+  expect reasons(tab) == [
     "The order is Rp8.000 short of its minimum at Dapur Nusa.",
     "The order has Mega 12.12 in its place.",
     "The order can't take it while Mega 12.12 is used.",
@@ -19,12 +19,12 @@ test "each unused voucher has its reason, for the way that's on show" {
 
 test "a voucher that would spoil a better one is explained" {
   tab = open_example("Lebaran hampers")
-  expect tab.texts(css(".leftovers li span")) == [
+  expect reasons(tab) == [
     "The order would drop below the minimum for THR Besar.",
     "The order can't take it while Ongkir Mudik is used.",
   ]
   tab.click(css(".title", text: "Two orders"))
-  expect tab.texts(css(".leftovers li span")).last()
+  expect reasons(tab).last()
     == "Order 1 can't take it while Ongkir Mudik is used. Order 2 can't take it while Ongkir Mudik is used."
 }
 
@@ -37,7 +37,7 @@ test "a voucher with nothing to come off is explained, and one that's switched o
     Voucher { ..ongkir, id: 3, is_on: false },
   ]
   tab = open_with(Basket(shops, [Item { id: 1, shop: 1, name: "Lapis", price: 95_000 }], held))
-  expect tab.texts(css(".leftovers li span"))
+  expect reasons(tab)
     == ["The order would gain nothing from it.", "You aren't buying anything from its shop."]
 }
 

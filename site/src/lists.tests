@@ -1,7 +1,10 @@
 // The ticket's cases for vouchers that cover only some items, read back from the page.
 import test_tabs { BrowserTab, css, wait }
 import ./basket { Basket, Item, Shop }
-import ./helpers { open_example, open_with, paid, toko }
+import ./helpers {
+  add_item, add_new_item, lists, open_example, open_with, paid, reasons, remove, steps, toko,
+  undo_button,
+}
 import ./vouchers { Kind, Scope, Voucher }
 
 with test_tabs
@@ -17,10 +20,6 @@ fn open_toko(items: [Item], held: [Voucher]) -> BrowserTab {
   wait(1s)
   tab
 }
-
-fn reasons(tab: BrowserTab) -> List<Text> { tab.texts(css(".leftovers li span")) }
-
-fn steps(tab: BrowserTab) -> List<Text> { tab.texts(css(".receipt .step .amount")) }
 
 fn open_shirt_and_pulsa(scope: Scope) -> BrowserTab {
   open_toko([shirt, pulsa], [Voucher { ..diskon, minimum: 150_000, scope }])
@@ -92,12 +91,6 @@ test "a new item can draw some of a shop voucher off a covered one" {
   expect paid(tab) == "Rp154.797"
 }
 
-fn add_new_item(tab: BrowserTab) {
-  tab.click("Add a new item…")
-  tab.type("Name", "Cap")
-  tab.click("Save")
-}
-
 test "a shipping voucher pays only the fees of shops that have a covered item" {
   shops = [Shop { ..toko, shipping: 10_000 }, Shop { id: 2, name: "Warung", shipping: 15_000 }]
   items = [shirt, Item { id: 2, shop: 2, name: "Rice", price: 80_000 }]
@@ -133,25 +126,15 @@ test "a basket is split so that each discount has its own items" {
   expect tab.texts(css(".receipt :is(.step .name, .total .amount)")) == ["Diskon", "Rp165.000"]
 }
 
-fn lists(tab: BrowserTab) -> List<Text> { tab.texts(css(".ticket .list")) }
-
-fn remove(tab: BrowserTab, name: Str) {
-  tab.click("Edit {name}")
-  tab.click("Remove")
-}
-
 test "an emptied “Only these” covers nothing, not even a new item, until that's undone" {
   tab = open_toko([pulsa, Item { ..socks, id: 3 }], [Voucher { ..on_socks, scope: :only([3]) }])
   remove(tab, "Socks")
   expect lists(tab) == ["Covers nothing, since its items are gone"] and paid(tab) == "Rp100.000"
 
-  tab.click("Add item from Toko")
-  tab.type("Name", "Socks")
-  tab.type("Price of one", "30rb")
-  tab.click("Save")
+  add_item(tab, "Toko", "Socks", "30rb")
   expect paid(tab) == "Rp130.000"
 
-  for _ in 0..2 { tab.click("Undo the last change") }
+  for _ in 0..2 { tab.click(undo_button) }
   expect lists(tab) == ["Only on Socks"] and paid(tab) == "Rp100.000"
 }
 

@@ -164,6 +164,22 @@ pub fn random_basket(
   Basket(shops, items, held) catch _ { panic("a random basket is over the limits") }
 }
 
+// Few random baskets have a tip of a given kind, so this draws until one is as wanted.
+pub fn draw_until(
+  seed: u32,
+  tries: Int,
+  draw: fn(u32) -> Basket,
+  is_wanted: fn(Basket) -> Bool,
+) -> Basket {
+  var rng = random.new(seed)
+  for _ in 0..tries {
+    basket = draw(u32(rng.below(1_000_000_000)))
+    if is_wanted(basket) { return basket }
+  }
+
+  panic("no basket that was drawn is as wanted")
+}
+
 fn random_voucher(edit rng: random.Rng, id: Int, shop_count: Int, scale: Int) -> Voucher {
   kind = [Kind.shop(1 + rng.below(shop_count)), :discount, :shipping, :cashback][rng.below(4)]
   stages = Stage.all.filter(stage => vouchers.can_test_at(kind, stage))

@@ -2,7 +2,10 @@
 import json
 import test_tabs { BrowserTab, css, open_tab, role }
 import ./basket { Basket, Item, Shop }
-import ./helpers { open_example, open_with, paid, pick }
+import ./helpers {
+  item_picker, nothing_picked, open_example, open_with, paid, pick, remove, retype, start_voucher,
+  terms, undo_button, undo_from_toast, voucher_picker,
+}
 import ./vouchers { Voucher }
 
 with test_tabs
@@ -12,30 +15,12 @@ const warung = Shop { id: 2, name: "Warung", shipping: 0 }
 const shirt = Item { id: 1, shop: 1, name: "Shirt", price: 100_000 }
 const koin = Voucher { id: 1, name: "Koin", kind: :cashback, reward: :flat(5000) }
 
-const item_picker = "Items on its list"
-const voucher_picker = "Can't be used with"
-const nothing_picked = "Pick at least one item, or choose “All items”."
 const shop_is_gone = "That shop is no longer in the basket."
-
-fn start_voucher(tab: BrowserTab, name: Str, percent: Str = "20") {
-  tab.click("Add voucher")
-  tab.type("Name", name)
-  tab.type("Percent", percent)
-}
 
 fn start_tea(tab: BrowserTab) {
   tab.click("Add item from Warung")
   tab.type("Name", "Tea")
   tab.type("Price of one", "30.000")
-}
-
-fn remove(tab: BrowserTab, name: Str) {
-  tab.click("Edit {name}")
-  tab.click("Remove")
-}
-
-fn terms(tab: BrowserTab, name: Str) -> List<Text> {
-  tab.texts(css(`[aria-label="Edit ` + name + `"] small`))
 }
 
 test "an exclusion doesn't pass to the voucher that replaces the one that was picked" {
@@ -66,11 +51,7 @@ test "a listed item doesn't pass to another when Undo or an example replaces the
   start_voucher(tab, "Baru")
   tab.click("Only these")
   pick(tab, item_picker, if by_undo { "Sunscreen" } else { "Batik shirt" })
-  if by_undo {
-    tab.click(css(".toast button", text: "Undo"))
-  } else {
-    _ = open_example("Payday skincare")
-  }
+  if by_undo { undo_from_toast(tab) } else { _ = open_example("Payday skincare") }
 
   tab.click("Save")
   expect terms(tab, "Baru") == [] and tab.is_visible(nothing_picked)
@@ -117,12 +98,6 @@ fn doubts(tab: BrowserTab) -> List<Text> { tab.texts(css(".doubt")) }
 
 fn doubt_of(name: Str) -> List<Text> {
   ["{name} was changed or replaced while this form was open."]
-}
-
-fn retype(tab: BrowserTab, name: Str, label: Str, text: Str) {
-  tab.click("Edit {name}")
-  tab.type(label, text)
-  tab.click("Save")
 }
 
 test "a form isn't saved until a pick that was edited is picked again, or left out" {
@@ -203,7 +178,7 @@ test "a saved exclusion isn't lost when another tab removes its voucher and undo
   (tab, other) = (open_tab("/"), open_tab("/"))
   tab.click("Edit Mega 12.12")
   remove(other, "Koin Kembali")
-  other.click("Undo the last change")
+  other.click(undo_button)
   tab.click("Save")
   expect doubts(tab) == doubt_of("Koin Kembali")
   expect terms(other, "Mega 12.12").has("Not in an order with Koin Kembali")

@@ -2,9 +2,9 @@
 // that she picked, as the page can't, since it may not hear of each change by itself.
 import json
 import test_tabs { BrowserTab, css, role }
-import ./basket { Basket, Item, Quantity, Shop, new_id }
+import ./basket { Basket, Item, Shop, new_id }
 import ./examples { Example }
-import ./helpers { open_with, pick }
+import ./helpers { item_picker, open_with, pick, voucher_picker }
 import ./rupiah { Price }
 import ./vouchers { Voucher }
 
@@ -130,11 +130,11 @@ fn fill_in(tab: BrowserTab, form: Form) -> (Part, List<Int>) {
     }
     :list => {
       tab.click("Only these")
-      for name in ["Shirt", "Tea"] { pick(tab, "Items on its list", name) }
+      for name in ["Shirt", "Tea"] { pick(tab, item_picker, name) }
       (:items, [1, 2])
     }
     :exclusions => {
-      for name in ["Ongkir", "Koin"] { pick(tab, "Can't be used with", name) }
+      for name in ["Ongkir", "Koin"] { pick(tab, voucher_picker, name) }
       (:vouchers, [1, 2])
     }
   }

@@ -1,12 +1,10 @@
 import json
 import test_tabs { BrowserTab, css, open_tab }
-import ./helpers { cake, diskon, open_with, paid, toko }
+import ./helpers { cake, diskon, open_with, paid, toko, undo_button, undo_from_toast }
 import ./model { random_basket }
 import ./vouchers { Voucher }
 
 with test_tabs
-
-const undo_button = "Undo the last change"
 
 test "the basket is still there after a reload" {
   tab = helpers.open_example("Payday skincare")
@@ -21,7 +19,7 @@ test "changes are undone one at a time" {
   tab.click("Start empty")
   tab.click("Replace")
   expect tab.is_visible("Nothing to pay yet") and tab.is_disabled("Start empty")
-  tab.click(css(".toast button", text: "Undo"))
+  undo_from_toast(tab)
   expect paid(tab) == "Rp283.075"
   tab.click(undo_button)
   expect paid(tab) == "Rp295.000" and tab.is_disabled(undo_button)

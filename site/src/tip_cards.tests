@@ -1,6 +1,6 @@
 import test_tabs { css, open_tab, wait }
 import ./basket { Item, Quantity, Shop }
-import ./helpers { diskon, open_example, open_with, paid, toko }
+import ./helpers { add_new_item, diskon, open_example, open_with, paid, toko }
 import ./rupiah { Price, Rupiah, rp }
 import ./vouchers { Voucher }
 
@@ -38,9 +38,7 @@ test "a new item starts at the best price, which gives the total that was promis
 
   // At 105.555, Glow leaves exactly the 95.000 that Gajian Sale needs. That takes off 19.000.
   expect tab.texts(css(".scales .amount")) == ["Rp10.555", "Rp28.555", "Rp76.000"]
-  tab.click("Add a new item…")
-  tab.type("Name", "Cotton pads")
-  tab.click("Save")
+  add_new_item(tab)
   expect paid(tab) == "Rp76.000"
 }
 
@@ -110,9 +108,7 @@ test "a tip doesn't name a voucher that the page then leaves out" {
   expect tab.texts(css(".where")) == ["Used", "Unused", "Used", "Unused"]
   expect tab.texts(css(".tip p"))
     == ["That brings in Sale. Any item from Rp5.000 to Rp19.999 lowers the total."]
-  tab.click("Add a new item…")
-  tab.type("Name", "Lilin")
-  tab.click("Save")
+  add_new_item(tab)
   expect tab.texts(css(".where")) == ["Used", "Unused", "Used", "Used"]
 }
 
@@ -168,8 +164,6 @@ test "on either side of each limit, a tip offers a new item just when it can be 
   expect tab.is_visible("Add a new item…") == has_room
   if not has_room { return }
 
-  tab.click("Add a new item…")
-  tab.type("Name", "Lilin")
-  tab.click("Save")
+  add_new_item(tab)
   expect paid(tab) == rp(goods - 15_000)
 }

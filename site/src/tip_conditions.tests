@@ -1,9 +1,8 @@
 // What a tip says that its total depends on, read back from the page.
-import random
 import test_tabs { BrowserTab, css, wait }
 import ./basket { Basket, Item, Shop, max_items, new_id }
-import ./helpers { open_with, paid, toko }
-import ./model { least_paid, outcomes, random_basket }
+import ./helpers { add_new_item, open_tips, paid, toko, undo_button }
+import ./model { draw_until, least_paid, outcomes, random_basket }
 import ./rupiah { Price, max_rupiah, rp }
 import ./search { cheapest }
 import ./tips { Tip, tips_for, with_item }
@@ -25,19 +24,6 @@ const fashion = Voucher {
   scope: :only([1, 2]),
 }
 
-fn open_tips(basket: Basket) -> BrowserTab {
-  tab = open_with(basket)
-  wait(1s)
-  if tab.count(css(".tips summary")) > 0 { tab.click(css(".tips summary")) }
-  tab
-}
-
-fn add_new_item(tab: BrowserTab) {
-  tab.click("Add a new item…")
-  tab.type("Name", "Cap")
-  tab.click("Save")
-}
-
 test "a tip says that its figures are for an item that “Only these” doesn't cover" {
   held = [fashion, Voucher { ..ongkir, minimum: 90_000, stage: :after_discount }]
   tab = open_tips(Basket([Shop { ..toko, shipping: 20_000 }], [shirt, socks], held))
@@ -51,7 +37,7 @@ test "a tip says that its figures are for an item that “Only these” doesn't 
 
   add_new_item(tab)
   expect paid(tab) == "Rp90.000"
-  tab.click("Undo the last change")
+  tab.click(undo_button)
   tab.click("One more Socks")
   expect paid(tab) == "Rp108.000"
 }
@@ -215,15 +201,13 @@ test "the longest conditions fit a phone" {
   for part in ["html", ".tips", ".suggestion"] { expect not tab.overflows_horizontally(css(part)) }
 }
 
-// Few random baskets have a tip of a given kind, so this draws until one does.
 fn basket_with(seed: u32, is_wanted: fn(Basket, Tip) -> Bool) -> Basket {
-  var rng = random.new(seed)
-  for _ in 0..20_000 {
-    basket = random_basket(u32(rng.below(1_000_000_000)), max_items: 3, max_vouchers: 4)
-    if tips_for(basket).any(tip => is_wanted(basket, tip)) { return basket }
-  }
-
-  panic("no basket has such a tip")
+  draw_until(
+    seed,
+    20_000,
+    next => random_basket(next, max_items: 3, max_vouchers: 4),
+    drawn => tips_for(drawn).any(tip => is_wanted(drawn, tip)),
+  )
 }
 
 // The texts of these parts of the shop's tip.

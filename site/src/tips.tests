@@ -1,7 +1,7 @@
 import random
 import ./basket { new_id }
 import ./helpers { largest_basket }
-import ./model { paid_and_earned, random_basket }
+import ./model { draw_until, paid_and_earned, random_basket }
 import ./plans { full_price }
 import ./rupiah { Price }
 import ./ways { Ways }
@@ -13,16 +13,9 @@ fn with_new_item(basket: Basket, shop: Int, price: Int) -> Basket {
     else panic("the basket is full")
 }
 
-// Few random baskets have a tip, so this draws until one does.
-fn basket_with_a_tip(seed: u32) -> Basket {
-  var rng = random.new(seed)
-  for _ in 0..300 {
-    basket = sale_basket(u32(rng.below(1_000_000_000)))
-    if not tips_for(basket).is_empty() { return basket }
-  }
+fn has_a_tip(basket: Basket) -> Bool { not tips_for(basket).is_empty() }
 
-  panic("no basket has a tip")
-}
+fn basket_with_a_tip(seed: u32) -> Basket { draw_until(seed, 300, sale_basket, has_a_tip) }
 
 fn sale_basket(seed: u32) -> Basket {
   random_basket(seed, max_items: 4, max_vouchers: 8, max_shops: 4, scale: 10_000)
@@ -100,19 +93,6 @@ test "if one more of a listed item lowers the total, the best such item is sugge
   }
 }
 
-// The tiny amounts make for ties on the total, which the credit then settles.
-fn small_basket_with_a_tip_and_cashback(seed: u32) -> Basket {
-  var rng = random.new(seed)
-  for _ in 0..1000 {
-    basket = random_basket(u32(rng.below(1_000_000_000)), max_items: 2, max_vouchers: 4)
-    if basket.wallet().any(it => it.kind == :cashback) and not tips_for(basket).is_empty() {
-      return basket
-    }
-  }
-
-  panic("no basket has a tip and a cashback")
-}
-
 fn news_by_the_model(basket: Basket, larger: Basket) -> CreditNews {
   ((paid, had), (then_paid, has)) = (paid_and_earned(basket), paid_and_earned(larger))
   if has < had { return :falls(had, has, then_paid - has > paid - had) }
@@ -121,7 +101,14 @@ fn news_by_the_model(basket: Basket, larger: Basket) -> CreditNews {
 
 test "what a tip and its suggested item say of credit agrees with the slow model" (seed: u32) {
   set_time_limit(120s)
-  basket = small_basket_with_a_tip_and_cashback(seed)
+
+  // The tiny amounts make for ties on the total, which the credit then settles.
+  basket = draw_until(
+    seed,
+    1000,
+    next => random_basket(next, max_items: 2, max_vouchers: 4),
+    drawn => drawn.wallet().any(it => it.kind == :cashback) and has_a_tip(drawn),
+  )
   for tip in tips_for(basket) {
     if tip.new_item is some(offer) {
       expect offer.credit

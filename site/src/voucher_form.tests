@@ -1,5 +1,8 @@
 import test_tabs { BrowserTab, css, open_tab, role }
-import ./helpers { open_example, paid }
+import ./helpers {
+  add_item, item_picker, lists, nothing_picked, open_example, paid, pick, remove, terms,
+  undo_button, voucher_picker,
+}
 
 with test_tabs
 
@@ -34,14 +37,13 @@ test "a stage that's too late for the new kind gives way to the nearest, in sigh
   tab.click(role(:button, "Discount"))
   expect tab.value("Minimum is tested") == "after_shop"
   tab.click("Save")
-  expect tab.texts(css(`[aria-label="Edit Gratis Ongkir"] small`))
-    == ["Min. Rp150.000 after shop vouchers"]
+  expect terms(tab, "Gratis Ongkir") == ["Min. Rp150.000 after shop vouchers"]
 }
 
 test "an exclusion keeps two vouchers out of one order, or out of both" {
   tab = open_tab("/")
   tab.click("Edit Flash Sale")
-  tab.type("Can't be used with", "mega")
+  tab.type(voucher_picker, "mega")
   tab.click(role(:option, "Mega 12.12"))
   tab.click("Save")
   expect paid(tab) == "Rp295.000" and tab.is_visible("Not in an order with Mega 12.12")
@@ -55,8 +57,7 @@ test "an exclusion keeps two vouchers out of one order, or out of both" {
 test "removing a voucher lifts the exclusions that named it" {
   tab = open_tab("/")
   expect tab.has_text(css(".tickets"), "Not in an order with Koin Kembali")
-  tab.click("Edit Koin Kembali")
-  tab.click("Remove")
+  remove(tab, "Koin Kembali")
   expect not tab.has_text(css(".tickets"), "Not in an order")
   expect tab.texts(css(".verdict dd.amount")) == ["Rp122.000", "Rp0"]
 }
@@ -79,36 +80,30 @@ test "a new voucher doesn't exclude itself when the one that it named has gone" 
   tab.click("Add voucher")
   tab.type("Name", "Baru")
   tab.type("Percent", "5")
-  tab.type("Can't be used with", "koin")
+  tab.type(voucher_picker, "koin")
   tab.click(role(:option, "Koin Kembali"))
-  other.click("Edit Koin Kembali")
-  other.click("Remove")
+  remove(other, "Koin Kembali")
   tab.click("Save")
-  expect tab.texts(css(`[aria-label="Edit Baru"] small`)) == ["Any spend"]
+  expect terms(tab, "Baru") == ["Any spend"]
 }
 
 test "an exclusion that's typed but not chosen isn't dropped without a word" {
   tab = open_tab("/")
   tab.click("Edit Gratis Ongkir")
-  tab.type("Can't be used with", "Mega 12.12")
+  tab.type(voucher_picker, "Mega 12.12")
   tab.click("Save")
   expect tab.is_visible("Choose it from the list, or clear this.")
-  expect tab.is_focused("Can't be used with")
+  expect tab.is_focused(voucher_picker)
 
-  tab.type("Can't be used with", "Mega")
+  tab.type(voucher_picker, "Mega")
   tab.click(role(:option, "Mega 12.12"))
   expect tab.count(css("small.danger")) == 0
   tab.click("Save")
   expect tab.is_visible("Not in an order with Mega 12.12")
 }
 
-fn pick(tab: BrowserTab, name: Str) {
-  tab.type("Items on its list", name)
-  tab.click(role(:option, name))
-}
-
 fn offered(tab: BrowserTab) -> List<Text> {
-  tab.press_in("Items on its list", "arrowdown")
+  tab.press_in(item_picker, "arrowdown")
   tab.texts(css("[role=option]"))
 }
 
@@ -117,16 +112,16 @@ test "a list is picked from her items, spare ones too, and shows on the card" {
   tab.click("Edit Mega 12.12")
   tab.click("Only these")
   expect offered(tab) == ["Batik shirt", "Selendang scarf", "Gayo coffee", "Keripik tempe"]
-  pick(tab, "Keripik tempe")
-  pick(tab, "Batik shirt")
+  pick(tab, item_picker, "Keripik tempe")
+  pick(tab, item_picker, "Batik shirt")
   tab.click("Save")
-  expect tab.texts(css(".ticket .list")) == ["Only on Batik shirt, Keripik tempe"]
+  expect lists(tab) == ["Only on Batik shirt, Keripik tempe"]
 
   tab.click("Edit Mega 12.12")
   tab.click("All but these")
   tab.click("Save")
   tab.reload()
-  expect tab.texts(css(".ticket .list")) == ["On all but Batik shirt, Keripik tempe"]
+  expect lists(tab) == ["On all but Batik shirt, Keripik tempe"]
 
   tab.click("Edit Mega 12.12")
   tab.click("All items")
@@ -138,17 +133,15 @@ test "a shop voucher's list holds only that shop's items, whatever was picked be
   tab = open_tab("/")
   tab.click("Edit Flash Sale")
   tab.click("Only these")
-  pick(tab, "Gayo coffee")
+  pick(tab, item_picker, "Gayo coffee")
   tab.click(role(:button, "Shop"))
   tab.click("Save")
   expect tab.is_visible(nothing_picked)
   expect offered(tab) == ["Batik shirt", "Selendang scarf"]
-  pick(tab, "Batik shirt")
+  pick(tab, item_picker, "Batik shirt")
   tab.click("Save")
-  expect tab.texts(css(".ticket .list")) == ["Only on Batik shirt"]
+  expect lists(tab) == ["Only on Batik shirt"]
 }
-
-const nothing_picked = "Pick at least one item, or choose “All items”."
 
 test "a list with nothing picked is refused, and changes nothing" {
   tab = open_tab("/")
@@ -156,16 +149,16 @@ test "a list with nothing picked is refused, and changes nothing" {
   tab.type("Percent", "50")
   tab.click(each("Only these", "All but these"))
   tab.click("Save")
-  expect tab.is_visible(nothing_picked) and tab.is_focused("Items on its list")
-  expect paid(tab) == "Rp295.000" and tab.is_disabled("Undo the last change")
+  expect tab.is_visible(nothing_picked) and tab.is_focused(item_picker)
+  expect paid(tab) == "Rp295.000" and tab.is_disabled(undo_button)
 }
 
 test "an item that's typed but not chosen isn't dropped without a word" {
   tab = open_tab("/")
   tab.click("Edit Flash Sale")
   tab.click("Only these")
-  pick(tab, "Gayo coffee")
-  tab.type("Items on its list", "Batik")
+  pick(tab, item_picker, "Gayo coffee")
+  tab.type(item_picker, "Batik")
   tab.click("Save")
   expect tab.is_visible("Choose it from the list, or clear this.")
 }
@@ -174,13 +167,9 @@ test "a pick doesn't pass to a new item when another tab removes the one that wa
   (tab, other) = (open_tab("/"), open_tab("/"))
   tab.click("Edit Flash Sale")
   tab.click("Only these")
-  pick(tab, "Keripik tempe")
-  other.click("Edit Keripik tempe")
-  other.click("Remove")
-  other.click("Add item from Dapur Nusa")
-  other.type("Name", "Sambal")
-  other.type("Price of one", "9rb")
-  other.click("Save")
+  pick(tab, item_picker, "Keripik tempe")
+  remove(other, "Keripik tempe")
+  add_item(other, "Dapur Nusa", "Sambal", "9rb")
   tab.click("Save")
   expect tab.is_visible(nothing_picked)
 }
@@ -192,7 +181,7 @@ test "items of one name are told apart by their shops" {
   tab.click("Save")
   tab.click("Edit Flash Sale")
   tab.click("All but these")
-  pick(tab, "Batik shirt (Dapur Nusa)")
+  pick(tab, item_picker, "Batik shirt (Dapur Nusa)")
   tab.click("Save")
-  expect tab.texts(css(".ticket .list")) == ["On all but Batik shirt (Dapur Nusa)"]
+  expect lists(tab) == ["On all but Batik shirt (Dapur Nusa)"]
 }
