@@ -1,34 +1,25 @@
 // The ticket's cases for a second of the same voucher, read back from the page.
 import json
 import test_tabs { BrowserTab, css, open_tab, wait }
-import ./basket { Basket, Item, Shop }
+import ./basket { Basket, Item }
 import ./helpers { lists, open_with, paid, remove, undo_button, undo_from_toast }
+import ./samples { capped_diskon, diskon, koin, ongkir, pulsa, shirt, shoes, toko_with_fee }
 import ./vouchers { Voucher }
 
 with test_tabs
 
-const toko = Shop { id: 1, name: "Toko", shipping: 10_000 }
-const shirt = Item { id: 1, shop: 1, name: "Shirt", price: 100_000 }
-const shoes = Item { id: 2, shop: 1, name: "Shoes", price: 150_000 }
+const small_ongkir = Voucher { ..ongkir, id: 2, reward: :flat(5000) }
 
-const diskon = Voucher {
-  id: 1,
-  name: "Diskon",
-  kind: :discount,
-  reward: :percent(20, 25_000),
-  minimum: 100_000,
+fn open_outfit(held: [Voucher]) -> BrowserTab {
+  open_with(Basket([toko_with_fee], [shirt, shoes], held))
 }
-
-const ongkir = Voucher { id: 2, name: "Ongkir", kind: :shipping, reward: :flat(5000) }
-
-fn open_toko(held: [Voucher]) -> BrowserTab { open_with(Basket([toko], [shirt, shoes], held)) }
 
 fn names(tab: BrowserTab) -> List<Text> { tab.texts(css(".ticket b")) }
 
 fn places(tab: BrowserTab) -> List<Text> { tab.texts(css(".ticket .where")) }
 
 test "a second voucher goes on a second order, and one Undo takes it back" {
-  tab = open_toko([diskon])
+  tab = open_outfit([capped_diskon])
   expect paid(tab) == "Rp235.000" and places(tab) == ["Used"]
   expect tab.texts(css(".ticket .another")) == ["I have another"]
 
@@ -45,7 +36,7 @@ test "a second voucher goes on a second order, and one Undo takes it back" {
 }
 
 test "the new voucher is edited by itself, and is saved" {
-  tab = open_toko([diskon])
+  tab = open_outfit([capped_diskon])
   tab.click("I have another Diskon")
   tab.click("Edit Diskon (2)")
   expect tab.attribute("Name", "maxlength") == "24"
@@ -60,7 +51,7 @@ test "the new voucher is edited by itself, and is saved" {
 }
 
 test "the new voucher is on, though the first is off" {
-  tab = open_toko([diskon])
+  tab = open_outfit([capped_diskon])
   tab.click("Diskon is available")
   expect paid(tab) == "Rp260.000"
   tab.click("I have another Diskon")
@@ -69,9 +60,8 @@ test "the new voucher is on, though the first is off" {
 }
 
 test "the new voucher has the first's list" {
-  pulsa = Item { id: 3, shop: 1, name: "Pulsa", price: 100_000 }
   mode = Voucher { ..diskon, name: "Mode", reward: :flat(30_000), scope: :all_but([3]) }
-  tab = open_with(Basket([toko], [shirt, shoes, pulsa], [mode]))
+  tab = open_with(Basket([toko_with_fee], [shirt, shoes, Item { ..pulsa, id: 3 }], [mode]))
   expect paid(tab) == "Rp330.000"
   tab.click("I have another Mode")
   expect paid(tab) == "Rp310.000"
@@ -81,7 +71,7 @@ test "the new voucher has the first's list" {
 }
 
 test "another of a voucher whose list is emptied covers nothing too" {
-  tab = open_toko([Voucher { ..diskon, scope: :only([]) }])
+  tab = open_outfit([Voucher { ..capped_diskon, scope: :only([]) }])
   tab.click("I have another Diskon")
   expect lists(tab)
     == ["Covers nothing, since its items are gone", "Covers nothing, since its items are gone"]
@@ -90,7 +80,7 @@ test "another of a voucher whose list is emptied covers nothing too" {
 
 test "a second voucher can bring a tip" {
   own = Voucher { ..diskon, name: "Toko 30rb", kind: :shop(1), reward: :flat(30_000) }
-  tab = open_with(Basket([toko], [shirt, Item { ..shoes, price: 95_000 }], [own]))
+  tab = open_with(Basket([toko_with_fee], [shirt, Item { ..shoes, price: 95_000 }], [own]))
   wait(1s)
   expect paid(tab) == "Rp175.000" and tab.count(css(".tip")) == 0
   tab.click("I have another Toko 30rb")
@@ -100,7 +90,7 @@ test "a second voucher can bring a tip" {
 }
 
 test "either of two gives the third, and a number that's free again is reused" {
-  tab = open_toko([diskon])
+  tab = open_outfit([capped_diskon])
   tab.click("I have another Diskon")
   tab.click("I have another {each("Diskon", "Diskon (2)")}")
   expect names(tab) == ["Diskon", "Diskon (2)", "Diskon (3)"]
@@ -110,7 +100,7 @@ test "either of two gives the third, and a number that's free again is reused" {
 }
 
 test "a long name is shortened, and its card fits a phone" {
-  tab = open_toko([Voucher { ..ongkir, name: "Gratis Ongkir Harbolnas" }])
+  tab = open_outfit([Voucher { ..small_ongkir, name: "Gratis Ongkir Harbolnas" }])
   tab.resize(320, 740)
   tab.click("I have another Gratis Ongkir Harbolnas")
   expect names(tab) == ["Gratis Ongkir Harbolnas", "Gratis Ongkir Harbol (2)"]
@@ -122,7 +112,12 @@ test "a long name is shortened, and its card fits a phone" {
 }
 
 test "with 8 vouchers nothing changes, and she's told why" {
-  tab = open_toko(List.filled_by(8, i => Voucher { ..diskon, id: i + 1, name: "Diskon {i + 1}" }))
+  tab = open_outfit(List.filled_by(8, i => Voucher {
+    ..capped_diskon,
+    id: i + 1,
+    name: "Diskon {i + 1}",
+  }))
+
   before = tab.stored(:local, "basket")
   tab.click("I have another Diskon 1")
   expect tab.count(css(".toast")) == 1
@@ -134,10 +129,10 @@ test "with 8 vouchers nothing changes, and she's told why" {
 test "the new voucher gets around no exclusion, whichever voucher that's printed on" {
   reach = each(vouchers.Reach.same_order, :both_orders)
   held = each(
-    [Voucher { ..diskon, excludes: [2], reach }, ongkir],
-    [diskon, Voucher { ..ongkir, excludes: [1], reach }],
+    [Voucher { ..capped_diskon, excludes: [2], reach }, small_ongkir],
+    [capped_diskon, Voucher { ..small_ongkir, excludes: [1], reach }],
   )
-  tab = open_toko(held)
+  tab = open_outfit(held)
   tab.click("I have another Diskon")
 
   // Ongkir would take Rp5.000 more off, if either order could have it.
@@ -145,7 +140,7 @@ test "the new voucher gets around no exclusion, whichever voucher that's printed
 }
 
 test "a card that excludes the first names the new one too, even once the first is gone" {
-  tab = open_toko([diskon, Voucher { ..ongkir, excludes: [1] }])
+  tab = open_outfit([capped_diskon, Voucher { ..small_ongkir, excludes: [1] }])
   tab.click("I have another Diskon")
   expect tab.is_visible("Not in an order with Diskon or Diskon (2)")
   remove(tab, "Diskon")
@@ -153,9 +148,9 @@ test "a card that excludes the first names the new one too, even once the first 
 }
 
 test "removing the new voucher, or either Undo, leaves the basket just as it was" {
-  koin = Voucher { ..ongkir, id: 5, name: "Koin", kind: :cashback, excludes: [1, 2] }
-  held = [Voucher { ..diskon, excludes: [2], is_on: false }, ongkir, koin]
-  tab = open_toko(held)
+  barring_both = Voucher { ..koin, id: 5, reward: :flat(5000), excludes: [1, 2] }
+  held = [Voucher { ..capped_diskon, excludes: [2], is_on: false }, small_ongkir, barring_both]
+  tab = open_outfit(held)
   name = held[each(0..3)].name
   tab.click("I have another {name}")
   match each(0..3) {
@@ -164,11 +159,11 @@ test "removing the new voucher, or either Undo, leaves the basket just as it was
     else => undo_from_toast(tab)
   }
 
-  expect tab.stored(:local, "basket") == json.encode(Basket([toko], [shirt, shoes], held))
+  expect tab.stored(:local, "basket") == json.encode(Basket([toko_with_fee], [shirt, shoes], held))
 }
 
 test "presses in two tabs each add one, with a name of its own" {
-  (first, second) = (open_toko([diskon]), open_tab("/"))
+  (first, second) = (open_outfit([capped_diskon]), open_tab("/"))
   first.click("I have another Diskon")
   second.click("I have another Diskon")
   expect names(first) == ["Diskon", "Diskon (2)", "Diskon (3)"] and names(second) == names(first)

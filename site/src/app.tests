@@ -1,7 +1,8 @@
 import test_tabs { css, open_tab, wait }
 import ./basket { Item }
-import ./helpers { largest_basket, open_with, paid, toko }
+import ./helpers { open_with, paid }
 import ./rupiah { Price, max_rupiah }
+import ./samples { largest_basket, toko }
 import ./vouchers { Voucher }
 
 with test_tabs

@@ -1,12 +1,12 @@
 import test_tabs { BrowserTab, css, open_tab, wait }
 import ./basket { Basket, Item }
-import ./helpers { add_new_item, cake, diskon, open_with, paid, toko, undo_button }
+import ./helpers { add_new_item, open_with, paid, undo_button }
 import ./rupiah { Price }
+import ./samples { cake, diskon, koin, toko }
 import ./vouchers { Voucher }
 
 with test_tabs
 
-const koin = Voucher { id: 2, name: "Koin", kind: :cashback, reward: :percent(10, none) }
 const candle = Item { id: 2, shop: 1, name: "Candle", price: 8000, quantity: 0 }
 const warning = "That's more than you save now."
 

@@ -1,6 +1,7 @@
 import test_tabs { BrowserTab, css, open_tab }
 import ./basket { Basket, Item, Shop }
-import ./helpers { cake, diskon, open_with, paid, toko }
+import ./helpers { open_with, paid }
+import ./samples { cake, diskon, ongkir, toko }
 
 with test_tabs
 
@@ -52,8 +53,7 @@ test "once she does as the note says, no way uses both and none has a note" {
 
 test "each pair has its own note, on a way that isn't the cheapest too" {
   small = Voucher { ..diskon, reward: :flat(3000), excludes: [2, 3] }
-  ongkir = Voucher { id: 3, name: "Ongkir", kind: :shipping, reward: :flat(1000) }
-  tab = two_cakes([small, toko_15, ongkir])
+  tab = two_cakes([small, toko_15, Voucher { ..ongkir, reward: :flat(1000) }])
   expect tab.texts(css("[role=tab] b")) == ["Rp189.000", "Rp191.000"] and notes(tab) == []
   tab.click(css(".title", text: "Two orders"))
   expect notes(tab) == [note("Diskon", "Toko 15rb"), note("Diskon", "Ongkir")]

@@ -1,6 +1,7 @@
 import test_tabs { css, open_tab }
-import ./basket { Basket, Item, Shop }
-import ./helpers { open_example, open_with, reasons, toko }
+import ./basket { Basket, Item }
+import ./helpers { open_example, open_with, reasons }
+import ./samples { cake, ongkir, toko, warung }
 import ./vouchers { Voucher }
 
 with test_tabs
@@ -29,14 +30,9 @@ test "a voucher that would spoil a better one is explained" {
 }
 
 test "a voucher with nothing to come off is explained, and one that's switched off isn't" {
-  shops = [Shop { id: 1, name: "Kue", shipping: 0 }, Shop { id: 2, name: "Teh", shipping: 0 }]
-  ongkir = Voucher { id: 1, name: "Ongkir", kind: :shipping, reward: :flat(9000) }
-  held = [
-    ongkir,
-    Voucher { ..ongkir, id: 2, kind: :shop(2) },
-    Voucher { ..ongkir, id: 3, is_on: false },
-  ]
-  tab = open_with(Basket(shops, [Item { id: 1, shop: 1, name: "Lapis", price: 95_000 }], held))
+  flat = Voucher { ..ongkir, id: 1, reward: :flat(9000) }
+  held = [flat, Voucher { ..flat, id: 2, kind: :shop(2) }, Voucher { ..flat, id: 3, is_on: false }]
+  tab = open_with(Basket([toko, warung], [cake], held))
   expect reasons(tab)
     == ["The order would gain nothing from it.", "You aren't buying anything from its shop."]
 }

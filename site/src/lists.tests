@@ -2,18 +2,16 @@
 import test_tabs { BrowserTab, css, wait }
 import ./basket { Basket, Item, Shop }
 import ./helpers {
-  add_item, add_new_item, lists, open_example, open_with, paid, reasons, remove, steps, toko,
-  undo_button,
+  add_item, add_new_item, lists, open_example, open_with, paid, reasons, remove, steps, undo_button,
+}
+import ./samples {
+  diskon, diskon_30_percent, koin, ongkir, pulsa, shirt, socks, toko, toko_with_fee, warung,
 }
 import ./vouchers { Kind, Scope, Voucher }
 
 with test_tabs
 
-const shirt = Item { id: 1, shop: 1, name: "Shirt", price: 120_000 }
-const socks = Item { id: 1, shop: 1, name: "Socks", price: 30_000 }
-const pulsa = Item { id: 2, shop: 1, name: "Pulsa", price: 100_000 }
-const diskon = Voucher { id: 1, name: "Diskon", kind: :discount, reward: :percent(30, none) }
-const koin = Voucher { id: 3, name: "Koin", kind: :cashback, reward: :percent(10, none) }
+const dear_shirt = Item { ..shirt, price: 120_000 }
 
 fn open_toko(items: [Item], held: [Voucher]) -> BrowserTab {
   tab = open_with(Basket([toko], items, held))
@@ -22,7 +20,7 @@ fn open_toko(items: [Item], held: [Voucher]) -> BrowserTab {
 }
 
 fn open_shirt_and_pulsa(scope: Scope) -> BrowserTab {
-  open_toko([shirt, pulsa], [Voucher { ..diskon, minimum: 150_000, scope }])
+  open_toko([dear_shirt, pulsa], [Voucher { ..diskon_30_percent, minimum: 150_000, scope }])
 }
 
 test "only covered items count toward a minimum" {
@@ -32,7 +30,7 @@ test "only covered items count toward a minimum" {
   expect reasons(tab) == ["The order is Rp30.000 short of its minimum at listed prices."]
 }
 
-const on_socks = Voucher { ..diskon, reward: :flat(50_000), scope: :only([1]) }
+const on_socks = Voucher { ..diskon, reward: :flat(50_000), minimum: 0, scope: :only([3]) }
 
 test "a fixed amount never exceeds the covered items' price" {
   tab = open_toko([socks, pulsa], [Voucher { ..on_socks, kind: each(Kind.discount, :shop(1)) }])
@@ -46,7 +44,7 @@ test "a voucher's reason says when she's buying nothing that it covers" {
 }
 
 test "a voucher's line gives the spend that counted, and its own order's items that it leaves out" {
-  items = [socks, pulsa, Item { ..shirt, id: 3 }, Item { ..shirt, id: 4, name: "Hat", quantity: 0 }]
+  items = [socks, pulsa, dear_shirt, Item { ..dear_shirt, id: 4, name: "Hat", quantity: 0 }]
   tab = open_toko(items, [on_socks, Voucher { ..koin, minimum: 50_000, scope: :all_but([2, 4]) }])
   expect tab.texts(css(".receipt .step small"))
     == ["Any spend: met with Rp30.000. Doesn't cover Pulsa, Shirt"]
@@ -75,7 +73,7 @@ const on_shirt = Voucher {
 test "a shop voucher, and then the discount, is shared among the items that it covers" {
   (scope, credit) =
     each((Scope.all_items, "Rp14.800"), (:only([1]), "Rp10.800"), (:only([2]), "Rp4.000"))
-  tab = open_toko(shared_items, [on_shirt, toko_40rb, Voucher { ..koin, scope }])
+  tab = open_toko(shared_items, [on_shirt, toko_40rb, Voucher { ..koin, id: 3, scope }])
   expect steps(tab) == ["−Rp40.000", "−Rp12.000"] and paid(tab) == "Rp148.000"
   expect tab.texts(css(".later .amount")) == [credit]
 }
@@ -92,30 +90,22 @@ test "a new item can draw some of a shop voucher off a covered one" {
 }
 
 test "a shipping voucher pays only the fees of shops that have a covered item" {
-  shops = [Shop { ..toko, shipping: 10_000 }, Shop { id: 2, name: "Warung", shipping: 15_000 }]
-  items = [shirt, Item { id: 2, shop: 2, name: "Rice", price: 80_000 }]
-  ongkir = Voucher {
-    id: 1,
-    name: "Ongkir",
-    kind: :shipping,
-    reward: :flat(25_000),
-    minimum: 100_000,
-    scope: :only([1]),
-  }
-
-  tab = open_with(Basket(shops, items, [ongkir]))
+  shops = [toko_with_fee, Shop { ..warung, shipping: 15_000 }]
+  items = [dear_shirt, Item { id: 2, shop: 2, name: "Rice", price: 80_000 }]
+  for_shirt = Voucher { ..ongkir, reward: :flat(25_000), minimum: 100_000, scope: :only([1]) }
+  tab = open_with(Basket(shops, items, [for_shirt]))
   expect steps(tab) == ["−Rp10.000"] and paid(tab) == "Rp215.000"
   expect tab.texts(css(".order h3")) == ["Your order"]
 
-  short = open_with(Basket(shops, items, [Voucher { ..ongkir, minimum: 150_000 }]))
+  short = open_with(Basket(shops, items, [Voucher { ..for_shirt, minimum: 150_000 }]))
   expect paid(short) == "Rp225.000"
   expect reasons(short) == ["The order is Rp30.000 short of its minimum at listed prices."]
 }
 
 test "a basket is split so that each discount has its own items" {
-  items = [Item { ..shirt, price: 100_000 }, Item { ..pulsa, name: "Rice" }]
-  mode = Voucher { ..diskon, id: 2, name: "Mode", scope: :only([1]) }
-  held = [mode, Voucher { ..diskon, reward: :percent(20, none) }]
+  items = [shirt, Item { ..pulsa, name: "Rice" }]
+  mode = Voucher { ..diskon_30_percent, id: 2, name: "Mode", scope: :only([1]) }
+  held = [mode, Voucher { ..diskon, reward: :percent(20, none), minimum: 0 }]
   tab = open_with(Basket([Shop { ..toko, shipping: 5000 }], items, held))
   expect paid(tab) == "Rp160.000"
   expect tab.texts(css(".receipt li:is(:first-child, .step) .name"))
@@ -127,7 +117,7 @@ test "a basket is split so that each discount has its own items" {
 }
 
 test "an emptied “Only these” covers nothing, not even a new item, until that's undone" {
-  tab = open_toko([pulsa, Item { ..socks, id: 3 }], [Voucher { ..on_socks, scope: :only([3]) }])
+  tab = open_toko([pulsa, socks], [on_socks])
   remove(tab, "Socks")
   expect lists(tab) == ["Covers nothing, since its items are gone"] and paid(tab) == "Rp100.000"
 
@@ -171,15 +161,15 @@ test "“Only these” doesn't cover a new item" {
 }
 
 test "a tip names each “All but these” that's on and would cover its item, used or not" {
-  shops = [toko, Shop { id: 2, name: "Warung", shipping: 0 }]
+  shops = [toko, warung]
   rice = Item { id: 3, shop: 2, name: "Rice", price: 80_000, quantity: 0 }
   far = Voucher { ..koin, minimum: 900_000, scope: :all_but([2]) }
   tab = open_with(
     Basket(
       shops,
-      [shirt, pulsa, rice],
+      [dear_shirt, pulsa, rice],
       [
-        Voucher { ..diskon, minimum: 150_000, scope: :all_but([2]) },
+        Voucher { ..diskon_30_percent, minimum: 150_000, scope: :all_but([2]) },
         Voucher { ..far, id: 2, name: "Off", is_on: false },
         Voucher { ..far, id: 3, name: "Only", scope: :only([1]) },
         Voucher { ..far, id: 4, name: "Beras", kind: :shop(2), scope: :all_but([3]) },
@@ -199,12 +189,7 @@ test "a tip names each “All but these” that's on and would cover its item, u
 
 const spare_socks = Item { ..socks, id: 2, price: 15_000, quantity: 0 }
 
-const on_clothes = Voucher {
-  ..diskon,
-  reward: :flat(30_000),
-  minimum: 100_000,
-  scope: :only([1, 2]),
-}
+const on_clothes = Voucher { ..diskon, reward: :flat(30_000), scope: :only([1, 2]) }
 
 test "where only a listed item helps, the tip has just that item" {
   candle = Item { ..spare_socks, id: 3, name: "Candle", price: 10_000 }
@@ -221,7 +206,7 @@ test "where only a listed item helps, the tip has just that item" {
 }
 
 test "tips are ordered by the lowest total that each offers, its listed item included" {
-  shops = [Shop { ..toko, shipping: 1000 }, Shop { id: 2, name: "Warung", shipping: 500 }]
+  shops = [Shop { ..toko, shipping: 1000 }, Shop { ..warung, shipping: 500 }]
   items = [Item { ..shirt, price: 90_000 }, Item { ..spare_socks, shop: 2 }]
   small = Voucher { ..diskon, id: 2, name: "Kecil", reward: :flat(5000), minimum: 92_000 }
   tab = open_with(Basket(shops, items, [on_clothes, small]))

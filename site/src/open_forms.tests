@@ -6,14 +6,12 @@ import ./helpers {
   item_picker, nothing_picked, open_example, open_with, paid, pick, remove, retype, start_voucher,
   terms, undo_button, undo_from_toast, voucher_picker,
 }
+import ./samples { koin, shirt, toko_with_fee, warung }
 import ./vouchers { Voucher }
 
 with test_tabs
 
-const toko = Shop { id: 1, name: "Toko", shipping: 10_000 }
-const warung = Shop { id: 2, name: "Warung", shipping: 0 }
-const shirt = Item { id: 1, shop: 1, name: "Shirt", price: 100_000 }
-const koin = Voucher { id: 1, name: "Koin", kind: :cashback, reward: :flat(5000) }
+const flat_koin = Voucher { ..koin, id: 1, reward: :flat(5000) }
 
 const shop_is_gone = "That shop is no longer in the basket."
 
@@ -24,7 +22,7 @@ fn start_tea(tab: BrowserTab) {
 }
 
 test "an exclusion doesn't pass to the voucher that replaces the one that was picked" {
-  (tab, other) = (open_with(Basket([toko], [shirt], [koin])), open_tab("/"))
+  (tab, other) = (open_with(Basket([toko_with_fee], [shirt], [flat_koin])), open_tab("/"))
   start_voucher(tab, "Diskon")
   pick(tab, voucher_picker, "Koin")
   remove(other, "Koin")
@@ -37,7 +35,7 @@ test "an exclusion doesn't pass to the voucher that replaces the one that was pi
 }
 
 test "an exclusion stays if its voucher is only switched off" {
-  (tab, other) = (open_with(Basket([toko], [shirt], [koin])), open_tab("/"))
+  (tab, other) = (open_with(Basket([toko_with_fee], [shirt], [flat_koin])), open_tab("/"))
   start_voucher(tab, "Diskon")
   pick(tab, voucher_picker, "Koin")
   other.click("Koin is available")
@@ -64,7 +62,7 @@ test "a listed item doesn't pass to another when Undo or an example replaces the
 }
 
 test "an item isn't saved at the shop that replaces the one that was chosen" {
-  (tab, other) = (open_with(Basket([toko, warung], [], [])), open_tab("/"))
+  (tab, other) = (open_with(Basket([toko_with_fee, warung], [], [])), open_tab("/"))
   start_tea(tab)
   remove(other, "Warung")
   other.click("Add shop")
@@ -101,7 +99,7 @@ fn doubt_of(name: Str) -> List<Text> {
 }
 
 test "a form isn't saved until a pick that was edited is picked again, or left out" {
-  (tab, other) = (open_with(Basket([toko], [shirt], [koin])), open_tab("/"))
+  (tab, other) = (open_with(Basket([toko_with_fee], [shirt], [flat_koin])), open_tab("/"))
   start_voucher(tab, "Diskon")
   pick(tab, voucher_picker, "Koin")
   retype(other, "Koin", "Amount", "6rb")
@@ -135,7 +133,7 @@ test "leaving out an item that was edited keeps the rest of the list" {
 }
 
 test "a shop whose fee has changed has to be chosen again, and isn't said to be gone" {
-  (tab, other) = (open_with(Basket([toko, warung], [], [])), open_tab("/"))
+  (tab, other) = (open_with(Basket([toko_with_fee, warung], [], [])), open_tab("/"))
   start_tea(tab)
   retype(other, "Warung", "Shipping", "4rb")
   tab.click("Save")
@@ -156,11 +154,15 @@ test "an exclusion doesn't pass to another example's voucher of the same name" {
 }
 
 test "a listed item doesn't pass to another shop's item of the same name and price" {
-  tab = open_with(Basket([toko], [shirt], []))
+  tab = open_with(Basket([toko_with_fee], [shirt], []))
   start_voucher(tab, "Baru")
   tab.click("Only these")
   pick(tab, item_picker, "Shirt")
-  tab.store(:local, "basket", json.encode(Basket([Shop { ..toko, name: "Apotek" }], [shirt], [])))
+  tab.store(
+    :local,
+    "basket",
+    json.encode(Basket([Shop { ..toko_with_fee, name: "Apotek" }], [shirt], [])),
+  )
   tab.click("Save")
   expect tab.is_visible(nothing_picked)
 }
@@ -186,12 +188,12 @@ test "a saved exclusion isn't lost when another tab removes its voucher and undo
 
 test "an item whose shop was replaced isn't put back at the new one" {
   tea = Item { ..shirt, shop: 2, name: "Tea" }
-  tab = open_with(Basket([toko, warung], [tea], []))
+  tab = open_with(Basket([toko_with_fee, warung], [tea], []))
   tab.click("Edit Tea")
   tab.store(
     :local,
     "basket",
-    json.encode(Basket([toko, Shop { ..warung, name: "Apotek" }], [], [])),
+    json.encode(Basket([toko_with_fee, Shop { ..warung, name: "Apotek" }], [], [])),
   )
   tab.click("Save")
   expect tab.count(css(".item")) == 0 and tab.is_visible(shop_is_gone)
@@ -200,13 +202,13 @@ test "an item whose shop was replaced isn't put back at the new one" {
 test "the longest notes about changed picks fit a phone" {
   set_time_limit(120s)
   long = "W".repeat(40)
-  (shop, item) = (Shop { ..toko, name: long }, Item { ..shirt, name: long })
-  picked = Voucher { ..koin, name: long.first_bytes(24), kind: :shop(1) }
+  (shop, item) = (Shop { ..toko_with_fee, name: long }, Item { ..shirt, name: long })
+  picked = Voucher { ..flat_koin, name: long.first_bytes(24), kind: :shop(1) }
   edited = Voucher { ..picked, id: 2, name: "Baru", scope: :only([1]), excludes: [1] }
   tab = open_with(Basket([shop], [item], [picked, edited]))
   tab.resize(320, 740)
   tab.click("Edit Baru")
-  tab.store(:local, "basket", json.encode(Basket([toko], [item], [picked, edited])))
+  tab.store(:local, "basket", json.encode(Basket([toko_with_fee], [item], [picked, edited])))
   tab.click("Save")
   expect doubts(tab).size == 3 and not tab.overflows_horizontally(css("dialog[open]"))
 }

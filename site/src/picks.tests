@@ -6,6 +6,7 @@ import ./basket { Basket, Item, Shop, new_id }
 import ./examples { Example }
 import ./helpers { item_picker, open_with, pick, voucher_picker }
 import ./rupiah { Price }
+import ./samples { koin, ongkir, shirt, toko, warung }
 import ./vouchers { Voucher }
 
 with test_tabs
@@ -22,14 +23,10 @@ type Steps = List<Step> where it.size <= 4
 data World { basket: Basket, own: List<(Part, Int)> }
 
 fn first_world() -> World {
-  ongkir = Voucher { id: 1, name: "Ongkir", kind: :shipping, reward: :flat(900) }
   basket = Basket(
-    [Shop { id: 1, name: "Toko", shipping: 0 }, Shop { id: 2, name: "Warung", shipping: 900 }],
-    [
-      Item { id: 1, shop: 1, name: "Shirt", price: 900 },
-      Item { id: 2, shop: 2, name: "Tea", price: 900 },
-    ],
-    [ongkir, Voucher { ..ongkir, id: 2, name: "Koin", kind: :cashback }],
+    [toko, Shop { ..warung, shipping: 900 }],
+    [Item { ..shirt, price: 900 }, Item { id: 2, shop: 2, name: "Tea", price: 900 }],
+    [Voucher { ..ongkir, id: 1, reward: :flat(900) }, Voucher { ..koin, reward: :flat(900) }],
   )
   World { basket, own: Part.all.flat_map(part => [(part, 1), (part, 2)]) }
 }

@@ -1,7 +1,8 @@
 import json
 import test_tabs { BrowserTab, css, open_tab }
-import ./helpers { cake, diskon, open_with, paid, toko, undo_button, undo_from_toast }
+import ./helpers { open_with, paid, undo_button, undo_from_toast }
 import ./model { random_basket }
+import ./samples { cake, diskon, koin, toko }
 import ./vouchers { Voucher }
 
 with test_tabs
@@ -150,8 +151,8 @@ test "a look at an example doesn't lose her own basket unless she agrees" {
 }
 
 test "Start empty doesn't lose her own basket unless she agrees" {
-  koin = Voucher { id: 2, name: "Koin", kind: :cashback, reward: :flat(40_000), minimum: 50_000 }
-  own = Basket([toko], [cake], [Voucher { ..diskon, excludes: [2], reach: :both_orders }, koin])
+  big_koin = Voucher { ..koin, reward: :flat(40_000), minimum: 50_000 }
+  own = Basket([toko], [cake], [Voucher { ..diskon, excludes: [2], reach: :both_orders }, big_koin])
   tab = open_with(own)
   tab.click("Start empty")
   tab.reload()

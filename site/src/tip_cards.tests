@@ -1,7 +1,8 @@
 import test_tabs { css, open_tab, wait }
 import ./basket { Item, Quantity, Shop }
-import ./helpers { add_new_item, diskon, open_example, open_with, paid, toko }
+import ./helpers { add_new_item, open_example, open_with, paid }
 import ./rupiah { Price, Rupiah, rp }
+import ./samples { cake, diskon, koin, ongkir, toko, toko_with_fee, warung }
 import ./vouchers { Voucher }
 
 with test_tabs
@@ -43,28 +44,26 @@ test "a new item starts at the best price, which gives the total that was promis
 }
 
 test "a top-up from a shop that she isn't buying from has to cover that shop's shipping" {
-  shops = [Shop { id: 1, name: "Kue", shipping: 0 }, Shop { id: 2, name: "Teh", shipping: 4000 }]
-  cake = Item { id: 1, shop: 1, name: "Lapis", price: 95_000 }
-  sale = Voucher { id: 1, name: "Sale", kind: :discount, reward: :flat(20_000), minimum: 100_000 }
-  tab = open_with(Basket(shops, [cake], [sale]))
+  shops = [toko, Shop { ..warung, shipping: 4000 }]
+  tab = open_with(Basket(shops, [cake], [diskon]))
   wait(1s)
   tab.click("It also works at 1 other shop")
-  expect tab.texts(css(".tip h2"))
-    == ["Add Rp5.000 at Kue, and pay Rp15.000 less", "Add Rp5.000 at Teh, and pay Rp11.000 less"]
+  expect tab.texts(css(".tip h2")) == [
+    "Add Rp5.000 at Toko, and pay Rp15.000 less",
+    "Add Rp5.000 at Warung, and pay Rp11.000 less",
+  ]
   expect tab.texts(css("details .scales > :not(.gauge)"))
     == ["Costs, shipped", "Rp9.000", "Unlocks", "Rp20.000", "You'd pay", "Rp84.000"]
   expect tab.texts(css(".tip button")) == ["Add a new item…", "Add a new item…"]
 }
 
 test "of the items that she might add, the one with the lowest total is suggested" {
-  shops = [Shop { id: 1, name: "Kue", shipping: 0 }, Shop { id: 2, name: "Teh", shipping: 4000 }]
-  cake = Item { id: 1, shop: 1, name: "Lapis", price: 95_000 }
+  shops = [toko, Shop { ..warung, shipping: 4000 }]
   spares = [(2, 9000), (3, 6000), (4, 4999)].map(((id, price)) => {
     Item { id, shop: 2, name: "Teh {id}", price: Price(price), quantity: 0 }
   })
 
-  sale = Voucher { id: 1, name: "Sale", kind: :discount, reward: :flat(20_000), minimum: 100_000 }
-  tab = open_with(Basket(shops, [cake] + spares, [sale]))
+  tab = open_with(Basket(shops, [cake] + spares, [diskon]))
   wait(1s)
   tab.click("It also works at 1 other shop")
   expect tab.texts(css(".tip .primary")) == ["Add 1 Teh 3, and pay Rp85.000"]
@@ -75,7 +74,7 @@ test "of the items that she might add, the one with the lowest total is suggeste
 
 test "a top-up is one item, and the page says so" {
   // Another 5.000 in each of two orders would save 10.000.
-  cakes = Item { ..helpers.cake, quantity: 2 }
+  cakes = Item { ..cake, quantity: 2 }
   tab = open_with(Basket([toko], [cakes], [diskon, Voucher { ..diskon, id: 2 }]))
   wait(1s)
   expect paid(tab) == "Rp170.000" and tab.count(css(".tip")) == 0
@@ -84,50 +83,46 @@ test "a top-up is one item, and the page says so" {
 
 test "a full basket still gets its tip, and says at once that the item can't be entered" {
   items = List.filled_by(10, i => Item { id: i + 1, shop: 1, name: "Kue {i}", price: 9500 })
-  sale = Voucher { id: 1, name: "Sale", kind: :discount, reward: :flat(20_000), minimum: 100_000 }
-  tab = open_with(Basket([Shop { id: 1, name: "Kue", shipping: 0 }], items, [sale]))
+  tab = open_with(Basket([toko], items, [diskon]))
   wait(1s)
-  expect tab.texts(css(".tip h2")) == ["Add Rp5.000 at Kue, and pay Rp15.000 less"]
+  expect tab.texts(css(".tip h2")) == ["Add Rp5.000 at Toko, and pay Rp15.000 less"]
   expect tab.count(css(".tip button")) == 0
   expect tab.has_text(css(".tip"), "There's no room here for a new item.")
 }
 
 test "a tip doesn't name a voucher that the page then leaves out" {
-  cake = Item { id: 1, shop: 1, name: "Lapis", price: 95_000 }
-  ongkir = Voucher { id: 1, name: "Ongkir A", kind: :shipping, reward: :flat(20_000) }
+  ongkir_a = Voucher { ..ongkir, id: 1, name: "Ongkir A", reward: :flat(20_000) }
   held = [
-    ongkir,
-    Voucher { ..ongkir, id: 2, name: "Ongkir B", excludes: [3] },
-    Voucher { id: 3, name: "Koin", kind: :cashback, reward: :flat(9000) },
-    Voucher { id: 4, name: "Sale", kind: :discount, reward: :flat(20_000), minimum: 100_000 },
+    ongkir_a,
+    Voucher { ..ongkir_a, id: 2, name: "Ongkir B", excludes: [3] },
+    Voucher { ..koin, id: 3, reward: :flat(9000) },
+    Voucher { ..diskon, id: 4 },
   ]
-  tab = open_with(Basket([Shop { id: 1, name: "Kue", shipping: 10_000 }], [cake], held))
+  tab = open_with(Basket([toko_with_fee], [cake], held))
   wait(1s)
 
   // Ongkir B would give the same total as Ongkir A, but it would cost her the cashback.
   expect tab.texts(css(".where")) == ["Used", "Unused", "Used", "Unused"]
   expect tab.texts(css(".tip p"))
-    == ["That brings in Sale. Any item from Rp5.000 to Rp19.999 lowers the total."]
+    == ["That brings in Diskon. Any item from Rp5.000 to Rp19.999 lowers the total."]
   add_new_item(tab)
   expect tab.texts(css(".where")) == ["Used", "Unused", "Used", "Used"]
 }
 
 test "a tip that only spares a second parcel doesn't say that the vouchers save more" {
-  kue = Shop { id: 1, name: "Kue", shipping: 10_000 }
   items = [
-    Item { id: 1, shop: 1, name: "Lapis", price: 95_000 },
+    cake,
     Item { id: 2, shop: 2, name: "Teapot", price: 100_000 },
     Item { id: 3, shop: 2, name: "Cup", price: 10_000 },
   ]
-  sale = Voucher { id: 1, name: "Sale", kind: :discount, reward: :flat(20_000), minimum: 100_000 }
-  tab = open_with(Basket([kue, Shop { ..kue, id: 2, name: "Teh" }], items, [
-    sale,
-    Voucher { ..sale, id: 2 },
+  tab = open_with(Basket([toko_with_fee, Shop { ..warung, shipping: 10_000 }], items, [
+    diskon,
+    Voucher { ..diskon, id: 2 },
   ]))
   wait(1s)
 
-  // Today the cup has to go with the cake, so Teh sends two parcels.
-  expect tab.texts(css(".tip h2")) == ["Add Rp5.000 at Kue, and pay Rp5.000 less"]
+  // Today the cup has to go with the cake, so Warung sends two parcels.
+  expect tab.texts(css(".tip h2")) == ["Add Rp5.000 at Toko, and pay Rp5.000 less"]
   expect tab.has_text(css(".tip p"), "That allows a cheaper checkout with no other voucher.")
 }
 
@@ -150,17 +145,9 @@ test "on either side of each limit, a tip offers a new item just when it can be 
   })
 
   goods = things * quantity * 50_000
-  sale = Voucher {
-    id: 1,
-    name: "Sale",
-    kind: :discount,
-    reward: :flat(20_000),
-    minimum: Rupiah(goods + 5000),
-  }
-
-  tab = open_with(Basket([Shop { id: 1, name: "Kue", shipping: 0 }], items, [sale]))
+  tab = open_with(Basket([toko], items, [Voucher { ..diskon, minimum: Rupiah(goods + 5000) }]))
   wait(1s)
-  expect tab.texts(css(".tip h2")) == ["Add Rp5.000 at Kue, and pay Rp15.000 less"]
+  expect tab.texts(css(".tip h2")) == ["Add Rp5.000 at Toko, and pay Rp15.000 less"]
   expect tab.is_visible("Add a new item…") == has_room
   if not has_room { return }
 

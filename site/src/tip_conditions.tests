@@ -1,9 +1,10 @@
 // What a tip says that its total depends on, read back from the page.
 import test_tabs { BrowserTab, css, wait }
 import ./basket { Basket, Item, Shop, max_items, new_id }
-import ./helpers { add_new_item, open_tips, paid, toko, undo_button }
+import ./helpers { add_new_item, open_tips, paid, undo_button }
 import ./model { draw_until, least_paid, outcomes, random_basket }
 import ./rupiah { Price, max_rupiah, rp }
+import ./samples { cake, koin, ongkir, shirt, shoes, socks, toko, toko_with_fee, warung }
 import ./search { cheapest }
 import ./tips { Tip, tips_for, with_item }
 import ./vouchers { Scope, Voucher }
@@ -11,10 +12,7 @@ import ./examples { Example }
 
 with test_tabs
 
-const warung = Shop { id: 2, name: "Warung", shipping: 0 }
-const shirt = Item { id: 1, shop: 1, name: "Shirt", price: 100_000 }
-const socks = Item { id: 2, shop: 1, name: "Socks", price: 10_000, quantity: 0 }
-const ongkir = Voucher { id: 1, name: "Ongkir", kind: :shipping, reward: :percent(100, none) }
+const cheap_socks = Item { ..socks, id: 2, price: 10_000, quantity: 0 }
 
 const fashion = Voucher {
   id: 2,
@@ -25,8 +23,8 @@ const fashion = Voucher {
 }
 
 test "a tip says that its figures are for an item that “Only these” doesn't cover" {
-  held = [fashion, Voucher { ..ongkir, minimum: 90_000, stage: :after_discount }]
-  tab = open_tips(Basket([Shop { ..toko, shipping: 20_000 }], [shirt, socks], held))
+  held = [fashion, Voucher { ..ongkir, id: 1, minimum: 90_000, stage: :after_discount }]
+  tab = open_tips(Basket([Shop { ..toko, shipping: 20_000 }], [shirt, cheap_socks], held))
   expect paid(tab) == "Rp100.000"
   expect tab.texts(css(".tip :is(h2, p, button)")) == [
     "Add Rp10.000 at Toko, and pay Rp10.000 less",
@@ -43,9 +41,9 @@ test "a tip says that its figures are for an item that “Only these” doesn't 
 }
 
 test "a tip names each “Only these” that's on, apart from another shop's own" {
-  items = [Item { ..shirt, price: 95_000 }, Item { id: 2, shop: 2, name: "Tea", price: 30_000 }]
+  items = [cake, Item { id: 2, shop: 2, name: "Tea", price: 30_000 }]
   held = [
-    Voucher { ..ongkir, minimum: 100_000, scope: :all_but([2]) },
+    Voucher { ..ongkir, id: 1, minimum: 100_000, scope: :all_but([2]) },
     Voucher { id: 2, name: "Teh", kind: :shop(2), reward: :flat(5000), scope: :only([2]) },
     Voucher {
       ..fashion,
@@ -85,7 +83,7 @@ test "a tip names each “Only these” that's on, apart from another shop's own
 }
 
 test "it does so even if the list is empty, and the tip has just one price" {
-  held = [Voucher { ..ongkir, minimum: 119_999 }, Voucher { ..fashion, scope: :only([]) }]
+  held = [Voucher { ..ongkir, id: 1, minimum: 119_999 }, Voucher { ..fashion, scope: :only([]) }]
   tab = open_tips(Basket([Shop { ..toko, shipping: 20_000 }], [shirt], held))
   expect tab.texts(css(".tip :is(h2, p)")) == [
     "Add Rp19.999 at Toko, and pay Rp1 less",
@@ -94,9 +92,8 @@ test "it does so even if the list is empty, and the tip has just one price" {
   ]
 }
 
-const dear_toko = Shop { ..toko, shipping: 10_000 }
-const outfit: List<Item> = [shirt, Item { id: 3, shop: 1, name: "Shoes", price: 95_000 }]
-const dear_socks = Item { ..socks, price: 12_000 }
+const outfit: List<Item> = [shirt, Item { ..shoes, id: 3, price: 95_000 }]
+const dear_socks = Item { ..cheap_socks, price: 12_000 }
 
 const hemat = Voucher {
   id: 1,
@@ -116,7 +113,7 @@ fn splits(tab: BrowserTab) -> List<Text> { tab.texts(css(".tip .split")) }
 fn ways(tab: BrowserTab) -> List<Text> { tab.texts(css("[role=tab] :is(.title, .amount)")) }
 
 test "a tip says of its new item, and of its suggested one, that the total takes two orders" {
-  tab = open_tips(Basket([dear_toko], outfit + [dear_socks], two_hemats))
+  tab = open_tips(Basket([toko_with_fee], outfit + [dear_socks], two_hemats))
   expect paid(tab) == "Rp175.000" and tab.has_text(css(".advice"), "Check out as one order.")
   expect splits(tab) == [new_item_splits, socks_split]
   expect tab.texts(css(".suggestion .split")) == [socks_split]
@@ -125,7 +122,7 @@ test "a tip says of its new item, and of its suggested one, that the total takes
 }
 
 test "it says so of the new item alone, if the suggested one needs just one order" {
-  tab = open_tips(Basket([dear_toko], outfit + [dear_socks], two_hemats + [besar]))
+  tab = open_tips(Basket([toko_with_fee], outfit + [dear_socks], two_hemats + [besar]))
   expect splits(tab) == [new_item_splits]
   tab.click("Add 1 Socks, and pay Rp164.000")
   expect ways(tab)[..2] == ["One order", "Rp164.000"]
@@ -133,7 +130,7 @@ test "it says so of the new item alone, if the suggested one needs just one orde
 
 test "a tip that has only a listed item says so too, and names no “Only these”" {
   held = two_hemats.map(it => Voucher { ..it, scope: :only([1, 2, 3]) })
-  tab = open_tips(Basket([dear_toko], outfit + [dear_socks], held))
+  tab = open_tips(Basket([toko_with_fee], outfit + [dear_socks], held))
   expect tab.texts(css(".tip :is(h2, p)"))
     == ["Add 1 Socks at Toko, and pay Rp8.000 less", socks_split]
 }
@@ -146,17 +143,17 @@ test "a full basket's tip says that it takes two orders, just when it does" {
     (two_hemats, ["With a new item of Rp5.000, paying Rp168.000 takes two orders."]),
     (two_hemats + [tie], []),
   )
-  tab = open_tips(Basket([dear_toko, warung], outfit + sweets, held))
+  tab = open_tips(Basket([toko_with_fee, warung], outfit + sweets, held))
   expect paid(tab) == "Rp183.000" and tab.texts(css("dd.then")) == ["Rp168.000"]
   expect splits(tab) == said
   expect tab.has_text(css(".tip"), "There's no room here for a new item.")
 }
 
 test "a tip says nothing of it if one order gives the total too, though two earn more credit" {
-  koin = Voucher { id: 4, name: "Koin", kind: :cashback, reward: :flat(1000) }
+  small_koin = Voucher { ..koin, id: 4, reward: :flat(1000) }
   tie = Voucher { ..besar, reward: :flat(50_000), minimum: 200_000 }
-  held = two_hemats + [tie, koin, Voucher { ..koin, id: 5 }]
-  tab = open_tips(Basket([dear_toko], outfit + [Item { ..socks, price: 5000 }], held))
+  held = two_hemats + [tie, small_koin, Voucher { ..small_koin, id: 5 }]
+  tab = open_tips(Basket([toko_with_fee], outfit + [Item { ..cheap_socks, price: 5000 }], held))
   expect tab.texts(css("dd.then")) == ["Rp160.000"] and splits(tab) == []
   tab.click("Add 1 Socks, and pay Rp160.000")
   expect ways(tab) == ["Two orders", "Rp160.000", "One order", "Rp160.000"]
@@ -195,7 +192,7 @@ test "the longest conditions fit a phone" {
   })
 
   items = outfit + [Item { ..dear_socks, name: "W".repeat(40) }]
-  tab = open_tips(Basket([dear_toko], items, two_hemats + unused))
+  tab = open_tips(Basket([toko_with_fee], items, two_hemats + unused))
   tab.resize(320, 740)
   expect tab.count(css(".tip :is(.condition, .split)")) == 4
   for part in ["html", ".tips", ".suggestion"] { expect not tab.overflows_horizontally(css(part)) }

@@ -1,9 +1,9 @@
 import random
 import ./basket { new_id }
-import ./helpers { largest_basket }
 import ./model { draw_until, paid_and_earned, random_basket }
 import ./plans { full_price }
 import ./rupiah { Price }
+import ./samples { largest_basket }
 import ./ways { Ways }
 
 fn total(basket: Basket) -> Int { cheapest(basket).paid(basket) }

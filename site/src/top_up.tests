@@ -1,6 +1,7 @@
 import ./basket { Item, new_id }
 import ./model { least_paid, random_basket }
 import ./rupiah { Price }
+import ./samples { ongkir }
 import ./search { cheapest }
 
 fn paid_with_extra(basket: Basket, shop: Int, price: Int) -> Int {
@@ -32,53 +33,47 @@ test "a shop's top-up is the best of all the prices, tried one by one" (seed: u3
 }
 
 const bakery = Shop { id: 1, name: "Kue", shipping: 20_000 }
-const cake = Item { id: 1, shop: 1, name: "Lapis", price: 100_000 }
+const lapis = Item { id: 1, shop: 1, name: "Lapis", price: 100_000 }
 
-const ongkir = Voucher {
-  id: 1,
-  name: "Ongkir",
-  kind: :shipping,
-  reward: :flat(20_000),
-  minimum: 105_000,
-}
+const gratis = Voucher { ..ongkir, reward: :flat(20_000), minimum: 105_000 }
 
 test "a top-up starts at the minimum, and ends a rupiah before it stops paying" {
   plan = Plan {
-    first: Order { counts: [1], stack: [ongkir] },
+    first: Order { counts: [1], stack: [gratis] },
     second: Order { counts: [0], stack: [] },
   }
 
-  expect top_ups_found(Basket([bakery], [cake], [ongkir]), 120_000)
+  expect top_ups_found(Basket([bakery], [lapis], [gratis]), 120_000)
     == [TopUp { shop: 1, least: 5000, most: 19_999, paid: 105_000, plan }]
 }
 
 test "a top-up that only breaks even isn't suggested" {
-  expect top_ups_found(Basket([bakery], [cake], [Voucher { ..ongkir, minimum: 120_000 }]), 120_000)
+  expect top_ups_found(Basket([bakery], [lapis], [Voucher { ..gratis, minimum: 120_000 }]), 120_000)
     == []
 }
 
 test "a top-up allows for the discount that's taken off it before the minimum is tested" {
   tenth = Voucher { id: 2, name: "Toko", kind: :shop(1), reward: :percent(10, none) }
-  late = Voucher { ..ongkir, minimum: 99_000, stage: :after_shop }
+  late = Voucher { ..gratis, minimum: 99_000, stage: :after_shop }
 
   // A tenth of 109.999 is rounded down to 10.999, which leaves 99.000.
-  expect top_ups_found(Basket([bakery], [cake], [late, tenth]), 100_000)
+  expect top_ups_found(Basket([bakery], [lapis], [late, tenth]), 100_000)
       .map(it => (it.least, it.paid))
     == [(9999, 99_000)]
 }
 
 test "a range is just its own plan's, so a dearer item may lower the total by another" {
   sale = Voucher { id: 2, name: "Sale", kind: :discount, reward: :flat(10_000), minimum: 118_000 }
-  basket = Basket([bakery], [cake], [ongkir, sale])
+  basket = Basket([bakery], [lapis], [gratis, sale])
   expect top_ups_found(basket, 120_000).map(it => (it.least, it.most, it.plan.vouchers()))
-    == [(5000, 19_999, [ongkir])]
+    == [(5000, 19_999, [gratis])]
   expect paid_with_extra(basket, 1, 29_999) == 119_999
   expect paid_with_extra(basket, 1, 30_000) == 120_000
 }
 
 test "a cheaper item may lower the total too, but by less" {
   sale = Voucher { id: 2, name: "Sale", kind: :discount, reward: :flat(2000), minimum: 101_000 }
-  basket = Basket([bakery], [cake], [ongkir, sale])
+  basket = Basket([bakery], [lapis], [gratis, sale])
   expect top_ups_found(basket, 120_000).map(it => (it.least, it.most, it.paid))
     == [(5000, 21_999, 103_000)]
   expect paid_with_extra(basket, 1, 1000) == 119_000
@@ -86,18 +81,18 @@ test "a cheaper item may lower the total too, but by less" {
 }
 
 test "a top-up can be one rupiah, and its range can reach the highest price" {
-  free = Voucher { ..ongkir, kind: :discount, reward: :percent(100, none), minimum: 100_001 }
-  expect top_ups_found(Basket([bakery], [cake], [free]), 120_000)
+  free = Voucher { ..gratis, kind: :discount, reward: :percent(100, none), minimum: 100_001 }
+  expect top_ups_found(Basket([bakery], [lapis], [free]), 120_000)
       .map(it => (it.least, it.most, it.paid))
     == [(1, max_rupiah, 20_000)]
 
   far = Voucher { ..free, minimum: max_rupiah }
-  expect top_ups_found(Basket([bakery], [cake], [far]), 120_000)
+  expect top_ups_found(Basket([bakery], [lapis], [far]), 120_000)
       .map(it => (it.least, it.most, it.paid))
     == [(999_899_999, max_rupiah, 20_000)]
 }
 
 test "there's no top-up when there's nothing to pay" {
   expect top_ups_found(Basket.empty(), 0) == []
-  expect top_ups_found(Basket([bakery], [], [ongkir]), 0) == []
+  expect top_ups_found(Basket([bakery], [], [gratis]), 0) == []
 }

@@ -1,6 +1,6 @@
-import ./basket { Item, Shop, max_items, max_vouchers }
+import ./basket { Item, max_items, max_vouchers }
+import ./samples { toko }
 
-const toko = Shop { id: 1, name: "Toko", shipping: 0 }
 const empty = Basket.empty()
 
 test "opening a voucher and saving it changes none of its terms" (voucher: Voucher) {

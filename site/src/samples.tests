@@ -1,0 +1,46 @@
+// Entries that several tests share. Each name means the same in every file, so a test that needs
+// other terms starts from one of these, and names the result for what differs.
+import ./basket { Basket, Item, Shop }
+import ./rupiah { max_rupiah }
+import ./vouchers { Kind, Voucher }
+
+pub const toko = Shop { id: 1, name: "Toko", shipping: 0 }
+pub const toko_with_fee = Shop { ..toko, shipping: 10_000 }
+pub const warung = Shop { id: 2, name: "Warung", shipping: 0 }
+
+pub const shirt = Item { id: 1, shop: 1, name: "Shirt", price: 100_000 }
+pub const shoes = Item { id: 2, shop: 1, name: "Shoes", price: 150_000 }
+pub const pulsa = Item { id: 2, shop: 1, name: "Pulsa", price: 100_000 }
+pub const socks = Item { id: 3, shop: 1, name: "Socks", price: 30_000 }
+
+// It's Rp5.000 short of `diskon`, so there's a tip to add that and pay Rp15.000 less.
+pub const cake = Item { id: 1, shop: 1, name: "Cake", price: 95_000 }
+
+pub const diskon = Voucher {
+  id: 1,
+  name: "Diskon",
+  kind: :discount,
+  reward: :flat(20_000),
+  minimum: 100_000,
+}
+
+pub const diskon_30_percent = Voucher { ..diskon, reward: :percent(30, none), minimum: 0 }
+pub const capped_diskon = Voucher { ..diskon, reward: :percent(20, 25_000) }
+pub const koin = Voucher { id: 2, name: "Koin", kind: :cashback, reward: :percent(10, none) }
+pub const ongkir = Voucher { id: 3, name: "Ongkir", kind: :shipping, reward: :percent(100, none) }
+
+// As many shops, splits and stacks as there can be, with the highest prices and long names.
+pub fn largest_basket() -> Basket {
+  long = "Sangat".repeat(4)
+  kinds = [Kind.shop(1), :shop(2), :shop(3), :shop(4), :shop(5), :discount, :shipping, :cashback]
+  Basket(
+    List.filled_by(5, i => Shop { id: i + 1, name: long, shipping: 50_000 }),
+    List.filled_by(10, i => Item { id: i + 1, shop: i % 5 + 1, name: long, price: max_rupiah }),
+    List.filled_by(8, i => Voucher {
+      id: i + 1,
+      name: long,
+      kind: kinds[i],
+      reward: :percent(10, none),
+    }),
+  )
+}
