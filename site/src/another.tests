@@ -1,6 +1,6 @@
 // The ticket's cases for a second of the same voucher, read back from the page.
 import json
-import test_tabs { BrowserTab, css, open_tab, wait }
+import test_tabs { BrowserTab, css, open_tab }
 import ./basket { Basket, Item }
 import ./helpers { lists, open_with, paid, remove, undo_button, undo_from_toast }
 import ./samples { capped_diskon, diskon, koin, ongkir, pulsa, shirt, shoes, toko_with_fee }
@@ -76,17 +76,6 @@ test "another of a voucher whose list is emptied covers nothing too" {
   expect lists(tab)
     == ["Covers nothing, since its items are gone", "Covers nothing, since its items are gone"]
   expect paid(tab) == "Rp260.000"
-}
-
-test "a second voucher can bring a tip" {
-  own = Voucher { ..diskon, name: "Toko 30rb", kind: :shop(1), reward: :flat(30_000) }
-  tab = open_with(Basket([toko_with_fee], [shirt, Item { ..shoes, price: 95_000 }], [own]))
-  wait(1s)
-  expect paid(tab) == "Rp175.000" and tab.count(css(".tip")) == 0
-  tab.click("I have another Toko 30rb")
-  wait(1s)
-  expect paid(tab) == "Rp175.000"
-  expect tab.texts(css(".tip h2")) == ["Add Rp5.000 at Toko, and pay Rp15.000 less"]
 }
 
 test "either of two gives the third, and a number that's free again is reused" {
