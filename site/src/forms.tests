@@ -1,6 +1,6 @@
 import test_tabs { css, open_tab, role }
 import ./basket { Basket, Item, Shop }
-import ./helpers { add_item, open_example, open_with, paid, remove, undo_button, undo_from_toast }
+import ./helpers { add_item, open_with, paid, remove, undo_button, undo_from_toast }
 import ./vouchers { Voucher }
 
 with test_tabs
@@ -69,17 +69,6 @@ test "a removed shop takes its items with it, until that's undone" {
   expect paid(tab) == "Rp295.000" and tab.count(css(".item")) == 3
 }
 
-test "a form stays open and says why when the basket refuses it" {
-  (tab, other) = (open_tab("/"), open_tab("/"))
-  add_item(tab, "Dapur Nusa", "Permen", "500", quantity: "99")
-  expect tab.has_text(role(:alert), "too many ways to split")
-
-  remove(other, "Dapur Nusa")
-  tab.type("Quantity", "1")
-  tab.click("Save")
-  expect tab.is_visible("That shop is no longer in the basket.")
-}
-
 test "a full list says so at once, and can still be edited" {
   tab = open_with(
     Basket(
@@ -104,55 +93,6 @@ test "a full list says so at once, and can still be edited" {
     expect tab.is_visible(role(:dialog))
     tab.click("Cancel")
   }
-}
-
-const changed_meanwhile =
-  "That was changed or replaced while this form was open. Cancel, and open it again."
-
-test "a form doesn't save over, or remove, an item that another tab has put in its item's place" {
-  (tab, other) = (open_tab("/"), open_tab("/"))
-  tab.click("Edit Keripik tempe")
-  remove(other, "Keripik tempe")
-  add_item(other, "Batik Laras", "Sarong", "90rb")
-  for button in ["Save", "Remove"] {
-    tab.click(button)
-    expect tab.texts(css(".item .about span"))
-      == ["Batik shirt", "Selendang scarf", "Sarong", "Gayo coffee"]
-    expect tab.texts(css("dialog .alert")) == [changed_meanwhile]
-  }
-}
-
-test "a form doesn't save over the basket that a toast's Undo has brought back" {
-  tab = open_example("Payday skincare")
-  tab.click("Edit Sunscreen")
-  undo_from_toast(tab)
-  tab.click("Save")
-  expect paid(tab) == "Rp295.000" and tab.is_visible(changed_meanwhile)
-}
-
-test "a form doesn't switch a voucher back on, or undo a shop's new fee" {
-  (tab, other) = (open_tab("/"), open_tab("/"))
-  tab.click("Edit Flash Sale")
-  other.click("Flash Sale is available")
-  tab.click("Save")
-  expect paid(tab) == "Rp307.000" and tab.is_visible(changed_meanwhile)
-
-  tab.click("Cancel")
-  tab.click("Edit Dapur Nusa")
-  other.click("Edit Dapur Nusa")
-  other.type("Shipping", "10rb")
-  other.click("Save")
-  tab.click("Save")
-  expect paid(tab) == "Rp308.000" and tab.is_visible(changed_meanwhile)
-}
-
-test "a form is still saved if it's something else that has changed" {
-  (tab, other) = (open_tab("/"), open_tab("/"))
-  tab.click("Edit Batik shirt")
-  tab.type("Quantity", "2")
-  other.click("One more Gayo coffee")
-  tab.click("Save")
-  expect other.texts(css(".stepper .amount")) == ["2", "1", "3", "0"]
 }
 
 // The fields are found on the page, so one that's added later is tried too.

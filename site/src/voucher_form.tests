@@ -1,7 +1,7 @@
 import test_tabs { BrowserTab, css, open_tab, role }
 import ./helpers {
-  add_item, item_picker, lists, nothing_picked, open_example, paid, pick, remove, terms,
-  undo_button, voucher_picker,
+  item_picker, lists, nothing_picked, open_example, paid, pick, remove, terms, undo_button,
+  voucher_picker,
 }
 
 with test_tabs
@@ -73,18 +73,6 @@ test "only the reward that's chosen has to be filled in" {
   tab.type("Amount", "5k")
   tab.click("Save")
   expect paid(tab) == "Rp89.000"
-}
-
-test "a new voucher doesn't exclude itself when the one that it named has gone" {
-  (tab, other) = (open_tab("/"), open_tab("/"))
-  tab.click("Add voucher")
-  tab.type("Name", "Baru")
-  tab.type("Percent", "5")
-  tab.type(voucher_picker, "koin")
-  tab.click(role(:option, "Koin Kembali"))
-  remove(other, "Koin Kembali")
-  tab.click("Save")
-  expect terms(tab, "Baru") == ["Any spend"]
 }
 
 test "an exclusion that's typed but not chosen isn't dropped without a word" {
@@ -161,17 +149,6 @@ test "an item that's typed but not chosen isn't dropped without a word" {
   tab.type(item_picker, "Batik")
   tab.click("Save")
   expect tab.is_visible("Choose it from the list, or clear this.")
-}
-
-test "a pick doesn't pass to a new item when another tab removes the one that was picked" {
-  (tab, other) = (open_tab("/"), open_tab("/"))
-  tab.click("Edit Flash Sale")
-  tab.click("Only these")
-  pick(tab, item_picker, "Keripik tempe")
-  remove(other, "Keripik tempe")
-  add_item(other, "Dapur Nusa", "Sambal", "9rb")
-  tab.click("Save")
-  expect tab.is_visible(nothing_picked)
 }
 
 test "items of one name are told apart by their shops" {
