@@ -1,8 +1,8 @@
 import test_tabs { css, open_tab }
 import ./basket { Basket, Item }
-import ./helpers { open_example, open_with, reasons }
-import ./samples { cake, ongkir, toko, warung }
-import ./vouchers { Voucher }
+import ./helpers { open_example, open_with, paid, reasons }
+import ./samples { cake, diskon_on_socks, ongkir, pulsa, shirt_and_pulsa, socks, toko, warung }
+import ./vouchers { Kind, Scope, Voucher }
 
 with test_tabs
 
@@ -52,4 +52,17 @@ test "a voucher that would only lose a rupiah of credit to rounding says so" {
   tab = open_with(Basket([toko], items, held))
   expect tab.texts(css(".leftovers li > *"))
     == ["Toko", "The order would earn less store credit with it."]
+}
+
+test "only covered items count toward a minimum" {
+  expect paid(open_with(shirt_and_pulsa(:all_items))) == "Rp154.000"
+  tab = open_with(shirt_and_pulsa(each(Scope.all_but([2]), :only([1]))))
+  expect paid(tab) == "Rp220.000"
+  expect reasons(tab) == ["The order is Rp30.000 short of its minimum at listed prices."]
+}
+
+test "a voucher's reason says when she's buying nothing that it covers" {
+  held = [Voucher { ..diskon_on_socks, kind: each(Kind.discount, :shop(1)) }]
+  tab = open_with(Basket([toko], [Item { ..socks, quantity: 0 }, pulsa], held))
+  expect paid(tab) == "Rp100.000" and reasons(tab) == ["You aren't buying anything that it covers."]
 }

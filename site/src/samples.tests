@@ -27,6 +27,7 @@ pub const diskon = Voucher {
 
 pub const diskon_30_percent = Voucher { ..diskon, reward: :percent(30, none), minimum: 0 }
 pub const capped_diskon = Voucher { ..diskon, reward: :percent(20, 25_000) }
+pub const diskon_on_socks = Voucher { ..diskon, reward: :flat(50_000), minimum: 0, scope: :only([3]) }
 pub const koin = Voucher { id: 2, name: "Koin", kind: :cashback, reward: :percent(10, none) }
 pub const ongkir = Voucher { id: 3, name: "Ongkir", kind: :shipping, reward: :percent(100, none) }
 
