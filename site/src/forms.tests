@@ -1,6 +1,7 @@
 import test_tabs { css, open_tab, role }
 import ./basket { Basket, Item, Shop }
-import ./helpers { add_item, open_with, paid, remove, undo_button, undo_from_toast }
+import ./helpers { add_item, open_with, paid, remove, terms, undo_button, undo_from_toast }
+import ./samples { diskon, shirt, tea, toko_with_fee, warung }
 import ./vouchers { Voucher }
 
 with test_tabs
@@ -67,6 +68,30 @@ test "a removed shop takes its items with it, until that's undone" {
   undo_from_toast(tab)
   remove(tab, "Keripik tempe")
   expect paid(tab) == "Rp295.000" and tab.count(css(".item")) == 3
+}
+
+test "a removed shop leaves the other vouchers' lists and exclusions, until that's undone" {
+  shops = [toko_with_fee, Shop { ..warung, shipping: 5000 }]
+  held = [
+    Voucher {
+      ..diskon,
+      reward: :percent(10, none),
+      minimum: 0,
+      scope: :all_but([2]),
+      excludes: [2],
+    },
+    Voucher { id: 2, name: "Teh", kind: :shop(2), reward: :flat(5000) },
+  ]
+  tab = open_with(Basket(shops, [shirt, Item { ..tea, shop: 2 }], held))
+  expect paid(tab) == "Rp130.000" and tab.texts(css(".order h3")) == ["Order 1", "Order 2"]
+
+  remove(tab, "Warung")
+  expect tab.has_text(css(".toast"), "Removed Warung, with its items and vouchers.")
+  expect terms(tab, "Diskon") == ["Any spend"] and paid(tab) == "Rp100.000"
+
+  undo_from_toast(tab)
+  expect terms(tab, "Diskon") == ["Any spend", "On all but Tea", "Not in an order with Teh"]
+  expect paid(tab) == "Rp130.000"
 }
 
 test "a full list says so at once, and can still be edited" {

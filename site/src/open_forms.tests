@@ -5,11 +5,11 @@ import test_tabs { BrowserTab, css, open_tab, role }
 import ./basket { Basket, Item, Shop, new_id }
 import ./examples { Example }
 import ./helpers {
-  add_item, item_picker, nothing_picked, open_example, open_with, paid, pick, remove, retype,
+  add_item, item_picker, lists, nothing_picked, open_example, open_with, paid, pick, remove, retype,
   start_voucher, terms, undo_button, undo_from_toast, voucher_picker,
 }
 import ./rupiah { Price }
-import ./samples { koin, ongkir, shirt, toko, toko_with_fee, warung }
+import ./samples { diskon, koin, ongkir, shirt, socks, tea, toko, toko_with_fee, warung }
 import ./vouchers { Voucher }
 
 with test_tabs
@@ -81,6 +81,18 @@ test "a form is still saved if it's something else that has changed" {
   expect other.texts(css(".stepper .amount")) == ["2", "1", "3", "0"]
 }
 
+test "a form puts back an item that another tab has removed, on no list" {
+  on_both = Voucher { ..diskon, reward: :percent(10, none), minimum: 0, scope: :only([1, 2]) }
+  (tab, other) = (open_with(Basket([toko_with_fee], [shirt, tea], [on_both])), open_tab("/"))
+  expect paid(tab) == "Rp127.000"
+  tab.click("Edit Tea")
+  tab.type("Price of one", "35.000")
+  remove(other, "Tea")
+  tab.click("Save")
+  expect tab.texts(css(".item .about > *")) == ["Shirt", "Rp100.000", "Tea", "Rp35.000"]
+  expect lists(tab) == ["Only on Shirt"] and paid(tab) == "Rp135.000"
+}
+
 // ## Its shop
 
 test "a form stays open and says why when the basket refuses it" {
@@ -138,8 +150,7 @@ test "a shop whose fee has changed has to be chosen again, and isn't said to be 
 }
 
 test "an item whose shop was replaced isn't put back at the new one" {
-  tea = Item { ..shirt, shop: 2, name: "Tea" }
-  tab = open_with(Basket([toko_with_fee, warung], [tea], []))
+  tab = open_with(Basket([toko_with_fee, warung], [Item { ..tea, id: 1, shop: 2 }], []))
   tab.click("Edit Tea")
   tab.store(
     :local,
@@ -247,6 +258,27 @@ test "leaving out an item that was edited keeps the rest of the list" {
   expect terms(tab, "Baru") == ["Any spend", "On all but Gayo coffee"]
 }
 
+test "two picks that were changed are named together, until they're left out or there's no list" {
+  items = [shirt, Item { ..socks, price: 20_000 }, tea]
+  (tab, other) = (open_with(Basket([toko_with_fee], items, [])), open_tab("/"))
+  start_voucher(tab, "Baru", percent: "10")
+  tab.click("Only these")
+  for name in ["Shirt", "Socks", "Tea"] { pick(tab, item_picker, name) }
+  retype(other, "Shirt", "Price of one", "90.000")
+  retype(other, "Socks", "Name", "Kaus kaki")
+  expect doubts(tab) == ["Shirt and Socks were changed or replaced while this form was open."]
+  tab.click("Save")
+  expect tab.is_visible("Pick again, or press “Leave out”.") and terms(tab, "Baru") == []
+
+  (way_out, card, total) = each<(Text, List<Text>, Text)>(
+    ("Leave out", ["Any spend", "Only on Tea"], "Rp147.000"),
+    ("All items", ["Any spend"], "Rp136.000"),
+  )
+  tab.click(way_out)
+  tab.click("Save")
+  expect terms(tab, "Baru") == card and paid(tab) == total
+}
+
 test "an exclusion doesn't pass to another example's voucher of the same name" {
   tab = open_example("Payday skincare")
   start_voucher(tab, "Baru")
@@ -322,7 +354,7 @@ data World { basket: Basket, own: List<(Part, Int)> }
 fn first_world() -> World {
   basket = Basket(
     [toko, Shop { ..warung, shipping: 900 }],
-    [Item { ..shirt, price: 900 }, Item { id: 2, shop: 2, name: "Tea", price: 900 }],
+    [Item { ..shirt, price: 900 }, Item { ..tea, shop: 2, price: 900 }],
     [Voucher { ..ongkir, id: 1, reward: :flat(900) }, Voucher { ..koin, reward: :flat(900) }],
   )
   World { basket, own: Part.all.flat_map(part => [(part, 1), (part, 2)]) }

@@ -13,6 +13,7 @@ pub const dear_shirt = Item { ..shirt, price: 120_000 }
 pub const shoes = Item { id: 2, shop: 1, name: "Shoes", price: 150_000 }
 pub const pulsa = Item { id: 2, shop: 1, name: "Pulsa", price: 100_000 }
 pub const socks = Item { id: 3, shop: 1, name: "Socks", price: 30_000 }
+pub const tea = Item { id: 2, shop: 1, name: "Tea", price: 30_000 }
 
 // It's Rp5.000 short of `diskon`, so there's a tip to add that and pay Rp15.000 less.
 pub const cake = Item { id: 1, shop: 1, name: "Cake", price: 95_000 }
@@ -27,7 +28,14 @@ pub const diskon = Voucher {
 
 pub const diskon_30_percent = Voucher { ..diskon, reward: :percent(30, none), minimum: 0 }
 pub const capped_diskon = Voucher { ..diskon, reward: :percent(20, 25_000) }
-pub const diskon_on_socks = Voucher { ..diskon, reward: :flat(50_000), minimum: 0, scope: :only([3]) }
+
+pub const diskon_on_socks = Voucher {
+  ..diskon,
+  reward: :flat(50_000),
+  minimum: 0,
+  scope: :only([3]),
+}
+
 pub const koin = Voucher { id: 2, name: "Koin", kind: :cashback, reward: :percent(10, none) }
 pub const ongkir = Voucher { id: 3, name: "Ongkir", kind: :shipping, reward: :percent(100, none) }
 
@@ -42,7 +50,13 @@ pub fn shared_shop_voucher(minimum: Rupiah) -> Basket {
     [toko],
     [Item { ..shirt, price: 150_000 }, Item { ..pulsa, price: 50_000 }],
     [
-      Voucher { ..diskon, reward: :percent(10, none), minimum, stage: :after_shop, scope: :only([1]) },
+      Voucher {
+        ..diskon,
+        reward: :percent(10, none),
+        minimum,
+        stage: :after_shop,
+        scope: :only([1]),
+      },
       Voucher { id: 2, name: "Toko 40rb", kind: :shop(1), reward: :flat(40_000), minimum: 200_000 },
     ],
   )

@@ -10,7 +10,7 @@ import ./model { draw_until, least_paid, outcomes, random_basket }
 import ./rupiah { Price, Rupiah, max_rupiah, rp }
 import ./samples {
   cake, dear_shirt, diskon, diskon_30_percent, koin, ongkir, pulsa, shared_shop_voucher, shirt,
-  shirt_and_pulsa, shoes, socks, toko, toko_with_fee, warung,
+  shirt_and_pulsa, shoes, socks, tea, toko, toko_with_fee, warung,
 }
 import ./search { cheapest }
 import ./tips { Tip, tips_for, with_item }
@@ -157,6 +157,24 @@ test "where only a listed item helps, the tip has just that item" {
   expect paid(tab) == "Rp75.000" and tab.texts(css(".later .amount")) == ["Rp7.500"]
 }
 
+test "the best tip comes first and the others follow in order, whichever shop was entered first" {
+  shops = [
+    Shop { id: 1, name: "Apotek", shipping: 4000 },
+    Shop { ..warung, shipping: 2000 },
+    Shop { ..toko, id: 3 },
+  ]
+  tab = open_with(Basket(shops, [Item { ..cake, shop: 3 }], [diskon]))
+  wait(1s)
+  expect tab.texts(css(".tips > .tip h2")) == ["Add Rp5.000 at Toko, and pay Rp15.000 less"]
+  tab.click("It also works at 2 other shops")
+  expect tab.texts(css(".tips details :is(h2, p)")) == [
+    "Add Rp5.000 at Warung, and pay Rp13.000 less",
+    "That brings in Diskon. Any item from Rp5.000 to Rp17.999 lowers the total.",
+    "Add Rp5.000 at Apotek, and pay Rp11.000 less",
+    "That brings in Diskon. Any item from Rp5.000 to Rp15.999 lowers the total.",
+  ]
+}
+
 test "tips are ordered by the lowest total that each offers, its listed item included" {
   shops = [Shop { ..toko, shipping: 1000 }, Shop { ..warung, shipping: 500 }]
   items = [Item { ..shirt, price: 90_000 }, Item { ..spare_socks, shop: 2 }]
@@ -187,6 +205,25 @@ test "a full basket still gets its tip, and says at once that the item can't be 
   expect tab.texts(css(".tip h2")) == ["Add Rp5.000 at Toko, and pay Rp15.000 less"]
   expect tab.count(css(".tip button")) == 0
   expect tab.has_text(css(".tip"), "There's no room here for a new item.")
+}
+
+test "a full basket's tip names the vouchers that it brings in, but no cashback and none in use" {
+  items = List.filled_by(10, i => Item { id: i + 1, shop: 1, name: "Kue {i}", price: 9500 })
+  held = [
+    diskon,
+    Voucher { ..koin, reward: :flat(3000), minimum: 100_000 },
+    Voucher { ..ongkir, minimum: 100_000 },
+    Voucher { id: 4, name: "Hemat", kind: :shop(1), reward: :flat(5000) },
+  ]
+  tab = open_tips(Basket([toko_with_fee], items, held))
+  expect paid(tab) == "Rp100.000"
+  expect tab.texts(css(".tip :is(h2, p, b)")) == [
+    "Add Rp5.000 at Toko, and pay Rp25.000 less",
+    "That brings in Diskon and Ongkir. Any item from Rp5.000 to Rp29.999 lowers the total.",
+    "Your store credit for later may change.",
+  ]
+  expect tab.has_text(css(".tip"), "There's no room here for a new item.")
+  expect not tab.has_text(css(".tip"), "Hemat") and not tab.has_text(css(".tip"), "Koin")
 }
 
 test "on either side of each limit, a tip offers a new item just when it can be saved" {
@@ -293,7 +330,7 @@ test "a tip says that its figures are for an item that “Only these” doesn't 
 }
 
 test "a tip names each “Only these” that's on, apart from another shop's own" {
-  items = [cake, Item { id: 2, shop: 2, name: "Tea", price: 30_000 }]
+  items = [cake, Item { ..tea, shop: 2 }]
   held = [
     Voucher { ..ongkir, id: 1, minimum: 100_000, scope: :all_but([2]) },
     Voucher { id: 2, name: "Teh", kind: :shop(2), reward: :flat(5000), scope: :only([2]) },

@@ -1,8 +1,10 @@
 import test_tabs { BrowserTab, css, open_tab, role }
+import ./basket { Basket }
 import ./helpers {
-  item_picker, lists, nothing_picked, open_example, paid, pick, remove, terms, undo_button,
-  voucher_picker,
+  item_picker, lists, nothing_picked, open_example, open_with, paid, pick, remove, start_voucher,
+  terms, undo_button, voucher_picker,
 }
+import ./samples { cake, diskon, toko }
 
 with test_tabs
 
@@ -161,4 +163,27 @@ test "items of one name are told apart by their shops" {
   pick(tab, item_picker, "Batik shirt (Dapur Nusa)")
   tab.click("Save")
   expect lists(tab) == ["On all but Batik shirt (Dapur Nusa)"]
+}
+
+test "after Start empty, the form has no shop, items or vouchers to offer, and can still be saved" {
+  tab = open_with(Basket([toko], [cake], [diskon]))
+  tab.click("Start empty")
+  expect tab.is_visible("Replace your basket and vouchers?")
+  expect tab.is_visible("An empty basket will take their place.")
+  tab.click("Replace")
+  expect tab.has_text(css(".toast"), "Cleared the basket and the vouchers.")
+
+  start_voucher(tab, "Baru", percent: "10")
+  expect tab.texts(css(`[aria-label="Kind of voucher"] button`))
+    == ["Discount", "Shipping", "Cashback"]
+  expect not tab.has_text(css("dialog"), voucher_picker)
+  tab.click("Only these")
+  expect tab.is_visible("There are no items to pick yet.")
+  tab.click("Save")
+  expect tab.is_visible(nothing_picked) and terms(tab, "Baru") == []
+
+  tab.click("All items")
+  tab.click("Save")
+  expect terms(tab, "Baru") == ["Any spend"] and tab.texts(css(".where")) == ["Unused"]
+  expect tab.is_visible("Nothing to pay yet")
 }

@@ -2,7 +2,8 @@ import json
 import test_tabs { BrowserTab, css, open_tab }
 import ./basket { Basket, Item }
 import ./helpers {
-  add_item, lists, open_example, open_with, paid, remove, undo_button, undo_from_toast,
+  add_item, lists, open_example, open_with, paid, pick, remove, undo_button, undo_from_toast,
+  voucher_picker,
 }
 import ./samples {
   capped_diskon, diskon, diskon_on_socks, koin, ongkir, pulsa, shirt, shirt_and_pulsa, shoes, socks,
@@ -200,6 +201,22 @@ test "a card that excludes the first names the new one too, even once the first 
   expect tab.is_visible("Not in an order with Diskon or Diskon (2)")
   remove(tab, "Diskon")
   expect tab.is_visible("Not in an order with Diskon (2)") and paid(tab) == "Rp235.000"
+}
+
+test "a third copy isn't kept apart from the one that it was copied from, until she says so" {
+  tab = open_outfit([
+    Voucher { ..capped_diskon, excludes: [2], reach: :both_orders },
+    Voucher { ..capped_diskon, id: 2, name: "Diskon (2)" },
+  ])
+  expect paid(tab) == "Rp235.000"
+  tab.click("I have another Diskon")
+  expect paid(tab) == "Rp225.000" and names(tab) == ["Diskon", "Diskon (2)", "Diskon (3)"]
+  expect places(tab)[1] == "Unused" and places(tab).sorted() == ["Order 1", "Order 2", "Unused"]
+
+  tab.click("Edit Diskon (3)")
+  pick(tab, voucher_picker, "Diskon")
+  tab.click("Save")
+  expect paid(tab) == "Rp235.000"
 }
 
 test "removing the new voucher, or either Undo, leaves the basket just as it was" {
