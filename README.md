@@ -187,7 +187,7 @@ The rules below are proved for every basket, with four gaps that they share.
   If a voucher with a list is on, every shop where such an item lowers the total has a tip. The tips are
   in order of the lowest total that each offers.
 - **In a full basket, a tip's prices are what they'd be if there were room for a new item** (`top_up.stet`,
-  `one_more.stet`), and so is whether it takes two orders. It gives no credit figure for that item, and
+  `new_item_in_basket.stet`), and so is whether it takes two orders. It gives no credit figure for that item, and
   says that credit may change just when a cashback voucher is on. Which vouchers it "brings in" is then
   neither proved nor tested.
 
@@ -251,8 +251,8 @@ Everything is in site/src. These files have the rules, and no vars or views.
 | shares, parcels, bill, stages, restacking | What an order costs, and how its vouchers are shared |
 | plans, promises, terms | Which plans are allowed |
 | choices, stacks, stacking, ranking, search | The search for the best plan |
-| extras, dearer, opening, top_up, tips | The search for a top-up |
-| one_more, one_order, credit_news, tip_promises | What a tip promises |
+| new_item_in_order, dearer, opening, top_up, tips | The search for a top-up |
+| new_item_in_basket, one_order, credit_news, tip_promises | What a tip promises |
 | ways, receipt, leftovers, kept_apart | The answer, ready to draw |
 | picks, drafts, voucher_draft | Reading the forms |
 

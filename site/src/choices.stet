@@ -1,21 +1,22 @@
 // Lists every way to take some of the items, or some of the vouchers. The search can only miss a
 // plan if these lists do, so each is proved to be complete.
 
-// Whether `counts` takes anything from none to all of each quantity.
-pub fn is_share(counts: [Int], quantities: [Int]) -> Bool {
+// A portion is what one order has of the basket. Its `counts` take anything from none to all of
+// each quantity.
+pub fn is_portion(counts: [Int], quantities: [Int]) -> Bool {
   claim result
     == (counts.size == quantities.size
       and every i in 0..counts.size { 0 <= counts[i] <= quantities[i] })
 
   if counts.is_empty() or quantities.is_empty() { return counts.size == quantities.size }
-  0 <= counts[0] <= quantities[0] and is_share(counts[1..], quantities[1..])
+  0 <= counts[0] <= quantities[0] and is_portion(counts[1..], quantities[1..])
 }
 
-pub fn shares(quantities: [Int]) -> List<List<Int>> {
-  claim every counts: List<Int> { result.has(counts) == is_share(counts, quantities) }
+pub fn portions(quantities: [Int]) -> List<List<Int>> {
+  claim every counts: List<Int> { result.has(counts) == is_portion(counts, quantities) }
 
   if quantities.is_empty() { return [[]] }
-  rests = shares(quantities[1..])
+  rests = portions(quantities[1..])
   var found = List<List<Int>>()
   for count in 0..=quantities[0] {
     invariant every counts: List<Int> {
@@ -28,11 +29,11 @@ pub fn shares(quantities: [Int]) -> List<List<Int>> {
   found
 }
 
-// What's left of the quantities once a share has been taken.
+// What's left of the quantities once a portion has been taken.
 pub fn remainder(counts: [Int], quantities: [Int]) -> List<Int> {
-  require is_share(counts, quantities)
+  require is_portion(counts, quantities)
   claim never panics except ["deep recursion"]
-  claim is_share(result, quantities)
+  claim is_portion(result, quantities)
   claim every i in 0..quantities.size { counts[i] + result[i] == quantities[i] }
 
   List.filled_by(quantities.size, i => quantities[i] - counts[i])

@@ -1,6 +1,6 @@
 // What a tip has to say about store credit, which is kept apart from its figures of money.
 import ./basket { Basket, Shop }
-import ./one_more { has_one_more, name_changes_nothing }
+import ./new_item_in_basket { has_new_item, name_changes_nothing }
 import ./plans { Plan }
 import ./ranking { is_as_good, is_best }
 import ./rupiah { Price }
@@ -43,7 +43,7 @@ pub spec fn CreditNews.is_true_of_new_item(
   opaque
   every larger: Basket {
     every best: Plan {
-      if has_one_more(larger, basket, shop, price) and is_best(best, larger, :least_now) {
+      if has_new_item(larger, basket, shop, price) and is_best(best, larger, :least_now) {
         @is_true_of(had, best.credit(larger), saved)
       }
     }
@@ -61,7 +61,7 @@ pub proof fn one_item_stands_for_all(
   tried: Basket,
   shown: Plan,
 ) {
-  require basket.shops.has(shop) and has_one_more(tried, basket, shop.id, price)
+  require basket.shops.has(shop) and has_new_item(tried, basket, shop.id, price)
   require is_best(shown, tried, :least_now) and news.is_true_of(had, shown.credit(tried), saved)
   claim news.is_true_of_new_item(basket, shop.id, price, had, saved)
 
@@ -69,12 +69,12 @@ pub proof fn one_item_stands_for_all(
   position = basket.shops.find(shop) else return
   prove every larger: Basket {
     every best: Plan {
-      if has_one_more(larger, basket, shop.id, price) and is_best(best, larger, :least_now) {
+      if has_new_item(larger, basket, shop.id, price) and is_best(best, larger, :least_now) {
         news.is_true_of(had, best.credit(larger), saved)
       }
     }
   } by {
-    if has_one_more(larger, basket, shop.id, price) and is_best(best, larger, :least_now) {
+    if has_new_item(larger, basket, shop.id, price) and is_best(best, larger, :least_now) {
       name_changes_nothing(shown, basket, tried, larger, position, price)
       name_changes_nothing(best, basket, larger, tried, position, price)
       prove is_as_good(shown, best, tried, :least_now)

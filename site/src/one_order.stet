@@ -1,8 +1,8 @@
 // Whether a new item's total can be had in a single order. The item goes straight into the parcels,
 // so this works in a basket that has no room for it.
 import ./basket { Basket }
-import ./extras { with_extra }
-import ./one_more { lacks_only_spend, paid_with, parcels_with }
+import ./new_item_in_order { with_new_item }
+import ./new_item_in_basket { lacks_only_spend, paid_with, parcels_with }
 import ./plans { Order, Plan, has_pieces, parcels_for, without_vouchers }
 import ./rupiah { Price }
 import ./stacks { Stacks, bill_if_met }
@@ -22,7 +22,7 @@ pub fn one_order_gives(total: Int, basket: Basket, shop: Int, price: Price) -> B
 
   position = basket.shops.find_where(it => it.id == shop) else panic("no shop has this id")
   all = parcels_for(basket, basket.quantities())
-  parcels = with_extra(all, position, basket.shops[position], basket.next_item_id(), price)
+  parcels = with_new_item(all, position, basket.shops[position], basket.next_item_id(), price)
   stacks = Stacks.of(basket).all
   prove every stack in stacks {
     paid_with(all_in_one(basket, stack), basket, position, price)

@@ -1,7 +1,7 @@
-// An order that an extra item could join, and the prices of that item which pay.
+// An order that a new item could join, and the prices of that item which pay.
 import ./basket { Shop }
 import ./bill { bill_for, meets_minimums, spend_toward }
-import ./extras { dearer_is_never_cheaper, has_parcel_for, with_extra }
+import ./new_item_in_order { dearer_is_never_cheaper, has_parcel_for, with_new_item }
 import ./parcels { Parcels }
 import ./rupiah { Price, max_rupiah, max_total }
 import ./vouchers { Voucher }
@@ -18,31 +18,31 @@ pub data Opening {
 } where has_parcel_for(parcels, position, shop) and 0 <= other_paid <= 2 * max_total
 
 // The total of both orders.
-pub fn Opening.paid(self, extra: Price) -> Int {
+pub fn Opening.paid(self, price: Price) -> Int {
   claim never panics
 
-  bill_for(@with_extra(extra), @stack).paid() + @other_paid
+  bill_for(@with_new_item(price), @stack).paid() + @other_paid
 }
 
-pub spec fn Opening.is_unlocked(self, extra: Price) -> Bool {
-  parcels = @with_extra(extra)
+pub spec fn Opening.is_unlocked(self, price: Price) -> Bool {
+  parcels = @with_new_item(price)
   meets_minimums(parcels, @stack, bill_for(parcels, @stack))
 }
 
-fn Opening.outcome(self, extra: Price) -> (Int, Bool) {
-  claim result == (@paid(extra), @is_unlocked(extra))
+fn Opening.outcome(self, price: Price) -> (Int, Bool) {
+  claim result == (@paid(price), @is_unlocked(price))
 
-  parcels = @with_extra(extra)
+  parcels = @with_new_item(price)
   bill = bill_for(parcels, @stack)
   (bill.paid() + @other_paid, meets_minimums(parcels, @stack, bill))
 }
 
-fn Opening.with_extra(self, extra: Price) -> Parcels {
-  with_extra(@parcels, @position, @shop, @item, extra)
+fn Opening.with_new_item(self, price: Price) -> Parcels {
+  with_new_item(@parcels, @position, @shop, @item, price)
 }
 
 // The least price that meets the minimums, if the total and that price then beat those given.
-pub fn Opening.least_extra(self, to_beat: (Int, Int)) -> Price? {
+pub fn Opening.least_price(self, to_beat: (Int, Int)) -> Price? {
   claim if result is some(least) { @is_unlocked(least) and (@paid(least), Int(least)) < to_beat }
   claim every price: Price {
     if @is_unlocked(price) {
@@ -55,7 +55,7 @@ pub fn Opening.least_extra(self, to_beat: (Int, Int)) -> Price? {
   }
 
   proof only_rises(self)
-  parcels = @with_extra(1)
+  parcels = @with_new_item(1)
   bill = bill_for(parcels, @stack)
   prove @paid(1) == bill.paid() + @other_paid
   if bill.paid() + @other_paid > to_beat.0 { return none }
@@ -80,17 +80,17 @@ pub fn Opening.least_extra(self, to_beat: (Int, Int)) -> Price? {
     }
   }
 
-  extra = try Price.of(least)
-  if (@paid(extra), Int(extra)) < to_beat { extra } else { none }
+  found = try Price.of(least)
+  if (@paid(found), Int(found)) < to_beat { found } else { none }
 }
 
 // The highest price whose total is below today's, given one that is.
-pub fn Opening.most_extra(self, least: Price, paid_now: Int) -> Price {
+pub fn Opening.most_price(self, least: Price, paid_now: Int) -> Price {
   proved require @paid(least) < paid_now
   claim every price: Price { (price <= result) == (@paid(price) < paid_now) }
 
   proof only_rises(self)
-  too_dear = first_where(least, extra => @paid(extra) >= paid_now) else return max_rupiah
+  too_dear = first_price_that(least, price => @paid(price) >= paid_now) else return max_rupiah
   too_dear - 1
 }
 
@@ -109,8 +109,9 @@ proof fn only_rises(opening: Opening) {
   }
 }
 
-// The first price from `start` that passes a test which every higher price passes too.
-fn first_where(start: Price, passes: fn(Price) -> Bool) -> Price? {
+// Searches by halves for the first price from `start` that passes a test which every higher price
+// passes too.
+fn first_price_that(start: Price, passes: fn(Price) -> Bool) -> Price? {
   claim if result is some(first) {
     first >= start and passes(first) and (first == start or not passes(first - 1))
   } else {

@@ -1,7 +1,7 @@
 // A plan is one way to check out. This file says which plans are allowed, and what each one costs.
 import ./basket { Basket, Item, ids_are_sound, max_items, max_quantity }
 import ./bill { Bill, bill_for, meets_minimums }
-import ./choices { is_share, is_sublist, remainder }
+import ./choices { is_portion, is_sublist, remainder }
 import ./parcels { Lot, Parcel, Parcels }
 import ./rupiah { max_rupiah }
 import ./stages { listed_under }
@@ -50,7 +50,7 @@ pub spec fn lots_from(items: [Item], counts: [Int], shop: Int, size: Int) -> [Lo
 
 // Gathers these many of each item into a parcel for each shop.
 pub fn parcels_for(basket: Basket, counts: [Int]) -> Parcels {
-  require is_share(counts, basket.quantities())
+  require is_portion(counts, basket.quantities())
   claim never panics except ["deep recursion"]
   claim result.size == basket.shops.size
   claim every k, shop in basket.shops {
@@ -116,7 +116,7 @@ proof fn one_more_lot(voucher: Voucher, before: Parcels, after: Parcels, positio
 }
 
 pub fn Order.bill(self, basket: Basket) -> Bill {
-  require is_share(@counts, basket.quantities())
+  require is_portion(@counts, basket.quantities())
   claim never panics except ["deep recursion"]
 
   bill_for(parcels_for(basket, @counts), @stack)
@@ -143,7 +143,7 @@ pub fn without_vouchers(basket: Basket) -> Plan {
 }
 
 proof fn no_vouchers_no_terms(order: Order, basket: Basket) {
-  require is_share(order.counts, basket.quantities()) and order.stack.is_empty()
+  require is_portion(order.counts, basket.quantities()) and order.stack.is_empty()
   claim order.bill(basket).paid() == order.bill(basket).full_price()
   claim has_pieces(order.counts) or order.bill(basket).paid() == 0
 }
@@ -156,7 +156,7 @@ pub fn full_price(basket: Basket) -> Int {
 pub fn Order.is_allowed(self, basket: Basket) -> Bool {
   claim never panics except ["deep recursion"]
 
-  is_share(@counts, basket.quantities())
+  is_portion(@counts, basket.quantities())
     and is_sublist(@stack, basket.wallet())
     and can_stack(@stack)
     and meets_minimums(parcels_for(basket, @counts), @stack, @bill(basket))

@@ -1,7 +1,7 @@
 // Entries that several tests share. Each name means the same in every file, so a test that needs
 // other terms starts from one of these, and names the result for what differs.
-import ./basket { Basket, Item, Shop }
-import ./rupiah { Rupiah, max_rupiah }
+import ./basket { Basket, Item, Shop, new_id }
+import ./rupiah { Price, Rupiah, max_rupiah }
 import ./vouchers { Kind, Scope, Voucher }
 
 pub const toko = Shop { id: 1, name: "Toko", shipping: 0 }
@@ -76,4 +76,12 @@ pub fn largest_basket() -> Basket {
       reward: :percent(10, none),
     }),
   )
+}
+
+// The basket once she has followed a tip.
+pub fn enter_new_item(basket: Basket, shop: Int, price: Int) -> Basket {
+  var larger = copy basket
+  item = Item { id: new_id, shop, name: "Lilin", price: Price(price) }
+  larger.put_item(item) catch _ { panic("the basket is full") }
+  larger
 }

@@ -1,6 +1,6 @@
 // Finds the best plan by trying every split of the basket with every pair of voucher stacks.
 import ./basket { Basket }
-import ./choices { remainder, shares }
+import ./choices { remainder, portions }
 import ./plans { Plan, full_price, has_pieces, without_vouchers }
 import ./ranking { Goal, is_as_good, is_best, is_no_worse, rank_follows_the_rules, rank_of }
 import ./stacking { best_for_split }
@@ -85,7 +85,7 @@ fn best_with_larger_first(basket: Basket, goal: Goal) -> Plan? {
   }
 
   (stacks, quantities) = (Stacks.of(basket), basket.quantities())
-  splits = shares(quantities)
+  splits = portions(quantities)
   var best: Plan? = none
   for at, counts in splits {
     invariant if best is some(plan) { is_tried(plan, basket, goal) }

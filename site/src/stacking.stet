@@ -1,7 +1,7 @@
 // Finds the best vouchers for each of two orders, once it's settled what's in them.
 import ./basket { Basket }
 import ./bill { Bill }
-import ./choices { is_share, remainder }
+import ./choices { is_portion, remainder }
 import ./plans { Order, Plan, parcels_for }
 import ./ranking { Goal, Rank, is_no_worse, rank, rank_of }
 import ./stacks { Stacks }
@@ -14,7 +14,7 @@ pub fn best_for_split(
   goal: Goal,
 ) -> Plan? {
   proved require stacks.are_for(basket)
-  proved require is_share(counts, basket.quantities())
+  proved require is_portion(counts, basket.quantities())
     and rest == remainder(counts, basket.quantities())
   claim if result is some(plan) {
     plan.is_allowed(basket) and plan.first.counts == counts and plan.second.counts == rest

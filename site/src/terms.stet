@@ -2,7 +2,7 @@
 // "allowed" rules out no checkout that keeps them, so none is cheaper than the one that's offered.
 // The terms are worded from the shopper's side, without the helpers that decide what's allowed.
 import ./basket { Basket, Item, ids_are_sound }
-import ./choices { is_share, is_sublist }
+import ./choices { is_portion, is_sublist }
 import ./plans { Order, Plan, covered_price, parcels_for }
 import ./ranking { Goal, is_as_good, is_best }
 import ./restacking { agree_on, same_vouchers_same_bill, same_vouchers_same_spend }
@@ -135,7 +135,7 @@ proof fn order_is_allowed(order: Order, same: Order, basket: Basket) {
 
 // What the code works out from the parcels is what the terms say of the items.
 pub proof fn spend_follows_the_terms(voucher: Voucher, order: Order, basket: Basket) {
-  require is_share(order.counts, basket.quantities())
+  require is_portion(order.counts, basket.quantities())
 
   spec parcels = parcels_for(basket, order.counts)
   claim (listed_under(voucher, parcels) > 0) == has_goods_for(voucher, order.counts, basket)

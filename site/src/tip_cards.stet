@@ -9,7 +9,7 @@ import ./picks { Picks }
 import ./rupiah { digits, rp }
 import ./session
 import ./staircase { percent }
-import ./tips { NewItem, Pick, Tip, tips_for }
+import ./tips { NewItem, Suggestion, Tip, tips_for }
 import ./vouchers { Voucher }
 
 pub view Tips() {
@@ -45,12 +45,12 @@ pub view Tips() {
 
 view TipCard(tip: Tip) {
   if tip.new_item is some(offer) {
-    <NewItemCard shop={tip.shop} offer={offer} pick={tip.pick}/>
-  } else if tip.pick is some(pick) {
+    <NewItemCard shop={tip.shop} offer={offer} suggestion={tip.suggestion}/>
+  } else if tip.suggestion is some(suggestion) {
     <div class="tip">
       <div class="words">
-        <Headline added="1 {pick.item.name}" shop={tip.shop} gain={pick.gain}/>
-        <div class="row"><Suggestion pick={pick}/></div>
+        <Headline added="1 {suggestion.item.name}" shop={tip.shop} gain={suggestion.gain}/>
+        <div class="row"><SuggestionGroup suggestion={suggestion}/></div>
       </div>
     </div>
   }
@@ -60,7 +60,7 @@ view Headline(added: Str, shop: Shop, gain: Int) {
   <h2><Icon name={icons.lightbulb}/>"Add {added} at {shop.name}, and pay {rp(gain)} less"</h2>
 }
 
-view NewItemCard(shop: Shop, offer: NewItem, pick: Pick?) {
+view NewItemCard(shop: Shop, offer: NewItem, suggestion: Suggestion?) {
   least = offer.top_up.least
   added = "a new item of {rp(least)}"
 
@@ -72,7 +72,7 @@ view NewItemCard(shop: Shop, offer: NewItem, pick: Pick?) {
       if offer.takes_two_orders { <SplitLine added={added} paid={offer.top_up.paid}/> }
       <CreditLine news={offer.credit} added={added}/>
       <div class="row">
-        if pick is some(listed) { <Suggestion pick={listed}/> }
+        if suggestion is some(listed) { <SuggestionGroup suggestion={listed}/> }
         if offer.has_room {
           <button
             class="small"
@@ -97,15 +97,15 @@ view NewItemCard(shop: Shop, offer: NewItem, pick: Pick?) {
 }
 
 // A listed item has a price of its own, and so its own lines on orders and on credit.
-view Suggestion(pick: Pick) {
-  added = "1 {pick.item.name}"
+view SuggestionGroup(suggestion: Suggestion) {
+  added = "1 {suggestion.item.name}"
 
   <div class="suggestion" role="group" aria-label="Suggested item">
-    <button class="small primary" on.click={add(pick)}>
-      "Add {added}, and pay {rp(pick.paid)}"
+    <button class="small primary" on.click={add(suggestion)}>
+      "Add {added}, and pay {rp(suggestion.paid)}"
     </button>
-    if pick.takes_two_orders { <SplitLine added={added} paid={pick.paid}/> }
-    <CreditLine news={pick.credit} added={added}/>
+    if suggestion.takes_two_orders { <SplitLine added={added} paid={suggestion.paid}/> }
+    <CreditLine news={suggestion.credit} added={added}/>
   </div>
 }
 
@@ -179,6 +179,6 @@ fn clause(held: [Voucher], of_one: Str, of_many: Str) -> Text? {
   if others.is_empty() { "{last} {of_one}" } else { "{others.join(", ")} and {last} {of_many}" }
 }
 
-fn add(pick: Pick) {
-  session.try_change(it => it.put_item(pick.item, seen: pick.listed))
+fn add(suggestion: Suggestion) {
+  session.try_change(it => it.put_item(suggestion.item, seen: suggestion.listed))
 }

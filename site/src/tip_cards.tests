@@ -1,7 +1,7 @@
 // Every page test of a tip: what it offers, what it says of a full basket, of lists, of two orders
 // and of credit, and then the same on random baskets.
 import test_tabs { BrowserTab, css, open_tab, wait }
-import ./basket { Basket, Item, Quantity, Shop, max_items, new_id }
+import ./basket { Basket, Item, Quantity, Shop, max_items }
 import ./examples { Example }
 import ./helpers {
   add_new_item, open_example, open_tips, open_with, paid, reasons, steps, undo_button,
@@ -9,8 +9,8 @@ import ./helpers {
 import ./model { draw_until, least_paid, outcomes, random_basket }
 import ./rupiah { Price, Rupiah, max_rupiah, rp }
 import ./samples {
-  cake, dear_shirt, diskon, diskon_30_percent, koin, ongkir, pulsa, shared_shop_voucher, shirt,
-  shirt_and_pulsa, shoes, socks, tea, toko, toko_with_fee, warung,
+  cake, dear_shirt, diskon, diskon_30_percent, enter_new_item, koin, ongkir, pulsa,
+  shared_shop_voucher, shirt, shirt_and_pulsa, shoes, socks, tea, toko, toko_with_fee, warung,
 }
 import ./search { cheapest }
 import ./tips { Tip, tips_for, with_item }
@@ -614,7 +614,7 @@ fn said_at(tab: BrowserTab, shop: Shop, parts: Str) -> List<Text> {
 
 // Her real item may be on any list, so it's put on each one that the conditions allow.
 fn with_item_that_fits(conditions: [Text], basket: Basket, shop: Shop, price: Price) -> Basket {
-  item = Item { id: basket.items.size + 1, shop: shop.id, name: "Extra", price }
+  item = Item { id: basket.items.size + 1, shop: shop.id, name: "Lilin", price }
   held = basket.vouchers.map(voucher => {
     said = conditions.filter(it => it.contains(voucher.name))
     scope: Scope = match voucher.scope {
@@ -650,17 +650,16 @@ test "any item that meets a tip's stated conditions gives the total that it stat
 // Each total that the tip offers, with what's added for it and the basket that she then has.
 fn offers_of(tip: Tip, basket: Basket) -> List<(Int, Text, Basket)> {
   by_new_item = tip.new_item.map(it => {
-    item = Item { id: new_id, shop: tip.shop.id, name: "Extra", price: it.top_up.least }
-    larger = with_item(basket, item) else panic("the basket is full")
-    (it.top_up.paid, "a new item of {rp(item.price)}", larger)
+    price = it.top_up.least
+    (it.top_up.paid, "a new item of {rp(price)}", enter_new_item(basket, tip.shop.id, price))
   })
 
-  by_pick = tip.pick.map(it => {
+  by_suggestion = tip.suggestion.map(it => {
     larger = with_item(basket, it.item, seen: it.listed) else panic("the basket is full")
     (it.paid, "1 {it.item.name}", larger)
   })
 
-  [by_new_item, by_pick].filter_map(it => it)
+  [by_new_item, by_suggestion].filter_map(it => it)
 }
 
 // The spare items leave no room for a new one, and are too dear to suggest.

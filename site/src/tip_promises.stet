@@ -1,7 +1,7 @@
-// What a shopper can count on in the tips, worded from her side. She enters one more item, which
+// What a shopper can count on in the tips, worded from her side. She enters a new item, which
 // gives the basket `larger`, and the page then shows her its cheapest plan, `best`.
 import ./basket { Basket, Item, ids_are_sound, new_id }
-import ./one_more { extra_is_an_item, grown, has_one_more, paid_with }
+import ./new_item_in_basket { joining_is_the_same_as_entering, grown, has_new_item, paid_with }
 import ./one_order { is_one_order_total }
 import ./plans { Order, Plan, has_pieces }
 import ./ranking { is_as_good, is_best }
@@ -11,10 +11,10 @@ import ./tips { NewItem, Tip, are_tips_for, with_item }
 import ./top_up { is_best_top_up }
 
 // The promises below are about the very basket that she gets by adding an item on the page.
-pub proof fn a_new_item_is_one_more(basket: Basket, item: Item) {
+pub proof fn entering_it_gives_a_new_item(basket: Basket, item: Item) {
   require item.id == new_id and item.quantity == 1
   claim if with_item(basket, item) is some(larger) {
-    has_one_more(larger, basket, item.shop, item.price)
+    has_new_item(larger, basket, item.shop, item.price)
   }
 }
 
@@ -29,7 +29,7 @@ pub proof fn every_price_in_range_lowers_the_total(
 ) {
   require is_best(best, larger, :least_now)
   require tip.is_true_of(basket, paid_now) and tip.new_item == offer
-  require has_one_more(larger, basket, tip.shop.id, price)
+  require has_new_item(larger, basket, tip.shop.id, price)
   require offer.top_up.least <= price <= offer.top_up.most
   claim best.paid(larger) < paid_now
   claim if price == offer.top_up.least { best.paid(larger) <= offer.top_up.paid }
@@ -37,7 +37,7 @@ pub proof fn every_price_in_range_lowers_the_total(
   position = basket.shops.find(tip.shop) else return
   prove offer.top_up.is_true_of(basket, position, paid_now)
   prove paid_with(offer.top_up.plan, basket, position, price) is some(paid) and paid < paid_now
-  extra_is_an_item(offer.top_up.plan, basket, larger, position, price)
+  joining_is_the_same_as_entering(offer.top_up.plan, basket, larger, position, price)
   prove is_as_good(best, grown(offer.top_up.plan), larger, :least_now)
 }
 
@@ -52,7 +52,7 @@ pub proof fn no_top_up_is_missed(
   price: Price,
 ) {
   require is_best(best, larger, :least_now)
-  require are_tips_for(tips, basket, paid_now) and has_one_more(larger, basket, shop, price)
+  require are_tips_for(tips, basket, paid_now) and has_new_item(larger, basket, shop, price)
   require best.paid(larger) < paid_now
   claim any tip in tips {
     tip.shop.id == shop
@@ -95,7 +95,7 @@ pub proof fn the_promised_total_is_the_new_total(
 ) {
   require is_best(best, larger, :least_now)
   require are_tips_for(tips, basket, paid_now) and tips.has(tip) and tip.new_item == offer
-  require has_one_more(larger, basket, tip.shop.id, offer.top_up.least)
+  require has_new_item(larger, basket, tip.shop.id, offer.top_up.least)
   claim best.paid(larger) == offer.top_up.paid
   claim offer.gain > 0 and offer.gain == paid_now - best.paid(larger)
 
@@ -118,7 +118,7 @@ pub proof fn the_promised_credit_is_the_new_credit(
   require is_best(best, larger, :least_now)
   require are_tips_for(tips, basket, paid_now) and tips.has(tip) and tip.new_item == offer
   require offer.tells_of_credit(basket, credit_now) and offer.has_room
-  require has_one_more(larger, basket, tip.shop.id, offer.top_up.least)
+  require has_new_item(larger, basket, tip.shop.id, offer.top_up.least)
   claim offer.credit.is_true_of(credit_now, best.credit(larger), paid_now - best.paid(larger))
 
   the_promised_total_is_the_new_total(tips, tip, offer, basket, paid_now, larger, best)
@@ -132,7 +132,7 @@ pub proof fn the_promised_credit_is_the_new_credit(
 // She can pay a tip's total in one order, just when it doesn't say that it takes two.
 pub proof fn one_order_will_do_unless_it_says_two(offer: NewItem, basket: Basket, larger: Basket) {
   require offer.tells_of_orders(basket)
-  require has_one_more(larger, basket, offer.top_up.shop, offer.top_up.least)
+  require has_new_item(larger, basket, offer.top_up.shop, offer.top_up.least)
   claim offer.takes_two_orders == every plan: Plan {
     if plan.is_allowed(larger) and plan.paid(larger) == offer.top_up.paid { plan.is_split() }
   }
@@ -148,7 +148,7 @@ pub proof fn one_order_will_do_unless_it_says_two(offer: NewItem, basket: Basket
     }
   } by {
     if paid_with(plan, basket, position, price) == total {
-      extra_is_an_item(plan, basket, larger, position, price)
+      joining_is_the_same_as_entering(plan, basket, larger, position, price)
     }
   }
 
@@ -184,11 +184,11 @@ proof fn is_tried_without_the_item(
   price: Price,
 ) {
   require position < basket.shops.size
-    and has_one_more(larger, basket, basket.shops[position].id, price)
+    and has_new_item(larger, basket, basket.shops[position].id, price)
   require whole.is_allowed(larger) and whole.first.counts[basket.items.size] == 1
   claim paid_with(shrunk(whole, basket.items.size), basket, position, price) == whole.paid(larger)
 
   plan = shrunk(whole, basket.items.size)
   prove grown(plan) == whole
-  extra_is_an_item(plan, basket, larger, position, price)
+  joining_is_the_same_as_entering(plan, basket, larger, position, price)
 }

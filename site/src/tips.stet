@@ -9,7 +9,7 @@ import ./top_up { TopUp, is_best_top_up, top_ups }
 
 // An item that she has listed, the same with one more piece, and the total, the saving and the
 // credit with that.
-pub data Pick {
+pub data Suggestion {
   listed: Item,
   item: Item,
   paid: Int,
@@ -41,8 +41,8 @@ pub data NewItem {
 }
 
 // A listed item may be on a voucher's list, and so may help where no new item would.
-pub data Tip { shop: Shop, new_item: NewItem?, pick: Pick? }
-  where new_item is not none or pick is not none
+pub data Tip { shop: Shop, new_item: NewItem?, suggestion: Suggestion? }
+  where new_item is not none or suggestion is not none
 
 // The lowest total that the tip offers, and the least price of an item that gives it.
 pub fn Tip.best_offer(self) -> (Int, Int) {
@@ -54,7 +54,7 @@ pub fn Tip.best_offer(self) -> (Int, Int) {
 
 fn Tip.offers(self) -> List<(Int, Int)> {
   by_new_item = @new_item.map(it => (it.top_up.paid, Int(it.top_up.least)))
-  [by_new_item, @pick.map(it => (it.paid, Int(it.item.price)))].filter_map(it => it)
+  [by_new_item, @suggestion.map(it => (it.paid, Int(it.item.price)))].filter_map(it => it)
 }
 
 // tip_promises.stet says what these claims come to for the shopper.
@@ -68,13 +68,13 @@ pub fn tips_for(basket: Basket) -> List<Tip> {
   // With lists, a shop where one more of a listed item would help has a tip, for the best such
   // item.
   claim every tip in result {
-    is_best_pick(tip.pick, basket, tip.shop.id, now.paid(basket))
+    is_best_suggestion(tip.suggestion, basket, tip.shop.id, now.paid(basket))
   }
 
   claim every shop in basket.shops {
     result.any(it => it.shop == shop)
       or has_no_lists(basket)
-      or is_best_pick(none, basket, shop.id, now.paid(basket))
+      or is_best_suggestion(none, basket, shop.id, now.paid(basket))
   }
 
   claim every i in 1..result.size { result[i - 1].best_offer() <= result[i].best_offer() }
@@ -89,13 +89,13 @@ pub fn tips_for(basket: Basket) -> List<Tip> {
       basket.shops[..position].has(tip.shop)
         and tip.is_true_of(basket, paid_now)
         and tip.tells_the_rest(basket, paid_now, credit_now, in_use)
-        and is_best_pick(tip.pick, basket, tip.shop.id, paid_now)
+        and is_best_suggestion(tip.suggestion, basket, tip.shop.id, paid_now)
     }
 
     invariant every shop in basket.shops[..position] {
       tips.any(it => it.shop == shop)
         or has_no_lists(basket)
-        or is_best_pick(none, basket, shop.id, paid_now)
+        or is_best_suggestion(none, basket, shop.id, paid_now)
     }
 
     invariant every k in 0..position {
@@ -125,7 +125,7 @@ pub spec fn Tip.is_true_of(self, basket: Basket, paid_now: Int) -> Bool {
     shop == @shop and is_best_top_up(@new_item?.top_up, basket, position, paid_now)
   })
     and (if @new_item is some(it) { it.gain == paid_now - it.top_up.paid } else { true })
-    and if @pick is some(it) {
+    and if @suggestion is some(it) {
       it.item.shop == @shop.id and it.is_true_of(basket, paid_now)
     } else {
       true
@@ -148,7 +148,7 @@ spec fn Tip.tells_the_rest(
   } else {
     true
   })
-    and if @pick is some(it) {
+    and if @suggestion is some(it) {
       it.tells_of_credit(basket, paid_now, credit_now) and it.tells_of_orders(basket)
     } else {
       true
@@ -197,7 +197,12 @@ pub spec fn NewItem.tells_of_credit(self, basket: Basket, credit_now: Int) -> Bo
   }
 }
 
-pub spec fn Pick.tells_of_credit(self, basket: Basket, paid_now: Int, credit_now: Int) -> Bool {
+pub spec fn Suggestion.tells_of_credit(
+  self,
+  basket: Basket,
+  paid_now: Int,
+  credit_now: Int,
+) -> Bool {
   opaque
   with_item(basket, @item, seen: @listed) is some(larger)
     and @credit.is_true_of(
@@ -212,7 +217,7 @@ pub spec fn NewItem.tells_of_orders(self, basket: Basket) -> Bool {
   @takes_two_orders == not is_one_order_total(@top_up.paid, basket, @top_up.shop, @top_up.least)
 }
 
-spec fn Pick.tells_of_orders(self, basket: Basket) -> Bool {
+spec fn Suggestion.tells_of_orders(self, basket: Basket) -> Bool {
   opaque
   with_item(basket, @item, seen: @listed) is some(larger)
     and @takes_two_orders == every plan: Plan {
@@ -221,7 +226,7 @@ spec fn Pick.tells_of_orders(self, basket: Basket) -> Bool {
 }
 
 // It's one more of a listed item, and putting it in the basket gives the total that's promised.
-pub spec fn Pick.is_true_of(self, basket: Basket, paid_now: Int) -> Bool {
+pub spec fn Suggestion.is_true_of(self, basket: Basket, paid_now: Int) -> Bool {
   opaque
   basket.items.has(@listed)
     and @item.quantity == @listed.quantity + 1
@@ -232,12 +237,18 @@ pub spec fn Pick.is_true_of(self, basket: Basket, paid_now: Int) -> Bool {
     and @gain > 0
 }
 
-// No other piece that the basket has room for lowers the total more, or at all if there's no pick.
-spec fn is_best_pick(pick: Pick?, basket: Basket, shop: Int, paid_now: Int) -> Bool {
+// No other piece that the basket has room for lowers the total more, or at all if there's no
+// suggestion.
+spec fn is_best_suggestion(
+  suggestion: Suggestion?,
+  basket: Basket,
+  shop: Int,
+  paid_now: Int,
+) -> Bool {
   opaque
   every item in basket.items {
     if item.shop == shop and total_with_one_more(basket, item) is some(paid) and paid < paid_now {
-      pick is some(best) and best.paid <= paid
+      suggestion is some(best) and best.paid <= paid
     }
   }
 }
@@ -269,18 +280,18 @@ fn tip_for(
     top_up is none
   }
 
-  claim is_best_pick(result?.pick, basket, shop.id, paid_now)
+  claim is_best_suggestion(result?.suggestion, basket, shop.id, paid_now)
     or (result is none and has_no_lists(basket))
 
   // Without lists, one more of a listed item does just what a new item at its price would.
   if top_up is none and has_no_lists(basket) { return none }
 
-  pick = best_pick(basket, shop.id, paid_now, credit_now)
-  if top_up is none and pick is none { return none }
+  suggestion = best_suggestion(basket, shop.id, paid_now, credit_now)
+  if top_up is none and suggestion is none { return none }
   Tip {
     shop,
     new_item: top_up.map(it => new_item_for(it, basket, paid_now, credit_now, in_use)),
-    pick,
+    suggestion,
   }
 }
 
@@ -338,27 +349,29 @@ fn vouchers_at(shop: Int, basket: Basket) -> List<Voucher> {
   basket.wallet().filter(it => it.kind.reaches(shop))
 }
 
-fn best_pick(basket: Basket, shop: Int, paid_now: Int, credit_now: Int) -> Pick? {
-  claim if result is some(pick) { pick.item.shop == shop and pick.is_true_of(basket, paid_now) }
-
-  claim if result is some(pick) { pick.tells_of_credit(basket, paid_now, credit_now) }
-  claim if result is some(pick) { pick.tells_of_orders(basket) }
-  claim is_best_pick(result, basket, shop, paid_now)
-
-  listed = basket.items.filter(it => it.shop == shop)
-  listed.filter_map(it => one_more(basket, it, paid_now, credit_now)).min_by(it => it.paid)
-}
-
-// There's no pick if the basket has no room for it, or if it doesn't lower the total.
-fn one_more(basket: Basket, item: Item, paid_now: Int, credit_now: Int) -> Pick? {
-  claim if result is some(pick) and basket.items.has(item) {
-    pick.item.shop == item.shop and pick.is_true_of(basket, paid_now)
+fn best_suggestion(basket: Basket, shop: Int, paid_now: Int, credit_now: Int) -> Suggestion? {
+  claim if result is some(suggestion) {
+    suggestion.item.shop == shop and suggestion.is_true_of(basket, paid_now)
   }
 
-  claim if result is some(pick) { pick.tells_of_credit(basket, paid_now, credit_now) }
-  claim if result is some(pick) { pick.tells_of_orders(basket) }
-  claim if result is some(pick) {
-    total_with_one_more(basket, item) == pick.paid
+  claim if result is some(suggestion) { suggestion.tells_of_credit(basket, paid_now, credit_now) }
+  claim if result is some(suggestion) { suggestion.tells_of_orders(basket) }
+  claim is_best_suggestion(result, basket, shop, paid_now)
+
+  listed = basket.items.filter(it => it.shop == shop)
+  listed.filter_map(it => suggestion_for(basket, it, paid_now, credit_now)).min_by(it => it.paid)
+}
+
+// There's no suggestion if the basket has no room for it, or if it doesn't lower the total.
+fn suggestion_for(basket: Basket, item: Item, paid_now: Int, credit_now: Int) -> Suggestion? {
+  claim if result is some(suggestion) and basket.items.has(item) {
+    suggestion.item.shop == item.shop and suggestion.is_true_of(basket, paid_now)
+  }
+
+  claim if result is some(suggestion) { suggestion.tells_of_credit(basket, paid_now, credit_now) }
+  claim if result is some(suggestion) { suggestion.tells_of_orders(basket) }
+  claim if result is some(suggestion) {
+    total_with_one_more(basket, item) == suggestion.paid
   } else {
     (total_with_one_more(basket, item) else paid_now) >= paid_now
   }
@@ -373,7 +386,7 @@ fn one_more(basket: Basket, item: Item, paid_now: Int, credit_now: Int) -> Pick?
 
   // A split may only have won on credit.
   takes_two_orders = shown.is_split() and best_plan(larger, :one_order)?.paid(larger) != paid
-  Pick { listed: item, item: more, paid, gain, credit, takes_two_orders }
+  Suggestion { listed: item, item: more, paid, gain, credit, takes_two_orders }
 }
 
 pub fn with_item(basket: Basket, item: Item, seen: Item? = none) -> Basket? {

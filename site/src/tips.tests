@@ -1,17 +1,10 @@
 import random
-import ./basket { new_id }
 import ./model { draw_until, paid_and_earned, random_basket }
 import ./plans { full_price }
-import ./rupiah { Price }
-import ./samples { largest_basket }
+import ./samples { enter_new_item, largest_basket }
 import ./ways { Ways }
 
 fn total(basket: Basket) -> Int { cheapest(basket).paid(basket) }
-
-fn with_new_item(basket: Basket, shop: Int, price: Int) -> Basket {
-  with_item(basket, Item { id: new_id, shop, name: "Extra", price: Price(price) })
-    else panic("the basket is full")
-}
 
 fn has_a_tip(basket: Basket) -> Bool { not tips_for(basket).is_empty() }
 
@@ -28,11 +21,11 @@ test "at a real sale's amounts, a tip comes true when its item is added" (seed: 
   for tip in tips_for(basket) {
     offer = tip.new_item else continue
     (least, most) = (offer.top_up.least, offer.top_up.most)
-    larger = with_new_item(basket, tip.shop.id, least)
+    larger = enter_new_item(basket, tip.shop.id, least)
     expect total(larger) == offer.top_up.paid and offer.gain == now - total(larger)
     expect offer.costs == full_price(larger) - full_price(basket)
     for price in [Int(least), (least + most) / 2, most] {
-      expect total(with_new_item(basket, tip.shop.id, price)) < now
+      expect total(enter_new_item(basket, tip.shop.id, price)) < now
     }
   }
 }
@@ -46,7 +39,7 @@ test "at a real sale's amounts, no price does better than its shop's tip" (seed:
     offer = tips.first_where(it => it.shop == shop)?.new_item
     (paid, least) = offer.map(it => (it.top_up.paid, Int(it.top_up.least))) else (now, 0)
     for price in [1, max(1, least - 1), 1 + rng.below(30_000), 1 + rng.below(300_000)] {
-      expect (total(with_new_item(basket, shop.id, price)), price) >= (paid, least)
+      expect (total(enter_new_item(basket, shop.id, price)), price) >= (paid, least)
     }
   }
 }
@@ -57,7 +50,7 @@ test "a tip names just the new vouchers that its total needs" (seed: u32) {
   in_use = cheapest(basket).vouchers()
   for tip in tips_for(basket) {
     offer = tip.new_item else continue
-    larger = with_new_item(basket, tip.shop.id, offer.top_up.least)
+    larger = enter_new_item(basket, tip.shop.id, offer.top_up.least)
     shown = cheapest(larger)
     needed = basket.vouchers.filter(voucher => {
       var plan = copy shown
@@ -87,7 +80,7 @@ test "if one more of a listed item lowers the total, the best such item is sugge
         )
       })
 
-      expect tips.first_where(it => it.shop == shop)?.pick?.paid
+      expect tips.first_where(it => it.shop == shop)?.suggestion?.paid
         == totals.filter(it => it < now).min()
     }
   }
@@ -112,12 +105,13 @@ test "what a tip and its suggested item say of credit agrees with the slow model
   for tip in tips_for(basket) {
     if tip.new_item is some(offer) {
       expect offer.credit
-        == news_by_the_model(basket, with_new_item(basket, tip.shop.id, offer.top_up.least))
+        == news_by_the_model(basket, enter_new_item(basket, tip.shop.id, offer.top_up.least))
     }
 
-    pick = tip.pick else continue
-    items = basket.items.map(it => if it == pick.listed { pick.item } else { it })
-    expect pick.credit == news_by_the_model(basket, Basket(basket.shops, items, basket.vouchers))
+    suggestion = tip.suggestion else continue
+    items = basket.items.map(it => if it == suggestion.listed { suggestion.item } else { it })
+    expect suggestion.credit
+      == news_by_the_model(basket, Basket(basket.shops, items, basket.vouchers))
   }
 }
 

@@ -1,11 +1,11 @@
 // Finds where buying a little more lowers the total, because it unlocks a larger saving.
 //
-// Suppose that the split and the vouchers are fixed, and one more item joins the first order. The
+// Suppose that the split and the vouchers are fixed, and a new item joins the first order. The
 // dearer it is, the more is paid, and the nearer each minimum comes. So for that plan, the best
 // price is the least that meets the minimums.
 import ./basket { Basket, Shop }
-import ./choices { is_share, remainder, shares }
-import ./one_more { lacks_only_spend, paid_with }
+import ./choices { is_portion, remainder, portions }
+import ./new_item_in_basket { lacks_only_spend, paid_with }
 import ./parcels { Parcels }
 import ./plans { Order, Plan, parcels_for }
 import ./rupiah { Price, max_rupiah }
@@ -13,7 +13,7 @@ import ./stacks { Stacks, bill_if_met, are_pairs_of }
 import ./vouchers { Voucher, can_pair }
 import ./opening { Opening }
 
-// With one more item from this shop in its first order, the plan lowers the total just when that
+// With a new item from this shop in its first order, the plan lowers the total just when that
 // item is priced from `least` to `most`. At `least` the total is `paid`, and no other price or plan
 // does better. A price outside the range may still lower the total, by another plan.
 pub data TopUp { shop: Int, least: Price, most: Price, paid: Int, plan: Plan }
@@ -37,7 +37,7 @@ pub fn top_ups(basket: Basket, paid_now: Int) -> List<TopUp?> {
   claim result.size == basket.shops.size
   claim every position, found in result { is_best_top_up(found, basket, position, paid_now) }
 
-  (stacks, splits) = (Stacks.of(basket), shares(basket.quantities()))
+  (stacks, splits) = (Stacks.of(basket), portions(basket.quantities()))
   var best: List<TopUp?> = List.filled(basket.shops.size, none)
   for at, counts in splits {
     invariant are_true(best, basket, paid_now)
@@ -76,7 +76,7 @@ fn try_split(
   counts: [Int],
   paid_now: Int,
 ) {
-  proved require stacks.are_for(basket) and is_share(counts, basket.quantities())
+  proved require stacks.are_for(basket) and is_portion(counts, basket.quantities())
   proved require are_true(best, basket, paid_now)
   claim are_true(best, basket, paid_now) and are_no_worse(best, old best, paid_now)
   claim every plan: Plan {
@@ -240,11 +240,11 @@ fn Trial.top_up(self, basket: Basket, position: Size, paid_now: Int, bar: (Int, 
     }
   }
 
-  least = try opening.least_extra(bar)
+  least = try opening.least_price(bar)
   TopUp {
     shop: opening.shop.id,
     least,
-    most: opening.most_extra(least, paid_now),
+    most: opening.most_price(least, paid_now),
     paid: opening.paid(least),
     plan: @plan(),
   }

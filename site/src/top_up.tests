@@ -1,12 +1,10 @@
-import ./basket { Item, new_id }
+import ./basket { Item }
 import ./model { least_paid, random_basket }
-import ./rupiah { Price }
-import ./samples { ongkir }
+import ./samples { enter_new_item, ongkir }
 import ./search { cheapest }
 
-fn paid_with_extra(basket: Basket, shop: Int, price: Int) -> Int {
-  var larger = copy basket
-  larger.put_item(Item { id: new_id, shop, name: "Extra", price: Price(price) })
+fn paid_with_new_item(basket: Basket, shop: Int, price: Int) -> Int {
+  larger = enter_new_item(basket, shop, price)
   cheapest(larger).paid(larger)
 }
 
@@ -23,12 +21,12 @@ test "a shop's top-up is the best of all the prices, tried one by one" (seed: u3
   for shop in basket.shops {
     top_up = found.first_where(it => it.shop == shop.id)
     dearest = max(100, top_up?.least else 0)
-    totals = List.filled_by(dearest, i => (paid_with_extra(basket, shop.id, i + 1), i + 1))
+    totals = List.filled_by(dearest, i => (paid_with_new_item(basket, shop.id, i + 1), i + 1))
     expect top_up.map(it => (it.paid, it.least)) == totals.filter(((paid, _)) => paid < now).min()
 
     window = top_up else continue
     expect totals.all(((paid, price)) => paid < now or not (window.least <= price <= window.most))
-    expect paid_with_extra(basket, shop.id, window.most) < now
+    expect paid_with_new_item(basket, shop.id, window.most) < now
   }
 }
 
@@ -67,8 +65,8 @@ test "a range is just its own plan's, so a dearer item may lower the total by an
   basket = Basket([bakery], [lapis], [gratis, sale])
   expect top_ups_found(basket, 120_000).map(it => (it.least, it.most, it.plan.vouchers()))
     == [(5000, 19_999, [gratis])]
-  expect paid_with_extra(basket, 1, 29_999) == 119_999
-  expect paid_with_extra(basket, 1, 30_000) == 120_000
+  expect paid_with_new_item(basket, 1, 29_999) == 119_999
+  expect paid_with_new_item(basket, 1, 30_000) == 120_000
 }
 
 test "a cheaper item may lower the total too, but by less" {
@@ -76,8 +74,8 @@ test "a cheaper item may lower the total too, but by less" {
   basket = Basket([bakery], [lapis], [gratis, sale])
   expect top_ups_found(basket, 120_000).map(it => (it.least, it.most, it.paid))
     == [(5000, 21_999, 103_000)]
-  expect paid_with_extra(basket, 1, 1000) == 119_000
-  expect paid_with_extra(basket, 1, 4999) == 122_999
+  expect paid_with_new_item(basket, 1, 1000) == 119_000
+  expect paid_with_new_item(basket, 1, 4999) == 122_999
 }
 
 test "a top-up can be one rupiah, and its range can reach the highest price" {

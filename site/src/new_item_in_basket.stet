@@ -1,9 +1,9 @@
-// The search for a top-up puts an extra item straight into an order's parcels. This file shows that
+// The search for a top-up puts a new item straight into an order's parcels. This file shows that
 // it comes to the same thing as entering that item in the basket.
 import ./basket { Basket, Item, ids_are_sound, max_items }
 import ./bill { bill_for, meets_minimums }
-import ./choices { is_share, is_sublist, remainder }
-import ./extras { with_extra }
+import ./choices { is_portion, is_sublist, remainder }
+import ./new_item_in_order { with_new_item }
 import ./parcels { Parcels }
 import ./plans { Order, Plan, listed_price, lots_from, parcels_for }
 import ./rupiah { Price }
@@ -11,7 +11,7 @@ import ./vouchers { can_pair, can_stack }
 
 // Whether the plan would be allowed, if its first order met its minimums.
 pub spec fn lacks_only_spend(plan: Plan, basket: Basket) -> Bool {
-  is_share(plan.first.counts, basket.quantities())
+  is_portion(plan.first.counts, basket.quantities())
     and is_sublist(plan.first.stack, basket.wallet())
     and can_stack(plan.first.stack)
     and plan.second.is_allowed(basket)
@@ -31,11 +31,11 @@ pub spec fn paid_with(plan: Plan, basket: Basket, position: Size, price: Price) 
 
 pub spec fn parcels_with(counts: [Int], basket: Basket, position: Size, price: Price) -> Parcels {
   shop = basket.shops[position]
-  with_extra(parcels_for(basket, counts), position, shop, basket.next_item_id(), price)
+  with_new_item(parcels_for(basket, counts), position, shop, basket.next_item_id(), price)
 }
 
-// Whether `larger` is the basket with one more item, of this price and from this shop.
-pub spec fn has_one_more(larger: Basket, basket: Basket, shop: Int, price: Int) -> Bool {
+// Whether `larger` is the basket with a new item, of this price and from this shop.
+pub spec fn has_new_item(larger: Basket, basket: Basket, shop: Int, price: Int) -> Bool {
   size = basket.items.size
   larger.shops == basket.shops
     and larger.vouchers == basket.vouchers
@@ -57,7 +57,7 @@ pub spec fn grown(plan: Plan) -> Plan {
   }
 }
 
-pub proof fn extra_is_an_item(
+pub proof fn joining_is_the_same_as_entering(
   plan: Plan,
   basket: Basket,
   larger: Basket,
@@ -65,9 +65,9 @@ pub proof fn extra_is_an_item(
   price: Price,
 ) {
   require position < basket.shops.size
-    and has_one_more(larger, basket, basket.shops[position].id, price)
-  require is_share(plan.first.counts, basket.quantities())
-    and is_share(plan.second.counts, basket.quantities())
+    and has_new_item(larger, basket, basket.shops[position].id, price)
+  require is_portion(plan.first.counts, basket.quantities())
+    and is_portion(plan.second.counts, basket.quantities())
   claim grown(plan).is_allowed(larger) == (paid_with(plan, basket, position, price) is not none)
   claim if paid_with(plan, basket, position, price) is some(paid) {
     grown(plan).paid(larger) == paid
@@ -91,8 +91,8 @@ pub proof fn name_changes_nothing(
   price: Price,
 ) {
   require position < basket.shops.size
-    and has_one_more(larger, basket, basket.shops[position].id, price)
-    and has_one_more(renamed, basket, basket.shops[position].id, price)
+    and has_new_item(larger, basket, basket.shops[position].id, price)
+    and has_new_item(renamed, basket, basket.shops[position].id, price)
   require plan.is_allowed(larger)
   claim plan.is_allowed(renamed)
   claim plan.paid(renamed) == plan.paid(larger) and plan.credit(renamed) == plan.credit(larger)
@@ -114,10 +114,10 @@ proof fn parcels_of_larger(
   price: Price,
 ) {
   require position < basket.shops.size
-    and has_one_more(larger, basket, basket.shops[position].id, price)
-  require is_share(counts, basket.quantities())
+    and has_new_item(larger, basket, basket.shops[position].id, price)
+  require is_portion(counts, basket.quantities())
   require more == counts + [0] or more == counts + [1]
-  claim is_share(more, larger.quantities())
+  claim is_portion(more, larger.quantities())
   claim if more[counts.size] == 0 { parcels_for(larger, more) == parcels_for(basket, counts) }
   claim if more[counts.size] == 1 {
     parcels_for(larger, more) == parcels_with(counts, basket, position, price)

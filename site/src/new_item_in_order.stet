@@ -1,4 +1,4 @@
-// What one more item does to an order. Its shop is given by its position among the basket's shops.
+// What a new item does to an order. Its shop is given by its position among the basket's shops.
 import ./basket { Shop }
 import ./bill { bill_for, meets_minimums }
 import ./dearer { is_dearer, spend_rises, total_rises }
@@ -14,7 +14,7 @@ pub fn has_parcel_for(parcels: Parcels, position: Size, shop: Shop) -> Bool {
     and parcels[position].goods <= max_goods
 }
 
-pub fn with_extra(
+pub fn with_new_item(
   parcels: Parcels,
   position: Size,
   shop: Shop,
@@ -44,8 +44,8 @@ pub proof fn dearer_is_never_cheaper(
 ) {
   require has_parcel_for(parcels, position, shop) and low <= high
 
-  spec cheap = with_extra(parcels, position, shop, item, low)
-  spec dear = with_extra(parcels, position, shop, item, high)
+  spec cheap = with_new_item(parcels, position, shop, item, low)
+  spec dear = with_new_item(parcels, position, shop, item, high)
   spec cheap_bill = bill_for(cheap, stack)
   spec dear_bill = bill_for(dear, stack)
   claim cheap_bill.paid() <= dear_bill.paid()
