@@ -1,6 +1,6 @@
 // What a shopper can count on when she says that she has another of a voucher, which gives the
 // basket `larger`.
-import ./basket { Basket, has_another, ids_are_sound, is_still, still_held }
+import ./basket { Basket, has_another, ids_are_sound, has_same_terms, still_held }
 import ./plans { Order, Plan, parcels_for }
 import ./ranking { is_best }
 import ./restacking { agree_on, same_vouchers_same_bill, same_vouchers_same_spend }
@@ -99,15 +99,15 @@ proof fn order_carries_over(
   require order_keeps_the_terms(order, basket) and same == carried_over(order, larger)
   claim order_keeps_the_terms(same, larger) and same.bill(larger) == order.bill(basket)
   claim same.stack.size == order.stack.size
-  claim every i, was in order.stack { is_still(same.stack[i], was, basket.vouchers) }
+  claim every i, was in order.stack { has_same_terms(same.stack[i], was, basket.vouchers) }
 
   ids_are_sound(larger)
   prove every was in basket.vouchers {
     larger.vouchers.has(as_held(was, larger))
-      and is_still(as_held(was, larger), was, basket.vouchers)
+      and has_same_terms(as_held(was, larger), was, basket.vouchers)
   }
 
-  prove every i, was in order.stack { is_still(same.stack[i], was, basket.vouchers) }
+  prove every i, was in order.stack { has_same_terms(same.stack[i], was, basket.vouchers) }
   parcels = parcels_for(basket, order.counts)
   prove parcels_for(larger, order.counts) == parcels
   prove every kind: Kind { agree_on(kind, order.stack, same.stack) }

@@ -13,7 +13,7 @@ import ./samples {
   shared_shop_voucher, shirt, shirt_and_pulsa, shoes, socks, tea, toko, toko_with_fee, warung,
 }
 import ./search { cheapest }
-import ./tips { Tip, tips_for, with_item }
+import ./tips { Tip, tips_for }
 import ./vouchers { Scope, Voucher }
 
 with test_tabs
@@ -655,7 +655,7 @@ fn offers_of(tip: Tip, basket: Basket) -> List<(Int, Text, Basket)> {
   })
 
   by_suggestion = tip.suggestion.map(it => {
-    larger = with_item(basket, it.item, seen: it.listed) else panic("the basket is full")
+    larger = basket.with_item(it.item, seen: it.listed) else panic("the basket is full")
     (it.paid, "1 {it.item.name}", larger)
   })
 

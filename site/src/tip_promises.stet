@@ -7,13 +7,13 @@ import ./plans { Order, Plan, has_pieces }
 import ./ranking { is_as_good, is_best }
 import ./rupiah { Price }
 import ./search { swapped, swapping_changes_nothing }
-import ./tips { NewItem, Tip, are_tips_for, with_item }
+import ./tips { NewItem, Tip, are_tips_for }
 import ./top_up { is_best_top_up }
 
 // The promises below are about the very basket that she gets by adding an item on the page.
 pub proof fn entering_it_gives_a_new_item(basket: Basket, item: Item) {
   require item.id == new_id and item.quantity == 1
-  claim if with_item(basket, item) is some(larger) {
+  claim if basket.with_item(item) is some(larger) {
     has_new_item(larger, basket, item.shop, item.price)
   }
 }

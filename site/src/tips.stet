@@ -174,7 +174,7 @@ spec fn NewItem.names_its_conditions(self, basket: Basket) -> Bool {
 spec fn NewItem.names_what_comes_in(self, basket: Basket, in_use: [Voucher]) -> Bool {
   opaque
   item = Item { id: new_id, shop: @top_up.shop, name: "", price: @top_up.least }
-  larger = with_item(basket, item) else return true
+  larger = basket.with_item(item) else return true
   shown = cheapest(larger).vouchers()
   every voucher: Voucher {
     @unlocks.has(voucher)
@@ -187,7 +187,7 @@ spec fn NewItem.names_what_comes_in(self, basket: Basket, in_use: [Voucher]) -> 
 pub spec fn NewItem.tells_of_credit(self, basket: Basket, credit_now: Int) -> Bool {
   opaque
   item = Item { id: new_id, shop: @top_up.shop, name: "", price: @top_up.least }
-  if @has_room != (with_item(basket, item) is not none) { return false }
+  if @has_room != (basket.with_item(item) is not none) { return false }
   if @has_room {
     @credit.is_true_of_new_item(basket, @top_up.shop, @top_up.least, credit_now, @gain)
   } else if basket.vouchers.any(it => it.is_on and it.kind == :cashback) {
@@ -204,7 +204,7 @@ pub spec fn Suggestion.tells_of_credit(
   credit_now: Int,
 ) -> Bool {
   opaque
-  with_item(basket, @item, seen: @listed) is some(larger)
+  basket.with_item(@item, seen: @listed) is some(larger)
     and @credit.is_true_of(
       credit_now,
       cheapest(larger).credit(larger),
@@ -219,7 +219,7 @@ pub spec fn NewItem.tells_of_orders(self, basket: Basket) -> Bool {
 
 spec fn Suggestion.tells_of_orders(self, basket: Basket) -> Bool {
   opaque
-  with_item(basket, @item, seen: @listed) is some(larger)
+  basket.with_item(@item, seen: @listed) is some(larger)
     and @takes_two_orders == every plan: Plan {
       if plan.is_allowed(larger) and plan.paid(larger) == @paid { plan.is_split() }
     }
@@ -231,7 +231,7 @@ pub spec fn Suggestion.is_true_of(self, basket: Basket, paid_now: Int) -> Bool {
   basket.items.has(@listed)
     and @item.quantity == @listed.quantity + 1
     and @listed == Item { ..@item, quantity: @listed.quantity }
-    and with_item(basket, @item, seen: @listed) is some(larger)
+    and basket.with_item(@item, seen: @listed) is some(larger)
     and @paid == cheapest(larger).paid(larger)
     and @gain == paid_now - @paid
     and @gain > 0
@@ -256,7 +256,7 @@ spec fn is_best_suggestion(
 spec fn total_with_one_more(basket: Basket, item: Item) -> Int? {
   opaque
   more = Item { ..item, quantity: try Quantity.of(item.quantity + 1) }
-  larger = try with_item(basket, more, seen: item)
+  larger = try basket.with_item(more, seen: item)
   cheapest(larger).paid(larger)
 }
 
@@ -316,7 +316,7 @@ fn new_item_for(
 
   // Several plans may tie on the total, and the page prefers the one with the most credit. A full
   // basket can't show any of them, so there the search's own will do.
-  larger = with_item(basket, Item { id: new_id, shop: top_up.shop, name: "", price: top_up.least })
+  larger = basket.with_item(Item { id: new_id, shop: top_up.shop, name: "", price: top_up.least })
   (then_used, credit) = if larger is some(it) {
     shown = cheapest(it)
     news = CreditNews.between(credit_now, shown.credit(it), gain)
@@ -377,7 +377,7 @@ fn suggestion_for(basket: Basket, item: Item, paid_now: Int, credit_now: Int) ->
   }
 
   more = Item { ..item, quantity: try Quantity.of(item.quantity + 1) }
-  larger = try with_item(basket, more, seen: item)
+  larger = try basket.with_item(more, seen: item)
   shown = cheapest(larger)
   paid = shown.paid(larger)
   gain = paid_now - paid
@@ -387,10 +387,4 @@ fn suggestion_for(basket: Basket, item: Item, paid_now: Int, credit_now: Int) ->
   // A split may only have won on credit.
   takes_two_orders = shown.is_split() and best_plan(larger, :one_order)?.paid(larger) != paid
   Suggestion { listed: item, item: more, paid, gain, credit, takes_two_orders }
-}
-
-pub fn with_item(basket: Basket, item: Item, seen: Item? = none) -> Basket? {
-  var larger = copy basket
-  larger.put_item(item, seen: seen) catch _ { return none }
-  larger
 }
