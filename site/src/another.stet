@@ -1,6 +1,10 @@
-// What a shopper can count on when she says that she has another of a voucher, which gives the
-// basket `larger`.
-import ./basket { Basket, has_another, ids_are_sound, has_same_terms, still_held }
+// "I have another": the edit, and then what a shopper can count on in the basket that it gives,
+// which is called `larger`.
+import ./basket {
+  Basket, Refusal, are_ids, has_same_terms, has_sound_list, ids_are_sound, ids_match, max_vouchers,
+  next_id, still_held, without_stale_exclusions,
+}
+import ./numbering { numbered }
 import ./plans { Order, Plan, parcels_for }
 import ./ranking { is_best }
 import ./restacking { agree_on, same_vouchers_same_bill, same_vouchers_same_spend }
@@ -9,6 +13,67 @@ import ./terms {
   spend_at_its_stage,
 }
 import ./vouchers { Kind, Voucher, fit_one_order, fit_two_orders }
+
+// Adds another of a voucher, at the end.
+pub fn add_another(edit basket: Basket, seen: Voucher) {
+  spec before = old basket
+  claim succeeds == (before.vouchers.has(seen) and before.vouchers.size < max_vouchers)
+  claim if fails { identical(basket, before) } else { has_another(basket, before, seen) }
+
+  // An exclusion of the new one comes after those that were there.
+  claim fails or every i, was in before.vouchers {
+    kept = still_held(was.excludes, before.vouchers)
+    basket.vouchers[i].excludes == kept
+      or basket.vouchers[i].excludes == kept + [basket.vouchers[basket.vouchers.size - 1].id]
+  }
+
+  position = basket.vouchers.find(seen) else fail Refusal.changed_meanwhile
+  held = with_copy_of(position, basket.vouchers)
+  proof a_copy_fits_in(position, basket)
+  basket = Basket(copy basket.shops, copy basket.items, held)
+}
+
+// An exclusion holds whichever voucher it's printed on, so those that name the first come to name
+// the new one too.
+fn with_copy_of(position: Size, before: [Voucher]) -> List<Voucher> {
+  proved require position < before.size
+
+  held = without_stale_exclusions(before)
+  first = held[position]
+  id = next_id(before.map(it => it.id))
+  another = Voucher {
+    ..first,
+    id,
+    name: numbered(first.name, before.map(it => it.name)),
+    // An old saved voucher may name itself, which mustn't set the two against each other.
+    excludes: first.excludes.filter(it => it != first.id),
+    is_on: true,
+  }
+
+  held.map(it => if it.id != first.id and it.excludes.has(first.id) {
+    Voucher { ..it, excludes: it.excludes + [id] }
+  } else {
+    it
+  }) + [another]
+}
+
+// Whether `larger` is the basket with another of `first`.
+pub spec fn has_another(larger: Basket, basket: Basket, first: Voucher) -> Bool {
+  size = basket.vouchers.size
+  if not basket.vouchers.has(first) or larger.vouchers.size != size + 1 { return false }
+  another = larger.vouchers[size]
+  larger.shops == basket.shops
+    and larger.items == basket.items
+    and Voucher { ..another, id: first.id, name: first.name, excludes: first.excludes }
+      == Voucher { ..first, is_on: true }
+    and every i, was in basket.vouchers {
+      now = larger.vouchers[i]
+      has_same_terms(now, was, basket.vouchers)
+        and was.name != another.name
+        and now.excludes.has(another.id) == (was.id != first.id and was.excludes.has(first.id))
+        and another.excludes.has(was.id) == (was.id != first.id and first.excludes.has(was.id))
+    }
+}
 
 // The cheapest plan then pays no more than any that she had before.
 pub proof fn another_never_costs_more(
@@ -67,9 +132,29 @@ pub proof fn removing_it_leaves_the_basket_as_it_was(basket: Basket, first: Vouc
   }
 }
 
+// The steps behind the claims of `add_another`.
+proof fn a_copy_fits_in(position: Size, basket: Basket) {
+  require position < basket.vouchers.size
+
+  spec before = basket.vouchers
+  spec all = with_copy_of(position, before)
+  spec id = next_id(before.map(it => it.id))
+  claim all.size == before.size + 1 and all[before.size].id == id
+  claim every it in before { it.id < id and it.name != all[before.size].name }
+  claim every i, was in before { has_same_terms(all[i], was, before) }
+  claim ids_match(basket.shops, basket.items, all)
+
+  (held, ids) = (without_stale_exclusions(before), before.map(it => it.id))
+  prove all.map(it => it.id) == ids + [id]
+  prove are_ids(ids + [id])
+  prove every i, was in before { has_same_terms(held[i], was, before) }
+  prove every it in held { not it.excludes.has(id) }
+  prove every it in all { has_sound_list(it, basket.items) }
+}
+
 spec fn with_another(basket: Basket, first: Voucher) -> Basket? {
   var edited = basket
-  edited.add_another(first) catch _ { return none }
+  add_another(edit edited, first) catch _ { return none }
   edited
 }
 

@@ -1,7 +1,6 @@
 // What the shopper has entered: her shops, the items from each, and her vouchers. This file says
 // what a basket may hold, and its parts change one.
 import json { Json }
-import ./numbering { numbered }
 import ./rupiah { Price, Rupiah }
 import ./vouchers { Kind, Scope, Voucher }
 
@@ -74,7 +73,7 @@ fn has_too_many_splits(items: [Item]) -> Bool {
   false
 }
 
-fn ids_match(shops: [Shop], items: [Item], held: [Voucher]) -> Bool {
+pub fn ids_match(shops: [Shop], items: [Item], held: [Voucher]) -> Bool {
   shop_ids = shops.map(it => it.id)
   are_ids(shop_ids)
     and are_ids(items.map(it => it.id))
@@ -86,7 +85,7 @@ fn ids_match(shops: [Shop], items: [Item], held: [Voucher]) -> Bool {
 
 // An id can be given out again, so a list names only items that are there. That keeps a new item
 // off every list.
-fn has_sound_list(voucher: Voucher, items: [Item]) -> Bool {
+pub fn has_sound_list(voucher: Voucher, items: [Item]) -> Bool {
   voucher.scope != :all_but([])
     and voucher.scope.named().all(id => can_list(voucher.kind, id, items))
 }
@@ -96,7 +95,7 @@ pub fn can_list(kind: Kind, id: Int, items: [Item]) -> Bool {
   items.any(it => it.id == id and kind.reaches(it.shop))
 }
 
-fn are_ids(ids: [Int]) -> Bool {
+pub fn are_ids(ids: [Int]) -> Bool {
   ids.all(id => id > new_id and ids.count(it => it == id) == 1)
 }
 
@@ -129,4 +128,4 @@ pub fn Basket.piece_count(self) -> Int { @quantities().sum() }
 // The id that a new item would get.
 pub fn Basket.next_item_id(self) -> Int { next_id(@items.map(it => it.id)) }
 
-fn next_id(ids: [Int]) -> Int { (ids.max() else new_id) + 1 }
+pub fn next_id(ids: [Int]) -> Int { (ids.max() else new_id) + 1 }

@@ -80,67 +80,6 @@ pub fn Basket.put_voucher(edit self, voucher: Voucher, seen: read Voucher? = non
   self = Basket(copy @shops, copy @items, without_stale_exclusions(held))
 }
 
-// Adds one more of a voucher, at the end. An exclusion holds whichever voucher it's printed on, so
-// those that name the first come to name the new one too.
-pub fn Basket.add_another(edit self, seen: Voucher) {
-  claim succeeds == ((old @vouchers).has(seen) and (old @vouchers).size < max_vouchers)
-  claim if fails { identical(self, old self) } else { has_another(self, old self, seen) }
-
-  // An exclusion of the new one comes after those that were there.
-  claim fails or every i, was in old @vouchers {
-    kept = still_held(was.excludes, old @vouchers)
-    @vouchers[i].excludes == kept
-      or @vouchers[i].excludes == kept + [@vouchers[@vouchers.size - 1].id]
-  }
-
-  position = @vouchers.find(seen) else fail Refusal.changed_meanwhile
-  held = without_stale_exclusions(@vouchers)
-  id = next_id(@vouchers.map(it => it.id))
-  another = Voucher {
-    ..seen,
-    id,
-    name: numbered(seen.name, @vouchers.map(it => it.name)),
-    // An old saved voucher may name itself, which mustn't set the two against each other.
-    excludes: held[position].excludes.filter(it => it != seen.id),
-    is_on: true,
-  }
-
-  prove every it in @vouchers { it.id < id and it.name != another.name }
-  all = held.map(it => if it.id != seen.id and it.excludes.has(seen.id) {
-    Voucher { ..it, excludes: it.excludes + [id] }
-  } else {
-    it
-  }) + [another]
-
-  spec ids = @vouchers.map(it => it.id)
-  prove all.map(it => it.id) == ids + [id]
-  prove are_ids(ids + [id])
-  prove every i, was in @vouchers { has_same_terms(held[i], was, @vouchers) }
-  prove every it in held { not it.excludes.has(id) }
-  prove every i, was in @vouchers { has_same_terms(all[i], was, @vouchers) }
-  prove every it in all { has_sound_list(it, @items) }
-  prove ids_match(@shops, @items, all)
-  self = Basket(copy @shops, copy @items, all)
-}
-
-// Whether `larger` is the basket with one more of `first`.
-pub spec fn has_another(larger: Basket, basket: Basket, first: Voucher) -> Bool {
-  size = basket.vouchers.size
-  if not basket.vouchers.has(first) or larger.vouchers.size != size + 1 { return false }
-  another = larger.vouchers[size]
-  larger.shops == basket.shops
-    and larger.items == basket.items
-    and Voucher { ..another, id: first.id, name: first.name, excludes: first.excludes }
-      == Voucher { ..first, is_on: true }
-    and every i, was in basket.vouchers {
-      now = larger.vouchers[i]
-      has_same_terms(now, was, basket.vouchers)
-        and was.name != another.name
-        and now.excludes.has(another.id) == (was.id != first.id and was.excludes.has(first.id))
-        and another.excludes.has(was.id) == (was.id != first.id and first.excludes.has(was.id))
-    }
-}
-
 // If nothing has the id any more, there's nothing to lose.
 pub fn refuse_if_changed<T: Equal>(current: read T?, seen: read T?) {
   if current is not none and current != seen { fail Refusal.changed_meanwhile }

@@ -3,6 +3,7 @@ import storage
 import extra/undo
 import widgets/dialog
 import widgets/toasts
+import ./another
 import ./basket { Basket, Refusal }
 import ./examples { Example }
 import ./ranking { Goal }
@@ -52,7 +53,7 @@ fn warn_of(refusal: Refusal) { toasts.show(wording.refusal_of(refusal), kind: :w
 
 // The new card may be out of sight, so a toast names it.
 pub fn add_another(voucher: Voucher) {
-  change(it => it.add_another(voucher)) catch refusal { return warn_of(refusal) }
+  change(it => another.add_another(edit it, voucher)) catch refusal { return warn_of(refusal) }
   added = @basket.vouchers.last() else panic("no voucher was added")
   offer_undo("Added {added.name}.")
 }

@@ -2,7 +2,7 @@
 part of basket
 
 // An id can be given out again, and the next voucher mustn't inherit an exclusion.
-fn without_stale_exclusions(held: [Voucher]) -> List<Voucher> {
+pub fn without_stale_exclusions(held: [Voucher]) -> List<Voucher> {
   claim every voucher in held { is_held_on_same_terms(voucher, result) }
   claim result.size == held.size and every i, was in held {
     result[i] == Voucher { ..was, excludes: still_held(was.excludes, held) }
