@@ -7,7 +7,7 @@ import ./plans { Order, Plan, has_pieces }
 import ./ranking { is_as_good, is_best }
 import ./rupiah { Price }
 import ./search { swapped, swapping_changes_nothing }
-import ./tips { NewItem, Tip, are_tips_for }
+import ./tips { NewItem, Tip, Today, are_tips_for }
 import ./top_up { is_best_top_up }
 
 // The promises below are about the very basket that she gets by adding an item on the page.
@@ -22,21 +22,21 @@ pub proof fn every_price_in_range_lowers_the_total(
   tip: Tip,
   offer: NewItem,
   basket: Basket,
-  paid_now: Int,
+  today: Today,
   larger: Basket,
   best: Plan,
   price: Price,
 ) {
   require is_best(best, larger, :least_now)
-  require tip.is_true_of(basket, paid_now) and tip.new_item == offer
+  require tip.is_true_of(basket, today) and tip.new_item == offer
   require has_new_item(larger, basket, tip.shop.id, price)
   require offer.top_up.least <= price <= offer.top_up.most
-  claim best.paid(larger) < paid_now
+  claim best.paid(larger) < today.paid
   claim if price == offer.top_up.least { best.paid(larger) <= offer.top_up.paid }
 
   position = basket.shops.find(tip.shop) else return
-  prove offer.top_up.is_true_of(basket, position, paid_now)
-  prove paid_with(offer.top_up.plan, basket, position, price) is some(paid) and paid < paid_now
+  prove offer.top_up.is_true_of(basket, position, today.paid)
+  prove paid_with(offer.top_up.plan, basket, position, price) is some(paid) and paid < today.paid
   joining_is_the_same_as_entering(offer.top_up.plan, basket, larger, position, price)
   prove is_as_good(best, grown(offer.top_up.plan), larger, :least_now)
 }
@@ -45,15 +45,15 @@ pub proof fn every_price_in_range_lowers_the_total(
 pub proof fn no_top_up_is_missed(
   tips: [Tip],
   basket: Basket,
-  paid_now: Int,
+  today: Today,
   larger: Basket,
   best: Plan,
   shop: Int,
   price: Price,
 ) {
   require is_best(best, larger, :least_now)
-  require are_tips_for(tips, basket, paid_now) and has_new_item(larger, basket, shop, price)
-  require best.paid(larger) < paid_now
+  require are_tips_for(tips, basket, today) and has_new_item(larger, basket, shop, price)
+  require best.paid(larger) < today.paid
   claim any tip in tips {
     tip.shop.id == shop
       and tip.new_item is some(offer)
@@ -69,15 +69,15 @@ pub proof fn no_top_up_is_missed(
   whole = if best.first.counts[size] == 1 { best } else { swapped(best) }
   is_tried_without_the_item(whole, basket, larger, position, price)
   prove paid_with(shrunk(whole, size), basket, position, price) == best.paid(larger)
-  prove not is_best_top_up(none, basket, position, paid_now)
+  prove not is_best_top_up(none, basket, position, today.paid)
   tip = tips.first_where(it => it.shop == basket.shops[position]) else return
-  has_its_shops_top_up(tip, basket, position, paid_now)
+  has_its_shops_top_up(tip, basket, position, today)
 }
 
-proof fn has_its_shops_top_up(tip: Tip, basket: Basket, position: Size, paid_now: Int) {
-  require tip.is_true_of(basket, paid_now)
+proof fn has_its_shops_top_up(tip: Tip, basket: Basket, position: Size, today: Today) {
+  require tip.is_true_of(basket, today)
   require position < basket.shops.size and basket.shops[position] == tip.shop
-  claim is_best_top_up(tip.new_item?.top_up, basket, position, paid_now)
+  claim is_best_top_up(tip.new_item?.top_up, basket, position, today.paid)
   claim if tip.new_item is some(offer) { offer.top_up.shop == tip.shop.id }
 
   ids_are_sound(basket)
@@ -89,19 +89,19 @@ pub proof fn the_promised_total_is_the_new_total(
   tip: Tip,
   offer: NewItem,
   basket: Basket,
-  paid_now: Int,
+  today: Today,
   larger: Basket,
   best: Plan,
 ) {
   require is_best(best, larger, :least_now)
-  require are_tips_for(tips, basket, paid_now) and tips.has(tip) and tip.new_item == offer
+  require are_tips_for(tips, basket, today) and tips.has(tip) and tip.new_item == offer
   require has_new_item(larger, basket, tip.shop.id, offer.top_up.least)
   claim best.paid(larger) == offer.top_up.paid
-  claim offer.gain > 0 and offer.gain == paid_now - best.paid(larger)
+  claim offer.gain > 0 and offer.gain == today.paid - best.paid(larger)
 
   least = offer.top_up.least
-  every_price_in_range_lowers_the_total(tip, offer, basket, paid_now, larger, best, least)
-  no_top_up_is_missed(tips, basket, paid_now, larger, best, tip.shop.id, least)
+  every_price_in_range_lowers_the_total(tip, offer, basket, today, larger, best, least)
+  no_top_up_is_missed(tips, basket, today, larger, best, tip.shop.id, least)
 }
 
 // What a tip says of credit is exact too, whatever she calls the item.
@@ -110,22 +110,21 @@ pub proof fn the_promised_credit_is_the_new_credit(
   tip: Tip,
   offer: NewItem,
   basket: Basket,
-  paid_now: Int,
-  credit_now: Int,
+  today: Today,
   larger: Basket,
   best: Plan,
 ) {
   require is_best(best, larger, :least_now)
-  require are_tips_for(tips, basket, paid_now) and tips.has(tip) and tip.new_item == offer
-  require offer.tells_of_credit(basket, credit_now) and offer.has_room
+  require are_tips_for(tips, basket, today) and tips.has(tip) and tip.new_item == offer
+  require offer.has_room
   require has_new_item(larger, basket, tip.shop.id, offer.top_up.least)
-  claim offer.credit.is_true_of(credit_now, best.credit(larger), paid_now - best.paid(larger))
+  claim offer.credit.is_true_of(today.credit, best.credit(larger), today.paid - best.paid(larger))
 
-  the_promised_total_is_the_new_total(tips, tip, offer, basket, paid_now, larger, best)
+  the_promised_total_is_the_new_total(tips, tip, offer, basket, today, larger, best)
   position = basket.shops.find(tip.shop) else return
-  has_its_shops_top_up(tip, basket, position, paid_now)
+  has_its_shops_top_up(tip, basket, position, today)
   prove offer.credit.is_true_of_new_item(
-    basket, tip.shop.id, offer.top_up.least, credit_now, offer.gain,
+    basket, tip.shop.id, offer.top_up.least, today.credit, offer.gain,
   )
 }
 
