@@ -137,6 +137,24 @@ test "a shop voucher isn't saved at the shop that replaces the one that was chos
   expect terms(tab, "Baru") == ["Any spend at Melati Glow"]
 }
 
+test "a shop that was removed is dropped without a doubt, whatever then takes its id" {
+  (tab, other) = (open_with(Basket([toko, warung], [], [])), open_tab("/"))
+  if each(true, false) {
+    start_tea(tab)
+  } else {
+    start_voucher(tab, "Baru")
+    tab.click(role(:button, "Shop"))
+    tab.type("Only at", "Warung")
+  }
+
+  remove(other, "Warung")
+  other.click("Add shop")
+  other.type("Name", "Apotek")
+  other.click("Save")
+  tab.click("Save")
+  expect doubts(tab) == [] and tab.is_visible(shop_is_gone)
+}
+
 test "a shop whose fee has changed has to be chosen again, and isn't said to be gone" {
   (tab, other) = (open_with(Basket([toko_with_fee, warung], [], [])), open_tab("/"))
   start_tea(tab)
@@ -182,6 +200,20 @@ test "a pick doesn't pass to a new item when another tab removes the one that wa
   add_item(other, "Dapur Nusa", "Sambal", "9rb")
   tab.click("Save")
   expect tab.is_visible(nothing_picked)
+}
+
+test "a removal is noted even while the list that it was picked for is out of sight" {
+  (tab, other) = (open_with(Basket([toko], [shirt, tea], [])), open_tab("/"))
+  start_voucher(tab, "Baru")
+  tab.click("Only these")
+  for name in ["Shirt", "Tea"] { pick(tab, item_picker, name) }
+  tab.click("All items")
+  remove(other, "Tea")
+  add_item(other, "Toko", "Sambal", "9rb")
+  tab.click("Only these")
+  expect doubts(tab) == []
+  tab.click("Save")
+  expect terms(tab, "Baru") == ["Any spend", "Only on Shirt"]
 }
 
 test "an exclusion doesn't pass to the voucher that replaces the one that was picked" {
