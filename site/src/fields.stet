@@ -9,7 +9,14 @@ import ./session
 import ./wording
 
 // A form in a dialog. A click outside doesn't close it, since that would lose what's been typed.
-pub view FormDialog(noun: Str, is_new: Bool, children: view(), on.save) {
+// A form that has picks notes what's been removed in `on.basket_change`.
+pub view FormDialog(noun: Str, is_new: Bool, children: view(), on.basket_change, on.save) {
+  task watch_basket {
+    restart on session.basket
+
+    on.basket_change()
+  }
+
   title = if is_new { "New {noun}" } else { "Edit {noun}" }
 
   <dialog.AlertDialog role="dialog" aria-label={title} on.close={editor.close()}>
@@ -84,12 +91,6 @@ pub view AmountField(label: Str, field: Field, edit text: Text, hint: Str = "") 
 
 pub view ShopSelect(label: Str, edit shop: Picks) {
   live chosen = @shop.ids(session.basket).first() else new_id
-
-  task note_removal {
-    restart on session.basket
-
-    @shop.note_removals(session.basket)
-  }
 
   <div class="field">
     <label>

@@ -3,6 +3,7 @@ import ./drafts { ItemDraft, ShopDraft }
 import ./editor
 import ./fields { AmountField, FormDialog, ShopSelect, TextField }
 import ./voucher_form { VoucherForm }
+import ./session
 
 pub view OpenForm() {
   match editor.form {
@@ -30,7 +31,12 @@ view ShopForm(start: ShopDraft) {
 view ItemForm(start: ItemDraft) {
   var draft = start
 
-  <FormDialog noun="item" is_new={start.seen is none} on.save={editor.save(:item(@draft))}>
+  <FormDialog
+    noun="item"
+    is_new={start.seen is none}
+    on.basket_change={@draft.shop.note_removals(session.basket)}
+    on.save={editor.save(:item(@draft))}
+  >
     <TextField label="Name" field={:name} text={edit @draft.name} maxlength="40"/>
     <div class="pair">
       <AmountField

@@ -31,6 +31,16 @@ table name_of(kind: Kind) -> KindName {
   :cashback => :cashback
 }
 
+// A field in which several items or vouchers are picked. `search` is what's been typed to find one,
+// until that's chosen.
+pub data Picker { picked: Picks = Picks.empty(), search: Text = "" }
+
+// Those of the offered entries, each an id and a name, that she has picked.
+pub fn Picker.chosen(self, offered: [(Int, Text)], basket: Basket) -> List<(Int, Text)> {
+  ids = @picked.ids(basket)
+  offered.filter(((id, _)) => ids.has(id))
+}
+
 // A fixed amount and a percentage have their own fields, so switching between them loses nothing.
 pub data VoucherDraft {
   seen: Voucher? = none,
@@ -45,14 +55,17 @@ pub data VoucherDraft {
   stage: Stage = :listed,
   applies_to: AppliesTo = :all_items,
   // A change of kind may leave other shops' items here, which are neither shown nor saved.
-  picked: Picks = Picks.empty(),
-  // What's been typed to find an item, until one is chosen.
-  item_search: Text = "",
-  excludes: Picks = Picks.empty(),
-  // What's been typed to find another voucher to exclude, until one is chosen.
-  search: Text = "",
+  items: Picker = Picker {},
+  excludes: Picker = Picker {},
   reach: Reach = :same_order,
   is_on: Bool = true,
+}
+
+// This covers every field that has picks, since one that's out of sight keeps them.
+pub fn VoucherDraft.note_removals(edit self, basket: Basket) {
+  @shop.note_removals(basket)
+  @items.picked.note_removals(basket)
+  @excludes.picked.note_removals(basket)
 }
 
 pub fn VoucherDraft.of(voucher: Voucher, basket: Basket) -> VoucherDraft {
@@ -68,8 +81,8 @@ pub fn VoucherDraft.of(voucher: Voucher, basket: Basket) -> VoucherDraft {
       :only(_) => :only
       :all_but(_) => :all_but
     },
-    picked: Picks.of_items(voucher.scope.named(), basket),
-    excludes: Picks.of_vouchers(voucher.excludes, basket),
+    items: Picker { picked: Picks.of_items(voucher.scope.named(), basket) },
+    excludes: Picker { picked: Picks.of_vouchers(voucher.excludes, basket) },
     reach: voucher.reach,
     is_on: voucher.is_on,
   }
@@ -101,17 +114,17 @@ pub fn VoucherDraft.reaches(self, shop: Int, basket: Basket) -> Bool {
 
 pub fn VoucherDraft.finish(self, basket: Basket) -> Voucher fails Problem | Refusal {
   claim fails or if result.kind is :shop(id) { @shop.ids(basket).has(id) }
-  claim fails or result.excludes == @excludes.ids(basket)
+  claim fails or result.excludes == @excludes.picked.ids(basket)
   claim fails or every id: Int {
     result.scope.named().has(id)
       == (@applies_to != :all_items
-        and @picked.ids(basket).has(id)
+        and @items.picked.ids(basket).has(id)
         and can_list(result.kind, id, basket.items))
   }
 
   // Nothing is saved while a pick that it would have used is in doubt.
-  claim fails or @excludes.names_in_doubt(basket).is_empty()
-  claim fails or @applies_to == :all_items or @picked.names_in_doubt(basket).is_empty()
+  claim fails or @excludes.picked.names_in_doubt(basket).is_empty()
+  claim fails or @applies_to == :all_items or @items.picked.names_in_doubt(basket).is_empty()
 
   (name, reward, minimum) = (read_name(@name), @read_reward(), read_amount(@minimum, :minimum))
 
@@ -144,30 +157,30 @@ fn VoucherDraft.read_reward(self) -> Reward fails Problem {
 
 fn VoucherDraft.read_scope(self, kind: Kind, basket: Basket) -> Scope fails Problem {
   if @applies_to == :all_items { return :all_items }
-  refuse_if_unchosen(@item_search, :items)
-  picked = @picked.ids(basket).filter(id => can_list(kind, id, basket.items))
+  @items.refuse_if_unchosen(:items)
+  picked = @items.picked.ids(basket).filter(id => can_list(kind, id, basket.items))
   if picked.is_empty() {
     fail Problem { field: :items, message: "Pick at least one item, or choose “All items”." }
   }
 
-  refuse_if_in_doubt(@picked, basket, :items)
+  @items.refuse_if_in_doubt(basket, :items)
   if @applies_to == :only { :only(picked) } else { :all_but(picked) }
 }
 
 fn VoucherDraft.read_exclusions(self, basket: Basket) -> List<Int> fails Problem {
-  refuse_if_unchosen(@search, :excludes)
-  refuse_if_in_doubt(@excludes, basket, :excludes)
-  @excludes.ids(basket)
+  @excludes.refuse_if_unchosen(:excludes)
+  @excludes.refuse_if_in_doubt(basket, :excludes)
+  @excludes.picked.ids(basket)
 }
 
-fn refuse_if_in_doubt(picked: Picks, basket: Basket, field: Field) fails Problem {
-  if not picked.names_in_doubt(basket).is_empty() {
+fn Picker.refuse_if_in_doubt(self, basket: Basket, field: Field) fails Problem {
+  if not @picked.names_in_doubt(basket).is_empty() {
     fail Problem { field, message: "Pick again, or press “Leave out”." }
   }
 }
 
-fn refuse_if_unchosen(typed: Str, field: Field) fails Problem {
-  if not is_blank(typed) {
+fn Picker.refuse_if_unchosen(self, field: Field) fails Problem {
+  if not is_blank(@search) {
     fail Problem { field, message: "Choose it from the list, or clear this." }
   }
 }

@@ -47,7 +47,7 @@ test "a no-break space counts as a space in every field" {
     rate: "15{space}%{space}",
     cap: space,
     minimum: space,
-    search: space,
+    excludes: Picker { search: space },
   }
 
   expect (draft.finish(empty).reward, draft.finish(empty).minimum) == (:percent(15, none), 0)

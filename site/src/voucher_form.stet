@@ -1,28 +1,25 @@
 // The form for a voucher's terms.
 import text_search
 import widgets/combobox { MultiSelect, Option }
-import ./basket { Item }
 import ./drafts { Field }
 import ./editor
 import ./fields { AmountField, DoubtNote, FieldNote, FormDialog, ShopSelect, TextField }
 import ./numbering { max_name_length }
 import ./picks { Picks }
 import ./session
-import ./voucher_draft { AppliesTo, KindName, VoucherDraft }
-import ./vouchers { Reach, Voucher }
+import ./voucher_draft { AppliesTo, KindName, Picker, VoucherDraft }
+import ./vouchers { Reach }
 import ./wording
 
 pub view VoucherForm(start: VoucherDraft) {
   var draft = start
 
-  task note_removals {
-    restart on session.basket
-
-    @draft.picked.note_removals(session.basket)
-    @draft.excludes.note_removals(session.basket)
-  }
-
-  <FormDialog noun="voucher" is_new={start.seen is none} on.save={editor.save(:voucher(@draft))}>
+  <FormDialog
+    noun="voucher"
+    is_new={start.seen is none}
+    on.basket_change={@draft.note_removals(session.basket)}
+    on.save={editor.save(:voucher(@draft))}
+  >
     <TextField label="Name" field={:name} text={edit @draft.name} maxlength={max_name_length}/>
     <KindFields kind={edit @draft.kind} shop={edit @draft.shop}/>
     <RewardFields draft={edit @draft}/>
@@ -127,43 +124,87 @@ view ScopeFields(edit draft: VoucherDraft) {
           is_chosen={@draft.applies_to == choice}
           on.choose={
             @draft.applies_to = choice
-            if choice == :all_items { @draft.item_search = "" }
+            if choice == :all_items { @draft.items.search = "" }
             editor.forget_mistakes()
           }
         />
       }
     </div>
-    if @draft.applies_to != :all_items { <ItemPicker draft={edit @draft}/> }
+    if @draft.applies_to != :all_items { <ItemFields draft={edit @draft}/> }
   </div>
 }
 
-view ItemPicker(edit draft: VoucherDraft) {
-  live offered = session.basket.items.filter(it => @draft.reaches(it.shop, session.basket))
-  live picked = @draft.picked.ids(session.basket)
-  live chosen = @offered.filter(it => @picked.has(it.id)).map(it => item_option(it))
-  live matches = @offered
-    .map(it => item_option(it))
-    .filter(it => text_search.contains(it.label, @draft.item_search))
+view ItemFields(edit draft: VoucherDraft) {
+  live offered = session.basket.items
+    .filter(it => @draft.reaches(it.shop, session.basket))
+    .map(it => (it.id, wording.name_of(it, session.basket)))
+
+  <PickerField
+    field={:items}
+    aria-label="Items on its list"
+    placeholder="Choose an item"
+    hint={if @offered.is_empty() { "There are no items to pick yet." } else { "" }}
+    offered={@offered}
+    picker={edit @draft.items}
+    on.pick={@draft.items.picked = Picks.of_items(value, session.basket)}
+  />
+}
+
+view ExclusionFields(edit draft: VoucherDraft) {
+  live offered =
+    session.basket.vouchers.filter(it => it.id != @draft.seen?.id).map(it => (it.id, it.name))
+
+  if not @offered.is_empty() or not @draft.excludes.search.is_empty() {
+    <div class="picker">
+      <label for="field-excludes">"Can't be used with"</label>
+      <PickerField
+        field={:excludes}
+        placeholder="Choose a voucher"
+        offered={@offered}
+        picker={edit @draft.excludes}
+        on.pick={@draft.excludes.picked = Picks.of_vouchers(value, session.basket)}
+      />
+      if not @draft.excludes.chosen(@offered, session.basket).is_empty() {
+        <select aria-label="How far that goes" value={edit @draft.reach}>
+          <option value={Reach.same_order.name}>"in the same order"</option>
+          <option value={Reach.both_orders.name}>"even in separate orders"</option>
+        </select>
+      }
+    </div>
+  }
+}
+
+// Picks several of the entries that are offered, each an id and a name. `on.pick` gets all the ids.
+view PickerField(
+  field: Field,
+  offered: [(Int, Text)],
+  edit picker: Picker,
+  hint: Str = "",
+  on.pick: List<Int>,
+  ...MultiSelect,
+) {
+  live chosen = options(@picker.chosen(offered, session.basket))
+  live matches = options(offered.filter(((_, name)) => text_search.contains(name, @picker.search)))
 
   <MultiSelect
-    id="field-items"
-    aria-label="Items on its list"
-    aria-invalid={editor.mistake_in(:items) is not none}
-    aria-describedby="note-items"
-    placeholder="Choose an item"
+    id="field-{field.name}"
+    aria-invalid={editor.mistake_in(field) is not none}
+    aria-describedby="note-{field.name}"
     chosen={@chosen}
     options={@matches}
-    on.search={@draft.item_search = value}
+    on.search={@picker.search = value}
     on.change={
-      @draft.picked = Picks.of_items(ids_of(value), session.basket)
+      on.pick(value.filter_map(it => it.value.to_int()))
       editor.forget_mistakes()
     }
+    ...
   />
-  <Doubts field={:items} picked={edit @draft.picked}/>
-  <FieldNote
-    field={:items}
-    hint={if @offered.is_empty() { "There are no items to pick yet." } else { "" }}
-  />
+  <Doubts field={field} picked={edit @picker.picked}/>
+  <FieldNote field={field} hint={hint}/>
+}
+
+fn options(entries: [(Int, Text)]) -> List<Option> {
+  entries.map(((id, name)) => Option { value: "{id}", label: name })
 }
 
 // Picking again settles a doubt, and so does this button if there's nothing that she wants instead.
@@ -183,46 +224,3 @@ view Doubts(field: Field, edit picked: Picks) {
     </button>
   }
 }
-
-fn ids_of(options: [Option]) -> List<Int> { options.filter_map(it => it.value.to_int()) }
-
-fn item_option(item: Item) -> Option {
-  Option { value: "{item.id}", label: wording.name_of(item, session.basket) }
-}
-
-view ExclusionFields(edit draft: VoucherDraft) {
-  live others = session.basket.vouchers.filter(it => it.id != @draft.seen?.id)
-  live picked = @draft.excludes.ids(session.basket)
-  live chosen = @others.filter(it => @picked.has(it.id)).map(it => option_for(it))
-  live matches =
-    @others.filter(it => text_search.contains(it.name, @draft.search)).map(it => option_for(it))
-
-  if not @others.is_empty() or not @draft.search.is_empty() {
-    <div class="picker">
-      <label for="field-excludes">"Can't be used with"</label>
-      <MultiSelect
-        id="field-excludes"
-        aria-invalid={editor.mistake_in(:excludes) is not none}
-        aria-describedby="note-excludes"
-        placeholder="Choose a voucher"
-        chosen={@chosen}
-        options={@matches}
-        on.search={@draft.search = value}
-        on.change={
-          @draft.excludes = Picks.of_vouchers(ids_of(value), session.basket)
-          editor.forget_mistakes()
-        }
-      />
-      <Doubts field={:excludes} picked={edit @draft.excludes}/>
-      <FieldNote field={:excludes}/>
-      if not @chosen.is_empty() {
-        <select aria-label="How far that goes" value={edit @draft.reach}>
-          <option value={Reach.same_order.name}>"in the same order"</option>
-          <option value={Reach.both_orders.name}>"even in separate orders"</option>
-        </select>
-      }
-    </div>
-  }
-}
-
-fn option_for(voucher: Voucher) -> Option { Option { value: "{voucher.id}", label: voucher.name } }
