@@ -29,7 +29,10 @@ pub type Refusal =
   | too_many_items
   | too_many_vouchers
   | too_many_splits
+  // An id is missing or given twice, or a list names an item that it can't.
   | mismatched
+  // The shop that's chosen in a form has been removed or replaced.
+  | shop_is_gone
   | changed_meanwhile
 
 pub type Basket {

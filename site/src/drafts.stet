@@ -73,7 +73,7 @@ pub fn read_shop(chosen: Picks, basket: Basket) -> Int fails Problem | Refusal {
     fail Problem { field: :shop, message: "Choose the shop again." }
   }
 
-  chosen.ids(basket).first() else fail Refusal.mismatched
+  chosen.ids(basket).first() else fail Refusal.shop_is_gone
 }
 
 pub fn read_name(typed: Str) -> Text fails Problem {

@@ -75,7 +75,10 @@ pub fn refusal_of(refusal: Refusal) -> Text {
     :too_many_vouchers => "There's room for only {max_vouchers} vouchers."
     :too_many_splits => "That's too many ways to split the basket to try them all. "
       + "Enter things that should stay together as one item."
-    :mismatched => "That shop is no longer in the basket."
+    // No form sends what's mismatched, as the claims of `finish` show. A button can, if another tab
+    // has removed its entry and this one hasn't yet heard. Then that entry's shop has gone too, or
+    // else an item on its list, which has no words of its own.
+    :shop_is_gone | :mismatched => "That shop is no longer in the basket."
     :changed_meanwhile =>
       "That was changed or replaced while this form was open. Cancel, and open it again."
   }
