@@ -1,7 +1,7 @@
 // What a new item does to an order. Its shop is given by its position among the basket's shops.
 import ./basket { Shop }
 import ./bill { bill_for, meets_minimums }
-import ./dearer { is_dearer, spend_rises, total_rises }
+import ./dearer { spend_rises, total_rises }
 import ./parcels { Lot, Parcels }
 import ./plans { max_goods }
 import ./rupiah { Price }

@@ -5,12 +5,10 @@ import ./bill { bill_for }
 import ./parcels { Parcels }
 import ./plans { Order, Plan, covered_price }
 import ./receipt { Use }
-import ./restacking { agree_on, same_vouchers_same_bill }
+import ./restacking { same_vouchers_same_bill }
 import ./stages { base_for, spend_for }
-import ./terms {
-  allowed_order_keeps_the_terms, has_goods_for, spend_at_its_stage, spend_follows_the_terms,
-}
-import ./vouchers { Kind, Voucher }
+import ./terms { allowed_order_keeps_the_terms, has_goods_for, spend_at_its_stage }
+import ./vouchers { Voucher }
 
 pub proof fn buys_exactly_the_basket(plan: Plan, basket: Basket) {
   require plan.is_allowed(basket)

@@ -3,7 +3,7 @@ import ./basket { Basket, Item, ids_are_sound }
 import ./bill { Bill, price_under, spend_toward }
 import ./plans { Order, Plan, goods_price, has_pieces, parcels_for }
 import ./stages { base_for, shop_voucher_has_one_parcel, worth_in }
-import ./terms { is_covered, spend_at_its_stage, spend_follows_the_terms }
+import ./terms { is_covered, spend_at_its_stage }
 import ./vouchers { Kind, Voucher, voucher_of }
 
 pub data Line { item: Item, count: Int }

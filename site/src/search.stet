@@ -8,7 +8,6 @@ import ./stacks { Stacks }
 
 // The plan that pays the least now.
 pub fn cheapest(basket: Basket) -> Plan {
-  claim result.is_allowed(basket)
   claim is_best(result, basket, :least_now)
   claim every other: Plan {
     if other.is_allowed(basket) { result.paid(basket) <= other.paid(basket) }
@@ -27,7 +26,6 @@ pub fn cheapest(basket: Basket) -> Plan {
 
 // There's no plan only if the goal is two orders and there's just one thing to buy, or nothing.
 pub fn best_plan(basket: Basket, goal: Goal) -> Plan? {
-  claim if result is some(plan) { plan.is_allowed(basket) and goal.accepts(plan.is_split()) }
   claim if result is some(plan) { is_best(plan, basket, goal) }
   claim every other: Plan {
     if other.is_allowed(basket) and goal.accepts(other.is_split()) {

@@ -5,9 +5,9 @@ import ./basket { Basket, Item, ids_are_sound }
 import ./choices { is_portion, is_sublist }
 import ./plans { Order, Plan, covered_price, parcels_for }
 import ./ranking { Goal, is_as_good, is_best }
-import ./restacking { agree_on, same_vouchers_same_bill, same_vouchers_same_spend }
-import ./stages { after_discount_in, after_shop_in, listed_under, qualifies_for, spend_for }
-import ./vouchers { Kind, Voucher, can_stack, fit_one_order }
+import ./restacking { agree_on, same_vouchers_same_bill }
+import ./stages { after_discount_in, after_shop_in, listed_under, spend_for }
+import ./vouchers { Kind, Voucher, can_stack }
 
 // No checkout that keeps the terms is better than the best plan of its kind.
 pub proof fn nothing_beats_the_best(best: Plan, other: Plan, basket: Basket, goal: Goal) {

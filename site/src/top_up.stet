@@ -3,14 +3,14 @@
 // Suppose that the split and the vouchers are fixed, and a new item joins the first order. The
 // dearer it is, the more is paid, and the nearer each minimum comes. So for that plan, the best
 // price is the least that meets the minimums.
-import ./basket { Basket, Shop }
+import ./basket { Basket }
 import ./choices { is_portion, remainder, portions }
 import ./new_item_in_basket { lacks_only_spend, paid_with }
 import ./parcels { Parcels }
 import ./plans { Order, Plan, parcels_for }
-import ./rupiah { Price, max_rupiah }
+import ./rupiah { Price }
 import ./stacks { Stacks, bill_if_met, are_pairs_of }
-import ./vouchers { Voucher, can_pair }
+import ./vouchers { Voucher }
 import ./opening { Opening }
 
 // With a new item from this shop in its first order, the plan lowers the total just when that

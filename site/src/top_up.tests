@@ -1,5 +1,6 @@
-import ./basket { Item }
+import ./basket { Item, Shop }
 import ./model { least_paid, random_basket }
+import ./rupiah { max_rupiah }
 import ./samples { enter_new_item, ongkir }
 import ./search { cheapest }
 
