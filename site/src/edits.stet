@@ -78,6 +78,18 @@ pub fn Basket.put_voucher(edit self, voucher: Voucher, seen: read Voucher? = non
     id => Voucher { ..voucher, id, excludes: voucher.excludes.filter(it => it != id) },
   )
   self = Basket(copy @shops, copy @items, without_stale_exclusions(held))
+
+  // It's in the old one's place, or else at the end.
+  spec at = (old @vouchers).find_where(it => it.id == voucher.id) else (old @vouchers).size
+  spec saved_id = held[at].id
+  prove held[at].excludes == voucher.excludes.filter(it => it != saved_id)
+  prove @vouchers[at].excludes == still_held(held[at].excludes, held)
+  prove every other in @vouchers { held.any(it => it.id == other.id) }
+  prove Voucher { ..@vouchers[at], id: voucher.id, excludes: voucher.excludes } == voucher
+  prove every other in @vouchers {
+    other.id == @vouchers[at].id
+      or @vouchers[at].excludes.has(other.id) == voucher.excludes.has(other.id)
+  }
 }
 
 // If nothing has the id any more, there's nothing to lose.
