@@ -1,11 +1,50 @@
 import test_tabs { css, open_tab, wait }
 import ./basket { Item }
-import ./helpers { open_with, paid }
+import ./helpers { add_item, open_with, paid, retype, start_voucher }
 import ./rupiah { Price, max_rupiah }
 import ./samples { largest_basket, toko }
 import ./vouchers { Voucher }
 
 with test_tabs
+
+test "the basket in README.md gives the answer that's shown there" {
+  tab = open_tab("/")
+  tab.click("Start empty")
+  tab.click("Add shop")
+  tab.type("Name", "Toko")
+  tab.type("Shipping", "10.000")
+  tab.click("Save")
+  add_item(tab, "Toko", "Shirt", "100.000")
+  add_item(tab, "Toko", "Shoes", "150.000")
+
+  start_voucher(tab, "Diskon", percent: "20")
+  tab.type("Up to", "25.000")
+  tab.type("Minimum spend", "100.000")
+  tab.click("Save")
+
+  tab.click("Add voucher")
+  tab.type("Name", "Hemat")
+  tab.click("A fixed amount")
+  tab.type("Amount", "20.000")
+  tab.type("Minimum spend", "100.000")
+  tab.click("Save")
+
+  expect paid(tab) == "Rp225.000"
+  expect tab.is_visible(
+    "Split it into two orders. That's Rp10.000 less than the best single order."
+  )
+  expect tab.texts(css(".receipt .name"))
+    == ["1 × Shoes", "Shipping", "Diskon", "Pay now", "1 × Shirt", "Shipping", "Hemat", "Pay now"]
+  expect tab.texts(css(".receipt .amount")) == [
+    "Rp150.000", "Rp10.000", "−Rp25.000", "Rp135.000",
+    "Rp100.000", "Rp10.000", "−Rp20.000", "Rp90.000",
+  ]
+
+  retype(tab, "Shirt", "Price of one", "95.000")
+  wait(1s)
+  expect paid(tab) == "Rp230.000"
+  expect tab.texts(css(".tip h2")) == ["Add Rp5.000 at Toko, and pay Rp5.000 less"]
+}
 
 test "the largest basket is exact to the rupiah, and fits a phone" {
   set_time_limit(5m)
