@@ -523,7 +523,7 @@ test "a tip warns when it loses more credit than it saves" {
   expect paid_and_credit(tab) == ["Rp80.000", "Rp0"]
 }
 
-test "a fall that only equals the saving has no credit_warning, and one rupiah more has" {
+test "a fall that only equals the saving has no warning, and one rupiah more has" {
   expect tip_line(open_cake_tip([cake], cashback_or_diskon(15_000)))
     == ["Store credit for later falls from Rp15.000 to Rp0."]
   expect tip_line(open_cake_tip([cake], cashback_or_diskon(15_001)))
