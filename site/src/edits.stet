@@ -77,18 +77,25 @@ pub fn Basket.put_voucher(edit self, voucher: Voucher, seen: read Voucher? = non
     it => it.id,
     id => Voucher { ..voucher, id, excludes: voucher.excludes.filter(it => it != id) },
   )
+  prove every other in @vouchers {
+    (other.id == voucher.id and seen == other) or held.has(other)
+  }
+
   self = Basket(copy @shops, copy @items, without_stale_exclusions(held))
 
   // It's in the old one's place, or else at the end.
   spec at = (old @vouchers).find_where(it => it.id == voucher.id) else (old @vouchers).size
-  spec saved_id = held[at].id
-  prove held[at].excludes == voucher.excludes.filter(it => it != saved_id)
-  prove @vouchers[at].excludes == still_held(held[at].excludes, held)
-  prove every other in @vouchers { held.any(it => it.id == other.id) }
   prove Voucher { ..@vouchers[at], id: voucher.id, excludes: voucher.excludes } == voucher
-  prove every other in @vouchers {
-    other.id == @vouchers[at].id
-      or @vouchers[at].excludes.has(other.id) == voucher.excludes.has(other.id)
+  proof keeps_its_exclusions(voucher, at, held)
+}
+
+proof fn keeps_its_exclusions(voucher: Voucher, at: Size, held: [Voucher]) {
+  require at < held.size
+  require held[at].excludes == voucher.excludes.filter(it => it != held[at].id)
+
+  spec kept = without_stale_exclusions(held)
+  claim every other in kept {
+    other.id == kept[at].id or kept[at].excludes.has(other.id) == voucher.excludes.has(other.id)
   }
 }
 
